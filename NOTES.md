@@ -1,0 +1,16 @@
+# Notes
+
+## Open questions about the spec
+- Is a buffer that holds exactly 0 bytes "empty"? We say yes, since that's the safe reading, so at least one byte has to be left after each piece is taken out.
+- The spec doesn't say how the buffer fills. We use the leaky bucket of video codecs: a link delivers bytes at a steady rate, it pauses while the buffer is full, and each piece is taken out whole when it starts to play.
+- The spec doesn't say what a quality jump is. We take the difference between the quality levels of two neighboring pieces, up or down, where the caller numbers the levels. It applies to pinned pieces too.
+- The spec discards poor bargains, but one can be the only step between two neighbors, or the only setting that fits. We leave them out of the allocation, and let the repair use them.
+
+## Rules that must always hold
+1. Every piece gets exactly one setting, and it's one that I offered for that piece.
+2. The plan's sizes never add up to more than my budget.
+3. Playback never empties the buffer.
+4. Quality never changes between neighbors by more than my limit.
+5. A piece that I pinned keeps its setting.
+6. I'm only told that there's no plan when there really is none.
+7. A limit that's blamed for a piece's setting really does stand in its way.
