@@ -1,0 +1,153 @@
+// What makes a plan valid, first as definitions and then as code that's proved to agree with them.
+// The planner shares nothing with this module, so a slip in the planner can't hide from it.
+
+import ./rate_allocator { Buffer, Limits, Piece, Violation }
+
+pub spec fn all_hold(pieces: [Piece], limits: Limits, choices: [Size]) -> Bool {
+  choices.size == pieces.size
+    and total_size(pieces, choices, pieces.size) <= limits.budget
+    and every i in 0..pieces.size { hold_at(pieces, limits, choices, i) }
+}
+
+spec fn hold_at(pieces: [Piece], limits: Limits, choices: [Size], i: Int) -> Bool {
+  is_offered(pieces, choices, i)
+    and (if pieces[i].pin is some(pin) { choices[i] == pin })
+    and (if i > 0 and limits.max_jump is some(max_jump) {
+      (quality(pieces, choices, i) - quality(pieces, choices, i - 1)).abs() <= max_jump
+    })
+    and (if limits.buffer is some(buffer) {
+      level_before(pieces, buffer, choices, i) - size(pieces, choices, i) > 0
+    })
+}
+
+spec fn is_offered(pieces: [Piece], choices: [Size], i: Int) -> Bool {
+  0 <= i < pieces.size and i < choices.size and choices[i] < pieces[i].settings.size
+}
+
+spec fn size(pieces: [Piece], choices: [Size], i: Int) -> Int {
+  claim result >= 0
+
+  if is_offered(pieces, choices, i) { pieces[i].settings[choices[i]].size } else { 0 }
+}
+
+spec fn quality(pieces: [Piece], choices: [Size], i: Int) -> Int {
+  if is_offered(pieces, choices, i) { pieces[i].settings[choices[i]].quality } else { 0 }
+}
+
+// The size of the first `count` pieces.
+pub spec fn total_size(pieces: [Piece], choices: [Size], count: Int) -> Int {
+  if count <= 0 {
+    0
+  } else {
+    total_size(pieces, choices, count - 1) + size(pieces, choices, count - 1)
+  }
+}
+
+// The tick at which piece i starts to play.
+spec fn start_time(pieces: [Piece], i: Int) -> Int {
+  claim result >= 0
+
+  if 0 < i <= pieces.size { start_time(pieces, i - 1) + pieces[i - 1].duration } else { 0 }
+}
+
+// The whole bytes that the link could have delivered by the time piece i starts.
+spec fn delivered(pieces: [Piece], buffer: Buffer, i: Int) -> Int {
+  start_time(pieces, i) * buffer.bytes_per_second / buffer.ticks_per_second
+}
+
+// The bytes in the buffer just before piece i is taken out.
+spec fn level_before(pieces: [Piece], buffer: Buffer, choices: [Size], i: Int) -> Int {
+  if i <= 0 { return min(buffer.initial, buffer.capacity) }
+  left = level_before(pieces, buffer, choices, i - 1) - size(pieces, choices, i - 1)
+  arrived = delivered(pieces, buffer, i) - delivered(pieces, buffer, i - 1)
+  min(left + arrived, buffer.capacity)
+}
+
+pub fn first_violation(pieces: [Piece], limits: Limits, choices: [Size]) -> Violation? {
+  claim (result is none) == all_hold(pieces, limits, choices)
+  claim never panics
+
+  if choices.size != pieces.size { return :wrong_count }
+
+  var spent = 0, previous = 0, level = 0, fraction = 0
+  if limits.buffer is some(buffer) { level = min(buffer.initial, buffer.capacity) }
+  for i, piece in pieces {
+    invariant 0 <= spent <= limits.budget and spent == total_size(pieces, choices, i)
+    invariant every j in 0..i { hold_at(pieces, limits, choices, j) }
+    invariant if i > 0 { previous == quality(pieces, choices, i - 1) }
+    invariant if limits.buffer is some(buffer) {
+      level == level_before(pieces, buffer, choices, i)
+        and 0 <= level <= buffer.capacity
+        and fraction == start_time(pieces, i) * buffer.bytes_per_second % buffer.ticks_per_second
+    }
+
+    setting = piece.settings.get(choices[i]) else return :not_offered(i)
+    if piece.pin is some(pin) and choices[i] != pin { return :pin_ignored(i) }
+
+    spent += setting.size
+    if spent > limits.budget {
+      proof total_only_grows(pieces, choices, i + 1, pieces.size)
+      return :over_budget(i)
+    }
+
+    if i > 0
+        and limits.max_jump is some(max_jump)
+        and (setting.quality - previous).abs() > max_jump {
+      return :jump_too_large(i)
+    }
+
+    previous = setting.quality
+
+    if limits.buffer is some(buffer) {
+      if level <= setting.size { return :buffer_empty(i) }
+
+      // The part of a byte that's still on its way is carried over, so rounding never adds up.
+      due = i128(piece.duration) * buffer.bytes_per_second + fraction
+      level = Int(min(due / buffer.ticks_per_second + (level - setting.size), buffer.capacity))
+      fraction = Int(due % buffer.ticks_per_second)
+    }
+  }
+
+  none
+}
+
+proof fn total_only_grows(pieces: [Piece], choices: [Size], count: Int, more: Int) {
+  require count <= more
+  claim total_size(pieces, choices, count) <= total_size(pieces, choices, more)
+  decreases more - count
+
+  if count < more { total_only_grows(pieces, choices, count, more - 1) }
+}
+
+// What the buffer's rule is for, said without simulating it: a valid plan never plays bytes that
+// can't have arrived, either since playback began or since any earlier piece started.
+pub proof fn only_plays_what_arrived(
+  pieces: [Piece],
+  limits: Limits,
+  buffer: Buffer,
+  choices: [Size],
+  first: Int,
+  last: Int,
+) {
+  require all_hold(pieces, limits, choices),
+    limits.buffer == buffer,
+    0 <= first <= last < pieces.size
+  claim total_size(pieces, choices, last + 1) - total_size(pieces, choices, first)
+    < (if first == 0 { buffer.initial } else { buffer.capacity })
+      + delivered(pieces, buffer, last)
+      - delivered(pieces, buffer, first)
+
+  level_is_bounded(pieces, buffer, choices, first, last)
+  prove hold_at(pieces, limits, choices, last)
+}
+
+proof fn level_is_bounded(pieces: [Piece], buffer: Buffer, choices: [Size], first: Int, last: Int) {
+  require 0 <= first <= last
+  claim level_before(pieces, buffer, choices, last)
+    <= level_before(pieces, buffer, choices, first)
+      + delivered(pieces, buffer, last)
+      - delivered(pieces, buffer, first)
+      - (total_size(pieces, choices, last) - total_size(pieces, choices, first))
+
+  if first < last { level_is_bounded(pieces, buffer, choices, first, last - 1) }
+}

@@ -1,0 +1,56 @@
+import rate_allocator { Buffer, Limits, Piece, Setting, replay }
+
+// A piece of one second, whose settings have qualities 0, 1 and 2, and sizes 10, 20 and 30.
+fn piece(pin: Size? = none) -> Piece {
+  settings = List.filled_by(3, i => Setting { quality: i32(i), size: 10 * (i + 1), error: 0 })
+  Piece { duration: 1000, settings, pin }
+}
+
+fn with_buffer(capacity: Size, initial: Size, bytes_per_second: Size) -> Limits {
+  Limits { budget: 1000, buffer: Buffer { capacity, initial, bytes_per_second } }
+}
+
+test "each piece needs one offered setting" {
+  limits = Limits { budget: 100 }
+  expect replay([], limits, []) is none
+  expect replay([piece()], limits, []) == :wrong_count
+  expect replay([piece()], limits, [0, 0]) == :wrong_count
+  expect replay([piece(), piece()], limits, [2, 3]) == :not_offered(1)
+}
+
+test "a pin has to be kept" {
+  expect replay([piece(pin: 1)], Limits { budget: 100 }, [1]) is none
+  expect replay([piece(pin: 1)], Limits { budget: 100 }, [2]) == :pin_ignored(0)
+}
+
+test "the budget may be spent to the last byte" {
+  expect replay([piece(), piece()], Limits { budget: 50 }, [1, 2]) is none
+  expect replay([piece(), piece()], Limits { budget: 49 }, [1, 2]) == :over_budget(1)
+}
+
+test "jumps are limited in both directions" {
+  pieces = List.filled(3, piece())
+  limits = Limits { budget: 100, max_jump: 1 }
+  expect replay(pieces, limits, [2, 1, 0]) is none
+  expect replay(pieces, limits, [0, 2, 2]) == :jump_too_large(1)
+  expect replay(pieces, limits, [1, 2, 0]) == :jump_too_large(2)
+}
+
+test "a piece has to leave a byte in the buffer" {
+  expect replay([piece(), piece()], with_buffer(100, 11, 10), [0, 0]) is none
+  expect replay([piece(), piece()], with_buffer(100, 10, 99), [0, 0]) == :buffer_empty(0)
+  expect replay([piece(), piece()], with_buffer(100, 11, 9), [0, 0]) == :buffer_empty(1)
+}
+
+test "a full buffer can't save up for later" {
+  pieces = List.filled(4, piece())
+  expect replay(pieces, with_buffer(41, 41, 20), [0, 0, 2, 2]) is none
+  expect replay(pieces, with_buffer(40, 40, 20), [0, 0, 2, 2]) == :buffer_empty(3)
+}
+
+test "parts of a byte add up" {
+  // The link delivers 9.5 bytes during each piece, so the buffer loses a byte every two pieces.
+  pieces = List.filled(12, Piece { ..piece(), duration: 500 })
+  expect replay(pieces, with_buffer(99, 17, 19), List.filled(12, 0)) is none
+  expect replay(pieces, with_buffer(99, 16, 19), List.filled(12, 0)) == :buffer_empty(11)
+}
