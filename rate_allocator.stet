@@ -3,6 +3,8 @@
 
 pub module
 
+import ./planner/menu { Menu }
+import ./planner/reach { Reach }
 import ./rules
 
 // One way to encode a piece, as you measured it. Its size is in bytes. Its error may be in any unit
@@ -27,6 +29,60 @@ pub data Buffer {
 
 // The budget is in bytes. `max_jump` is the most that two neighbors' quality levels may differ by.
 pub data Limits { budget: Size, buffer: Buffer? = none, max_jump: Size? = none }
+
+pub data Plan {
+  // For each piece, the index of its setting.
+  choices: List<Size>,
+  total_size: Size,
+  total_error: F64,
+}
+
+// Why there's no plan. Each number is the index of a piece, except in `budget_too_small`.
+pub type PlanError =
+  | no_settings(Size)
+  | error_not_finite(Size)
+  | pin_not_offered(Size)
+  | buffer_overfilled
+  | too_large
+  | jump_unavoidable(Size)
+  | starvation_unavoidable(Size)
+  | budget_too_small(Size)  // This is the least budget that has a plan.
+
+PlanError is Shown {
+  fn text(self) -> Text {
+    match self {
+      :no_settings(i) => "piece {i} has no settings"
+      :error_not_finite(i) => "piece {i} has a setting whose error isn't finite"
+      :pin_not_offered(i) => "piece {i} is pinned to a setting that it doesn't have"
+      :buffer_overfilled => "the buffer starts with more than its capacity"
+      :too_large => "the pieces' largest settings add up to 2^56 bytes or more"
+      :jump_unavoidable(i) => "no choice of settings gets to piece {i} within the jump limit"
+      :starvation_unavoidable(i) => "every choice of settings empties the buffer by piece {i}"
+      :budget_too_small(needed) => "the budget is too small: the smallest plan takes {needed} bytes"
+    }
+  }
+}
+
+// Chooses a setting for each piece. If the input is well formed, it only fails when no choices at
+// all keep to the limits and the pins.
+pub fn plan(pieces: [Piece], limits: Limits) -> Plan fails PlanError {
+  claim if succeeds { rules.all_hold(pieces, limits, result.choices) }
+
+  menu = Menu(pieces, limits)
+  reach = Reach(menu)
+  picks = reach.walk(menu, menu.settings.map(setting => F64(setting.size)))
+
+  var choices = List<Size>(), total_size = 0, total_error = 0.0
+  for i, piece in pieces {
+    setting = menu.settings[picks[i]]
+    choices.push(piece.pin else piece.settings.find(setting) else panic("a pick is an offer"))
+    total_size += setting.size
+    total_error += F64(setting.error)
+  }
+
+  if replay(pieces, limits, choices) is not none { panic("the planner broke a rule") }
+  Plan { choices, total_size, total_error }
+}
 
 // A rule that some choices break. The number is the index of the piece that breaks it.
 pub type Violation =

@@ -1,0 +1,129 @@
+// Works out exactly which states a valid start of a plan can be in. That says whether there's any
+// plan, and lets a walk back from the last piece follow its preferences without getting stuck.
+//
+// It isn't enough to try the lowest quality everywhere, since pins force ramps, and a measured size
+// can fall as quality rises.
+
+import ../rate_allocator { PlanError }
+import ./menu { Menu, Window }
+
+// The buffer's level just after a piece is taken out, and the bytes spent up to and including it.
+data State { level: Int, spent: Int }
+
+// For each pick, the states that no other beats on both counts, cheapest first. If sizes rise with
+// quality, there's at most one. Pick p has those from starts[p] up to starts[p + 1].
+pub type Reach { states: List<State>, starts: List<Size> }
+
+// Fails if the menu has no valid plan.
+pub fn Reach.new(menu: Menu) -> Reach fails PlanError {
+  reach = explore(menu)
+  if menu.piece_count() > 0 {
+    last = reach.states[reach.starts[menu.starts[menu.piece_count() - 1]]..]
+    cheapest =
+      last.min_by(state => state.spent) else panic("explore leaves no piece without a state")
+    if cheapest.spent > menu.budget { fail :budget_too_small(cheapest.spent) }
+  }
+
+  reach
+}
+
+fn explore(menu: Menu) -> Reach fails PlanError {
+  var states = List<State>(), starts: List<Size> = [0], entering = List<State>()
+  states.reserve(menu.settings.size)
+  starts.reserve(menu.settings.size)
+  entering.push(State { level: menu.initial, spent: 0 })
+
+  for piece in 0..menu.piece_count() {
+    first_state = states.size
+    var window = Window {}
+    for i, setting in menu.offers(piece) {
+      if piece > 0 {
+        before = window
+        window.slide(menu.offers(piece - 1), setting.quality, menu.max_jump)
+        if i == 0 or window != before {
+          base = menu.starts[piece - 1]
+          entering.clear()
+          for state in states[starts[base + window.start]..starts[base + window.end]] {
+            add_state(edit entering, State {
+              ..state,
+              level: menu.refilled(piece - 1, state.level),
+            })
+          }
+        }
+      }
+
+      for state in entering {
+        if state.level >= setting.size {
+          states.push(State {
+            level: state.level - setting.size,
+            spent: state.spent + setting.size,
+          })
+        }
+      }
+
+      starts.push(states.size)
+    }
+
+    if states.size == first_state {
+      if first_unbridged_piece(menu) is some(unbridged) { fail :jump_unavoidable(unbridged) }
+      fail :starvation_unavoidable(piece)
+    }
+  }
+
+  Reach { states, starts }
+}
+
+// Adds a state unless another beats it, and drops those that it beats. Along the list, both the
+// bytes spent and the level rise.
+fn add_state(edit front: List<State>, state: State) {
+  var at = front.size
+  while at > 0 and front[at - 1].spent > state.spent { at -= 1 }
+  if at > 0 and front[at - 1].level >= state.level { return }
+  if at > 0 and front[at - 1].spent == state.spent { at -= 1 }
+
+  var end = at
+  while end < front.size and front[end].level <= state.level { end += 1 }
+  if end == at {
+    front.insert(at, state)
+  } else {
+    front[at] = state
+    front.remove_range(at + 1, end)
+  }
+}
+
+// The first piece that the jump limit alone cuts off from the start.
+fn first_unbridged_piece(menu: Menu) -> Size? {
+  var reached = copy menu.offers(0)
+  for piece in 1..menu.piece_count() {
+    reached = menu.offers(piece).filter(next => reached.any(last => menu.can_follow(last, next)))
+    if reached.is_empty() { return piece }
+  }
+
+  none
+}
+
+// Returns a valid plan. From the last piece back, it takes the pick of least cost among those that
+// some valid start leads to. The costs decide how good the plan is, but can't make it invalid.
+pub fn Reach.walk(self, menu: Menu, costs: [F64]) -> List<Size> {
+  var picks = List<Size>.filled(menu.piece_count(), 0), reserve = 0, bytes_left: Int = menu.budget
+  for piece in reverse 0..picks.size {
+    var best: Size? = none
+    for pick in menu.starts[piece]..menu.starts[piece + 1] {
+      if best is some(other) and costs[other] <= costs[pick] { continue }
+      if piece + 1 < picks.size
+          and not menu.can_follow(menu.settings[pick], menu.settings[picks[piece + 1]]) {
+        continue
+      }
+
+      states = @states[@starts[pick]..@starts[pick + 1]]
+      if states.any(state => state.level >= reserve and state.spent <= bytes_left) { best = pick }
+    }
+
+    picks[piece] = best else panic("every state comes from one of the piece before")
+    size = menu.settings[picks[piece]].size
+    bytes_left -= size
+    if piece > 0 { reserve = menu.reserve_for(piece - 1, reserve + size) }
+  }
+
+  picks
+}

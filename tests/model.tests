@@ -1,0 +1,114 @@
+// A slow, plain model of the spec, and small problems to compare the package with it on.
+
+import random { Rng }
+import rate_allocator { Buffer, Limits, Piece, Setting }
+
+pub data Problem { pieces: List<Piece>, limits: Limits }
+
+pub fn Problem.chosen(self, choices: [Size]) -> List<Setting> {
+  List.filled_by(choices.size, i => @pieces[i].settings[choices[i]])
+}
+
+pub fn Problem.size(self, choices: [Size]) -> Int { @chosen(choices).sum(setting => setting.size) }
+
+pub fn Problem.error(self, choices: [Size]) -> F64 {
+  var total = 0.0
+  for setting in @chosen(choices) { total += F64(setting.error) }
+  total
+}
+
+pub fn Problem.lurches(self, choices: [Size]) -> Bool {
+  max_jump = @limits.max_jump else return false
+  chosen = @chosen(choices)
+  for i in 1..chosen.size {
+    if (Int(chosen[i].quality) - chosen[i - 1].quality).abs() > max_jump { return true }
+  }
+
+  false
+}
+
+pub fn Problem.starves(self, choices: [Size]) -> Bool {
+  buffer = @limits.buffer else return false
+  var level = i128(buffer.initial), now = i128(0), sent = i128(0)
+  for i, setting in @chosen(choices) {
+    level -= setting.size
+    if level <= 0 { return true }
+    now += @pieces[i].duration
+    total = now * buffer.bytes_per_second / buffer.ticks_per_second
+    level = min(level + total - sent, buffer.capacity)
+    sent = total
+  }
+
+  false
+}
+
+pub fn Problem.is_valid(self, choices: [Size]) -> Bool {
+  if choices.size != @pieces.size { return false }
+  for i, piece in @pieces {
+    if choices[i] >= piece.settings.size or (piece.pin else choices[i]) != choices[i] {
+      return false
+    }
+  }
+
+  @size(choices) <= @limits.budget and not @lurches(choices) and not @starves(choices)
+}
+
+// Every way to choose for the first `count` pieces that keeps their pins.
+pub fn Problem.all_choices(self, count: Size) -> List<List<Size>> {
+  var all: List<List<Size>> = [[]]
+  for piece in @pieces[..count] {
+    var longer = List<List<Size>>()
+    for start in all {
+      for choice in 0..piece.settings.size {
+        if (piece.pin else choice) == choice { longer.push(start + [choice]) }
+      }
+    }
+
+    all = longer
+  }
+
+  all
+}
+
+// Up to six pieces, whose settings are in no order, with ties, gaps, and sizes and errors that have
+// nothing to do with quality.
+pub fn small_problem(edit rng: Rng) -> Problem {
+  var pieces = List<Piece>()
+  for _ in 0..rng.below(7) {
+    settings = List.filled_by(1 + rng.below(4), _ => Setting {
+      quality: i32(rng.below(4) - 1),
+      size: rng.below(12),
+      error: F32(rng.below(12)),
+    })
+
+    pin: Size? = if rng.chance(0.15) { rng.below(settings.size) } else { none }
+    pieces.push(Piece { duration: rng.below(4), settings, pin })
+  }
+
+  capacity = 6 + rng.below(14)
+  buffer = Buffer {
+    capacity,
+    initial: capacity - rng.below(7),
+    bytes_per_second: rng.below(20),
+    ticks_per_second: 3,
+  }
+
+  limits = Limits {
+    budget: rng.below(9 * pieces.size + 2),
+    buffer: if rng.chance(0.8) { buffer } else { none },
+    max_jump: if rng.chance(0.8) { rng.below(3) } else { none },
+  }
+
+  Problem { pieces, limits }
+}
+
+// A piece of one second. Each pair is a size and an error, and their qualities count up from 0.
+pub fn piece(offers: [(Size, F32)], pin: Size? = none) -> Piece {
+  settings = List.filled_by(offers.size, i => Setting {
+    quality: i32(i),
+    size: offers[i].0,
+    error: offers[i].1,
+  })
+
+  Piece { duration: 1000, settings, pin }
+}
