@@ -3,6 +3,7 @@
 
 pub module
 
+import ./planner/bargains
 import ./planner/menu { Menu }
 import ./planner/reach { Reach }
 import ./rules
@@ -70,7 +71,10 @@ pub fn plan(pieces: [Piece], limits: Limits) -> Plan fails PlanError {
 
   menu = Menu(pieces, limits)
   reach = Reach(menu)
-  picks = reach.walk(menu, menu.settings.map(setting => F64(setting.size)))
+  var picks = bargains.allocate(menu).picks
+  if not menu.allows(picks) {
+    picks = reach.walk(menu, menu.settings.map(setting => F64(setting.size)))
+  }
 
   var choices = List<Size>(), total_size = 0, total_error = 0.0
   for i, piece in pieces {

@@ -1,0 +1,18 @@
+fn hull_of(offers: [(Size, F32)]) -> List<Size> {
+  settings = offers.map(((size, error)) => Setting { quality: 0, size, error })
+  var hull = List<Size>()
+  find_hull(settings, 0, settings.size, edit hull)
+  hull
+}
+
+test "a setting that's larger and no better is dropped" {
+  expect hull_of([(20, 5), (10, 9), (30, 5), (10, 7), (15, 8)]) == [3, 0]
+}
+
+test "a setting is dropped if the one after it is a better buy" {
+  expect hull_of([(10, 100), (20, 95), (30, 90), (40, 10), (50, 9)]) == [0, 3, 4]
+}
+
+test "equally good steps are all kept" {
+  expect hull_of([(10, 30), (20, 20), (30, 10)]) == [0, 1, 2]
+}

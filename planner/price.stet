@@ -1,0 +1,17 @@
+// A price is the error that a byte has to save to be worth spending. Prices come from a ladder with
+// 256 rungs to each doubling, so that they can be counted and bisected whatever the unit of error.
+
+pub const rungs_per_doubling = 256
+
+// A rung is the top of a positive float's bits: its exponent, and 8 bits of its fraction.
+const dropped_bits = 44
+
+// The highest rung that isn't above this price.
+pub fn rung_of(price: F64) -> Int { Int(price.bits() >> dropped_bits) }
+
+// Rung 0 is a price of 0.
+pub fn at(rung: Int) -> F64 { F64.from_bits(u64(rung) << dropped_bits) }
+
+expect at(0) == 0.0 and at(rung_of(3.0)) == 3.0
+expect at(rung_of(3.0) + rungs_per_doubling) == 6.0
+expect 0.0996 < at(rung_of(0.1)) <= 0.1

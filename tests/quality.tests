@@ -1,0 +1,24 @@
+import rate_allocator { Limits, plan }
+import ./model { piece }
+
+test "bytes go where they save the most error" {
+  pieces = [
+    piece([(10, 100), (20, 90), (30, 85)]),
+    piece([(10, 100), (20, 40), (30, 20)]),
+    piece([(10, 100), (20, 70), (30, 68)]),
+  ]
+  expect plan(pieces, Limits { budget: 30 }).choices == [0, 0, 0]
+  expect plan(pieces, Limits { budget: 40 }).choices == [0, 1, 0]
+  expect plan(pieces, Limits { budget: 50 }).choices == [0, 1, 1]
+  expect plan(pieces, Limits { budget: 60 }).choices == [0, 2, 1]
+  expect plan(pieces, Limits { budget: 99 }).choices == [2, 2, 2]
+}
+
+test "a poor first step doesn't hide a good second one" {
+  pieces = [piece([(0, 100), (10, 99), (20, 0)]), piece([(0, 100), (10, 80), (20, 70)])]
+  expect plan(pieces, Limits { budget: 20 }).choices == [2, 0]
+}
+
+test "no bytes are spent on a setting that's no better" {
+  expect plan([piece([(10, 5), (20, 5), (30, 6)])], Limits { budget: 99 }).choices == [0]
+}
