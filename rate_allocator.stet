@@ -6,6 +6,7 @@ pub module
 import ./planner/bargains
 import ./planner/menu { Menu }
 import ./planner/reach { Reach }
+import ./planner/trellis { Trellis }
 import ./rules
 
 // One way to encode a piece, as you measured it. Its size is in bytes. Its error may be in any unit
@@ -71,9 +72,12 @@ pub fn plan(pieces: [Piece], limits: Limits) -> Plan fails PlanError {
 
   menu = Menu(pieces, limits)
   reach = Reach(menu)
-  var picks = bargains.allocate(menu).picks
+  allocation = bargains.allocate(menu)
+  var picks = allocation.picks
   if not menu.allows(picks) {
-    picks = reach.walk(menu, menu.settings.map(setting => F64(setting.size)))
+    var trellis = Trellis(menu)
+    trellis.fill(menu, reach, List.filled(pieces.size, allocation.rung))
+    picks = reach.walk(menu, trellis.costs)
   }
 
   var choices = List<Size>(), total_size = 0, total_error = 0.0

@@ -102,6 +102,9 @@ fn first_unbridged_piece(menu: Menu) -> Size? {
   none
 }
 
+// Whether some start that keeps to the buffer and the jump limit ends in this pick.
+pub fn Reach.has(self, pick: Size) -> Bool { @starts[pick] < @starts[pick + 1] }
+
 // Returns a valid plan. From the last piece back, it takes the pick of least cost among those that
 // some valid start leads to. The costs decide how good the plan is, but can't make it invalid.
 pub fn Reach.walk(self, menu: Menu, costs: [F64]) -> List<Size> {

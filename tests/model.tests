@@ -70,6 +70,11 @@ pub fn Problem.all_choices(self, count: Size) -> List<List<Size>> {
   all
 }
 
+// The error of the best valid plan, if there is one.
+pub fn Problem.least_error(self) -> F64? {
+  @all_choices(@pieces.size).filter(c => @is_valid(c)).map(c => @error(c)).min_by(error => error)
+}
+
 // Up to six pieces, whose settings are in no order, with ties, gaps, and sizes and errors that have
 // nothing to do with quality.
 pub fn small_problem(edit rng: Rng) -> Problem {

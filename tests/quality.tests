@@ -1,5 +1,6 @@
+import random
 import rate_allocator { Limits, plan }
-import ./model { piece }
+import ./model { Problem, piece, small_problem }
 
 test "bytes go where they save the most error" {
   pieces = [
@@ -21,4 +22,20 @@ test "a poor first step doesn't hide a good second one" {
 
 test "no bytes are spent on a setting that's no better" {
   expect plan([piece([(10, 5), (20, 5), (30, 6)])], Limits { budget: 99 }).choices == [0]
+}
+
+test "a poor bargain is used as a step between two good ones" {
+  flat = piece([(10, 0), (11, 1), (12, 2)])
+  busy = piece([(10, 900), (50, 899), (60, 0)])
+  expect plan([flat, flat, busy, flat], Limits { budget: 999, max_jump: 1 }).choices == [0, 1, 2, 1]
+}
+
+test "with bytes to spare and no buffer, no plan within the jump limit has less error" {
+  var rng = random.new(2)
+  for _ in 0..1000 {
+    drawn = small_problem(edit rng)
+    problem = Problem { ..drawn, limits: Limits { budget: 999, max_jump: drawn.limits.max_jump } }
+    least = problem.least_error() else continue
+    expect plan(problem.pieces, problem.limits).total_error == least
+  }
 }
