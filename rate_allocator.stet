@@ -6,7 +6,7 @@ pub module
 import ./planner/bargains
 import ./planner/menu { Menu }
 import ./planner/reach { Reach }
-import ./planner/trellis { Trellis }
+import ./planner/repair
 import ./rules
 
 // One way to encode a piece, as you measured it. Its size is in bytes. Its error may be in any unit
@@ -73,11 +73,10 @@ pub fn plan(pieces: [Piece], limits: Limits) -> Plan fails PlanError {
   menu = Menu(pieces, limits)
   reach = Reach(menu)
   allocation = bargains.allocate(menu)
-  var picks = allocation.picks
-  if not menu.allows(picks) {
-    var trellis = Trellis(menu)
-    trellis.fill(menu, reach, List.filled(pieces.size, allocation.rung))
-    picks = reach.walk(menu, trellis.costs)
+  picks = if menu.allows(allocation.picks) {
+    allocation.picks
+  } else {
+    repair.repair(menu, reach, allocation).0
   }
 
   var choices = List<Size>(), total_size = 0, total_error = 0.0

@@ -18,7 +18,7 @@ pub fn Trellis.new(menu: Menu) -> Trellis {
 }
 
 // Works out the costs, with a rung of the price ladder for each piece.
-pub fn Trellis.fill(edit self, menu: Menu, reach: Reach, rungs: [Int]) {
+pub fn Trellis.fill(edit self, menu: Menu, reach: Reach, rungs: [Int], raised_by: Int = 0) {
   var scratch = List<F64>(), least = 0.0
   for piece, rung in rungs {
     (start, end) = (menu.starts[piece], menu.starts[piece + 1])
@@ -32,7 +32,7 @@ pub fn Trellis.fill(edit self, menu: Menu, reach: Reach, rungs: [Int]) {
 
     // Taking off the last piece's least cost keeps a long recording from using up the precision.
     offset = least
-    per_byte = price.at(rung)
+    per_byte = price.at(rung + raised_by)
     least = F64.infinity()
     for pick in start..end {
       setting = menu.settings[pick]
@@ -45,6 +45,22 @@ pub fn Trellis.fill(edit self, menu: Menu, reach: Reach, rungs: [Int]) {
       @costs[pick] = cost
       least = lesser(least, cost)
     }
+  }
+}
+
+// Sets `sizes` to those of the picks that cost least, whether or not they fit the buffer and
+// budget.
+pub fn Trellis.cheapest_sizes(self, menu: Menu, edit sizes: [Size]) {
+  var next = 0
+  for piece in reverse 0..sizes.size {
+    var best = 0, least = F64.infinity()
+    for pick in menu.starts[piece]..menu.starts[piece + 1] {
+      fits = piece + 1 == sizes.size or menu.can_follow(menu.settings[pick], menu.settings[next])
+      if fits and @costs[pick] < least { (best, least) = (pick, @costs[pick]) }
+    }
+
+    sizes[piece] = menu.settings[best].size
+    next = best
   }
 }
 

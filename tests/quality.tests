@@ -1,5 +1,5 @@
 import random
-import rate_allocator { Limits, plan }
+import rate_allocator { Buffer, Limits, plan }
 import ./model { Problem, piece, small_problem }
 
 test "bytes go where they save the most error" {
@@ -38,4 +38,28 @@ test "with bytes to spare and no buffer, no plan within the jump limit has less 
     least = problem.least_error() else continue
     expect plan(problem.pieces, problem.limits).total_error == least
   }
+}
+
+const halving: List<(Size, F32)> = [(10, 160), (20, 80), (30, 40), (40, 20), (50, 10)]
+
+test "a stretch that would drain the buffer shares the loss, and the rest is left alone" {
+  quiet = piece([(1, 9), (2, 0)])
+  pieces = [quiet, quiet] + List.filled(4, piece(halving)) + [quiet, quiet]
+
+  // The four busy pieces have 60 bytes from the buffer and 60 from the link.
+  buffer = Buffer { capacity: 61, initial: 61, bytes_per_second: 20 }
+  expect plan(pieces, Limits { budget: 999, buffer }).choices == [1, 1, 2, 2, 2, 2, 1, 1]
+}
+
+test "bytes that the buffer denies one stretch are spent on another" {
+  busy = piece(halving)
+  calm = piece([(0, 3), (5, 2), (10, 1.5)])
+  buffer = Buffer { capacity: 31, initial: 31, bytes_per_second: 10 }
+  expect plan([busy, busy, calm, calm], Limits { budget: 60 }).choices == [2, 2, 0, 0]
+  expect plan([busy, busy, calm, calm], Limits { budget: 60, buffer }).choices == [1, 1, 2, 2]
+}
+
+test "the cost of a ramp is spread over the recording" {
+  pieces = List.filled(6, piece(halving)) + [piece(halving, pin: 4)]
+  expect plan(pieces, Limits { budget: 200, max_jump: 1 }).choices == [1, 1, 1, 1, 2, 3, 4]
 }
