@@ -4,9 +4,10 @@
 pub module
 
 import ./planner/bargains
+import ./planner/draft { Draft }
 import ./planner/menu { Menu }
 import ./planner/reach { Reach }
-import ./planner/repair
+import ./planner/repair { Prices }
 import ./rules
 
 // One way to encode a piece, as you measured it. Its size is in bytes. Its error may be in any unit
@@ -73,15 +74,18 @@ pub fn plan(pieces: [Piece], limits: Limits) -> Plan fails PlanError {
   menu = Menu(pieces, limits)
   reach = Reach(menu)
   allocation = bargains.allocate(menu)
-  picks = if menu.allows(allocation.picks) {
-    allocation.picks
+  (picks, prices) = if menu.allows(allocation.picks) {
+    (allocation.picks, Prices.uniform(allocation.rung, pieces.size))
   } else {
-    repair.repair(menu, reach, allocation).0
+    repair.repair(menu, reach, allocation)
   }
+
+  var draft = Draft(menu, picks)
+  draft.top_up(menu, prices.rungs)
 
   var choices = List<Size>(), total_size = 0, total_error = 0.0
   for i, piece in pieces {
-    setting = menu.settings[picks[i]]
+    setting = menu.settings[draft.picks[i]]
     choices.push(piece.pin else piece.settings.find(setting) else panic("a pick is an offer"))
     total_size += setting.size
     total_error += F64(setting.error)

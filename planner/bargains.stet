@@ -21,8 +21,9 @@ data Bargain { pick: Size, rung: Int }
 // Marks a piece's smallest setting, which it gets at any price.
 const any_price = Int.max_value()
 
-// The error that each extra byte saves. `to` has to be the larger setting.
+// The error that each extra byte saves. It's infinite if `to` takes no extra bytes.
 pub fn saving_per_byte(from: Setting, to: Setting) -> F64 {
+  if to.size <= from.size { return F64.infinity() }
   (F64(from.error) - F64(to.error)) / F64(to.size - from.size)
 }
 

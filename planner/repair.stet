@@ -14,6 +14,10 @@ import ./trellis { Trellis }
 // Rungs of the price ladder. No piece's is below the common one.
 pub data Prices { common: Int, rungs: List<Int> }
 
+pub fn Prices.uniform(rung: Int, piece_count: Size) -> Prices {
+  Prices { common: rung, rungs: List.filled(piece_count, rung) }
+}
+
 // What the buffer did while a piece played. If it ran out and then filled up, it `starved`.
 type Event = steady | starved | filled
 
@@ -23,7 +27,7 @@ pub fn repair(menu: Menu, reach: Reach, allocation: Allocation) -> (List<Size>, 
   var trellis = Trellis(menu), sizes = List<Size>.filled(menu.piece_count(), 0)
 
   // Each range runs from the rung in `prices` for `width` rungs.
-  var prices = Prices { common: lowest, rungs: List.filled(menu.piece_count(), lowest) }
+  var prices = Prices.uniform(lowest, menu.piece_count())
   var width = 1 << (highest - lowest).bit_width()
   while width > 1 {
     width /= 2

@@ -75,6 +75,19 @@ pub fn Problem.least_error(self) -> F64? {
   @all_choices(@pieces.size).filter(c => @is_valid(c)).map(c => @error(c)).min_by(error => error)
 }
 
+// The choices that differ from these only in giving piece i a setting with less error.
+pub fn Problem.improvements(self, choices: [Size], i: Size) -> List<List<Size>> {
+  @alternatives(choices, i).filter(other => @chosen(other)[i].error < @chosen(choices)[i].error)
+}
+
+pub fn Problem.alternatives(self, choices: [Size], i: Size) -> List<List<Size>> {
+  List.filled_by(@pieces[i].settings.size, choice => {
+    var other = copy choices
+    other[i] = choice
+    other
+  })
+}
+
 // Up to six pieces, whose settings are in no order, with ties, gaps, and sizes and errors that have
 // nothing to do with quality.
 pub fn small_problem(edit rng: Rng) -> Problem {

@@ -63,3 +63,25 @@ test "the cost of a ramp is spread over the recording" {
   pieces = List.filled(6, piece(halving)) + [piece(halving, pin: 4)]
   expect plan(pieces, Limits { budget: 200, max_jump: 1 }).choices == [1, 1, 1, 1, 2, 3, 4]
 }
+
+test "equal bargains are bought until the budget runs out" {
+  found = plan(List.filled(100, piece(halving)), Limits { budget: 2375 })
+  expect found.total_size == 2370 and found.total_error == F64(63 * 80 + 37 * 40)
+}
+
+test "equal bargains are bought until the buffer runs out" {
+  buffer = Buffer { capacity: 101, initial: 101, bytes_per_second: 25 }
+  found = plan(List.filled(101, piece(halving)), Limits { budget: 9999, buffer })
+  expect found.total_size == 2600 and found.total_error == F64(43 * 80 + 58 * 40)
+}
+
+test "no single piece could have had less error" {
+  var rng = random.new(3)
+  for _ in 0..3000 {
+    problem = small_problem(edit rng)
+    found = plan(problem.pieces, problem.limits) catch _ { continue }
+    for i in 0..problem.pieces.size {
+      expect not problem.improvements(found.choices, i).any(other => problem.is_valid(other))
+    }
+  }
+}
