@@ -3,11 +3,10 @@
 
 pub module
 
-import ./planner/bargains
-import ./planner/draft { Draft }
+import ./planner/explain
 import ./planner/menu { Menu }
-import ./planner/reach { Reach }
-import ./planner/repair { Prices }
+import ./planner/planner
+import ./planner/price
 import ./rules
 
 // One way to encode a piece, as you measured it. Its size is in bytes. Its error may be in any unit
@@ -33,11 +32,27 @@ pub data Buffer {
 // The budget is in bytes. `max_jump` is the most that two neighbors' quality levels may differ by.
 pub data Limits { budget: Size, buffer: Buffer? = none, max_jump: Size? = none }
 
+// What decided a piece's setting. Where a limit is named, changing just this piece to a setting
+// that it would prefer breaks that limit. Others may be in the way too.
+pub table Constraint | description: Str {
+  pinned             | "it's pinned"
+  nothing_better     | "no setting has less error"
+  budget             | "a better setting would go over the budget"
+  buffer             | "a better setting would empty the buffer"
+  jump               | "a better setting would be too far from a neighbor"
+  raised_by_jump     | "a cheaper setting would be too far from a neighbor"
+}
+
 pub data Plan {
-  // For each piece, the index of its setting.
+  // For each piece, the index of its setting, and what decided it.
   choices: List<Size>,
+  constraints: List<Constraint>,
+
   total_size: Size,
   total_error: F64,
+
+  // The common price of a byte: about how much error each byte added to the budget would save.
+  price: F64,
 }
 
 // Why there's no plan. Each number is the index of a piece, except in `budget_too_small`.
@@ -72,27 +87,26 @@ pub fn plan(pieces: [Piece], limits: Limits) -> Plan fails PlanError {
   claim if succeeds { rules.all_hold(pieces, limits, result.choices) }
 
   menu = Menu(pieces, limits)
-  reach = Reach(menu)
-  allocation = bargains.allocate(menu)
-  (picks, prices) = if menu.allows(allocation.picks) {
-    (allocation.picks, Prices.uniform(allocation.rung, pieces.size))
-  } else {
-    repair.repair(menu, reach, allocation)
-  }
-
-  var draft = Draft(menu, picks)
-  draft.top_up(menu, prices.rungs)
-
-  var choices = List<Size>(), total_size = 0, total_error = 0.0
-  for i, piece in pieces {
-    setting = menu.settings[draft.picks[i]]
-    choices.push(piece.pin else piece.settings.find(setting) else panic("a pick is an offer"))
-    total_size += setting.size
-    total_error += F64(setting.error)
-  }
-
+  (draft, prices) = planner.solve(menu)
+  choices = List.filled_by(pieces.size, i => index_of(pieces[i], menu.settings[draft.picks[i]]))
   if replay(pieces, limits, choices) is not none { panic("the planner broke a rule") }
-  Plan { choices, total_size, total_error }
+
+  constraints = List<Constraint>.filled_by(pieces.size, i => {
+    if pieces[i].pin is not none { return :pinned }
+    explain.constraint_on(menu, draft, i, price.at(prices.rungs[i]))
+  })
+
+  Plan {
+    choices,
+    constraints,
+    total_size: menu.size_of(draft.picks),
+    total_error: menu.error_of(draft.picks),
+    price: price.at(prices.common),
+  }
+}
+
+fn index_of(piece: Piece, setting: Setting) -> Size {
+  piece.pin else piece.settings.find(setting) else panic("the menu only has offered settings")
 }
 
 // A rule that some choices break. The number is the index of the piece that breaks it.

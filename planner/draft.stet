@@ -26,7 +26,7 @@ pub data Obstacles { budget: Bool, buffer: Bool, jump: Bool }
 
 pub fn Draft.new(menu: Menu, take picks: List<Size>) -> Draft {
   Draft {
-    bytes_left: menu.budget - picks.sum(pick => menu.settings[pick].size),
+    bytes_left: menu.budget - menu.size_of(picks),
     levels: List.filled(picks.size, menu.initial),
     reserves: List.filled(picks.size, 0),
     picks,

@@ -88,17 +88,24 @@ pub fn Menu.refilled(self, piece: Size, left: Int) -> Int { min(left + @refills[
 // What has to be left when this piece is taken out, for the next one to find `level` bytes.
 pub fn Menu.reserve_for(self, piece: Size, level: Int) -> Int { max(level - @refills[piece], 0) }
 
+pub fn Menu.size_of(self, picks: [Size]) -> Size { picks.sum(pick => @settings[pick].size) }
+
+pub fn Menu.error_of(self, picks: [Size]) -> F64 {
+  var total = 0.0
+  for pick in picks { total += F64(@settings[pick].error) }
+  total
+}
+
 pub fn Menu.allows(self, picks: [Size]) -> Bool {
-  var level = @initial, spent = 0
+  var level = @initial
   for piece, pick in picks {
     setting = @settings[pick]
     if setting.size > level { return false }
     if piece > 0 and not @can_follow(@settings[picks[piece - 1]], setting) { return false }
     level = @refilled(piece, level - setting.size)
-    spent += setting.size
   }
 
-  spent <= @budget
+  @size_of(picks) <= @budget
 }
 
 // The run of one piece's offers that are within the jump limit of some quality.

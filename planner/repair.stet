@@ -1,15 +1,18 @@
-// Turns an allocation that breaks a limit into a valid plan, by changing the prices.
+// Repairs an allocation that breaks a limit, by changing the prices.
 //
 // The best plan has the common price everywhere, except in stretches that drain the buffer from
-// full to empty. Each of those has the higher price at which it just gets through. All the prices
-// are found by one bisection: every piece has a range that its price lies in, and a round plans the
-// recording at the middles of the ranges, plays it, and keeps the upper or lower half of each.
+// full to empty. Each of those has the higher price at which it just gets through. One search finds
+// all the prices: each round plans the recording at a trial price for every piece, plays it, and
+// raises the prices that turn out to be too low.
 
 import ./bargains { Allocation }
 import ./menu { Menu }
 import ./price
 import ./reach { Reach }
 import ./trellis { Trellis }
+
+const shortest_stride = 2 * price.rungs_per_doubling
+const most_strides = 32
 
 // Rungs of the price ladder. No piece's is below the common one.
 pub data Prices { common: Int, rungs: List<Int> }
@@ -21,54 +24,67 @@ pub fn Prices.uniform(rung: Int, piece_count: Size) -> Prices {
 // What the buffer did while a piece played. If it ran out and then filled up, it `starved`.
 type Event = steady | starved | filled
 
-// Returns valid picks, and the prices that they were chosen at.
-pub fn repair(menu: Menu, reach: Reach, allocation: Allocation) -> (List<Size>, Prices) {
+// Leaves the trellis filled at the prices that it returns.
+pub fn find_prices(
+  menu: Menu,
+  reach: Reach,
+  edit trellis: Trellis,
+  allocation: Allocation,
+) -> Prices {
   (lowest, highest) = search_range(allocation)
-  var trellis = Trellis(menu), sizes = List<Size>.filled(menu.piece_count(), 0)
-
-  // Each range runs from the rung in `prices` for `width` rungs.
   var prices = Prices.uniform(lowest, menu.piece_count())
-  var width = 1 << (highest - lowest).bit_width()
-  while width > 1 {
-    width /= 2
-    trellis.fill(menu, reach, prices.rungs, raised_by: width - 1)
-    trellis.cheapest_sizes(menu, edit sizes)
-    prices.narrow(menu, sizes, width)
+
+  // The prices climb in strides before they're bisected. Bisecting from the start would give
+  // neighbors wildly different trial prices, and the jump limit would let one distort the other.
+  var step = max(1 << ((highest - lowest) / most_strides).bit_width(), shortest_stride)
+  for _ in lowest..highest by step {
+    if not prices.raise_if_too_low(menu, reach, edit trellis, step) { break }
+  }
+
+  while step > 1 {
+    step /= 2
+    _ = prices.raise_if_too_low(menu, reach, edit trellis, step)
   }
 
   // The jump limit lets one stretch's price pull on the next, so the total may still be a little
   // over. Left to the walk, all of that would come out of the first few pieces.
-  var step = 1
   loop {
     trellis.fill(menu, reach, prices.rungs)
-    trellis.cheapest_sizes(menu, edit sizes)
-    if sizes.sum() <= menu.budget or prices.common >= highest { break }
+    if trellis.cheapest_sizes(menu).sum() <= menu.budget or prices.common >= highest { break }
     prices.common += step
     for edit rung in prices.rungs { rung = max(rung, prices.common) }
     step *= 2
   }
 
-  (reach.walk(menu, trellis.costs), prices)
+  // If the budget never pushed the price up, more bytes would be worth nothing.
+  if prices.common == lowest { prices.common = 0 }
+  prices
 }
 
 // The jump limit makes pieces move together, and such a move can be a better or worse buy than any
 // one bargain, so the range has a margin.
 fn search_range(allocation: Allocation) -> (Int, Int) {
-  margin = 8 * price.rungs_per_doubling
-
-  // Any F32 ratio.
+  // With no bargains to go by, cover all that an F32 of error can come to for each byte.
   (worst, best) = allocation.span else (price.rung_of(1e-62), price.rung_of(1e39))
-  (worst - margin, best + margin)
+  (worst - shortest_stride, best + 4 * shortest_stride)
 }
 
-// Given the sizes at the middles of the ranges, moves a range up by `half` if its price was too
-// low.
-fn Prices.narrow(edit self, menu: Menu, sizes: [Size], half: Int) {
+// Tries each piece at `step - 1` rungs above its price, and raises by `step` those for which even
+// that is too low. Returns whether there were any.
+fn Prices.raise_if_too_low(
+  edit self,
+  menu: Menu,
+  reach: Reach,
+  edit trellis: Trellis,
+  step: Int,
+) -> Bool {
+  trellis.fill(menu, reach, @rungs, raised_by: step - 1)
+  sizes = trellis.cheapest_sizes(menu)
   (events, total) = @play(menu, sizes)
   is_over_budget = total > menu.budget
 
   // A price was too low if the buffer starves before it next fills.
-  var is_too_low = false, next_rung = @common
+  var is_too_low = false, next_rung = @common, has_raised = false
   for piece in reverse 0..sizes.size {
     rung = @rungs[piece]
     if next_rung != rung { is_too_low = next_rung > rung }
@@ -78,15 +94,20 @@ fn Prices.narrow(edit self, menu: Menu, sizes: [Size], half: Int) {
       :filled => is_too_low = false
     }
 
-    if is_too_low or (is_over_budget and rung == @common) { @rungs[piece] += half }
+    if is_too_low or (is_over_budget and rung == @common) {
+      @rungs[piece] += step
+      has_raised = true
+    }
+
     next_rung = rung
   }
 
-  if is_over_budget { @common += half }
+  if is_over_budget { @common += step }
+  has_raised
 }
 
 // Plays the sizes through the buffer. It also returns the bytes that the plan would take if the
-// common price stayed at its middle, and every dearer stretch came to use just what it's sent.
+// common price stayed as it was tried, and every dearer stretch came to use just what it's sent.
 fn Prices.play(self, menu: Menu, sizes: [Size]) -> (List<Event>, i128) {
   var events = List<Event>.filled(sizes.size, :steady), level = menu.initial, total = i128(0)
   for piece, size in sizes {

@@ -48,10 +48,9 @@ pub fn Trellis.fill(edit self, menu: Menu, reach: Reach, rungs: [Int], raised_by
   }
 }
 
-// Sets `sizes` to those of the picks that cost least, whether or not they fit the buffer and
-// budget.
-pub fn Trellis.cheapest_sizes(self, menu: Menu, edit sizes: [Size]) {
-  var next = 0
+// The sizes of the picks that cost least, whether or not they fit the buffer and the budget.
+pub fn Trellis.cheapest_sizes(self, menu: Menu) -> List<Size> {
+  var sizes = List<Size>.filled(menu.piece_count(), 0), next = 0
   for piece in reverse 0..sizes.size {
     var best = 0, least = F64.infinity()
     for pick in menu.starts[piece]..menu.starts[piece + 1] {
@@ -62,6 +61,8 @@ pub fn Trellis.cheapest_sizes(self, menu: Menu, edit sizes: [Size]) {
     sizes[piece] = menu.settings[best].size
     next = best
   }
+
+  sizes
 }
 
 // Sets each of a piece's costs to the least among the last piece's picks that it can follow.

@@ -1,0 +1,33 @@
+// Made-up measurements of a video, for the demo, the benchmark and the tests.
+
+import random
+import rate_allocator { Piece, Setting }
+
+// Pieces of one second, in scenes that differ in how many bytes they take and how much errors show.
+// Each quality level is about half as large again as the last, with about half the error. A typical
+// piece takes `base_size` bytes at level 0. `noise` is how far measurements stray from that
+// pattern, and from about 0.2 a higher level is sometimes smaller or worse.
+pub fn footage(seed: Int, count: Size, levels: Size, base_size: F64, noise: F64) -> List<Piece> {
+  var rng = random.new(seed), pieces = List<Piece>(), motion = 0.0, detail = 0.0
+  for _ in 0..count {
+    if rng.chance(0.06) { (motion, detail) = (0.5 * rng.normal(), 0.8 * rng.normal()) }
+    difficulty = (motion + 0.3 * rng.normal()).clamp(-1.2, 1.2).exp()
+    var size = base_size * difficulty, error = 1000.0 * difficulty * detail.exp()
+    var settings = List<Setting>()
+    for quality in 0..levels {
+      measured_size = (size * (1.0 + noise * (2.0 * rng.float() - 1.0))).to_int(0, 1 << 56)
+      settings.push(Setting {
+        quality: i32(quality),
+        size: measured_size else panic("the levels are too large"),
+        error: F32(error * (1.0 + noise * (2.0 * rng.float() - 1.0))),
+      })
+
+      size *= 1.5
+      error *= 0.55
+    }
+
+    pieces.push(Piece { duration: 1000, settings })
+  }
+
+  pieces
+}

@@ -1,0 +1,67 @@
+import random
+import rate_allocator { Buffer, Constraint, Limits, plan }
+import ./model { Problem, piece, small_problem }
+
+const halving: List<(Size, F32)> = [(10, 160), (20, 80), (30, 40), (40, 20), (50, 10)]
+
+fn is_true_of(problem: Problem, choices: [Size], i: Size, constraint: Constraint) -> Bool {
+  if problem.pieces[i].pin is not none { return constraint == :pinned }
+  better = problem.improvements(choices, i)
+  match constraint {
+    :pinned => false
+    :nothing_better => better.is_empty()
+    :budget => better.any(other => problem.size(other) > problem.limits.budget)
+    :buffer => better.any(other => problem.starves(other))
+    :jump => better.any(other => problem.lurches(other))
+    :raised_by_jump => problem.alternatives(choices, i)
+      .any(other => problem.size(other) < problem.size(choices) and problem.lurches(other))
+  }
+}
+
+test "a limit that's blamed is really in the way" {
+  var rng = random.new(4), seen = Set<Constraint>()
+  for _ in 0..3000 {
+    problem = small_problem(edit rng)
+    found = plan(problem.pieces, problem.limits) catch _ { continue }
+    expect found.constraints.size == problem.pieces.size
+    for i, constraint in found.constraints {
+      expect is_true_of(problem, found.choices, i, constraint)
+      seen.add(constraint)
+    }
+  }
+
+  expect seen == Set.of(Constraint.all)
+}
+
+test "the budget is blamed, at the price of the first bargain that it can't afford" {
+  found = plan([piece(halving), piece([(5, 90), (10, 0)])], Limits { budget: 35 })
+  expect found.constraints == [:budget, :nothing_better]
+  expect 4.0 < found.price < 4.02
+}
+
+test "the buffer is blamed only in the stretch that drains it" {
+  calm = piece([(1, 9), (9, 8)])
+  buffer = Buffer { capacity: 41, initial: 41, bytes_per_second: 20 }
+  found = plan([calm, piece(halving), piece(halving), calm], Limits { budget: 62, buffer })
+  expect found.constraints == [:budget, :buffer, :buffer, :budget]
+}
+
+test "a low pin holds its neighbors down" {
+  pieces = [piece(halving, pin: 0)] + List.filled(2, piece(halving))
+  found = plan(pieces, Limits { budget: 999, max_jump: 2 })
+  expect found.choices == [0, 2, 4]
+  expect found.constraints == [:pinned, :jump, :nothing_better]
+}
+
+test "a high pin holds its neighbors up" {
+  pieces = List.filled(4, piece(halving)) + [piece(halving, pin: 4)]
+  found = plan(pieces, Limits { budget: 160, max_jump: 1 })
+  expect found.choices == [1, 1, 2, 3, 4]
+  expect found.constraints == [:budget, :budget, :raised_by_jump, :raised_by_jump, :pinned]
+}
+
+test "bytes have no price if the budget isn't what holds the plan back" {
+  buffer = Buffer { capacity: 31, initial: 31, bytes_per_second: 20 }
+  limits = Limits { budget: 999, buffer: each(none, some(buffer)) }
+  expect plan(List.filled(3, piece(halving)), limits).price == 0.0
+}

@@ -1,0 +1,88 @@
+// Compares plans for recordings that are too long to search with a bound that no plan can beat.
+
+import rate_allocator { Buffer, Limits, plan }
+import ../demo/footage { footage }
+import ./model { Problem }
+
+// The least that error + price * size can add up to within the buffer and the jump limit, less the
+// price of the budget. No valid plan has less error than that, whatever the price. It tracks every
+// level of the buffer, and takes the pieces to last a second, with qualities that count up from 0.
+fn error_bound(problem: Problem, price: F64) -> F64 {
+  buffer = problem.limits.buffer else panic("the problem needs a buffer")
+  max_jump = problem.limits.max_jump else panic("the problem needs a jump limit")
+  levels = problem.pieces[0].settings.size
+  unreached = List.filled(levels, List.filled(buffer.capacity + 1, F64.infinity()))
+
+  var costs = copy unreached
+  for edit by_level in costs { by_level[buffer.initial] = 0.0 }
+  for piece in problem.pieces {
+    var next = copy unreached
+    for quality, setting in piece.settings {
+      cost = F64(setting.error) + price * F64(setting.size)
+      for last in max(quality - max_jump, 0)..min(quality + max_jump + 1, levels) {
+        for level in setting.size + 1..=buffer.capacity {
+          after = min(level - setting.size + buffer.bytes_per_second, buffer.capacity)
+          next[quality][after] = min(next[quality][after], costs[last][level] + cost)
+        }
+      }
+    }
+
+    costs = next
+  }
+
+  var least = F64.infinity()
+  for by_level in costs {
+    for cost in by_level { least = min(least, cost) }
+  }
+
+  least - price * F64(problem.limits.budget)
+}
+
+// The bound is concave in the price, so a ternary search finds the tightest.
+fn tightest_bound(problem: Problem) -> F64 {
+  var low = 0.0, high = 40.0, best = error_bound(problem, 0.0)
+  for _ in 0..8 {
+    (a, b) = (0.55 * low + 0.45 * high, 0.45 * low + 0.55 * high)
+    (at_a, at_b) = (error_bound(problem, a), error_bound(problem, b))
+    best = max(best, max(at_a, at_b))
+    if at_a < at_b { low = a } else { high = b }
+  }
+
+  best
+}
+
+// How much more error the plan has than the bound, as a fraction.
+fn gap(capacity: Size, max_jump: Size, budget: Size, noise: F64) -> F64 {
+  buffer = Buffer { capacity, initial: capacity, bytes_per_second: 25 }
+  pieces = footage(capacity + max_jump + budget, 200, 6, 6.0, noise)
+  problem = Problem { pieces, limits: Limits { budget, buffer, max_jump } }
+  plan(pieces, problem.limits).total_error / tightest_bound(problem) - 1.0
+}
+
+// These buffers hold under 4 and 10 seconds, which is where rounding to whole settings costs most.
+test "plans have close to the least possible error" {
+  set_time_limit(120s)
+  var total = 0.0, count = 0
+  for capacity in [90, 240] {
+    for budget in [3600, 4800, 9000] {
+      for (max_jump, noise) in [(1, 0.05), (1, 0.4), (2, 0.05), (2, 0.4)] {
+        found = gap(capacity, max_jump, budget, noise)
+        expect -1e-9 <= found <= 0.05
+        total += found
+        count += 1
+      }
+    }
+  }
+
+  expect total / F64(count) <= 0.015
+}
+
+test "with no jumps allowed, the plan is the best level that fits" {
+  buffer = Buffer { capacity: 700, initial: 700, bytes_per_second: each(15, 25, 60) }
+  limits = Limits { budget: each(2500, 3600, 4800, 9000), buffer, max_jump: 0 }
+  problem = Problem { pieces: footage(each(0..5), 200, 6, 6.0, 0.05), limits }
+
+  fitting =
+    List.filled_by(6, level => List<Size>.filled(200, level)).filter(c => problem.is_valid(c))
+  expect plan(problem.pieces, limits).choices == fitting.min_by(c => problem.error(c))
+}
