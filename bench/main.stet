@@ -1,7 +1,8 @@
-// Times the planner on a million pieces with eight settings each.
+// Times the planner on a million pieces of several kinds. The footage has eight settings a piece.
 
 import rate_allocator { Buffer, Limits, Piece, plan }
 import ../demo/footage { footage }
+import ./shapes
 
 const count = 1_000_000
 
@@ -31,4 +32,15 @@ fn main() {
   pieces = footage(2, count, 8, 8000.0, 0.6)
   for i in 500..count by 1000 { pieces[i].pin = 3 }
   time("noisy, with pins", pieces, limits)
+
+  // Shapes that would take quadratic time if the planner were less careful.
+  pieces.clear()
+  steady = Buffer { capacity: 10 * count, initial: 10 * count, bytes_per_second: 1000 }
+  time("forks", shapes.forks(count / 3), Limits {
+    budget: count * count,
+    buffer: steady,
+    max_jump: 1,
+  })
+
+  time("staircase", shapes.staircase(count), Limits { budget: count / 2, max_jump: 1 })
 }

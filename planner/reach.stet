@@ -16,18 +16,28 @@ pub type Reach { states: List<State>, starts: List<Size> }
 
 // Fails if the menu has no valid plan.
 pub fn Reach.new(menu: Menu) -> Reach fails PlanError {
-  reach = explore(menu)
-  if menu.piece_count() > 0 {
-    last = reach.states[reach.starts[menu.starts[menu.piece_count() - 1]]..]
-    cheapest =
-      last.min_by(state => state.spent) else panic("explore leaves no piece without a state")
-    if cheapest.spent > menu.budget { fail :budget_too_small(cheapest.spent) }
+  // Contrived sizes can give each pick as many states as there are pieces before it. A few are
+  // nearly always enough to find a plan, so the rest are only kept if the budget calls for them.
+  var width = 4
+  loop {
+    (reach, is_complete) = explore(menu, width)
+    needed = reach.least_size(menu)
+    if needed <= menu.budget { return reach }
+    if is_complete { fail :budget_too_small(needed) }
+    width *= 4
   }
-
-  reach
 }
 
-fn explore(menu: Menu) -> Reach fails PlanError {
+fn Reach.least_size(self, menu: Menu) -> Int {
+  if menu.piece_count() == 0 { return 0 }
+  last = @states[@starts[menu.starts[menu.piece_count() - 1]]..]
+  last.min_by(state => state.spent)?.spent else panic("explore leaves no piece without a state")
+}
+
+// Keeps up to `width` states for each pick, and says whether that was all of them. The one with the
+// fullest buffer is always kept, so a failure here doesn't depend on the width.
+fn explore(menu: Menu, width: Size) -> (Reach, Bool) fails PlanError {
+  var is_complete = true
   var states = List<State>(), starts: List<Size> = [0], entering = List<State>()
   states.reserve(menu.settings.size)
   starts.reserve(menu.settings.size)
@@ -48,6 +58,11 @@ fn explore(menu: Menu) -> Reach fails PlanError {
               ..state,
               level: menu.refilled(piece - 1, state.level),
             })
+          }
+
+          if entering.size > width {
+            entering.remove_range(width - 1, entering.size - 1)
+            is_complete = false
           }
         }
       }
@@ -70,7 +85,7 @@ fn explore(menu: Menu) -> Reach fails PlanError {
     }
   }
 
-  Reach { states, starts }
+  (Reach { states, starts }, is_complete)
 }
 
 // Adds a state unless another beats it, and drops those that it beats. Along the list, both the

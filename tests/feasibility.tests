@@ -1,5 +1,6 @@
 import random
 import rate_allocator { Buffer, Limits, Piece, PlanError, Setting, plan }
+import ../bench/shapes { forks }
 import ./model { Problem, piece, small_problem }
 
 // The refusal that a problem deserves, found by trying every choice.
@@ -70,25 +71,16 @@ test "a pin forces a ramp, which the budget has to pay for" {
   expect plan(pieces, Limits { budget: 119, max_jump: 1 }) fails :budget_too_small(120)
 }
 
-// With a jump limit of 1 and `rate` bytes a second, there are two ways through these pieces. The
-// steady one leaves the buffer as it was. The other saves a byte, but ends in a burst, so a buffer
-// that was full is left low.
-fn fork(rate: Size) -> List<Piece> {
-  offer = Setting { quality: 1, size: rate, error: 1 }
-  steady = Setting { ..offer, quality: 2 }
-  [
-    Piece { duration: 1000, settings: [Setting { ..offer, quality: 0, size: 0 }, steady] },
-    Piece {
-      duration: 1000,
-      settings: [Setting { ..offer, quality: 0, size: 2 * rate - 1 }, steady],
-    },
-    Piece { duration: 1000, settings: [offer] },
-  ]
-}
+// Each fork saves a byte if it takes the burst. Bursting in the last m of them saves m bytes and
+// leaves the buffer 2m low, so every m is a different trade, and the last piece decides which fit.
+test "the least budget is exact when there are many ways to trade bytes for buffer" {
+  (count, bursts) = (40, each(0, 1, 3, 4, 17, 39, 40))
+  last_size = 999 - 2 * bursts
+  pieces = forks(count) + [piece([(last_size, 0)])]
+  needed = 9 * count * (count + 1) / 2 - bursts + last_size
 
-test "a dearer start is kept when the cheaper one would starve later" {
-  buffer = Buffer { capacity: 30, initial: 30, bytes_per_second: 10 }
-  limits = Limits { budget: 0, buffer, max_jump: 1 }
-  expect plan(fork(10) + [piece([(20, 0)])], limits) fails :budget_too_small(29 + 20)
-  expect plan(fork(10) + [piece([(21, 0)])], limits) fails :budget_too_small(30 + 21)
+  buffer = Buffer { capacity: 1000, initial: 1000, bytes_per_second: 1000 }
+  limits = Limits { budget: needed, buffer, max_jump: 1 }
+  expect plan(pieces, limits).total_size == needed
+  expect plan(pieces, Limits { ..limits, budget: needed - 1 }) fails :budget_too_small(needed)
 }

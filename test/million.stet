@@ -1,0 +1,28 @@
+// Plans a million pieces under every limit at once.
+
+import rate_allocator { Buffer, Limits, plan }
+import ../demo/footage { footage }
+
+const count = 1_000_000
+
+data Shortfall { what: Text }
+
+fn main() {
+  var pieces = footage(2, count, 8, 8000.0, 0.3)
+  for i in 500..count by 1000 { pieces[i].pin = 2 }
+  buffer = Buffer { capacity: 600_000, initial: 400_000, bytes_per_second: 60_000 }
+  limits = Limits { budget: 50_000 * count, buffer, max_jump: 1 }
+
+  start = Clock.monotonic()
+  found = plan(pieces, limits)
+  Console.print("planned {count} pieces in {Clock.monotonic() - start}")
+
+  if limits.budget - found.total_size > 100_000 { fail Shortfall { what: "bytes were left over" } }
+
+  // The footage is alike throughout, so neither end should have paid for a slip in the prices.
+  for part in [found.choices[..1000], found.choices[count - 1000..]] {
+    if part.sum() < 3000 {
+      fail Shortfall { what: "one end of the recording was starved" }
+    }
+  }
+}
