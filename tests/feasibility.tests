@@ -40,6 +40,56 @@ test "there's a valid plan whenever one exists, and otherwise the exact reason" 
   expect 1000 < planned < 2500
 }
 
+const extreme_sizes: List<Size> = [0, 1, 2, 1 << 32, (1 << 53) + 1]
+const extreme_counts: List<Size> = [0, 1, 3, 1 << 32, 1 << 54, 1 << 56]
+const extreme_errors: List<F32> = [F32.min_value(), -1, 0, 1e-45, 1, 1e30, F32.max_value()]
+const extreme_qualities: List<i32> = [i32.min_value(), 0, 1, i32.max_value()]
+
+fn one_of<T: Copy>(edit rng: random.Rng, items: [T]) -> T { items[rng.below(items.size)] }
+
+test "numbers at the ends of their ranges are planned or refused like any others" {
+  var rng = random.new(5), planned = 0
+  for _ in 0..3000 {
+    var pieces = List<Piece>()
+    for _ in 0..4 {
+      settings = List.filled_by(3, _ => Setting {
+        quality: one_of(edit rng, extreme_qualities),
+        size: one_of(edit rng, extreme_sizes),
+        error: one_of(edit rng, extreme_errors),
+      })
+
+      pieces.push(Piece { duration: one_of(edit rng, extreme_counts), settings })
+    }
+
+    capacity = one_of(edit rng, extreme_counts)
+    buffer = Buffer {
+      capacity,
+      initial: one_of(edit rng, [capacity, capacity / 2]),
+      bytes_per_second: one_of(edit rng, extreme_counts),
+      ticks_per_second: one_of(edit rng, [1, 1 << 56]),
+    }
+
+    limits = Limits {
+      budget: one_of(edit rng, extreme_counts),
+      buffer,
+      max_jump: one_of(edit rng, extreme_counts),
+    }
+
+    problem = Problem { pieces, limits }
+    found = plan(pieces, limits) catch refusal {
+      expect expected_refusal(problem) == refusal
+      continue
+    }
+
+    expect problem.is_valid(found.choices)
+      and found.total_error.is_finite()
+      and found.price.is_finite()
+    planned += 1
+  }
+
+  expect planned > 300
+}
+
 test "any input gets a valid plan or a refusal" (pieces: List<Piece>, limits: Limits) {
   found = plan(pieces, limits) catch _ { return }
   expect found.choices.size == pieces.size
