@@ -14,3 +14,12 @@
 5. A piece that I pinned keeps its setting.
 6. I'm only told that there's no plan when there really is none.
 7. A limit that's blamed for a piece's setting really does stand in its way.
+
+## Other rules
+- A malformed piece is refused even if its pin would avoid the fault, as with a NaN error on another of its settings.
+- If there's no plan for several reasons, the jump limit is reported first, then the buffer, then the budget.
+- Of two settings with the same error, a piece gets the smaller if the limits allow it.
+- The link delivers whole bytes, and carries any part of one over to the next piece.
+- `plan` refuses a buffer that starts with more than its capacity. `replay` treats it as full.
+- A recording whose largest settings add up to 2^56 bytes or more is refused, since its total wouldn't fit in a Size.
+- The same input always gives the same plan.

@@ -24,6 +24,11 @@ test "no bytes are spent on a setting that's no better" {
   expect plan([piece([(10, 5), (20, 5), (30, 6)])], Limits { budget: 99 }).choices == [0]
 }
 
+test "a repaired plan spends no bytes on a setting that's no better" {
+  pieces = [piece([(1, 0)]), piece([(20, 5), (10, 5), (1, 0)])]
+  expect plan(pieces, Limits { budget: 99, max_jump: 1 }).choices == [0, 1]
+}
+
 test "a poor bargain is used as a step between two good ones" {
   flat = piece([(10, 0), (11, 1), (12, 2)])
   busy = piece([(10, 900), (50, 899), (60, 0)])
