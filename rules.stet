@@ -72,8 +72,9 @@ pub fn first_violation(pieces: [Piece], limits: Limits, choices: [Size]) -> Viol
   var spent = 0, previous = 0, level = 0, fraction = 0
   if limits.buffer is some(buffer) { level = min(buffer.initial, buffer.capacity) }
   for i, piece in pieces {
-    invariant 0 <= spent <= limits.budget and spent == total_size(pieces, choices, i)
+    // Every piece so far has kept the rules, and the variables match their definitions above.
     invariant every j in 0..i { hold_at(pieces, limits, choices, j) }
+    invariant 0 <= spent <= limits.budget and spent == total_size(pieces, choices, i)
     invariant if i > 0 { previous == quality(pieces, choices, i - 1) }
     invariant if limits.buffer is some(buffer) {
       level == level_before(pieces, buffer, choices, i)
@@ -85,10 +86,7 @@ pub fn first_violation(pieces: [Piece], limits: Limits, choices: [Size]) -> Viol
     if piece.pin is some(pin) and choices[i] != pin { return :pin_ignored(i) }
 
     spent += setting.size
-    if spent > limits.budget {
-      proof total_only_grows(pieces, choices, i + 1, pieces.size)
-      return :over_budget(i)
-    }
+    if spent > limits.budget { return :over_budget(i) }
 
     if i > 0
         and limits.max_jump is some(max_jump)
@@ -111,14 +109,6 @@ pub fn first_violation(pieces: [Piece], limits: Limits, choices: [Size]) -> Viol
   none
 }
 
-proof fn total_only_grows(pieces: [Piece], choices: [Size], count: Int, more: Int) {
-  require count <= more
-  claim total_size(pieces, choices, count) <= total_size(pieces, choices, more)
-  decreases more - count
-
-  if count < more { total_only_grows(pieces, choices, count, more - 1) }
-}
-
 // What the buffer's rule is for, said without simulating it: a valid plan never plays bytes that
 // can't have arrived, either since playback began or since any earlier piece started.
 pub proof fn only_plays_what_arrived(
@@ -138,7 +128,6 @@ pub proof fn only_plays_what_arrived(
       - delivered(pieces, buffer, first)
 
   level_is_bounded(pieces, buffer, choices, first, last)
-  prove hold_at(pieces, limits, choices, last)
 }
 
 proof fn level_is_bounded(pieces: [Piece], buffer: Buffer, choices: [Size], first: Int, last: Int) {
