@@ -31,3 +31,23 @@ pub fn footage(seed: Int, count: Size, levels: Size, base_size: F64, noise: F64)
 
   pieces
 }
+
+// Footage of eight levels, with a key frame of five times the size every few dozen pieces, and a
+// pin on about one piece in a thousand.
+pub fn video(seed: Int, count: Size, noise: F64) -> List<Piece> {
+  var rng = random.new(seed + 1), pieces = footage(seed, count, 8, 8000.0, noise), next_key = 0
+  for i, edit piece in pieces {
+    is_key = i == next_key
+    if is_key {
+      for edit setting in piece.settings { setting.size *= 5 }
+      next_key += 24 + rng.below(36)
+    }
+
+    // Pins that were higher or closer together could leave no plan.
+    if i % 10 == 5 and rng.chance(0.01) {
+      piece.pin = if is_key { 0 } else { rng.below(4) }
+    }
+  }
+
+  pieces
+}
