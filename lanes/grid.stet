@@ -1,0 +1,263 @@
+// A recording that's laid out so that vector code can work on 16 parts of it at once.
+//
+// The recording is cut into 16 equal lanes, which lie side by side. So a row has one piece from
+// each lane, and the next row has the pieces that follow them. The rows are grouped into tiles,
+// which threads share out. One lane of one tile is a strip.
+//
+// Blank pieces in front of the recording fill out the first lane. They offer every level, with no
+// size or error, and no bytes arrive while they play.
+
+import parallel
+import ../rate_allocator { Buffer, Limits, Piece, Setting }
+
+pub const lanes = 16
+pub type Ints = [i32; lanes]
+pub type Floats = [F64; lanes]
+
+// A set of levels fits in 16 bits.
+pub const most_levels = 16
+
+// Sizes, durations and the buffer have to be under this, so that two add up within an i32.
+const largest = 1 << 30
+
+// How many pieces the ladder is read from.
+const surveyed = 256
+
+// One level of one row. A piece that doesn't offer the level has an infinite error there.
+pub data Offers { sizes: Ints, errors: [F32; lanes] }
+
+pub data Tile {
+  // Each row's levels, in order. A pinned piece offers only the pinned one.
+  offers: List<Offers>,
+
+  // The bytes that arrive while each piece plays.
+  refills: List<Ints>,
+
+  // The indexes of the pinned pieces.
+  pins: List<Size>,
+}
+
+// The levels from `start` up to `end`.
+pub data Window { start: Size, end: Size }
+
+pub data Grid {
+  tiles: List<Tile>,
+
+  // The rows in a tile, and the blank pieces.
+  height: Size,
+  blanks: Size,
+
+  // The ladder of qualities that the pieces share. A level is an index into it.
+  qualities: List<i32>,
+
+  // For each level, those that are within the jump limit of it.
+  windows: List<Window>,
+
+  // Whether every piece lists the whole ladder in order, so that a level is also a choice.
+  is_in_order: Bool,
+
+  // These two leave out the byte that has to stay in the buffer, so a level of 0 is still safe.
+  capacity: i32,
+  initial: i32,
+
+  budget: Size,
+}
+
+// A tile as it's first read, with durations in place of its refills.
+data Reading { tile: Tile, ticks: [Int; lanes], is_in_order: Bool }
+
+data DoesNotFit {}
+
+// Returns none if the pieces don't share a short ladder, a number is too large for a lane, or the
+// input is malformed.
+pub fn Grid.of(pieces: [Piece], limits: Limits, height: Size) -> Grid? {
+  // Having no buffer is like having one that holds any piece, and refills at once.
+  buffer = limits.buffer else Buffer { capacity: largest, initial: largest, bytes_per_second: 0 }
+  if not (0 < buffer.initial <= buffer.capacity <= largest) { return none }
+
+  qualities = ladder_of(pieces.first_items(surveyed))
+  if not (0 < qualities.size <= most_levels) { return none }
+
+  // Totals have to be exact in an F64.
+  size_limit = min(largest, (1 << 53) / pieces.size)
+  count = pieces.size.ceil_div(lanes * height)
+  blanks = count * lanes * height - pieces.size
+  var readings = parallel.filled_by(count, tile => {
+    read_tile(pieces, qualities, tile * height - blanks, count * height, height, size_limit)
+  }) catch _ {
+    return none
+  }
+
+  if limits.buffer is none {
+    for edit reading in readings { reading.tile.refills.fill([largest - 1; lanes]) }
+  } else {
+    turn_into_refills(edit readings, buffer)
+  }
+
+  is_in_order = readings.all(reading => reading.is_in_order)
+  var tiles = List<Tile>()
+  for reading in take readings { tiles.push(take reading.tile) }
+  Grid {
+    tiles,
+    height,
+    blanks,
+    windows: qualities.map(quality => window_of(qualities, quality, limits.max_jump)),
+    qualities,
+    is_in_order,
+    capacity: i32(buffer.capacity - 1),
+    initial: i32(buffer.initial - 1),
+    budget: limits.budget,
+  }
+}
+
+fn ladder_of(pieces: [Piece]) -> List<i32> {
+  var qualities = List<i32>()
+  for piece in pieces {
+    for setting in piece.settings {
+      if qualities.size <= most_levels { qualities.push_unique(setting.quality) }
+    }
+  }
+
+  qualities.sorted()
+}
+
+fn window_of(qualities: [i32], quality: Int, max_jump: Size?) -> Window {
+  jump = max_jump else return Window { start: 0, end: qualities.size }
+  Window {
+    start: qualities.count(other => other < quality - jump),
+    end: qualities.count(other => other <= quality + jump),
+  }
+}
+
+// The first lane starts at piece `first`, which is negative for a blank.
+fn read_tile(
+  pieces: [Piece],
+  qualities: [i32],
+  first: Int,
+  lane_length: Size,
+  height: Size,
+  size_limit: Int,
+) -> Reading fails DoesNotFit {
+  levels = qualities.size
+  var offers = List.filled(height * levels, Offers { sizes: [0; lanes], errors: [0; lanes] })
+  var durations = List<Ints>.filled(height, [0; lanes]), ticks = [0; lanes]
+  var pins = List<Size>(), is_in_order = true
+  for row in 0..height {
+    edit slots = offers[row * levels..(row + 1) * levels]
+    for lane in 0..lanes {
+      index = first + lane * lane_length + row
+      if index < 0 { continue }
+      pieces.prefetch(index + 6)
+      if pieces.get(index + 2) is some(later) {
+        for k in 0..later.settings.size by 4 { later.settings.prefetch(k) }
+      }
+
+      piece = pieces[index]
+      if piece.duration >= largest { fail DoesNotFit {} }
+      durations[row][lane] = i32(piece.duration)
+      ticks[lane] += piece.duration
+
+      if not place_in_order(piece.settings, qualities, size_limit, edit slots, lane) {
+        place_by_quality(piece.settings, qualities, size_limit, edit slots, lane)
+        is_in_order = false
+      }
+
+      if piece.pin is some(pin) {
+        pinned = piece.settings.get(pin) else fail DoesNotFit {}
+        for level, quality in qualities {
+          if quality != pinned.quality { slots[level].errors[lane] = F32.infinity() }
+        }
+
+        pins.push(index)
+      }
+    }
+  }
+
+  Reading { tile: Tile { offers, refills: durations, pins }, ticks, is_in_order }
+}
+
+// Returns false, and leaves the lane half done, unless the settings are just the ladder's.
+inline fn place_in_order(
+  settings: [Setting],
+  qualities: [i32],
+  size_limit: Int,
+  edit slots: [Offers],
+  lane: Size,
+) -> Bool {
+  if settings.size != qualities.size { return false }
+  for level, setting in settings {
+    if setting.quality != qualities[level] or not fits(setting, size_limit) { return false }
+    slots[level].sizes[lane] = i32(setting.size)
+    slots[level].errors[lane] = setting.error
+  }
+
+  true
+}
+
+fn place_by_quality(
+  settings: [Setting],
+  qualities: [i32],
+  size_limit: Int,
+  edit slots: [Offers],
+  lane: Size,
+) fails DoesNotFit {
+  if settings.is_empty() { fail DoesNotFit {} }
+  for edit slot in slots { slot.errors[lane] = F32.infinity() }
+  for setting in settings {
+    edit slot = slots[qualities.find(setting.quality) else fail DoesNotFit {}]
+    if slot.errors[lane].is_finite() or not fits(setting, size_limit) { fail DoesNotFit {} }
+    slot.sizes[lane] = i32(setting.size)
+    slot.errors[lane] = setting.error
+  }
+}
+
+fn fits(setting: Setting, size_limit: Int) -> Bool {
+  setting.size < size_limit and setting.error.is_finite()
+}
+
+fn turn_into_refills(edit readings: [Reading], buffer: Buffer) {
+  // First, each strip's ticks become the tick at which it starts.
+  var now = 0
+  for lane in 0..lanes {
+    for edit reading in readings { now += replace(edit reading.ticks[lane], now) }
+  }
+
+  readings.parallel_each((_, edit reading) => {
+    for lane, start in reading.ticks {
+      var remainder = delivery(buffer, start).1, duration = 0, bytes = 0, fraction = 0
+      for edit row in reading.tile.refills {
+        if row[lane] != duration {
+          duration = row[lane]
+          (bytes, fraction) = delivery(buffer, duration)
+        }
+
+        carry = Int(remainder + fraction >= buffer.ticks_per_second)
+        remainder += fraction - carry * buffer.ticks_per_second
+        row[lane] = i32(min(bytes + carry, buffer.capacity - 1))
+      }
+    }
+  })
+}
+
+// The whole bytes that arrive in some ticks, up to a bufferful, and the part of one that's left.
+fn delivery(buffer: Buffer, ticks: Int) -> (Int, Int) {
+  due = i128(ticks) * buffer.bytes_per_second
+  bytes = due / buffer.ticks_per_second
+  (Int(min(bytes, buffer.capacity)), Int(due - bytes * buffer.ticks_per_second))
+}
+
+pub fn Grid.levels(self) -> Size { @qualities.size }
+
+// The index in the recording of a strip's first piece. It's negative for a blank.
+pub fn Grid.start_of(self, tile: Size, lane: Size) -> Int {
+  (lane * @tiles.size + tile) * @height - @blanks
+}
+
+pub inline fn Grid.row(self, tile: Size, row: Size) -> [Offers] {
+  @tiles[tile].offers[row * @qualities.size..(row + 1) * @qualities.size]
+}
+
+// One piece's setting at a level. Its quality is the level.
+pub inline fn setting_at(row: [Offers], level: Size, lane: Size) -> Setting {
+  Setting { quality: i32(level), size: row[level].sizes[lane], error: row[level].errors[lane] }
+}

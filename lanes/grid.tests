@@ -1,0 +1,48 @@
+import random
+import ../planner/menu { Menu }
+import ../tests/ladders { ladder_problem }
+import ../tests/model { piece }
+
+test "a grid has the same settings and refills as a menu" {
+  var rng = random.new(6)
+  for _ in 0..100 {
+    problem = ladder_problem(edit rng, 100)
+    grid = Grid.of(problem.pieces, problem.limits, 2) else panic("a ladder fits")
+    menu = Menu(problem.pieces, problem.limits)
+    for i in 0..problem.pieces.size {
+      strip = (i + grid.blanks) / 2
+      (tile, lane, row) = (strip % grid.tiles.size, strip / grid.tiles.size, (i + grid.blanks) % 2)
+      settings = List.filled_by(grid.levels(), level => Setting {
+        ..setting_at(grid.row(tile, row), level, lane),
+        quality: grid.qualities[level],
+      })
+
+      expect settings.filter(setting => setting.error.is_finite()) == menu.offers(i)
+      if problem.limits.buffer is not none {
+        expect grid.tiles[tile].refills[row][lane] == min(menu.refills[i], menu.capacity)
+      }
+    }
+  }
+}
+
+test "a recording that doesn't fit the lanes has no grid" {
+  good = piece([(1, 1)])
+  odd = each(
+    piece([]),
+    piece([(1, 1)], pin: 1),
+    piece([(1, F32.nan())]),
+    piece([(1, 1), (1, F32.infinity())], pin: 0),
+    piece([(largest, 1)]),
+    piece(List.filled(most_levels + 1, (1, 1))),
+    Piece { ..good, duration: largest },
+    Piece { ..good, settings: good.settings + good.settings },
+  )
+
+  expect Grid.of(List.filled(each(1, surveyed), good) + [odd], Limits { budget: 9 }, 2) is none
+}
+
+test "a buffer that's empty, overfilled or too large for the lanes has no grid" {
+  (capacity, initial) = each((5, 0), (5, 6), (largest + 1, 1))
+  buffer = Buffer { capacity, initial, bytes_per_second: 1 }
+  expect Grid.of([piece([(1, 1)])], Limits { budget: 9, buffer }, 2) is none
+}
