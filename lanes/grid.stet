@@ -56,6 +56,8 @@ pub data Grid {
   // Whether every piece lists the whole ladder in order, so that a level is also a choice.
   is_in_order: Bool,
 
+  has_buffer: Bool,
+
   // These two leave out the byte that has to stay in the buffer, so a level of 0 is still safe.
   capacity: i32,
   initial: i32,
@@ -104,6 +106,7 @@ pub fn Grid.of(pieces: [Piece], limits: Limits, height: Size) -> Grid? {
     windows: qualities.map(quality => window_of(qualities, quality, limits.max_jump)),
     qualities,
     is_in_order,
+    has_buffer: limits.buffer is not none,
     capacity: i32(buffer.capacity - 1),
     initial: i32(buffer.initial - 1),
     budget: limits.budget,
@@ -247,6 +250,11 @@ fn delivery(buffer: Buffer, ticks: Int) -> (Int, Int) {
 }
 
 pub fn Grid.levels(self) -> Size { @qualities.size }
+
+pub fn Grid.all_levels(self) -> Window { Window { start: 0, end: @levels() } }
+
+// Whether the jump limit rules anything out.
+pub fn Grid.has_jumps(self) -> Bool { @windows.any(window => window != @all_levels()) }
 
 // The index in the recording of a strip's first piece. It's negative for a blank.
 pub fn Grid.start_of(self, tile: Size, lane: Size) -> Int {

@@ -68,7 +68,7 @@ pub fn allocate(menu: Menu) -> Allocation {
 
 // Sets `hull` to the picks in start..end that are the best at some price, smallest first. They form
 // the lower convex hull of size against error, so each step saves no more per byte than the last.
-fn find_hull(settings: [Setting], start: Size, end: Size, edit hull: List<Size>) {
+pub fn find_hull(settings: [Setting], start: Size, end: Size, edit hull: List<Size>) {
   hull.clear()
   for pick in start..end { hull.push(pick) }
   hull.sort_with(
