@@ -3,10 +3,8 @@
 
 pub module
 
-import ./planner/explain
-import ./planner/menu { Menu }
+import ./lanes/lanes
 import ./planner/planner
-import ./planner/price
 import ./rules
 
 // One way to encode a piece, as you measured it. Its size is in bytes. Its error may be in any unit
@@ -81,32 +79,21 @@ PlanError is Shown {
   }
 }
 
+// A shorter recording is planned sooner than it's laid out in lanes.
+const fewest_for_lanes = 256
+
+// A tile of this many rows and eight levels stays in a core's cache.
+const tile_height = 128
+
 // Chooses a setting for each piece. If the input is well formed, it only fails when no choices at
 // all keep to the limits and the pins.
 pub fn plan(pieces: [Piece], limits: Limits) -> Plan fails PlanError {
   claim if succeeds { rules.all_hold(pieces, limits, result.choices) }
 
-  menu = Menu(pieces, limits)
-  (draft, prices) = planner.solve(menu)
-  choices = List.filled_by(pieces.size, i => index_of(pieces[i], menu.settings[draft.picks[i]]))
-  if replay(pieces, limits, choices) is not none { panic("the planner broke a rule") }
-
-  constraints = List<Constraint>.filled_by(pieces.size, i => {
-    if pieces[i].pin is not none { return :pinned }
-    explain.constraint_on(menu, draft, i, price.at(prices.rungs[i]))
-  })
-
-  Plan {
-    choices,
-    constraints,
-    total_size: menu.size_of(draft.picks),
-    total_error: menu.error_of(draft.picks),
-    price: price.at(prices.common),
-  }
-}
-
-fn index_of(piece: Piece, setting: Setting) -> Size {
-  piece.pin else piece.settings.find(setting) else panic("the menu only has offered settings")
+  fast = if pieces.size < fewest_for_lanes { none } else { lanes.plan(pieces, limits, tile_height) }
+  found = fast else planner.plan(pieces, limits)
+  if replay(pieces, limits, found.choices) is not none { panic("the planner broke a rule") }
+  found
 }
 
 // A rule that some choices break. The number is the index of the piece that breaks it.

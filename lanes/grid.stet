@@ -8,6 +8,7 @@
 // size or error, and no bytes arrive while they play.
 
 import parallel
+import ../planner/price
 import ../rate_allocator { Buffer, Limits, Piece, Setting }
 
 pub const lanes = 16
@@ -43,8 +44,9 @@ pub data Window { start: Size, end: Size }
 pub data Grid {
   tiles: List<Tile>,
 
-  // The rows in a tile, and the blank pieces.
+  // The rows in a tile, which is 2 to the power of `shift`, and the blank pieces.
   height: Size,
+  shift: Int where 0 <= it < 32,
   blanks: Size,
 
   // The ladder of qualities that the pieces share. A level is an index into it.
@@ -52,6 +54,7 @@ pub data Grid {
 
   // For each level, those that are within the jump limit of it.
   windows: List<Window>,
+  window_bits: List<i32>,
 
   // Whether every piece lists the whole ladder in order, so that a level is also a choice.
   is_in_order: Bool,
@@ -73,6 +76,8 @@ data DoesNotFit {}
 // Returns none if the pieces don't share a short ladder, a number is too large for a lane, or the
 // input is malformed.
 pub fn Grid.of(pieces: [Piece], limits: Limits, height: Size) -> Grid? {
+  require height.is_power_of_two()
+
   // Having no buffer is like having one that holds any piece, and refills at once.
   buffer = limits.buffer else Buffer { capacity: largest, initial: largest, bytes_per_second: 0 }
   if not (0 < buffer.initial <= buffer.capacity <= largest) { return none }
@@ -96,6 +101,7 @@ pub fn Grid.of(pieces: [Piece], limits: Limits, height: Size) -> Grid? {
     turn_into_refills(edit readings, buffer)
   }
 
+  windows = qualities.map(quality => window_of(qualities, quality, limits.max_jump))
   is_in_order = readings.all(reading => reading.is_in_order)
   var tiles = List<Tile>()
   for reading in take readings { tiles.push(take reading.tile) }
@@ -103,7 +109,9 @@ pub fn Grid.of(pieces: [Piece], limits: Limits, height: Size) -> Grid? {
     tiles,
     height,
     blanks,
-    windows: qualities.map(quality => window_of(qualities, quality, limits.max_jump)),
+    shift: height.bit_width() - 1,
+    window_bits: windows.map(window => i32((1 << window.end) - (1 << window.start))),
+    windows,
     qualities,
     is_in_order,
     has_buffer: limits.buffer is not none,
@@ -268,4 +276,29 @@ pub inline fn Grid.row(self, tile: Size, row: Size) -> [Offers] {
 // One piece's setting at a level. Its quality is the level.
 pub inline fn setting_at(row: [Offers], level: Size, lane: Size) -> Setting {
   Setting { quality: i32(level), size: row[level].sizes[lane], error: row[level].errors[lane] }
+}
+
+// Each lane's offer at its own level.
+pub inline fn picked(row: [Offers], picks: Ints) -> Offers {
+  var sizes = row[0].sizes, errors = row[0].errors
+  for level in 1..row.size {
+    other = row[level]
+    for lane in 0..lanes {
+      is_picked = picks[lane] == i32.wrap(level)
+      sizes[lane] = if is_picked { other.sizes[lane] } else { sizes[lane] }
+      errors[lane] = if is_picked { other.errors[lane] } else { errors[lane] }
+    }
+  }
+
+  Offers { sizes, errors }
+}
+
+// `price.at` for each lane. A rung has 19 bits, so nothing wraps.
+pub inline fn prices_at(rungs: Ints) -> Floats {
+  var prices = [0.0; lanes]
+  for lane in 0..lanes {
+    prices[lane] = F64.from_bits(u64.wrap(rungs[lane]) <<% price.dropped_bits)
+  }
+
+  prices
 }

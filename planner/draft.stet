@@ -8,7 +8,7 @@ import ./price
 
 // Each sweep takes the changes that save this share of their piece's price, so that the bytes that
 // are left go to the best ones first.
-const sweep_shares = [0.99, 0.9, 0.75, 0.5, 0.25]
+pub const sweep_shares = [0.99, 0.9, 0.75, 0.5, 0.25]
 
 pub type Draft {
   pub readonly picks: List<Size>,

@@ -1,14 +1,39 @@
-// The planner's stages, in order.
+// The plain planner's stages, in order. It takes any recording, and lanes/ is tested against it.
 
-import ../rate_allocator { PlanError }
+import ../rate_allocator { Constraint, Limits, Piece, Plan, PlanError, Setting }
 import ./bargains
 import ./draft { Draft }
+import ./explain
 import ./menu { Menu }
+import ./price
 import ./reach { Reach }
 import ./repair { Prices }
 import ./trellis { Trellis }
 
-pub fn solve(menu: Menu) -> (Draft, Prices) fails PlanError {
+pub fn plan(pieces: [Piece], limits: Limits) -> Plan fails PlanError {
+  menu = Menu(pieces, limits)
+  (draft, prices) = solve(menu)
+  choices = List.filled_by(pieces.size, i => index_of(pieces[i], menu.settings[draft.picks[i]]))
+
+  constraints = List<Constraint>.filled_by(pieces.size, i => {
+    if pieces[i].pin is not none { return :pinned }
+    explain.constraint_on(menu, draft, i, price.at(prices.rungs[i]))
+  })
+
+  Plan {
+    choices,
+    constraints,
+    total_size: menu.size_of(draft.picks),
+    total_error: menu.error_of(draft.picks),
+    price: price.at(prices.common),
+  }
+}
+
+fn index_of(piece: Piece, setting: Setting) -> Size {
+  piece.pin else piece.settings.find(setting) else panic("the menu only has offered settings")
+}
+
+fn solve(menu: Menu) -> (Draft, Prices) fails PlanError {
   reach = Reach(menu)
   allocation = bargains.allocate(menu)
   if menu.allows(allocation.picks) {

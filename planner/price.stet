@@ -4,7 +4,7 @@
 pub const rungs_per_doubling = 256
 
 // A rung is the top of a positive float's bits: its exponent, and 8 bits of its fraction.
-const dropped_bits = 44
+pub const dropped_bits = 44
 
 // The highest rung that isn't above this price.
 pub fn rung_of(price: F64) -> Int { Int(price.bits() >> dropped_bits) }

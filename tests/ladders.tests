@@ -12,7 +12,9 @@ pub fn ladder_problem(edit rng: Rng, most: Size) -> Problem {
   levels = one_of(edit rng, [1, 2, 3, 4, 4, 5, 6, 8, 8, 16])
   var qualities: List<i32> = [i32(rng.below(5) - 2)]
   spread = one_of(edit rng, [1, 1, 1, 2])
-  for level in 1..levels { qualities.push(qualities[level - 1] + i32(1 + rng.below(spread))) }
+  for level in 1..levels {
+    qualities.push(qualities[level - 1] + i32(1 + rng.below(spread)))
+  }
 
   unit = one_of(edit rng, [1, 1, 37, 1000, (1 << 30) / (60 * levels + 200)])
   noise = one_of(edit rng, [1, 3, 3, 8, 30])
