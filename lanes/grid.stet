@@ -244,7 +244,7 @@ fn turn_into_refills(edit readings: [Reading], buffer: Buffer) {
 
         carry = Int(remainder + fraction >= buffer.ticks_per_second)
         remainder += fraction - carry * buffer.ticks_per_second
-        row[lane] = i32(min(bytes + carry, buffer.capacity - 1))
+        row[lane] = i32(min(bytes + carry, buffer.capacity))
       }
     }
   })

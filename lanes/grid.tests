@@ -19,7 +19,7 @@ test "a grid has the same settings and refills as a menu" {
 
       expect settings.filter(setting => setting.error.is_finite()) == menu.offers(i)
       if problem.limits.buffer is not none {
-        expect grid.tiles[tile].refills[row][lane] == min(menu.refills[i], menu.capacity)
+        expect grid.tiles[tile].refills[row][lane] == menu.refills[i]
       }
     }
   }

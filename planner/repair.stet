@@ -31,12 +31,12 @@ pub fn find_prices(
   edit trellis: Trellis,
   allocation: Allocation,
 ) -> Prices {
-  (lowest, highest) = search_range(allocation)
+  (lowest, highest) = search_range(allocation.span)
   var prices = Prices.uniform(lowest, menu.piece_count())
 
   // The prices climb in strides before they're bisected. Bisecting from the start would give
   // neighbors wildly different trial prices, and the jump limit would let one distort the other.
-  var step = max(1 << ((highest - lowest) / most_strides).bit_width(), shortest_stride)
+  var step = stride(lowest, highest)
   for _ in lowest..highest by step {
     if not prices.raise_if_too_low(menu, reach, edit trellis, step) { break }
   }
@@ -61,11 +61,15 @@ pub fn find_prices(
   prices
 }
 
+pub fn stride(lowest: Int, highest: Int) -> Int {
+  max(1 << ((highest - lowest) / most_strides).bit_width(), shortest_stride)
+}
+
 // The jump limit makes pieces move together, and such a move can be a better or worse buy than any
 // one bargain, so the range has a margin.
-fn search_range(allocation: Allocation) -> (Int, Int) {
+pub fn search_range(span: (Int, Int)?) -> (Int, Int) {
   // With no bargains to go by, cover all that an F32 of error can come to for each byte.
-  (worst, best) = allocation.span else (price.rung_of(1e-62), price.rung_of(1e39))
+  (worst, best) = span else (price.rung_of(1e-62), price.rung_of(1e39))
   (worst - shortest_stride, best + 4 * shortest_stride)
 }
 

@@ -1,0 +1,143 @@
+// Of the states that planner/reach.stet keeps for a pick, this follows just the one with the fullest
+// buffer. That says exactly which picks can be reached, and with how many bytes in the buffer. No
+// state that's left out has spent more, so it also says where the budget can't be in a walk's way.
+
+import ./grid { Floats, Grid, Ints, Offers, lanes }
+import ./relay { from_earlier, relay }
+
+// For each level, the buffer as the next piece starts, or -1 if the level can't be reached, and the
+// bytes spent beyond those of the lane's cheapest level.
+data Front { levels: List<Ints>, spent: List<Floats> }
+
+// The bytes by which a strip raises the cheapest level, and the most that any level spends in it.
+data Run { reached: List<Ints>, growth: Floats, peak: Floats }
+
+pub data Stretch {
+  // For each level, the buffer as the tile starts.
+  entry: List<Ints>,
+
+  // For each row, the levels that can be reached, as bits.
+  reached: List<Ints>,
+
+  // No state in a strip has spent more than this since the recording began.
+  most_spent: [Int; lanes],
+}
+
+// Returns a Stretch for each tile, or none unless there's sure to be a valid plan.
+pub fn explore(grid: Grid) -> List<Stretch>? {
+  guess = Front {
+    levels: List.filled(grid.levels(), [grid.capacity; lanes]),
+    spent: List.filled(grid.levels(), [0.0; lanes]),
+  }
+
+  var legs = relay(
+    grid.tiles.size,
+    guess,
+    exit => Front {
+      levels: exit.levels.map(row => from_earlier(row, grid.initial)),
+      spent: exit.spent.map(row => from_earlier(row, 0.0)),
+    },
+    (tile, entry) => explore_tile(grid, tile, entry),
+  )
+
+  // A lane that dies stays dead, and so do those after it.
+  if legs[legs.size - 1].exit.levels.all(row => row[lanes - 1] < 0) { return none }
+
+  var stretches = List<Stretch>(), spent = 0
+  for edit leg in legs {
+    stretches.push(Stretch {
+      entry: leg.entry.levels.take(),
+      reached: leg.output.reached.take(),
+      most_spent: [0; lanes],
+    })
+  }
+
+  for lane in 0..lanes {
+    for tile, leg in legs {
+      stretches[tile].most_spent[lane] = spent + whole(leg.output.peak[lane])
+      spent += whole(leg.output.growth[lane])
+    }
+  }
+
+  if spent > grid.budget { none } else { stretches }
+}
+
+fn whole(bytes: F64) -> Int { bytes.to_int() else panic("a grid's totals are exact") }
+
+simd fn explore_tile(grid: Grid, tile: Size, entry: Front) -> (Front, Run) {
+  var front = copy entry, next = copy entry
+  var reached = List<Ints>(), growth = [0.0; lanes], peak = [0.0; lanes]
+  reached.reserve_exact(grid.height)
+  capacity = grid.capacity
+  for row, refills in grid.tiles[tile].refills {
+    offers = grid.row(tile, row)
+    var bits: Ints = [0; lanes], least = [F64.infinity(); lanes], most = [0.0; lanes]
+    var best: Ints = [0; lanes], spent = [0.0; lanes]
+    for level, window in grid.windows {
+      if level == 0 or window != grid.windows[level - 1] {
+        (best, spent) = (copy front.levels[window.start], copy front.spent[window.start])
+        for from in window.start + 1..window.end {
+          (other, bytes) = (front.levels[from], front.spent[from])
+          for lane in 0..lanes {
+            wins = (other[lane] > best[lane])
+              | ((other[lane] == best[lane]) & (bytes[lane] < spent[lane]))
+            spent[lane] = if wins { bytes[lane] } else { spent[lane] }
+            best[lane] = max(best[lane], other[lane])
+          }
+        }
+      }
+
+      bit = i32.wrap(1 << (level & 15))
+      left = left_after(best, offers[level])
+      sizes = offers[level].sizes
+      var total = [0.0; lanes]
+      for lane in 0..lanes {
+        is_reached = left[lane] >= 0
+        bytes = spent[lane] + F64(sizes[lane])
+        total[lane] = if is_reached { bytes } else { F64.infinity() }
+        bits[lane] |= if is_reached { bit } else { 0 }
+        least[lane] = if total[lane] < least[lane] { total[lane] } else { least[lane] }
+        most[lane] = if is_reached & (bytes > most[lane]) { bytes } else { most[lane] }
+      }
+
+      next.levels[level] = refilled(left, refills, capacity)
+      next.spent[level] = total
+    }
+
+    for lane in 0..lanes {
+      least[lane] = if bits[lane] == 0 { 0.0 } else { least[lane] }
+      top = growth[lane] + most[lane]
+      peak[lane] = if top > peak[lane] { top } else { peak[lane] }
+      growth[lane] += least[lane]
+    }
+
+    for edit total in next.spent {
+      for lane in 0..lanes { total[lane] -= least[lane] }
+    }
+
+    reached.push(bits)
+    swap(edit front, edit next)
+  }
+
+  (front, Run { reached, growth, peak })
+}
+
+// It's negative where the level isn't offered, or doesn't fit. A grid's numbers are too small to
+// wrap, here and in the other vector loops.
+pub inline fn left_after(levels: Ints, offer: Offers) -> Ints {
+  var left: Ints = [0; lanes]
+  for lane in 0..lanes {
+    left[lane] = if offer.errors[lane] < F32.infinity() { levels[lane] -% offer.sizes[lane] } else { -1 }
+  }
+
+  left
+}
+
+pub inline fn refilled(left: Ints, refills: Ints, capacity: i32) -> Ints {
+  var levels: Ints = [0; lanes]
+  for lane in 0..lanes {
+    levels[lane] = if left[lane] < 0 { -1 } else { min(left[lane] +% refills[lane], capacity) }
+  }
+
+  levels
+}

@@ -1,0 +1,178 @@
+// The search for prices of planner/repair.stet, round for round.
+
+import parallel
+import ../planner/repair as plain
+import ./grid { Grid, Ints, lanes }
+import ./market { Span }
+import ./reach { Stretch }
+import ./relay { from_earlier, from_later, relay }
+import ./trellis { Trellis }
+
+// The rungs are by row. `is_slack` says that the budget never pushed the common price up.
+pub data Prices { common: i32, rungs: List<Ints>, is_slack: Bool = false }
+
+pub fn Prices.uniform(grid: Grid, rung: Int) -> Prices {
+  rungs = parallel.filled_by(grid.tiles.size * grid.height, _ => [i32(rung); lanes])
+  Prices { common: i32(rung), rungs }
+}
+
+// The rungs of the pieces that follow a row's.
+pub inline fn Prices.after(self, row: Size) -> Ints {
+  if row + 1 < @rungs.size { @rungs[row + 1] } else { from_later(@rungs[0], @common) }
+}
+
+// Also returns the trellis at those prices.
+pub fn find_prices(grid: Grid, reach: [Stretch], span: Span) -> (Prices, Trellis) {
+  (lowest, highest) = plain.search_range((span.worst, span.best))
+  var prices = Prices.uniform(grid, lowest), step = i32(plain.stride(lowest, highest))
+  for _ in lowest..highest by Int(step) {
+    if not prices.raise_if_too_low(grid, reach, step) { break }
+  }
+
+  while step > 1 {
+    step /= 2
+    _ = prices.raise_if_too_low(grid, reach, step)
+  }
+
+  loop {
+    filled = trellis.fill(grid, reach, prices.rungs, 0)
+    total = parallel.map(filled, leg => size_of(leg.output.sizes)).sum()
+    if total <= grid.budget or prices.common >= highest {
+      prices.is_slack = prices.common == lowest
+      return (prices, filled)
+    }
+
+    prices.common += step
+    common = prices.common
+    prices.rungs.parallel_each((_, edit row) => {
+      for lane in 0..lanes { row[lane] = max(row[lane], common) }
+    })
+
+    step *= 2
+  }
+}
+
+pub simd fn size_of(rows: [Ints]) -> Int {
+  var totals = [0; lanes]
+  for row in rows {
+    for lane in 0..lanes { totals[lane] = totals[lane] +% Int(row[lane]) }
+  }
+
+  totals.sum()
+}
+
+// Whether a piece's price was too low. It's `like_next` if nothing in its strip decides that.
+const enough: u8 = 0
+const too_low: u8 = 1
+const like_next: u8 = 2
+type Verdicts = [u8; lanes]
+
+data Playback { verdicts: List<Verdicts>, first: Verdicts, total: Int }
+
+fn Prices.raise_if_too_low(edit self, grid: Grid, reach: [Stretch], step: i32) -> Bool {
+  filled = trellis.fill(grid, reach, @rungs, step - 1)
+  played = relay(
+    filled.size,
+    [grid.capacity; lanes],
+    exit => from_earlier(exit, grid.initial),
+    (tile, levels) => @play(grid, tile, filled[tile].output.sizes, levels),
+  )
+
+  // For each strip, the verdict on the piece after it.
+  var after = List<Verdicts>.filled(played.size, [enough; lanes]), verdict = enough
+  for lane in reverse 0..lanes {
+    for tile in reverse 0..played.size {
+      after[tile][lane] = verdict
+      first = played[tile].output.first[lane]
+      if first != like_next { verdict = first }
+    }
+  }
+
+  is_over_budget = played.sum(leg => leg.output.total) > grid.budget
+  dragged: i32 = if is_over_budget { @common } else { -1 }
+  bounds = List.filled_by(played.size + 1, tile => tile * grid.height)
+  raised = parallel.map_parts(edit @rungs, bounds, (tile, edit rungs) => {
+    raise(edit rungs, played[tile].output.verdicts, after[tile], dragged, step)
+  })
+
+  if is_over_budget { @common += step }
+  raised.has(true)
+}
+
+// Raises the rungs that were too low, and those equal to `dragged`. Returns whether there were any.
+simd fn raise(
+  edit rungs: [Ints],
+  verdicts: [Verdicts],
+  after: Verdicts,
+  dragged: i32,
+  step: i32,
+) -> Bool {
+  var raised: Ints = [0; lanes]
+  for row, own in verdicts {
+    var next = rungs[row]
+    for lane in 0..lanes {
+      verdict = if own[lane] == like_next { after[lane] } else { own[lane] }
+      rise = if (i32(verdict) == i32(too_low)) | (next[lane] == dragged) { step } else { 0 }
+      next[lane] = next[lane] +% rise
+      raised[lane] |= rise
+    }
+
+    rungs[row] = next
+  }
+
+  raised.any(rise => rise != 0)
+}
+
+// Plays a tile's sizes from the buffer levels `entry`, and returns the levels after it.
+simd fn Prices.play(self, grid: Grid, tile: Size, sizes: [Ints], entry: Ints) -> (Ints, Playback) {
+  var levels = entry, totals = [0; lanes], verdicts = List<Verdicts>(), blanks: Ints = [0; lanes]
+  verdicts.reserve_exact(sizes.size)
+  for lane in 0..lanes {
+    blanks[lane] = i32((-grid.start_of(tile, lane)).clamp(0, grid.height))
+  }
+
+  (capacity, common) = (grid.capacity, @common)
+  for row, size in sizes {
+    (rungs, next) = (@rungs[tile * grid.height + row], @after(tile * grid.height + row))
+    refills = grid.tiles[tile].refills[row]
+    var found: Ints = [0; lanes], bytes: Ints = [0; lanes]
+    for lane in 0..lanes {
+      (rises, falls) = (next[lane] > rungs[lane], next[lane] < rungs[lane])
+      starves = size[lane] > levels[lane]
+      taken = if starves | falls { levels[lane] } else { size[lane] }
+      level = levels[lane] -% taken +% refills[lane]
+      fills = level >= capacity
+      spills = (fills | rises) & (rungs[lane] > common) & (not falls)
+      bytes[lane] = taken +% (if spills { level -% capacity } else { 0 })
+      levels[lane] = if fills | rises { capacity } else { level }
+
+      // Blanks keep the price of the first piece.
+      var verdict = i32(like_next)
+      verdict = if rises { i32(too_low) } else { verdict }
+      verdict = if falls | (fills & (i32.wrap(row) >= blanks[lane])) {
+        i32(enough)
+      } else {
+        verdict
+      }
+
+      found[lane] = if starves { i32(too_low) } else { verdict }
+    }
+
+    var narrow: Verdicts = [0; lanes]
+    for lane in 0..lanes { narrow[lane] = u8.wrap(found[lane]) }
+    for lane in 0..lanes { totals[lane] = totals[lane] +% Int(bytes[lane]) }
+    verdicts.push(narrow)
+  }
+
+  var later = [like_next; lanes]
+  for row in reverse 0..verdicts.size {
+    own = verdicts[row]
+    for lane in 0..lanes {
+      later[lane] = if own[lane] == like_next { later[lane] } else { own[lane] }
+    }
+
+    verdicts[row] = later
+  }
+
+  (levels, Playback { verdicts, first: later, total: totals.sum() })
+}

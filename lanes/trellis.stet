@@ -1,0 +1,180 @@
+// The costs of planner/trellis.stet, bit for bit. They're only kept where each tile starts.
+
+import ./grid { Floats, Grid, Ints, Offers, Window, lanes, prices_at }
+import ./reach { Stretch }
+import ./relay { Leg, from_earlier, from_later, relay }
+
+// A row's costs, by level.
+pub type Costs = List<Floats>
+
+// For each lane, the level before that each level is cheapest to reach from, in four bits each.
+type Links = [u64; lanes]
+
+// The sizes of a tile's cheapest picks, which hold if the row after the tile has the picks `next`.
+pub data Path { sizes: List<Ints>, first: Ints, next: Ints }
+
+pub type Trellis = List<Leg<Costs, Path>>
+
+// Stands for the pick after the last piece.
+pub const no_pick: i32 = -1
+
+// How many rows beyond a tile are worked out, to guess the picks that follow it.
+const lookahead = 6
+
+// `rungs` has each row's, and `raised_by` is added to them all.
+pub fn fill(grid: Grid, reach: [Stretch], rungs: [Ints], raised_by: i32) -> Trellis {
+  count = grid.tiles.size
+  var legs = relay(
+    count,
+    List.filled(grid.levels(), [0.0; lanes]),
+    exit => exit.map(row => from_earlier(row, 0.0)),
+    (tile, entry) => fill_tile(grid, reach, rungs, raised_by, tile, entry, none),
+  )
+
+  // Now mend the paths whose guess was wrong.
+  loop {
+    for tile in reverse 0..count {
+      next = next_picks(legs, tile)
+      if next != legs[tile].output.next {
+        legs[tile].output = fill_tile(grid, reach, rungs, raised_by, tile, legs[tile].entry, next).1
+      }
+    }
+
+    if next_picks(legs, count - 1) == legs[count - 1].output.next { return legs }
+  }
+}
+
+fn next_picks(legs: Trellis, tile: Size) -> Ints {
+  legs.get(tile + 1)?.output.first else from_later(legs[0].output.first, no_pick)
+}
+
+simd fn fill_tile(
+  grid: Grid,
+  reach: [Stretch],
+  rungs: [Ints],
+  raised_by: i32,
+  tile: Size,
+  entry: Costs,
+  known_next: Ints?,
+) -> (Costs, Path) {
+  (height, levels) = (grid.height, grid.levels())
+  beyond = if known_next is none and tile + 1 < grid.tiles.size { min(lookahead, height) } else { 0 }
+  var costs = copy entry, scratch = copy entry, exit = List<Floats>(), links = List<Links>()
+  links.reserve_exact(height + beyond)
+  for row in 0..height + beyond {
+    (at, within) = if row < height { (tile, row) } else { (tile + 1, row - height) }
+    for k in 0..levels by 4 { grid.tiles[at].offers.prefetch((within + 4) * levels + k) }
+    var tried = rungs[tile * height + row]
+    for lane in 0..lanes { tried[lane] = tried[lane] +% raised_by }
+    reached = reach[at].reached[within]
+    links.push(step(grid.windows, grid.row(at, within), reached, tried, costs, edit scratch))
+    swap(edit costs, edit scratch)
+    if row == height - 1 { exit = copy costs }
+  }
+
+  var next = known_next else [no_pick; lanes]
+  if beyond > 0 {
+    next = cheapest_before(grid, costs, next)
+    for row in reverse height + 1..height + beyond { next = follow(links[row], next) }
+  }
+
+  var picks = if beyond > 0 { follow(links[height], next) } else { cheapest_before(grid, exit, next) }
+  var sizes = List<Ints>.filled(height, [0; lanes])
+  for row in reverse 0..height {
+    sizes[row] = grid_sizes(grid.row(tile, row), picks)
+    if row > 0 { picks = follow(links[row], picks) }
+  }
+
+  (exit, Path { sizes, first: picks, next })
+}
+
+inline fn grid_sizes(row: [Offers], picks: Ints) -> Ints {
+  var sizes = row[0].sizes
+  for level in 1..row.size {
+    other = row[level].sizes
+    for lane in 0..lanes {
+      sizes[lane] = if picks[lane] == i32.wrap(level) { other[lane] } else { sizes[lane] }
+    }
+  }
+
+  sizes
+}
+
+// Works out a row's costs from those of the row before.
+pub inline fn step(
+  windows: [Window],
+  offers: [Offers],
+  reached: Ints,
+  rungs: Ints,
+  before: [Floats],
+  edit costs: [Floats],
+) -> Links {
+  prices = prices_at(rungs)
+  var offset = before[0]
+  for level in 1..before.size {
+    other = before[level]
+    for lane in 0..lanes {
+      offset[lane] = if other[lane] < offset[lane] { other[lane] } else { offset[lane] }
+    }
+  }
+
+  var links: Links = [0; lanes], from: Links = [0; lanes], least = [0.0; lanes]
+  var last = Window { start: 0, end: 0 }
+  for level, window in windows {
+    if window != last {
+      last = window
+      least = before[window.start]
+      from = [u64(window.start); lanes]
+      for earlier in window.start + 1..window.end {
+        other = before[earlier]
+        for lane in 0..lanes {
+          from[lane] = if other[lane] < least[lane] { u64(earlier) } else { from[lane] }
+          least[lane] = if other[lane] < least[lane] { other[lane] } else { least[lane] }
+        }
+      }
+    }
+
+    (offer, bit, shift) = (offers[level], i32.wrap(1 << (level & 15)), 4 * (level & 15))
+    var errors = offer.errors, cost = [0.0; lanes]
+    for lane in 0..lanes {
+      errors[lane] = if reached[lane] & bit != 0 { errors[lane] } else { F32.infinity() }
+    }
+
+    for lane in 0..lanes {
+      cost[lane] = least[lane] - offset[lane] + F64(errors[lane]) + prices[lane] * F64(offer.sizes[lane])
+      links[lane] |= from[lane] <<% shift
+    }
+
+    costs[level] = cost
+  }
+
+  links
+}
+
+inline fn follow(links: Links, picks: Ints) -> Ints {
+  var earlier: Ints = [0; lanes]
+  for lane in 0..lanes {
+    earlier[lane] = i32.wrap((links[lane] >> (4 * Int(picks[lane] & 15))) & 15)
+  }
+
+  earlier
+}
+
+// Whether a level is within the jump limit of each lane's next pick.
+pub inline fn can_precede(window: Window, next: i32) -> Bool {
+  (next == no_pick) | ((i32.wrap(window.start) <= next) & (next < i32.wrap(window.end)))
+}
+
+inline fn cheapest_before(grid: Grid, costs: [Floats], next: Ints) -> Ints {
+  var picks: Ints = [0; lanes], least = [F64.infinity(); lanes]
+  for level, window in grid.windows {
+    cost = costs[level]
+    for lane in 0..lanes {
+      is_best = can_precede(window, next[lane]) & (cost[lane] < least[lane])
+      picks[lane] = if is_best { i32.wrap(level) } else { picks[lane] }
+      least[lane] = if is_best { cost[lane] } else { least[lane] }
+    }
+  }
+
+  picks
+}
