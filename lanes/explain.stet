@@ -12,7 +12,7 @@ data Verdict { error: F32, pick: u8, constraint: Constraint }
 pub fn plan_of(pieces: [Piece], grid: Grid, take draft: Draft, rungs: [Ints], common: Int) -> Plan {
   total_size = grid.budget - draft.bytes_left
   var tiles = parallel.filled_by(grid.tiles.size, tile => judge_tile(grid, draft, rungs, tile))
-  draft.strips.clear()
+  _ = take draft.strips
 
   // The errors are added in the recording's order, since another would round differently.
   var constraints = List<Constraint>(), levels = List<u8>(), total_error = 0.0

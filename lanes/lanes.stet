@@ -1,22 +1,51 @@
 // A faster way to the very plan that planner/ makes, for a recording whose pieces share a ladder of
 // qualities. Each stage here gives the answers of the one that it names there.
 
-import parallel
 import ../rate_allocator { Limits, Piece, Plan }
 import ./draft { Draft }
 import ./explain
-import ./grid { Grid, lanes }
+import ./greedy
+import ./grid { Grid, Ints }
 import ./market
+import ./reach
+import ./repair { Prices }
+import ./trellis
+import ./walk { walk }
 
 // Returns none to leave a recording to planner/, as it does any that has no plan. `height` is the
 // number of rows in a tile, which has to be a power of two and doesn't affect the plan.
 pub fn plan(pieces: [Piece], limits: Limits, height: Size) -> Plan? {
   grid = try Grid.of(pieces, limits, height)
   allocation = try market.allocate(grid)
-  if not allocation.is_allowed(grid) { return none }
+  if allocation.is_allowed(grid) {
+    return finish(pieces, grid, take allocation.picks, Prices.uniform(grid, allocation.rung))
+  }
 
-  rungs = parallel.filled_by(grid.tiles.size * height, _ => [i32(allocation.rung); lanes])
-  var draft = Draft(grid, take allocation.picks, rungs)
-  draft.top_up(grid, rungs)
-  explain.plan_of(pieces, grid, draft, rungs, allocation.rung)
+  span = allocation.span
+  _ = take allocation.picks
+  stretches = try reach.explore(grid)
+  (prices, filled) = repair.find_prices(grid, stretches, span)
+  picks = walk(pieces, limits, grid, stretches, prices.rungs, filled)
+  priced = finish(pieces, grid, picks, prices)
+
+  zeros = Prices.uniform(grid, 0).rungs
+  free = trellis.fill(grid, stretches, zeros, 0)
+  if greedy.is_worse_than(priced.total_error, grid, stretches, prices, zeros, free) {
+    return priced
+  }
+
+  other = finish(pieces, grid, walk(pieces, limits, grid, stretches, zeros, free), prices)
+  if other.total_error < priced.total_error { other } else { priced }
+}
+
+fn finish(pieces: [Piece], grid: Grid, take picks: List<List<Ints>>, prices: Prices) -> Plan {
+  var draft = Draft(grid, picks, prices.rungs)
+  draft.top_up(grid, prices.rungs)
+  explain.plan_of(
+    pieces,
+    grid,
+    draft,
+    prices.rungs,
+    if prices.is_slack { 0 } else { prices.common },
+  )
 }

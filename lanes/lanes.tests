@@ -12,5 +12,5 @@ test "a plan made in lanes is the plain planner's, down to the last bit" {
     compared += 1
   }
 
-  expect compared > 100
+  expect compared > 300
 }

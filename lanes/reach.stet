@@ -1,6 +1,7 @@
-// Of the states that planner/reach.stet keeps for a pick, this follows just the one with the fullest
-// buffer. That says exactly which picks can be reached, and with how many bytes in the buffer. No
-// state that's left out has spent more, so it also says where the budget can't be in a walk's way.
+// Of the states that planner/reach.stet keeps for a pick, this follows just the one with the
+// fullest buffer. That says exactly which picks can be reached, and with how many bytes in the
+// buffer. No state that's left out has spent more, so it also says where the budget can't be in a
+// walk's way.
 
 import ./grid { Floats, Grid, Ints, Offers, lanes }
 import ./relay { from_earlier, relay }
@@ -127,7 +128,11 @@ simd fn explore_tile(grid: Grid, tile: Size, entry: Front) -> (Front, Run) {
 pub inline fn left_after(levels: Ints, offer: Offers) -> Ints {
   var left: Ints = [0; lanes]
   for lane in 0..lanes {
-    left[lane] = if offer.errors[lane] < F32.infinity() { levels[lane] -% offer.sizes[lane] } else { -1 }
+    left[lane] = if offer.errors[lane] < F32.infinity() {
+      levels[lane] -% offer.sizes[lane]
+    } else {
+      -1
+    }
   }
 
   left

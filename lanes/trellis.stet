@@ -58,7 +58,12 @@ simd fn fill_tile(
   known_next: Ints?,
 ) -> (Costs, Path) {
   (height, levels) = (grid.height, grid.levels())
-  beyond = if known_next is none and tile + 1 < grid.tiles.size { min(lookahead, height) } else { 0 }
+  beyond = if known_next is none and tile + 1 < grid.tiles.size {
+    min(lookahead, height)
+  } else {
+    0
+  }
+
   var costs = copy entry, scratch = copy entry, exit = List<Floats>(), links = List<Links>()
   links.reserve_exact(height + beyond)
   for row in 0..height + beyond {
@@ -78,7 +83,12 @@ simd fn fill_tile(
     for row in reverse height + 1..height + beyond { next = follow(links[row], next) }
   }
 
-  var picks = if beyond > 0 { follow(links[height], next) } else { cheapest_before(grid, exit, next) }
+  var picks = if beyond > 0 {
+    follow(links[height], next)
+  } else {
+    cheapest_before(grid, exit, next)
+  }
+
   var sizes = List<Ints>.filled(height, [0; lanes])
   for row in reverse 0..height {
     sizes[row] = grid_sizes(grid.row(tile, row), picks)
@@ -141,7 +151,8 @@ pub inline fn step(
     }
 
     for lane in 0..lanes {
-      cost[lane] = least[lane] - offset[lane] + F64(errors[lane]) + prices[lane] * F64(offer.sizes[lane])
+      cost[lane] =
+        least[lane] - offset[lane] + F64(errors[lane]) + prices[lane] * F64(offer.sizes[lane])
       links[lane] |= from[lane] <<% shift
     }
 

@@ -123,13 +123,21 @@ pub fn Reach.has(self, pick: Size) -> Bool { @starts[pick] < @starts[pick + 1] }
 // Returns a valid plan. From the last piece back, it takes the pick of least cost among those that
 // some valid start leads to. The costs decide how good the plan is, but can't make it invalid.
 pub fn Reach.walk(self, menu: Menu, costs: [F64]) -> List<Size> {
-  var picks = List<Size>.filled(menu.piece_count(), 0), reserve = 0, bytes_left: Int = menu.budget
+  @walk_to(menu, costs, Ending { bytes_left: menu.budget, needed: 0, quality: none })
+}
+
+// What the pieces after a menu's leave of the budget, need in the buffer, and start at.
+pub data Ending { bytes_left: Int, needed: Int, quality: i32? }
+
+pub fn Reach.walk_to(self, menu: Menu, costs: [F64], ending: Ending) -> List<Size> {
+  var picks = List<Size>.filled(menu.piece_count(), 0)
+  var bytes_left = ending.bytes_left, needed = ending.needed, quality = ending.quality
   for piece in reverse 0..picks.size {
+    reserve = menu.reserve_for(piece, needed)
     var best: Size? = none
     for pick in menu.starts[piece]..menu.starts[piece + 1] {
       if best is some(other) and costs[other] <= costs[pick] { continue }
-      if piece + 1 < picks.size
-          and not menu.can_follow(menu.settings[pick], menu.settings[picks[piece + 1]]) {
+      if quality is some(next) and (Int(next) - menu.settings[pick].quality).abs() > menu.max_jump {
         continue
       }
 
@@ -140,7 +148,8 @@ pub fn Reach.walk(self, menu: Menu, costs: [F64]) -> List<Size> {
     picks[piece] = best else panic("every state comes from one of the piece before")
     size = menu.settings[picks[piece]].size
     bytes_left -= size
-    if piece > 0 { reserve = menu.reserve_for(piece - 1, reserve + size) }
+    needed = reserve + size
+    quality = menu.settings[picks[piece]].quality
   }
 
   picks

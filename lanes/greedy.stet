@@ -1,0 +1,133 @@
+// The plain planner also makes a greedy plan, at a price of 0, and returns it if it has less error.
+// That's rare, and the last few percent of the greedy walk are usually enough to show that it
+// won't.
+//
+// Say that a setting costs its error plus the price of its bytes. No valid plan's bytes can come to
+// more than the worth of the budget and the link at those prices. So a plan's error is at least its
+// cost less that worth. Each piece costs at least what its best buy does. And once the walk has
+// chosen for a piece, it costs at least the best buy with no more error, as a top-up never adds
+// any.
+
+import parallel
+import ../planner/price
+import ./grid { Floats, Grid, Ints, lanes, picked, prices_at }
+import ./reach { Stretch }
+import ./repair { Prices }
+import ./trellis { Trellis }
+import ./walk { no_sequel, walk_tile }
+
+// Far more than rounding can take from a sum, as a share of the size of its terms.
+const rounding = 1e-6
+
+// Whether the greedy plan is sure to have more error than `error`. `filled` is the trellis at
+// `zeros`.
+pub fn is_worse_than(
+  error: F64,
+  grid: Grid,
+  reach: [Stretch],
+  prices: Prices,
+  zeros: [Ints],
+  filled: Trellis,
+) -> Bool {
+  common = price.at(prices.common)
+  var worth = common * F64(grid.budget)
+  worth += (price.at(prices.rungs[0][0]) - common) * F64(grid.initial)
+  var bound = -worth - rounding * worth
+  for part in parallel.filled_by(filled.size, tile => bound_for(grid, reach, prices, tile)) {
+    bound += part
+  }
+
+  var sequel = no_sequel, bytes_left: Int = grid.budget
+  for lane in reverse lanes / 2..lanes {
+    for tile in reverse 0..filled.size {
+      if bound > error { return true }
+      (exit, walked) = walk_tile(grid, reach, zeros, tile, filled[tile].entry, sequel)
+      sequel = exit
+      bytes_left -= walked.sizes[lane]
+      if bytes_left < reach[tile].most_spent[lane] { return false }
+      bound += (1.0 - rounding) * excess_of(grid, reach, prices, tile, walked.picks)[lane]
+    }
+
+    sequel = sequel.turned()
+  }
+
+  false
+}
+
+// The cost of a tile's best buys, less the worth of its link above the common price.
+simd fn bound_for(grid: Grid, reach: [Stretch], prices: Prices, tile: Size) -> F64 {
+  var totals = [0.0; lanes]
+  (common, capacity) = (price.at(prices.common), F64(grid.capacity))
+  for row, refills in grid.tiles[tile].refills {
+    own = prices_at(prices.rungs[tile * grid.height + row])
+    next = prices_at(prices.after(tile * grid.height + row))
+    offers = grid.row(tile, row)
+    least = least_costs(grid, reach, tile, row, own, [F32.infinity(); lanes])
+
+    // Rounding goes by the largest error, which may be far from the least cost if it's negative.
+    var largest = [F32(0); lanes]
+    for offer in offers {
+      for lane in 0..lanes {
+        size = offer.errors[lane].abs()
+        largest[lane] = if (size < F32.infinity()) & (size > largest[lane]) {
+          size
+        } else {
+          largest[lane]
+        }
+      }
+    }
+
+    // Bytes arrive at the lower of two neighbors' prices, and a rise can start with a full buffer.
+    for lane in 0..lanes {
+      lower = if own[lane] < next[lane] { own[lane] } else { next[lane] }
+      worth = (lower - common) * F64(refills[lane]) + (next[lane] - lower) * capacity
+      totals[lane] += least[lane]
+        - worth
+        - rounding * (least[lane].abs() + worth + F64(largest[lane]))
+    }
+  }
+
+  totals.sum()
+}
+
+// By how much some picks are sure to raise each strip's cost above that of its best buys.
+simd fn excess_of(
+  grid: Grid,
+  reach: [Stretch],
+  prices: Prices,
+  tile: Size,
+  picks: [Ints],
+) -> Floats {
+  var totals = [0.0; lanes]
+  for row, levels in picks {
+    own = prices_at(prices.rungs[tile * grid.height + row])
+    least = least_costs(grid, reach, tile, row, own, [F32.infinity(); lanes])
+    left = least_costs(grid, reach, tile, row, own, picked(grid.row(tile, row), levels).errors)
+    for lane in 0..lanes { totals[lane] += left[lane] - least[lane] }
+  }
+
+  totals
+}
+
+// The least cost of a level that can be reached, and has no more error than `most`.
+inline fn least_costs(
+  grid: Grid,
+  reach: [Stretch],
+  tile: Size,
+  row: Size,
+  prices: Floats,
+  most: [F32; lanes],
+) -> Floats {
+  reached = reach[tile].reached[row]
+  var least = [F64.infinity(); lanes]
+  for level, offer in grid.row(tile, row) {
+    bit = i32.wrap(1 << (level & 15))
+    for lane in 0..lanes {
+      cost = F64(offer.errors[lane]) + prices[lane] * F64(offer.sizes[lane])
+      counts = (reached[lane] & bit != 0) & (offer.errors[lane] <= most[lane])
+      least[lane] = if counts & (cost < least[lane]) { cost } else { least[lane] }
+    }
+  }
+
+  least
+}

@@ -1,0 +1,160 @@
+// The walk of planner/reach.stet, which settles on a valid plan from the last piece back.
+
+import ../planner/menu { Menu }
+import ../planner/reach as plain_reach
+import ../planner/trellis as plain_trellis
+import ../rate_allocator { Limits, Piece }
+import ./grid { Floats, Grid, Ints, lanes, picked }
+import ./reach { Stretch, left_after, refilled }
+import ./relay { from_later, relay }
+import ./trellis { Costs, Trellis, can_precede, no_pick, step }
+
+// The pieces that follow a row: their picks, and the buffer level that they need.
+pub data Sequel { picks: Ints, needed: Ints }
+
+pub const no_sequel = Sequel { picks: [no_pick; lanes], needed: [0; lanes] }
+
+pub fn Sequel.turned(self) -> Sequel {
+  Sequel { picks: from_later(@picks, no_pick), needed: from_later(@needed, 0) }
+}
+
+pub data Walked { picks: List<Ints>, sizes: [Int; lanes] }
+
+// Returns the picks by tile and row. `filled` is the trellis at these rungs.
+pub fn walk(
+  pieces: [Piece],
+  limits: Limits,
+  grid: Grid,
+  reach: [Stretch],
+  rungs: [Ints],
+  take filled: Trellis,
+) -> List<List<Ints>> {
+  last = grid.tiles.size - 1
+  var legs = relay(
+    last + 1,
+    no_sequel,
+    exit => exit.turned(),
+    (i, sequel) => {
+      walk_tile(grid, reach, rungs, last - i, filled[last - i].entry, sequel)
+    },
+  )
+
+  legs.reverse()
+  var picks = List<List<Ints>>()
+  for edit leg in legs { picks.push(leg.output.picks.take()) }
+
+  // That walk ignored the budget, which is right until the bytes that are left get close to what
+  // the pieces before could have spent. From there, the plain planner walks the rest.
+  var bytes_left: Int = grid.budget
+  for lane in reverse 0..lanes {
+    for tile in reverse 0..=last {
+      leg = legs[tile]
+      count = grid.start_of(tile, lane) + grid.height
+      if count <= 0 { return picks }
+      if bytes_left - leg.output.sizes[lane] >= reach[tile].most_spent[lane] {
+        bytes_left -= leg.output.sizes[lane]
+        continue
+      }
+
+      next = leg.entry.picks[lane]
+      ending = plain_reach.Ending {
+        bytes_left,
+        needed: leg.entry.needed[lane],
+        quality: if next == no_pick { none } else { grid.qualities[next] },
+      }
+
+      walk_start(pieces[..count], limits, grid, rungs, ending, edit picks)
+      return picks
+    }
+  }
+
+  picks
+}
+
+fn walk_start(
+  pieces: [Piece],
+  limits: Limits,
+  grid: Grid,
+  rungs: [Ints],
+  ending: plain_reach.Ending,
+  edit picks: [List<Ints>],
+) {
+  menu = Menu(pieces, limits) catch _ { panic("a grid's pieces are well formed") }
+  states = plain_reach.Reach(menu) catch _ { panic("the whole recording has a plan") }
+  own_rungs = List.filled_by(pieces.size, i => {
+    Int(rungs[(i + grid.blanks) % rungs.size][(i + grid.blanks) / rungs.size])
+  })
+
+  var costs = plain_trellis.Trellis(menu)
+  costs.fill(menu, states, own_rungs)
+  for i, pick in states.walk_to(menu, costs.costs, ending) {
+    (lane, row) = ((i + grid.blanks) / rungs.size, (i + grid.blanks) % rungs.size)
+    level = grid.qualities.find(menu.settings[pick].quality) else panic("it's on the ladder")
+    picks[row / grid.height][row % grid.height][lane] = i32(level)
+  }
+}
+
+// Walks one tile, whatever the budget. `entry` is the costs of the row before it.
+pub simd fn walk_tile(
+  grid: Grid,
+  reach: [Stretch],
+  rungs: [Ints],
+  tile: Size,
+  entry: Costs,
+  sequel: Sequel,
+) -> (Sequel, Walked) {
+  (height, levels, capacity) = (grid.height, grid.levels(), grid.capacity)
+  refills = grid.tiles[tile].refills[..]
+
+  // For each row and level, the cost, and the most that can be left in the buffer.
+  var costs = List<Floats>(), lefts = List<Ints>()
+  costs.reserve_exact(height * levels)
+  lefts.reserve_exact(height * levels)
+  var before = copy entry, own = copy entry, fullest = copy reach[tile].entry
+  for row in 0..height {
+    offers = grid.row(tile, row)
+    reached = reach[tile].reached[row]
+    _ = step(grid.windows, offers, reached, rungs[tile * height + row], before, edit own)
+    costs.extend(own)
+    swap(edit before, edit own)
+    for level, window in grid.windows {
+      var best = copy fullest[window.start]
+      for from in window.start + 1..window.end {
+        other = fullest[from]
+        for lane in 0..lanes { best[lane] = max(best[lane], other[lane]) }
+      }
+
+      lefts.push(left_after(best, offers[level]))
+    }
+
+    for level in 0..levels {
+      fullest[level] = refilled(lefts[row * levels + level], refills[row], capacity)
+    }
+  }
+
+  var next = copy sequel.picks, needed = copy sequel.needed
+  var picks = List<Ints>.filled(height, [0; lanes]), totals = [0; lanes]
+  for row in reverse 0..height {
+    var reserves: Ints = [0; lanes], best: Ints = [0; lanes], least = [F64.infinity(); lanes]
+    arriving = refills[row]
+    for lane in 0..lanes { reserves[lane] = max(needed[lane] -% arriving[lane], 0) }
+    for level, window in grid.windows {
+      (cost, left) = (costs[row * levels + level], lefts[row * levels + level])
+      for lane in 0..lanes {
+        is_best = can_precede(window, next[lane])
+          & (left[lane] >= reserves[lane])
+          & (cost[lane] < least[lane])
+        best[lane] = if is_best { i32.wrap(level) } else { best[lane] }
+        least[lane] = if is_best { cost[lane] } else { least[lane] }
+      }
+    }
+
+    sizes = picked(grid.row(tile, row), best).sizes
+    for lane in 0..lanes { needed[lane] = reserves[lane] +% sizes[lane] }
+    for lane in 0..lanes { totals[lane] = totals[lane] +% Int(sizes[lane]) }
+    picks[row] = best
+    next = best
+  }
+
+  (Sequel { picks: next, needed }, Walked { picks, sizes: totals })
+}
