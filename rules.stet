@@ -63,6 +63,9 @@ spec fn level_before(pieces: [Piece], buffer: Buffer, choices: [Size], i: Int) -
   min(left + arrived, buffer.capacity)
 }
 
+// How far ahead a chosen setting is fetched, since each is in a block of its own.
+const lookahead = 24
+
 pub fn first_violation(pieces: [Piece], limits: Limits, choices: [Size]) -> Violation? {
   claim (result is none) == all_hold(pieces, limits, choices)
   claim never panics
@@ -80,6 +83,10 @@ pub fn first_violation(pieces: [Piece], limits: Limits, choices: [Size]) -> Viol
       level == level_before(pieces, buffer, choices, i)
         and 0 <= level <= buffer.capacity
         and fraction == start_time(pieces, i) * buffer.bytes_per_second % buffer.ticks_per_second
+    }
+
+    if i + lookahead < pieces.size {
+      pieces[i + lookahead].settings.prefetch(choices[i + lookahead])
     }
 
     setting = piece.settings.get(choices[i]) else return :not_offered(i)

@@ -7,7 +7,7 @@ import parallel
 import ../planner/bargains
 import ../planner/draft { sweep_shares }
 import ../planner/price
-import ./grid { Grid, Ints, Offers, lanes, picked, prices_at, setting_at }
+import ./grid { Grid, Ints, Offers, lanes, picked, prices_at, setting_at, floats_of, widened }
 
 // The sweeps with a threshold are numbered from 0, and all the later ones have this number.
 const last_sweep = 5
@@ -66,13 +66,15 @@ data Wishes { sizes: Ints, better: Ints, needs: Ints, dues: Ints }
 inline fn wishes_of(row: [Offers], picks: Ints, rungs: Ints) -> Wishes {
   own = picked(row, picks)
   var better: Ints = [0; lanes], needs = [i32.max_value(); lanes], savings = [0.0; lanes]
+  (own_errors, own_sizes) = (widened(own.errors), floats_of(own.sizes))
   for level, other in row {
+    (errors, sizes) = (widened(other.errors), floats_of(other.sizes))
     bit = i32.wrap(1 << (level & 15))
     for lane in 0..lanes {
       extra = other.sizes[lane] -% own.sizes[lane]
-      gain = F64(own.errors[lane]) - F64(other.errors[lane])
+      gain = own_errors[lane] - errors[lane]
       is_better = (gain > 0.0) | ((gain == 0.0) & (extra < 0))
-      ratio = gain / F64(extra)
+      ratio = gain / (sizes[lane] - own_sizes[lane])
       saving = if extra <= 0 { F64.infinity() } else { ratio }
       better[lane] |= if is_better { bit } else { 0 }
       needs[lane] = if is_better { min(needs[lane], extra) } else { needs[lane] }

@@ -4,7 +4,7 @@ import parallel
 import ../planner/price
 import ../rate_allocator { Constraint, Piece, Plan }
 import ./draft { Draft }
-import ./grid { Grid, Ints, Offers, lanes, picked, prices_at }
+import ./grid { Grid, Ints, Offers, lanes, picked, prices_at, floats_of, widened }
 
 // What the plan says about one piece.
 data Verdict { error: F32, pick: u8, constraint: Constraint }
@@ -100,18 +100,20 @@ inline fn judge_row(
   var favorite_extra: Ints = [0; lanes]
   var favorite: Ints = [0; lanes]
   var savings = [0.0; lanes], wanted_extra: Ints = [0; lanes], wanted: Ints = [0; lanes]
+  (own_errors, own_sizes) = (widened(own.errors), floats_of(own.sizes))
   for level, other in row {
+    (errors, sizes) = (widened(other.errors), floats_of(other.sizes))
     bit = i32.wrap(1 << (level & 15))
     for lane in 0..lanes {
       extra = other.sizes[lane] -% own.sizes[lane]
-      cost = F64(other.errors[lane]) + prices[lane] * F64(other.sizes[lane])
+      cost = errors[lane] + prices[lane] * sizes[lane]
       is_cheaper = cost < least[lane]
       least[lane] = if is_cheaper { cost } else { least[lane] }
       favorite[lane] = if is_cheaper { bit } else { favorite[lane] }
       favorite_extra[lane] = if is_cheaper { extra } else { favorite_extra[lane] }
 
-      gain = F64(own.errors[lane]) - F64(other.errors[lane])
-      ratio = gain / F64(extra)
+      gain = own_errors[lane] - errors[lane]
+      ratio = gain / (sizes[lane] - own_sizes[lane])
       saving = if extra <= 0 { F64.infinity() } else { ratio }
       is_wanted = (gain > 0.0) & (saving > savings[lane])
       savings[lane] = if is_wanted { saving } else { savings[lane] }

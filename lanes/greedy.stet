@@ -10,7 +10,7 @@
 
 import parallel
 import ../planner/price
-import ./grid { Floats, Grid, Ints, lanes, picked, prices_at }
+import ./grid { Floats, Grid, Ints, lanes, picked, prices_at, floats_of, widened }
 import ./reach { Stretch }
 import ./repair { Prices }
 import ./trellis { Trellis }
@@ -77,13 +77,13 @@ simd fn bound_for(grid: Grid, reach: [Stretch], prices: Prices, tile: Size) -> F
       }
     }
 
+    (arriving, scale) = (floats_of(refills), widened(largest))
+
     // Bytes arrive at the lower of two neighbors' prices, and a rise can start with a full buffer.
     for lane in 0..lanes {
       lower = if own[lane] < next[lane] { own[lane] } else { next[lane] }
-      worth = (lower - common) * F64(refills[lane]) + (next[lane] - lower) * capacity
-      totals[lane] += least[lane]
-        - worth
-        - rounding * (least[lane].abs() + worth + F64(largest[lane]))
+      worth = (lower - common) * arriving[lane] + (next[lane] - lower) * capacity
+      totals[lane] += least[lane] - worth - rounding * (least[lane].abs() + worth + scale[lane])
     }
   }
 
@@ -121,9 +121,10 @@ inline fn least_costs(
   reached = reach[tile].reached[row]
   var least = [F64.infinity(); lanes]
   for level, offer in grid.row(tile, row) {
+    (errors, sizes) = (widened(offer.errors), floats_of(offer.sizes))
     bit = i32.wrap(1 << (level & 15))
     for lane in 0..lanes {
-      cost = F64(offer.errors[lane]) + prices[lane] * F64(offer.sizes[lane])
+      cost = errors[lane] + prices[lane] * sizes[lane]
       counts = (reached[lane] & bit != 0) & (offer.errors[lane] <= most[lane])
       least[lane] = if counts & (cost < least[lane]) { cost } else { least[lane] }
     }

@@ -302,3 +302,16 @@ pub inline fn prices_at(rungs: Ints) -> Floats {
 
   prices
 }
+
+// A conversion is only sure to be vectorized in a loop of its own.
+pub inline fn widened(errors: [F32; lanes]) -> Floats {
+  var wide = [0.0; lanes]
+  for lane in 0..lanes { wide[lane] = F64(errors[lane]) }
+  wide
+}
+
+pub inline fn floats_of(sizes: Ints) -> Floats {
+  var wide = [0.0; lanes]
+  for lane in 0..lanes { wide[lane] = F64(sizes[lane]) }
+  wide
+}

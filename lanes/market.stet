@@ -9,7 +9,7 @@ import parallel
 import ../planner/bargains
 import ../planner/price
 import ../rate_allocator { Setting }
-import ./grid { Grid, Ints, Offers, lanes, setting_at }
+import ./grid { Grid, Ints, Offers, lanes, setting_at, floats_of, widened }
 
 pub data Allocation {
   // The level of each piece, by tile and row.
@@ -100,15 +100,17 @@ data Buys { levels: Ints, sizes: Ints }
 
 // It compares differences, and not costs, so that a large error doesn't round the price away.
 inline fn best_buys(row: [Offers], per_byte: F64) -> Buys {
-  var levels: Ints = [0; lanes], sizes = row[0].sizes, errors = row[0].errors
+  var levels: Ints = [0; lanes], sizes = row[0].sizes
+  var bytes = floats_of(sizes), errors = widened(row[0].errors)
   for level in 1..row.size {
     other = row[level]
+    (other_bytes, other_errors) = (floats_of(other.sizes), widened(other.errors))
     for lane in 0..lanes {
-      is_better = F64(errors[lane]) - F64(other.errors[lane])
-        > per_byte * F64(other.sizes[lane] -% sizes[lane])
+      is_better = errors[lane] - other_errors[lane] > per_byte * (other_bytes[lane] - bytes[lane])
       levels[lane] = if is_better { i32.wrap(level) } else { levels[lane] }
       sizes[lane] = if is_better { other.sizes[lane] } else { sizes[lane] }
-      errors[lane] = if is_better { other.errors[lane] } else { errors[lane] }
+      bytes[lane] = if is_better { other_bytes[lane] } else { bytes[lane] }
+      errors[lane] = if is_better { other_errors[lane] } else { errors[lane] }
     }
   }
 

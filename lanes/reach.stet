@@ -3,7 +3,7 @@
 // buffer. No state that's left out has spent more, so it also says where the budget can't be in a
 // walk's way.
 
-import ./grid { Floats, Grid, Ints, Offers, lanes }
+import ./grid { Floats, Grid, Ints, Offers, lanes, floats_of }
 import ./relay { from_earlier, relay }
 
 // For each level, the buffer as the next piece starts, or -1 if the level can't be reached, and the
@@ -90,11 +90,11 @@ simd fn explore_tile(grid: Grid, tile: Size, entry: Front) -> (Front, Run) {
 
       bit = i32.wrap(1 << (level & 15))
       left = left_after(best, offers[level])
-      sizes = offers[level].sizes
+      sizes = floats_of(offers[level].sizes)
       var total = [0.0; lanes]
       for lane in 0..lanes {
         is_reached = left[lane] >= 0
-        bytes = spent[lane] + F64(sizes[lane])
+        bytes = spent[lane] + sizes[lane]
         total[lane] = if is_reached { bytes } else { F64.infinity() }
         bits[lane] |= if is_reached { bit } else { 0 }
         least[lane] = if total[lane] < least[lane] { total[lane] } else { least[lane] }

@@ -1,6 +1,6 @@
 // The costs of planner/trellis.stet, bit for bit. They're only kept where each tile starts.
 
-import ./grid { Floats, Grid, Ints, Offers, Window, lanes, prices_at }
+import ./grid { Floats, Grid, Ints, Offers, Window, lanes, prices_at, floats_of, widened }
 import ./reach { Stretch }
 import ./relay { Leg, from_earlier, from_later, relay }
 
@@ -150,9 +150,9 @@ pub inline fn step(
       errors[lane] = if reached[lane] & bit != 0 { errors[lane] } else { F32.infinity() }
     }
 
+    (wide, sizes) = (widened(errors), floats_of(offer.sizes))
     for lane in 0..lanes {
-      cost[lane] =
-        least[lane] - offset[lane] + F64(errors[lane]) + prices[lane] * F64(offer.sizes[lane])
+      cost[lane] = least[lane] - offset[lane] + wide[lane] + prices[lane] * sizes[lane]
       links[lane] |= from[lane] <<% shift
     }
 
