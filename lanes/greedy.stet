@@ -10,14 +10,17 @@
 
 import parallel
 import ../planner/price
-import ./grid { Floats, Grid, Ints, lanes, picked, prices_at, floats_of, widened }
+import ./grid { Floats, Grid, Ints, lanes, picked, prices_at, floats_of, widened, fetch_ahead }
 import ./reach { Stretch }
 import ./repair { Prices }
 import ./trellis { Trellis }
-import ./walk { no_sequel, walk_tile }
+import ./walk { Chart, no_sequel }
 
 // Far more than rounding can take from a sum, as a share of the size of its terms.
 const rounding = 1e-6
+
+// The tiles that are walked between looks at the bound.
+const batch = 16
 
 // Whether the greedy plan is sure to have more error than `error`. `filled` is the trellis at
 // `zeros`.
@@ -29,6 +32,9 @@ pub fn is_worse_than(
   zeros: [Ints],
   filled: Trellis,
 ) -> Bool {
+  // Where bytes have no price, wasting them costs nothing, and the bound rises too slowly.
+  if prices.is_slack { return false }
+
   common = price.at(prices.common)
   var worth = common * F64(grid.budget)
   worth += (price.at(prices.rungs[0][0]) - common) * F64(grid.initial)
@@ -38,14 +44,31 @@ pub fn is_worse_than(
   }
 
   var sequel = no_sequel, bytes_left: Int = grid.budget
-  for lane in reverse lanes / 2..lanes {
-    for tile in reverse 0..filled.size {
+  for lane in reverse 0..lanes {
+    var end = filled.size
+    while end > 0 {
+      // Only the walk itself has to go in order.
+      start = max(end - batch, 0)
+      charts = parallel.filled_by(end - start, i => {
+        Chart(grid, reach, zeros, start + i, filled[start + i].entry)
+      })
+
+      var picks = List<List<Ints>>()
+      for tile in reverse start..end {
+        (exit, walked) = charts[tile - start].walk(grid, tile, sequel)
+        sequel = exit
+        bytes_left -= walked.sizes[lane]
+        if bytes_left < reach[tile].most_spent[lane] { return false }
+        picks.push(walked.picks)
+      }
+
+      excess = parallel.filled_by(picks.size, i => {
+        excess_of(grid, reach, prices, end - 1 - i, picks[i])[lane]
+      })
+
+      bound += (1.0 - rounding) * excess.sum()
       if bound > error { return true }
-      (exit, walked) = walk_tile(grid, reach, zeros, tile, filled[tile].entry, sequel)
-      sequel = exit
-      bytes_left -= walked.sizes[lane]
-      if bytes_left < reach[tile].most_spent[lane] { return false }
-      bound += (1.0 - rounding) * excess_of(grid, reach, prices, tile, walked.picks)[lane]
+      end = start
     }
 
     sequel = sequel.turned()
@@ -120,7 +143,9 @@ inline fn least_costs(
 ) -> Floats {
   reached = reach[tile].reached[row]
   var least = [F64.infinity(); lanes]
-  for level, offer in grid.row(tile, row) {
+  offers = grid.row(tile, row)
+  for level, offer in offers {
+    fetch_ahead(offers, level)
     (errors, sizes) = (widened(offer.errors), floats_of(offer.sizes))
     bit = i32.wrap(1 << (level & 15))
     for lane in 0..lanes {

@@ -278,10 +278,15 @@ pub inline fn setting_at(row: [Offers], level: Size, lane: Size) -> Setting {
   Setting { quality: i32(level), size: row[level].sizes[lane], error: row[level].errors[lane] }
 }
 
+// Passes wait for memory unless they ask for each level of a row well before they get to it.
+pub inline fn fetch_ahead(row: [Offers], level: Size) { row.prefetch(level + 40) }
+
 // Each lane's offer at its own level.
 pub inline fn picked(row: [Offers], picks: Ints) -> Offers {
   var sizes = row[0].sizes, errors = row[0].errors
+  fetch_ahead(row, 0)
   for level in 1..row.size {
+    fetch_ahead(row, level)
     other = row[level]
     for lane in 0..lanes {
       is_picked = picks[lane] == i32.wrap(level)

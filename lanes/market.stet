@@ -9,7 +9,7 @@ import parallel
 import ../planner/bargains
 import ../planner/price
 import ../rate_allocator { Setting }
-import ./grid { Grid, Ints, Offers, lanes, setting_at, floats_of, widened }
+import ./grid { Grid, Ints, Offers, lanes, setting_at, floats_of, widened, fetch_ahead }
 
 pub data Allocation {
   // The level of each piece, by tile and row.
@@ -102,7 +102,9 @@ data Buys { levels: Ints, sizes: Ints }
 inline fn best_buys(row: [Offers], per_byte: F64) -> Buys {
   var levels: Ints = [0; lanes], sizes = row[0].sizes
   var bytes = floats_of(sizes), errors = widened(row[0].errors)
+  fetch_ahead(row, 0)
   for level in 1..row.size {
+    fetch_ahead(row, level)
     other = row[level]
     (other_bytes, other_errors) = (floats_of(other.sizes), widened(other.errors))
     for lane in 0..lanes {

@@ -3,7 +3,7 @@
 // buffer. No state that's left out has spent more, so it also says where the budget can't be in a
 // walk's way.
 
-import ./grid { Floats, Grid, Ints, Offers, lanes, floats_of }
+import ./grid { Floats, Grid, Ints, Offers, lanes, floats_of, fetch_ahead }
 import ./relay { from_earlier, relay }
 
 // For each level, the buffer as the next piece starts, or -1 if the level can't be reached, and the
@@ -88,6 +88,7 @@ simd fn explore_tile(grid: Grid, tile: Size, entry: Front) -> (Front, Run) {
         }
       }
 
+      fetch_ahead(offers, level)
       bit = i32.wrap(1 << (level & 15))
       left = left_after(best, offers[level])
       sizes = floats_of(offers[level].sizes)

@@ -1,6 +1,8 @@
 // The costs of planner/trellis.stet, bit for bit. They're only kept where each tile starts.
 
-import ./grid { Floats, Grid, Ints, Offers, Window, lanes, prices_at, floats_of, widened }
+import ./grid {
+  Floats, Grid, Ints, Offers, Window, lanes, prices_at, floats_of, widened, fetch_ahead,
+}
 import ./reach { Stretch }
 import ./relay { Leg, from_earlier, from_later, relay }
 
@@ -57,7 +59,7 @@ simd fn fill_tile(
   entry: Costs,
   known_next: Ints?,
 ) -> (Costs, Path) {
-  (height, levels) = (grid.height, grid.levels())
+  height = grid.height
   beyond = if known_next is none and tile + 1 < grid.tiles.size {
     min(lookahead, height)
   } else {
@@ -68,7 +70,8 @@ simd fn fill_tile(
   links.reserve_exact(height + beyond)
   for row in 0..height + beyond {
     (at, within) = if row < height { (tile, row) } else { (tile + 1, row - height) }
-    for k in 0..levels by 4 { grid.tiles[at].offers.prefetch((within + 4) * levels + k) }
+    rungs.prefetch(tile * height + row + 8)
+    reach[at].reached.prefetch(within + 8)
     var tried = rungs[tile * height + row]
     for lane in 0..lanes { tried[lane] = tried[lane] +% raised_by }
     reached = reach[at].reached[within]
@@ -131,6 +134,7 @@ pub inline fn step(
   var links: Links = [0; lanes], from: Links = [0; lanes], least = [0.0; lanes]
   var last = Window { start: 0, end: 0 }
   for level, window in windows {
+    fetch_ahead(offers, level)
     if window != last {
       last = window
       least = before[window.start]

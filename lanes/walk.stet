@@ -35,7 +35,7 @@ pub fn walk(
     no_sequel,
     exit => exit.turned(),
     (i, sequel) => {
-      walk_tile(grid, reach, rungs, last - i, filled[last - i].entry, sequel)
+      Chart(grid, reach, rungs, last - i, filled[last - i].entry).walk(grid, last - i, sequel)
     },
   )
 
@@ -94,19 +94,19 @@ fn walk_start(
   }
 }
 
-// Walks one tile, whatever the budget. `entry` is the costs of the row before it.
-pub simd fn walk_tile(
+// For each row and level of a tile, the cost, and the most that can be left in the buffer.
+pub data Chart { costs: List<Floats>, lefts: List<Ints> }
+
+// `entry` is the costs of the row before the tile.
+pub simd fn Chart.new(
   grid: Grid,
   reach: [Stretch],
   rungs: [Ints],
   tile: Size,
   entry: Costs,
-  sequel: Sequel,
-) -> (Sequel, Walked) {
+) -> Chart {
   (height, levels, capacity) = (grid.height, grid.levels(), grid.capacity)
   refills = grid.tiles[tile].refills[..]
-
-  // For each row and level, the cost, and the most that can be left in the buffer.
   var costs = List<Floats>(), lefts = List<Ints>()
   costs.reserve_exact(height * levels)
   lefts.reserve_exact(height * levels)
@@ -132,6 +132,12 @@ pub simd fn walk_tile(
     }
   }
 
+  Chart { costs, lefts }
+}
+
+// Walks one tile, whatever the budget.
+pub simd fn Chart.walk(self, grid: Grid, tile: Size, sequel: Sequel) -> (Sequel, Walked) {
+  (height, levels, refills) = (grid.height, grid.levels(), grid.tiles[tile].refills[..])
   var next = copy sequel.picks, needed = copy sequel.needed
   var picks = List<Ints>.filled(height, [0; lanes]), totals = [0; lanes]
   for row in reverse 0..height {
@@ -139,7 +145,7 @@ pub simd fn walk_tile(
     arriving = refills[row]
     for lane in 0..lanes { reserves[lane] = max(needed[lane] -% arriving[lane], 0) }
     for level, window in grid.windows {
-      (cost, left) = (costs[row * levels + level], lefts[row * levels + level])
+      (cost, left) = (@costs[row * levels + level], @lefts[row * levels + level])
       for lane in 0..lanes {
         is_best = can_precede(window, next[lane])
           & (left[lane] >= reserves[lane])
