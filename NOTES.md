@@ -22,4 +22,4 @@
 - The link delivers whole bytes, and carries any part of one over to the next piece.
 - `plan` refuses a buffer that starts with more than its capacity. `replay` treats it as full.
 - A recording whose largest settings add up to 2^56 bytes or more is refused, since its total wouldn't fit in a Size.
-- The same input always gives the same plan.
+- The same input always gives the same plan, on any number of cores.

@@ -67,16 +67,29 @@ The stages are in planner/, and planner.stet runs them.
 3. If that breaks a limit, **repair** raises the price in the stretches that would starve, and lowers it elsewhere to use what they give up. At each set of prices, **trellis** finds the cheapest settings within the jump limit. A last walk through the states of stage 1 settles on a valid plan.
 4. **draft** spends the bytes that are left, and **explain** names each piece's constraint.
 
-A million pieces of eight settings take under a second with only a budget, and 2 to 6 seconds with every limit, on one core. The process peaks at about 650 MB, input included. bench/main.stet measures it.
+lanes/ makes the very same plan faster, by working on 16 parts of the recording at once, on all cores. `plan` uses it for 600 pieces or more, if:
+- the first 256 pieces offer at most 16 qualities between them, and no later piece offers another. A piece may leave some out, or list them in any order, but not repeat one.
+- sizes and durations are under 2^30, and the buffer holds at most 2^30 bytes.
+
+Any other recording goes through planner/, as does one that has no plan, or barely enough budget for one.
+
+| A million pieces of eight settings, on four cores with AVX-512 | lanes/ | planner/ |
+|-|-|-|
+| With only a budget | 0.1 s | 1.4 s |
+| With a buffer, a jump limit or both | 0.2 to 0.5 s | 5 s |
+| The process's peak, of which the input is over 200 MB | 320 MB | 640 MB |
+
+bench/load.stet measures that, and bench/main.stet some unusual recordings. A jump limit of 0 gains little from lanes/, since each piece then depends on all the others.
 
 One case is slow. Sizes can be contrived to fall and rise with quality so that there are as many ways to trade bytes for buffer as there are pieces (`forks` in bench/shapes.stet). If such a recording's budget is also too small, or barely enough, time and memory can grow with the square of its length.
 
 ## What's proved, checked and tested
 **Proved.** `replay` accepts exactly those choices that give each piece one offered setting, keep the pins, fit the budget, never empty the buffer and stay within the jump limit. Such choices never play more bytes in any stretch than the buffer could have held and the link delivered. rules.stet has the definitions.
 
-**Checked on every call.** The planner itself isn't proved. `plan` passes its choices to `replay`, and panics sooner than return ones that break a rule. That it can't return without this check is proved.
+**Checked on every call.** Neither planner is proved. `plan` passes its choices to `replay`, and panics sooner than return ones that break a rule. That it can't return without this check is proved.
 
 **Only tested.**
 - That the planner doesn't panic, only refuses when there's no plan, and gives the right reason and totals. It's compared with trying every choice, on thousands of small problems.
+- That lanes/ and planner/ give the same plan, down to the last bit. They're compared on hundreds of generated problems, and on videos of 60,000 pieces.
 - That each constraint it names is really in the way, and that no one piece could have had less error.
 - That the total error is low. It isn't always the least possible. On the tests' recordings of 200 pieces it's within 1.5% of the least on average, and 5% at worst. The gap can be larger for a handful of pieces, or a buffer that holds only a few.

@@ -80,7 +80,7 @@ PlanError is Shown {
 }
 
 // A shorter recording is planned sooner than it's laid out in lanes.
-const fewest_for_lanes = 256
+const fewest_for_lanes = 600
 
 // A tile of this many rows and eight levels stays in a core's cache.
 const tile_height = 128

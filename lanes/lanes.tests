@@ -1,5 +1,8 @@
 import random
+import ../demo/footage { video }
 import ../planner/planner
+import ../rate_allocator { Buffer }
+import ../tests/model { small_problem }
 import ../tests/ladders { ladder_problem }
 
 test "a plan made in lanes is the plain planner's, down to the last bit" {
@@ -13,4 +16,39 @@ test "a plan made in lanes is the plain planner's, down to the last bit" {
   }
 
   expect compared > 300
+}
+
+test "so is the plan for a video, under each mix of limits" {
+  set_time_limit(120s)
+  pieces = video(3, 1500, each(0.1, 0.5))
+  buffer = Buffer { capacity: 400_000, initial: 300_000, bytes_per_second: 60_000 }
+  (rate, has_buffer, has_jumps) = each(
+    (20_000, true, true),
+    (45_000, true, true),
+    (70_000, true, true),
+    (45_000, false, true),
+    (45_000, true, false),
+    (45_000, false, false),
+  )
+
+  limits = Limits {
+    budget: rate * pieces.size,
+    buffer: if has_buffer { buffer } else { none },
+    max_jump: if has_jumps { 1 } else { none },
+  }
+
+  expect plan(pieces, limits, 8) == planner.plan(pieces, limits)
+}
+
+test "a small problem gets the plain planner's plan, or is left to it" {
+  set_time_limit(120s)
+  var rng = random.new(10), compared = 0
+  for _ in 0..3000 {
+    problem = small_problem(edit rng)
+    found = plan(problem.pieces, problem.limits, 1) else continue
+    expect found == planner.plan(problem.pieces, problem.limits)
+    compared += 1
+  }
+
+  expect compared > 50
 }
