@@ -149,6 +149,7 @@ pub fn Draft.top_up(edit self, grid: Grid, rungs: [Ints]) {
 fn Draft.sweep(edit self, grid: Grid, rungs: [Ints], sweep: Size) -> Bool {
   var needed: i32 = 0
   for index in reverse 0..@strips.size {
+    if index > 0 and @strips[index - 1].has_changed { @strips[index - 1].fetch() }
     edit strip = @strips[index]
     if strip.has_changed or strip.reserve != needed {
       strip.mend_reserves(needed, is_stale: strip.has_changed)
@@ -162,10 +163,7 @@ fn Draft.sweep(edit self, grid: Grid, rungs: [Ints], sweep: Size) -> Bool {
   var level = grid.initial, has_changed = false
   for index in 0..@strips.size {
     if @strips[index].level != level or @strips[index].needs[sweep] <= @bytes_left {
-      if @strips.get(index + 1) is some(next) {
-        for row in 0..next.slots.size by 16 { next.slots.prefetch(row) }
-      }
-
+      if @strips.get(index + 1) is some(next) { next.fetch() }
       @strips[index].level = level
       @strips[index].needs = [i32.max_value(); last_sweep + 1]
       var row = 0
@@ -187,6 +185,10 @@ fn Draft.sweep(edit self, grid: Grid, rungs: [Ints], sweep: Size) -> Bool {
   }
 
   has_changed
+}
+
+pub inline fn Strip.fetch(self) {
+  for row in 0..@slots.size by 2 { @slots.prefetch(row) }
 }
 
 inline fn Slot.has_room(self) -> Bool { @need <= @level - @size - @reserve }

@@ -46,13 +46,13 @@ inline fn choice_of(grid: Grid, pieces: [Piece], i: Size, level: u8) -> Size {
 // A row's picks, the levels within the jump limit as bits, and the extra bytes that the buffer has.
 data Standing { picks: Ints, allowed: Ints, rooms: Ints }
 
-// Returns one strip after another.
-simd fn judge_tile(grid: Grid, draft: Draft, rungs: [Ints], tile: Size) -> List<Verdict> {
+fn standings_of(grid: Grid, draft: Draft, tile: Size) -> List<Standing> {
   zeros: Ints = [0; lanes]
   var rows = List.filled(grid.height, Standing { picks: zeros, allowed: zeros, rooms: zeros })
   for lane in 0..lanes {
     index = lane * grid.tiles.size + tile
     slots = draft.strips[index].slots[..]
+    if draft.strips.get(index + grid.tiles.size) is some(next) { next.fetch() }
     for row, slot in slots {
       rows[row].picks[lane] = slot.pick
       rows[row].rooms[lane] = slot.level - slot.size - slot.reserve
@@ -64,23 +64,47 @@ simd fn judge_tile(grid: Grid, draft: Draft, rungs: [Ints], tile: Size) -> List<
     }
   }
 
-  var verdicts =
-    List.filled(lanes * grid.height, Verdict { error: 0, pick: 0, constraint: :pinned })
-  bytes_left = i32(min(draft.bytes_left, i32.max_value()))
-  for row, standing in rows {
-    offers = grid.row(tile, row)
-    own = picked(offers, standing.picks)
-    codes = judge_row(offers, own, standing, rungs[tile * grid.height + row], bytes_left)
-    for lane in 0..lanes {
-      verdicts[lane * grid.height + row] = Verdict {
-        error: own.errors[lane],
-        pick: u8(standing.picks[lane]),
+  rows
+}
+
+// Returns one strip after another.
+fn judge_tile(grid: Grid, draft: Draft, rungs: [Ints], tile: Size) -> List<Verdict> {
+  standings = standings_of(grid, draft, tile)
+  rows = judge_rows(grid, tile, standings, rungs, i32(min(draft.bytes_left, i32.max_value())))
+  var verdicts = List<Verdict>()
+  verdicts.reserve_exact(lanes * grid.height)
+  for lane in 0..lanes {
+    for row, (errors, codes) in rows {
+      verdicts.push(Verdict {
+        error: errors[lane],
+        pick: u8(standings[row].picks[lane]),
         constraint: Constraint.all.get(codes[lane]) else panic("the top-up missed a change"),
-      }
+      })
     }
   }
 
   verdicts
+}
+
+// Returns each row's errors and constraints.
+simd fn judge_rows(
+  grid: Grid,
+  tile: Size,
+  standings: [Standing],
+  rungs: [Ints],
+  bytes_left: i32,
+) -> List<([F32; lanes], Ints)> {
+  var rows = List<([F32; lanes], Ints)>()
+  rows.reserve_exact(standings.size)
+  for row, standing in standings {
+    offers = grid.row(tile, row)
+    own = picked(offers, standing.picks)
+    rows.push(
+      (own.errors, judge_row(offers, own, standing, rungs[tile * grid.height + row], bytes_left))
+    )
+  }
+
+  rows
 }
 
 inline fn code(constraint: Constraint) -> i32 { i32(Int(constraint)) }

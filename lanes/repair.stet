@@ -36,8 +36,7 @@ pub fn find_prices(grid: Grid, reach: [Stretch], span: Span) -> (Prices, Trellis
 
   loop {
     filled = trellis.fill(grid, reach, prices.rungs, 0)
-    total = parallel.map(filled, leg => size_of(leg.output.sizes)).sum()
-    if total <= grid.budget or prices.common >= highest {
+    if total_of(filled) <= grid.budget or prices.common >= highest {
       prices.is_slack = prices.common == lowest
       return (prices, filled)
     }
@@ -52,14 +51,7 @@ pub fn find_prices(grid: Grid, reach: [Stretch], span: Span) -> (Prices, Trellis
   }
 }
 
-pub simd fn size_of(rows: [Ints]) -> Int {
-  var totals = [0; lanes]
-  for row in rows {
-    for lane in 0..lanes { totals[lane] = totals[lane] +% Int(row[lane]) }
-  }
-
-  totals.sum()
-}
+fn total_of(filled: Trellis) -> Int { filled.sum(leg => leg.output.total) }
 
 // Whether a piece's price was too low. It's `like_next` if nothing in its strip decides that.
 const enough: u8 = 0
@@ -71,6 +63,13 @@ data Playback { verdicts: List<Verdicts>, first: Verdicts, total: Int }
 
 fn Prices.raise_if_too_low(edit self, grid: Grid, reach: [Stretch], step: i32) -> Bool {
   filled = trellis.fill(grid, reach, @rungs, step - 1)
+  if not grid.has_buffer {
+    // Nothing starves, so every piece keeps the common price.
+    if total_of(filled) <= grid.budget { return false }
+    self = Prices.uniform(grid, @common + step)
+    return true
+  }
+
   played = relay(
     filled.size,
     [grid.capacity; lanes],

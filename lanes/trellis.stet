@@ -13,7 +13,7 @@ pub type Costs = List<Floats>
 type Links = [u64; lanes]
 
 // The sizes of a tile's cheapest picks, which hold if the row after the tile has the picks `next`.
-pub data Path { sizes: List<Ints>, first: Ints, next: Ints }
+pub data Path { sizes: List<Ints>, total: Int, first: Ints, next: Ints }
 
 pub type Trellis = List<Leg<Costs, Path>>
 
@@ -92,16 +92,18 @@ simd fn fill_tile(
     cheapest_before(grid, exit, next)
   }
 
-  var sizes = List<Ints>.filled(height, [0; lanes])
+  var sizes = List<Ints>.filled(height, [0; lanes]), totals = [0; lanes]
   for row in reverse 0..height {
-    sizes[row] = grid_sizes(grid.row(tile, row), picks)
+    own = sizes_at(grid.row(tile, row), picks)
+    for lane in 0..lanes { totals[lane] = totals[lane] +% Int(own[lane]) }
+    sizes[row] = own
     if row > 0 { picks = follow(links[row], picks) }
   }
 
-  (exit, Path { sizes, first: picks, next })
+  (exit, Path { sizes, total: totals.sum(), first: picks, next })
 }
 
-inline fn grid_sizes(row: [Offers], picks: Ints) -> Ints {
+inline fn sizes_at(row: [Offers], picks: Ints) -> Ints {
   var sizes = row[0].sizes
   for level in 1..row.size {
     other = row[level].sizes
@@ -154,9 +156,10 @@ pub inline fn step(
       errors[lane] = if reached[lane] & bit != 0 { errors[lane] } else { F32.infinity() }
     }
 
+    // A price has 9 significant bits and a size 30, so their product is exact, fused or not.
     (wide, sizes) = (widened(errors), floats_of(offer.sizes))
     for lane in 0..lanes {
-      cost[lane] = least[lane] - offset[lane] + wide[lane] + prices[lane] * sizes[lane]
+      cost[lane] = prices[lane].mul_add(sizes[lane], least[lane] - offset[lane] + wide[lane])
       links[lane] |= from[lane] <<% shift
     }
 
