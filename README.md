@@ -76,10 +76,10 @@ Any other recording goes through planner/, as does one that has no plan, or bare
 | A million pieces of eight settings, on four cores with AVX-512 | lanes/ | planner/ |
 |-|-|-|
 | With only a budget | 0.1 s | 1.4 s |
-| With a buffer, a jump limit or both | 0.2 to 0.5 s | 5 s |
+| With a buffer, a jump limit or both | 0.2 to 0.4 s | 5 s |
 | The process's peak, of which the input is over 200 MB | 320 MB | 640 MB |
 
-bench/load.stet measures that, and bench/main.stet some unusual recordings. A jump limit of 0 gains little from lanes/, since each piece then depends on all the others.
+bench/load.stet measures that, and bench/main.stet some unusual recordings. Very noisy measurements can take over a second, and a jump limit of 0 gains little from lanes/, since each piece then depends on all the others.
 
 One case is slow. Sizes can be contrived to fall and rise with quality so that there are as many ways to trade bytes for buffer as there are pieces (`forks` in bench/shapes.stet). If such a recording's budget is also too small, or barely enough, time and memory can grow with the square of its length.
 

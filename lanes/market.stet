@@ -4,7 +4,6 @@
 // has no bargain between them. So a sample narrows the common price to a few rungs, and only the
 // pieces with a bargain near those rungs need a closer look.
 
-import hint
 import parallel
 import ../planner/bargains
 import ../planner/price
@@ -168,7 +167,6 @@ simd fn survey_tile(grid: Grid, tile: Size, per_byte: F64, edit span: Span) -> I
 data Hull { settings: List<Setting> = [], picks: List<Size> = [] }
 
 fn Hull.find(edit self, row: [Offers], lane: Size) {
-  hint.no_inline()
   @settings.clear()
   for level in 0..row.size {
     if row[level].errors[lane].is_finite() { @settings.push(setting_at(row, level, lane)) }
