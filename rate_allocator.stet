@@ -109,6 +109,7 @@ pub type Violation =
 // breaks, if any. Use it on a plan that you've edited or made some other way.
 pub fn replay(pieces: [Piece], limits: Limits, choices: [Size]) -> Violation? {
   claim (result is none) == rules.all_hold(pieces, limits, choices)
+  claim if result is some(violation) { rules.is_first_broken(pieces, limits, choices, violation) }
 
   rules.first_violation(pieces, limits, choices)
 }

@@ -11,13 +11,49 @@ pub spec fn all_hold(pieces: [Piece], limits: Limits, choices: [Size]) -> Bool {
 
 spec fn hold_at(pieces: [Piece], limits: Limits, choices: [Size], i: Int) -> Bool {
   is_offered(pieces, choices, i)
-    and (if pieces[i].pin is some(pin) { choices[i] == pin })
-    and (if i > 0 and limits.max_jump is some(max_jump) {
-      (quality(pieces, choices, i) - quality(pieces, choices, i - 1)).abs() <= max_jump
-    })
-    and (if limits.buffer is some(buffer) {
-      level_before(pieces, buffer, choices, i) - size(pieces, choices, i) > 0
-    })
+    and keeps_pin(pieces, choices, i)
+    and keeps_jump(pieces, limits, choices, i)
+    and keeps_buffer(pieces, limits, choices, i)
+}
+
+spec fn keeps_pin(pieces: [Piece], choices: [Size], i: Int) -> Bool {
+  if is_offered(pieces, choices, i) and pieces[i].pin is some(pin) { choices[i] == pin }
+}
+
+spec fn keeps_jump(pieces: [Piece], limits: Limits, choices: [Size], i: Int) -> Bool {
+  if i > 0 and limits.max_jump is some(max_jump) {
+    (quality(pieces, choices, i) - quality(pieces, choices, i - 1)).abs() <= max_jump
+  }
+}
+
+spec fn keeps_buffer(pieces: [Piece], limits: Limits, choices: [Size], i: Int) -> Bool {
+  if limits.buffer is some(buffer) {
+    level_before(pieces, buffer, choices, i) - size(pieces, choices, i) > 0
+  }
+}
+
+// The choices break this rule at this piece, and no rule at an earlier one.
+pub spec fn is_first_broken(
+  pieces: [Piece],
+  limits: Limits,
+  choices: [Size],
+  violation: Violation,
+) -> Bool {
+  (at, is_broken) = match violation {
+    :wrong_count => return choices.size != pieces.size
+    :not_offered(i) => (i, not is_offered(pieces, choices, i))
+    :pin_ignored(i) => (i, not keeps_pin(pieces, choices, i))
+    :over_budget(i) => (i, total_size(pieces, choices, i + 1) > limits.budget)
+    :jump_too_large(i) => (i, not keeps_jump(pieces, limits, choices, i))
+    :buffer_empty(i) => (i, not keeps_buffer(pieces, limits, choices, i))
+  }
+
+  is_broken
+    and at < pieces.size
+    and choices.size == pieces.size
+    and (violation is :not_offered(_) or is_offered(pieces, choices, at))
+    and total_size(pieces, choices, at) <= limits.budget
+    and every i in 0..at { hold_at(pieces, limits, choices, i) }
 }
 
 spec fn is_offered(pieces: [Piece], choices: [Size], i: Int) -> Bool {
@@ -68,6 +104,7 @@ const lookahead = 24
 
 pub fn first_violation(pieces: [Piece], limits: Limits, choices: [Size]) -> Violation? {
   claim (result is none) == all_hold(pieces, limits, choices)
+  claim if result is some(violation) { is_first_broken(pieces, limits, choices, violation) }
   claim never panics
 
   if choices.size != pieces.size { return :wrong_count }
