@@ -1,22 +1,8 @@
 import random
 import rate_allocator { Buffer, Constraint, Limits, plan }
-import ./model { Problem, piece, small_problem }
+import ./model { piece, small_problem }
 
 const halving: List<(Size, F32)> = [(10, 160), (20, 80), (30, 40), (40, 20), (50, 10)]
-
-fn is_true_of(problem: Problem, choices: [Size], i: Size, constraint: Constraint) -> Bool {
-  if problem.pieces[i].pin is not none { return constraint == :pinned }
-  better = problem.improvements(choices, i)
-  match constraint {
-    :pinned => false
-    :nothing_better => better.is_empty()
-    :budget => better.any(other => problem.size(other) > problem.limits.budget)
-    :buffer => better.any(other => problem.starves(other))
-    :jump => better.any(other => problem.lurches(other))
-    :raised_by_jump => problem.alternatives(choices, i)
-      .any(other => problem.size(other) < problem.size(choices) and problem.lurches(other))
-  }
-}
 
 test "a limit that's blamed is really in the way" {
   var rng = random.new(4), seen = Set<Constraint>()
@@ -25,7 +11,7 @@ test "a limit that's blamed is really in the way" {
     found = plan(problem.pieces, problem.limits) catch _ { continue }
     expect found.constraints.size == problem.pieces.size
     for i, constraint in found.constraints {
-      expect is_true_of(problem, found.choices, i, constraint)
+      expect problem.bears_out(found.choices, i, constraint)
       seen.add(constraint)
     }
   }

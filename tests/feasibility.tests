@@ -40,6 +40,14 @@ test "there's a valid plan whenever one exists, and otherwise the exact reason" 
   expect 1000 < planned < 2500
 }
 
+test "the model for long problems refuses just as trying every choice does" {
+  var rng = random.new(11)
+  for _ in 0..1500 {
+    problem = small_problem(edit rng)
+    expect problem.refusal() == expected_refusal(problem)
+  }
+}
+
 const extreme_sizes: List<Size> = [0, 1, 2, 1 << 32, (1 << 53) + 1]
 const extreme_counts: List<Size> = [0, 1, 3, 1 << 32, 1 << 54, 1 << 56]
 const extreme_errors: List<F32> = [F32.min_value(), -1, 0, 1e-45, 1, 1e30, F32.max_value()]

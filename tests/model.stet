@@ -1,7 +1,7 @@
 // A slow, plain model of the spec, and small problems to compare the package with it on.
 
 import random { Rng }
-import rate_allocator { Buffer, Limits, Piece, Setting }
+import rate_allocator { Buffer, Constraint, Limits, Piece, PlanError, Setting }
 
 pub data Problem { pieces: List<Piece>, limits: Limits }
 
@@ -86,6 +86,75 @@ pub fn Problem.alternatives(self, choices: [Size], i: Size) -> List<List<Size>> 
     other[i] = choice
     other
   })
+}
+
+// Whether a constraint is true of piece i.
+pub fn Problem.bears_out(self, choices: [Size], i: Size, constraint: Constraint) -> Bool {
+  if @pieces[i].pin is not none { return constraint == :pinned }
+  better = @improvements(choices, i)
+  match constraint {
+    :pinned => false
+    :nothing_better => better.is_empty()
+    :budget => better.any(other => @size(other) > @limits.budget)
+    :buffer => better.any(other => @starves(other))
+    :jump => better.any(other => @lurches(other))
+    :raised_by_jump =>
+      @alternatives(choices, i).any(other => @size(other) < @size(choices) and @lurches(other))
+  }
+}
+
+// All that matters about a way to start: its last quality, the buffer's level and the bytes spent.
+data Start { quality: Int?, level: i128, spent: Int }
+
+// The refusal that a well-formed problem deserves. It suits one that's too long for `all_choices`.
+pub fn Problem.refusal(self) -> PlanError? {
+  if @least_size(none) is :stuck_at(i) { return :jump_unavoidable(i) }
+  match @least_size(@limits.buffer) {
+    :stuck_at(i) => :starvation_unavoidable(i)
+    :bytes(needed) => if needed > @limits.budget { :budget_too_small(needed) } else { none }
+  }
+}
+
+type Outcome = bytes(Size) | stuck_at(Size)
+
+// Extends every start by every setting, and only drops one if another is as good on all counts.
+fn Problem.least_size(self, buffer: Buffer?) -> Outcome {
+  var starts: List<Start> = [Start { quality: none, level: buffer?.initial else 0, spent: 0 }]
+  var now = i128(0), sent = i128(0)
+  for i, piece in @pieces {
+    now += piece.duration
+    total = buffer.map(link => now * link.bytes_per_second / link.ticks_per_second) else 0
+
+    var longer = List<Start>()
+    for choice, setting in piece.settings {
+      if (piece.pin else choice) != choice { continue }
+      for start in starts {
+        jump = ((start.quality else setting.quality) - setting.quality).abs()
+        if jump > (@limits.max_jump else jump) { continue }
+        if buffer is not none and start.level <= setting.size { continue }
+
+        level = buffer.map(link => min(start.level - setting.size + total - sent, link.capacity))
+        next = Start {
+          quality: setting.quality,
+          level: level else 0,
+          spent: start.spent + setting.size,
+        }
+
+        if longer.any(other => other.is_as_good_as(next)) { continue }
+        longer.retain(other => not next.is_as_good_as(other))
+        longer.push(next)
+      }
+    }
+
+    if longer.is_empty() { return :stuck_at(i) }
+    (starts, sent) = (longer, total)
+  }
+
+  :bytes(starts.map(start => start.spent).min() else panic("some start got through"))
+}
+
+fn Start.is_as_good_as(self, other: Start) -> Bool {
+  @quality == other.quality and @level >= other.level and @spent <= other.spent
 }
 
 // Up to six pieces, whose settings are in no order, with ties, gaps, and sizes and errors that have
