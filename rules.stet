@@ -60,7 +60,7 @@ spec fn is_offered(pieces: [Piece], choices: [Size], i: Int) -> Bool {
   0 <= i < pieces.size and i < choices.size and choices[i] < pieces[i].settings.size
 }
 
-spec fn size(pieces: [Piece], choices: [Size], i: Int) -> Int {
+pub spec fn size(pieces: [Piece], choices: [Size], i: Int) -> Int {
   claim result >= 0
 
   if is_offered(pieces, choices, i) { pieces[i].settings[choices[i]].size } else { 0 }
@@ -91,12 +91,18 @@ spec fn delivered(pieces: [Piece], buffer: Buffer, i: Int) -> Int {
   start_time(pieces, i) * buffer.bytes_per_second / buffer.ticks_per_second
 }
 
+// The bytes that the link can deliver while piece i plays.
+pub spec fn arrived(pieces: [Piece], buffer: Buffer, i: Int) -> Int {
+  claim if 0 <= i < pieces.size { result >= 0 }
+
+  delivered(pieces, buffer, i + 1) - delivered(pieces, buffer, i)
+}
+
 // The bytes in the buffer just before piece i is taken out.
-spec fn level_before(pieces: [Piece], buffer: Buffer, choices: [Size], i: Int) -> Int {
+pub spec fn level_before(pieces: [Piece], buffer: Buffer, choices: [Size], i: Int) -> Int {
   if i <= 0 { return min(buffer.initial, buffer.capacity) }
   left = level_before(pieces, buffer, choices, i - 1) - size(pieces, choices, i - 1)
-  arrived = delivered(pieces, buffer, i) - delivered(pieces, buffer, i - 1)
-  min(left + arrived, buffer.capacity)
+  min(left + arrived(pieces, buffer, i - 1), buffer.capacity)
 }
 
 // How far ahead a chosen setting is fetched, since each is in a block of its own.

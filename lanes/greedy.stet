@@ -7,9 +7,14 @@
 // cost less that worth. Each piece costs at least what its best buy does. And once the walk has
 // chosen for a piece, it costs at least the best buy with no more error, as a top-up never adds
 // any.
+//
+// `bytes_are_worth_no_more` proves the first step in exact numbers. The floats here are only
+// tested.
 
 import parallel
 import ../planner/price
+import ../rate_allocator { Buffer, Limits, Piece }
+import ../rules
 import ./grid { Floats, Grid, Ints, lanes, picked, prices_at, floats_of, widened, fetch_ahead }
 import ./reach { Stretch }
 import ./repair { Prices }
@@ -35,15 +40,7 @@ pub fn is_worse_than(
   // Where bytes have no price, wasting them costs nothing, and the bound rises too slowly.
   if prices.is_slack { return false }
 
-  common = price.at(prices.common)
-  var worth = common * F64(grid.budget)
-  worth += (price.at(prices.rungs[0][0]) - common) * F64(grid.initial)
-  var bound = -worth - rounding * worth
-  for part in parallel.filled_by(filled.size, tile => bound_for(grid, reach, prices, tile)) {
-    bound += part
-  }
-
-  var sequel = no_sequel, bytes_left: Int = grid.budget
+  var bound = least_error(grid, reach, prices), sequel = no_sequel, bytes_left: Int = grid.budget
   for lane in reverse 0..lanes {
     var end = filled.size
     while end > 0 {
@@ -75,6 +72,19 @@ pub fn is_worse_than(
   }
 
   false
+}
+
+// No valid plan has less error than this, as long as no piece's price is below the common one.
+fn least_error(grid: Grid, reach: [Stretch], prices: Prices) -> F64 {
+  common = price.at(prices.common)
+  var worth = common * F64(grid.budget)
+  worth += (price.at(prices.rungs[0][0]) - common) * F64(grid.initial)
+  var bound = -worth - rounding * worth
+  for part in parallel.filled_by(reach.size, tile => bound_for(grid, reach, prices, tile)) {
+    bound += part
+  }
+
+  bound
 }
 
 // The cost of a tile's best buys, less the worth of its link above the common price.
@@ -156,4 +166,77 @@ inline fn least_costs(
   }
 
   least
+}
+
+// How far piece i's price is above the common one. Any prices are whole numbers of some small unit.
+spec fn premium(premiums: [Int], i: Int) -> Int {
+  claim result >= 0
+
+  max(premiums.get(i) else 0, 0)
+}
+
+// What the first `count` pieces' bytes come to at their premiums.
+spec fn paid(pieces: [Piece], choices: [Size], premiums: [Int], count: Int) -> Int {
+  if count <= 0 { return 0 }
+  paid(pieces, choices, premiums, count - 1)
+    + premium(premiums, count - 1) * rules.size(pieces, choices, count - 1)
+}
+
+// The link's worth over those pieces, as `least_error` and `bound_for` add it up.
+spec fn link_worth(pieces: [Piece], buffer: Buffer, premiums: [Int], count: Int) -> Int {
+  if count <= 0 { return premium(premiums, 0) * (buffer.initial - 1) }
+  lower = min(premium(premiums, count - 1), premium(premiums, count))
+  link_worth(pieces, buffer, premiums, count - 1)
+    + lower * min(rules.arrived(pieces, buffer, count - 1), buffer.capacity)
+    + (premium(premiums, count) - lower) * (buffer.capacity - 1)
+}
+
+// At any prices, a valid plan's bytes come to no more than the worth of the budget and the link.
+pub proof fn bytes_are_worth_no_more(
+  pieces: [Piece],
+  limits: Limits,
+  buffer: Buffer,
+  choices: [Size],
+  common: Int,
+  premiums: [Int],
+) {
+  require rules.all_hold(pieces, limits, choices), limits.buffer == buffer
+  require 0 < buffer.initial <= buffer.capacity, common >= 0
+  claim common * rules.total_size(pieces, choices, pieces.size)
+      + paid(pieces, choices, premiums, pieces.size)
+    <= common * limits.budget + link_worth(pieces, buffer, premiums, pieces.size)
+
+  link_pays_for_start(pieces, limits, buffer, choices, premiums, pieces.size)
+}
+
+// The link's worth covers the bytes that have been played, and those that are still in the buffer.
+proof fn link_pays_for_start(
+  pieces: [Piece],
+  limits: Limits,
+  buffer: Buffer,
+  choices: [Size],
+  premiums: [Int],
+  count: Int,
+) {
+  require rules.all_hold(pieces, limits, choices), limits.buffer == buffer
+  require 0 < buffer.initial <= buffer.capacity, 0 <= count <= pieces.size
+
+  spec spare = rules.level_before(pieces, buffer, choices, count) - 1
+  claim spare >= 0
+  claim paid(pieces, choices, premiums, count) + premium(premiums, count) * spare
+    <= link_worth(pieces, buffer, premiums, count)
+
+  if count > 0 {
+    link_pays_for_start(pieces, limits, buffer, choices, premiums, count - 1)
+    (own, next) = (premium(premiums, count - 1), premium(premiums, count))
+    lower = min(own, next)
+    left = rules.level_before(pieces, buffer, choices, count - 1)
+      - 1
+      - rules.size(pieces, choices, count - 1)
+    refill = min(rules.arrived(pieces, buffer, count - 1), buffer.capacity)
+    prove left >= 0 and spare <= left + refill and spare <= buffer.capacity - 1
+    prove lower * spare <= lower * (left + refill)
+    prove lower * left <= own * left
+    prove (next - lower) * spare <= (next - lower) * (buffer.capacity - 1)
+  }
 }
