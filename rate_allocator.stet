@@ -5,6 +5,7 @@ pub module
 
 import ./lanes/lanes
 import ./planner/planner
+import ./report
 import ./rules
 
 // One way to encode a piece, as you measured it. Its size is in bytes. Its error may be in any unit
@@ -89,10 +90,17 @@ const tile_height = 128
 // all keep to the limits and the pins.
 pub fn plan(pieces: [Piece], limits: Limits) -> Plan fails PlanError {
   claim if succeeds { rules.all_hold(pieces, limits, result.choices) }
+  claim if succeeds { report.is_true(pieces, limits, result) }
 
-  fast = if pieces.size < fewest_for_lanes { none } else { lanes.plan(pieces, limits, tile_height) }
-  found = fast else planner.plan(pieces, limits)
-  if replay(pieces, limits, found.choices) is not none { panic("the planner broke a rule") }
+  // The plain planner makes the same plan, so a slip in lanes/ only has to cost time.
+  if pieces.size >= fewest_for_lanes
+      and lanes.plan(pieces, limits, tile_height) is some(fast)
+      and report.is_sound(pieces, limits, fast) {
+    return fast
+  }
+
+  found = planner.plan(pieces, limits)
+  if not report.is_sound(pieces, limits, found) { panic("the planner broke a rule") }
   found
 }
 

@@ -9,24 +9,24 @@ pub spec fn all_hold(pieces: [Piece], limits: Limits, choices: [Size]) -> Bool {
     and every i in 0..pieces.size { hold_at(pieces, limits, choices, i) }
 }
 
-spec fn hold_at(pieces: [Piece], limits: Limits, choices: [Size], i: Int) -> Bool {
+pub spec fn hold_at(pieces: [Piece], limits: Limits, choices: [Size], i: Int) -> Bool {
   is_offered(pieces, choices, i)
     and keeps_pin(pieces, choices, i)
     and keeps_jump(pieces, limits, choices, i)
     and keeps_buffer(pieces, limits, choices, i)
 }
 
-spec fn keeps_pin(pieces: [Piece], choices: [Size], i: Int) -> Bool {
+pub spec fn keeps_pin(pieces: [Piece], choices: [Size], i: Int) -> Bool {
   if is_offered(pieces, choices, i) and pieces[i].pin is some(pin) { choices[i] == pin }
 }
 
-spec fn keeps_jump(pieces: [Piece], limits: Limits, choices: [Size], i: Int) -> Bool {
+pub spec fn keeps_jump(pieces: [Piece], limits: Limits, choices: [Size], i: Int) -> Bool {
   if i > 0 and limits.max_jump is some(max_jump) {
     (quality(pieces, choices, i) - quality(pieces, choices, i - 1)).abs() <= max_jump
   }
 }
 
-spec fn keeps_buffer(pieces: [Piece], limits: Limits, choices: [Size], i: Int) -> Bool {
+pub spec fn keeps_buffer(pieces: [Piece], limits: Limits, choices: [Size], i: Int) -> Bool {
   if limits.buffer is some(buffer) {
     level_before(pieces, buffer, choices, i) - size(pieces, choices, i) > 0
   }
@@ -56,7 +56,7 @@ pub spec fn is_first_broken(
     and every i in 0..at { hold_at(pieces, limits, choices, i) }
 }
 
-spec fn is_offered(pieces: [Piece], choices: [Size], i: Int) -> Bool {
+pub spec fn is_offered(pieces: [Piece], choices: [Size], i: Int) -> Bool {
   0 <= i < pieces.size and i < choices.size and choices[i] < pieces[i].settings.size
 }
 
@@ -66,7 +66,7 @@ pub spec fn size(pieces: [Piece], choices: [Size], i: Int) -> Int {
   if is_offered(pieces, choices, i) { pieces[i].settings[choices[i]].size } else { 0 }
 }
 
-spec fn quality(pieces: [Piece], choices: [Size], i: Int) -> Int {
+pub spec fn quality(pieces: [Piece], choices: [Size], i: Int) -> Int {
   if is_offered(pieces, choices, i) { pieces[i].settings[choices[i]].quality } else { 0 }
 }
 
@@ -91,8 +91,20 @@ spec fn delivered(pieces: [Piece], buffer: Buffer, i: Int) -> Int {
   start_time(pieces, i) * buffer.bytes_per_second / buffer.ticks_per_second
 }
 
+// The part of a byte that's still on its way then, out of `ticks_per_second`.
+pub spec fn in_transit(pieces: [Piece], buffer: Buffer, i: Int) -> Int {
+  opaque
+
+  claim 0 <= result < buffer.ticks_per_second
+  claim if i == 0 { result == 0 }
+
+  start_time(pieces, i) * buffer.bytes_per_second % buffer.ticks_per_second
+}
+
 // The bytes that the link can deliver while piece i plays.
 pub spec fn arrived(pieces: [Piece], buffer: Buffer, i: Int) -> Int {
+  opaque
+
   claim if 0 <= i < pieces.size { result >= 0 }
 
   delivered(pieces, buffer, i + 1) - delivered(pieces, buffer, i)
@@ -105,6 +117,51 @@ pub spec fn level_before(pieces: [Piece], buffer: Buffer, choices: [Size], i: In
   min(left + arrived(pieces, buffer, i - 1), buffer.capacity)
 }
 
+// Carrying the part of a byte from piece to piece gives the same bytes, so rounding never adds up.
+pub proof fn link_carries_over(pieces: [Piece], buffer: Buffer, i: Int) {
+  require 0 <= i < pieces.size
+
+  spec due = pieces[i].duration * buffer.bytes_per_second + in_transit(pieces, buffer, i)
+  claim arrived(pieces, buffer, i) == due / buffer.ticks_per_second
+  claim in_transit(pieces, buffer, i + 1) == due % buffer.ticks_per_second
+}
+
+// The buffer as a piece starts, and the part of a byte that's in transit.
+pub data Player { level: Size, fraction: Size = 0 }
+
+pub spec fn Player.is_at(self, pieces: [Piece], limits: Limits, choices: [Size], i: Int) -> Bool {
+  if limits.buffer is some(buffer) {
+    @level == level_before(pieces, buffer, choices, i)
+      and @fraction == in_transit(pieces, buffer, i)
+  }
+}
+
+pub fn Player.new(limits: Limits) -> Player {
+  Player { level: limits.buffer.map(buffer => min(buffer.initial, buffer.capacity)) else 0 }
+}
+
+// Takes piece i out and plays it. Returns the bytes that the link could deliver, up to a bufferful.
+pub inline fn Player.play(
+  edit self,
+  pieces: [Piece],
+  buffer: Buffer,
+  i: Size,
+  bytes: Size,
+) -> Size {
+  require i < pieces.size, bytes < @level
+  claim if old @fraction == in_transit(pieces, buffer, i) {
+    @fraction == in_transit(pieces, buffer, i + 1)
+      and result == min(arrived(pieces, buffer, i), buffer.capacity)
+  }
+
+  proof link_carries_over(pieces, buffer, i)
+  due = i128(pieces[i].duration) * buffer.bytes_per_second + @fraction
+  refill = Int(min(due / buffer.ticks_per_second, buffer.capacity))
+  @level = min(@level - bytes + refill, buffer.capacity)
+  @fraction = Int(due % buffer.ticks_per_second)
+  refill
+}
+
 // How far ahead a chosen setting is fetched, since each is in a block of its own.
 const lookahead = 24
 
@@ -115,18 +172,13 @@ pub fn first_violation(pieces: [Piece], limits: Limits, choices: [Size]) -> Viol
 
   if choices.size != pieces.size { return :wrong_count }
 
-  var spent = 0, previous = 0, level = 0, fraction = 0
-  if limits.buffer is some(buffer) { level = min(buffer.initial, buffer.capacity) }
+  var spent = 0, previous = 0, player = Player(limits)
   for i, piece in pieces {
     // Every piece so far has kept the rules, and the variables match their definitions above.
     invariant every j in 0..i { hold_at(pieces, limits, choices, j) }
     invariant 0 <= spent <= limits.budget and spent == total_size(pieces, choices, i)
     invariant if i > 0 { previous == quality(pieces, choices, i - 1) }
-    invariant if limits.buffer is some(buffer) {
-      level == level_before(pieces, buffer, choices, i)
-        and 0 <= level <= buffer.capacity
-        and fraction == start_time(pieces, i) * buffer.bytes_per_second % buffer.ticks_per_second
-    }
+    invariant player.is_at(pieces, limits, choices, i)
 
     if i + lookahead < pieces.size {
       pieces[i + lookahead].settings.prefetch(choices[i + lookahead])
@@ -147,12 +199,8 @@ pub fn first_violation(pieces: [Piece], limits: Limits, choices: [Size]) -> Viol
     previous = setting.quality
 
     if limits.buffer is some(buffer) {
-      if level <= setting.size { return :buffer_empty(i) }
-
-      // The part of a byte that's still on its way is carried over, so rounding never adds up.
-      due = i128(piece.duration) * buffer.bytes_per_second + fraction
-      level = Int(min(due / buffer.ticks_per_second + (level - setting.size), buffer.capacity))
-      fraction = Int(due % buffer.ticks_per_second)
+      if player.level <= setting.size { return :buffer_empty(i) }
+      _ = player.play(pieces, buffer, i, setting.size)
     }
   }
 

@@ -5,6 +5,7 @@ import random { Rng }
 import ../lanes/lanes
 import ../planner/planner
 import ../rate_allocator { Limits }
+import ../report
 import ../tests/ladders { extreme_problem, ladder_problem }
 import ../tests/model { Problem }
 
@@ -29,6 +30,7 @@ fn check(problem: Problem, edit rng: Rng, edit tally: Tally) {
   insist(found.total_size == problem.size(found.choices), "the total size is wrong")
   insist(found.total_error == problem.error(found.choices), "the total error is wrong")
   insist(found.constraints.size == problem.pieces.size, "a constraint is missing")
+  insist(report.is_sound(problem.pieces, problem.limits, found), "the proved check refuses it")
 
   // The model replays the whole recording for each piece, so it gets a few with each constraint.
   for constraint, blamed in List
