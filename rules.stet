@@ -1,5 +1,5 @@
 // What makes a plan valid, first as definitions and then as code that's proved to agree with them.
-// The planner shares nothing with this module, so a slip in the planner can't hide from it.
+// The planner shares no code with this module, so a slip in the planner can't hide from it.
 
 import ./rate_allocator { Buffer, Limits, Piece, Violation }
 

@@ -1,8 +1,13 @@
 // The caller's problem, checked and laid out flat for the planner's passes.
 
 import ../rate_allocator { Buffer, Limits, Piece, PlanError, Setting }
+import ../refusal { allowed, largest_size, largest_total }
+import ../rules
 
 const most_bytes = 1 << 56
+
+// The bytes in the buffer, leaving out the one that has to stay there. So 0 is still safe.
+pub type Level = Int where -1 <= it < most_bytes
 
 // The planner names a setting by its index in `settings`, which it calls a pick.
 pub type Menu {
@@ -15,40 +20,108 @@ pub type Menu {
   // The bytes that arrive while each piece plays.
   pub readonly refills: List<Size>,
 
-  // These two leave out the byte that has to stay in the buffer, so a level of 0 is still safe.
-  pub readonly capacity: Int,
-  pub readonly initial: Int,
+  pub readonly capacity: Level,
+  pub readonly initial: Level,
 
   pub readonly budget: Size,
   pub readonly max_jump: Size,
+
+  // The most that the pieces before each one can take, which shows that no total overflows.
+  pub readonly ceilings: ProofOnly<List<Size>>,
+}
+  claim @starts.size == @refills.size + 1
+    and @starts[0] == 0
+    and @starts[@refills.size] == @settings.size
+  claim every j in 0..@starts.size {
+    every i in 0..j { @starts[i] < @starts[j] }
+  }
+  claim every start in @starts { start <= @settings.size }
+  claim @initial <= @capacity
+  claim @ceilings.size == @starts.size
+  claim every i in 0..@refills.size { is_laid_out(@settings, @starts, @ceilings, i) }
+
+// Piece i's settings are in order of quality, with finite errors, and sizes under its ceiling.
+pub spec fn is_laid_out(settings: [Setting], starts: [Size], ceilings: [Size], i: Int) -> Bool {
+  0 <= i < min(starts.size, ceilings.size) - 1
+    and starts[i] < starts[i + 1] <= settings.size
+    and every pick in starts[i]..starts[i + 1] {
+      settings[pick].error.is_finite()
+        and ceilings[i] + settings[pick].size <= ceilings[i + 1] < most_bytes
+        and every lower in starts[i]..pick { settings[lower].quality <= settings[pick].quality }
+    }
+}
+
+// The menu is this problem, in another form.
+pub spec fn Menu.stands_for(self, pieces: [Piece], limits: Limits) -> Bool {
+  buffer = buffer_of(limits)
+  @refills.size == pieces.size
+    and (@capacity, @initial) == (buffer.capacity - 1, buffer.initial - 1)
+    and @budget == limits.budget
+    and @max_jump == (limits.max_jump else any_jump)
+    and (every i in 0..pieces.size {
+      @refills[i] == min(rules.arrived(pieces, buffer, i), buffer.capacity)
+    })
+    and every i in 0..pieces.size {
+      are_the_same(@settings[@starts[i]..@starts[i + 1]], allowed(pieces[i]))
+    }
+}
+
+// The two lists have the same settings, in some order.
+spec fn are_the_same(these: [Setting], those: [Setting]) -> Bool {
+  opaque
+
+  (every setting in these { those.has(setting) }) and every setting in those { these.has(setting) }
+}
+
+// No two i32s are this far apart.
+const any_jump = 1 << 32
+
+// Having no buffer is like having one that starts with more than any plan can use.
+fn buffer_of(limits: Limits) -> Buffer {
+  limits.buffer else Buffer { capacity: most_bytes, initial: most_bytes, bytes_per_second: 0 }
 }
 
 pub fn Menu.new(pieces: [Piece], limits: Limits) -> Menu fails PlanError {
-  var settings = List<Setting>(), starts: List<Size> = [0], largest_total = 0
-  settings.reserve(pieces.sum(piece => piece.settings.size))
+  claim if succeeds { result.stands_for(pieces, limits) }
+  claim if fails reason { refusal.is_deserved(pieces, limits, reason) }
+  claim never panics
+
+  var settings = List<Setting>(), starts: List<Size> = [0], ceiling = 0
+  var ceilings: ProofOnly<List<Size>> = proof_only([0])
+  settings.reserve(room_for(pieces))
   for i, piece in pieces {
+    invariant starts.size == i + 1 and starts[0] == 0 and starts[i] == settings.size
+    invariant every b in 0..starts.size {
+      every a in 0..b { starts[a] < starts[b] }
+    }
+
+    invariant every start in starts { start <= settings.size }
+    invariant ceilings.size == i + 1 and ceilings[i] == ceiling
+    invariant ceiling == largest_total(pieces, i) and ceiling < most_bytes
+    invariant every j in 0..i { is_laid_out(settings, starts, ceilings, j) }
+    invariant every j in 0..i {
+      are_the_same(settings[starts[j]..starts[j + 1]], allowed(pieces[j]))
+    }
+
     if piece.settings.is_empty() { fail :no_settings(i) }
     if not piece.settings.all(setting => setting.error.is_finite()) { fail :error_not_finite(i) }
+    if piece.pin is some(pin) and pin >= piece.settings.size { fail :pin_not_offered(i) }
 
-    start = settings.size
-    if piece.pin is some(pin) {
-      settings.push(piece.settings.get(pin) else fail :pin_not_offered(i))
-    } else {
-      settings.extend(piece.settings)
-      settings[start..].sort_with((a, b) => a.quality < b.quality)
+    spec earlier = settings
+    ceiling += add_offers(edit settings, piece)
+    proof refusal.largest_total_grows(pieces, i + 1, pieces.size)
+    if ceiling >= most_bytes { fail :too_large }
+
+    prove every j in 0..i {
+      identical(settings[starts[j]..starts[j + 1]], earlier[starts[j]..starts[j + 1]])
     }
 
     starts.push(settings.size)
-
-    var largest = 0
-    for setting in settings[start..] { largest = max(largest, setting.size) }
-    largest_total += largest
-    if largest_total >= most_bytes { fail :too_large }
+    ceilings = proof_only(ceilings + [ceiling])
+    prove is_laid_out(settings, starts, ceilings, i)
   }
 
-  // Having no buffer is like having one that starts with more than any plan can use.
-  buffer = limits.buffer
-    else Buffer { capacity: most_bytes, initial: most_bytes, bytes_per_second: 0 }
+  buffer = buffer_of(limits)
   if buffer.initial > buffer.capacity { fail :buffer_overfilled }
 
   Menu {
@@ -58,13 +131,73 @@ pub fn Menu.new(pieces: [Piece], limits: Limits) -> Menu fails PlanError {
     capacity: buffer.capacity - 1,
     initial: buffer.initial - 1,
     budget: limits.budget,
-    max_jump: limits.max_jump else (1 << 32),  // No two i32s are that far apart.
+    max_jump: limits.max_jump else any_jump,
+    ceilings,
   }
 }
 
+// How many settings to make room for. No list has room for more than 2^48.
+fn room_for(pieces: [Piece]) -> Size {
+  var count: Size = 0
+  for piece in pieces { count = min(count + piece.settings.size, 1 << 48) }
+  count
+}
+
+// Adds the settings that a piece's pin leaves it, in order of quality. Returns the largest size.
+fn add_offers(edit settings: List<Setting>, piece: Piece) -> Size {
+  proved require (piece.pin else 0) < piece.settings.size
+  proved require every setting in piece.settings { setting.error.is_finite() }
+  spec first = old settings.size
+  claim first < settings.size
+    and every pick in 0..first { identical(settings[pick], (old settings)[pick]) }
+  claim are_the_same(settings[first..], allowed(piece)) and result == largest_size(allowed(piece))
+  claim every pick in first..settings.size {
+    settings[pick].error.is_finite()
+      and settings[pick].size <= result
+      and every lower in first..pick { settings[lower].quality <= settings[pick].quality }
+  }
+
+  start = settings.size
+  offers = if piece.pin is some(pin) { piece.settings[pin..pin + 1] } else { piece.settings[..] }
+  settings.extend(offers)
+  prove identical(settings[start..], offers)
+  sort_by_quality(edit settings[start..])
+
+  var largest: Size = 0
+  for i, setting in offers {
+    invariant largest == largest_size(offers[..i])
+
+    largest = max(largest, setting.size)
+  }
+
+  largest
+}
+
+fn sort_by_quality(edit offers: [Setting]) {
+  proved require every setting in offers { setting.error.is_finite() }
+  claim every setting in offers { (old offers).has(setting) }
+  claim every setting in old offers { offers.has(setting) }
+  claim every j in 0..offers.size {
+    every i in 0..j { offers[i].quality <= offers[j].quality }
+  }
+
+  offers.sort_with((a, b) => a.quality < b.quality)
+}
+
 fn refills_of(pieces: [Piece], buffer: Buffer) -> List<Size> {
+  claim result.size == pieces.size
+  claim every i in 0..pieces.size {
+    result[i] == min(rules.arrived(pieces, buffer, i), buffer.capacity)
+  }
+
   var refills = List<Size>(), remainder = i128(0)
-  for piece in pieces {
+  for i, piece in pieces {
+    invariant refills.size == i and remainder == rules.in_transit(pieces, buffer, i)
+    invariant every j in 0..i {
+      refills[j] == min(rules.arrived(pieces, buffer, j), buffer.capacity)
+    }
+
+    proof rules.link_carries_over(pieces, buffer, i)
     due = remainder + i128(piece.duration) * buffer.bytes_per_second
     bytes = due / buffer.ticks_per_second
     remainder = due - bytes * buffer.ticks_per_second
