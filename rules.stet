@@ -106,6 +106,7 @@ pub spec fn arrived(pieces: [Piece], buffer: Buffer, i: Int) -> Int {
   opaque
 
   claim if 0 <= i < pieces.size { result >= 0 }
+  claim if buffer.bytes_per_second == 0 { result == 0 }
 
   delivered(pieces, buffer, i + 1) - delivered(pieces, buffer, i)
 }

@@ -77,7 +77,7 @@ spec fn are_the_same(these: [Setting], those: [Setting]) -> Bool {
 const any_jump = 1 << 32
 
 // Having no buffer is like having one that starts with more than any plan can use.
-fn buffer_of(limits: Limits) -> Buffer {
+pub fn buffer_of(limits: Limits) -> Buffer {
   limits.buffer else Buffer { capacity: most_bytes, initial: most_bytes, bytes_per_second: 0 }
 }
 

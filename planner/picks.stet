@@ -1,0 +1,182 @@
+// The rules in the planner's own terms, and the proof that they're the same as those in rules.stet.
+
+import ../rate_allocator { Limits, Piece, PlanError }
+import ../refusal { allowed }
+import ../rules
+import ./menu { Menu, buffer_of, is_laid_out }
+
+pub spec fn is_offer(menu: Menu, piece: Int, pick: Int) -> Bool {
+  0 <= piece < menu.piece_count() and menu.starts[piece] <= pick < menu.starts[piece + 1]
+}
+
+pub spec fn is_picked(menu: Menu, picks: [Size], i: Int) -> Bool {
+  0 <= i < picks.size and is_offer(menu, i, picks[i])
+}
+
+pub spec fn size_at(menu: Menu, picks: [Size], i: Int) -> Int {
+  if is_picked(menu, picks, i) { menu.settings[picks[i]].size } else { 0 }
+}
+
+pub spec fn quality_at(menu: Menu, picks: [Size], i: Int) -> Int {
+  if is_picked(menu, picks, i) { menu.settings[picks[i]].quality } else { 0 }
+}
+
+// The size of the first `count` pieces.
+pub spec fn spent_on(menu: Menu, picks: [Size], count: Int) -> Int {
+  claim result >= 0
+
+  if count <= 0 {
+    0
+  } else {
+    spent_on(menu, picks, count - 1) + size_at(menu, picks, count - 1)
+  }
+}
+
+// The buffer's level just before piece i is taken out.
+pub spec fn level_at(menu: Menu, picks: [Size], i: Int) -> Int {
+  claim result <= menu.capacity
+
+  if not (0 < i <= menu.piece_count()) { return menu.initial }
+  left = level_at(menu, picks, i - 1) - size_at(menu, picks, i - 1)
+  min(left + menu.refills[i - 1], menu.capacity)
+}
+
+// The first `count` pieces have picks of their own, which keep to the jump limit.
+pub spec fn is_smooth(menu: Menu, picks: [Size], count: Int) -> Bool {
+  (every i in 0..count { is_picked(menu, picks, i) }) and every i in 1..count {
+    (quality_at(menu, picks, i) - quality_at(menu, picks, i - 1)).abs() <= menu.max_jump
+  }
+}
+
+// They keep to the buffer too.
+pub spec fn plays(menu: Menu, picks: [Size], count: Int) -> Bool {
+  is_smooth(menu, picks, count)
+    and every i in 0..count { size_at(menu, picks, i) <= level_at(menu, picks, i) }
+}
+
+pub spec fn is_valid(menu: Menu, picks: [Size]) -> Bool {
+  picks.size == menu.piece_count()
+    and plays(menu, picks, picks.size)
+    and spent_on(menu, picks, picks.size) <= menu.budget
+}
+
+pub spec fn is_deserved(menu: Menu, reason: PlanError) -> Bool {
+  count = menu.piece_count()
+  match reason {
+    :jump_unavoidable(i) => i < count
+      and every picks: List<Size> { not is_smooth(menu, picks, i + 1) }
+    :starvation_unavoidable(i) => i < count
+      and every picks: List<Size> { not plays(menu, picks, i + 1) }
+    :budget_too_small(needed) => needed > menu.budget and every picks: List<Size> {
+      if plays(menu, picks, count) { spent_on(menu, picks, count) >= needed }
+    }
+    else => false
+  }
+}
+
+pub proof fn no_total_overflows(menu: Menu, picks: [Size], count: Int) {
+  require 0 <= count <= menu.piece_count()
+  claim spent_on(menu, picks, count) <= menu.ceilings[count]
+    and spent_on(menu, picks, count) < 1 << 56
+
+  if count > 0 {
+    no_total_overflows(menu, picks, count - 1)
+    prove is_laid_out(menu.settings, menu.starts, menu.ceilings, count - 1)
+    prove menu.ceilings[count - 1] + menu.settings[menu.starts[count - 1]].size
+      <= menu.ceilings[count]
+      < 1 << 56
+  }
+}
+
+// For each of the first `count` pieces, the pick and the choice name the same setting.
+pub spec fn agree(menu: Menu, picks: [Size], pieces: [Piece], choices: [Size], count: Int) -> Bool {
+  every i in 0..count { agree_at(menu, picks, pieces, choices, i) }
+}
+
+pub spec fn agree_at(menu: Menu, picks: [Size], pieces: [Piece], choices: [Size], i: Int) -> Bool {
+  is_picked(menu, picks, i)
+    and rules.is_offered(pieces, choices, i)
+    and rules.keeps_pin(pieces, choices, i)
+    and menu.settings[picks[i]] == pieces[i].settings[choices[i]]
+}
+
+pub proof fn rules_agree(
+  menu: Menu,
+  picks: [Size],
+  pieces: [Piece],
+  limits: Limits,
+  choices: [Size],
+  count: Int,
+) {
+  require menu.stands_for(pieces, limits), 0 <= count <= pieces.size
+  require agree(menu, picks, pieces, choices, count)
+  claim spent_on(menu, picks, count) == rules.total_size(pieces, choices, count)
+  claim level_at(menu, picks, count)
+      == if limits.buffer is some(buffer) {
+        rules.level_before(pieces, buffer, choices, count) - 1
+      } else {
+        menu.initial - spent_on(menu, picks, count)
+      }
+    or not plays(menu, picks, count)
+  claim is_smooth(menu, picks, count) == refusal.is_smooth(pieces, limits, choices, count)
+  claim plays(menu, picks, count) == refusal.plays(pieces, limits, choices, count)
+
+  if count > 0 {
+    last = count - 1
+    rules_agree(menu, picks, pieces, limits, choices, last)
+    no_total_overflows(menu, picks, count)
+    prove agree_at(menu, picks, pieces, choices, last)
+    prove last == 0 or agree_at(menu, picks, pieces, choices, last - 1)
+    prove menu.refills[last]
+      == min(rules.arrived(pieces, buffer_of(limits), last), menu.capacity + 1)
+    is_near = last == 0
+      or (quality_at(menu, picks, last) - quality_at(menu, picks, last - 1)).abs() <= menu.max_jump
+    fits = size_at(menu, picks, last) <= level_at(menu, picks, last)
+    prove is_near == rules.keeps_jump(pieces, limits, choices, last)
+    prove if plays(menu, picks, last) { fits == rules.keeps_buffer(pieces, limits, choices, last) }
+    prove is_smooth(menu, picks, count) == (is_smooth(menu, picks, last) and is_near)
+    prove plays(menu, picks, count) == (plays(menu, picks, last) and is_near and fits)
+  }
+}
+
+// The pick that stands for piece i's choice.
+spec fn pick_for(menu: Menu, pieces: [Piece], choices: [Size], i: Int) -> Size {
+  if not rules.is_offered(pieces, choices, i) or i >= menu.piece_count() { return 0 }
+  offers = menu.settings[menu.starts[i]..menu.starts[i + 1]]
+  menu.starts[i] + (offers.find_where(offer => offer == pieces[i].settings[choices[i]]) else 0)
+}
+
+spec fn picks_for(menu: Menu, pieces: [Piece], choices: [Size], count: Int) -> List<Size> {
+  claim result.size == max(count, 0)
+  claim every i in 0..count { result[i] == pick_for(menu, pieces, choices, i) }
+
+  if count <= 0 { return [] }
+  picks_for(menu, pieces, choices, count - 1) + [pick_for(menu, pieces, choices, count - 1)]
+}
+
+// The menu leaves out no choices, so a reason that rules out all picks rules them out too.
+pub proof fn refusals_agree(menu: Menu, pieces: [Piece], limits: Limits, reason: PlanError) {
+  require menu.stands_for(pieces, limits), is_deserved(menu, reason)
+  claim refusal.is_deserved(pieces, limits, reason)
+
+  count = match reason {
+    :jump_unavoidable(i) | :starvation_unavoidable(i) => i + 1
+    else => pieces.size
+  }
+
+  prove every choices: List<Size> {
+    if refusal.is_smooth(pieces, limits, choices, count) {
+      reason is not :jump_unavoidable(_)
+        and if refusal.plays(pieces, limits, choices, count) {
+          reason is :budget_too_small(needed) and rules.total_size(pieces, choices, count) >= needed
+        }
+    }
+  } by {
+    picks = picks_for(menu, pieces, choices, count)
+    prove every i in 0..count { agree_at(menu, picks, pieces, choices, i) } by {
+      prove allowed(pieces[i]).has(pieces[i].settings[choices[i]])
+    }
+
+    rules_agree(menu, picks, pieces, limits, choices, count)
+  }
+}
