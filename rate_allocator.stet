@@ -5,6 +5,7 @@ pub module
 
 import ./lanes/lanes
 import ./planner/planner
+import ./refusal
 import ./report
 import ./rules
 
@@ -91,6 +92,14 @@ const tile_height = 128
 pub fn plan(pieces: [Piece], limits: Limits) -> Plan fails PlanError {
   claim if succeeds { rules.all_hold(pieces, limits, result.choices) }
   claim if succeeds { report.is_true(pieces, limits, result) }
+  claim if fails reason { refusal.is_deserved(pieces, limits, reason) }
+
+  // Whatever the reasons mean, a recording that has a valid plan is never turned away.
+  claim every choices: List<Size> {
+    if refusal.is_well_formed(pieces, limits) and rules.all_hold(pieces, limits, choices) {
+      succeeds
+    }
+  }
 
   // The plain planner makes the same plan, so a slip in lanes/ only has to cost time.
   if pieces.size >= fewest_for_lanes

@@ -244,8 +244,30 @@ pub fn Menu.allows(self, picks: [Size]) -> Bool {
 // The run of one piece's offers that are within the jump limit of some quality.
 pub data Window { start: Size = 0, end: Size = 0 }
 
+// The offers have to be in order of quality.
+pub spec fn Window.around(offers: [Setting], quality: Int, max_jump: Int) -> (Int, Int) {
+  claim 0 <= result.0 <= offers.size and 0 <= result.1 <= offers.size
+  claim if max_jump >= 0 { result.0 <= result.1 }
+
+  start = offers.find_where(offer => offer.quality >= quality - max_jump) else offers.size
+  end = offers.find_where(offer => offer.quality > quality + max_jump) else offers.size
+  (start, end)
+}
+
+// The window hasn't yet gone past the one around this quality.
+pub spec fn Window.is_below(self, offers: [Setting], quality: Int, max_jump: Int) -> Bool {
+  @start <= @end <= offers.size
+    and (every i in 0..@start { offers[i].quality < quality - max_jump })
+    and every i in 0..@end { offers[i].quality <= quality + max_jump }
+}
+
 // A window only moves up, so give it qualities in rising order.
 pub fn Window.slide(edit self, offers: [Setting], quality: i32, max_jump: Size) {
+  claim if (old self).is_below(offers, quality, max_jump) {
+    @is_below(offers, quality, max_jump)
+      and (@start, @end) == Window.around(offers, quality, max_jump)
+  }
+
   while @start < offers.size and offers[@start].quality < quality - max_jump { @start += 1 }
   while @end < offers.size and offers[@end].quality <= quality + max_jump { @end += 1 }
 }

@@ -1,17 +1,27 @@
 // The plain planner's stages, in order. It takes any recording, and lanes/ is tested against it.
 
 import ../rate_allocator { Constraint, Limits, Piece, Plan, PlanError, Setting }
+import ../refusal
 import ./bargains
 import ./draft { Draft }
 import ./explain
 import ./menu { Menu }
+import ./picks as model
 import ./price
 import ./reach { Reach }
 import ./repair { Prices }
 import ./trellis { Trellis }
 
 pub fn plan(pieces: [Piece], limits: Limits) -> Plan fails PlanError {
+  claim if fails reason { refusal.is_deserved(pieces, limits, reason) }
+
   menu = Menu(pieces, limits)
+  prove every reason: PlanError {
+    if model.is_deserved(menu, reason) { refusal.is_deserved(pieces, limits, reason) }
+  } by {
+    model.refusals_agree(menu, pieces, limits, reason)
+  }
+
   (draft, prices) = solve(menu)
   choices = List.filled_by(pieces.size, i => index_of(pieces[i], menu.settings[draft.picks[i]]))
 
@@ -34,6 +44,8 @@ fn index_of(piece: Piece, setting: Setting) -> Size {
 }
 
 fn solve(menu: Menu) -> (Draft, Prices) fails PlanError {
+  claim if fails reason { model.is_deserved(menu, reason) }
+
   reach = Reach(menu)
   allocation = bargains.allocate(menu)
   if menu.allows(allocation.picks) {

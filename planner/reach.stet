@@ -5,21 +5,81 @@
 // can fall as quality rises.
 
 import ../rate_allocator { PlanError }
-import ./menu { Menu, Window }
-
-// The buffer's level just after a piece is taken out, and the bytes spent up to and including it.
-data State { level: Int, spent: Int }
+import ./front { State, covers, is_step, keeps_the_best }
+import ./menu { Menu, Window, is_laid_out }
+import ./picks as model {
+  is_deserved, is_offer, is_picked, is_smooth, is_valid, level_at, plays, quality_at, spent_on,
+}
 
 // For each pick, the states that no other beats on both counts, cheapest first. If sizes rise with
 // quality, there's at most one. Pick p has those from starts[p] up to starts[p + 1].
 pub type Reach { states: List<State>, starts: List<Size> }
+  claim @starts.size > 0 and @starts[@starts.size - 1] == @states.size
+  claim every j in 0..@starts.size {
+    @starts[j] <= @states.size and every i in 0..j { @starts[i] <= @starts[j] }
+  }
+
+// The states of the picks from `first` up to `end`.
+spec fn Reach.states_of(self, first: Int, end: Int) -> [State] {
+  if 0 <= first <= end < @starts.size { @states[@starts[first]..@starts[end]] } else { [] }
+}
+
+// The states that a pick can follow.
+spec fn Reach.sources(self, menu: Menu, piece: Int, pick: Int) -> [State] {
+  if piece == 0 or not is_offer(menu, piece, pick) {
+    return [State { level: menu.initial, spent: 0 }]
+  }
+
+  (start, end) = Window.around(menu.offers(piece - 1), menu.settings[pick].quality, menu.max_jump)
+  @states_of(menu.starts[piece - 1] + start, menu.starts[piece - 1] + end)
+}
+
+spec fn refill_before(menu: Menu, piece: Int) -> Int { menu.refills.get(piece - 1) else 0 }
+
+// The pick's states are the best that its sources lead to.
+spec fn Reach.is_right_at(self, menu: Menu, piece: Int, pick: Int, is_complete: Bool) -> Bool {
+  is_offer(menu, piece, pick)
+    and is_step(
+      @sources(menu, piece, pick),
+      refill_before(menu, piece),
+      menu.capacity,
+      menu.settings[pick].size,
+      @states_of(pick, pick + 1),
+      is_complete,
+    )
+}
+
+// So are those of every pick that has been added.
+spec fn Reach.is_right(self, menu: Menu, is_complete: Bool) -> Bool {
+  every piece in 0..menu.piece_count() {
+    every pick in menu.starts[piece]..menu.starts[piece + 1] {
+      if pick + 1 < @starts.size { @is_right_at(menu, piece, pick, is_complete) }
+    }
+  }
+}
+
+// It has states for each of the menu's picks.
+pub fn Reach.fits(self, menu: Menu) -> Bool { @starts.size == menu.settings.size + 1 }
+
+// A walk back from the last piece will find a valid plan.
+pub spec fn Reach.has_plan(self, menu: Menu) -> Bool {
+  @fits(menu) and @is_right(menu, false) and @leads_to(menu, menu.piece_count(), Ending.of(menu))
+}
 
 // Fails if the menu has no valid plan.
 pub fn Reach.new(menu: Menu) -> Reach fails PlanError {
+  claim if succeeds { result.has_plan(menu) }
+  claim if fails reason { is_deserved(menu, reason) }
+  claim never panics
+  claim terminates
+
   // Contrived sizes can give each pick as many states as there are pieces before it. A few are
   // nearly always enough to find a plan, so the rest are only kept if the budget calls for them.
   var width = 4
   loop {
+    invariant 4 <= width <= 1 << 50
+    decreases (1 << 50) - width
+
     (reach, is_complete) = explore(menu, width)
     needed = reach.least_size(menu)
     if needed <= menu.budget { return reach }
@@ -28,88 +88,324 @@ pub fn Reach.new(menu: Menu) -> Reach fails PlanError {
   }
 }
 
-fn Reach.least_size(self, menu: Menu) -> Int {
+fn Reach.least_size(self, menu: Menu) -> Size {
+  spec count = menu.piece_count()
+  proved require @fits(menu) and (count == 0 or @starts[menu.starts[count - 1]] < @states.size)
+  claim if result <= menu.budget and @is_right(menu, false) {
+    @leads_to(menu, count, Ending.of(menu))
+  }
+
+  claim every picks: List<Size> {
+    if @is_right(menu, true) and plays(menu, picks, count) {
+      spent_on(menu, picks, count) >= result
+    }
+  }
+
   if menu.piece_count() == 0 { return 0 }
-  last = @states[@starts[menu.starts[menu.piece_count() - 1]]..]
-  last.min_by(state => state.spent)?.spent else panic("explore leaves no piece without a state")
+  first = @starts[menu.starts[menu.piece_count() - 1]]
+  cheapest = first
+    + (@states[first..].find_min_by(state => state.spent)
+      else panic("explore leaves no piece without a state"))
+
+  spec owner = @owner_of(cheapest, menu.starts[count - 1])
+  prove if @is_right(menu, false) and @states[cheapest].spent <= menu.budget {
+    @can_precede(menu, count - 1, owner, Ending.of(menu))
+  } by {
+    prove @is_right_at(menu, count - 1, owner, false)
+    prove @states_of(owner, owner + 1)[cheapest - @starts[owner]] == @states[cheapest]
+  }
+
+  prove every picks: List<Size> {
+    if @is_right(menu, true) and plays(menu, picks, count) {
+      spent_on(menu, picks, count) >= @states[cheapest].spent
+    }
+  } by {
+    no_start_is_missed(self, menu, picks, count - 1, true)
+  }
+
+  @states[cheapest].spent
+}
+
+// The pick that a state belongs to, which is no earlier than `pick`.
+spec fn Reach.owner_of(self, state: Int, pick: Int) -> Int {
+  require 0 <= pick < @starts.size, @starts[pick] <= state < @states.size
+  claim pick <= result < @starts.size - 1 and @starts[result] <= state < @starts[result + 1]
+  decreases @starts.size - pick
+
+  if state < @starts[pick + 1] { pick } else { @owner_of(state, pick + 1) }
+}
+
+// Every start that plays ends in a state that was kept, or a worse one.
+proof fn no_start_is_missed(
+  reach: Reach,
+  menu: Menu,
+  picks: [Size],
+  piece: Int,
+  is_complete: Bool,
+) {
+  require 0 <= piece < menu.piece_count(), menu.starts[piece + 1] < reach.starts.size
+  require reach.is_right(menu, is_complete), plays(menu, picks, piece + 1)
+  claim is_picked(menu, picks, piece)
+    and covers(
+      reach.states_of(picks[piece], picks[piece] + 1),
+      level_at(menu, picks, piece) - menu.settings[picks[piece]].size,
+      spent_on(menu, picks, piece + 1),
+      is_complete,
+    )
+
+  prove is_picked(menu, picks, piece)
+
+  pick = picks[piece]
+  sources = reach.sources(menu, piece, pick)
+  left = if piece == 0 {
+    menu.initial
+  } else {
+    level_at(menu, picks, piece - 1) - model.size_at(menu, picks, piece - 1)
+  }
+
+  if piece > 0 {
+    no_start_is_missed(reach, menu, picks, piece - 1, is_complete)
+    window_is_exact(menu, piece - 1, picks[piece - 1], menu.settings[pick].quality)
+  }
+
+  prove covers(sources, left, spent_on(menu, picks, piece), is_complete)
+  prove reach.is_right_at(menu, piece, pick, is_complete)
+}
+
+proof fn window_is_exact(menu: Menu, piece: Int, pick: Int, quality: Int) {
+  require is_offer(menu, piece, pick)
+
+  spec window = Window.around(menu.offers(piece), quality, menu.max_jump)
+  claim (window.0 <= pick - menu.starts[piece] < window.1)
+    == ((menu.settings[pick].quality - quality).abs() <= menu.max_jump)
+
+  prove is_laid_out(menu.settings, menu.starts, menu.ceilings, piece)
+  prove menu.offers(piece)[pick - menu.starts[piece]].quality == menu.settings[pick].quality
 }
 
 // Keeps up to `width` states for each pick, and says whether that was all of them. The one with the
 // fullest buffer is always kept, so a failure here doesn't depend on the width.
 fn explore(menu: Menu, width: Size) -> (Reach, Bool) fails PlanError {
-  var is_complete = true
-  var states = List<State>(), starts: List<Size> = [0], entering = List<State>()
-  states.reserve(menu.settings.size)
-  starts.reserve(menu.settings.size)
-  entering.push(State { level: menu.initial, spent: 0 })
+  require width > 0
+  spec count = menu.piece_count()
+  claim if succeeds {
+    result.0.fits(menu)
+      and (count == 0 or result.0.starts[menu.starts[count - 1]] < result.0.states.size)
+  }
 
+  claim if succeeds { result.0.is_right(menu, false) }
+  claim if succeeds {
+    if result.1 { result.0.is_right(menu, true) } else { width < 1 << 48 }
+  }
+
+  claim if fails reason { is_deserved(menu, reason) }
+  claim never panics
+
+  var reach = Reach { states: [], starts: [0] }, entering = List<State>(), is_complete = true
+  reach.states.reserve(menu.settings.size)
+  reach.starts.reserve(menu.settings.size)
   for piece in 0..menu.piece_count() {
-    first_state = states.size
-    var window = Window {}
-    for i, setting in menu.offers(piece) {
-      if piece > 0 {
-        before = window
-        window.slide(menu.offers(piece - 1), setting.quality, menu.max_jump)
-        if i == 0 or window != before {
-          base = menu.starts[piece - 1]
-          entering.clear()
-          for state in states[starts[base + window.start]..starts[base + window.end]] {
-            add_state(edit entering, State {
-              ..state,
-              level: menu.refilled(piece - 1, state.level),
-            })
-          }
+    invariant reach.starts.size == menu.starts[piece] + 1
+    invariant piece == 0 or reach.starts[menu.starts[piece - 1]] < reach.states.size
+    invariant reach.is_right(menu, false)
+    invariant if is_complete { reach.is_right(menu, true) } else { width < 1 << 48 }
+    invariant every state in reach.states { state.spent <= menu.ceilings[piece] }
 
-          if entering.size > width {
-            entering.remove_range(width - 1, entering.size - 1)
-            is_complete = false
-          }
-        }
-      }
-
-      for state in entering {
-        if state.level >= setting.size {
-          states.push(State {
-            level: state.level - setting.size,
-            spent: state.spent + setting.size,
-          })
-        }
-      }
-
-      starts.push(states.size)
-    }
-
-    if states.size == first_state {
+    first_state = reach.states.size
+    if not reach.add_piece(menu, piece, width, edit entering) { is_complete = false }
+    if reach.states.size == first_state {
       if first_unbridged_piece(menu) is some(unbridged) { fail :jump_unavoidable(unbridged) }
+      prove every picks: List<Size> {
+        if plays(menu, picks, piece + 1) { false }
+      } by {
+        no_start_is_missed(reach, menu, picks, piece, false)
+      }
+
       fail :starvation_unavoidable(piece)
     }
   }
 
-  (Reach { states, starts }, is_complete)
+  (reach, is_complete)
 }
 
-// Adds a state unless another beats it, and drops those that it beats. Along the list, both the
-// bytes spent and the level rise.
-fn add_state(edit front: List<State>, state: State) {
-  var at = front.size
-  while at > 0 and front[at - 1].spent > state.spent { at -= 1 }
-  if at > 0 and front[at - 1].level >= state.level { return }
-  if at > 0 and front[at - 1].spent == state.spent { at -= 1 }
-
-  var end = at
-  while end < front.size and front[end].level <= state.level { end += 1 }
-  if end == at {
-    front.insert(at, state)
+// Adds the states of each of a piece's picks, and returns whether it kept them all. `entering` is
+// only passed in for its memory.
+fn Reach.add_piece(
+  edit self,
+  menu: Menu,
+  piece: Size,
+  width: Size,
+  edit entering: List<State>,
+) -> Bool {
+  proved require width > 0 and piece < menu.piece_count() and @starts.size == menu.starts[piece] + 1
+  proved require @is_right(menu, false)
+  proved require every state in @states { state.spent <= menu.ceilings[piece] }
+  claim @starts.size == menu.starts[piece + 1] + 1
+    and @starts[menu.starts[piece]] == old @states.size
+  claim @is_right(menu, false)
+  claim if result {
+    if (old self).is_right(menu, true) { @is_right(menu, true) }
   } else {
-    front[at] = state
-    front.remove_range(at + 1, end)
+    width < 1 << 48
+  }
+
+  claim every state in @states { state.spent <= menu.ceilings[piece + 1] }
+  claim never panics
+
+  prove is_laid_out(menu.settings, menu.starts, menu.ceilings, piece)
+  first = menu.starts[piece]
+  prove menu.ceilings[piece] + menu.settings[first].size <= menu.ceilings[piece + 1]
+  var is_complete = true, window = Window {}
+  for pick in first..menu.starts[piece + 1] {
+    invariant @starts.size == pick + 1 and @extends(old self)
+    invariant @is_right(menu, false)
+    invariant if is_complete {
+      if (old self).is_right(menu, true) { @is_right(menu, true) }
+    } else {
+      width < 1 << 48
+    }
+
+    invariant every state in @states { state.spent <= menu.ceilings[piece + 1] }
+
+    // The window and the entering states are still those of the last pick.
+    invariant if pick == first {
+      window == Window {}
+    } else if piece > 0 {
+      window.is_below(menu.offers(piece - 1), menu.settings[pick - 1].quality, menu.max_jump)
+        and (window.start, window.end)
+          == Window.around(menu.offers(piece - 1), menu.settings[pick - 1].quality, menu.max_jump)
+    }
+
+    invariant if pick > first {
+      keeps_the_best(
+        (old self).sources(menu, piece, pick - 1),
+        refill_before(menu, piece),
+        menu.capacity,
+        entering,
+        is_complete,
+      ) and every state in entering { state.spent <= menu.ceilings[piece] }
+    }
+
+    spec sources = (old self).sources(menu, piece, pick)
+    proof sources_stay(old self, self, menu, piece, pick)
+    if piece == 0 {
+      entering.clear()
+      entering.push(State { level: menu.initial, spent: 0 })
+    } else {
+      before = window
+      window.slide(menu.offers(piece - 1), menu.settings[pick].quality, menu.max_jump)
+      prove (window.start, window.end)
+        == Window.around(menu.offers(piece - 1), menu.settings[pick].quality, menu.max_jump)
+      if pick == first or window != before {
+        base = menu.starts[piece - 1]
+        states = @states[@starts[base + window.start]..@starts[base + window.end]]
+        prove states == sources
+        prove every state in sources { state.spent <= menu.ceilings[piece] }
+        if not front.gather(states, menu.refills[piece - 1], menu.capacity, width, edit entering) {
+          is_complete = false
+        }
+      }
+    }
+
+    prove keeps_the_best(sources, refill_before(menu, piece), menu.capacity, entering, is_complete)
+    prove every state in entering { state.spent <= menu.ceilings[piece] }
+    spec earlier = self
+    @add_pick(entering, menu.settings[pick].size)
+    proof pick_is_right(earlier, self, menu, piece, entering, is_complete, false)
+    proof pick_is_right(earlier, self, menu, piece, entering, is_complete, is_complete)
+  }
+
+  is_complete
+}
+
+// Adds the next pick, which takes `size` bytes out of each state that has them.
+fn Reach.add_pick(edit self, entering: [State], size: Size) {
+  proved require every state in entering { state.spent + size < 1 << 56 }
+  spec pick = old @starts.size - 1
+  claim @extends(old self) and @starts.size == pick + 2
+  claim front.takes_out(entering, size, @states_of(pick, pick + 1))
+  claim every k in old @states.size..@states.size {
+    any state in entering { @states[k].spent == state.spent + size }
+  }
+
+  claim never panics
+
+  front.take_out(entering, size, edit @states)
+  @starts.push(@states.size)
+}
+
+spec fn Reach.extends(self, earlier: Reach) -> Bool {
+  earlier.starts.is_prefix_of(@starts) and earlier.states.is_prefix_of(@states)
+}
+
+proof fn sources_stay(earlier: Reach, reach: Reach, menu: Menu, piece: Int, pick: Int) {
+  require reach.extends(earlier),
+    is_offer(menu, piece, pick),
+    menu.starts[piece] < earlier.starts.size
+  claim reach.sources(menu, piece, pick) == earlier.sources(menu, piece, pick)
+}
+
+// Adding a pick's best states keeps the whole right.
+proof fn pick_is_right(
+  earlier: Reach,
+  reach: Reach,
+  menu: Menu,
+  piece: Int,
+  entering: [State],
+  kept_all: Bool,
+  is_complete: Bool,
+) {
+  spec pick = earlier.starts.size - 1
+
+  require reach.extends(earlier), reach.starts.size == pick + 2, is_offer(menu, piece, pick)
+  require keeps_the_best(
+    earlier.sources(menu, piece, pick),
+    refill_before(menu, piece),
+    menu.capacity,
+    entering,
+    kept_all,
+  )
+  require front.takes_out(entering, menu.settings[pick].size, reach.states_of(pick, pick + 1))
+  require kept_all or not is_complete
+
+  claim if earlier.is_right(menu, is_complete) { reach.is_right(menu, is_complete) }
+
+  sources_stay(earlier, reach, menu, piece, pick)
+  front.make_a_step(
+    earlier.sources(menu, piece, pick),
+    refill_before(menu, piece),
+    menu.capacity,
+    entering,
+    menu.settings[pick].size,
+    reach.states_of(pick, pick + 1),
+    is_complete,
+  )
+  prove reach.is_right_at(menu, piece, pick, is_complete)
+  prove every i in 0..menu.piece_count() {
+    every other in menu.starts[i]..menu.starts[i + 1] {
+      if other < pick and earlier.is_right_at(menu, i, other, is_complete) {
+        reach.is_right_at(menu, i, other, is_complete)
+      }
+    }
+  } by {
+    sources_stay(earlier, reach, menu, i, other)
+    prove reach.states_of(other, other + 1) == earlier.states_of(other, other + 1)
   }
 }
 
 // The first piece that the jump limit alone cuts off from the start.
 fn first_unbridged_piece(menu: Menu) -> Size? {
+  require menu.piece_count() > 0
+  claim if result is some(piece) { is_deserved(menu, :jump_unavoidable(piece)) }
+
   var reached = copy menu.offers(0)
   for piece in 1..menu.piece_count() {
+    invariant every picks: List<Size> {
+      if is_smooth(menu, picks, piece) {
+        any last in reached { last.quality == quality_at(menu, picks, piece - 1) }
+      }
+    }
+
     reached = menu.offers(piece).filter(next => reached.any(last => menu.can_follow(last, next)))
     if reached.is_empty() { return piece }
   }
@@ -123,11 +419,39 @@ pub fn Reach.has(self, pick: Size) -> Bool { @starts[pick] < @starts[pick + 1] }
 // Returns a valid plan. From the last piece back, it takes the pick of least cost among those that
 // some valid start leads to. The costs decide how good the plan is, but can't make it invalid.
 pub fn Reach.walk(self, menu: Menu, costs: [F64]) -> List<Size> {
-  @walk_to(menu, costs, Ending { bytes_left: menu.budget, needed: 0, quality: none })
+  @walk_to(menu, costs, Ending.of(menu))
 }
 
 // What the pieces after a menu's leave of the budget, need in the buffer, and start at.
-pub data Ending { bytes_left: Int, needed: Int, quality: i32? }
+pub data Ending { bytes_left: Int, needed: Int, quality: i32? } where needed >= 0
+
+// The end of the whole recording.
+fn Ending.of(menu: Menu) -> Ending { Ending { bytes_left: menu.budget, needed: 0, quality: none } }
+
+// Some state of this pick can go on to the ending.
+spec fn Reach.can_precede(self, menu: Menu, piece: Int, pick: Int, ending: Ending) -> Bool {
+  is_offer(menu, piece, pick)
+    and (if ending.quality is some(next) {
+      (next - menu.settings[pick].quality).abs() <= menu.max_jump
+    })
+    and covers(
+      @states_of(pick, pick + 1),
+      max(ending.needed - menu.refills[piece], 0),
+      ending.bytes_left,
+      true,
+    )
+}
+
+// Some start of `count` pieces can.
+spec fn Reach.leads_to(self, menu: Menu, count: Int, ending: Ending) -> Bool {
+  if not (0 < count <= menu.piece_count()) {
+    return ending.bytes_left >= 0 and (menu.piece_count() == 0 or ending.needed <= menu.initial)
+  }
+
+  any pick in menu.starts[count - 1]..menu.starts[count] {
+    @can_precede(menu, count - 1, pick, ending)
+  }
+}
 
 pub fn Reach.walk_to(self, menu: Menu, costs: [F64], ending: Ending) -> List<Size> {
   var picks = List<Size>.filled(menu.piece_count(), 0)
