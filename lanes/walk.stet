@@ -87,7 +87,8 @@ fn walk_start(
 
   var costs = plain_trellis.Trellis(menu)
   costs.fill(menu, states, own_rungs)
-  for i, pick in states.walk_to(menu, costs.costs, ending) {
+  walked = states.walk_to(menu, costs.costs, ending) else panic("some start leads to the ending")
+  for i, pick in walked {
     (lane, row) = ((i + grid.blanks) / rungs.size, (i + grid.blanks) % rungs.size)
     level = grid.qualities.find(menu.settings[pick].quality) else panic("it's on the ladder")
     picks[row / grid.height][row % grid.height][lane] = i32(level)

@@ -419,7 +419,12 @@ pub fn Reach.has(self, pick: Size) -> Bool { @starts[pick] < @starts[pick + 1] }
 // Returns a valid plan. From the last piece back, it takes the pick of least cost among those that
 // some valid start leads to. The costs decide how good the plan is, but can't make it invalid.
 pub fn Reach.walk(self, menu: Menu, costs: [F64]) -> List<Size> {
+  proved require @has_plan(menu) and costs.size == menu.settings.size
+  claim is_valid(menu, result)
+  claim never panics
+
   @walk_to(menu, costs, Ending.of(menu))
+    else panic("every state comes from one of the piece before")
 }
 
 // What the pieces after a menu's leave of the budget, need in the buffer, and start at.
@@ -432,7 +437,7 @@ fn Ending.of(menu: Menu) -> Ending { Ending { bytes_left: menu.budget, needed: 0
 spec fn Reach.can_precede(self, menu: Menu, piece: Int, pick: Int, ending: Ending) -> Bool {
   is_offer(menu, piece, pick)
     and (if ending.quality is some(next) {
-      (next - menu.settings[pick].quality).abs() <= menu.max_jump
+      (Int(next) - menu.settings[pick].quality).abs() <= menu.max_jump
     })
     and covers(
       @states_of(pick, pick + 1),
@@ -453,28 +458,157 @@ spec fn Reach.leads_to(self, menu: Menu, count: Int, ending: Ending) -> Bool {
   }
 }
 
-pub fn Reach.walk_to(self, menu: Menu, costs: [F64], ending: Ending) -> List<Size> {
-  var picks = List<Size>.filled(menu.piece_count(), 0)
-  var bytes_left = ending.bytes_left, needed = ending.needed, quality = ending.quality
-  for piece in reverse 0..picks.size {
-    reserve = menu.reserve_for(piece, needed)
-    var best: Size? = none
-    for pick in menu.starts[piece]..menu.starts[piece + 1] {
-      if best is some(other) and costs[other] <= costs[pick] { continue }
-      if quality is some(next) and (Int(next) - menu.settings[pick].quality).abs() > menu.max_jump {
-        continue
-      }
+// The ending that starts one piece earlier, with this pick.
+fn Ending.with_pick(self, menu: Menu, piece: Size, pick: Size) -> Ending {
+  setting = menu.settings[pick]
+  Ending {
+    bytes_left: @bytes_left - setting.size,
+    needed: menu.reserve_for(piece, @needed) + setting.size,
+    quality: setting.quality,
+  }
+}
 
-      states = @states[@starts[pick]..@starts[pick + 1]]
-      if states.any(state => state.level >= reserve and state.spent <= bytes_left) { best = pick }
+// `own` is the ending that has piece i at this pick, and then goes on to `next`.
+spec fn is_link(menu: Menu, i: Int, pick: Int, own: Ending, next: Ending) -> Bool {
+  is_offer(menu, i, pick)
+    and own.bytes_left == next.bytes_left - menu.settings[pick].size
+    and own.needed == max(next.needed - menu.refills[i], 0) + menu.settings[pick].size
+    and own.needed <= menu.capacity
+    and own.quality == menu.settings[pick].quality
+    and if next.quality is some(quality) {
+      (Int(quality) - menu.settings[pick].quality).abs() <= menu.max_jump
+    }
+}
+
+// Returns none if no start leads to the ending.
+pub fn Reach.walk_to(self, menu: Menu, costs: [F64], ending: Ending) -> List<Size>? {
+  require @fits(menu), costs.size == menu.settings.size
+  spec count = menu.piece_count()
+  spec is_possible = @is_right(menu, false) and @leads_to(menu, count, ending)
+  claim if is_possible {
+    result is some(picks)
+      and picks.size == count
+      and plays(menu, picks, count)
+      and spent_on(menu, picks, count) <= ending.bytes_left
+  }
+
+  claim never panics
+  claim terminates
+
+  var picks = List<Size>.filled(menu.piece_count(), 0), rest = ending
+  spec var endings = range_list(0, count + 1).map(_ => ending)
+  for piece in reverse 0..picks.size {
+    invariant picks.size == count and endings.size == count + 1
+    invariant endings[piece] == rest and endings[count] == ending
+    invariant if is_possible { @leads_to(menu, piece, rest) }
+    invariant if is_possible {
+      every i in piece..count { is_link(menu, i, picks[i], endings[i], endings[i + 1]) }
     }
 
-    picks[piece] = best else panic("every state comes from one of the piece before")
-    size = menu.settings[picks[piece]].size
-    bytes_left -= size
-    needed = reserve + size
-    quality = menu.settings[picks[piece]].quality
+    pick = try @cheapest_before(menu, costs, piece, rest)
+    earlier = rest.with_pick(menu, piece, pick)
+    prove if is_possible {
+      @leads_to(menu, piece, earlier) and earlier.needed <= menu.capacity
+    } by {
+      walk_goes_on(self, menu, piece, pick, earlier, rest)
+    }
+
+    picks[piece] = pick
+    rest = earlier
+    spec endings = endings.with_item_at(piece, rest)
+  }
+
+  prove if is_possible and count > 0 {
+    plays(menu, picks, count) and spent_on(menu, picks, count) <= ending.bytes_left
+  } by {
+    links_play(menu, picks, endings, count)
   }
 
   picks
+}
+
+// Of a piece's picks that can go on to the ending, the one of least cost.
+inline fn Reach.cheapest_before(
+  self,
+  menu: Menu,
+  costs: [F64],
+  piece: Size,
+  ending: Ending,
+) -> Size? {
+  proved require @fits(menu) and costs.size == menu.settings.size and piece < menu.piece_count()
+  claim if result is some(pick) {
+    @can_precede(menu, piece, pick, ending)
+  } else {
+    not @leads_to(menu, piece + 1, ending)
+  }
+
+  claim never panics
+
+  reserve = menu.reserve_for(piece, ending.needed)
+  var best: Size? = none
+  for pick in menu.starts[piece]..menu.starts[piece + 1] {
+    invariant if best is some(other) {
+      @can_precede(menu, piece, other, ending)
+    } else {
+      every other in menu.starts[piece]..pick { not @can_precede(menu, piece, other, ending) }
+    }
+
+    if best is some(other) and costs[other] <= costs[pick] { continue }
+    if ending.quality is some(next)
+        and (Int(next) - menu.settings[pick].quality).abs() > menu.max_jump {
+      continue
+    }
+
+    states = @states[@starts[pick]..@starts[pick + 1]]
+    if states.any(state => state.level >= reserve and state.spent <= ending.bytes_left) {
+      best = pick
+    }
+  }
+
+  best
+}
+
+// Every state comes from one of the piece before, so a walk never gets stuck.
+proof fn walk_goes_on(reach: Reach, menu: Menu, piece: Int, pick: Int, own: Ending, next: Ending) {
+  require reach.fits(menu), reach.is_right(menu, false), reach.can_precede(menu, piece, pick, next)
+  require own.bytes_left == next.bytes_left - menu.settings[pick].size
+  require own.needed == max(next.needed - menu.refills[piece], 0) + menu.settings[pick].size
+  require own.quality == menu.settings[pick].quality
+  claim reach.leads_to(menu, piece, own) and own.needed <= menu.capacity
+
+  prove reach.is_right_at(menu, piece, pick, false)
+
+  sources = reach.sources(menu, piece, pick)
+  reserve = own.needed - refill_before(menu, piece)
+  prove covers(sources, reserve, own.bytes_left, true) and own.needed <= menu.capacity
+  if piece > 0
+      and sources.find_where(state => state.level >= reserve and state.spent <= own.bytes_left)
+        is some(k) {
+    quality = menu.settings[pick].quality
+    (start, end) = Window.around(menu.offers(piece - 1), quality, menu.max_jump)
+    first = menu.starts[piece - 1] + start
+    at = reach.starts[first] + k
+    owner = reach.owner_of(at, first)
+    prove owner < menu.starts[piece - 1] + end and is_offer(menu, piece - 1, owner)
+    window_is_exact(menu, piece - 1, owner, quality)
+    prove reach.states_of(owner, owner + 1)[at - reach.starts[owner]] == sources[k]
+    prove reach.is_right_at(menu, piece - 1, owner, false)
+    prove reach.can_precede(menu, piece - 1, owner, own)
+  }
+}
+
+proof fn links_play(menu: Menu, picks: [Size], endings: [Ending], count: Int) {
+  require 0 <= count <= picks.size, picks.size < endings.size
+  require every i in 0..picks.size { is_link(menu, i, picks[i], endings[i], endings[i + 1]) }
+  require endings[0].needed <= menu.initial, endings[0].bytes_left >= 0
+  claim plays(menu, picks, count)
+  claim level_at(menu, picks, count) >= min(endings[count].needed, menu.capacity)
+  claim spent_on(menu, picks, count) <= endings[count].bytes_left
+
+  if count > 0 {
+    last = count - 1
+    links_play(menu, picks, endings, last)
+    prove is_link(menu, last, picks[last], endings[last], endings[count])
+    prove last == 0 or is_link(menu, last - 1, picks[last - 1], endings[last - 1], endings[last])
+  }
 }

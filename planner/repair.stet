@@ -31,6 +31,8 @@ pub fn find_prices(
   edit trellis: Trellis,
   allocation: Allocation,
 ) -> Prices {
+  claim trellis.costs.size == old trellis.costs.size
+
   (lowest, highest) = search_range(allocation.span)
   var prices = Prices.uniform(lowest, menu.piece_count())
 
