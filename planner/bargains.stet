@@ -3,6 +3,7 @@
 
 import ../rate_allocator { Setting }
 import ./menu { Menu }
+import ./picks as model
 import ./price
 
 pub data Allocation {
@@ -18,21 +19,38 @@ pub data Allocation {
 // A setting on a piece's hull, and the highest price at which the step up to it is worth taking.
 data Bargain { pick: Size, rung: Int }
 
-// Marks a piece's smallest setting, which it gets at any price.
-const any_price = Int.max_value()
+// An F32 of error over a Size of bytes always comes to between these.
+pub const least_saving = 1e-62
+pub const most_saving = 1e39
 
 // The error that each extra byte saves. It's infinite if `to` takes no extra bytes.
 pub fn saving_per_byte(from: Setting, to: Setting) -> F64 {
+  claim if to.size <= from.size or to.error < from.error { result >= least_saving }
+  claim if to.size > from.size and from.error.is_finite() and to.error.is_finite() {
+    result <= most_saving
+  }
+
   if to.size <= from.size { return F64.infinity() }
-  (F64(from.error) - F64(to.error)) / F64(to.size - from.size)
+  saving = (F64(from.error) - F64(to.error)) / F64(to.size - from.size)
+  if to.error < from.error and not (saving >= least_saving) { saving_was_rounded_away() }
+  saving
 }
 
+// Two F32s that differ are at least 2^-149 apart. The prover doesn't know that, so it's tested.
+pub fn saving_was_rounded_away() -> never { panic("less error always saves something") }
+
 pub fn allocate(menu: Menu) -> Allocation {
-  var bargains = List<Bargain>(), hull = List<Size>(), bytes_by_rung = Map<Int, Int>(), spent = 0
+  claim model.are_picks(menu, result.picks)
+
+  // Each piece gets its smallest setting at any price.
+  var picks = List<Size>(), spent = 0
+  var bargains = List<Bargain>(), hull = List<Size>(), bytes_by_rung = Map<Int, Int>()
   bargains.reserve(menu.settings.size)
   for piece in 0..menu.piece_count() {
+    invariant picks.size == piece and every i in 0..piece { model.is_picked(menu, picks, i) }
+
     find_hull(menu.settings, menu.starts[piece], menu.starts[piece + 1], edit hull)
-    bargains.push(Bargain { pick: hull[0], rung: any_price })
+    picks.push(hull[0])
     spent += menu.settings[hull[0]].size
     for i in 1..hull.size {
       (from, to) = (menu.settings[hull[i - 1]], menu.settings[hull[i]])
@@ -53,30 +71,51 @@ pub fn allocate(menu: Menu) -> Allocation {
     }
   }
 
-  var picks = List<Size>()
-  for bargain in bargains {
-    if bargain.rung == any_price {
-      picks.push(bargain.pick)
-    } else if bargain.rung >= common {
-      picks[picks.size - 1] = bargain.pick
-    }
-  }
-
+  buy(menu, bargains, common, edit picks)
   span: (Int, Int)? = if rungs.is_empty() { none } else { (rungs[0], rungs[rungs.size - 1]) }
   Allocation { picks, rung: common, span }
+}
+
+// Takes the bargains that are worth it at a rung. They're in the order of their pieces.
+fn buy(menu: Menu, bargains: [Bargain], rung: Int, edit picks: [Size]) {
+  proved require model.are_picks(menu, picks)
+  claim model.are_picks(menu, picks)
+
+  var next = 0
+  for piece in 0..picks.size {
+    invariant model.are_picks(menu, picks)
+
+    while bargains.get(next) is some(bargain)
+        and menu.starts[piece] <= bargain.pick < menu.starts[piece + 1] {
+      invariant model.are_picks(menu, picks)
+
+      if bargain.rung >= rung { picks[piece] = bargain.pick }
+      next += 1
+    }
+  }
 }
 
 // Sets `hull` to the picks in start..end that are the best at some price, smallest first. They form
 // the lower convex hull of size against error, so each step saves no more per byte than the last.
 pub fn find_hull(settings: [Setting], start: Size, end: Size, edit hull: List<Size>) {
+  require start < end <= settings.size
+  claim hull.size > 0 and every pick in hull { start <= pick < end }
+
   hull.clear()
-  for pick in start..end { hull.push(pick) }
+  for pick in start..end {
+    invariant hull.size == pick - start and every other in hull { start <= other < end }
+
+    hull.push(pick)
+  }
+
   hull.sort_with(
     (a, b) => (settings[a].size, settings[a].error) < (settings[b].size, settings[b].error)
   )
 
   var kept = 1
   for i in 1..hull.size {
+    invariant 1 <= kept <= i and every pick in hull { start <= pick < end }
+
     next = settings[hull[i]]
     if next.error >= settings[hull[kept - 1]].error { continue }
     while kept > 1 {

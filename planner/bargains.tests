@@ -16,3 +16,11 @@ test "a setting is dropped if the one after it is a better buy" {
 test "equally good steps are all kept" {
   expect hull_of([(10, 30), (20, 20), (30, 10)]) == [0, 1, 2]
 }
+
+test "the least gain over the most bytes isn't rounded away" {
+  (from, to) = each((F32.from_bits(1), F32(0)), (F32(0), -F32.from_bits(1)))
+  expect saving_per_byte(
+    Setting { quality: 0, size: 0, error: from },
+    Setting { quality: 1, size: 1 << 56, error: to },
+  ) >= least_saving
+}

@@ -8,6 +8,8 @@ import ./menu { Menu }
 // The draft has to be topped up, so that something blocks every setting with less error. The piece
 // mustn't be pinned, and `price` is the one that it was planned at.
 pub fn constraint_on(menu: Menu, draft: Draft, piece: Size, price: F64) -> Constraint {
+  proved require draft.is_topped_up(menu) and piece < menu.piece_count()
+
   current = menu.settings[draft.picks[piece]]
   offers = menu.offers(piece)
 

@@ -3,6 +3,7 @@
 import ../rate_allocator { Buffer, Limits, Piece, PlanError, Setting }
 import ../refusal { allowed, largest_size, largest_total }
 import ../rules
+import ./picks as model
 
 const most_bytes = 1 << 56
 
@@ -221,7 +222,21 @@ pub fn Menu.refilled(self, piece: Size, left: Int) -> Int { min(left + @refills[
 // What has to be left when this piece is taken out, for the next one to find `level` bytes.
 pub fn Menu.reserve_for(self, piece: Size, level: Int) -> Int { max(level - @refills[piece], 0) }
 
-pub fn Menu.size_of(self, picks: [Size]) -> Size { picks.sum(pick => @settings[pick].size) }
+pub fn Menu.size_of(self, picks: [Size]) -> Size {
+  proved require model.are_picks(self, picks)
+  claim result == model.spent_on(self, picks, picks.size)
+  claim never panics
+
+  var total: Size = 0
+  for piece, pick in picks {
+    invariant total == model.spent_on(self, picks, piece)
+
+    proof model.no_total_overflows(self, picks, piece + 1)
+    total += @settings[pick].size
+  }
+
+  total
+}
 
 pub fn Menu.error_of(self, picks: [Size]) -> F64 {
   var total = 0.0
@@ -230,8 +245,13 @@ pub fn Menu.error_of(self, picks: [Size]) -> F64 {
 }
 
 pub fn Menu.allows(self, picks: [Size]) -> Bool {
+  proved require model.are_picks(self, picks)
+  claim result == model.is_valid(self, picks)
+
   var level = @initial
   for piece, pick in picks {
+    invariant model.plays(self, picks, piece) and level == model.level_at(self, picks, piece)
+
     setting = @settings[pick]
     if setting.size > level { return false }
     if piece > 0 and not @can_follow(@settings[picks[piece - 1]], setting) { return false }

@@ -13,6 +13,11 @@ pub spec fn is_picked(menu: Menu, picks: [Size], i: Int) -> Bool {
   0 <= i < picks.size and is_offer(menu, i, picks[i])
 }
 
+// There's one pick for each piece.
+pub spec fn are_picks(menu: Menu, picks: [Size]) -> Bool {
+  picks.size == menu.piece_count() and every i in 0..picks.size { is_picked(menu, picks, i) }
+}
+
 pub spec fn size_at(menu: Menu, picks: [Size], i: Int) -> Int {
   if is_picked(menu, picks, i) { menu.settings[picks[i]].size } else { 0 }
 }

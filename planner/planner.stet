@@ -45,6 +45,7 @@ fn index_of(piece: Piece, setting: Setting) -> Size {
 
 fn solve(menu: Menu) -> (Draft, Prices) fails PlanError {
   claim if fails reason { model.is_deserved(menu, reason) }
+  claim if succeeds { result.0.is_topped_up(menu) }
 
   reach = Reach(menu)
   allocation = bargains.allocate(menu)
@@ -65,6 +66,9 @@ fn solve(menu: Menu) -> (Draft, Prices) fails PlanError {
 }
 
 fn topped_up(menu: Menu, take picks: List<Size>, prices: Prices) -> Draft {
+  proved require model.is_valid(menu, picks)
+  claim result.is_topped_up(menu)
+
   var draft = Draft(menu, picks)
   draft.top_up(menu, prices.rungs)
   draft

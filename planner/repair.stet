@@ -5,7 +5,7 @@
 // all the prices: each round plans the recording at a trial price for every piece, plays it, and
 // raises the prices that turn out to be too low.
 
-import ./bargains { Allocation }
+import ./bargains { Allocation, least_saving, most_saving }
 import ./menu { Menu }
 import ./price
 import ./reach { Reach }
@@ -71,7 +71,7 @@ pub fn stride(lowest: Int, highest: Int) -> Int {
 // one bargain, so the range has a margin.
 pub fn search_range(span: (Int, Int)?) -> (Int, Int) {
   // With no bargains to go by, cover all that an F32 of error can come to for each byte.
-  (worst, best) = span else (price.rung_of(1e-62), price.rung_of(1e39))
+  (worst, best) = span else (price.rung_of(least_saving), price.rung_of(most_saving))
   (worst - shortest_stride, best + 4 * shortest_stride)
 }
 
