@@ -108,9 +108,7 @@ pub fn plan(pieces: [Piece], limits: Limits) -> Plan fails PlanError {
     return fast
   }
 
-  found = planner.plan(pieces, limits)
-  if not report.is_sound(pieces, limits, found) { panic("the planner broke a rule") }
-  found
+  planner.plan(pieces, limits)
 }
 
 // A rule that some choices break. The number is the index of the piece that breaks it.

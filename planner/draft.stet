@@ -1,10 +1,14 @@
 // A valid plan that's being improved one piece at a time. A price leaves some bytes unspent, since
 // settings come in steps and equal bargains are bought all together or not at all.
 
-import ../rate_allocator { Setting }
+import ../rate_allocator { Buffer, Limits, Piece, Setting }
+import ../report
+import ../rules
 import ./bargains
-import ./menu { Level, Menu }
-import ./picks as model { is_offer, is_picked, is_smooth, is_valid, level_at, size_at, spent_on }
+import ./menu { Level, Menu, is_laid_out }
+import ./picks as model {
+  agree, agree_at, is_offer, is_picked, is_smooth, is_valid, level_at, size_at, spent_on,
+}
 import ./price
 
 // Each sweep takes the changes that save this share of their piece's price, so that the bytes that
@@ -338,4 +342,76 @@ proof fn levels_are_right(draft: Draft, menu: Menu, piece: Int) {
   claim draft.levels[piece] == level_at(menu, draft.picks, piece)
 
   if piece > 0 { levels_are_right(draft, menu, piece - 1) }
+}
+
+// If the draft says that a pick would starve, there's a buffer, and it would have too little.
+pub proof fn starving_is_real(
+  draft: Draft,
+  menu: Menu,
+  pieces: [Piece],
+  limits: Limits,
+  choices: [Size],
+  i: Int,
+  pick: Int,
+) {
+  require menu.stands_for(pieces, limits), draft.is_topped_up(menu)
+  require agree(menu, draft.picks, pieces, choices, pieces.size)
+  require is_offer(menu, i, pick), draft.starves(i, menu.settings[pick])
+
+  spec extra = menu.settings[pick].size - rules.size(pieces, choices, i)
+  claim limits.buffer is some(buffer)
+    and rules.level_before(pieces, buffer, choices, i) - extra
+      <= report.needed(pieces, buffer, choices, i)
+
+  levels_are_right(draft, menu, i)
+  model.rules_agree(menu, draft.picks, pieces, limits, choices, i)
+  prove model.plays(menu, draft.picks, i)
+  if limits.buffer is some(buffer) {
+    reserves_are_right(draft, menu, pieces, limits, buffer, choices, i)
+  } else {
+    model.no_total_overflows(menu, draft.picks, i)
+    reserves_are_bounded(draft, menu, i)
+    prove is_laid_out(menu.settings, menu.starts, menu.ceilings, i)
+  }
+}
+
+proof fn reserves_are_right(
+  draft: Draft,
+  menu: Menu,
+  pieces: [Piece],
+  limits: Limits,
+  buffer: Buffer,
+  choices: [Size],
+  i: Int,
+) {
+  require menu.stands_for(pieces, limits), limits.buffer == buffer, 0 <= i < pieces.size
+  require draft.is_whole(menu), are_reserves(menu, draft.picks, draft.reserves, 0)
+  require agree(menu, draft.picks, pieces, choices, pieces.size)
+  claim draft.reserves[i] + rules.size(pieces, choices, i)
+    == report.needed(pieces, buffer, choices, i)
+  decreases pieces.size - i
+
+  if i + 1 < pieces.size {
+    reserves_are_right(draft, menu, pieces, limits, buffer, choices, i + 1)
+    prove agree_at(menu, draft.picks, pieces, choices, i + 1)
+    prove menu.refills[i] == min(rules.arrived(pieces, buffer, i), buffer.capacity)
+  }
+}
+
+proof fn reserves_are_bounded(draft: Draft, menu: Menu, i: Int) {
+  require draft.is_whole(menu),
+    are_reserves(menu, draft.picks, draft.reserves, 0),
+    0 <= i < menu.piece_count()
+  claim menu.ceilings[i + 1] + draft.reserves[i] < 1 << 56
+  decreases menu.piece_count() - i
+
+  prove is_laid_out(menu.settings, menu.starts, menu.ceilings, i)
+    and is_picked(menu, draft.picks, i)
+  prove menu.ceilings[i] + size_at(menu, draft.picks, i) <= menu.ceilings[i + 1] < 1 << 56
+
+  if i + 1 < menu.piece_count() {
+    reserves_are_bounded(draft, menu, i + 1)
+    prove is_laid_out(menu.settings, menu.starts, menu.ceilings, i + 1)
+      and is_picked(menu, draft.picks, i + 1)
+  }
 }

@@ -1,17 +1,51 @@
 // Says what decided each piece's setting.
 
-import ../rate_allocator { Constraint, Setting }
+import ../rate_allocator { Constraint, Limits, Piece, Setting }
+import ../refusal { allowed }
+import ../report
+import ../rules
 import ./bargains
-import ./draft { Draft }
+import ./draft { Draft, starving_is_real }
 import ./menu { Menu }
+import ./picks as model { agree, agree_at, is_picked }
+
+// The constraint is true of the piece, in the planner's terms.
+pub spec fn explains(menu: Menu, draft: Draft, piece: Int, constraint: Constraint) -> Bool {
+  if not is_picked(menu, draft.picks, piece) { return false }
+  current = menu.settings[draft.picks[piece]]
+  if constraint == :nothing_better {
+    every other in menu.offers(piece) { not (other.error < current.error) }
+  } else {
+    any other in menu.offers(piece) { rules_out(menu, draft, piece, current, other, constraint) }
+  }
+}
+
+spec fn rules_out(
+  menu: Menu,
+  draft: Draft,
+  piece: Int,
+  current: Setting,
+  other: Setting,
+  constraint: Constraint,
+) -> Bool {
+  match constraint {
+    :pinned | :nothing_better => false
+    :budget => other.error < current.error and draft.overspends(menu, piece, other)
+    :buffer => other.error < current.error and draft.starves(piece, other)
+    :jump => other.error < current.error and draft.lurches(menu, piece, other)
+    :raised_by_jump => other.size < current.size and draft.lurches(menu, piece, other)
+  }
+}
 
 // The draft has to be topped up, so that something blocks every setting with less error. The piece
 // mustn't be pinned, and `price` is the one that it was planned at.
 pub fn constraint_on(menu: Menu, draft: Draft, piece: Size, price: F64) -> Constraint {
   proved require draft.is_topped_up(menu) and piece < menu.piece_count()
+  claim explains(menu, draft, piece, result)
 
   current = menu.settings[draft.picks[piece]]
   offers = menu.offers(piece)
+  prove draft.is_stuck_at(menu, piece)
 
   favorite = offers.min_by(offer => F64(offer.error) + price * F64(offer.size))
     else panic("every piece has a setting")
@@ -33,12 +67,60 @@ pub fn constraint_on(menu: Menu, draft: Draft, piece: Size, price: F64) -> Const
 
 // Of the settings with less error than this one, the one that saves the most for each extra byte.
 fn best_bargain(offers: [Setting], current: Setting) -> Setting? {
+  claim if result is some(found) {
+    found.error < current.error and any offer in offers { identical(offer, found) }
+  } else {
+    every offer in offers { not (offer.error < current.error) }
+  }
+
   var best: Setting? = none, best_saving = 0.0
-  for offer in offers {
-    if offer.error >= current.error { continue }
+  for i, offer in offers {
+    invariant if best is some(found) {
+      found.error < current.error and any other in offers { identical(other, found) }
+    } else {
+      best_saving == 0.0 and every j in 0..i { not (offers[j].error < current.error) }
+    }
+
+    if not (offer.error < current.error) { continue }
     saving = bargains.saving_per_byte(current, offer)
     if saving > best_saving { (best, best_saving) = (offer, saving) }
   }
 
   best
+}
+
+// What's true in the planner's terms is true in the caller's.
+pub proof fn explanation_is_true(
+  menu: Menu,
+  draft: Draft,
+  pieces: [Piece],
+  limits: Limits,
+  choices: [Size],
+  i: Int,
+  constraint: Constraint,
+) {
+  require menu.stands_for(pieces, limits), draft.is_topped_up(menu)
+  require agree(menu, draft.picks, pieces, choices, pieces.size)
+  require 0 <= i < pieces.size, pieces[i].pin is none, explains(menu, draft, i, constraint)
+  claim report.is_true_of(pieces, limits, choices, i, constraint)
+
+  prove agree_at(menu, draft.picks, pieces, choices, i)
+
+  (offers, settings) = (menu.offers(i), pieces[i].settings)
+  current = menu.settings[draft.picks[i]]
+  prove every setting in settings { offers.has(setting) }
+  prove every offer in offers { settings.has(offer) }
+  if offers.find_where(offer => rules_out(menu, draft, i, current, offer, constraint)) is some(at)
+      and settings.find_where(setting => setting == offers[at]) is some(other) {
+    if constraint == :budget {
+      model.rules_agree(menu, draft.picks, pieces, limits, choices, pieces.size)
+    } else if constraint == :buffer {
+      starving_is_real(draft, menu, pieces, limits, choices, i, menu.starts[i] + at)
+    } else {
+      prove i == 0 or agree_at(menu, draft.picks, pieces, choices, i - 1)
+      prove i + 1 == pieces.size or agree_at(menu, draft.picks, pieces, choices, i + 1)
+    }
+
+    report.blame_is_fair(pieces, limits, choices, i, other, constraint)
+  }
 }

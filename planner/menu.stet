@@ -58,6 +58,7 @@ pub spec fn Menu.stands_for(self, pieces: [Piece], limits: Limits) -> Bool {
   @refills.size == pieces.size
     and (@capacity, @initial) == (buffer.capacity - 1, buffer.initial - 1)
     and @budget == limits.budget
+    and (every piece in pieces { (piece.pin else 0) < piece.settings.size })
     and @max_jump == (limits.max_jump else any_jump)
     and (every i in 0..pieces.size {
       @refills[i] == min(rules.arrived(pieces, buffer, i), buffer.capacity)
@@ -99,6 +100,7 @@ pub fn Menu.new(pieces: [Piece], limits: Limits) -> Menu fails PlanError {
     invariant every start in starts { start <= settings.size }
     invariant ceilings.size == i + 1 and ceilings[i] == ceiling
     invariant ceiling == largest_total(pieces, i) and ceiling < most_bytes
+    invariant every j in 0..i { (pieces[j].pin else 0) < pieces[j].settings.size }
     invariant every j in 0..i { is_laid_out(settings, starts, ceilings, j) }
     invariant every j in 0..i {
       are_the_same(settings[starts[j]..starts[j + 1]], allowed(pieces[j]))

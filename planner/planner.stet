@@ -2,6 +2,8 @@
 
 import ../rate_allocator { Constraint, Limits, Piece, Plan, PlanError, Setting }
 import ../refusal
+import ../report
+import ../rules
 import ./bargains
 import ./draft { Draft }
 import ./explain
@@ -13,6 +15,8 @@ import ./repair { Prices }
 import ./trellis { Trellis }
 
 pub fn plan(pieces: [Piece], limits: Limits) -> Plan fails PlanError {
+  claim if succeeds { rules.all_hold(pieces, limits, result.choices) }
+  claim if succeeds { report.is_true(pieces, limits, result) }
   claim if fails reason { refusal.is_deserved(pieces, limits, reason) }
 
   menu = Menu(pieces, limits)
@@ -23,24 +27,86 @@ pub fn plan(pieces: [Piece], limits: Limits) -> Plan fails PlanError {
   }
 
   (draft, prices) = solve(menu)
-  choices = List.filled_by(pieces.size, i => index_of(pieces[i], menu.settings[draft.picks[i]]))
+  plan_of(pieces, proof_only(limits), menu, draft, prices)
+}
 
-  constraints = List<Constraint>.filled_by(pieces.size, i => {
-    if pieces[i].pin is not none { return :pinned }
-    explain.constraint_on(menu, draft, i, price.at(prices.rungs[i]))
-  })
+// Puts a draft that's topped up in the caller's terms.
+fn plan_of(
+  pieces: [Piece],
+  limits: ProofOnly<Limits>,
+  menu: Menu,
+  draft: Draft,
+  prices: Prices,
+) -> Plan {
+  proved require menu.stands_for(pieces, limits) and draft.is_topped_up(menu)
+  claim rules.all_hold(pieces, limits, result.choices) and report.is_true(pieces, limits, result)
+
+  var choices = List<Size>(), constraints = List<Constraint>()
+  choices.reserve_exact(pieces.size)
+  constraints.reserve_exact(pieces.size)
+  for i, piece in pieces {
+    invariant choices.size == i and constraints.size == i
+    invariant model.agree(menu, draft.picks, pieces, choices, i)
+    invariant every j in 0..i {
+      if pieces[j].pin is none {
+        explain.explains(menu, draft, j, constraints[j])
+      } else {
+        constraints[j] == :pinned
+      }
+    }
+
+    prove model.is_picked(menu, draft.picks, i)
+    prove identical(menu.offers(i)[draft.picks[i] - menu.starts[i]], menu.settings[draft.picks[i]])
+    choices.push(index_of(piece, menu.settings[draft.picks[i]]))
+    constraints.push(
+      if piece.pin is not none {
+        :pinned
+      } else {
+        explain.constraint_on(menu, draft, i, price.at(prices.rungs[i]))
+      }
+    )
+  }
+
+  proof model.rules_agree(menu, draft.picks, pieces, limits, choices, pieces.size)
+  prove every i in 0..pieces.size {
+    if pieces[i].pin is none {
+      report.is_true_of(pieces, limits, choices, i, constraints[i])
+    }
+  } by {
+    explain.explanation_is_true(menu, draft, pieces, limits, choices, i, constraints[i])
+  }
 
   Plan {
     choices,
     constraints,
     total_size: menu.size_of(draft.picks),
-    total_error: menu.error_of(draft.picks),
+    total_error: error_of(pieces, choices),
     price: price.at(prices.common),
   }
 }
 
 fn index_of(piece: Piece, setting: Setting) -> Size {
+  proved require refusal.allowed(piece).has(setting) and (piece.pin else 0) < piece.settings.size
+  claim result < piece.settings.size
+    and piece.settings[result] == setting
+    and result == (piece.pin else result)
+  claim never panics
+
   piece.pin else piece.settings.find(setting) else panic("the menu only has offered settings")
+}
+
+fn error_of(pieces: [Piece], choices: [Size]) -> F64 {
+  proved require every i in 0..pieces.size { rules.is_offered(pieces, choices, i) }
+  claim identical(result, report.total_error(pieces, choices, pieces.size))
+
+  var total = 0.0
+  for i, piece in pieces {
+    invariant identical(total, report.total_error(pieces, choices, i))
+
+    total += F64(piece.settings[choices[i]].error)
+  }
+
+  total
 }
 
 fn solve(menu: Menu) -> (Draft, Prices) fails PlanError {
