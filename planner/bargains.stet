@@ -2,7 +2,7 @@
 // rest use up the budget. It pays no attention to the buffer or to jumps.
 
 import ../rate_allocator { Setting }
-import ./menu { Menu }
+import ./menu { Menu, is_laid_out }
 import ./picks as model
 import ./price
 
@@ -15,6 +15,13 @@ pub data Allocation {
   // The rungs of the worst and the best bargain. There are none if no piece has a choice to make.
   span: (Int, Int)?,
 }
+
+// Any saving's rung is well inside the ladder, which leaves a search room on both sides.
+pub spec fn Allocation.has_sane_span(self) -> Bool {
+  if @span is some((worst, best)) { is_sane(worst) and is_sane(best) and worst <= best }
+}
+
+spec fn is_sane(rung: Int) -> Bool { 200_000 <= rung <= 300_000 }
 
 // A setting on a piece's hull, and the highest price at which the step up to it is worth taking.
 data Bargain { pick: Size, rung: Int }
@@ -41,6 +48,8 @@ pub fn saving_was_rounded_away() -> never { panic("less error always saves somet
 
 pub fn allocate(menu: Menu) -> Allocation {
   claim model.are_picks(menu, result.picks)
+  claim 0 <= result.rung <= price.top_rung and result.has_sane_span()
+  claim never panics except [saving_was_rounded_away]
 
   // Each piece gets its smallest setting at any price.
   var picks = List<Size>(), spent = 0
@@ -48,13 +57,20 @@ pub fn allocate(menu: Menu) -> Allocation {
   bargains.reserve(menu.settings.size)
   for piece in 0..menu.piece_count() {
     invariant picks.size == piece and every i in 0..piece { model.is_picked(menu, picks, i) }
+    invariant 0 <= spent and spent + bytes_by_rung.values().sum() <= menu.ceilings[piece]
+    invariant every rung, bytes in bytes_by_rung { is_sane(rung) and bytes >= 0 }
 
+    prove is_laid_out(menu.settings, menu.starts, menu.ceilings, piece)
     find_hull(menu.settings, menu.starts[piece], menu.starts[piece + 1], edit hull)
     picks.push(hull[0])
     spent += menu.settings[hull[0]].size
     for i in 1..hull.size {
+      invariant spent + bytes_by_rung.values().sum()
+        <= menu.ceilings[piece] + menu.settings[hull[i - 1]].size
+      invariant every rung, bytes in bytes_by_rung { is_sane(rung) and bytes >= 0 }
+
       (from, to) = (menu.settings[hull[i - 1]], menu.settings[hull[i]])
-      rung = price.rung_of(saving_per_byte(from, to))
+      rung = rung_of_step(from, to)
       bargains.push(Bargain { pick: hull[i], rung })
       bytes_by_rung.get_or_insert(rung, 0) += to.size - from.size
     }
@@ -74,6 +90,19 @@ pub fn allocate(menu: Menu) -> Allocation {
   buy(menu, bargains, common, edit picks)
   span: (Int, Int)? = if rungs.is_empty() { none } else { (rungs[0], rungs[rungs.size - 1]) }
   Allocation { picks, rung: common, span }
+}
+
+fn rung_of_step(from: Setting, to: Setting) -> Int {
+  proved require from.error.is_finite() and to.error.is_finite() and is_step_up(from, to)
+  claim is_sane(result)
+
+  saving = saving_per_byte(from, to)
+  prove least_saving <= saving <= most_saving
+  price.rung_of(saving)
+}
+
+spec fn is_step_up(from: Setting, to: Setting) -> Bool {
+  to.size > from.size and to.error < from.error
 }
 
 // Takes the bargains that are worth it at a rung. They're in the order of their pieces.
@@ -100,6 +129,12 @@ fn buy(menu: Menu, bargains: [Bargain], rung: Int, edit picks: [Size]) {
 pub fn find_hull(settings: [Setting], start: Size, end: Size, edit hull: List<Size>) {
   require start < end <= settings.size
   claim hull.size > 0 and every pick in hull { start <= pick < end }
+  spec is_finite = every pick in start..end { settings[pick].error.is_finite() }
+  claim if is_finite {
+    every i in 1..hull.size { is_step_up(settings[hull[i - 1]], settings[hull[i]]) }
+  }
+
+  claim never panics except [saving_was_rounded_away]
 
   hull.clear()
   for pick in start..end {
@@ -108,17 +143,33 @@ pub fn find_hull(settings: [Setting], start: Size, end: Size, edit hull: List<Si
     hull.push(pick)
   }
 
-  hull.sort_with(
-    (a, b) => (settings[a].size, settings[a].error) < (settings[b].size, settings[b].error)
-  )
+  hull.sort_with((a, b) => comes_before(settings[a], settings[b]))
 
   var kept = 1
   for i in 1..hull.size {
     invariant 1 <= kept <= i and every pick in hull { start <= pick < end }
+    invariant if is_finite {
+      (every b in 0..kept {
+        every a in 0..b { is_step_up(settings[hull[a]], settings[hull[b]]) }
+      })
+        and (every b in i..hull.size {
+          not comes_before(settings[hull[b]], settings[hull[kept - 1]])
+        })
+        and every b in i..hull.size {
+          every a in i..b { not comes_before(settings[hull[b]], settings[hull[a]]) }
+        }
+    }
 
     next = settings[hull[i]]
     if next.error >= settings[hull[kept - 1]].error { continue }
+    spec most = kept
+    prove if is_finite {
+      every a in 0..kept { is_step_up(settings[hull[a]], next) }
+    }
+
     while kept > 1 {
+      invariant 1 <= kept <= most
+
       (before, last) = (settings[hull[kept - 2]], settings[hull[kept - 1]])
       if saving_per_byte(before, last) >= saving_per_byte(last, next) { break }
       kept -= 1
@@ -129,4 +180,8 @@ pub fn find_hull(settings: [Setting], start: Size, end: Size, edit hull: List<Si
   }
 
   hull.truncate(kept)
+}
+
+fn comes_before(a: Setting, b: Setting) -> Bool {
+  a.size < b.size or (a.size == b.size and a.error < b.error)
 }

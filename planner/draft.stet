@@ -101,7 +101,9 @@ pub fn Draft.new(menu: Menu, take picks: List<Size>) -> Draft {
 // one with the same error.
 pub fn Draft.top_up(edit self, menu: Menu, rungs: [Int]) {
   proved require @is_whole(menu) and is_valid(menu, @picks)
+  proved require price.are_rungs(rungs, @picks.size, price.top_rung)
   claim @is_topped_up(menu)
+  claim never panics except [bargains.saving_was_rounded_away]
   claim terminates
 
   for share in sweep_shares {
@@ -122,12 +124,14 @@ pub fn Draft.top_up(edit self, menu: Menu, rungs: [Int]) {
 // whether it made any.
 fn Draft.sweep(edit self, menu: Menu, rungs: [Int], share: F64?) -> Bool {
   proved require @is_whole(menu) and is_valid(menu, @picks)
+  proved require price.are_rungs(rungs, @picks.size, price.top_rung)
   claim @is_whole(menu) and is_valid(menu, @picks)
   claim if result {
     room_to_improve(menu, @picks) < room_to_improve(menu, old @picks)
   }
 
   claim if not result and share is none { @is_topped_up(menu) }
+  claim never panics except [bargains.saving_was_rounded_away]
 
   @mend_reserves(menu)
   var has_changed = false, piece = 0
@@ -167,6 +171,7 @@ fn Draft.sweep(edit self, menu: Menu, rungs: [Int], share: F64?) -> Bool {
 fn Draft.mend_reserves(edit self, menu: Menu) {
   proved require @is_whole(menu) and is_valid(menu, @picks)
   claim @is_ready_at(menu, 0)
+  claim never panics
 
   if @picks.is_empty() { return }
   for piece in reverse 1..@picks.size {

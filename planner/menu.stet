@@ -241,6 +241,9 @@ pub fn Menu.size_of(self, picks: [Size]) -> Size {
 }
 
 pub fn Menu.error_of(self, picks: [Size]) -> F64 {
+  proved require model.are_picks(self, picks)
+  claim never panics
+
   var total = 0.0
   for pick in picks { total += F64(@settings[pick].error) }
   total
@@ -285,6 +288,7 @@ pub spec fn Window.is_below(self, offers: [Setting], quality: Int, max_jump: Int
 
 // A window only moves up, so give it qualities in rising order.
 pub fn Window.slide(edit self, offers: [Setting], quality: i32, max_jump: Size) {
+  claim @start <= max(old @start, offers.size) and @end <= max(old @end, offers.size)
   claim if (old self).is_below(offers, quality, max_jump) {
     @is_below(offers, quality, max_jump)
       and (@start, @end) == Window.around(offers, quality, max_jump)

@@ -18,6 +18,8 @@ pub fn plan(pieces: [Piece], limits: Limits) -> Plan fails PlanError {
   claim if succeeds { rules.all_hold(pieces, limits, result.choices) }
   claim if succeeds { report.is_true(pieces, limits, result) }
   claim if fails reason { refusal.is_deserved(pieces, limits, reason) }
+  claim never panics except [bargains.saving_was_rounded_away]
+  claim terminates
 
   menu = Menu(pieces, limits)
   prove every reason: PlanError {
@@ -38,7 +40,10 @@ fn plan_of(
   draft: Draft,
   prices: Prices,
 ) -> Plan {
-  proved require menu.stands_for(pieces, limits) and draft.is_topped_up(menu)
+  proved require menu.stands_for(pieces, limits)
+    and draft.is_topped_up(menu)
+    and prices.fit(menu, price.top_rung)
+  claim never panics except [bargains.saving_was_rounded_away]
   claim rules.all_hold(pieces, limits, result.choices) and report.is_true(pieces, limits, result)
 
   var choices = List<Size>(), constraints = List<Constraint>()
@@ -111,7 +116,11 @@ fn error_of(pieces: [Piece], choices: [Size]) -> F64 {
 
 fn solve(menu: Menu) -> (Draft, Prices) fails PlanError {
   claim if fails reason { model.is_deserved(menu, reason) }
-  claim if succeeds { result.0.is_topped_up(menu) }
+  claim if succeeds {
+    result.0.is_topped_up(menu) and result.1.fit(menu, price.top_rung)
+  }
+
+  claim never panics except [bargains.saving_was_rounded_away]
 
   reach = Reach(menu)
   allocation = bargains.allocate(menu)
@@ -132,8 +141,9 @@ fn solve(menu: Menu) -> (Draft, Prices) fails PlanError {
 }
 
 fn topped_up(menu: Menu, take picks: List<Size>, prices: Prices) -> Draft {
-  proved require model.is_valid(menu, picks)
+  proved require model.is_valid(menu, picks) and prices.fit(menu, price.top_rung)
   claim result.is_topped_up(menu)
+  claim never panics except [bargains.saving_was_rounded_away]
 
   var draft = Draft(menu, picks)
   draft.top_up(menu, prices.rungs)

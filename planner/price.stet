@@ -5,6 +5,12 @@ pub const rungs_per_doubling = 256
 
 // A rung is the top of a positive float's bits: its exponent, and 8 bits of its fraction.
 pub const dropped_bits = 44
+pub const top_rung = (1 << (64 - dropped_bits)) - 1
+
+// There's a rung for each of `count` pieces, and none is above `top`.
+pub spec fn are_rungs(rungs: [Int], count: Int, top: Int) -> Bool {
+  rungs.size == count and every rung in rungs { 0 <= rung <= top }
+}
 
 // The highest rung that isn't above this price.
 pub fn rung_of(price: F64) -> Int { Int(price.bits() >> dropped_bits) }

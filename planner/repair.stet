@@ -17,6 +17,11 @@ const most_strides = 32
 // Rungs of the price ladder. No piece's is below the common one.
 pub data Prices { common: Int, rungs: List<Int> }
 
+// There's a price for each piece, and none is above the rung `top`.
+pub spec fn Prices.fit(self, menu: Menu, top: Int) -> Bool {
+  0 <= @common <= top and price.are_rungs(@rungs, menu.piece_count(), top)
+}
+
 pub fn Prices.uniform(rung: Int, piece_count: Size) -> Prices {
   Prices { common: rung, rungs: List.filled(piece_count, rung) }
 }
@@ -31,7 +36,12 @@ pub fn find_prices(
   edit trellis: Trellis,
   allocation: Allocation,
 ) -> Prices {
-  claim trellis.costs.size == old trellis.costs.size
+  proved require trellis.costs.size == menu.settings.size
+    and reach.fits(menu)
+    and allocation.has_sane_span()
+  claim trellis.costs.size == old trellis.costs.size and result.fit(menu, price.top_rung)
+  claim never panics
+  claim terminates
 
   (lowest, highest) = search_range(allocation.span)
   var prices = Prices.uniform(lowest, menu.piece_count())
@@ -39,11 +49,19 @@ pub fn find_prices(
   // The prices climb in strides before they're bisected. Bisecting from the start would give
   // neighbors wildly different trial prices, and the jump limit would let one distort the other.
   var step = stride(lowest, highest)
-  for _ in lowest..highest by step {
+  prove 0 < step <= 8192
+  for rung in lowest..highest by step {
+    invariant prices.fit(menu, min(rung, highest + step))
+      and trellis.costs.size == menu.settings.size
+
     if not prices.raise_if_too_low(menu, reach, edit trellis, step) { break }
   }
 
   while step > 1 {
+    invariant 0 < step <= 8192
+      and prices.fit(menu, highest + 16_384 - step)
+      and trellis.costs.size == menu.settings.size
+
     step /= 2
     _ = prices.raise_if_too_low(menu, reach, edit trellis, step)
   }
@@ -51,8 +69,13 @@ pub fn find_prices(
   // The jump limit lets one stretch's price pull on the next, so the total may still be a little
   // over. Left to the walk, all of that would come out of the first few pieces.
   loop {
+    invariant 0 < step <= prices.common + 1
+      and prices.fit(menu, price.top_rung)
+      and trellis.costs.size == menu.settings.size
+    decreases price.top_rung - prices.common
+
     trellis.fill(menu, reach, prices.rungs)
-    if trellis.cheapest_sizes(menu).sum() <= menu.budget or prices.common >= highest { break }
+    if fit_within(trellis.cheapest_sizes(menu), menu.budget) or prices.common >= highest { break }
     prices.common += step
     for edit rung in prices.rungs { rung = max(rung, prices.common) }
     step *= 2
@@ -61,6 +84,16 @@ pub fn find_prices(
   // If the budget never pushed the price up, more bytes would be worth nothing.
   if prices.common == lowest { prices.common = 0 }
   prices
+}
+
+fn fit_within(sizes: [Size], budget: Size) -> Bool {
+  var left = budget
+  for size in sizes {
+    if size > left { return false }
+    left -= size
+  }
+
+  true
 }
 
 pub fn stride(lowest: Int, highest: Int) -> Int {
@@ -84,6 +117,15 @@ fn Prices.raise_if_too_low(
   edit trellis: Trellis,
   step: Int,
 ) -> Bool {
+  proved require trellis.costs.size == menu.settings.size and reach.fits(menu)
+  proved require step > 0 and @fit(menu, price.top_rung - step)
+  claim every top: Int {
+    if (old self).fit(menu, top) { @fit(menu, top + step) }
+  }
+
+  claim trellis.costs.size == menu.settings.size
+  claim never panics
+
   trellis.fill(menu, reach, @rungs, raised_by: step - 1)
   sizes = trellis.cheapest_sizes(menu)
   (events, total) = @play(menu, sizes)
@@ -92,6 +134,11 @@ fn Prices.raise_if_too_low(
   // A price was too low if the buffer starves before it next fills.
   var is_too_low = false, next_rung = @common, has_raised = false
   for piece in reverse 0..sizes.size {
+    invariant @rungs.size == sizes.size and @common == old @common
+    invariant every i in 0..sizes.size {
+      (old @rungs)[i] <= @rungs[i] <= (old @rungs)[i] + if i < piece { 0 } else { step }
+    }
+
     rung = @rungs[piece]
     if next_rung != rung { is_too_low = next_rung > rung }
     match events[piece] {
@@ -115,8 +162,14 @@ fn Prices.raise_if_too_low(
 // Plays the sizes through the buffer. It also returns the bytes that the plan would take if the
 // common price stayed as it was tried, and every dearer stretch came to use just what it's sent.
 fn Prices.play(self, menu: Menu, sizes: [Size]) -> (List<Event>, i128) {
+  require sizes.size == menu.piece_count(), @rungs.size == sizes.size
+  claim result.0.size == sizes.size
+  claim never panics
+
   var events = List<Event>.filled(sizes.size, :steady), level = menu.initial, total = i128(0)
   for piece, size in sizes {
+    invariant -1 <= level <= menu.capacity and -piece * (1 << 59) <= total <= piece * (1 << 59)
+
     rung = @rungs[piece]
     next_rung = @rungs.get(piece + 1) else @common
 

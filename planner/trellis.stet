@@ -19,6 +19,11 @@ pub fn Trellis.new(menu: Menu) -> Trellis {
 
 // Works out the costs, with a rung of the price ladder for each piece.
 pub fn Trellis.fill(edit self, menu: Menu, reach: Reach, rungs: [Int], raised_by: Int = 0) {
+  require @costs.size == menu.settings.size, reach.fits(menu), rungs.size == menu.piece_count()
+  require 0 <= raised_by <= price.top_rung
+  require every rung in rungs { 0 <= rung <= price.top_rung - raised_by }
+  claim never panics
+
   var scratch = List<F64>(), least = 0.0
   for piece, rung in rungs {
     (start, end) = (menu.starts[piece], menu.starts[piece + 1])
@@ -50,6 +55,10 @@ pub fn Trellis.fill(edit self, menu: Menu, reach: Reach, rungs: [Int], raised_by
 
 // The sizes of the picks that cost least, whether or not they fit the buffer and the budget.
 pub fn Trellis.cheapest_sizes(self, menu: Menu) -> List<Size> {
+  require @costs.size == menu.settings.size
+  claim result.size == menu.piece_count()
+  claim never panics
+
   var sizes = List<Size>.filled(menu.piece_count(), 0), next = 0
   for piece in reverse 0..sizes.size {
     var best = 0, least = F64.infinity()
@@ -70,6 +79,10 @@ pub fn Trellis.cheapest_sizes(self, menu: Menu) -> List<Size> {
 // The window is split in two: tails[j] is the least cost from j up to the split, and `head` is the
 // least beyond it. So the work doesn't grow with the window's width.
 fn carry_over(menu: Menu, piece: Size, before: [F64], edit costs: [F64], edit tails: [F64]) {
+  proved require 0 < piece < menu.piece_count() and costs.size == menu.offers(piece).size
+  proved require before.size == menu.offers(piece - 1).size and tails.size >= before.size
+  claim never panics
+
   offers_before = menu.offers(piece - 1)
   var window = Window {}, split = 0, head = F64.infinity()
   for i, setting in menu.offers(piece) {
