@@ -7,7 +7,10 @@ import parallel
 import ../planner/bargains
 import ../planner/draft { sweep_shares }
 import ../planner/price
-import ./grid { Grid, Ints, Offers, lanes, picked, prices_at, setting_at, floats_of, widened }
+import ./exact { minus, plus }
+import ./grid {
+  Grid, Ints, Offers, lanes, most_levels, picked, prices_at, setting_at, floats_of, widened,
+}
 
 // The sweeps with a threshold are numbered from 0, and all the later ones have this number.
 const last_sweep = 5
@@ -64,6 +67,8 @@ pub fn Draft.new(grid: Grid, take picks: List<List<Ints>>, rungs: [Ints]) -> Dra
 data Wishes { sizes: Ints, better: Ints, needs: Ints, dues: Ints }
 
 inline fn wishes_of(row: [Offers], picks: Ints, rungs: Ints) -> Wishes {
+  proved require row.size <= most_levels
+
   own = picked(row, picks)
   var better: Ints = [0; lanes], needs = [i32.max_value(); lanes], savings = [0.0; lanes]
   (own_errors, own_sizes) = (widened(own.errors), floats_of(own.sizes))
@@ -71,7 +76,7 @@ inline fn wishes_of(row: [Offers], picks: Ints, rungs: Ints) -> Wishes {
     (errors, sizes) = (widened(other.errors), floats_of(other.sizes))
     bit = i32.wrap(1 << (level & 15))
     for lane in 0..lanes {
-      extra = other.sizes[lane] -% own.sizes[lane]
+      extra = minus(other.sizes[lane], own.sizes[lane])
       gain = own_errors[lane] - errors[lane]
       is_better = (gain > 0.0) | ((gain == 0.0) & (extra < 0))
       ratio = gain / (sizes[lane] - own_sizes[lane])
@@ -84,9 +89,13 @@ inline fn wishes_of(row: [Offers], picks: Ints, rungs: Ints) -> Wishes {
 
   var dues: Ints = [0; lanes]
   prices = prices_at(rungs)
-  for share in sweep_shares {
+  for sweep, share in sweep_shares {
+    invariant every due in dues { 0 <= due <= sweep }
+
     for lane in 0..lanes {
-      dues[lane] = dues[lane] +% (if savings[lane] > share * prices[lane] { 0 } else { 1 })
+      invariant every other, due in dues { 0 <= due <= sweep + Int(other < lane) }
+
+      dues[lane] = plus(dues[lane], if savings[lane] > share * prices[lane] { 0 } else { 1 })
     }
   }
 

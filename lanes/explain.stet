@@ -4,6 +4,7 @@ import parallel
 import ../planner/price
 import ../rate_allocator { Constraint, Piece, Plan }
 import ./draft { Draft }
+import ./exact { minus }
 import ./grid { Grid, Ints, Offers, lanes, picked, prices_at, floats_of, widened }
 
 // What the plan says about one piece.
@@ -129,7 +130,7 @@ inline fn judge_row(
     (errors, sizes) = (widened(other.errors), floats_of(other.sizes))
     bit = i32.wrap(1 << (level & 15))
     for lane in 0..lanes {
-      extra = other.sizes[lane] -% own.sizes[lane]
+      extra = minus(other.sizes[lane], own.sizes[lane])
       cost = errors[lane] + prices[lane] * sizes[lane]
       is_cheaper = cost < least[lane]
       least[lane] = if is_cheaper { cost } else { least[lane] }

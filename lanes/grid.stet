@@ -10,6 +10,7 @@
 import parallel
 import ../planner/price
 import ../rate_allocator { Buffer, Limits, Piece, Setting }
+import ./exact { narrow }
 
 pub const lanes = 16
 pub type Ints = [i32; lanes]
@@ -19,54 +20,67 @@ pub type Floats = [F64; lanes]
 pub const most_levels = 16
 
 // Sizes, durations and the buffer have to be under this, so that two add up within an i32.
-const largest = 1 << 30
+pub const largest = 1 << 30
 
 // How many pieces the ladder is read from.
 const surveyed = 256
 
-// One level of one row. A piece that doesn't offer the level has an infinite error there.
-pub data Offers { sizes: Ints, errors: [F32; lanes] }
+pub spec fn is_between(row: Ints, least: Int, most: Int) -> Bool {
+  every lane in 0..lanes { least <= row[lane] <= most }
+}
 
-pub data Tile {
+pub spec fn are_between(rows: [Ints], least: Int, most: Int) -> Bool {
+  every row in rows { is_between(row, least, most) }
+}
+
+// One level of one row. A piece that doesn't offer the level has an infinite error there.
+pub type Offers { pub readonly sizes: Ints, pub readonly errors: [F32; lanes] }
+  claim is_between(@sizes, 0, largest - 1)
+
+pub type Tile {
   // Each row's levels, in order. A pinned piece offers only the pinned one.
-  offers: List<Offers>,
+  pub readonly offers: List<Offers>,
 
   // The bytes that arrive while each piece plays.
-  refills: List<Ints>,
+  pub readonly refills: List<Ints>,
 
   // The indexes of the pinned pieces.
-  pins: List<Size>,
+  pub readonly pins: List<Size>,
 }
+  claim are_between(@refills, 0, largest)
 
 // The levels from `start` up to `end`.
-pub data Window { start: Size, end: Size }
+pub data Window { start: Size, end: Size } where start <= most_levels and end <= most_levels
 
-pub data Grid {
-  tiles: List<Tile>,
+pub type Grid {
+  pub readonly tiles: List<Tile>,
 
   // The rows in a tile, which is 2 to the power of `shift`, and the blank pieces.
-  height: Size,
-  shift: Int where 0 <= it < 32,
-  blanks: Size,
+  pub readonly height: Size,
+  pub readonly shift: Int where 0 <= it < 32,
+  pub readonly blanks: Size,
 
   // The ladder of qualities that the pieces share. A level is an index into it.
-  qualities: List<i32>,
+  pub readonly qualities: List<i32>,
 
   // For each level, those that are within the jump limit of it.
-  windows: List<Window>,
-  window_bits: List<i32>,
+  pub readonly windows: List<Window>,
+  pub readonly window_bits: List<i32>,
 
   // Whether every piece lists the whole ladder in order, so that a level is also a choice.
-  is_in_order: Bool,
+  pub readonly is_in_order: Bool,
 
-  has_buffer: Bool,
+  pub readonly has_buffer: Bool,
 
   // These two leave out the byte that has to stay in the buffer, so a level of 0 is still safe.
-  capacity: i32,
-  initial: i32,
+  pub readonly capacity: i32,
+  pub readonly initial: i32,
 
-  budget: Size,
+  pub readonly budget: Size,
 }
+  claim 0 <= @initial <= @capacity < largest
+  claim 0 < @height <= largest
+  claim 0 < @qualities.size <= most_levels and @windows.size == @qualities.size
 
 // A tile as it's first read, with durations in place of its refills.
 data Reading { tile: Tile, ticks: [Int; lanes], is_in_order: Bool }
@@ -76,7 +90,7 @@ data DoesNotFit {}
 // Returns none if the pieces don't share a short ladder, a number is too large for a lane, or the
 // input is malformed.
 pub fn Grid.of(pieces: [Piece], limits: Limits, height: Size) -> Grid? {
-  require height.is_power_of_two()
+  require height.is_power_of_two(), 0 < height <= largest
 
   // Having no buffer is like having one that holds any piece, and refills at once.
   buffer = limits.buffer else Buffer { capacity: largest, initial: largest, bytes_per_second: 0 }
@@ -149,13 +163,19 @@ fn read_tile(
   height: Size,
   size_limit: Int,
 ) -> Reading fails DoesNotFit {
+  proved require size_limit <= largest
+
   levels = qualities.size
   var offers = List.filled(height * levels, Offers { sizes: [0; lanes], errors: [0; lanes] })
   var durations = List<Ints>.filled(height, [0; lanes]), ticks = [0; lanes]
   var pins = List<Size>(), is_in_order = true
   for row in 0..height {
+    invariant are_between(durations, 0, largest)
+
     edit slots = offers[row * levels..(row + 1) * levels]
     for lane in 0..lanes {
+      invariant are_between(durations, 0, largest)
+
       index = first + lane * lane_length + row
       if index < 0 { continue }
       pieces.prefetch(index + 6)
@@ -195,6 +215,8 @@ inline fn place_in_order(
   edit slots: [Offers],
   lane: Size,
 ) -> Bool {
+  proved require size_limit <= largest
+
   if settings.size != qualities.size { return false }
   for level, setting in settings {
     if setting.quality != qualities[level] or not fits(setting, size_limit) { return false }
@@ -212,6 +234,8 @@ fn place_by_quality(
   edit slots: [Offers],
   lane: Size,
 ) fails DoesNotFit {
+  proved require size_limit <= largest
+
   if settings.is_empty() { fail DoesNotFit {} }
   for edit slot in slots { slot.errors[lane] = F32.infinity() }
   for setting in settings {
@@ -227,6 +251,8 @@ fn fits(setting: Setting, size_limit: Int) -> Bool {
 }
 
 fn turn_into_refills(edit readings: [Reading], buffer: Buffer) {
+  proved require buffer.capacity <= largest
+
   // First, each strip's ticks become the tick at which it starts.
   var now = 0
   for lane in 0..lanes {
@@ -234,24 +260,31 @@ fn turn_into_refills(edit readings: [Reading], buffer: Buffer) {
   }
 
   readings.parallel_each((_, edit reading) => {
-    for lane, start in reading.ticks {
-      var remainder = delivery(buffer, start).1, duration = 0, bytes = 0, fraction = 0
-      for edit row in reading.tile.refills {
-        if row[lane] != duration {
-          duration = row[lane]
-          (bytes, fraction) = delivery(buffer, duration)
-        }
-
-        carry = Int(remainder + fraction >= buffer.ticks_per_second)
-        remainder += fraction - carry * buffer.ticks_per_second
-        row[lane] = i32(min(bytes + carry, buffer.capacity))
-      }
-    }
+    for lane, start in reading.ticks { reading.tile.deliver(buffer, lane, start) }
   })
 }
 
+// Turns a strip's durations into refills. It starts at the tick `start`.
+fn Tile.deliver(edit self, buffer: Buffer, lane: Size, start: Size) {
+  proved require buffer.capacity <= largest
+
+  var remainder: Int = delivery(buffer, start).1, duration = 0, bytes = 0, fraction = 0
+  for row in 0..@refills.size {
+    invariant bytes >= 0 and are_between(@refills, 0, largest)
+
+    if @refills[row][lane] != duration {
+      duration = @refills[row][lane]
+      (bytes, fraction) = delivery(buffer, duration)
+    }
+
+    carry = Int(remainder + fraction >= buffer.ticks_per_second)
+    remainder += fraction - carry * buffer.ticks_per_second
+    @refills[row][lane] = i32(min(bytes + carry, buffer.capacity))
+  }
+}
+
 // The whole bytes that arrive in some ticks, up to a bufferful, and the part of one that's left.
-fn delivery(buffer: Buffer, ticks: Int) -> (Int, Int) {
+fn delivery(buffer: Buffer, ticks: Size) -> (Size, Size) {
   due = i128(ticks) * buffer.bytes_per_second
   bytes = due / buffer.ticks_per_second
   (Int(min(bytes, buffer.capacity)), Int(due - bytes * buffer.ticks_per_second))
@@ -270,6 +303,8 @@ pub fn Grid.start_of(self, tile: Size, lane: Size) -> Int {
 }
 
 pub inline fn Grid.row(self, tile: Size, row: Size) -> [Offers] {
+  claim result.size == @qualities.size
+
   @tiles[tile].offers[row * @qualities.size..(row + 1) * @qualities.size]
 }
 
@@ -283,13 +318,19 @@ pub inline fn fetch_ahead(row: [Offers], level: Size) { row.prefetch(level + 40)
 
 // Each lane's offer at its own level.
 pub inline fn picked(row: [Offers], picks: Ints) -> Offers {
+  proved require row.size <= most_levels
+
   var sizes = row[0].sizes, errors = row[0].errors
   fetch_ahead(row, 0)
   for level in 1..row.size {
+    invariant is_between(sizes, 0, largest - 1)
+
     fetch_ahead(row, level)
     other = row[level]
     for lane in 0..lanes {
-      is_picked = picks[lane] == i32.wrap(level)
+      invariant is_between(sizes, 0, largest - 1)
+
+      is_picked = picks[lane] == narrow(level)
       sizes[lane] = if is_picked { other.sizes[lane] } else { sizes[lane] }
       errors[lane] = if is_picked { other.errors[lane] } else { errors[lane] }
     }

@@ -8,7 +8,10 @@ import parallel
 import ../planner/bargains
 import ../planner/price
 import ../rate_allocator { Setting }
-import ./grid { Grid, Ints, Offers, lanes, setting_at, floats_of, widened, fetch_ahead }
+import ./exact { narrow }
+import ./grid {
+  Grid, Ints, Offers, lanes, most_levels, setting_at, floats_of, widened, fetch_ahead,
+}
 
 pub data Allocation {
   // The level of each piece, by tile and row.
@@ -84,6 +87,8 @@ fn rung_for(rows: [Offers], levels: Size, budget: F64) -> Int {
 }
 
 simd fn size_at(rows: [Offers], levels: Size, per_byte: F64) -> Int {
+  require levels <= most_levels
+
   var total = 0
   for row in rows.chunks(levels) { total += sum_of(best_buys(row, per_byte).sizes) }
   total
@@ -99,6 +104,8 @@ data Buys { levels: Ints, sizes: Ints }
 
 // It compares differences, and not costs, so that a large error doesn't round the price away.
 inline fn best_buys(row: [Offers], per_byte: F64) -> Buys {
+  proved require row.size <= most_levels
+
   var levels: Ints = [0; lanes], sizes = row[0].sizes
   var bytes = floats_of(sizes), errors = widened(row[0].errors)
   fetch_ahead(row, 0)
@@ -108,7 +115,7 @@ inline fn best_buys(row: [Offers], per_byte: F64) -> Buys {
     (other_bytes, other_errors) = (floats_of(other.sizes), widened(other.errors))
     for lane in 0..lanes {
       is_better = errors[lane] - other_errors[lane] > per_byte * (other_bytes[lane] - bytes[lane])
-      levels[lane] = if is_better { i32.wrap(level) } else { levels[lane] }
+      levels[lane] = if is_better { narrow(level) } else { levels[lane] }
       sizes[lane] = if is_better { other.sizes[lane] } else { sizes[lane] }
       bytes[lane] = if is_better { other_bytes[lane] } else { bytes[lane] }
       errors[lane] = if is_better { other_errors[lane] } else { errors[lane] }

@@ -3,26 +3,36 @@
 // buffer. No state that's left out has spent more, so it also says where the budget can't be in a
 // walk's way.
 
-import ./grid { Floats, Grid, Ints, Offers, lanes, floats_of, fetch_ahead }
+import ./exact { minus, plus }
+import ./grid {
+  Floats, Grid, Ints, Offers, are_between, is_between, lanes, largest, floats_of, fetch_ahead,
+}
 import ./relay { from_earlier, relay }
+
+// Each lane has a buffer's level, or -1.
+pub spec fn is_level(row: Ints) -> Bool { is_between(row, -1, largest - 1) }
+
+pub spec fn are_levels(rows: [Ints]) -> Bool { are_between(rows, -1, largest - 1) }
 
 // For each level, the buffer as the next piece starts, or -1 if the level can't be reached, and the
 // bytes spent beyond those of the lane's cheapest level.
-data Front { levels: List<Ints>, spent: List<Floats> }
+type Front { levels: List<Ints>, spent: List<Floats> }
+  claim are_levels(@levels)
 
 // The bytes by which a strip raises the cheapest level, and the most that any level spends in it.
 data Run { reached: List<Ints>, growth: Floats, peak: Floats }
 
-pub data Stretch {
+pub type Stretch {
   // For each level, the buffer as the tile starts.
-  entry: List<Ints>,
+  pub readonly entry: List<Ints>,
 
   // For each row, the levels that can be reached, as bits.
-  reached: List<Ints>,
+  pub readonly reached: List<Ints>,
 
   // No state in a strip has spent more than this since the recording began.
-  most_spent: [Int; lanes],
+  pub readonly most_spent: [Int; lanes],
 }
+  claim are_levels(@entry)
 
 // Returns a Stretch for each tile, or none unless there's sure to be a valid plan.
 pub fn explore(grid: Grid) -> List<Stretch>? {
@@ -71,15 +81,23 @@ simd fn explore_tile(grid: Grid, tile: Size, entry: Front) -> (Front, Run) {
   reached.reserve_exact(grid.height)
   capacity = grid.capacity
   for row, refills in grid.tiles[tile].refills {
+    invariant are_levels(front.levels) and are_levels(next.levels)
+
     offers = grid.row(tile, row)
     var bits: Ints = [0; lanes], least = [F64.infinity(); lanes], most = [0.0; lanes]
     var best: Ints = [0; lanes], spent = [0.0; lanes]
     for level, window in grid.windows {
+      invariant is_level(best) and are_levels(next.levels)
+
       if level == 0 or window != grid.windows[level - 1] {
         (best, spent) = (copy front.levels[window.start], copy front.spent[window.start])
         for from in window.start + 1..window.end {
+          invariant is_level(best)
+
           (other, bytes) = (front.levels[from], front.spent[from])
           for lane in 0..lanes {
+            invariant is_level(best)
+
             wins = (other[lane] > best[lane])
               | ((other[lane] == best[lane]) & (bytes[lane] < spent[lane]))
             spent[lane] = if wins { bytes[lane] } else { spent[lane] }
@@ -124,13 +142,15 @@ simd fn explore_tile(grid: Grid, tile: Size, entry: Front) -> (Front, Run) {
   (front, Run { reached, growth, peak })
 }
 
-// It's negative where the level isn't offered, or doesn't fit. A grid's numbers are too small to
-// wrap, here and in the other vector loops.
+// It's negative where the level isn't offered, or doesn't fit.
 pub inline fn left_after(levels: Ints, offer: Offers) -> Ints {
+  proved require is_level(levels)
+  claim is_between(result, -largest, largest - 1)
+
   var left: Ints = [0; lanes]
   for lane in 0..lanes {
     left[lane] = if offer.errors[lane] < F32.infinity() {
-      levels[lane] -% offer.sizes[lane]
+      minus(levels[lane], offer.sizes[lane])
     } else {
       -1
     }
@@ -140,9 +160,13 @@ pub inline fn left_after(levels: Ints, offer: Offers) -> Ints {
 }
 
 pub inline fn refilled(left: Ints, refills: Ints, capacity: i32) -> Ints {
+  proved require is_between(left, -largest, largest - 1) and is_between(refills, 0, largest)
+  proved require 0 <= capacity < largest
+  claim is_level(result)
+
   var levels: Ints = [0; lanes]
   for lane in 0..lanes {
-    levels[lane] = if left[lane] < 0 { -1 } else { min(left[lane] +% refills[lane], capacity) }
+    levels[lane] = if left[lane] < 0 { -1 } else { min(plus(left[lane], refills[lane]), capacity) }
   }
 
   levels

@@ -53,6 +53,10 @@ pub fn relay<S: Owned + Copy + Equal, T: Owned>(
 
 // Gives each lane the value of the one before it.
 pub fn from_earlier<T: Plain + Copy>(row: [T; lanes], first: T) -> [T; lanes] {
+  claim every lane in 0..lanes {
+    identical(result[lane], if lane == 0 { first } else { row[lane - 1] })
+  }
+
   var turned = [first; lanes]
   for lane in 1..lanes { turned[lane] = row[lane - 1] }
   turned
@@ -60,6 +64,10 @@ pub fn from_earlier<T: Plain + Copy>(row: [T; lanes], first: T) -> [T; lanes] {
 
 // Gives each lane the value of the one after it.
 pub fn from_later(row: Ints, last: i32) -> Ints {
+  claim every lane in 0..lanes {
+    result[lane] == if lane + 1 < lanes { row[lane + 1] } else { last }
+  }
+
   var turned = [last; lanes]
   for lane in 1..lanes { turned[lane - 1] = row[lane] }
   turned

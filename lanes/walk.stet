@@ -4,8 +4,8 @@ import ../planner/menu { Menu }
 import ../planner/reach as plain_reach
 import ../planner/trellis as plain_trellis
 import ../rate_allocator { Limits, Piece }
-import ./grid { Floats, Grid, Ints, lanes, picked }
-import ./reach { Stretch, left_after, refilled }
+import ./grid { Floats, Grid, Ints, are_between, lanes, largest, picked }
+import ./reach { Stretch, are_levels, is_level, left_after, refilled }
 import ./relay { from_later, relay }
 import ./trellis { Costs, Trellis, can_precede, no_pick, step }
 
@@ -113,14 +113,20 @@ pub simd fn Chart.new(
   lefts.reserve_exact(height * levels)
   var before = copy entry, own = copy entry, fullest = copy reach[tile].entry
   for row in 0..height {
+    invariant are_levels(fullest) and are_between(lefts, -largest, largest - 1)
+
     offers = grid.row(tile, row)
     reached = reach[tile].reached[row]
     _ = step(grid.windows, offers, reached, rungs[tile * height + row], before, edit own)
     costs.extend(own)
     swap(edit before, edit own)
     for level, window in grid.windows {
+      invariant are_between(lefts, -largest, largest - 1)
+
       var best = copy fullest[window.start]
       for from in window.start + 1..window.end {
+        invariant is_level(best)
+
         other = fullest[from]
         for lane in 0..lanes { best[lane] = max(best[lane], other[lane]) }
       }
@@ -129,6 +135,8 @@ pub simd fn Chart.new(
     }
 
     for level in 0..levels {
+      invariant are_levels(fullest)
+
       fullest[level] = refilled(lefts[row * levels + level], refills[row], capacity)
     }
   }

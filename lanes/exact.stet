@@ -1,0 +1,25 @@
+// Arithmetic for vector loops, where a guard would stop a loop from being vectorized. Each caller
+// has to prove that nothing wraps, so use these in lanes/ in place of the wrapping operators.
+
+spec fn fits_a_lane(n: Int) -> Bool { i32.min_value() <= n <= i32.max_value() }
+
+pub inline fn plus(a: i32, b: i32) -> i32 {
+  proved require fits_a_lane(a + b)
+  claim result == a + b
+
+  a +% b
+}
+
+pub inline fn minus(a: i32, b: i32) -> i32 {
+  proved require fits_a_lane(a - b)
+  claim result == a - b
+
+  a -% b
+}
+
+pub inline fn narrow(n: Int) -> i32 {
+  proved require fits_a_lane(n)
+  claim result == n
+
+  i32.wrap(n)
+}
