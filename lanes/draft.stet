@@ -9,7 +9,8 @@ import ../planner/draft { sweep_shares }
 import ../planner/price
 import ./exact { minus, plus }
 import ./grid {
-  Grid, Ints, Offers, lanes, most_levels, picked, prices_at, setting_at, floats_of, widened,
+  Grid, Ints, Offers, are_between, floats_of, is_between, lanes, most_levels, picked, prices_at,
+  setting_at, widened,
 }
 
 // The sweeps with a threshold are numbered from 0, and all the later ones have this number.
@@ -54,6 +55,8 @@ pub data Draft { strips: List<Strip>, bytes_left: Int }
 
 // `picks` are by tile and row, and `rungs` by row.
 pub fn Draft.new(grid: Grid, take picks: List<List<Ints>>, rungs: [Ints]) -> Draft {
+  proved require are_between(rungs, 0, price.top_rung)
+
   var tiles = parallel.filled_by(picks.size, tile => strips_of(grid, tile, picks[tile], rungs))
   var strips = List<Strip>()
   for lane in 0..lanes {
@@ -67,6 +70,7 @@ pub fn Draft.new(grid: Grid, take picks: List<List<Ints>>, rungs: [Ints]) -> Dra
 data Wishes { sizes: Ints, better: Ints, needs: Ints, dues: Ints }
 
 inline fn wishes_of(row: [Offers], picks: Ints, rungs: Ints) -> Wishes {
+  proved require is_between(rungs, 0, price.top_rung)
   proved require row.size <= most_levels
 
   own = picked(row, picks)
@@ -104,6 +108,8 @@ inline fn wishes_of(row: [Offers], picks: Ints, rungs: Ints) -> Wishes {
 
 // Also returns the size of the tile's picks.
 simd fn strips_of(grid: Grid, tile: Size, picks: [Ints], rungs: [Ints]) -> (List<Strip>, Int) {
+  proved require are_between(rungs, 0, price.top_rung)
+
   var rows = List<Wishes>(), strips = List<Strip>(), total = 0
   rows.reserve_exact(grid.height)
   for row, levels in picks {

@@ -23,3 +23,10 @@ pub inline fn narrow(n: Int) -> i32 {
 
   i32.wrap(n)
 }
+
+pub inline fn plus_wide(total: Int, n: i32) -> Int {
+  proved require Int.min_value() <= total + n <= Int.max_value()
+  claim result == total + n
+
+  total +% Int(n)
+}

@@ -5,12 +5,16 @@ import ../planner/price
 import ../rate_allocator { Constraint, Piece, Plan }
 import ./draft { Draft }
 import ./exact { minus }
-import ./grid { Grid, Ints, Offers, lanes, picked, prices_at, floats_of, widened }
+import ./grid {
+  Grid, Ints, Offers, are_between, floats_of, is_between, lanes, picked, prices_at, widened,
+}
 
 // What the plan says about one piece.
 data Verdict { error: F32, pick: u8, constraint: Constraint }
 
 pub fn plan_of(pieces: [Piece], grid: Grid, take draft: Draft, rungs: [Ints], common: Int) -> Plan {
+  proved require are_between(rungs, 0, price.top_rung)
+
   total_size = grid.budget - draft.bytes_left
   var tiles = parallel.filled_by(grid.tiles.size, tile => judge_tile(grid, draft, rungs, tile))
   _ = take draft.strips
@@ -70,6 +74,8 @@ fn standings_of(grid: Grid, draft: Draft, tile: Size) -> List<Standing> {
 
 // Returns one strip after another.
 fn judge_tile(grid: Grid, draft: Draft, rungs: [Ints], tile: Size) -> List<Verdict> {
+  proved require are_between(rungs, 0, price.top_rung)
+
   standings = standings_of(grid, draft, tile)
   rows = judge_rows(grid, tile, standings, rungs, i32(min(draft.bytes_left, i32.max_value())))
   var verdicts = List<Verdict>()
@@ -95,6 +101,8 @@ simd fn judge_rows(
   rungs: [Ints],
   bytes_left: i32,
 ) -> List<([F32; lanes], Ints)> {
+  proved require are_between(rungs, 0, price.top_rung)
+
   var rows = List<([F32; lanes], Ints)>()
   rows.reserve_exact(standings.size)
   for row, standing in standings {
@@ -118,6 +126,8 @@ inline fn judge_row(
   rungs: Ints,
   bytes_left: i32,
 ) -> Ints {
+  proved require is_between(rungs, 0, price.top_rung)
+
   prices = prices_at(rungs)
 
   // The favorite is the best buy at the price, and the wanted one the best step to less error.

@@ -15,7 +15,9 @@ import parallel
 import ../planner/price
 import ../rate_allocator { Buffer, Limits, Piece }
 import ../rules
-import ./grid { Floats, Grid, Ints, lanes, picked, prices_at, floats_of, widened, fetch_ahead }
+import ./grid {
+  Floats, Grid, Ints, are_between, fetch_ahead, floats_of, lanes, picked, prices_at, widened,
+}
 import ./reach { Stretch }
 import ./repair { Prices }
 import ./trellis { Trellis }
@@ -37,6 +39,8 @@ pub fn is_worse_than(
   zeros: [Ints],
   filled: Trellis,
 ) -> Bool {
+  proved require prices.fit(price.top_rung) and are_between(zeros, 0, 0)
+
   // Where bytes have no price, wasting them costs nothing, and the bound rises too slowly.
   if prices.is_slack { return false }
 
@@ -76,6 +80,8 @@ pub fn is_worse_than(
 
 // No valid plan has less error than this, as long as no piece's price is below the common one.
 fn least_error(grid: Grid, reach: [Stretch], prices: Prices) -> F64 {
+  proved require prices.fit(price.top_rung)
+
   common = price.at(prices.common)
   var worth = common * F64(grid.budget)
   worth += (price.at(prices.rungs[0][0]) - common) * F64(grid.initial)
@@ -89,6 +95,8 @@ fn least_error(grid: Grid, reach: [Stretch], prices: Prices) -> F64 {
 
 // The cost of a tile's best buys, less the worth of its link above the common price.
 simd fn bound_for(grid: Grid, reach: [Stretch], prices: Prices, tile: Size) -> F64 {
+  proved require prices.fit(price.top_rung)
+
   var totals = [0.0; lanes]
   (common, capacity) = (price.at(prices.common), F64(grid.capacity))
   for row, refills in grid.tiles[tile].refills {
@@ -131,6 +139,8 @@ simd fn excess_of(
   tile: Size,
   picks: [Ints],
 ) -> Floats {
+  proved require prices.fit(price.top_rung)
+
   var totals = [0.0; lanes]
   for row, levels in picks {
     own = prices_at(prices.rungs[tile * grid.height + row])

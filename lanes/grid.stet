@@ -10,7 +10,7 @@
 import parallel
 import ../planner/price
 import ../rate_allocator { Buffer, Limits, Piece, Setting }
-import ./exact { narrow }
+import ./exact { narrow, plus_wide }
 
 pub const lanes = 16
 pub type Ints = [i32; lanes]
@@ -339,10 +339,33 @@ pub inline fn picked(row: [Offers], picks: Ints) -> Offers {
   Offers { sizes, errors }
 }
 
-// `price.at` for each lane. A rung has 19 bits, so nothing wraps.
+// Each lane's total is no further from 0 than `count` rows can take it.
+pub spec fn are_totals(totals: [Int; lanes], count: Int) -> Bool {
+  every lane in 0..lanes { -(count << 31) <= totals[lane] <= count << 31 }
+}
+
+// Adds a row to totals that have `count` rows so far.
+pub inline fn add_row(edit totals: [Int; lanes], row: Ints, count: ProofOnly<Int>) {
+  proved require 0 <= count <= largest and are_totals(totals, count)
+  claim are_totals(totals, count + 1)
+
+  for lane in 0..lanes {
+    invariant every other in 0..lanes {
+      totals[other] == (old totals)[other] + if other < lane { row[other] } else { 0 }
+    }
+
+    totals[lane] = plus_wide(totals[lane], row[lane])
+  }
+}
+
+// `price.at` for each lane.
 pub inline fn prices_at(rungs: Ints) -> Floats {
+  proved require is_between(rungs, 0, price.top_rung)
+
   var prices = [0.0; lanes]
   for lane in 0..lanes {
+    // Nothing wraps.
+    prove 0 <= rungs[lane] << price.dropped_bits <= u64.max_value()
     prices[lane] = F64.from_bits(u64.wrap(rungs[lane]) <<% price.dropped_bits)
   }
 

@@ -1,6 +1,7 @@
 // A faster way to the very plan that planner/ makes, for a recording whose pieces share a ladder of
 // qualities. Each stage here gives the answers of the one that it names there.
 
+import ../planner/price
 import ../rate_allocator { Limits, Piece, Plan }
 import ./draft { Draft }
 import ./explain
@@ -39,6 +40,8 @@ pub fn plan(pieces: [Piece], limits: Limits, height: Size) -> Plan? {
 }
 
 fn finish(pieces: [Piece], grid: Grid, take picks: List<List<Ints>>, prices: Prices) -> Plan {
+  proved require prices.fit(price.top_rung)
+
   var draft = Draft(grid, picks, prices.rungs)
   draft.top_up(grid, prices.rungs)
   explain.plan_of(

@@ -1,17 +1,28 @@
 // The search for prices of planner/repair.stet, round for round.
 
 import parallel
+import ../planner/bargains { is_sane }
+import ../planner/price
 import ../planner/repair as plain
-import ./grid { Grid, Ints, lanes }
+import ./exact { minus, narrow, plus }
+import ./grid { Grid, Ints, add_row, are_between, are_totals, is_between, lanes, largest }
 import ./market { Span }
 import ./reach { Stretch }
-import ./relay { from_earlier, from_later, relay }
+import ./relay { Leg, from_earlier, from_later, relay }
 import ./trellis { Trellis }
 
 // The rungs are by row. `is_slack` says that the budget never pushed the common price up.
 pub data Prices { common: i32, rungs: List<Ints>, is_slack: Bool = false }
 
+// No price is off the ladder, or above the rung `top`.
+pub spec fn Prices.fit(self, top: Int) -> Bool {
+  0 <= @common <= top and are_between(@rungs, 0, top)
+}
+
 pub fn Prices.uniform(grid: Grid, rung: Int) -> Prices {
+  require 0 <= rung <= price.top_rung
+  claim result.fit(rung) and result.common == rung
+
   rungs = parallel.filled_by(grid.tiles.size * grid.height, _ => [i32(rung); lanes])
   Prices { common: i32(rung), rungs }
 }
@@ -23,18 +34,28 @@ pub inline fn Prices.after(self, row: Size) -> Ints {
 
 // Also returns the trellis at those prices.
 pub fn find_prices(grid: Grid, reach: [Stretch], span: Span) -> (Prices, Trellis) {
+  require is_sane(span.worst), is_sane(span.best), span.worst <= span.best
+  claim result.0.fit(price.top_rung)
+
   (lowest, highest) = plain.search_range((span.worst, span.best))
   var prices = Prices.uniform(grid, lowest), step = i32(plain.stride(lowest, highest))
-  for _ in lowest..highest by Int(step) {
+  prove 0 < step <= 8192
+  for rung in lowest..highest by Int(step) {
+    invariant prices.fit(min(rung, highest + step))
+
     if not prices.raise_if_too_low(grid, reach, step) { break }
   }
 
   while step > 1 {
+    invariant 0 < step <= 8192 and prices.fit(highest + 16_384 - step)
+
     step /= 2
     _ = prices.raise_if_too_low(grid, reach, step)
   }
 
   loop {
+    invariant 0 < step <= prices.common + 1 and prices.fit(price.top_rung)
+
     filled = trellis.fill(grid, reach, prices.rungs, 0)
     if total_of(filled) <= grid.budget or prices.common >= highest {
       prices.is_slack = prices.common == lowest
@@ -59,9 +80,18 @@ const too_low: u8 = 1
 const like_next: u8 = 2
 type Verdicts = [u8; lanes]
 
+// The level of each lane's buffer.
+type Buffers { levels: Ints }
+  claim is_between(@levels, 0, largest - 1)
+
 data Playback { verdicts: List<Verdicts>, first: Verdicts, total: Int }
 
 fn Prices.raise_if_too_low(edit self, grid: Grid, reach: [Stretch], step: i32) -> Bool {
+  proved require step > 0 and @fit(price.top_rung - step)
+  claim every top: Int {
+    if (old self).fit(top) { @fit(top + step) }
+  }
+
   filled = trellis.fill(grid, reach, @rungs, step - 1)
   if not grid.has_buffer {
     // Nothing starves, so every piece keeps the common price.
@@ -72,8 +102,8 @@ fn Prices.raise_if_too_low(edit self, grid: Grid, reach: [Stretch], step: i32) -
 
   played = relay(
     filled.size,
-    [grid.capacity; lanes],
-    exit => from_earlier(exit, grid.initial),
+    Buffers { levels: [grid.capacity; lanes] },
+    exit => Buffers { levels: from_earlier(exit.levels, grid.initial) },
     (tile, levels) => @play(grid, tile, filled[tile].output.sizes, levels),
   )
 
@@ -89,13 +119,36 @@ fn Prices.raise_if_too_low(edit self, grid: Grid, reach: [Stretch], step: i32) -
 
   is_over_budget = played.sum(leg => leg.output.total) > grid.budget
   dragged: i32 = if is_over_budget { @common } else { -1 }
-  bounds = List.filled_by(played.size + 1, tile => tile * grid.height)
-  raised = parallel.map_parts(edit @rungs, bounds, (tile, edit rungs) => {
-    raise(edit rungs, played[tile].output.verdicts, after[tile], dragged, step)
+  has_raised = raise_all(edit @rungs, grid.height, played, after, dragged, step)
+  if is_over_budget { @common += step }
+  has_raised
+}
+
+// Calls `raise` on each tile, on all cores.
+fn raise_all(
+  edit rungs: [Ints],
+  height: Size,
+  played: [Leg<Buffers, Playback>],
+  after: [Verdicts],
+  dragged: i32,
+  step: i32,
+) -> Bool {
+  proved require step > 0 and are_between(rungs, 0, price.top_rung - step)
+  claim every row in 0..rungs.size { has_risen((old rungs)[row], rungs[row], step) }
+
+  bounds = List.filled_by(played.size + 1, tile => tile * height)
+  raised = parallel.map_parts(edit rungs, bounds, (tile, edit part) => {
+    invariant every row in 0..rungs.size { has_risen((old rungs)[row], rungs[row], step) }
+    invariant every row in bounds[tile]..rungs.size { rungs[row] == (old rungs)[row] }
+
+    raise(edit part, played[tile].output.verdicts, after[tile], dragged, step)
   })
 
-  if is_over_budget { @common += step }
   raised.has(true)
+}
+
+spec fn has_risen(before: Ints, after: Ints, most: Int) -> Bool {
+  every lane in 0..lanes { before[lane] <= after[lane] <= before[lane] + most }
 }
 
 // Raises the rungs that were too low, and those equal to `dragged`. Returns whether there were any.
@@ -106,13 +159,23 @@ simd fn raise(
   dragged: i32,
   step: i32,
 ) -> Bool {
+  proved require step > 0 and are_between(rungs, 0, price.top_rung - step)
+  claim every row in 0..rungs.size { has_risen((old rungs)[row], rungs[row], step) }
+
   var raised: Ints = [0; lanes]
   for row, own in verdicts {
+    invariant every r in 0..rungs.size {
+      has_risen((old rungs)[r], rungs[r], if r < row { step } else { 0 })
+    }
+
     var next = rungs[row]
     for lane in 0..lanes {
+      invariant has_risen(rungs[row], next, step)
+        and every other in lane..lanes { next[other] == rungs[row][other] }
+
       verdict = if own[lane] == like_next { after[lane] } else { own[lane] }
       rise = if (i32(verdict) == i32(too_low)) | (next[lane] == dragged) { step } else { 0 }
-      next[lane] = next[lane] +% rise
+      next[lane] = plus(next[lane], rise)
       raised[lane] |= rise
     }
 
@@ -123,8 +186,20 @@ simd fn raise(
 }
 
 // Plays a tile's sizes from the buffer levels `entry`, and returns the levels after it.
-simd fn Prices.play(self, grid: Grid, tile: Size, sizes: [Ints], entry: Ints) -> (Ints, Playback) {
-  var levels = entry, totals = [0; lanes], verdicts = List<Verdicts>(), blanks: Ints = [0; lanes]
+simd fn Prices.play(
+  self,
+  grid: Grid,
+  tile: Size,
+  sizes: [Ints],
+  entry: Buffers,
+) -> (Buffers, Playback) {
+  require sizes.size == grid.height
+  proved require are_between(sizes, 0, largest - 1)
+
+  var levels = entry.levels
+  var totals = [0; lanes]
+  var verdicts = List<Verdicts>()
+  var blanks: Ints = [0; lanes]
   verdicts.reserve_exact(sizes.size)
   for lane in 0..lanes {
     blanks[lane] = i32((-grid.start_of(tile, lane)).clamp(0, grid.height))
@@ -132,35 +207,35 @@ simd fn Prices.play(self, grid: Grid, tile: Size, sizes: [Ints], entry: Ints) ->
 
   (capacity, common) = (grid.capacity, @common)
   for row, size in sizes {
+    invariant is_between(levels, 0, largest - 1) and are_totals(totals, row)
+
     (rungs, next) = (@rungs[tile * grid.height + row], @after(tile * grid.height + row))
     refills = grid.tiles[tile].refills[row]
     var found: Ints = [0; lanes], bytes: Ints = [0; lanes]
     for lane in 0..lanes {
+      invariant is_between(levels, 0, largest - 1)
+
       (rises, falls) = (next[lane] > rungs[lane], next[lane] < rungs[lane])
       starves = size[lane] > levels[lane]
       taken = if starves | falls { levels[lane] } else { size[lane] }
-      level = levels[lane] -% taken +% refills[lane]
+      level = plus(minus(levels[lane], taken), refills[lane])
       fills = level >= capacity
       spills = (fills | rises) & (rungs[lane] > common) & (not falls)
-      bytes[lane] = taken +% (if spills { level -% capacity } else { 0 })
+      bytes[lane] = plus(taken, if spills { minus(level, capacity) } else { 0 })
       levels[lane] = if fills | rises { capacity } else { level }
 
       // Blanks keep the price of the first piece.
       var verdict = i32(like_next)
       verdict = if rises { i32(too_low) } else { verdict }
-      verdict = if falls | (fills & (i32.wrap(row) >= blanks[lane])) {
-        i32(enough)
-      } else {
-        verdict
-      }
+      verdict = if falls | (fills & (narrow(row) >= blanks[lane])) { i32(enough) } else { verdict }
 
       found[lane] = if starves { i32(too_low) } else { verdict }
     }
 
-    var narrow: Verdicts = [0; lanes]
-    for lane in 0..lanes { narrow[lane] = u8.wrap(found[lane]) }
-    for lane in 0..lanes { totals[lane] = totals[lane] +% Int(bytes[lane]) }
-    verdicts.push(narrow)
+    var packed: Verdicts = [0; lanes]
+    for lane in 0..lanes { packed[lane] = u8.wrap(found[lane]) }
+    add_row(edit totals, bytes, proof_only(row))
+    verdicts.push(packed)
   }
 
   var later = [like_next; lanes]
@@ -173,5 +248,5 @@ simd fn Prices.play(self, grid: Grid, tile: Size, sizes: [Ints], entry: Ints) ->
     verdicts[row] = later
   }
 
-  (levels, Playback { verdicts, first: later, total: totals.sum() })
+  (Buffers { levels }, Playback { verdicts, first: later, total: totals.sum() })
 }

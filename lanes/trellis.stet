@@ -1,7 +1,10 @@
 // The costs of planner/trellis.stet, bit for bit. They're only kept where each tile starts.
 
+import ../planner/price
+import ./exact { narrow, plus }
 import ./grid {
-  Floats, Grid, Ints, Offers, Window, lanes, prices_at, floats_of, widened, fetch_ahead,
+  Floats, Grid, Ints, Offers, Window, add_row, are_between, are_totals, fetch_ahead, floats_of,
+  is_between, lanes, largest, most_levels, prices_at, widened,
 }
 import ./reach { Stretch }
 import ./relay { Leg, from_earlier, from_later, relay }
@@ -13,7 +16,8 @@ pub type Costs = List<Floats>
 type Links = [u64; lanes]
 
 // The sizes of a tile's cheapest picks, which hold if the row after the tile has the picks `next`.
-pub data Path { sizes: List<Ints>, total: Int, first: Ints, next: Ints }
+pub type Path { pub readonly sizes: List<Ints>, pub readonly total: Int, first: Ints, next: Ints }
+  claim are_between(@sizes, 0, largest - 1)
 
 pub type Trellis = List<Leg<Costs, Path>>
 
@@ -25,6 +29,8 @@ const lookahead = 6
 
 // `rungs` has each row's, and `raised_by` is added to them all.
 pub fn fill(grid: Grid, reach: [Stretch], rungs: [Ints], raised_by: i32) -> Trellis {
+  proved require raised_by >= 0 and are_between(rungs, 0, price.top_rung - raised_by)
+
   count = grid.tiles.size
   var legs = relay(
     count,
@@ -59,6 +65,8 @@ simd fn fill_tile(
   entry: Costs,
   known_next: Ints?,
 ) -> (Costs, Path) {
+  proved require raised_by >= 0 and are_between(rungs, 0, price.top_rung - raised_by)
+
   height = grid.height
   beyond = if known_next is none and tile + 1 < grid.tiles.size {
     min(lookahead, height)
@@ -72,8 +80,7 @@ simd fn fill_tile(
     (at, within) = if row < height { (tile, row) } else { (tile + 1, row - height) }
     rungs.prefetch(tile * height + row + 8)
     reach[at].reached.prefetch(within + 8)
-    var tried = rungs[tile * height + row]
-    for lane in 0..lanes { tried[lane] = tried[lane] +% raised_by }
+    tried = raised(rungs[tile * height + row], raised_by)
     reached = reach[at].reached[within]
     links.push(step(grid.windows, grid.row(at, within), reached, tried, costs, edit scratch))
     swap(edit costs, edit scratch)
@@ -94,8 +101,10 @@ simd fn fill_tile(
 
   var sizes = List<Ints>.filled(height, [0; lanes]), totals = [0; lanes]
   for row in reverse 0..height {
+    invariant are_between(sizes, 0, largest - 1) and are_totals(totals, height - row)
+
     own = sizes_at(grid.row(tile, row), picks)
-    for lane in 0..lanes { totals[lane] = totals[lane] +% Int(own[lane]) }
+    add_row(edit totals, own, proof_only(height - 1 - row))
     sizes[row] = own
     if row > 0 { picks = follow(links[row], picks) }
   }
@@ -103,12 +112,26 @@ simd fn fill_tile(
   (exit, Path { sizes, total: totals.sum(), first: picks, next })
 }
 
+inline fn raised(rungs: Ints, rise: i32) -> Ints {
+  proved require rise >= 0 and is_between(rungs, 0, price.top_rung - rise)
+  claim is_between(result, 0, price.top_rung)
+
+  var higher: Ints = [0; lanes]
+  for lane in 0..lanes { higher[lane] = plus(rungs[lane], rise) }
+  higher
+}
+
 inline fn sizes_at(row: [Offers], picks: Ints) -> Ints {
+  proved require row.size <= most_levels
+  claim is_between(result, 0, largest - 1)
+
   var sizes = row[0].sizes
   for level in 1..row.size {
+    invariant is_between(sizes, 0, largest - 1)
+
     other = row[level].sizes
     for lane in 0..lanes {
-      sizes[lane] = if picks[lane] == i32.wrap(level) { other[lane] } else { sizes[lane] }
+      sizes[lane] = if picks[lane] == narrow(level) { other[lane] } else { sizes[lane] }
     }
   }
 
@@ -124,6 +147,8 @@ pub inline fn step(
   before: [Floats],
   edit costs: [Floats],
 ) -> Links {
+  proved require is_between(rungs, 0, price.top_rung)
+
   prices = prices_at(rungs)
   var offset = before[0]
   for level in 1..before.size {
@@ -180,7 +205,7 @@ inline fn follow(links: Links, picks: Ints) -> Ints {
 
 // Whether a level is within the jump limit of each lane's next pick.
 pub inline fn can_precede(window: Window, next: i32) -> Bool {
-  (next == no_pick) | ((i32.wrap(window.start) <= next) & (next < i32.wrap(window.end)))
+  (next == no_pick) | ((narrow(window.start) <= next) & (next < narrow(window.end)))
 }
 
 inline fn cheapest_before(grid: Grid, costs: [Floats], next: Ints) -> Ints {
@@ -189,7 +214,7 @@ inline fn cheapest_before(grid: Grid, costs: [Floats], next: Ints) -> Ints {
     cost = costs[level]
     for lane in 0..lanes {
       is_best = can_precede(window, next[lane]) & (cost[lane] < least[lane])
-      picks[lane] = if is_best { i32.wrap(level) } else { picks[lane] }
+      picks[lane] = if is_best { narrow(level) } else { picks[lane] }
       least[lane] = if is_best { cost[lane] } else { least[lane] }
     }
   }

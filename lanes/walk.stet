@@ -1,16 +1,21 @@
 // The walk of planner/reach.stet, which settles on a valid plan from the last piece back.
 
 import ../planner/menu { Menu }
+import ../planner/price
 import ../planner/reach as plain_reach
 import ../planner/trellis as plain_trellis
 import ../rate_allocator { Limits, Piece }
-import ./grid { Floats, Grid, Ints, are_between, lanes, largest, picked }
+import ./exact { minus, narrow, plus }
+import ./grid {
+  Floats, Grid, Ints, add_row, are_between, are_totals, is_between, lanes, largest, picked,
+}
 import ./reach { Stretch, are_levels, is_level, left_after, refilled }
 import ./relay { from_later, relay }
 import ./trellis { Costs, Trellis, can_precede, no_pick, step }
 
 // The pieces that follow a row: their picks, and the buffer level that they need.
-pub data Sequel { picks: Ints, needed: Ints }
+pub type Sequel { picks: Ints, needed: Ints }
+  claim is_between(@needed, 0, largest)
 
 pub const no_sequel = Sequel { picks: [no_pick; lanes], needed: [0; lanes] }
 
@@ -29,6 +34,8 @@ pub fn walk(
   rungs: [Ints],
   take filled: Trellis,
 ) -> List<List<Ints>> {
+  proved require are_between(rungs, 0, price.top_rung)
+
   last = grid.tiles.size - 1
   var legs = relay(
     last + 1,
@@ -106,6 +113,8 @@ pub simd fn Chart.new(
   tile: Size,
   entry: Costs,
 ) -> Chart {
+  proved require are_between(rungs, 0, price.top_rung)
+
   (height, levels, capacity) = (grid.height, grid.levels(), grid.capacity)
   refills = grid.tiles[tile].refills[..]
   var costs = List<Floats>(), lefts = List<Ints>()
@@ -150,23 +159,31 @@ pub simd fn Chart.walk(self, grid: Grid, tile: Size, sequel: Sequel) -> (Sequel,
   var next = copy sequel.picks, needed = copy sequel.needed
   var picks = List<Ints>.filled(height, [0; lanes]), totals = [0; lanes]
   for row in reverse 0..height {
+    invariant is_between(needed, 0, largest) and are_totals(totals, height - row)
+
     var reserves: Ints = [0; lanes], best: Ints = [0; lanes], least = [F64.infinity(); lanes]
     arriving = refills[row]
-    for lane in 0..lanes { reserves[lane] = max(needed[lane] -% arriving[lane], 0) }
+    for lane in 0..lanes { reserves[lane] = max(minus(needed[lane], arriving[lane]), 0) }
     for level, window in grid.windows {
       (cost, left) = (@costs[row * levels + level], @lefts[row * levels + level])
       for lane in 0..lanes {
         is_best = can_precede(window, next[lane])
           & (left[lane] >= reserves[lane])
           & (cost[lane] < least[lane])
-        best[lane] = if is_best { i32.wrap(level) } else { best[lane] }
+        best[lane] = if is_best { narrow(level) } else { best[lane] }
         least[lane] = if is_best { cost[lane] } else { least[lane] }
       }
     }
 
     sizes = picked(grid.row(tile, row), best).sizes
-    for lane in 0..lanes { needed[lane] = reserves[lane] +% sizes[lane] }
-    for lane in 0..lanes { totals[lane] = totals[lane] +% Int(sizes[lane]) }
+
+    // Only a walk that had lost its way could need more than `largest`, and its plan would fail the
+    // final check. The cap just keeps that from wrapping.
+    for lane in 0..lanes {
+      needed[lane] = min(plus(reserves[lane], sizes[lane]), largest)
+    }
+
+    add_row(edit totals, sizes, proof_only(height - 1 - row))
     picks[row] = best
     next = best
   }

@@ -21,7 +21,7 @@ pub spec fn Allocation.has_sane_span(self) -> Bool {
   if @span is some((worst, best)) { is_sane(worst) and is_sane(best) and worst <= best }
 }
 
-spec fn is_sane(rung: Int) -> Bool { 200_000 <= rung <= 300_000 }
+pub fn is_sane(rung: Int) -> Bool { 200_000 <= rung <= 300_000 }
 
 // A setting on a piece's hull, and the highest price at which the step up to it is worth taking.
 data Bargain { pick: Size, rung: Int }
