@@ -7,7 +7,7 @@ import parallel
 import ../planner/bargains
 import ../planner/draft { sweep_shares }
 import ../planner/price
-import ./exact { minus, plus }
+import ./exact { bit_of, minus, plus }
 import ./grid {
   Grid, Ints, Offers, are_between, floats_of, is_between, lanes, most_levels, picked, prices_at,
   setting_at, widened,
@@ -78,7 +78,7 @@ inline fn wishes_of(row: [Offers], picks: Ints, rungs: Ints) -> Wishes {
   (own_errors, own_sizes) = (widened(own.errors), floats_of(own.sizes))
   for level, other in row {
     (errors, sizes) = (widened(other.errors), floats_of(other.sizes))
-    bit = i32.wrap(1 << (level & 15))
+    bit = bit_of(level)
     for lane in 0..lanes {
       extra = minus(other.sizes[lane], own.sizes[lane])
       gain = own_errors[lane] - errors[lane]

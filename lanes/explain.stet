@@ -4,9 +4,10 @@ import parallel
 import ../planner/price
 import ../rate_allocator { Constraint, Piece, Plan }
 import ./draft { Draft }
-import ./exact { minus }
+import ./exact { bit_of, minus }
 import ./grid {
-  Grid, Ints, Offers, are_between, floats_of, is_between, lanes, picked, prices_at, widened,
+  Grid, Ints, Offers, are_between, floats_of, is_between, lanes, most_levels, picked, prices_at,
+  widened,
 }
 
 // What the plan says about one piece.
@@ -126,7 +127,7 @@ inline fn judge_row(
   rungs: Ints,
   bytes_left: i32,
 ) -> Ints {
-  proved require is_between(rungs, 0, price.top_rung)
+  proved require is_between(rungs, 0, price.top_rung) and row.size <= most_levels
 
   prices = prices_at(rungs)
 
@@ -138,7 +139,7 @@ inline fn judge_row(
   (own_errors, own_sizes) = (widened(own.errors), floats_of(own.sizes))
   for level, other in row {
     (errors, sizes) = (widened(other.errors), floats_of(other.sizes))
-    bit = i32.wrap(1 << (level & 15))
+    bit = bit_of(level)
     for lane in 0..lanes {
       extra = minus(other.sizes[lane], own.sizes[lane])
       cost = errors[lane] + prices[lane] * sizes[lane]

@@ -15,6 +15,7 @@ import parallel
 import ../planner/price
 import ../rate_allocator { Buffer, Limits, Piece }
 import ../rules
+import ./exact { bit_of }
 import ./grid {
   Floats, Grid, Ints, are_between, fetch_ahead, floats_of, lanes, picked, prices_at, widened,
 }
@@ -167,7 +168,7 @@ inline fn least_costs(
   for level, offer in offers {
     fetch_ahead(offers, level)
     (errors, sizes) = (widened(offer.errors), floats_of(offer.sizes))
-    bit = i32.wrap(1 << (level & 15))
+    bit = bit_of(level)
     for lane in 0..lanes {
       cost = errors[lane] + prices[lane] * sizes[lane]
       counts = (reached[lane] & bit != 0) & (offer.errors[lane] <= most[lane])

@@ -10,7 +10,7 @@
 import parallel
 import ../planner/price
 import ../rate_allocator { Buffer, Limits, Piece, Setting }
-import ./exact { narrow, plus_wide }
+import ./exact { narrow, plus_wide, shifted, unsigned }
 
 pub const lanes = 16
 pub type Ints = [i32; lanes]
@@ -50,7 +50,7 @@ pub type Tile {
   claim are_between(@refills, 0, largest)
 
 // The levels from `start` up to `end`.
-pub data Window { start: Size, end: Size } where start <= most_levels and end <= most_levels
+pub data Window { start: Size, end: Size } where start < most_levels and end <= most_levels
 
 pub type Grid {
   pub readonly tiles: List<Tile>,
@@ -364,9 +364,7 @@ pub inline fn prices_at(rungs: Ints) -> Floats {
 
   var prices = [0.0; lanes]
   for lane in 0..lanes {
-    // Nothing wraps.
-    prove 0 <= rungs[lane] << price.dropped_bits <= u64.max_value()
-    prices[lane] = F64.from_bits(u64.wrap(rungs[lane]) <<% price.dropped_bits)
+    prices[lane] = F64.from_bits(shifted(unsigned(rungs[lane]), price.dropped_bits))
   }
 
   prices

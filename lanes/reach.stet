@@ -3,7 +3,7 @@
 // buffer. No state that's left out has spent more, so it also says where the budget can't be in a
 // walk's way.
 
-import ./exact { minus, plus }
+import ./exact { bit_of, minus, plus }
 import ./grid {
   Floats, Grid, Ints, Offers, are_between, is_between, lanes, largest, floats_of, fetch_ahead,
 }
@@ -107,7 +107,7 @@ simd fn explore_tile(grid: Grid, tile: Size, entry: Front) -> (Front, Run) {
       }
 
       fetch_ahead(offers, level)
-      bit = i32.wrap(1 << (level & 15))
+      bit = bit_of(level)
       left = left_after(best, offers[level])
       sizes = floats_of(offers[level].sizes)
       var total = [0.0; lanes]

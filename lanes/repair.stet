@@ -4,7 +4,7 @@ import parallel
 import ../planner/bargains { is_sane }
 import ../planner/price
 import ../planner/repair as plain
-import ./exact { minus, narrow, plus }
+import ./exact { byte_of, minus, narrow, plus }
 import ./grid { Grid, Ints, add_row, are_between, are_totals, is_between, lanes, largest }
 import ./market { Span }
 import ./reach { Stretch }
@@ -213,7 +213,7 @@ simd fn Prices.play(
     refills = grid.tiles[tile].refills[row]
     var found: Ints = [0; lanes], bytes: Ints = [0; lanes]
     for lane in 0..lanes {
-      invariant is_between(levels, 0, largest - 1)
+      invariant is_between(levels, 0, largest - 1) and is_between(found, enough, like_next)
 
       (rises, falls) = (next[lane] > rungs[lane], next[lane] < rungs[lane])
       starves = size[lane] > levels[lane]
@@ -233,7 +233,7 @@ simd fn Prices.play(
     }
 
     var packed: Verdicts = [0; lanes]
-    for lane in 0..lanes { packed[lane] = u8.wrap(found[lane]) }
+    for lane in 0..lanes { packed[lane] = byte_of(found[lane]) }
     add_row(edit totals, bytes, proof_only(row))
     verdicts.push(packed)
   }

@@ -1,7 +1,7 @@
 // The costs of planner/trellis.stet, bit for bit. They're only kept where each tile starts.
 
 import ../planner/price
-import ./exact { narrow, plus }
+import ./exact { bit_of, narrow, plus, shifted }
 import ./grid {
   Floats, Grid, Ints, Offers, Window, add_row, are_between, are_totals, fetch_ahead, floats_of,
   is_between, lanes, largest, most_levels, prices_at, widened,
@@ -148,6 +148,7 @@ pub inline fn step(
   edit costs: [Floats],
 ) -> Links {
   proved require is_between(rungs, 0, price.top_rung)
+  proved require windows.size <= most_levels
 
   prices = prices_at(rungs)
   var offset = before[0]
@@ -161,12 +162,16 @@ pub inline fn step(
   var links: Links = [0; lanes], from: Links = [0; lanes], least = [0.0; lanes]
   var last = Window { start: 0, end: 0 }
   for level, window in windows {
+    invariant every earlier in from { earlier < most_levels }
+
     fetch_ahead(offers, level)
     if window != last {
       last = window
       least = before[window.start]
       from = [u64(window.start); lanes]
       for earlier in window.start + 1..window.end {
+        invariant every cheapest in from { cheapest < most_levels }
+
         other = before[earlier]
         for lane in 0..lanes {
           from[lane] = if other[lane] < least[lane] { u64(earlier) } else { from[lane] }
@@ -175,7 +180,7 @@ pub inline fn step(
       }
     }
 
-    (offer, bit, shift) = (offers[level], i32.wrap(1 << (level & 15)), 4 * (level & 15))
+    (offer, bit, shift) = (offers[level], bit_of(level), 4 * (level & 15))
     var errors = offer.errors, cost = [0.0; lanes]
     for lane in 0..lanes {
       errors[lane] = if reached[lane] & bit != 0 { errors[lane] } else { F32.infinity() }
@@ -185,7 +190,7 @@ pub inline fn step(
     (wide, sizes) = (widened(errors), floats_of(offer.sizes))
     for lane in 0..lanes {
       cost[lane] = prices[lane].mul_add(sizes[lane], least[lane] - offset[lane] + wide[lane])
-      links[lane] |= from[lane] <<% shift
+      links[lane] |= shifted(from[lane], shift)
     }
 
     costs[level] = cost
