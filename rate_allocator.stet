@@ -101,14 +101,19 @@ pub fn plan(pieces: [Piece], limits: Limits) -> Plan fails PlanError {
     }
   }
 
-  // The plain planner makes the same plan, so a slip in lanes/ only has to cost time.
-  if pieces.size >= fewest_for_lanes
-      and lanes.plan(pieces, limits, tile_height) is some(fast)
-      and report.is_sound(pieces, limits, fast) {
-    return fast
+  plan_in_lanes(pieces, limits) else planner.plan(pieces, limits)
+}
+
+// lanes/ isn't proved, so its plan is checked. The plain planner is proved, and makes the same
+// plan, so a slip in lanes/ only has to cost time.
+fn plan_in_lanes(pieces: [Piece], limits: Limits) -> Plan? {
+  claim if result is some(found) {
+    rules.all_hold(pieces, limits, found.choices) and report.is_true(pieces, limits, found)
   }
 
-  planner.plan(pieces, limits)
+  if pieces.size < fewest_for_lanes { return none }
+  fast = try (lanes.plan(pieces, limits, tile_height) catch _ { none })
+  if report.is_sound(pieces, limits, fast) { fast } else { none }
 }
 
 // A rule that some choices break. The number is the index of the piece that breaks it.

@@ -9,6 +9,7 @@ import ./grid {
   Grid, Ints, Offers, are_between, floats_of, is_between, lanes, most_levels, picked, prices_at,
   widened,
 }
+import ./slip { Slip }
 
 // What the plan says about one piece.
 data Verdict { error: F32, pick: u8, constraint: Constraint }
@@ -39,14 +40,18 @@ pub fn plan_of(pieces: [Piece], grid: Grid, take draft: Draft, rungs: [Ints], co
     for i in tile.pins { constraints[i] = :pinned }
   }
 
-  choices = parallel.filled_by(pieces.size, i => choice_of(grid, pieces, i, levels[i]))
+  choices = if grid.is_in_order {
+    parallel.map(levels, level => Size(level))
+  } else {
+    parallel.filled_by(pieces.size, i => choice_of(grid, pieces, i, levels[i]))
+  }
+
   Plan { choices, constraints, total_size, total_error, price: price.at(common) }
 }
 
 inline fn choice_of(grid: Grid, pieces: [Piece], i: Size, level: u8) -> Size {
-  if grid.is_in_order { return level }
   pieces[i].settings.find_where(setting => setting.quality == grid.qualities[level])
-    else panic("the grid only has offered settings")
+    else fail Slip { what: "a level wasn't offered" }
 }
 
 // A row's picks, the levels within the jump limit as bits, and the extra bytes that the buffer has.
@@ -86,7 +91,8 @@ fn judge_tile(grid: Grid, draft: Draft, rungs: [Ints], tile: Size) -> List<Verdi
       verdicts.push(Verdict {
         error: errors[lane],
         pick: u8(standings[row].picks[lane]),
-        constraint: Constraint.all.get(codes[lane]) else panic("the top-up missed a change"),
+        constraint: Constraint.all.get(codes[lane])
+          else fail Slip { what: "the top-up missed a change" },
       })
     }
   }

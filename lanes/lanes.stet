@@ -10,12 +10,13 @@ import ./grid { Grid, Ints }
 import ./market
 import ./reach
 import ./repair { Prices }
+import ./slip { Slip }
 import ./trellis
 import ./walk { walk }
 
 // Returns none to leave a recording to planner/, as it does any that has no plan. `height` is the
 // number of rows in a tile, which has to be a power of two and doesn't affect the plan.
-pub fn plan(pieces: [Piece], limits: Limits, height: Size) -> Plan? {
+pub fn plan(pieces: [Piece], limits: Limits, height: Size) -> Plan? fails Slip {
   grid = try Grid.of(pieces, limits, height)
   allocation = try market.allocate(grid)
   if allocation.is_allowed(grid) {

@@ -8,6 +8,7 @@ import ./grid {
   Floats, Grid, Ints, Offers, are_between, is_between, lanes, largest, floats_of, fetch_ahead,
 }
 import ./relay { from_earlier, relay }
+import ./slip { Slip }
 
 // Each lane has a buffer's level, or -1.
 pub spec fn is_level(row: Ints) -> Bool { is_between(row, -1, largest - 1) }
@@ -73,7 +74,9 @@ pub fn explore(grid: Grid) -> List<Stretch>? {
   if spent > grid.budget { none } else { stretches }
 }
 
-fn whole(bytes: F64) -> Int { bytes.to_int() else panic("a grid's totals are exact") }
+fn whole(bytes: F64) -> Int {
+  bytes.to_int() else fail Slip { what: "a total isn't a number of bytes" }
+}
 
 simd fn explore_tile(grid: Grid, tile: Size, entry: Front) -> (Front, Run) {
   var front = copy entry, next = copy entry

@@ -202,7 +202,7 @@ pub inline fn step(
 inline fn follow(links: Links, picks: Ints) -> Ints {
   var earlier: Ints = [0; lanes]
   for lane in 0..lanes {
-    earlier[lane] = i32.wrap((links[lane] >> (4 * Int(picks[lane] & 15))) & 15)
+    earlier[lane] = narrow(Int((links[lane] >> (4 * Int(picks[lane] & 15))) & 15))
   }
 
   earlier

@@ -11,6 +11,7 @@ import ./grid {
 }
 import ./reach { Stretch, are_levels, is_level, left_after, refilled }
 import ./relay { from_later, relay }
+import ./slip { Slip }
 import ./trellis { Costs, Trellis, can_precede, no_pick, step }
 
 // The pieces that follow a row: their picks, and the buffer level that they need.
@@ -86,18 +87,23 @@ fn walk_start(
   ending: plain_reach.Ending,
   edit picks: [List<Ints>],
 ) {
-  menu = Menu(pieces, limits) catch _ { panic("a grid's pieces are well formed") }
-  states = plain_reach.Reach(menu) catch _ { panic("the whole recording has a plan") }
+  menu = Menu(pieces, limits) catch _ { fail Slip { what: "a grid's pieces are malformed" } }
+  states = plain_reach.Reach(menu) catch _ {
+    fail Slip { what: "the recording's start has no plan" }
+  }
+
   own_rungs = List.filled_by(pieces.size, i => {
     Int(rungs[(i + grid.blanks) % rungs.size][(i + grid.blanks) / rungs.size])
   })
 
   var costs = plain_trellis.Trellis(menu)
   costs.fill(menu, states, own_rungs)
-  walked = states.walk_to(menu, costs.costs, ending) else panic("some start leads to the ending")
+  walked = states.walk_to(menu, costs.costs, ending)
+    else fail Slip { what: "no start leads to the ending" }
   for i, pick in walked {
     (lane, row) = ((i + grid.blanks) / rungs.size, (i + grid.blanks) % rungs.size)
-    level = grid.qualities.find(menu.settings[pick].quality) else panic("it's on the ladder")
+    level = grid.qualities.find(menu.settings[pick].quality)
+      else fail Slip { what: "a quality is off the ladder" }
     picks[row / grid.height][row % grid.height][lane] = i32(level)
   }
 }

@@ -4,7 +4,7 @@
 import random { Rng }
 import ../lanes/lanes
 import ../planner/planner
-import ../rate_allocator { Limits }
+import ../rate_allocator { Limits, plan }
 import ../report
 import ../tests/ladders { extreme_problem, ladder_problem }
 import ../tests/model { Problem }
@@ -22,8 +22,13 @@ fn check(problem: Problem, edit rng: Rng, edit tally: Tally) {
   found = planner.plan(problem.pieces, problem.limits) catch refusal {
     insist(problem.refusal() == refusal, "the refusal is wrong")
     insist(lanes.plan(problem.pieces, problem.limits, 128) is none, "lanes/ planned the impossible")
-    tally.refused += 1
-    return
+    _ = plan(problem.pieces, problem.limits) catch told {
+      insist(told == refusal, "the caller is given another reason")
+      tally.refused += 1
+      return
+    }
+
+    fail Mismatch { what: "the caller is given a plan" }
   }
 
   insist(problem.is_valid(found.choices), "the plan breaks a rule")
@@ -41,6 +46,7 @@ fn check(problem: Problem, edit rng: Rng, edit tally: Tally) {
     }
   }
 
+  insist(plan(problem.pieces, problem.limits) == found, "the caller is given another plan")
   if lanes.plan(problem.pieces, problem.limits, 128) is some(fast) {
     insist(fast == found, "the two planners differ")
     tally.in_lanes += 1
@@ -70,7 +76,7 @@ fn main() {
     var rng = random.new(seed)
     for problem in [ladder_problem(edit rng, most), extreme_problem(edit rng, most)] {
       check_budgets(problem, edit rng, edit tally) catch e {
-        fail Mismatch { what: "{e.what}, with seed {seed}" }
+        fail Mismatch { what: "{e}, with seed {seed}" }
       }
     }
   }

@@ -122,6 +122,30 @@ test "malformed input is refused" {
   expect plan([good], Limits { budget: 9, buffer }) fails :buffer_overfilled
 }
 
+test "malformed input is refused in a recording that's long enough for lanes" {
+  good = List.filled(700, piece([(1, 2), (2, 1)]))
+  limits = Limits { budget: 1000 }
+  expect plan(good + [piece([])], limits) fails :no_settings(700)
+  expect plan(good + [piece([(1, 2), (2, 1)], pin: 2)], limits) fails :pin_not_offered(700)
+  expect plan(good + [piece([(1, 2), (2, F32.nan())], pin: 0)], limits) fails :error_not_finite(700)
+  expect plan(good + [piece([(1, 2), (1 << 56, 1)])], limits) fails :too_large
+
+  buffer = Buffer { capacity: 5, initial: 6, bytes_per_second: 9 }
+  expect plan(good, Limits { ..limits, buffer }) fails :buffer_overfilled
+}
+
+test "a long recording is planned whether its numbers just fit a lane or just don't" {
+  (size, duration, capacity) = (each(-1, 0), each(-1, 0), each(0, 1))
+  huge = Piece { ..piece([(0, 1e9), ((1 << 30) + size, 0)]), duration: (1 << 30) + duration }
+  pieces = [huge] + List.filled(700, piece([(1, 2), (2, 1)]))
+  full = (1 << 30) + capacity
+  buffer = Buffer { capacity: full, initial: full, bytes_per_second: 1 << 56 }
+
+  found = plan(pieces, Limits { budget: 1 << 31, buffer })
+  expect found.constraints[0] == if size < capacity { :nothing_better } else { :buffer }
+  expect found.choices[1..].all(choice => choice == 1)
+}
+
 test "a pin forces a ramp, which the budget has to pay for" {
   offers: List<(Size, F32)> = [(10, 9), (20, 5), (30, 3), (40, 2)]
   pieces = [piece(offers), piece(offers), piece(offers, pin: 3), piece(offers)]
