@@ -71,10 +71,3 @@ pub spec fn largest_size(settings: [Setting]) -> Int {
   last = settings.last() else return 0
   max(largest_size(settings[..settings.size - 1]), last.size)
 }
-
-pub proof fn largest_total_grows(pieces: [Piece], count: Int, more: Int) {
-  require 0 <= count <= more <= pieces.size
-  claim largest_total(pieces, count) <= largest_total(pieces, more)
-
-  if count < more { largest_total_grows(pieces, count, more - 1) }
-}

@@ -134,61 +134,10 @@ pub proof fn blame_is_fair(
   claim is_true_of(pieces, limits, choices, i, constraint)
 
   changed = choices.with_item_at(i, other)
-  if constraint == :budget {
-    total_after_change(pieces, choices, i, other, pieces.size)
-  } else if constraint == :buffer and limits.buffer is some(buffer) {
-    level_after_change(pieces, buffer, choices, i, other, i)
-    needed_after_change(pieces, buffer, choices, i, other, i + 1)
+
+  // The budget and the jump limit need no help. The buffer may only run out much later.
+  if constraint == :buffer and limits.buffer is some(buffer) {
     too_little_starves(pieces, limits, buffer, changed, i)
-  } else {
-    prove not keeps_jump(pieces, limits, changed, i)
-      or (i + 1 < pieces.size and not keeps_jump(pieces, limits, changed, i + 1))
-  }
-
-  prove rules_out(pieces, limits, choices, i, other, constraint)
-}
-
-proof fn total_after_change(pieces: [Piece], choices: [Size], i: Int, other: Size, count: Int) {
-  require is_offered(pieces, choices, i), other < pieces[i].settings.size
-  claim total_size(pieces, choices.with_item_at(i, other), count)
-    == total_size(pieces, choices, count)
-      + if i < count { pieces[i].settings[other].size - size(pieces, choices, i) } else { 0 }
-
-  if count > 0 { total_after_change(pieces, choices, i, other, count - 1) }
-}
-
-proof fn level_after_change(
-  pieces: [Piece],
-  buffer: Buffer,
-  choices: [Size],
-  i: Int,
-  other: Size,
-  at: Int,
-) {
-  require 0 <= at <= i < choices.size
-  claim level_before(pieces, buffer, choices.with_item_at(i, other), at)
-    == level_before(pieces, buffer, choices, at)
-
-  if at > 0 {
-    level_after_change(pieces, buffer, choices, i, other, at - 1)
-  }
-}
-
-proof fn needed_after_change(
-  pieces: [Piece],
-  buffer: Buffer,
-  choices: [Size],
-  i: Int,
-  other: Size,
-  at: Int,
-) {
-  require 0 <= i < choices.size, i < at
-  claim needed(pieces, buffer, choices.with_item_at(i, other), at)
-    == needed(pieces, buffer, choices, at)
-  decreases max(pieces.size - at, 0)
-
-  if at < pieces.size {
-    needed_after_change(pieces, buffer, choices, i, other, at + 1)
   }
 }
 
@@ -205,7 +154,6 @@ proof fn too_little_starves(
   decreases pieces.size - i
 
   if keeps_buffer(pieces, limits, choices, i) {
-    prove needed(pieces, buffer, choices, i + 1) > 0
     too_little_starves(pieces, limits, buffer, choices, i + 1)
   }
 }
@@ -239,7 +187,6 @@ fn check(pieces: [Piece], limits: Limits, plan: Plan) -> Bool {
   // better setting. It's 0 once each of those changes would have emptied it.
   var spent = 0, error = 0.0, player = Player(limits), rival: Size = 0
   for i, piece in pieces {
-    invariant 0 <= spent <= plan.total_size and spent == total_size(pieces, choices, i)
     invariant identical(error, total_error(pieces, choices, i))
     invariant player.is_at(pieces, limits, choices, i)
     invariant if will_starve(pieces, limits, choices, i, rival) {
@@ -253,9 +200,6 @@ fn check(pieces: [Piece], limits: Limits, plan: Plan) -> Bool {
     current = piece.settings.get(choices[i]) else return false
     extra = check_piece(pieces, limits, plan, i) else return false
     if extra > 0 { rival = max(rival, player.level - extra) }
-    prove if will_starve(pieces, limits, choices, i, rival) {
-      is_true_up_to(pieces, limits, plan, i + 1)
-    }
 
     spent += current.size
     error += F64(current.error)
@@ -267,9 +211,6 @@ fn check(pieces: [Piece], limits: Limits, plan: Plan) -> Bool {
 
       // A rival that catches up would play on just as the plan does.
       if next >= player.level { return false }
-      prove if will_starve(pieces, limits, choices, i + 1, next) {
-        will_starve(pieces, limits, choices, i, rival)
-      }
 
       rival = next
     }

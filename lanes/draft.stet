@@ -97,8 +97,6 @@ inline fn wishes_of(row: [Offers], picks: Ints, rungs: Ints) -> Wishes {
     invariant every due in dues { 0 <= due <= sweep }
 
     for lane in 0..lanes {
-      invariant every other, due in dues { 0 <= due <= sweep + Int(other < lane) }
-
       dues[lane] = plus(dues[lane], if savings[lane] > share * prices[lane] { 0 } else { 1 })
     }
   }

@@ -246,6 +246,9 @@ proof fn link_pays_for_start(
       - rules.size(pieces, choices, count - 1)
     refill = min(rules.arrived(pieces, buffer, count - 1), buffer.capacity)
     prove left >= 0 and spare <= left + refill and spare <= buffer.capacity - 1
+
+    // What was left and what arrives are worth the lower price, and a rise is paid on a full
+    // buffer.
     prove lower * spare <= lower * (left + refill)
     prove lower * left <= own * left
     prove (next - lower) * spare <= (next - lower) * (buffer.capacity - 1)

@@ -174,8 +174,6 @@ fn read_tile(
 
     edit slots = offers[row * levels..(row + 1) * levels]
     for lane in 0..lanes {
-      invariant are_between(durations, 0, largest)
-
       index = first + lane * lane_length + row
       if index < 0 { continue }
       pieces.prefetch(index + 6)
@@ -323,13 +321,9 @@ pub inline fn picked(row: [Offers], picks: Ints) -> Offers {
   var sizes = row[0].sizes, errors = row[0].errors
   fetch_ahead(row, 0)
   for level in 1..row.size {
-    invariant is_between(sizes, 0, largest - 1)
-
     fetch_ahead(row, level)
     other = row[level]
     for lane in 0..lanes {
-      invariant is_between(sizes, 0, largest - 1)
-
       is_picked = picks[lane] == narrow(level)
       sizes[lane] = if is_picked { other.sizes[lane] } else { sizes[lane] }
       errors[lane] = if is_picked { other.errors[lane] } else { errors[lane] }
@@ -349,13 +343,7 @@ pub inline fn add_row(edit totals: [Int; lanes], row: Ints, count: ProofOnly<Int
   proved require 0 <= count <= largest and are_totals(totals, count)
   claim are_totals(totals, count + 1)
 
-  for lane in 0..lanes {
-    invariant every other in 0..lanes {
-      totals[other] == (old totals)[other] + if other < lane { row[other] } else { 0 }
-    }
-
-    totals[lane] = plus_wide(totals[lane], row[lane])
-  }
+  for lane in 0..lanes { totals[lane] = plus_wide(totals[lane], row[lane]) }
 }
 
 // `price.at` for each lane.

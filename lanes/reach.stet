@@ -84,8 +84,6 @@ simd fn explore_tile(grid: Grid, tile: Size, entry: Front) -> (Front, Run) {
   reached.reserve_exact(grid.height)
   capacity = grid.capacity
   for row, refills in grid.tiles[tile].refills {
-    invariant are_levels(front.levels) and are_levels(next.levels)
-
     offers = grid.row(tile, row)
     var bits: Ints = [0; lanes], least = [F64.infinity(); lanes], most = [0.0; lanes]
     var best: Ints = [0; lanes], spent = [0.0; lanes]
@@ -95,12 +93,8 @@ simd fn explore_tile(grid: Grid, tile: Size, entry: Front) -> (Front, Run) {
       if level == 0 or window != grid.windows[level - 1] {
         (best, spent) = (copy front.levels[window.start], copy front.spent[window.start])
         for from in window.start + 1..window.end {
-          invariant is_level(best)
-
           (other, bytes) = (front.levels[from], front.spent[from])
           for lane in 0..lanes {
-            invariant is_level(best)
-
             wins = (other[lane] > best[lane])
               | ((other[lane] == best[lane]) & (bytes[lane] < spent[lane]))
             spent[lane] = if wins { bytes[lane] } else { spent[lane] }

@@ -138,7 +138,6 @@ fn raise_all(
 
   bounds = List.filled_by(played.size + 1, tile => tile * height)
   raised = parallel.map_parts(edit rungs, bounds, (tile, edit part) => {
-    invariant every row in 0..rungs.size { has_risen((old rungs)[row], rungs[row], step) }
     invariant every row in bounds[tile]..rungs.size { rungs[row] == (old rungs)[row] }
 
     raise(edit part, played[tile].output.verdicts, after[tile], dragged, step)
@@ -164,15 +163,8 @@ simd fn raise(
 
   var raised: Ints = [0; lanes]
   for row, own in verdicts {
-    invariant every r in 0..rungs.size {
-      has_risen((old rungs)[r], rungs[r], if r < row { step } else { 0 })
-    }
-
     var next = rungs[row]
     for lane in 0..lanes {
-      invariant has_risen(rungs[row], next, step)
-        and every other in lane..lanes { next[other] == rungs[row][other] }
-
       verdict = if own[lane] == like_next { after[lane] } else { own[lane] }
       rise = if (i32(verdict) == i32(too_low)) | (next[lane] == dragged) { step } else { 0 }
       next[lane] = plus(next[lane], rise)

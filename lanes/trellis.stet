@@ -101,8 +101,6 @@ simd fn fill_tile(
 
   var sizes = List<Ints>.filled(height, [0; lanes]), totals = [0; lanes]
   for row in reverse 0..height {
-    invariant are_between(sizes, 0, largest - 1) and are_totals(totals, height - row)
-
     own = sizes_at(grid.row(tile, row), picks)
     add_row(edit totals, own, proof_only(height - 1 - row))
     sizes[row] = own
@@ -127,8 +125,6 @@ inline fn sizes_at(row: [Offers], picks: Ints) -> Ints {
 
   var sizes = row[0].sizes
   for level in 1..row.size {
-    invariant is_between(sizes, 0, largest - 1)
-
     other = row[level].sizes
     for lane in 0..lanes {
       sizes[lane] = if picks[lane] == narrow(level) { other[lane] } else { sizes[lane] }
@@ -170,8 +166,6 @@ pub inline fn step(
       least = before[window.start]
       from = [u64(window.start); lanes]
       for earlier in window.start + 1..window.end {
-        invariant every cheapest in from { cheapest < most_levels }
-
         other = before[earlier]
         for lane in 0..lanes {
           from[lane] = if other[lane] < least[lane] { u64(earlier) } else { from[lane] }

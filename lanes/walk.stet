@@ -136,12 +136,8 @@ pub simd fn Chart.new(
     costs.extend(own)
     swap(edit before, edit own)
     for level, window in grid.windows {
-      invariant are_between(lefts, -largest, largest - 1)
-
       var best = copy fullest[window.start]
       for from in window.start + 1..window.end {
-        invariant is_level(best)
-
         other = fullest[from]
         for lane in 0..lanes { best[lane] = max(best[lane], other[lane]) }
       }
@@ -150,8 +146,6 @@ pub simd fn Chart.new(
     }
 
     for level in 0..levels {
-      invariant are_levels(fullest)
-
       fullest[level] = refilled(lefts[row * levels + level], refills[row], capacity)
     }
   }

@@ -97,7 +97,6 @@ fn rung_of_step(from: Setting, to: Setting) -> Int {
   claim is_sane(result)
 
   saving = saving_per_byte(from, to)
-  prove least_saving <= saving <= most_saving
   price.rung_of(saving)
 }
 
@@ -112,12 +111,8 @@ fn buy(menu: Menu, bargains: [Bargain], rung: Int, edit picks: [Size]) {
 
   var next = 0
   for piece in 0..picks.size {
-    invariant model.are_picks(menu, picks)
-
     while bargains.get(next) is some(bargain)
         and menu.starts[piece] <= bargain.pick < menu.starts[piece + 1] {
-      invariant model.are_picks(menu, picks)
-
       if bargain.rung >= rung { picks[piece] = bargain.pick }
       next += 1
     }
@@ -162,14 +157,8 @@ pub fn find_hull(settings: [Setting], start: Size, end: Size, edit hull: List<Si
 
     next = settings[hull[i]]
     if next.error >= settings[hull[kept - 1]].error { continue }
-    spec most = kept
-    prove if is_finite {
-      every a in 0..kept { is_step_up(settings[hull[a]], next) }
-    }
 
     while kept > 1 {
-      invariant 1 <= kept <= most
-
       (before, last) = (settings[hull[kept - 2]], settings[hull[kept - 1]])
       if saving_per_byte(before, last) >= saving_per_byte(last, next) { break }
       kept -= 1

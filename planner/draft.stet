@@ -106,14 +106,9 @@ pub fn Draft.top_up(edit self, menu: Menu, rungs: [Int]) {
   claim never panics except [bargains.saving_was_rounded_away]
   claim terminates
 
-  for share in sweep_shares {
-    invariant @is_whole(menu) and is_valid(menu, @picks)
-
-    _ = @sweep(menu, rungs, share)
-  }
+  for share in sweep_shares { _ = @sweep(menu, rungs, share) }
 
   loop {
-    invariant @is_whole(menu) and is_valid(menu, @picks)
     decreases room_to_improve(menu, @picks)
 
     if not @sweep(menu, rungs, none) { return }
@@ -138,7 +133,6 @@ fn Draft.sweep(edit self, menu: Menu, rungs: [Int], share: F64?) -> Bool {
   while piece < @picks.size {
     invariant 0 <= piece <= @picks.size and @is_ready_at(menu, piece)
     invariant room_to_improve(menu, @picks) <= room_to_improve(menu, old @picks) - Int(has_changed)
-    invariant has_changed or are_reserves(menu, @picks, @reserves, 0)
     invariant if not has_changed and share is none {
       every i in 0..piece { @is_stuck_at(menu, i) }
     }
@@ -180,8 +174,6 @@ fn Draft.mend_reserves(edit self, menu: Menu) {
     invariant level_at(menu, @picks, piece - 1)
       >= size_at(menu, @picks, piece - 1) + @reserves[piece - 1]
 
-    prove is_picked(menu, @picks, piece)
-      and level_at(menu, @picks, piece - 1) >= size_at(menu, @picks, piece - 1)
     @mend_reserve_before(menu, piece)
   }
 }
@@ -195,7 +187,6 @@ fn Draft.step_back(edit self, menu: Menu, piece: Size) {
   proved require 0 < piece < @picks.size and @is_ready_at(menu, piece)
   claim @is_ready_at(menu, piece - 1)
 
-  prove is_picked(menu, @picks, piece)
   @mend_reserve_before(menu, piece)
 }
 
@@ -206,7 +197,6 @@ fn Draft.step_on(edit self, menu: Menu, piece: Size) {
     if (old self).is_stuck_at(menu, i) { @is_stuck_at(menu, i) }
   }
 
-  prove is_picked(menu, @picks, piece)
   if piece + 1 < @picks.size {
     @levels[piece + 1] = menu.refilled(piece, @levels[piece] - menu.settings[@picks[piece]].size)
   }
@@ -225,9 +215,6 @@ fn Draft.change(edit self, menu: Menu, piece: Size, pick: Size) {
   proof fewer_are_better(menu.settings, menu.settings[pick], menu.settings[@picks[piece]])
   @bytes_left -= menu.settings[pick].size - menu.settings[@picks[piece]].size
   @picks[piece] = pick
-  prove every i in 0..@picks.size {
-    i == piece or size_at(menu, @picks, i) == size_at(menu, old @picks, i)
-  }
 }
 
 fn is_better(other: Setting, current: Setting) -> Bool {
@@ -247,12 +234,6 @@ fn Draft.best_change(self, menu: Menu, piece: Size, threshold: F64) -> Size? {
   current = menu.settings[@picks[piece]]
   var best: Size? = none, best_saving = threshold
   for pick in menu.starts[piece]..menu.starts[piece + 1] {
-    invariant if best is some(found) {
-      is_offer(menu, piece, found)
-        and is_better(menu.settings[found], current)
-        and not @blocks(menu, piece, menu.settings[found])
-    }
-
     invariant if best is none and threshold == 0.0 {
       best_saving == 0.0 and every seen in menu.starts[piece]..pick {
         if menu.settings[seen].error < current.error { @blocks(menu, piece, menu.settings[seen]) }
@@ -370,13 +351,11 @@ pub proof fn starving_is_real(
 
   levels_are_right(draft, menu, i)
   model.rules_agree(menu, draft.picks, pieces, limits, choices, i)
-  prove model.plays(menu, draft.picks, i)
   if limits.buffer is some(buffer) {
     reserves_are_right(draft, menu, pieces, limits, buffer, choices, i)
   } else {
     model.no_total_overflows(menu, draft.picks, i)
     reserves_are_bounded(draft, menu, i)
-    prove is_laid_out(menu.settings, menu.starts, menu.ceilings, i)
   }
 }
 
@@ -398,8 +377,6 @@ proof fn reserves_are_right(
 
   if i + 1 < pieces.size {
     reserves_are_right(draft, menu, pieces, limits, buffer, choices, i + 1)
-    prove agree_at(menu, draft.picks, pieces, choices, i + 1)
-    prove menu.refills[i] == min(rules.arrived(pieces, buffer, i), buffer.capacity)
   }
 }
 
@@ -410,13 +387,5 @@ proof fn reserves_are_bounded(draft: Draft, menu: Menu, i: Int) {
   claim menu.ceilings[i + 1] + draft.reserves[i] < 1 << 56
   decreases menu.piece_count() - i
 
-  prove is_laid_out(menu.settings, menu.starts, menu.ceilings, i)
-    and is_picked(menu, draft.picks, i)
-  prove menu.ceilings[i] + size_at(menu, draft.picks, i) <= menu.ceilings[i + 1] < 1 << 56
-
-  if i + 1 < menu.piece_count() {
-    reserves_are_bounded(draft, menu, i + 1)
-    prove is_laid_out(menu.settings, menu.starts, menu.ceilings, i + 1)
-      and is_picked(menu, draft.picks, i + 1)
-  }
+  if i + 1 < menu.piece_count() { reserves_are_bounded(draft, menu, i + 1) }
 }

@@ -45,7 +45,6 @@ pub fn constraint_on(menu: Menu, draft: Draft, piece: Size, price: F64) -> Const
 
   current = menu.settings[draft.picks[piece]]
   offers = menu.offers(piece)
-  prove draft.is_stuck_at(menu, piece)
 
   favorite = offers.min_by(offer => F64(offer.error) + price * F64(offer.size))
     else panic("every piece has a setting")
@@ -112,13 +111,8 @@ pub proof fn explanation_is_true(
   prove every offer in offers { settings.has(offer) }
   if offers.find_where(offer => rules_out(menu, draft, i, current, offer, constraint)) is some(at)
       and settings.find_where(setting => setting == offers[at]) is some(other) {
-    if constraint == :budget {
-      model.rules_agree(menu, draft.picks, pieces, limits, choices, pieces.size)
-    } else if constraint == :buffer {
+    if constraint == :buffer {
       starving_is_real(draft, menu, pieces, limits, choices, i, menu.starts[i] + at)
-    } else {
-      prove i == 0 or agree_at(menu, draft.picks, pieces, choices, i - 1)
-      prove i + 1 == pieces.size or agree_at(menu, draft.picks, pieces, choices, i + 1)
     }
 
     report.blame_is_fair(pieces, limits, choices, i, other, constraint)

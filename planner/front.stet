@@ -97,24 +97,12 @@ pub fn gather(
   claim never panics
 
   front.clear()
-  for i, source in sources {
-    invariant rises(front)
-    invariant every state in front {
-      leads_to(sources, refill, capacity, state.level, state.spent)
-    }
-
-    invariant every j in 0..i {
-      covers(front, min(sources[j].level + refill, capacity), sources[j].spent, true)
-    }
-
+  for source in sources {
     add_state(edit front, State { ..source, level: min(source.level + refill, capacity) })
   }
 
   if front.size <= width { return true }
-  spec fullest = front[front.size - 1]
-  prove every source in sources { min(source.level + refill, capacity) <= fullest.level }
   front.remove_range(width - 1, front.size - 1)
-  prove front[width - 1] == fullest
   false
 }
 
@@ -149,8 +137,8 @@ fn add_state(edit front: List<State>, state: State) {
     front.remove_range(at + 1, end)
   }
 
+  // Either way, the state has taken the place of the run that it beats.
   prove front == (old front)[..at] + [state] + (old front)[end..]
-  prove front[at] == state
 }
 
 // Takes `size` bytes out of each state that has them, and adds what's left to `states`.
@@ -159,10 +147,7 @@ pub fn take_out(front: [State], size: Size, edit states: List<State>) {
   claim (old states).is_prefix_of(states) and takes_out(front, size, states[old states.size..])
   claim never panics
 
-  for i, state in front {
-    invariant (old states).is_prefix_of(states)
-      and takes_out(front[..i], size, states[old states.size..])
-
+  for state in front {
     if state.level >= size {
       states.push(State { level: state.level - size, spent: state.spent + size })
     }

@@ -97,11 +97,8 @@ pub fn Menu.new(pieces: [Piece], limits: Limits) -> Menu fails PlanError {
       every a in 0..b { starts[a] < starts[b] }
     }
 
-    invariant every start in starts { start <= settings.size }
     invariant ceilings.size == i + 1 and ceilings[i] == ceiling
     invariant ceiling == largest_total(pieces, i) and ceiling < most_bytes
-    invariant every j in 0..i { (pieces[j].pin else 0) < pieces[j].settings.size }
-    invariant every j in 0..i { is_laid_out(settings, starts, ceilings, j) }
     invariant every j in 0..i {
       are_the_same(settings[starts[j]..starts[j + 1]], allowed(pieces[j]))
     }
@@ -110,18 +107,11 @@ pub fn Menu.new(pieces: [Piece], limits: Limits) -> Menu fails PlanError {
     if not piece.settings.all(setting => setting.error.is_finite()) { fail :error_not_finite(i) }
     if piece.pin is some(pin) and pin >= piece.settings.size { fail :pin_not_offered(i) }
 
-    spec earlier = settings
     ceiling += add_offers(edit settings, piece)
-    proof refusal.largest_total_grows(pieces, i + 1, pieces.size)
     if ceiling >= most_bytes { fail :too_large }
-
-    prove every j in 0..i {
-      identical(settings[starts[j]..starts[j + 1]], earlier[starts[j]..starts[j + 1]])
-    }
 
     starts.push(settings.size)
     ceilings = proof_only(ceilings + [ceiling])
-    prove is_laid_out(settings, starts, ceilings, i)
   }
 
   buffer = buffer_of(limits)
@@ -163,15 +153,10 @@ fn add_offers(edit settings: List<Setting>, piece: Piece) -> Size {
   start = settings.size
   offers = if piece.pin is some(pin) { piece.settings[pin..pin + 1] } else { piece.settings[..] }
   settings.extend(offers)
-  prove identical(settings[start..], offers)
   sort_by_quality(edit settings[start..])
 
   var largest: Size = 0
-  for i, setting in offers {
-    invariant largest == largest_size(offers[..i])
-
-    largest = max(largest, setting.size)
-  }
+  for setting in offers { largest = max(largest, setting.size) }
 
   largest
 }
@@ -196,9 +181,6 @@ fn refills_of(pieces: [Piece], buffer: Buffer) -> List<Size> {
   var refills = List<Size>(), remainder = i128(0)
   for i, piece in pieces {
     invariant refills.size == i and remainder == rules.in_transit(pieces, buffer, i)
-    invariant every j in 0..i {
-      refills[j] == min(rules.arrived(pieces, buffer, j), buffer.capacity)
-    }
 
     proof rules.link_carries_over(pieces, buffer, i)
     due = remainder + i128(piece.duration) * buffer.bytes_per_second
@@ -231,8 +213,6 @@ pub fn Menu.size_of(self, picks: [Size]) -> Size {
 
   var total: Size = 0
   for piece, pick in picks {
-    invariant total == model.spent_on(self, picks, piece)
-
     proof model.no_total_overflows(self, picks, piece + 1)
     total += @settings[pick].size
   }

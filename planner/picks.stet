@@ -84,13 +84,7 @@ pub proof fn no_total_overflows(menu: Menu, picks: [Size], count: Int) {
   claim spent_on(menu, picks, count) <= menu.ceilings[count]
     and spent_on(menu, picks, count) < 1 << 56
 
-  if count > 0 {
-    no_total_overflows(menu, picks, count - 1)
-    prove is_laid_out(menu.settings, menu.starts, menu.ceilings, count - 1)
-    prove menu.ceilings[count - 1] + menu.settings[menu.starts[count - 1]].size
-      <= menu.ceilings[count]
-      < 1 << 56
-  }
+  if count > 0 { no_total_overflows(menu, picks, count - 1) }
 }
 
 // For each of the first `count` pieces, the pick and the choice name the same setting.
@@ -131,16 +125,6 @@ pub proof fn rules_agree(
     rules_agree(menu, picks, pieces, limits, choices, last)
     no_total_overflows(menu, picks, count)
     prove agree_at(menu, picks, pieces, choices, last)
-    prove last == 0 or agree_at(menu, picks, pieces, choices, last - 1)
-    prove menu.refills[last]
-      == min(rules.arrived(pieces, buffer_of(limits), last), menu.capacity + 1)
-    is_near = last == 0
-      or (quality_at(menu, picks, last) - quality_at(menu, picks, last - 1)).abs() <= menu.max_jump
-    fits = size_at(menu, picks, last) <= level_at(menu, picks, last)
-    prove is_near == rules.keeps_jump(pieces, limits, choices, last)
-    prove if plays(menu, picks, last) { fits == rules.keeps_buffer(pieces, limits, choices, last) }
-    prove is_smooth(menu, picks, count) == (is_smooth(menu, picks, last) and is_near)
-    prove plays(menu, picks, count) == (plays(menu, picks, last) and is_near and fits)
   }
 }
 

@@ -50,8 +50,6 @@ fn plan_of(
   choices.reserve_exact(pieces.size)
   constraints.reserve_exact(pieces.size)
   for i, piece in pieces {
-    invariant choices.size == i and constraints.size == i
-    invariant model.agree(menu, draft.picks, pieces, choices, i)
     invariant every j in 0..i {
       if pieces[j].pin is none {
         explain.explains(menu, draft, j, constraints[j])
@@ -60,7 +58,6 @@ fn plan_of(
       }
     }
 
-    prove model.is_picked(menu, draft.picks, i)
     prove identical(menu.offers(i)[draft.picks[i] - menu.starts[i]], menu.settings[draft.picks[i]])
     choices.push(index_of(piece, menu.settings[draft.picks[i]]))
     constraints.push(
@@ -105,11 +102,7 @@ fn error_of(pieces: [Piece], choices: [Size]) -> F64 {
   claim identical(result, report.total_error(pieces, choices, pieces.size))
 
   var total = 0.0
-  for i, piece in pieces {
-    invariant identical(total, report.total_error(pieces, choices, i))
-
-    total += F64(piece.settings[choices[i]].error)
-  }
+  for i, piece in pieces { total += F64(piece.settings[choices[i]].error) }
 
   total
 }

@@ -77,7 +77,6 @@ pub fn Reach.new(menu: Menu) -> Reach fails PlanError {
   // nearly always enough to find a plan, so the rest are only kept if the budget calls for them.
   var width = 4
   loop {
-    invariant 4 <= width <= 1 << 50
     decreases (1 << 50) - width
 
     (reach, is_complete) = explore(menu, width)
@@ -110,9 +109,6 @@ fn Reach.least_size(self, menu: Menu) -> Size {
   spec owner = @owner_of(cheapest, menu.starts[count - 1])
   prove if @is_right(menu, false) and @states[cheapest].spent <= menu.budget {
     @can_precede(menu, count - 1, owner, Ending.of(menu))
-  } by {
-    prove @is_right_at(menu, count - 1, owner, false)
-    prove @states_of(owner, owner + 1)[cheapest - @starts[owner]] == @states[cheapest]
   }
 
   prove every picks: List<Size> {
@@ -153,34 +149,13 @@ proof fn no_start_is_missed(
       is_complete,
     )
 
-  prove is_picked(menu, picks, piece)
-
   pick = picks[piece]
-  sources = reach.sources(menu, piece, pick)
-  left = if piece == 0 {
-    menu.initial
-  } else {
-    level_at(menu, picks, piece - 1) - model.size_at(menu, picks, piece - 1)
-  }
 
   if piece > 0 {
     no_start_is_missed(reach, menu, picks, piece - 1, is_complete)
-    window_is_exact(menu, piece - 1, picks[piece - 1], menu.settings[pick].quality)
   }
 
-  prove covers(sources, left, spent_on(menu, picks, piece), is_complete)
   prove reach.is_right_at(menu, piece, pick, is_complete)
-}
-
-proof fn window_is_exact(menu: Menu, piece: Int, pick: Int, quality: Int) {
-  require is_offer(menu, piece, pick)
-
-  spec window = Window.around(menu.offers(piece), quality, menu.max_jump)
-  claim (window.0 <= pick - menu.starts[piece] < window.1)
-    == ((menu.settings[pick].quality - quality).abs() <= menu.max_jump)
-
-  prove is_laid_out(menu.settings, menu.starts, menu.ceilings, piece)
-  prove menu.offers(piece)[pick - menu.starts[piece]].quality == menu.settings[pick].quality
 }
 
 // Keeps up to `width` states for each pick, and says whether that was all of them. The one with the
@@ -380,16 +355,12 @@ proof fn pick_is_right(
     reach.states_of(pick, pick + 1),
     is_complete,
   )
-  prove reach.is_right_at(menu, piece, pick, is_complete)
   prove every i in 0..menu.piece_count() {
     every other in menu.starts[i]..menu.starts[i + 1] {
       if other < pick and earlier.is_right_at(menu, i, other, is_complete) {
         reach.is_right_at(menu, i, other, is_complete)
       }
     }
-  } by {
-    sources_stay(earlier, reach, menu, i, other)
-    prove reach.states_of(other, other + 1) == earlier.states_of(other, other + 1)
   }
 }
 
@@ -498,7 +469,6 @@ pub fn Reach.walk_to(self, menu: Menu, costs: [F64], ending: Ending) -> List<Siz
   var picks = List<Size>.filled(menu.piece_count(), 0), rest = ending
   spec var endings = range_list(0, count + 1).map(_ => ending)
   for piece in reverse 0..picks.size {
-    invariant picks.size == count and endings.size == count + 1
     invariant endings[piece] == rest and endings[count] == ending
     invariant if is_possible { @leads_to(menu, piece, rest) }
     invariant if is_possible {
@@ -547,12 +517,6 @@ inline fn Reach.cheapest_before(
   reserve = menu.reserve_for(piece, ending.needed)
   var best: Size? = none
   for pick in menu.starts[piece]..menu.starts[piece + 1] {
-    invariant if best is some(other) {
-      @can_precede(menu, piece, other, ending)
-    } else {
-      every other in menu.starts[piece]..pick { not @can_precede(menu, piece, other, ending) }
-    }
-
     if best is some(other) and costs[other] <= costs[pick] { continue }
     if ending.quality is some(next)
         and (Int(next) - menu.settings[pick].quality).abs() > menu.max_jump {
@@ -576,8 +540,6 @@ proof fn walk_goes_on(reach: Reach, menu: Menu, piece: Int, pick: Int, own: Endi
   require own.quality == menu.settings[pick].quality
   claim reach.leads_to(menu, piece, own) and own.needed <= menu.capacity
 
-  prove reach.is_right_at(menu, piece, pick, false)
-
   sources = reach.sources(menu, piece, pick)
   reserve = own.needed - refill_before(menu, piece)
   prove covers(sources, reserve, own.bytes_left, true) and own.needed <= menu.capacity
@@ -589,11 +551,7 @@ proof fn walk_goes_on(reach: Reach, menu: Menu, piece: Int, pick: Int, own: Endi
     first = menu.starts[piece - 1] + start
     at = reach.starts[first] + k
     owner = reach.owner_of(at, first)
-    prove owner < menu.starts[piece - 1] + end and is_offer(menu, piece - 1, owner)
-    window_is_exact(menu, piece - 1, owner, quality)
-    prove reach.states_of(owner, owner + 1)[at - reach.starts[owner]] == sources[k]
     prove reach.is_right_at(menu, piece - 1, owner, false)
-    prove reach.can_precede(menu, piece - 1, owner, own)
   }
 }
 
@@ -608,7 +566,5 @@ proof fn links_play(menu: Menu, picks: [Size], endings: [Ending], count: Int) {
   if count > 0 {
     last = count - 1
     links_play(menu, picks, endings, last)
-    prove is_link(menu, last, picks[last], endings[last], endings[count])
-    prove last == 0 or is_link(menu, last - 1, picks[last - 1], endings[last - 1], endings[last])
   }
 }

@@ -134,7 +134,6 @@ fn Prices.raise_if_too_low(
   // A price was too low if the buffer starves before it next fills.
   var is_too_low = false, next_rung = @common, has_raised = false
   for piece in reverse 0..sizes.size {
-    invariant @rungs.size == sizes.size and @common == old @common
     invariant every i in 0..sizes.size {
       (old @rungs)[i] <= @rungs[i] <= (old @rungs)[i] + if i < piece { 0 } else { step }
     }
@@ -168,8 +167,6 @@ fn Prices.play(self, menu: Menu, sizes: [Size]) -> (List<Event>, i128) {
 
   var events = List<Event>.filled(sizes.size, :steady), level = menu.initial, total = i128(0)
   for piece, size in sizes {
-    invariant -1 <= level <= menu.capacity and -piece * (1 << 59) <= total <= piece * (1 << 59)
-
     rung = @rungs[piece]
     next_rung = @rungs.get(piece + 1) else @common
 
