@@ -16,10 +16,11 @@
 7. A limit that's blamed for a piece's setting really does stand in its way.
 
 ## Other rules
+- If a piece breaks several rules, `replay` names the first of these: not offered, pin, budget, jump, buffer.
 - A malformed piece is refused even if its pin would avoid the fault, as with a NaN error on another of its settings.
 - If there's no plan for several reasons, the jump limit is reported first, then the buffer, then the budget.
 - Of two settings with the same error, a piece gets the smaller if the limits allow it.
 - The link delivers whole bytes, and carries any part of one over to the next piece.
 - `plan` refuses a buffer that starts with more than its capacity. `replay` treats it as full.
-- A recording whose largest settings add up to 2^56 bytes or more is refused, since its total wouldn't fit in a Size.
+- A recording whose largest settings add up to 2^56 bytes or more is refused, since its total wouldn't fit in a Size. A pinned piece counts only its pinned setting.
 - The same input always gives the same plan, on any number of cores.

@@ -84,12 +84,26 @@ bench/load.stet measures that, and bench/main.stet some unusual recordings. Very
 One case is slow. Sizes can be contrived to fall and rise with quality so that there are as many ways to trade bytes for buffer as there are pieces (`forks` in bench/shapes.stet). If such a recording's budget is also too small, or barely enough, time and memory can grow with the square of its length.
 
 ## What's proved, checked and tested
-**Proved.** `replay` accepts exactly those choices that give each piece one offered setting, keep the pins, fit the budget, never empty the buffer and stay within the jump limit. Such choices never play more bytes in any stretch than the buffer could have held and the link delivered. rules.stet has the definitions.
+rules.stet defines a valid plan, report.stet its true totals and constraints, and refusal.stet a deserved refusal. The proofs take Stet's own libraries on trust.
 
-**Checked on every call.** Neither planner is proved. `plan` passes its choices to `replay`, and panics sooner than return ones that break a rule. That it can't return without this check is proved.
+**Proved, for every input.**
+- `plan` never refuses well-formed input that has a valid plan.
+- A reason that it gives is true. The input has that fault, or no choices get through that piece, or no plan takes fewer than `needed` bytes.
+- A plan that it returns gives each piece one offered setting, keeps the pins, fits the budget, never empties the buffer and stays within the jump limit. Such a plan never plays more bytes in any stretch than the buffer could have held and the link delivered.
+- Its totals are the sums for its settings, and it has one constraint for each piece. `pinned` and `nothing_better` are true. If a limit is blamed, the piece has a setting with less error (or for `raised_by_jump`, a smaller one) that would break that limit.
+- `replay` accepts exactly the valid choices. Otherwise it names the first piece that breaks a rule, and a rule that it breaks.
+
+The two planners meet the claims about a returned plan in different ways.
+
+**planner/ is proved** to make such plans, and always to finish. It's proved not to panic too, apart from one check that two different errors don't round to a saving of nothing. Running out of memory isn't covered.
+
+**lanes/ is checked on every call,** by code that's proved to pass no other plans. If its plan fails, or one of its stages finds a slip in another, `plan` starts again with planner/, which only costs time. Its vector arithmetic is proved not to wrap (lanes/exact.stet), given one check at run time on the range of the prices.
 
 **Only tested.**
-- That the planner doesn't panic, only refuses when there's no plan, and gives the right reason and totals. It's compared with trying every choice, on thousands of small problems.
-- That lanes/ and planner/ give the same plan, down to the last bit. They're compared on hundreds of generated problems, and on videos of 60,000 pieces.
-- That each constraint it names is really in the way, and that no one piece could have had less error.
+- That lanes/ finishes, and that none of its indexes, conversions or other guards fails. One that did would panic.
+- That lanes/ and planner/ give the same plan, down to the last bit. They're compared on hundreds of generated problems of up to 40,000 pieces, with numbers up to the limits of a lane, and on videos of 60,000 pieces.
+- That lanes/ only skips the greedy plan when that would lose. The bound on what a plan's bytes are worth is proved in exact numbers. The rest of the argument, and the code's floats, are tested against real plans' errors.
+- That the plan is the same on one core and on several, up to as many as the testing machine has.
+- That malformed input is always refused, that a refusal gives the first reason and the earliest piece, and that a budget of `needed` is enough. The last two are compared with trying every choice on small problems, and with a model on long ones.
+- Which limit is blamed when several are in the way, `price`, and that no one piece could have had less error.
 - That the total error is low. It isn't always the least possible. On the tests' recordings of 200 pieces it's within 1.5% of the least on average, and 5% at worst. The gap can be larger for a handful of pieces, or a buffer that holds only a few.

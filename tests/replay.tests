@@ -54,3 +54,13 @@ test "parts of a byte add up" {
   expect replay(pieces, with_buffer(99, 17, 19), List.filled(12, 0)) is none
   expect replay(pieces, with_buffer(99, 16, 19), List.filled(12, 0)) == :buffer_empty(11)
 }
+
+test "a piece that breaks several rules is blamed for them in a fixed order" {
+  pieces = [piece(), piece()]
+  limits = Limits { ..with_buffer(11, 11, 10), budget: 10, max_jump: 1 }
+  expect replay([piece(), piece(pin: 0)], limits, [0, 3]) == :not_offered(1)
+  expect replay([piece(), piece(pin: 0)], limits, [0, 2]) == :pin_ignored(1)
+  expect replay(pieces, limits, [0, 2]) == :over_budget(1)
+  expect replay(pieces, Limits { ..limits, budget: 99 }, [0, 2]) == :jump_too_large(1)
+  expect replay(pieces, with_buffer(11, 11, 10), [0, 2]) == :buffer_empty(1)
+}
