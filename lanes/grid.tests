@@ -46,3 +46,15 @@ test "a buffer that's empty, overfilled or too large for the lanes has no grid" 
   buffer = Buffer { capacity, initial, bytes_per_second: 1 }
   expect Grid.of([piece([(1, 1)])], Limits { budget: 9, buffer }, 2) is none
 }
+
+// A real recording takes 68 million pieces to get there, so this starts from its tiles' readings.
+test "the refills are right after more ticks than a Size holds" {
+  buffer = Buffer { capacity: 9, initial: 9, bytes_per_second: 2, ticks_per_second: 3 }
+  tile = Tile { offers: [], refills: [[1; lanes]], pins: [] }
+  var readings = [Reading { tile, ticks: [1 << 54; lanes], is_in_order: true }]
+  turn_into_refills(edit readings, buffer)
+  for lane, refill in readings[0].tile.refills[0] {
+    start = lane << 54
+    expect refill == (start + 1) * 2 / 3 - start * 2 / 3
+  }
+}
