@@ -83,7 +83,7 @@ pub type Grid {
   claim 0 < @qualities.size <= most_levels and @windows.size == @qualities.size
 
 // A tile as it's first read, with durations in place of its refills.
-data Reading { tile: Tile, ticks: [Int; lanes], is_in_order: Bool }
+data Reading { tile: Tile, ticks: [Size; lanes], is_in_order: Bool }
 
 data DoesNotFit {}
 
@@ -167,7 +167,7 @@ fn read_tile(
 
   levels = qualities.size
   var offers = List.filled(height * levels, Offers { sizes: [0; lanes], errors: [0; lanes] })
-  var durations = List<Ints>.filled(height, [0; lanes]), ticks = [0; lanes]
+  var durations = List<Ints>.filled(height, [0; lanes]), ticks: [Size; lanes] = [0; lanes]
   var pins = List<Size>(), is_in_order = true
   for row in 0..height {
     invariant are_between(durations, 0, largest)
@@ -250,6 +250,7 @@ fn fits(setting: Setting, size_limit: Int) -> Bool {
 
 fn turn_into_refills(edit readings: [Reading], buffer: Buffer) {
   proved require buffer.capacity <= largest
+  claim never panics
 
   // First, each strip's ticks become the tick at which it starts.
   var now = 0
