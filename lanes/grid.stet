@@ -252,10 +252,13 @@ fn turn_into_refills(edit readings: [Reading], buffer: Buffer) {
   proved require buffer.capacity <= largest
   claim never panics
 
-  // First, each strip's ticks become the tick at which it starts.
-  var now = 0
+  // First, each strip's ticks become the tick at which it starts. Whole seconds deliver whole
+  // bytes, so it's counted from the start of its second, which keeps it small.
+  var now: Size = 0
   for lane in 0..lanes {
-    for edit reading in readings { now += replace(edit reading.ticks[lane], now) }
+    for edit reading in readings {
+      now = (now + replace(edit reading.ticks[lane], now)) % buffer.ticks_per_second
+    }
   }
 
   readings.parallel_each((_, edit reading) => {
@@ -265,7 +268,7 @@ fn turn_into_refills(edit readings: [Reading], buffer: Buffer) {
 
 // Turns a strip's durations into refills. It starts at the tick `start`.
 fn Tile.deliver(edit self, buffer: Buffer, lane: Size, start: Size) {
-  proved require buffer.capacity <= largest
+  proved require buffer.capacity <= largest and lane < lanes
 
   var remainder: Int = delivery(buffer, start).1, duration = 0, bytes = 0, fraction = 0
   for row in 0..@refills.size {
