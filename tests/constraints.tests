@@ -51,3 +51,12 @@ test "bytes have no price if the budget isn't what holds the plan back" {
   limits = Limits { budget: 999, buffer: each(none, some(buffer)) }
   expect plan(List.filled(3, piece(halving)), limits).price == 0.0
 }
+
+// The budget can't buy every piece its third setting, but the buffer stops them first.
+test "bytes have no price if the buffer keeps equal bargains from using the budget" {
+  buffer = Buffer { capacity: 101, initial: 101, bytes_per_second: 25 }
+  count = each(100, 1000)
+  found = plan(List.filled(count, piece(halving)), Limits { budget: 29 * count, buffer })
+  expect not found.constraints.has(:budget)
+  expect found.price == 0.0
+}
