@@ -1,7 +1,7 @@
 // Compares plans for recordings that are too long to search with a bound that no plan can beat.
 
 import rate_allocator { Buffer, Limits, plan }
-import ../demo/footage { footage }
+import ../demo/footage { footage, held }
 import ./model { Problem }
 
 // The least that error + price * size can add up to within the buffer and the jump limit, less the
@@ -85,4 +85,15 @@ test "with no jumps allowed, the plan is the best level that fits" {
   fitting =
     List.filled_by(6, level => List<Size>.filled(200, level)).filter(c => problem.is_valid(c))
   expect plan(problem.pieces, limits).choices == fitting.min_by(c => problem.error(c))
+}
+
+// The bound is tightest at the price that a byte is really worth, and falls away on both sides.
+test "the price is about what a byte is worth, in a slide show too" {
+  set_time_limit(120s)
+  (seed, length, rate) = (each(0..6), each(1, 60, 1000), each(14, 22, 28, 33))
+  buffer = Buffer { capacity: 150, initial: 150, bytes_per_second: 25 }
+  pieces = held(footage(seed, 200, 6, 6.0, 0.05), seed, length)
+  problem = Problem { pieces, limits: Limits { budget: rate * 200, buffer, max_jump: 2 } }
+  found = plan(pieces, problem.limits)
+  expect error_bound(problem, found.price) >= 0.99 * tightest_bound(problem)
 }
