@@ -1,6 +1,7 @@
 // A faster way to the very plan that planner/ makes, for a recording whose pieces share a ladder of
 // qualities. Each stage here gives the answers of the one that it names there.
 
+import ../planner/bargains
 import ../planner/price
 import ../rate_allocator { Limits, Piece, Plan }
 import ./draft { Draft }
@@ -19,7 +20,7 @@ import ./walk { walk }
 pub fn plan(pieces: [Piece], limits: Limits, height: Size) -> Plan? fails Slip {
   grid = try Grid.of(pieces, limits, height)
   allocation = try market.allocate(grid)
-  if allocation.is_allowed(grid) {
+  if bargains.is_final(allocation.rung, limits) and allocation.is_allowed(grid) {
     return finish(pieces, grid, take allocation.picks, Prices.uniform(grid, allocation.rung))
   }
 

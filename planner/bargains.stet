@@ -1,7 +1,7 @@
 // Lagrangian allocation: drops each piece's poor bargains, and finds the one price at which the
 // rest use up the budget. It pays no attention to the buffer or to jumps.
 
-import ../rate_allocator { Setting }
+import ../rate_allocator { Limits, Setting }
 import ./menu { Menu, is_laid_out }
 import ./picks as model
 import ./price
@@ -19,6 +19,13 @@ pub data Allocation {
 // Any saving's rung is well inside the ladder, which leaves a search room on both sides.
 pub spec fn Allocation.has_sane_span(self) -> Bool {
   if @span is some((worst, best)) { is_sane(worst) and is_sane(best) and worst <= best }
+}
+
+// Whether an allocation's price is the right one, given that its picks break no limit. A price
+// above 0 assumes that the first bargains that it turns down could use up the budget. There can be
+// any number of those, and another limit may be in their way.
+pub fn is_final(rung: Int, limits: Limits) -> Bool {
+  rung == 0 or (limits.buffer is none and limits.max_jump is none)
 }
 
 pub fn is_sane(rung: Int) -> Bool { 200_000 <= rung <= 300_000 }

@@ -28,7 +28,7 @@ pub fn plan(pieces: [Piece], limits: Limits) -> Plan fails PlanError {
     model.refusals_agree(menu, pieces, limits, reason)
   }
 
-  (draft, prices) = solve(menu)
+  (draft, prices) = solve(menu, limits)
   plan_of(pieces, proof_only(limits), menu, draft, prices)
 }
 
@@ -107,7 +107,7 @@ fn error_of(pieces: [Piece], choices: [Size]) -> F64 {
   total
 }
 
-fn solve(menu: Menu) -> (Draft, Prices) fails PlanError {
+fn solve(menu: Menu, limits: Limits) -> (Draft, Prices) fails PlanError {
   claim if fails reason { model.is_deserved(menu, reason) }
   claim if succeeds {
     result.0.is_topped_up(menu) and result.1.fit(menu, price.top_rung)
@@ -117,7 +117,7 @@ fn solve(menu: Menu) -> (Draft, Prices) fails PlanError {
 
   reach = Reach(menu)
   allocation = bargains.allocate(menu)
-  if menu.allows(allocation.picks) {
+  if bargains.is_final(allocation.rung, limits) and menu.allows(allocation.picks) {
     prices = Prices.uniform(allocation.rung, menu.piece_count())
     return (topped_up(menu, allocation.picks, prices), prices)
   }

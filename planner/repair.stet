@@ -1,4 +1,4 @@
-// Repairs an allocation that breaks a limit, by changing the prices.
+// Repairs an allocation that may run into a limit, by changing the prices.
 //
 // The best plan has the common price everywhere, except in stretches that drain the buffer from
 // full to empty. Each of those has the higher price at which it just gets through. One search finds
