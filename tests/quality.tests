@@ -90,3 +90,17 @@ test "no single piece could have had less error" {
     }
   }
 }
+
+test "a long still picture gets its bytes before one on which they'd save far less" {
+  count = each(100, 1000)
+  plain = List.filled(count, piece([(10, 20), (20, 10)]))
+  detailed = List.filled(count, piece([(10, 1000), (30, 0)]))
+
+  // The buffer and the link can pay for the better setting on this many of the detailed pieces, and
+  // the budget for those and 20 plain ones.
+  most = count / 2 + 4
+  buffer = Buffer { capacity: 101, initial: 101, bytes_per_second: 20 }
+  found = plan(plain + detailed + plain, Limits { budget: 30 * count + 20 * most + 200, buffer })
+  expect found.choices[count..2 * count].sum() == most
+  expect found.choices.sum() == most + 20
+}
