@@ -1,6 +1,6 @@
 // Compares plans for recordings that are too long to search with a bound that no plan can beat.
 
-import rate_allocator { Buffer, Limits, plan }
+import rate_allocator { Buffer, Limits, Piece, plan }
 import ../demo/footage { footage, held }
 import ./model { Problem }
 
@@ -52,9 +52,8 @@ fn tightest_bound(problem: Problem) -> F64 {
 }
 
 // How much more error the plan has than the bound, as a fraction.
-fn gap(capacity: Size, max_jump: Size, budget: Size, noise: F64) -> F64 {
+fn gap(pieces: [Piece], capacity: Size, max_jump: Size, budget: Size) -> F64 {
   buffer = Buffer { capacity, initial: capacity, bytes_per_second: 25 }
-  pieces = footage(capacity + max_jump + budget, 200, 6, 6.0, noise)
   problem = Problem { pieces, limits: Limits { budget, buffer, max_jump } }
   plan(pieces, problem.limits).total_error / tightest_bound(problem) - 1.0
 }
@@ -66,7 +65,8 @@ test "plans have close to the least possible error" {
   for capacity in [90, 240] {
     for budget in [3600, 4800, 9000] {
       for (max_jump, noise) in [(1, 0.05), (1, 0.4), (2, 0.05), (2, 0.4)] {
-        found = gap(capacity, max_jump, budget, noise)
+        pieces = footage(capacity + max_jump + budget, 200, 6, 6.0, noise)
+        found = gap(pieces, capacity, max_jump, budget)
         expect -1e-9 <= found <= 0.05
         total += found
         count += 1
@@ -75,6 +75,20 @@ test "plans have close to the least possible error" {
   }
 
   expect total / F64(count) <= 0.015
+}
+
+// At any one price, equal pieces all make the same choice, but the best plan mixes two.
+test "so do slide shows" {
+  set_time_limit(120s)
+  (length, max_jump) = (each(30, 100), each(1, 5))
+  var gaps = List<F64>()
+  for seed in 0..8 {
+    pieces = held(footage(seed, 400, 6, 6.0, 0.05), seed, length)
+    for budget in [7200, 9200, 18_000] { gaps.push(gap(pieces, 240, max_jump, budget)) }
+  }
+
+  for found in gaps { expect -1e-9 <= found <= 0.05 }
+  expect gaps.sum() / F64(gaps.size) <= 0.015
 }
 
 test "with no jumps allowed, the plan is the best level that fits" {
