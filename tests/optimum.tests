@@ -38,12 +38,13 @@ fn error_bound(problem: Problem, price: F64) -> F64 {
   least - price * F64(problem.limits.budget)
 }
 
-// The bound is concave in the price, so a ternary search finds the tightest.
+// The bound is concave in the price, so a ternary search finds the tightest. It goes by the price's
+// logarithm, from about 0.1 to 1,000.
 fn tightest_bound(problem: Problem) -> F64 {
-  var low = 0.0, high = 40.0, best = error_bound(problem, 0.0)
+  var low = -2.0, high = 7.0, best = error_bound(problem, 0.0)
   for _ in 0..8 {
     (a, b) = (0.55 * low + 0.45 * high, 0.45 * low + 0.55 * high)
-    (at_a, at_b) = (error_bound(problem, a), error_bound(problem, b))
+    (at_a, at_b) = (error_bound(problem, a.exp()), error_bound(problem, b.exp()))
     best = max(best, max(at_a, at_b))
     if at_a < at_b { low = a } else { high = b }
   }
