@@ -304,6 +304,13 @@ pub fn Grid.start_of(self, tile: Size, lane: Size) -> Int {
   (lane * @tiles.size + tile) * @height - @blanks
 }
 
+// The tile, row and lane of one of the recording's pieces.
+pub inline fn Grid.place_of(self, piece: Size) -> (Size, Size, Size) {
+  position = piece + @blanks
+  strip = position >> @shift
+  (strip % @tiles.size, position & (@height - 1), strip / @tiles.size)
+}
+
 pub inline fn Grid.row(self, tile: Size, row: Size) -> [Offers] {
   claim result.size == @qualities.size
 

@@ -4,6 +4,7 @@
 import ../planner/bargains
 import ../planner/price
 import ../rate_allocator { Limits, Piece, Plan }
+import ./blend { blend }
 import ./draft { Draft }
 import ./explain
 import ./greedy
@@ -28,7 +29,8 @@ pub fn plan(pieces: [Piece], limits: Limits, height: Size) -> Plan? fails Slip {
   _ = take allocation.picks
   stretches = try reach.explore(grid)
   (prices, filled) = repair.find_prices(grid, stretches, span)
-  picks = walk(pieces, limits, grid, stretches, prices.rungs, filled)
+  var picks = walk(pieces, limits, grid, stretches, prices.rungs, filled)
+  blend(pieces, limits, grid, stretches, prices, edit picks)
   priced = finish(pieces, grid, picks, prices)
 
   zeros = Prices.uniform(grid, 0).rungs
@@ -46,11 +48,5 @@ fn finish(pieces: [Piece], grid: Grid, take picks: List<List<Ints>>, prices: Pri
 
   var draft = Draft(grid, picks, prices.rungs)
   draft.top_up(grid, prices.rungs)
-  explain.plan_of(
-    pieces,
-    grid,
-    draft,
-    prices.rungs,
-    if prices.is_slack { 0 } else { prices.common },
-  )
+  explain.plan_of(pieces, grid, draft, prices.rungs, prices.reported())
 }

@@ -1,5 +1,5 @@
 import random
-import ../demo/footage { video }
+import ../demo/footage { held, video }
 import ../planner/planner
 import ../rate_allocator { Buffer }
 import ../tests/model { small_problem }
@@ -38,6 +38,20 @@ test "so is the plan for a video, under each mix of limits" {
   }
 
   expect plan(pieces, limits, 8) == planner.plan(pieces, limits)
+}
+
+test "and for a slide show" {
+  set_time_limit(120s)
+  var rng = random.new(14), compared = 0
+  for seed in 0..400 {
+    problem = ladder_problem(edit rng, 200)
+    pieces = held(problem.pieces, seed, 2 + rng.below(60))
+    found = plan(pieces, problem.limits, 1 << rng.below(4)) else continue
+    expect found == planner.plan(pieces, problem.limits)
+    compared += 1
+  }
+
+  expect compared > 200
 }
 
 test "a small problem gets the plain planner's plan, or is left to it" {

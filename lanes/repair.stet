@@ -27,6 +27,11 @@ pub fn Prices.uniform(grid: Grid, rung: Int) -> Prices {
   Prices { common: i32(rung), rungs }
 }
 
+// The common rung as planner/ has it.
+pub fn Prices.reported(self) -> Int {
+  if @is_slack { 0 } else { @common }
+}
+
 // The rungs of the pieces that follow a row's.
 pub inline fn Prices.after(self, row: Size) -> Ints {
   if row + 1 < @rungs.size { @rungs[row + 1] } else { from_later(@rungs[0], @common) }

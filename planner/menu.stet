@@ -76,7 +76,7 @@ spec fn are_the_same(these: [Setting], those: [Setting]) -> Bool {
 }
 
 // No two i32s are this far apart.
-const any_jump = 1 << 32
+pub const any_jump = 1 << 32
 
 // Having no buffer is like having one that starts with more than any plan can use.
 pub fn buffer_of(limits: Limits) -> Buffer {

@@ -5,6 +5,7 @@ import ../refusal
 import ../report
 import ../rules
 import ./bargains
+import ./blend { Route, Stop }
 import ./draft { Draft }
 import ./explain
 import ./menu { Menu }
@@ -28,7 +29,7 @@ pub fn plan(pieces: [Piece], limits: Limits) -> Plan fails PlanError {
     model.refusals_agree(menu, pieces, limits, reason)
   }
 
-  (draft, prices) = solve(menu, limits)
+  (draft, prices) = solve(pieces, limits, menu)
   plan_of(pieces, proof_only(limits), menu, draft, prices)
 }
 
@@ -107,7 +108,8 @@ fn error_of(pieces: [Piece], choices: [Size]) -> F64 {
   total
 }
 
-fn solve(menu: Menu, limits: Limits) -> (Draft, Prices) fails PlanError {
+fn solve(pieces: [Piece], limits: Limits, menu: Menu) -> (Draft, Prices) fails PlanError {
+  proved require pieces.size == menu.piece_count()
   claim if fails reason { model.is_deserved(menu, reason) }
   claim if succeeds {
     result.0.is_topped_up(menu) and result.1.fit(menu, price.top_rung)
@@ -124,13 +126,58 @@ fn solve(menu: Menu, limits: Limits) -> (Draft, Prices) fails PlanError {
 
   var trellis = Trellis(menu)
   prices = repair.find_prices(menu, reach, edit trellis, allocation)
-  priced = topped_up(menu, reach.walk(menu, trellis.costs), prices)
+  walked = reach.walk(menu, trellis.costs)
+  trellis.fill(menu, reach, prices.rungs.map(rung => max(rung, 1) - 1))
+  picks = blended(pieces, menu, walked, prices, trellis.cheapest_sizes(menu))
+  priced = topped_up(menu, picks, prices)
 
   // A price is a poor guide if the jump limit ties the whole recording together, as a limit of 0
   // does. Taking the least error that fits is then better, as it is if there are bytes to spare.
   trellis.fill(menu, reach, List.filled(menu.piece_count(), 0))
   greedy = topped_up(menu, reach.walk(menu, trellis.costs), prices)
   (if menu.error_of(greedy.picks) < menu.error_of(priced.picks) { greedy } else { priced }, prices)
+}
+
+// `wanted` is the size that each piece would take at a price one rung lower.
+fn blended(
+  pieces: [Piece],
+  menu: Menu,
+  picks: [Size],
+  prices: Prices,
+  wanted: [Size],
+) -> List<Size> {
+  proved require model.is_valid(menu, picks) and prices.fit(menu, price.top_rung)
+  proved require pieces.size == picks.size and wanted.size == picks.size
+  claim model.is_valid(menu, result)
+  claim never panics
+
+  var stops = List<Stop>()
+  stops.reserve_exact(picks.size)
+  for i, pick in picks {
+    stops.push(Stop {
+      setting: menu.settings[pick],
+      wanted: wanted[i],
+      refill: menu.refills[i],
+      rung: prices.rungs[i],
+    })
+  }
+
+  route = Route {
+    stops,
+    bytes_left: menu.budget - menu.size_of(picks),
+    capacity: menu.capacity,
+    initial: menu.initial,
+    max_jump: menu.max_jump,
+  }
+
+  // Only a slip in the blend could lead back to the old picks, and then lanes/ would differ.
+  var changed = copy picks
+  for change in blend.changes_to(route, pieces, prices.common) {
+    offer = menu.offers(change.piece).find(change.setting) else return picks
+    changed[change.piece] = menu.starts[change.piece] + offer
+  }
+
+  if menu.allows(changed) { changed } else { picks }
 }
 
 fn topped_up(menu: Menu, take picks: List<Size>, prices: Prices) -> Draft {

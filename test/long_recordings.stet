@@ -2,6 +2,7 @@
 // real height. To search further, pass a seed and a number of rounds.
 
 import random { Rng }
+import ../demo/footage { held }
 import ../lanes/lanes
 import ../planner/planner
 import ../rate_allocator { Limits, plan }
@@ -74,7 +75,9 @@ fn main() {
     // A pass only gives a thread several tiles from 16,385 pieces on.
     most = if seed % 10 == 0 { 40_000 } else { 6000 }
     var rng = random.new(seed)
-    for problem in [ladder_problem(edit rng, most), extreme_problem(edit rng, most)] {
+    (ladder, extreme) = (ladder_problem(edit rng, most), extreme_problem(edit rng, most))
+    slides = Problem { ..ladder, pieces: held(ladder.pieces, seed, 300) }
+    for problem in [ladder, extreme, slides] {
       check_budgets(problem, edit rng, edit tally) catch e {
         fail Mismatch { what: "{e}, with seed {seed}" }
       }
@@ -82,6 +85,6 @@ fn main() {
   }
 
   Console.print("{tally}")
-  insist(tally.in_lanes > 2 * rounds, "too few plans were made in lanes")
+  insist(tally.in_lanes > 3 * rounds, "too few plans were made in lanes")
   insist(tally.refused > rounds, "too few problems were refused")
 }

@@ -1,0 +1,58 @@
+// Hands a walk's picks to planner/blend.stet, in the recording's order, and makes its changes.
+
+import arrays
+import parallel
+import ../planner/blend as plain { Route, Stop }
+import ../planner/menu { any_jump }
+import ../planner/price
+import ../rate_allocator { Limits, Piece, Setting }
+import ./grid { Grid, Ints, are_between, lanes, picked }
+import ./reach { Stretch }
+import ./repair { Prices }
+import ./slip { Slip }
+import ./trellis
+
+// The picks are by tile and row.
+pub fn blend(
+  pieces: [Piece],
+  limits: Limits,
+  grid: Grid,
+  reach: [Stretch],
+  prices: Prices,
+  edit picks: [List<Ints>],
+) {
+  proved require prices.fit(price.top_rung)
+
+  lowered = prices.rungs.map(row => arrays.map(row, rung => max(rung, 1) - 1))
+  wanted = trellis.fill(grid, reach, lowered, 0)
+  stops = parallel.filled_by(pieces.size, i => {
+    (tile, row, lane) = grid.place_of(i)
+    level = picks[tile][row][lane]
+    offer = grid.row(tile, row)[level]
+    Stop {
+      setting: Setting {
+        quality: grid.qualities[level],
+        size: offer.sizes[lane],
+        error: offer.errors[lane],
+      },
+      wanted: wanted[tile].output.sizes[row][lane],
+      refill: grid.tiles[tile].refills[row][lane],
+      rung: prices.rungs[tile * grid.height + row][lane],
+    }
+  })
+
+  route = Route {
+    bytes_left: grid.budget - stops.sum(stop => stop.setting.size),
+    stops,
+    capacity: grid.capacity,
+    initial: grid.initial,
+    max_jump: limits.max_jump else any_jump,
+  }
+
+  for change in plain.changes_to(route, pieces, prices.reported()) {
+    (tile, row, lane) = grid.place_of(change.piece)
+    level = grid.qualities.find(change.setting.quality)
+      else fail Slip { what: "a quality is off the ladder" }
+    picks[tile][row][lane] = i32(level)
+  }
+}

@@ -1,0 +1,173 @@
+// Mixes a valid plan with the one that prices just below its own would give.
+//
+// At any one price, equal pieces all make the same choice. So the price at which a still picture
+// fits its limits can be far from using them up, while one rung lower it doesn't fit at all. The
+// top-up would then hand its bytes to whichever pieces came first. Here the plan takes detours
+// through the settings of the lower price instead, as far as the limits allow.
+//
+// Both planners use this code.
+
+import ../rate_allocator { Piece, Setting }
+import ./menu { Level }
+
+// One piece's setting in the plan, the size that it would take at the lower price, the bytes that
+// arrive while it plays, and its price.
+pub data Stop { setting: Setting, wanted: Size, refill: Size, rung: Int }
+
+pub data Route {
+  stops: List<Stop>,
+  bytes_left: Size,
+  capacity: Level,
+  initial: Level,
+  max_jump: Size,
+}
+
+pub data Change { piece: Size, setting: Setting }
+
+// Returns the changes in the order that they're made. They're meant to keep the plan valid, which
+// isn't proved, so check the result.
+pub fn changes_to(take route: Route, pieces: [Piece], common: Int) -> List<Change> {
+  require pieces.size == route.stops.size
+  claim every change in result { change.piece < pieces.size }
+  claim never panics
+  claim terminates
+
+  // The stretches with a higher price go first, since the budget was set aside for them.
+  var changes = List<Change>()
+  route.take_detours(pieces, common, edit changes)
+  route.take_detours(pieces, -1, edit changes)
+  changes
+}
+
+// Whether a pass over the pieces whose rungs are above `floor` would like to change this one.
+fn Stop.is_open(self, floor: Int) -> Bool { @rung > floor and @wanted != @setting.size }
+
+fn Route.take_detours(edit self, pieces: [Piece], floor: Int, edit changes: List<Change>) {
+  proved require pieces.size == @stops.size
+  claim @stops.size == old @stops.size
+  claim if (old changes).all(change => change.piece < pieces.size) {
+    changes.all(change => change.piece < pieces.size)
+  }
+
+  claim never panics
+
+  marks = @marks(floor)
+  var level = @initial, resume = 0
+  for i in 0..@stops.size {
+    if i >= resume and @stops[i].is_open(floor) and level >= marks[i].ample {
+      found = @detour(pieces, marks, floor, i, level)
+      for k, setting in found.settings {
+        @stops[i + k].setting = setting
+        changes.push(Change { piece: i + k, setting })
+      }
+
+      (@bytes_left, resume) = (found.bytes_left, found.horizon)
+    }
+
+    // Only a slip could make the plan starve, and the check of the result will find it too.
+    level = @level_after(@stops[i], @stops[i].setting.size, level) else return
+  }
+}
+
+// The level as the next piece starts, if this one can take `size` bytes.
+fn Route.level_after(self, stop: Stop, size: Size, level: Level) -> Level? {
+  if size > level { none } else { min(level - size + stop.refill, @capacity) }
+}
+
+// Two levels of the buffer as a piece starts. The plan needs the first to go on from there. A
+// detour waits for the second, at which it could last as long as it would like, or the buffer is
+// full.
+data Mark { needed: Int, ample: Int }
+
+// There's a mark for each piece, and one for the end.
+fn Route.marks(self, floor: Int) -> List<Mark> {
+  claim result.size == @stops.size + 1
+
+  var marks = List.filled(@stops.size + 1, Mark { needed: 0, ample: 0 })
+  for i, stop in reverse @stops {
+    next = marks[i + 1]
+    needed = @level_for(stop, stop.setting.size, next.needed)
+
+    // Bytes aren't worth saving up for cheaper pieces.
+    is_last = (@stops.get(i + 1)?.rung else 0) < stop.rung
+    ample = @level_for(stop, stop.wanted, if is_last { next.needed } else { next.ample })
+
+    // And dearer pieces get a full buffer.
+    marks[i] = if i > 0 and @stops[i - 1].rung < stop.rung {
+      Mark { needed: @capacity, ample: @capacity }
+    } else {
+      Mark { needed, ample: if stop.is_open(floor) { ample } else { needed } }
+    }
+  }
+
+  marks
+}
+
+// The level from which a piece can take `size` bytes and leave the next `level`, up to a full one.
+fn Route.level_for(self, stop: Stop, size: Size, level: Int) -> Int {
+  min(size + max(level - stop.refill, 0), @capacity)
+}
+
+// The settings for some pieces in a row. `horizon` is the first piece that wasn't looked at.
+data Detour { settings: List<Setting>, bytes_left: Size, horizon: Size }
+
+// Follows the lower price from piece `start`, and returns to the plan where that saves the most
+// error. The detour is empty if none would save any.
+fn Route.detour(
+  self,
+  pieces: [Piece],
+  marks: [Mark],
+  floor: Int,
+  start: Size,
+  level: Level,
+) -> Detour {
+  proved require start < @stops.size and pieces.size == @stops.size and marks.size > @stops.size
+  claim start + result.settings.size <= @stops.size
+  claim never panics
+
+  last = @stops.get(start - 1)?.setting.quality
+  var trip = Trip { level, bytes_left: @bytes_left, quality: last, saved: 0.0 }
+  var settings = List<Setting>(), best = copy trip, length = 0
+  for i in start..@stops.size {
+    if not @stops[i].is_open(floor) { break }
+    setting = best_of_size(pieces[i], @stops[i].wanted) else break
+    trip = @step(trip, @stops[i], setting) else break
+    settings.push(setting)
+    if trip.level < marks[i + 1].needed { break }
+
+    can_return = @stops.get(i + 1).map(next => @can_follow(trip, next.setting)) else true
+    if can_return and trip.saved > best.saved { (best, length) = (copy trip, settings.size) }
+  }
+
+  horizon = start + settings.size
+  settings.truncate(length)
+  Detour { settings, bytes_left: best.bytes_left, horizon }
+}
+
+// Where a detour has got to, and the error that it has saved so far.
+data Trip { level: Level, bytes_left: Size, quality: i32?, saved: F64 }
+
+// Gives the next piece a setting in place of the plan's. Returns none if that breaks a limit.
+fn Route.step(self, trip: Trip, stop: Stop, setting: Setting) -> Trip? {
+  if not @can_follow(trip, setting) { return none }
+  Trip {
+    level: try @level_after(stop, setting.size, trip.level),
+    bytes_left: try Size.of(trip.bytes_left + stop.setting.size - setting.size),
+    quality: setting.quality,
+    saved: trip.saved + (F64(stop.setting.error) - F64(setting.error)),
+  }
+}
+
+fn Route.can_follow(self, trip: Trip, setting: Setting) -> Bool {
+  (Int(trip.quality else setting.quality) - setting.quality).abs() <= @max_jump
+}
+
+fn best_of_size(piece: Piece, size: Size) -> Setting? {
+  var best: Setting? = none
+  for choice, setting in piece.settings {
+    if (piece.pin else choice) != choice or setting.size != size { continue }
+    if setting.error < (best?.error else F32.infinity()) { best = setting }
+  }
+
+  best
+}
