@@ -104,3 +104,11 @@ test "a long still picture gets its bytes before one on which they'd save far le
   expect found.choices[count..2 * count].sum() == most
   expect found.choices.sum() == most + 20
 }
+
+test "a still picture crosses a poor bargain to get to a good one" {
+  // The budget can pay for the third setting on about 18 pieces in 19.
+  count = each(100, 1000)
+  still = piece([(10, 100), (20, 101), (29, 20), (40, 21), (100, 19)])
+  found = plan(List.filled(count, still), Limits { budget: 28 * count, max_jump: 1 })
+  expect found.choices.count(choice => choice == 2) >= 9 * count / 10
+}
