@@ -92,6 +92,30 @@ test "so do slide shows" {
   expect gaps.sum() / F64(gaps.size) <= 0.015
 }
 
+// The noise makes some of a slide's levels worse than the one below, and the flaw does that to one
+// level throughout. Either way, the jump limit leaves no way around it.
+test "and recordings in which a level is a poor bargain for many pieces in a row" {
+  set_time_limit(120s)
+  flawed_level: Size? = each(none, some(1), some(3))
+  var gaps = List<F64>()
+  for seed in 0..8 {
+    var pieces = footage(seed, 400, 6, 6.0, if flawed_level is none { 0.5 } else { 0.05 })
+    if flawed_level is some(level) {
+      for edit piece in pieces {
+        piece.settings[level].error = piece.settings[level - 1].error
+      }
+    } else {
+      pieces = held(pieces, seed, 100)
+    }
+
+    for budget in [7200, 9200, 18_000] { gaps.push(gap(pieces, 240, 1, budget)) }
+  }
+
+  // Each bufferful takes a ramp up and down, and the planner doesn't search for their best places.
+  for found in gaps { expect -1e-9 <= found <= 0.06 }
+  expect gaps.sum() / F64(gaps.size) <= 0.025
+}
+
 test "with no jumps allowed, the plan is the best level that fits" {
   buffer = Buffer { capacity: 700, initial: 700, bytes_per_second: each(15, 25, 60) }
   limits = Limits { budget: each(2500, 3600, 4800, 9000), buffer, max_jump: 0 }
