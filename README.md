@@ -65,7 +65,7 @@ The stages are in planner/, and planner.stet runs them.
 1. **reach** finds the buffer levels and totals that a valid plan can pass through, and so whether there is one.
 2. **bargains** drops the settings that are off each piece's convex hull, and finds the common price at which the rest use up the budget.
 3. If a buffer or a jump limit could be in the way, **repair** raises the price in the stretches that would starve, and lowers it elsewhere to use what they give up. At each set of prices, **trellis** finds the cheapest settings within the jump limit. A last walk through the states of stage 1 settles on a valid plan.
-4. **blend** moves runs of pieces to the settings of the next lower price, where they fit. Equal pieces, as in a still picture, would otherwise all have to get the same.
+4. **blend** moves runs of pieces to the settings of the next lower price, where they fit. Equal pieces, as in a still picture, would otherwise all have to get the same, and a poor bargain could keep a whole run from the good one beyond it.
 5. **draft** spends the bytes that are left, and **explain** names each piece's constraint.
 
 lanes/ makes the very same plan faster, by working on 16 parts of the recording at once, on all cores. `plan` uses it for 600 pieces or more, if:

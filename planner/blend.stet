@@ -3,7 +3,8 @@
 // At any one price, equal pieces all make the same choice. So the price at which a still picture
 // fits its limits can be far from using them up, while one rung lower it doesn't fit at all. The
 // top-up would then hand its bytes to whichever pieces came first. Here the plan takes detours
-// through the settings of the lower price instead, as far as the limits allow.
+// through the settings of the lower price instead, as far as the limits allow. A detour ramps up
+// and down within the jump limit, so it can also cross a poor bargain, which the top-up can't.
 //
 // Both planners use this code.
 
@@ -127,29 +128,58 @@ fn Route.detour(
 
   last = @stops.get(start - 1)?.setting.quality
   var trip = Trip { level, bytes_left: @bytes_left, quality: last, saved: 0.0 }
-  var settings = List<Setting>(), best = copy trip, length = 0
+  var settings = List<Setting>(), best = Ramp { settings: [], trip }, length = 0
   for i in start..@stops.size {
     if not @stops[i].is_open(floor) { break }
-    setting = best_of_size(pieces[i], @stops[i].wanted) else break
+    goal = best_of_size(pieces[i], @stops[i].wanted) else break
+    setting = @toward(goal, pieces[i], trip) else break
     trip = @step(trip, @stops[i], setting) else break
     settings.push(setting)
     if trip.level < marks[i + 1].needed { break }
 
-    can_return = @stops.get(i + 1).map(next => @can_follow(trip, next.setting)) else true
-    if can_return and trip.saved > best.saved { (best, length) = (copy trip, settings.size) }
+    if @way_back(pieces, marks, i + 1, trip) is some(ramp) and ramp.trip.saved > best.trip.saved {
+      (best, length) = (ramp, settings.size)
+    }
   }
 
-  horizon = start + settings.size
+  horizon = start + max(settings.size, length + best.settings.size)
   settings.truncate(length)
-  Detour { settings, bytes_left: best.bytes_left, horizon }
+  settings.extend(best.settings)
+  Detour { settings, bytes_left: best.trip.bytes_left, horizon }
+}
+
+// The settings that lead from a detour back to the plan, and the trip once they're taken.
+data Ramp { settings: List<Setting>, trip: Trip }
+
+// Each piece of a detour tries a ramp, so this keeps the work in proportion to the recording.
+const longest_ramp = 64
+
+// Returns none if heading straight for the plan from piece `start` on would break a limit.
+fn Route.way_back(self, pieces: [Piece], marks: [Mark], start: Size, trip: Trip) -> Ramp? {
+  proved require start <= @stops.size and pieces.size == @stops.size and marks.size > @stops.size
+  claim if result is some(ramp) { start + ramp.settings.size <= @stops.size }
+  claim never panics
+
+  var ramp = Ramp { settings: [], trip }
+  for i in start..=start + longest_ramp {
+    if i == @stops.size or @can_follow(ramp.trip, @stops[i].setting) {
+      return if ramp.trip.level >= marks[i].needed { ramp } else { none }
+    }
+
+    setting = try @toward(@stops[i].setting, pieces[i], ramp.trip)
+    if setting.quality == ramp.trip.quality { return none }
+    ramp.trip = try @step(ramp.trip, @stops[i], setting)
+    ramp.settings.push(setting)
+  }
+
+  none
 }
 
 // Where a detour has got to, and the error that it has saved so far.
 data Trip { level: Level, bytes_left: Size, quality: i32?, saved: F64 }
 
-// Gives the next piece a setting in place of the plan's. Returns none if that breaks a limit.
+// Gives the next piece a setting in place of the plan's. Returns none if it lacks the bytes.
 fn Route.step(self, trip: Trip, stop: Stop, setting: Setting) -> Trip? {
-  if not @can_follow(trip, setting) { return none }
   Trip {
     level: try @level_after(stop, setting.size, trip.level),
     bytes_left: try Size.of(trip.bytes_left + stop.setting.size - setting.size),
@@ -162,11 +192,25 @@ fn Route.can_follow(self, trip: Trip, setting: Setting) -> Bool {
   (Int(trip.quality else setting.quality) - setting.quality).abs() <= @max_jump
 }
 
+// The goal if it's within the jump limit, and otherwise the setting that's nearest to it and is.
+fn Route.toward(self, goal: Setting, piece: Piece, trip: Trip) -> Setting? {
+  if @can_follow(trip, goal) { return goal }
+  best_by(piece, setting => {
+    if @can_follow(trip, setting) { (Int(setting.quality) - goal.quality).abs() } else { none }
+  })
+}
+
 fn best_of_size(piece: Piece, size: Size) -> Setting? {
-  var best: Setting? = none
+  best_by(piece, setting => if setting.size == size { 0 } else { none })
+}
+
+// Of the settings that have a rank and keep the pin, the one with the lowest, and then least error.
+inline fn best_by(piece: Piece, rank_of: fn(Setting) -> Int?) -> Setting? {
+  var best: Setting? = none, least = (Int.max_value(), F32(0))
   for choice, setting in piece.settings {
-    if (piece.pin else choice) != choice or setting.size != size { continue }
-    if setting.error < (best?.error else F32.infinity()) { best = setting }
+    if (piece.pin else choice) != choice { continue }
+    rank = rank_of(setting) else continue
+    if (rank, setting.error) < least { (best, least) = (setting, (rank, setting.error)) }
   }
 
   best
