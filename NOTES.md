@@ -5,6 +5,9 @@
 - The spec doesn't say how the buffer fills. We use the leaky bucket of video codecs: a link delivers bytes at a steady rate, it pauses while the buffer is full, and each piece is taken out whole when it starts to play.
 - The spec doesn't say what a quality jump is. We take the difference between the quality levels of two neighboring pieces, up or down, where the caller numbers the levels. It applies to pinned pieces too.
 - The spec discards poor bargains, but one can be the only step between two neighbors, or the only setting that fits. We leave them out of the allocation, and let the repair use them.
+- The spec doesn't say how close to the least possible error a plan has to be. We take a few percent as close enough, and accept rare plans that are worse (README.md has the figures). An exact search would suit a handful of pieces, and is far too slow for a million. Is one wanted for short recordings?
+- The spec asks for a million pieces in seconds, but doesn't say with how many settings. We meet that for up to 16. With 52, as for each quantizer of H.264, it takes 25 s. Is that enough?
+- A refusal gives the exact least budget, which can take minutes on a contrived recording (`forks` in README.md). We've kept it exact. If the measurements can come from strangers, it needs a limit on its work, and a refusal that says so.
 
 ## Rules that must always hold
 1. Every piece gets exactly one setting, and it's one that I offered for that piece.

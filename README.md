@@ -77,12 +77,12 @@ Any other recording goes through planner/, as does one that has no plan, or bare
 | A million pieces of eight settings, on four cores with AVX-512 | lanes/ | planner/ |
 |-|-|-|
 | With only a budget | 0.1 s | 1.4 s |
-| With a buffer, a jump limit or both | 0.2 to 0.4 s | 5 s |
-| The process's peak, of which the input is over 200 MB | 320 MB | 640 MB |
+| With a buffer, a jump limit or both | 0.2 to 0.5 s | 5 s |
+| The process's peak, of which the input is over 200 MB | 350 MB | 640 MB |
 
-bench/load.stet measures that, and bench/main.stet some unusual recordings. Very noisy measurements can take over a second, and a jump limit of 0 gains little from lanes/, since each piece then depends on all the others.
+bench/load.stet measures that, and bench/main.stet some unusual recordings. Very noisy measurements or long still pictures can take over a second, and a jump limit of 0 gains little from lanes/, since each piece then depends on all the others. Time and memory also grow with the settings: a million pieces of 52 take 25 s and 3.4 GB.
 
-One case is slow. Sizes can be contrived to fall and rise with quality so that there are as many ways to trade bytes for buffer as there are pieces (`forks` in bench/shapes.stet). If such a recording's budget is also too small, or barely enough, time and memory can grow with the square of its length.
+One case is slow. Sizes can be contrived to fall and rise with quality so that there are as many ways to trade bytes for buffer as there are pieces (`forks` in bench/shapes.stet). If such a recording's budget is also too small, or barely enough, memory can grow with the square of its length, and time faster still: 24,000 pieces take over a minute.
 
 ## What's proved, checked and tested
 rules.stet defines a valid plan, report.stet its true totals and constraints, and refusal.stet a deserved refusal. The proofs take Stet's own libraries on trust.
@@ -96,7 +96,7 @@ rules.stet defines a valid plan, report.stet its true totals and constraints, an
 
 The two planners meet the claims about a returned plan in different ways.
 
-**planner/ is proved** to make such plans, and always to finish. It's proved not to panic too, apart from one check that two different errors don't round to a saving of nothing. Running out of memory isn't covered.
+**planner/ is proved** to make such plans, and always to finish. It's proved not to panic too, apart from one check that two different errors don't round to a saving of nothing. Running out of memory isn't covered. The blend's changes aren't proved to keep a plan valid, so they're checked on every call, and dropped if they don't.
 
 **lanes/ is checked on every call,** by code that's proved to pass no other plans. If its plan fails, or one of its stages finds a slip in another, `plan` starts again with planner/, which only costs time. Its vector arithmetic is proved not to wrap (lanes/exact.stet), given one check at run time on the range of the prices.
 
@@ -106,5 +106,6 @@ The two planners meet the claims about a returned plan in different ways.
 - That lanes/ only skips the greedy plan when that would lose. The bound on what a plan's bytes are worth is proved in exact numbers. The rest of the argument, and the code's floats, are tested against real plans' errors.
 - That the plan is the same on one core and on several, up to as many as the testing machine has.
 - That malformed input is always refused, that a refusal gives the first reason and the earliest piece, and that a budget of `needed` is enough. The last two are compared with trying every choice on small problems, and with a model on long ones.
-- Which limit is blamed when several are in the way, `price`, and that no one piece could have had less error.
-- That the total error is low. It isn't always the least possible. On the tests' recordings of 200 pieces it's within 1.5% of the least on average, and 5% at worst. The gap can be larger for a handful of pieces, or a buffer that holds only a few.
+- Which limit is blamed when several are in the way, and that no one piece could have had less error.
+- That `price` is about what a byte is worth. It's compared with the best bound that any price gives, on footage and on slide shows. It's a rate over many bytes, and can be above 0 when the budget is nearly but not quite used up.
+- That the total error is low. It isn't always the least possible. On the tests' footage and slide shows it's within 1.5% of the least on average, and 5% at worst. Where the jump limit makes long runs of pieces cross a poor bargain, that's 2.5% and 6%. Those aren't limits: outside the tests, the worst gaps seen were 8% with a buffer that holds two pieces, 12% on a noisy slide show, and 50% for a handful of pieces.
