@@ -1,12 +1,11 @@
 // Hands a walk's picks to planner/blend.stet, in the recording's order, and makes its changes.
 
-import arrays
 import parallel
 import ../planner/blend as plain { Route, Stop }
 import ../planner/menu { any_jump }
 import ../planner/price
 import ../rate_allocator { Limits, Piece, Setting }
-import ./grid { Grid, Ints, are_between, lanes, picked }
+import ./grid { Grid, Ints, lanes }
 import ./reach { Stretch }
 import ./repair { Prices }
 import ./slip { Slip }
@@ -23,7 +22,7 @@ pub fn blend(
 ) {
   proved require prices.fit(price.top_rung)
 
-  lowered = prices.rungs.map(row => arrays.map(row, rung => max(rung, 1) - 1))
+  lowered = prices.rungs.map(row => one_lower(row))
   wanted = trellis.fill(grid, reach, lowered, 0)
   stops = parallel.filled_by(pieces.size, i => {
     (tile, row, lane) = grid.place_of(i)
@@ -55,4 +54,10 @@ pub fn blend(
       else fail Slip { what: "a quality is off the ladder" }
     picks[tile][row][lane] = i32(level)
   }
+}
+
+fn one_lower(rungs: Ints) -> Ints {
+  var lower: Ints = [0; lanes]
+  for lane in 0..lanes { lower[lane] = max(rungs[lane], 1) - 1 }
+  lower
 }
