@@ -1,27 +1,33 @@
 # Notes
 
 ## Open questions about the spec
-- Is a buffer that holds exactly 0 bytes "empty"? We say yes, since that's the safe reading, so at least one byte has to be left after each piece is taken out.
-- The spec doesn't say how the buffer fills. We use the leaky bucket of video codecs: a link delivers bytes at a steady rate, it pauses while the buffer is full, and each piece is taken out whole when it starts to play.
-- The spec doesn't say what a quality jump is. We take the difference between the quality levels of two neighboring pieces, up or down, where the caller numbers the levels. It applies to pinned pieces too.
-- The spec discards poor bargains, but one can be the only step between two neighbors, or the only setting that fits. We leave them out of the allocation, and let the repair use them.
-- The spec doesn't say how close to the least possible error a plan has to be. We take a few percent as close enough, and accept rare plans that are worse (README.md has the figures). An exact search would suit a handful of pieces, and is far too slow for a million. Is one wanted for short recordings?
-- The spec asks for a million pieces in seconds, but doesn't say with how many settings. We meet that for up to 16. With 52, as for each quantizer of H.264, it takes 25 s. Is that enough?
-- A refusal gives the exact least budget, which can take minutes on a contrived recording (`forks` in README.md). We've kept it exact. If the measurements can come from strangers, it needs a limit on its work, and a refusal that says so.
+None.
 
 ## Rules that must always hold
 1. Every piece gets exactly one setting, and it's one that I offered for that piece.
 2. The plan's sizes never add up to more than my budget.
 3. Playback never empties the buffer.
-4. Quality never changes between neighbors by more than my limit.
+4. Within a scene, quality never changes between neighbors by more than my limit.
 5. A piece that I pinned keeps its setting.
-6. I'm only told that there's no plan when there really is none.
-7. A limit that's blamed for a piece's setting really does stand in its way.
+6. I'm only told that there's no plan when there really is none, with a hold or cuts too.
+7. A limit that's blamed for a piece's setting really does stand in its way, and the jump limit and the hold are never blamed for a neighbor across a cut.
+8. Within a scene, every stretch of one quality lasts at least my hold, unless it fills the whole scene.
 
 ## Other rules
-- If a piece breaks several rules, `replay` names the first of these: not offered, pin, budget, jump, buffer.
+- A buffer that holds exactly 0 bytes is empty, so at least one byte has to be left after each piece is taken out.
+- The buffer is the leaky bucket of video codecs: a link delivers bytes at a steady rate, it pauses while the buffer is full, and each piece is taken out whole when it starts to play.
+- A jump is the difference between the quality levels of two neighboring pieces, up or down, where the caller numbers the levels. The limit applies to pinned pieces too.
+- Poor bargains are left out of the allocation, but the repair may use them, since one can be the only step between two neighbors, or the only setting that fits.
+- A cut starts a new scene, and so does the first piece, marked or not. Neither the jump limit nor the hold applies between a cut and the piece before it. The buffer and the budget carry on across cuts.
+- Within a scene, a piece may differ in quality from the one before only if the old quality has lasted at least `min_hold` ticks, since the last change or the start of the scene, and at least `min_hold` ticks of the scene remain, counting this piece.
+- The hold needs no buffer, and 0 is the same as none. Pinned pieces obey it. Moving between two settings of the same quality isn't a change.
+- `hold` and `raised_by_hold` mean for the hold what `jump` and `raised_by_jump` mean for the jump limit. Where several limits are in the way, any of them may be named.
+- On long footage, total error is within a few percent of the least that the rules allow, with or without a buffer. That's enough, and short recordings get no exact search.
+- A million pieces of eight settings under every limit, with or without cuts, are planned or refused in 20 seconds at most, whether the hold spans 3 pieces or 300. More settings may take longer, as 25 s for 52 does.
+- A refusal gives the exact least budget, with no limit on the work that takes.
+- If a piece breaks several rules, `replay` names the first of these: not offered, pin, budget, jump, hold, buffer.
 - A malformed piece is refused even if its pin would avoid the fault, as with a NaN error on another of its settings.
-- If there's no plan for several reasons, the jump limit is reported first, then the buffer, then the budget.
+- If there's no plan for several reasons, the jump limit is reported first, then the hold, then the buffer, then the budget. Each takes the pins, the cuts and the limits before it into account, and the first three name the earliest piece that no choices get through.
 - Of two settings with the same error, a piece gets the smaller if the limits allow it.
 - The link delivers whole bytes, and carries any part of one over to the next piece.
 - `plan` refuses a buffer that starts with more than its capacity. `replay` treats it as full.
