@@ -10,12 +10,13 @@ import ./report
 import ./rules
 
 // One way to encode a piece, as you measured it. Its size is in bytes. Its error may be in any unit
-// that can be added up over the pieces. Its quality level is only used to measure jumps.
+// that can be added up over the pieces. Its quality level only matters to the jump limit and the
+// hold.
 pub data Setting { quality: i32, size: Size, error: F32 }
 
 // A piece plays for `duration` ticks. Its settings may be in any order. To force one of them on it,
-// set `pin` to that setting's index.
-pub data Piece { duration: Size, settings: List<Setting>, pin: Size? = none }
+// set `pin` to that setting's index. A `cut` starts a new scene, as the first piece always does.
+pub data Piece { duration: Size, settings: List<Setting>, pin: Size? = none, cut: Bool = false }
 
 pub type TickRate = Size where it > 0
 
@@ -29,8 +30,14 @@ pub data Buffer {
   ticks_per_second: TickRate = 1000,
 }
 
-// The budget is in bytes. `max_jump` is the most that two neighbors' quality levels may differ by.
-pub data Limits { budget: Size, buffer: Buffer? = none, max_jump: Size? = none }
+// The budget is in bytes. Within a scene, `max_jump` is the most that two neighbors' quality levels
+// may differ by, and each stretch of one quality lasts `min_hold` ticks or fills the scene.
+pub data Limits {
+  budget: Size,
+  buffer: Buffer? = none,
+  max_jump: Size? = none,
+  min_hold: Size? = none,
+}
 
 // What decided a piece's setting. Where a limit is named, changing just this piece to a setting
 // that it would prefer breaks that limit. Others may be in the way too.
@@ -123,6 +130,7 @@ pub type Violation =
   | pin_ignored(Size)
   | over_budget(Size)
   | jump_too_large(Size)
+  | hold_too_short(Size)
   | buffer_empty(Size)
 
 // Plays the recording with setting `choices[i]` for piece i, and returns the first rule that this

@@ -13,6 +13,7 @@ pub spec fn hold_at(pieces: [Piece], limits: Limits, choices: [Size], i: Int) ->
   is_offered(pieces, choices, i)
     and keeps_pin(pieces, choices, i)
     and keeps_jump(pieces, limits, choices, i)
+    and keeps_hold(pieces, limits, choices, i)
     and keeps_buffer(pieces, limits, choices, i)
 }
 
@@ -21,9 +22,42 @@ pub spec fn keeps_pin(pieces: [Piece], choices: [Size], i: Int) -> Bool {
 }
 
 pub spec fn keeps_jump(pieces: [Piece], limits: Limits, choices: [Size], i: Int) -> Bool {
-  if i > 0 and limits.max_jump is some(max_jump) {
+  if continues_scene(pieces, i) and limits.max_jump is some(max_jump) {
     (quality(pieces, choices, i) - quality(pieces, choices, i - 1)).abs() <= max_jump
   }
+}
+
+pub spec fn keeps_hold(pieces: [Piece], limits: Limits, choices: [Size], i: Int) -> Bool {
+  if is_change(pieces, choices, i) and limits.min_hold is some(min_hold) {
+    lasted(pieces, choices, i) >= min_hold and remaining(pieces, i) >= min_hold
+  }
+}
+
+// Piece i is in the same scene as the one before it.
+pub spec fn continues_scene(pieces: [Piece], i: Int) -> Bool {
+  0 < i < pieces.size and not pieces[i].cut
+}
+
+pub spec fn is_change(pieces: [Piece], choices: [Size], i: Int) -> Bool {
+  continues_scene(pieces, i) and quality(pieces, choices, i) != quality(pieces, choices, i - 1)
+}
+
+// The ticks before piece i, since the last change or the start of a scene.
+pub spec fn lasted(pieces: [Piece], choices: [Size], i: Int) -> Int {
+  claim result >= 0
+
+  if not (0 < i <= pieces.size) { return 0 }
+  goes_on = continues_scene(pieces, i - 1) and not is_change(pieces, choices, i - 1)
+  pieces[i - 1].duration + if goes_on { lasted(pieces, choices, i - 1) } else { 0 }
+}
+
+// The ticks that remain of piece i's scene, counting that piece.
+pub spec fn remaining(pieces: [Piece], i: Int) -> Int {
+  claim result >= 0
+  decreases max(pieces.size - i, 0)
+
+  if not (0 <= i < pieces.size) { return 0 }
+  pieces[i].duration + if continues_scene(pieces, i + 1) { remaining(pieces, i + 1) } else { 0 }
 }
 
 pub spec fn keeps_buffer(pieces: [Piece], limits: Limits, choices: [Size], i: Int) -> Bool {
@@ -45,6 +79,7 @@ pub spec fn is_first_broken(
     :pin_ignored(i) => (i, not keeps_pin(pieces, choices, i))
     :over_budget(i) => (i, total_size(pieces, choices, i + 1) > limits.budget)
     :jump_too_large(i) => (i, not keeps_jump(pieces, limits, choices, i))
+    :hold_too_short(i) => (i, not keeps_hold(pieces, limits, choices, i))
     :buffer_empty(i) => (i, not keeps_buffer(pieces, limits, choices, i))
   }
 
@@ -173,12 +208,14 @@ pub fn first_violation(pieces: [Piece], limits: Limits, choices: [Size]) -> Viol
 
   if choices.size != pieces.size { return :wrong_count }
 
-  var spent = 0, previous = 0, player = Player(limits)
+  min_hold = limits.min_hold else 0
+  var spent = 0, previous = 0, held: Size = 0, player = Player(limits)
   for i, piece in pieces {
     // Every piece so far has kept the rules, and the variables match their definitions above.
     invariant every j in 0..i { hold_at(pieces, limits, choices, j) }
     invariant 0 <= spent <= limits.budget and spent == total_size(pieces, choices, i)
     invariant if i > 0 { previous == quality(pieces, choices, i - 1) }
+    invariant held == min(lasted(pieces, choices, i), min_hold)
     invariant player.is_at(pieces, limits, choices, i)
 
     if i + lookahead < pieces.size {
@@ -191,13 +228,18 @@ pub fn first_violation(pieces: [Piece], limits: Limits, choices: [Size]) -> Viol
     spent += setting.size
     if spent > limits.budget { return :over_budget(i) }
 
-    if i > 0
-        and limits.max_jump is some(max_jump)
-        and (setting.quality - previous).abs() > max_jump {
-      return :jump_too_large(i)
+    if i == 0 or piece.cut {
+      held = 0
+    } else {
+      jump = (setting.quality - previous).abs()
+      if limits.max_jump is some(max_jump) and jump > max_jump { return :jump_too_large(i) }
+      if min_hold > 0 and jump > 0 {
+        if held < min_hold or not scene_lasts(pieces, i, min_hold) { return :hold_too_short(i) }
+        held = 0
+      }
     }
 
-    previous = setting.quality
+    (previous, held) = (setting.quality, min(held + piece.duration, min_hold))
 
     if limits.buffer is some(buffer) {
       if player.level <= setting.size { return :buffer_empty(i) }
@@ -206,6 +248,25 @@ pub fn first_violation(pieces: [Piece], limits: Limits, choices: [Size]) -> Viol
   }
 
   none
+}
+
+// Whether this many ticks of a piece's scene remain. Changes are at least a hold apart, so a replay
+// doesn't count any piece twice.
+fn scene_lasts(pieces: [Piece], first: Size, ticks: Size) -> Bool {
+  require first < pieces.size
+  claim result == (remaining(pieces, first) >= ticks)
+
+  var left = ticks, i = first
+  while pieces[i].duration < left {
+    invariant first <= i < pieces.size
+    invariant remaining(pieces, i) - left == remaining(pieces, first) - ticks
+
+    left -= pieces[i].duration
+    i += 1
+    if i == pieces.size or pieces[i].cut { return false }
+  }
+
+  true
 }
 
 // What the buffer's rule is for, said without simulating it: a valid plan never plays bytes that

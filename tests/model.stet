@@ -21,10 +21,43 @@ pub fn Problem.lurches(self, choices: [Size]) -> Bool {
   max_jump = @limits.max_jump else return false
   chosen = @chosen(choices)
   for i in 1..chosen.size {
+    if @pieces[i].cut { continue }
     if (Int(chosen[i].quality) - chosen[i - 1].quality).abs() > max_jump { return true }
   }
 
   false
+}
+
+// The first piece whose quality changes when the hold says that it may not.
+pub fn Problem.first_flicker(self, choices: [Size]) -> Size? {
+  min_hold = @limits.min_hold else return none
+  chosen = @chosen(choices)
+  var lasted = i128(0)
+  for i, setting in chosen {
+    if i == 0 or @pieces[i].cut {
+      lasted = 0
+    } else if setting.quality != chosen[i - 1].quality {
+      if lasted < min_hold or not @remains(i, min_hold) { return i }
+      lasted = 0
+    }
+
+    lasted += @pieces[i].duration
+  }
+
+  none
+}
+
+pub fn Problem.flickers(self, choices: [Size]) -> Bool { @first_flicker(choices) is not none }
+
+// Whether this many ticks of a piece's scene remain, counting that piece.
+fn Problem.remains(self, first: Size, ticks: Size) -> Bool {
+  var total = i128(0)
+  for i in first..@pieces.size {
+    if total >= ticks or (i > first and @pieces[i].cut) { break }
+    total += @pieces[i].duration
+  }
+
+  total >= ticks
 }
 
 pub fn Problem.starves(self, choices: [Size]) -> Bool {
@@ -50,7 +83,10 @@ pub fn Problem.is_valid(self, choices: [Size]) -> Bool {
     }
   }
 
-  @size(choices) <= @limits.budget and not @lurches(choices) and not @starves(choices)
+  @size(choices) <= @limits.budget
+    and not @lurches(choices)
+    and not @flickers(choices)
+    and not @starves(choices)
 }
 
 // Every way to choose for the first `count` pieces that keeps their pins.
@@ -187,6 +223,16 @@ pub fn small_problem(edit rng: Rng) -> Problem {
   }
 
   Problem { pieces, limits }
+}
+
+// The problem with a hold of up to `longest` ticks, or with cuts, or with both.
+pub fn in_scenes(take problem: Problem, edit rng: Rng, longest: Size, cut_chance: F64) -> Problem {
+  if rng.chance(0.8) { problem.limits.min_hold = rng.below(longest + 1) }
+  if rng.chance(0.6) {
+    for edit piece in problem.pieces { piece.cut = rng.chance(cut_chance) }
+  }
+
+  problem
 }
 
 // A piece of one second. Each pair is a size and an error, and their qualities count up from 0.

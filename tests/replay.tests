@@ -1,4 +1,6 @@
-import rate_allocator { Buffer, Limits, Piece, Setting, replay }
+import random
+import rate_allocator { Buffer, Limits, Piece, Setting, Violation, replay }
+import ./model { in_scenes, small_problem }
 
 // A piece of one second, whose settings have qualities 0, 1 and 2, and sizes 10, 20 and 30.
 fn piece(pin: Size? = none) -> Piece {
@@ -36,6 +38,38 @@ test "jumps are limited in both directions" {
   expect replay(pieces, limits, [1, 2, 0]) == :jump_too_large(2)
 }
 
+test "quality has to hold on both sides of a change" {
+  pieces = List.filled(5, piece())
+  limits = Limits { budget: 10_000, max_jump: 1, min_hold: 2000 }
+  expect replay(pieces, limits, [0, 0, 1, 1, 1]) is none
+  expect replay(pieces, limits, [0, 1, 1, 1, 1]) == :hold_too_short(1)
+  expect replay(pieces, limits, [0, 0, 0, 0, 1]) == :hold_too_short(4)
+  expect replay(pieces, limits, [0, 0, 1, 2, 2]) == :hold_too_short(3)
+  expect replay(pieces, limits, [0, 2, 2, 2, 2]) == :jump_too_large(1)
+  expect replay(pieces, Limits { ..limits, min_hold: 0 }, [0, 1, 0, 1, 2]) is none
+}
+
+test "a cut lifts the jump limit and the hold, and starts the hold again" {
+  pieces = List.filled_by(7, i => Piece { ..piece(), cut: i == 3 })
+  limits = Limits { budget: 10_000, max_jump: 1, min_hold: 2000 }
+  expect replay(pieces, limits, [0, 0, 0, 2, 2, 1, 1]) is none
+  expect replay(pieces, limits, [0, 0, 1, 1, 1, 1, 1]) == :hold_too_short(2)
+  expect replay(pieces, limits, [0, 0, 0, 0, 1, 1, 1]) == :hold_too_short(4)
+}
+
+test "replaying agrees with the model on the hold and cuts" {
+  var rng = random.new(20)
+  for _ in 0..500 {
+    problem = in_scenes(small_problem(edit rng), edit rng, 5, 0.25)
+    hold_alone = Limits { budget: 999, min_hold: problem.limits.min_hold }
+    for choices in problem.all_choices(problem.pieces.size) {
+      expect (replay(problem.pieces, problem.limits, choices) is none) == problem.is_valid(choices)
+      expect replay(problem.pieces, hold_alone, choices)
+        == problem.first_flicker(choices).map(i => Violation.hold_too_short(i))
+    }
+  }
+}
+
 test "a piece has to leave a byte in the buffer" {
   expect replay([piece(), piece()], with_buffer(100, 11, 10), [0, 0]) is none
   expect replay([piece(), piece()], with_buffer(100, 10, 99), [0, 0]) == :buffer_empty(0)
@@ -62,5 +96,7 @@ test "a piece that breaks several rules is blamed for them in a fixed order" {
   expect replay([piece(), piece(pin: 0)], limits, [0, 2]) == :pin_ignored(1)
   expect replay(pieces, limits, [0, 2]) == :over_budget(1)
   expect replay(pieces, Limits { ..limits, budget: 99 }, [0, 2]) == :jump_too_large(1)
+  held = Limits { ..with_buffer(11, 11, 10), min_hold: 1001 }
+  expect replay(pieces, held, [0, 2]) == :hold_too_short(1)
   expect replay(pieces, with_buffer(11, 11, 10), [0, 2]) == :buffer_empty(1)
 }
