@@ -70,6 +70,7 @@ pub type PlanError =
   | buffer_overfilled
   | too_large
   | jump_unavoidable(Size)
+  | hold_unavoidable(Size)
   | starvation_unavoidable(Size)
   | budget_too_small(Size)  // This is the least budget that has a plan.
 
@@ -82,6 +83,7 @@ PlanError is Shown {
       :buffer_overfilled => "the buffer starts with more than its capacity"
       :too_large => "the pieces' largest settings add up to 2^56 bytes or more"
       :jump_unavoidable(i) => "no choice of settings gets to piece {i} within the jump limit"
+      :hold_unavoidable(i) => "no choice of settings gets to piece {i} and keeps the hold"
       :starvation_unavoidable(i) => "every choice of settings empties the buffer by piece {i}"
       :budget_too_small(needed) => "the budget is too small: the smallest plan takes {needed} bytes"
     }

@@ -1,7 +1,7 @@
 // What it means for each of `plan`'s refusals to be deserved. These are only definitions.
 
 import ./rate_allocator { Limits, Piece, PlanError, Setting }
-import ./rules { hold_at, is_offered, keeps_jump, keeps_pin, total_size }
+import ./rules { hold_at, is_offered, keeps_hold, keeps_jump, keeps_pin, total_size }
 
 pub spec fn is_deserved(pieces: [Piece], limits: Limits, reason: PlanError) -> Bool {
   match reason {
@@ -14,6 +14,8 @@ pub spec fn is_deserved(pieces: [Piece], limits: Limits, reason: PlanError) -> B
     :too_large => largest_total(pieces, pieces.size) >= 1 << 56
     :jump_unavoidable(i) => i < pieces.size
       and every choices: List<Size> { not is_smooth(pieces, limits, choices, i + 1) }
+    :hold_unavoidable(i) => i < pieces.size
+      and every choices: List<Size> { not is_steady(pieces, limits, choices, i + 1) }
     :starvation_unavoidable(i) => i < pieces.size
       and every choices: List<Size> { not plays(pieces, limits, choices, i + 1) }
     :budget_too_small(needed) => needed > limits.budget and every choices: List<Size> {
@@ -40,6 +42,12 @@ pub spec fn is_smooth(pieces: [Piece], limits: Limits, choices: [Size], count: I
       and keeps_pin(pieces, choices, i)
       and keeps_jump(pieces, limits, choices, i)
   }
+}
+
+// They keep the hold too.
+pub spec fn is_steady(pieces: [Piece], limits: Limits, choices: [Size], count: Int) -> Bool {
+  is_smooth(pieces, limits, choices, count)
+    and every i in 0..count { keeps_hold(pieces, limits, choices, i) }
 }
 
 // The first `count` choices keep every rule but the budget.

@@ -115,7 +115,7 @@ pub spec fn total_size(pieces: [Piece], choices: [Size], count: Int) -> Int {
 }
 
 // The tick at which piece i starts to play.
-spec fn start_time(pieces: [Piece], i: Int) -> Int {
+pub spec fn start_time(pieces: [Piece], i: Int) -> Int {
   claim result >= 0
 
   if 0 < i <= pieces.size { start_time(pieces, i - 1) + pieces[i - 1].duration } else { 0 }

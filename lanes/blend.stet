@@ -2,7 +2,7 @@
 
 import parallel
 import ../planner/blend as plain { Route, Stop }
-import ../planner/menu { any_jump }
+import ../planner/seams { any_jump }
 import ../planner/price
 import ../rate_allocator { Limits, Piece, Setting }
 import ./grid { Grid, Ints, lanes }

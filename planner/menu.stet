@@ -4,6 +4,7 @@ import ../rate_allocator { Buffer, Limits, Piece, PlanError, Setting }
 import ../refusal { allowed, largest_size, largest_total }
 import ../rules
 import ./picks as model
+import ./seams { Seam, any_jump, is_plain, is_seam, seams_of }
 
 const most_bytes = 1 << 56
 
@@ -27,6 +28,9 @@ pub type Menu {
   pub readonly budget: Size,
   pub readonly max_jump: Size,
 
+  // There's a seam for each piece, unless the menu is plain, which means that they're all alike.
+  seams: List<Seam>,
+
   // The most that the pieces before each one can take, which shows that no total overflows.
   pub readonly ceilings: ProofOnly<List<Size>>,
 }
@@ -38,6 +42,7 @@ pub type Menu {
   }
   claim every start in @starts { start <= @settings.size }
   claim @initial <= @capacity
+  claim every i in 0..@seams.size { -1 <= @seams[i].anchor < i }
   claim @ceilings.size == @starts.size
   claim every i in 0..@refills.size { is_laid_out(@settings, @starts, @ceilings, i) }
 
@@ -60,6 +65,7 @@ pub spec fn Menu.stands_for(self, pieces: [Piece], limits: Limits) -> Bool {
     and @budget == limits.budget
     and (every piece in pieces { (piece.pin else 0) < piece.settings.size })
     and @max_jump == (limits.max_jump else any_jump)
+    and (every i in 0..pieces.size { is_seam(pieces, limits, i, @seam(i)) })
     and (every i in 0..pieces.size {
       @refills[i] == min(rules.arrived(pieces, buffer, i), buffer.capacity)
     })
@@ -74,9 +80,6 @@ spec fn are_the_same(these: [Setting], those: [Setting]) -> Bool {
 
   (every setting in these { those.has(setting) }) and every setting in those { these.has(setting) }
 }
-
-// No two i32s are this far apart.
-pub const any_jump = 1 << 32
 
 // Having no buffer is like having one that starts with more than any plan can use.
 pub fn buffer_of(limits: Limits) -> Buffer {
@@ -125,6 +128,7 @@ pub fn Menu.new(pieces: [Piece], limits: Limits) -> Menu fails PlanError {
     initial: buffer.initial - 1,
     budget: limits.budget,
     max_jump: limits.max_jump else any_jump,
+    seams: if is_plain(pieces, limits) { [] } else { seams_of(pieces, limits) },
     ceilings,
   }
 }
@@ -196,6 +200,16 @@ pub fn Menu.piece_count(self) -> Size { @refills.size }
 
 pub fn Menu.offers(self, piece: Size) -> [Setting] { @settings[@starts[piece]..@starts[piece + 1]] }
 
+pub fn Menu.is_plain(self) -> Bool { @seams.is_empty() }
+
+// Where a piece meets the one before it.
+pub fn Menu.seam(self, piece: Size) -> Seam {
+  claim -1 <= result.anchor < piece
+
+  @seams.get(piece) else Seam { max_jump: @max_jump, anchor: piece - 1 }
+}
+
+// This is for a plain menu.
 pub fn Menu.can_follow(self, a: Setting, b: Setting) -> Bool {
   (Int(a.quality) - b.quality).abs() <= @max_jump
 }
@@ -233,13 +247,20 @@ pub fn Menu.allows(self, picks: [Size]) -> Bool {
   proved require model.are_picks(self, picks)
   claim result == model.is_valid(self, picks)
 
-  var level = @initial
+  var level = @initial, since = 0
   for piece, pick in picks {
     invariant model.plays(self, picks, piece) and level == model.level_at(self, picks, piece)
+    invariant since == model.steady_since(self, picks, piece)
 
     setting = @settings[pick]
     if setting.size > level { return false }
-    if piece > 0 and not @can_follow(@settings[picks[piece - 1]], setting) { return false }
+    if piece > 0 and @settings[picks[piece - 1]].quality != setting.quality {
+      seam = @seam(piece)
+      if not seam.spans(@settings[picks[piece - 1]].quality, setting.quality) { return false }
+      if since > seam.anchor { return false }
+      since = piece
+    }
+
     level = @refilled(piece, level - setting.size)
   }
 

@@ -46,16 +46,46 @@ pub spec fn level_at(menu: Menu, picks: [Size], i: Int) -> Int {
   min(left + menu.refills[i - 1], menu.capacity)
 }
 
+// Piece i differs in quality from the one before, whether or not it's a cut.
+pub spec fn differs(menu: Menu, picks: [Size], i: Int) -> Bool {
+  i > 0 and quality_at(menu, picks, i) != quality_at(menu, picks, i - 1)
+}
+
+// The piece that the quality of the first `count` pieces' last goes back to.
+pub spec fn steady_since(menu: Menu, picks: [Size], count: Int) -> Int {
+  claim 0 <= result <= max(count - 1, 0)
+
+  if count <= 1 { return 0 }
+  if differs(menu, picks, count - 1) { count - 1 } else { steady_since(menu, picks, count - 1) }
+}
+
+pub spec fn max_jump_at(menu: Menu, i: Int) -> Int {
+  if 0 <= i < menu.piece_count() { menu.seam(i).max_jump } else { 0 }
+}
+
+pub spec fn anchor_at(menu: Menu, i: Int) -> Int {
+  if 0 <= i < menu.piece_count() { menu.seam(i).anchor } else { -1 }
+}
+
 // The first `count` pieces have picks of their own, which keep to the jump limit.
 pub spec fn is_smooth(menu: Menu, picks: [Size], count: Int) -> Bool {
   (every i in 0..count { is_picked(menu, picks, i) }) and every i in 1..count {
-    (quality_at(menu, picks, i) - quality_at(menu, picks, i - 1)).abs() <= menu.max_jump
+    (quality_at(menu, picks, i) - quality_at(menu, picks, i - 1)).abs() <= max_jump_at(menu, i)
   }
 }
 
-// They keep to the buffer too.
+pub spec fn keeps_hold(menu: Menu, picks: [Size], i: Int) -> Bool {
+  if differs(menu, picks, i) { steady_since(menu, picks, i) <= anchor_at(menu, i) }
+}
+
+// They keep the hold too.
+pub spec fn is_steady(menu: Menu, picks: [Size], count: Int) -> Bool {
+  is_smooth(menu, picks, count) and every i in 0..count { keeps_hold(menu, picks, i) }
+}
+
+// And they keep to the buffer.
 pub spec fn plays(menu: Menu, picks: [Size], count: Int) -> Bool {
-  is_smooth(menu, picks, count)
+  is_steady(menu, picks, count)
     and every i in 0..count { size_at(menu, picks, i) <= level_at(menu, picks, i) }
 }
 
@@ -70,6 +100,8 @@ pub spec fn is_deserved(menu: Menu, reason: PlanError) -> Bool {
   match reason {
     :jump_unavoidable(i) => i < count
       and every picks: List<Size> { not is_smooth(menu, picks, i + 1) }
+    :hold_unavoidable(i) => i < count
+      and every picks: List<Size> { not is_steady(menu, picks, i + 1) }
     :starvation_unavoidable(i) => i < count
       and every picks: List<Size> { not plays(menu, picks, i + 1) }
     :budget_too_small(needed) => needed > menu.budget and every picks: List<Size> {
@@ -118,6 +150,7 @@ pub proof fn rules_agree(
       }
     or not plays(menu, picks, count)
   claim is_smooth(menu, picks, count) == refusal.is_smooth(pieces, limits, choices, count)
+  claim is_steady(menu, picks, count) == refusal.is_steady(pieces, limits, choices, count)
   claim plays(menu, picks, count) == refusal.plays(pieces, limits, choices, count)
 
   if count > 0 {
@@ -149,13 +182,16 @@ pub proof fn refusals_agree(menu: Menu, pieces: [Piece], limits: Limits, reason:
   claim refusal.is_deserved(pieces, limits, reason)
 
   count = match reason {
-    :jump_unavoidable(i) | :starvation_unavoidable(i) => i + 1
+    :jump_unavoidable(i) | :hold_unavoidable(i) | :starvation_unavoidable(i) => i + 1
     else => pieces.size
   }
 
   prove every choices: List<Size> {
     if refusal.is_smooth(pieces, limits, choices, count) {
       reason is not :jump_unavoidable(_)
+        and (if refusal.is_steady(pieces, limits, choices, count) {
+          reason is not :hold_unavoidable(_)
+        })
         and if refusal.plays(pieces, limits, choices, count) {
           reason is :budget_too_small(needed) and rules.total_size(pieces, choices, count) >= needed
         }

@@ -7,6 +7,7 @@
 part proofs/reach
 
 import ../rate_allocator { PlanError }
+import ./bridges
 import ./front { State, covers, is_step, keeps_the_best }
 import ./menu { Menu, Window, is_laid_out }
 import ./picks as model {
@@ -111,7 +112,7 @@ fn explore(menu: Menu, width: Size) -> (Reach, Bool) fails PlanError {
     first_state = reach.states.size
     if not reach.add_piece(menu, piece, width, edit entering) { is_complete = false }
     if reach.states.size == first_state {
-      if first_unbridged_piece(menu) is some(unbridged) { fail :jump_unavoidable(unbridged) }
+      if bridges.refusal_of(menu) is some(reason) { fail reason }
       prove every picks: List<Size> {
         if plays(menu, picks, piece + 1) { false }
       } by {
@@ -229,26 +230,6 @@ fn Reach.add_pick(edit self, entering: [State], size: Size) {
 
   front.take_out(entering, size, edit @states)
   @starts.push(@states.size)
-}
-
-// The first piece that the jump limit alone cuts off from the start.
-fn first_unbridged_piece(menu: Menu) -> Size? {
-  require menu.piece_count() > 0
-  claim if result is some(piece) { is_deserved(menu, :jump_unavoidable(piece)) }
-
-  var reached = copy menu.offers(0)
-  for piece in 1..menu.piece_count() {
-    invariant every picks: List<Size> {
-      if is_smooth(menu, picks, piece) {
-        any last in reached { last.quality == quality_at(menu, picks, piece - 1) }
-      }
-    }
-
-    reached = menu.offers(piece).filter(next => reached.any(last => menu.can_follow(last, next)))
-    if reached.is_empty() { return piece }
-  }
-
-  none
 }
 
 // Whether some start that keeps to the buffer and the jump limit ends in this pick.
