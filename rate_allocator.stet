@@ -48,6 +48,8 @@ pub table Constraint | description: Str {
   buffer             | "a better setting would empty the buffer"
   jump               | "a better setting would be too far from a neighbor"
   raised_by_jump     | "a cheaper setting would be too far from a neighbor"
+  hold               | "a better setting would break the hold"
+  raised_by_hold     | "a cheaper setting would break the hold"
 }
 
 pub data Plan {

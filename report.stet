@@ -4,7 +4,8 @@
 import parallel
 import ./rate_allocator { Buffer, Constraint, Limits, Piece, Plan, Setting }
 import ./rules {
-  Player, arrived, is_offered, keeps_buffer, keeps_jump, level_before, quality, size, total_size,
+  Player, arrived, continues_scene, is_offered, keeps_buffer, keeps_hold, keeps_jump, level_before,
+  quality, size, total_size,
 }
 
 pub spec fn is_true(pieces: [Piece], limits: Limits, plan: Plan) -> Bool {
@@ -64,6 +65,8 @@ pub spec fn rules_out(
     :buffer => is_better and starves(pieces, limits, changed)
     :jump => is_better and lurches(pieces, limits, changed)
     :raised_by_jump => wanted.size < current.size and lurches(pieces, limits, changed)
+    :hold => is_better and flickers(pieces, limits, changed)
+    :raised_by_hold => wanted.size < current.size and flickers(pieces, limits, changed)
   }
 }
 
@@ -73,6 +76,10 @@ spec fn starves(pieces: [Piece], limits: Limits, choices: [Size]) -> Bool {
 
 spec fn lurches(pieces: [Piece], limits: Limits, choices: [Size]) -> Bool {
   any i in 0..pieces.size { not keeps_jump(pieces, limits, choices, i) }
+}
+
+pub spec fn flickers(pieces: [Piece], limits: Limits, choices: [Size]) -> Bool {
+  any i in 0..pieces.size { not keeps_hold(pieces, limits, choices, i) }
 }
 
 // The buffer has to hold more than this before piece i, for the rest of the recording to play.
@@ -85,7 +92,7 @@ pub spec fn needed(pieces: [Piece], buffer: Buffer, choices: [Size], i: Int) -> 
     + max(needed(pieces, buffer, choices, i + 1) - arrived(pieces, buffer, i), 0)
 }
 
-// Whether a quality is too far from either of piece i's neighbors.
+// Whether a quality is too far from either of piece i's neighbors in its scene.
 pub spec fn is_too_far(
   pieces: [Piece],
   limits: Limits,
@@ -94,11 +101,13 @@ pub spec fn is_too_far(
   level: Int,
 ) -> Bool {
   limits.max_jump is some(max_jump)
-    and ((i > 0 and (level - quality(pieces, choices, i - 1)).abs() > max_jump)
-      or (i + 1 < pieces.size and (level - quality(pieces, choices, i + 1)).abs() > max_jump))
+    and ((continues_scene(pieces, i) and (level - quality(pieces, choices, i - 1)).abs() > max_jump)
+      or (continues_scene(pieces, i + 1)
+        and (level - quality(pieces, choices, i + 1)).abs() > max_jump))
 }
 
-// How to tell that a limit rules a setting out, without replaying the recording.
+// How to tell that a limit other than the hold rules a setting out, without replaying the
+// recording.
 pub spec fn is_in_the_way(
   pieces: [Piece],
   limits: Limits,
@@ -111,7 +120,7 @@ pub spec fn is_in_the_way(
   current = pieces[i].settings[choices[i]]
   (is_better, extra) = (wanted.error < current.error, wanted.size - current.size)
   match constraint {
-    :pinned | :nothing_better => false
+    :pinned | :nothing_better | :hold | :raised_by_hold => false
     :budget => is_better and total_size(pieces, choices, pieces.size) + extra > limits.budget
     :buffer => is_better
       and limits.buffer is some(buffer)
@@ -158,7 +167,7 @@ proof fn too_little_starves(
   }
 }
 
-// Checks all of a plan, on two cores.
+// Checks all of a plan, on two cores. It passes none that blames the hold, as lanes/ never does.
 pub fn is_sound(pieces: [Piece], limits: Limits, plan: Plan) -> Bool {
   claim if result {
     rules.all_hold(pieces, limits, plan.choices) and is_true(pieces, limits, plan)
@@ -258,7 +267,7 @@ inline fn check_piece(pieces: [Piece], limits: Limits, plan: Plan, i: Size) -> S
   }
 
   blocked = try match constraint {
-    :pinned | :nothing_better => none
+    :pinned | :nothing_better | :hold | :raised_by_hold => none
     :budget => settings.find_last_where(other => {
       other.error < current.error and other.size - current.size > limits.budget - plan.total_size
     })
@@ -304,6 +313,7 @@ fn would_lurch(pieces: [Piece], limits: Limits, choices: [Size], i: Size, other:
   max_jump = limits.max_jump else return false
   for at in [i - 1, i + 1] {
     if pieces.get(at) is some(piece)
+        and not pieces[max(at, i)].cut
         and piece.settings.get(choices[at]) is some(neighbor)
         and (Int(other.quality) - neighbor.quality).abs() > max_jump {
       return true

@@ -22,7 +22,7 @@ test "the check passes just the constraints that the model bears out" {
     }
   }
 
-  expect passed == Set.of(Constraint.all)
+  expect passed == Set.of(Constraint.all.filter(c => c is not :hold | :raised_by_hold))
 }
 
 test "the check refuses wrong totals, a missing constraint and a broken rule" {

@@ -26,12 +26,7 @@ test "a menu allows just the choices that the model does" {
     problem = in_scenes(small_problem(edit rng), edit rng, 5, 0.25)
     menu = Menu(problem.pieces, problem.limits)
     for choices in problem.all_choices(problem.pieces.size) {
-      chosen = problem.chosen(choices)
-      picks: List<Size> = List.filled_by(chosen.size, i => {
-        Size(menu.starts[i] + (menu.offers(i).find(chosen[i]) else panic("it's offered")))
-      })
-
-      expect menu.allows(picks) == problem.is_valid(choices)
+      expect menu.allows(problem.picks(menu, choices)) == problem.is_valid(choices)
     }
   }
 }

@@ -9,7 +9,8 @@ import ../rules
 import ./bargains
 import ./menu { Level, Menu, is_laid_out }
 import ./picks as model {
-  agree, agree_at, is_offer, is_picked, is_smooth, is_valid, level_at, size_at, spent_on,
+  agree, agree_at, anchor_at, differs, is_offer, is_picked, is_smooth, is_valid, level_at,
+  max_jump_at, quality_at, size_at, spent_on, steady_since,
 }
 import ./price
 
@@ -26,10 +27,15 @@ pub type Draft {
   // goes.
   levels: List<Level>,
   reserves: List<Size>,
+
+  // The same for the hold: the piece that the quality before each one goes back to, and the anchor
+  // of the first change beyond the next one.
+  sinces: List<Size>,
+  anchors: List<Int>,
 }
 
 // The limits that would be broken if one piece changed its setting.
-pub data Obstacles { budget: Bool, buffer: Bool, jump: Bool }
+pub data Obstacles { budget: Bool, buffer: Bool, jump: Bool, hold: Bool }
 
 pub fn Draft.new(menu: Menu, take picks: List<Size>) -> Draft {
   proved require is_valid(menu, picks)
@@ -39,6 +45,8 @@ pub fn Draft.new(menu: Menu, take picks: List<Size>) -> Draft {
     bytes_left: menu.budget - menu.size_of(picks),
     levels: List.filled(picks.size, menu.initial),
     reserves: List.filled(picks.size, 0),
+    sinces: List.filled(picks.size, 0),
+    anchors: List.filled(picks.size, picks.size),
     picks,
   }
 }
@@ -90,7 +98,8 @@ fn Draft.sweep(edit self, menu: Menu, rungs: [Int], share: F64?) -> Bool {
       @change(menu, piece, pick)
       has_changed = true
 
-      // Step back, since this piece may have been holding its neighbor to the jump limit.
+      // Step back, since this piece may have been holding its neighbor to the jump limit or the
+      // hold.
       if piece > 0 {
         @step_back(menu, piece)
         piece -= 1
@@ -127,6 +136,8 @@ fn Draft.mend_reserves(edit self, menu: Menu) {
 inline fn Draft.mend_reserve_before(edit self, menu: Menu, piece: Size) {
   needed = @reserves[piece] + menu.settings[@picks[piece]].size
   @reserves[piece - 1] = menu.reserve_for(piece - 1, needed)
+  is_change = @differs_from(menu, piece + 1, menu.settings[@picks[piece]])
+  @anchors[piece - 1] = if is_change { menu.seam(piece + 1).anchor } else { @anchors[piece] }
 }
 
 fn Draft.step_back(edit self, menu: Menu, piece: Size) {
@@ -144,7 +155,13 @@ fn Draft.step_on(edit self, menu: Menu, piece: Size) {
   }
 
   if piece + 1 < @picks.size {
-    @levels[piece + 1] = menu.refilled(piece, @levels[piece] - menu.settings[@picks[piece]].size)
+    setting = menu.settings[@picks[piece]]
+    @levels[piece + 1] = menu.refilled(piece, @levels[piece] - setting.size)
+    @sinces[piece + 1] = if @differs_from(menu, piece - 1, setting) {
+      piece
+    } else {
+      @sinces[piece]
+    }
   }
 }
 
@@ -189,7 +206,7 @@ fn Draft.best_change(self, menu: Menu, piece: Size, threshold: F64) -> Size? {
     other = menu.settings[pick]
     if not is_better(other, current) { continue }
     blocked = @obstacles(menu, piece, other)
-    if blocked.budget or blocked.buffer or blocked.jump { continue }
+    if blocked.budget or blocked.buffer or blocked.jump or blocked.hold { continue }
 
     saving = bargains.saving_per_byte(current, other)
     if saving > best_saving { (best, best_saving) = (pick, saving) }
@@ -203,12 +220,38 @@ pub fn Draft.obstacles(self, menu: Menu, piece: Size, other: Setting) -> Obstacl
   claim result.budget == @overspends(menu, piece, other)
   claim result.buffer == @starves(piece, other)
   claim result.jump == @lurches(menu, piece, other)
+  claim result.hold == @flickers(menu, piece, other)
   claim never panics
 
   Obstacles {
     budget: other.size - menu.settings[@picks[piece]].size > @bytes_left,
     buffer: @levels[piece] - other.size < @reserves[piece],
-    jump: (piece > 0 and not menu.can_follow(menu.settings[@picks[piece - 1]], other))
-      or (piece + 1 < @picks.size and not menu.can_follow(other, menu.settings[@picks[piece + 1]])),
+    jump: (piece > 0
+        and not menu.seam(piece).spans(menu.settings[@picks[piece - 1]].quality, other.quality))
+      or (piece + 1 < @picks.size
+        and not menu.seam(piece + 1)
+          .spans(other.quality, menu.settings[@picks[piece + 1]].quality)),
+    hold: @breaks_hold(menu, piece, other),
   }
+}
+
+// Whether a change would come too soon at this piece, at the next one, or at the first after that.
+inline fn Draft.breaks_hold(self, menu: Menu, piece: Size, other: Setting) -> Bool {
+  var since = @sinces[piece]
+  if @differs_from(menu, piece - 1, other) {
+    if since > menu.seam(piece).anchor { return true }
+    since = piece
+  }
+
+  if @differs_from(menu, piece + 1, other) {
+    if since > menu.seam(piece + 1).anchor { return true }
+    since = piece + 1
+  }
+
+  since > @anchors[piece]
+}
+
+// Whether there's such a piece, and it has another quality.
+inline fn Draft.differs_from(self, menu: Menu, piece: Int, other: Setting) -> Bool {
+  @picks.get(piece) is some(pick) and menu.settings[pick].quality != other.quality
 }

@@ -34,6 +34,8 @@ spec fn rules_out(
     :buffer => other.error < current.error and draft.starves(piece, other)
     :jump => other.error < current.error and draft.lurches(menu, piece, other)
     :raised_by_jump => other.size < current.size and draft.lurches(menu, piece, other)
+    :hold => other.error < current.error and draft.flickers(menu, piece, other)
+    :raised_by_hold => other.size < current.size and draft.flickers(menu, piece, other)
   }
 }
 
@@ -48,19 +50,25 @@ pub fn constraint_on(menu: Menu, draft: Draft, piece: Size, price: F64) -> Const
 
   favorite = offers.min_by(offer => F64(offer.error) + price * F64(offer.size))
     else panic("every piece has a setting")
-  if favorite.size < current.size and draft.obstacles(menu, piece, favorite).jump {
-    return :raised_by_jump
+  if favorite.size < current.size {
+    in_the_way = draft.obstacles(menu, piece, favorite)
+    if in_the_way.jump { return :raised_by_jump }
+    if in_the_way.hold { return :raised_by_hold }
   }
 
   wanted = best_bargain(offers, current) else return :nothing_better
   blocked = draft.obstacles(menu, piece, wanted)
 
   // Several limits may be in the way. Once the budget is spent it blocks everything, so it comes
-  // late. The jump limit only comes first if the bytes would have been found for the change.
-  if blocked.jump and bargains.saving_per_byte(current, wanted) > price { return :jump }
+  // late. The jump limit and the hold only come first if the bytes would have been found.
+  if (blocked.jump or blocked.hold) and bargains.saving_per_byte(current, wanted) > price {
+    return if blocked.jump { :jump } else { :hold }
+  }
+
   if blocked.buffer { return :buffer }
   if blocked.budget { return :budget }
   if blocked.jump { return :jump }
+  if blocked.hold { return :hold }
   panic("the top-up missed a change")
 }
 

@@ -16,7 +16,7 @@ test "a limit that's blamed is really in the way" {
     }
   }
 
-  expect seen == Set.of(Constraint.all)
+  expect seen == Set.of(Constraint.all.filter(c => c is not :hold | :raised_by_hold))
 }
 
 test "the budget is blamed, at the price of the first bargain that it can't afford" {

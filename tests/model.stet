@@ -2,6 +2,7 @@
 
 import random { Rng }
 import rate_allocator { Buffer, Constraint, Limits, Piece, PlanError, Setting }
+import ../planner/menu { Menu }
 
 pub data Problem { pieces: List<Piece>, limits: Limits }
 
@@ -124,6 +125,14 @@ pub fn Problem.alternatives(self, choices: [Size], i: Size) -> List<List<Size>> 
   })
 }
 
+// The menu's picks for some choices that keep the pins.
+pub fn Problem.picks(self, menu: Menu, choices: [Size]) -> List<Size> {
+  chosen = @chosen(choices)
+  List.filled_by(chosen.size, i => {
+    Size(menu.starts[i] + (menu.offers(i).find(chosen[i]) else panic("it's offered")))
+  })
+}
+
 // Whether a constraint is true of piece i.
 pub fn Problem.bears_out(self, choices: [Size], i: Size, constraint: Constraint) -> Bool {
   if @pieces[i].pin is not none { return constraint == :pinned }
@@ -136,6 +145,9 @@ pub fn Problem.bears_out(self, choices: [Size], i: Size, constraint: Constraint)
     :jump => better.any(other => @lurches(other))
     :raised_by_jump =>
       @alternatives(choices, i).any(other => @size(other) < @size(choices) and @lurches(other))
+    :hold => better.any(other => @flickers(other))
+    :raised_by_hold =>
+      @alternatives(choices, i).any(other => @size(other) < @size(choices) and @flickers(other))
   }
 }
 

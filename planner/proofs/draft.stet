@@ -67,13 +67,28 @@ pub spec fn Draft.starves(self, piece: Int, other: Setting) -> Bool {
 }
 
 pub spec fn Draft.lurches(self, menu: Menu, piece: Int, other: Setting) -> Bool {
-  (piece > 0 and (model.quality_at(menu, @picks, piece - 1) - other.quality).abs() > menu.max_jump)
+  (piece > 0
+      and (quality_at(menu, @picks, piece - 1) - other.quality).abs() > max_jump_at(menu, piece))
     or (piece + 1 < @picks.size
-      and (model.quality_at(menu, @picks, piece + 1) - other.quality).abs() > menu.max_jump)
+      and (quality_at(menu, @picks, piece + 1) - other.quality).abs()
+        > max_jump_at(menu, piece + 1))
+}
+
+pub spec fn Draft.flickers(self, menu: Menu, piece: Int, other: Setting) -> Bool {
+  if not (0 <= piece < min(@sinces.size, @anchors.size)) { return false }
+  starts = piece > 0 and quality_at(menu, @picks, piece - 1) != other.quality
+  ends = piece + 1 < @picks.size and quality_at(menu, @picks, piece + 1) != other.quality
+  since = if starts { piece } else { @sinces[piece] }
+  (starts and @sinces[piece] > anchor_at(menu, piece))
+    or (ends and since > anchor_at(menu, piece + 1))
+    or (if ends { piece + 1 } else { since }) > @anchors[piece]
 }
 
 pub spec fn Draft.blocks(self, menu: Menu, piece: Int, other: Setting) -> Bool {
-  @overspends(menu, piece, other) or @starves(piece, other) or @lurches(menu, piece, other)
+  @overspends(menu, piece, other)
+    or @starves(piece, other)
+    or @lurches(menu, piece, other)
+    or @flickers(menu, piece, other)
 }
 
 // Every change lowers this, so a top-up comes to an end.
