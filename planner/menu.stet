@@ -200,6 +200,13 @@ pub fn Menu.piece_count(self) -> Size { @refills.size }
 
 pub fn Menu.offers(self, piece: Size) -> [Setting] { @settings[@starts[piece]..@starts[piece + 1]] }
 
+// The qualities that a piece offers, each once, lowest first.
+pub fn Menu.qualities(self, piece: Size) -> List<i32> {
+  var qualities = @offers(piece).map(offer => offer.quality)
+  qualities.dedup()
+  qualities
+}
+
 pub fn Menu.is_plain(self) -> Bool { @seams.is_empty() }
 
 // Where a piece meets the one before it.
