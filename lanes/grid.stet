@@ -87,10 +87,12 @@ data Reading { tile: Tile, ticks: [Size; lanes], is_in_order: Bool }
 
 data DoesNotFit {}
 
-// Returns none if the pieces don't share a short ladder, a number is too large for a lane, or the
-// input is malformed.
+// Returns none if the pieces don't share a short ladder, a number is too large for a lane, there's
+// a hold or a cut that lifts a limit, or the input is malformed.
 pub fn Grid.of(pieces: [Piece], limits: Limits, height: Size) -> Grid? {
   require height.is_power_of_two(), 0 < height <= largest
+
+  if (limits.min_hold else 0) > 0 { return none }
 
   // Having no buffer is like having one that holds any piece, and refills at once.
   buffer = limits.buffer else Buffer { capacity: largest, initial: largest, bytes_per_second: 0 }
@@ -104,7 +106,15 @@ pub fn Grid.of(pieces: [Piece], limits: Limits, height: Size) -> Grid? {
   count = pieces.size.ceil_div(lanes * height)
   blanks = count * lanes * height - pieces.size
   var readings = parallel.filled_by(count, tile => {
-    read_tile(pieces, qualities, tile * height - blanks, count * height, height, size_limit)
+    read_tile(
+      pieces,
+      qualities,
+      tile * height - blanks,
+      count * height,
+      height,
+      size_limit,
+      limits.max_jump is not none,
+    )
   }) catch _ {
     return none
   }
@@ -162,6 +172,7 @@ fn read_tile(
   lane_length: Size,
   height: Size,
   size_limit: Int,
+  has_jump_limit: Bool,
 ) -> Reading fails DoesNotFit {
   proved require size_limit <= largest
 
@@ -183,6 +194,7 @@ fn read_tile(
 
       piece = pieces[index]
       if piece.duration >= largest { fail DoesNotFit {} }
+      if piece.cut and has_jump_limit and index > 0 { fail DoesNotFit {} }
       durations[row][lane] = i32(piece.duration)
       ticks[lane] += piece.duration
 

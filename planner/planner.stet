@@ -8,11 +8,13 @@ import ./bargains
 import ./blend { Route, Stop }
 import ./draft { Draft }
 import ./explain
+import ./legs { legs_of }
 import ./menu { Menu }
 import ./picks as model
 import ./price
 import ./reach { Reach }
 import ./repair { Prices }
+import ./smallest { smallest_plan }
 import ./trellis { Trellis }
 
 pub fn plan(pieces: [Piece], limits: Limits) -> Plan fails PlanError {
@@ -117,6 +119,8 @@ fn solve(pieces: [Piece], limits: Limits, menu: Menu) -> (Draft, Prices) fails P
 
   claim never panics except [bargains.saving_was_rounded_away]
 
+  if not menu.is_plain() { return solve_in_scenes(menu) }
+
   reach = Reach(menu)
   allocation = bargains.allocate(menu)
   if bargains.is_final(allocation.rung, limits) and menu.allows(allocation.picks) {
@@ -136,6 +140,21 @@ fn solve(pieces: [Piece], limits: Limits, menu: Menu) -> (Draft, Prices) fails P
   trellis.fill(menu, reach, List.filled(menu.piece_count(), 0))
   greedy = topped_up(menu, reach.walk(menu, trellis.costs), prices)
   (if menu.error_of(greedy.picks) < menu.error_of(priced.picks) { greedy } else { priced }, prices)
+}
+
+// The stages for a menu with a hold or cuts.
+fn solve_in_scenes(menu: Menu) -> (Draft, Prices) fails PlanError {
+  claim if fails reason { model.is_deserved(menu, reason) }
+  claim if succeeds {
+    result.0.is_topped_up(menu) and result.1.fit(menu, price.top_rung)
+  }
+
+  claim never panics except [bargains.saving_was_rounded_away]
+
+  legs = legs_of(menu)
+  picks = smallest_plan(menu, legs)
+  prices = Prices.uniform(bargains.allocate(menu).rung, menu.piece_count())
+  (topped_up(menu, picks, prices), prices)
 }
 
 // `wanted` is the size that each piece would take at a price one rung lower.

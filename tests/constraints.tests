@@ -1,13 +1,14 @@
 import random
 import rate_allocator { Buffer, Constraint, Limits, plan }
-import ./model { piece, small_problem }
+import ./model { in_scenes, piece, small_problem }
 
 const halving: List<(Size, F32)> = [(10, 160), (20, 80), (30, 40), (40, 20), (50, 10)]
 
 test "a limit that's blamed is really in the way" {
   var rng = random.new(4), seen = Set<Constraint>()
-  for _ in 0..3000 {
-    problem = small_problem(edit rng)
+  for round in 0..6000 {
+    var problem = small_problem(edit rng)
+    if round >= 3000 { problem = in_scenes(problem, edit rng, 4, 0.25) }
     found = plan(problem.pieces, problem.limits) catch _ { continue }
     expect found.constraints.size == problem.pieces.size
     for i, constraint in found.constraints {
@@ -16,7 +17,7 @@ test "a limit that's blamed is really in the way" {
     }
   }
 
-  expect seen == Set.of(Constraint.all.filter(c => c is not :hold | :raised_by_hold))
+  expect seen == Set.of(Constraint.all)
 }
 
 test "the budget is blamed, at the price of the first bargain that it can't afford" {

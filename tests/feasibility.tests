@@ -1,7 +1,7 @@
 import random
 import rate_allocator { Buffer, Limits, Piece, PlanError, Setting, plan }
 import ../bench/shapes { forks }
-import ./model { Problem, piece, small_problem }
+import ./model { Problem, in_scenes, piece, small_problem }
 
 // The refusal that a problem deserves, found by trying every choice.
 fn expected_refusal(problem: Problem) -> PlanError? {
@@ -10,10 +10,16 @@ fn expected_refusal(problem: Problem) -> PlanError? {
     if problem.all_choices(i + 1).all(c => problem.lurches(c)) { return :jump_unavoidable(i) }
   }
 
+  for i in 0..count {
+    if problem.all_choices(i + 1).all(c => problem.lurches(c) or problem.flickers(c)) {
+      return :hold_unavoidable(i)
+    }
+  }
+
   var sizes: List<Int> = [0]
   for i in 0..count {
-    playable =
-      problem.all_choices(i + 1).filter(c => not problem.lurches(c) and not problem.starves(c))
+    playable = problem.all_choices(i + 1)
+      .filter(c => not (problem.lurches(c) or problem.flickers(c) or problem.starves(c)))
     if playable.is_empty() { return :starvation_unavoidable(i) }
     sizes = playable.map(c => problem.size(c))
   }
@@ -40,6 +46,25 @@ test "there's a valid plan whenever one exists, and otherwise the exact reason" 
   expect 1000 < planned < 2500
 }
 
+test "so there is with a hold and cuts" {
+  var rng = random.new(25), planned = 0
+  for _ in 0..4000 {
+    problem = in_scenes(small_problem(edit rng), edit rng, 4, 0.25)
+    expect problem.refusal() == expected_refusal(problem)
+    found = plan(problem.pieces, problem.limits) catch refusal {
+      expect problem.refusal() == refusal
+      continue
+    }
+
+    expect problem.is_valid(found.choices)
+    expect found.total_size == problem.size(found.choices)
+    expect found.total_error == problem.error(found.choices)
+    planned += 1
+  }
+
+  expect 1000 < planned < 3000
+}
+
 test "the model for long problems refuses just as trying every choice does" {
   var rng = random.new(11)
   for _ in 0..1500 {
@@ -56,6 +81,7 @@ const extreme_qualities: List<i32> = [i32.min_value(), 0, 1, i32.max_value()]
 fn one_of<T: Copy>(edit rng: random.Rng, items: [T]) -> T { items[rng.below(items.size)] }
 
 test "numbers at the ends of their ranges are planned or refused like any others" {
+  has_scenes = each(false, true)
   var rng = random.new(5), planned = 0
   for _ in 0..3000 {
     var pieces = List<Piece>()
@@ -66,7 +92,8 @@ test "numbers at the ends of their ranges are planned or refused like any others
         error: one_of(edit rng, extreme_errors),
       })
 
-      pieces.push(Piece { duration: one_of(edit rng, extreme_counts), settings })
+      cut = has_scenes and rng.chance(0.3)
+      pieces.push(Piece { duration: one_of(edit rng, extreme_counts), settings, cut })
     }
 
     capacity = one_of(edit rng, extreme_counts)
@@ -81,6 +108,7 @@ test "numbers at the ends of their ranges are planned or refused like any others
       budget: one_of(edit rng, extreme_counts),
       buffer,
       max_jump: one_of(edit rng, extreme_counts),
+      min_hold: if has_scenes { one_of(edit rng, extreme_counts) } else { none },
     }
 
     problem = Problem { pieces, limits }
@@ -162,7 +190,9 @@ test "the least budget is exact when there are many ways to trade bytes for buff
   needed = 9 * count * (count + 1) / 2 - bursts + last_size
 
   buffer = Buffer { capacity: 1000, initial: 1000, bytes_per_second: 1000 }
-  limits = Limits { budget: needed, buffer, max_jump: 1 }
+
+  // A hold of one tick rules nothing out, but takes the search that a longer one would.
+  limits = Limits { budget: needed, buffer, max_jump: 1, min_hold: each(0, 1) }
   expect plan(pieces, limits).total_size == needed
   expect plan(pieces, Limits { ..limits, budget: needed - 1 }) fails :budget_too_small(needed)
 }

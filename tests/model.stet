@@ -151,13 +151,16 @@ pub fn Problem.bears_out(self, choices: [Size], i: Size, constraint: Constraint)
   }
 }
 
-// All that matters about a way to start: its last quality, the buffer's level and the bytes spent.
-data Start { quality: Int?, level: i128, spent: Int }
+// All that matters about a way to start: its last quality, how much of a hold that has lasted, the
+// buffer's level and the bytes spent.
+data Start { quality: Int?, lasted: Int, level: i128, spent: Int }
 
 // The refusal that a well-formed problem deserves. It suits one that's too long for `all_choices`.
 pub fn Problem.refusal(self) -> PlanError? {
-  if @least_size(none) is :stuck_at(i) { return :jump_unavoidable(i) }
-  match @least_size(@limits.buffer) {
+  min_hold = @limits.min_hold else 0
+  if @least_size(0, none) is :stuck_at(i) { return :jump_unavoidable(i) }
+  if min_hold > 0 and @least_size(min_hold, none) is :stuck_at(i) { return :hold_unavoidable(i) }
+  match @least_size(min_hold, @limits.buffer) {
     :stuck_at(i) => :starvation_unavoidable(i)
     :bytes(needed) => if needed > @limits.budget { :budget_too_small(needed) } else { none }
   }
@@ -166,24 +169,37 @@ pub fn Problem.refusal(self) -> PlanError? {
 type Outcome = bytes(Size) | stuck_at(Size)
 
 // Extends every start by every setting, and only drops one if another is as good on all counts.
-fn Problem.least_size(self, buffer: Buffer?) -> Outcome {
-  var starts: List<Start> = [Start { quality: none, level: buffer?.initial else 0, spent: 0 }]
+fn Problem.least_size(self, min_hold: Size, buffer: Buffer?) -> Outcome {
+  var starts: List<Start> = [
+    Start { quality: none, lasted: 0, level: buffer?.initial else 0, spent: 0 },
+  ]
   var now = i128(0), sent = i128(0)
   for i, piece in @pieces {
     now += piece.duration
     total = buffer.map(link => now * link.bytes_per_second / link.ticks_per_second) else 0
 
+    may_change = @remains(i, min_hold)
     var longer = List<Start>()
     for choice, setting in piece.settings {
       if (piece.pin else choice) != choice { continue }
       for start in starts {
-        jump = ((start.quality else setting.quality) - setting.quality).abs()
+        jump = if piece.cut {
+          0
+        } else {
+          ((start.quality else setting.quality) - setting.quality).abs()
+        }
+
         if jump > (@limits.max_jump else jump) { continue }
+        if jump > 0 and (start.lasted < min_hold or not may_change) { continue }
         if buffer is not none and start.level <= setting.size { continue }
 
         level = buffer.map(link => min(start.level - setting.size + total - sent, link.capacity))
         next = Start {
           quality: setting.quality,
+          lasted: min(
+            (if piece.cut or jump > 0 { 0 } else { start.lasted }) + piece.duration,
+            min_hold,
+          ),
           level: level else 0,
           spent: start.spent + setting.size,
         }
@@ -202,7 +218,10 @@ fn Problem.least_size(self, buffer: Buffer?) -> Outcome {
 }
 
 fn Start.is_as_good_as(self, other: Start) -> Bool {
-  @quality == other.quality and @level >= other.level and @spent <= other.spent
+  @quality == other.quality
+    and @lasted >= other.lasted
+    and @level >= other.level
+    and @spent <= other.spent
 }
 
 // Up to six pieces, whose settings are in no order, with ties, gaps, and sizes and errors that have
