@@ -6,7 +6,8 @@ import ../rate_allocator { Setting }
 import ./menu { Menu }
 import ./span { Span }
 
-pub data Leg { quality: i32, span: Span, error: F64 }
+// `last` is the pick of its last piece.
+pub data Leg { quality: i32, last: Size, span: Span, error: F64 }
 
 // Of a piece's picks of this quality, the best buy at a price, or without one, the smallest.
 pub fn pick_of(menu: Menu, piece: Size, quality: i32, price: F64? = none) -> Size? {
@@ -34,7 +35,7 @@ fn is_preferred(a: Setting, b: Setting, price: F64?) -> Bool {
 pub fn Leg.of(menu: Menu, piece: Size, pick: Size) -> Leg {
   setting = menu.settings[pick]
   span = Span.of(setting.size, menu.refills[piece], menu.capacity)
-  Leg { quality: setting.quality, span, error: F64(setting.error) }
+  Leg { quality: setting.quality, last: pick, span, error: F64(setting.error) }
 }
 
 pub fn step_at(menu: Menu, piece: Size, quality: i32, price: F64? = none) -> Leg? {
@@ -45,7 +46,7 @@ pub fn step_at(menu: Menu, piece: Size, quality: i32, price: F64? = none) -> Leg
 
 inline fn join(first: Leg?, second: Leg?) -> Leg? {
   (a, b) = (try first, try second)
-  Leg { quality: a.quality, span: try a.span.then(b.span), error: a.error + b.error }
+  Leg { quality: a.quality, last: b.last, span: try a.span.then(b.span), error: a.error + b.error }
 }
 
 // For each piece, the legs that end at its seam and could play, in order of quality.

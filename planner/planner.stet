@@ -8,6 +8,7 @@ import ./bargains
 import ./blend { Route, Stop }
 import ./draft { Draft }
 import ./explain
+import ./haggle { Effort }
 import ./legs { legs_of }
 import ./menu { Menu }
 import ./picks as model
@@ -119,7 +120,9 @@ fn solve(pieces: [Piece], limits: Limits, menu: Menu) -> (Draft, Prices) fails P
 
   claim never panics except [bargains.saving_was_rounded_away]
 
-  if not menu.is_plain() { return solve_in_scenes(menu) }
+  if not menu.is_plain() {
+    return solve_in_scenes(menu, haggle.effort_for(menu, limits.buffer is not none))
+  }
 
   reach = Reach(menu)
   allocation = bargains.allocate(menu)
@@ -143,7 +146,7 @@ fn solve(pieces: [Piece], limits: Limits, menu: Menu) -> (Draft, Prices) fails P
 }
 
 // The stages for a menu with a hold or cuts.
-fn solve_in_scenes(menu: Menu) -> (Draft, Prices) fails PlanError {
+fn solve_in_scenes(menu: Menu, effort: Effort) -> (Draft, Prices) fails PlanError {
   claim if fails reason { model.is_deserved(menu, reason) }
   claim if succeeds {
     result.0.is_topped_up(menu) and result.1.fit(menu, price.top_rung)
@@ -152,9 +155,10 @@ fn solve_in_scenes(menu: Menu) -> (Draft, Prices) fails PlanError {
   claim never panics except [bargains.saving_was_rounded_away]
 
   legs = legs_of(menu)
-  picks = smallest_plan(menu, legs)
-  prices = Prices.uniform(bargains.allocate(menu).rung, menu.piece_count())
-  (topped_up(menu, picks, prices), prices)
+  smallest = smallest_plan(menu, legs)
+  deal = haggle.improve(menu, legs, smallest, bargains.allocate(menu).rung, effort)
+  prices = Prices.uniform(deal.rung, menu.piece_count())
+  (topped_up(menu, deal.picks, prices), prices)
 }
 
 // `wanted` is the size that each piece would take at a price one rung lower.
