@@ -64,3 +64,10 @@ pub fn held(take pieces: List<Piece>, seed: Int, length: Size) -> List<Piece> {
 
   pieces
 }
+
+// Cuts some pieces into scenes of about `length` of them.
+pub fn with_cuts(take pieces: List<Piece>, seed: Int, length: Size) -> List<Piece> {
+  var rng = random.new(seed)
+  for edit piece in pieces { piece.cut = rng.below(length) == 0 }
+  pieces
+}

@@ -12,12 +12,12 @@ pub data Effort { width: Width, most_rounds: Size }
 
 // The first keeps a million pieces of eight settings to several seconds. On a shorter recording
 // there's time for more, and fewer stretches to average out a poor one.
-pub const brisk = Effort { width: 8, most_rounds: 5 }
-pub const thorough = Effort { width: 16, most_rounds: 12 }
+const brisk = Effort { width: 8, most_rounds: 5 }
+const thorough = Effort { width: 16, most_rounds: 12 }
 
 // Without a buffer, a beam's other nodes only help to use up the last of the budget.
-pub fn effort_for(menu: Menu, has_buffer: Bool) -> Effort {
-  if menu.settings.size <= 1_000_000 { return thorough }
+pub fn effort_for(setting_count: Size, has_buffer: Bool) -> Effort {
+  if setting_count <= 1_000_000 { return thorough }
   if has_buffer { brisk } else { Effort { ..brisk, width: 2 } }
 }
 

@@ -121,7 +121,7 @@ fn solve(pieces: [Piece], limits: Limits, menu: Menu) -> (Draft, Prices) fails P
   claim never panics except [bargains.saving_was_rounded_away]
 
   if not menu.is_plain() {
-    return solve_in_scenes(menu, haggle.effort_for(menu, limits.buffer is not none))
+    return solve_in_scenes(menu, haggle.effort_for(menu.settings.size, limits.buffer is not none))
   }
 
   reach = Reach(menu)
