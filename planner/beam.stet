@@ -55,6 +55,23 @@ pub inline fn Beam.merge(edit self, others: [Node]) {
   swap(edit @nodes, edit @spare)
 }
 
+// The same as merging and then thinning to two nodes, for a beam that has no more than that.
+pub inline fn Beam.merge_ends(edit self, others: [Node]) {
+  var fullest = others.first() else return
+  var cheapest = others[others.size - 1]
+  if @nodes.size > 0 {
+    if comes_first(@nodes[0], fullest) { fullest = @nodes[0] }
+    last = @nodes[@nodes.size - 1]
+    if last.cost < cheapest.cost or (last.cost == cheapest.cost and comes_first(last, cheapest)) {
+      cheapest = last
+    }
+  }
+
+  @nodes.clear()
+  @nodes.push(fullest)
+  if cheapest.cost < fullest.cost { @nodes.push(cheapest) }
+}
+
 inline fn comes_first(a: Node, b: Node) -> Bool {
   a.state.level > b.state.level or (a.state.level == b.state.level and a.cost <= b.cost)
 }
@@ -67,11 +84,6 @@ pub fn Beam.thin(edit self, width: Size, expected: Level?) {
   claim terminates
 
   if @nodes.size <= width { return }
-  if width == 2 {
-    @nodes.remove_range(1, @nodes.size - 1)
-    return
-  }
-
   margin = 0.03 * F64(@nodes[0].state.level - @nodes[@nodes.size - 1].state.level)
 
   // worths[i] is that of node i + 1.

@@ -12,7 +12,7 @@ pub data Effort { width: Width, most_rounds: Size }
 
 // The first keeps a million pieces of eight settings to several seconds. On a shorter recording
 // there's time for more, and fewer stretches to average out a poor one.
-const brisk = Effort { width: 8, most_rounds: 5 }
+const brisk = Effort { width: 8, most_rounds: 4 }
 const thorough = Effort { width: 16, most_rounds: 12 }
 
 // Without a buffer, a beam's other nodes only help to use up the last of the budget.
@@ -82,7 +82,7 @@ pub fn improve(
     if courses.size == 1 {
       if bids.rung == 0 { deal.rung = 0 }
       if bids.rung == 0 and is_refined { break }
-      bids.lower()
+      bids.lower(round + 2 >= effort.most_rounds)
     } else {
       (rate, mixed) = mix(courses[under], courses[over], menu.budget)
       if is_refined and (deal.error - floor <= slack or mixed - floor <= slack / 4.0) { break }
@@ -90,10 +90,11 @@ pub fn improve(
     }
   }
 
-  // Where the two courses differ by more than a jump, as on a still picture, a ramp has to lead
-  // from one to the other. At a price that's well off, a search follows one until it's time for
-  // that.
-  if courses.size > over and deal.error - floor > tolerance * deal.error.abs() {
+  // Where the two courses differ throughout, as on a still picture, a ramp has to lead from one to
+  // the other. At a price that's well off, a search follows one until it's time for that.
+  if courses.size > over
+      and deal.error - mix(courses[under], courses[over], menu.budget).1
+        > tolerance * deal.error.abs() {
     for factor in [0.5, 2.0] {
       found = search.run(menu, legs, factor * price.at(deal.rung), courses, :between(under, over))
         else break
@@ -132,8 +133,9 @@ fn Bids.note(edit self, size: Size, budget: Size) {
   @boost = min(4 * @boost, longest_stride)
 }
 
-fn Bids.lower(edit self) {
-  @rung = if @stride >= longest_stride { 0 } else { max(@rung - @stride, 0) }
+// Only a search at no price can show that the budget is ample, so the last one has none.
+fn Bids.lower(edit self, is_last: Bool) {
+  @rung = if is_last or @stride >= longest_stride { 0 } else { max(@rung - @stride, 0) }
 }
 
 // Moves to the rung at which the two courses cost the same, and returns whether that's a new one.

@@ -197,6 +197,7 @@ fn Search.settle(edit self, menu: Menu, piece: Size, courses: [Course], focus: F
     quality = menu.settings[pick].quality
     if pick > menu.starts[piece] and menu.settings[pick - 1].quality == quality { continue }
     (share, expected) = focus.look_at(courses, piece, pick, quality) else continue
+    width = max(@width / share, 2)
 
     // A usual leg at the same quality would only repeat what its steps have found.
     @beam.clear()
@@ -208,10 +209,12 @@ fn Search.settle(edit self, menu: Menu, piece: Size, courses: [Course], focus: F
         is_own
       }
 
-      if leads_here { @beam.merge(@moved[move.run.start..move.run.end]) }
+      if not leads_here { continue }
+      nodes = @moved[move.run.start..move.run.end]
+      if width == 2 { @beam.merge_ends(nodes) } else { @beam.merge(nodes) }
     }
 
-    @beam.thin(max(@width / share, 2), expected)
+    @beam.thin(width, expected)
     start = column.nodes.size
     for node in @beam.nodes {
       move = @moves.get(node.move) else return false

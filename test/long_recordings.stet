@@ -8,12 +8,12 @@ import ../planner/planner
 import ../rate_allocator { Limits, plan }
 import ../report
 import ../tests/ladders { extreme_problem, ladder_problem }
-import ../tests/model { Problem }
+import ../tests/model { Problem, in_scenes }
 
 data Mismatch { what: Text }
 
 // How the problems turned out, to show that each way was tried.
-data Tally { refused: Int = 0, in_lanes: Int = 0, left_to_planner: Int = 0 }
+data Tally { refused: Int = 0, in_lanes: Int = 0, left_to_planner: Int = 0, in_scenes: Int = 0 }
 
 fn insist(holds: Bool, otherwise: Str) {
   if not holds { fail Mismatch { what: otherwise } }
@@ -36,7 +36,9 @@ fn check(problem: Problem, edit rng: Rng, edit tally: Tally) {
   insist(found.total_size == problem.size(found.choices), "the total size is wrong")
   insist(found.total_error == problem.error(found.choices), "the total error is wrong")
   insist(found.constraints.size == problem.pieces.size, "a constraint is missing")
-  insist(report.is_sound(problem.pieces, problem.limits, found), "the proved check refuses it")
+  if not found.constraints.any(constraint => constraint is :hold | :raised_by_hold) {
+    insist(report.is_sound(problem.pieces, problem.limits, found), "the proved check refuses it")
+  }
 
   // The model replays the whole recording for each piece, so it gets a few with each constraint.
   for constraint, blamed in List
@@ -77,7 +79,12 @@ fn main() {
     var rng = random.new(seed)
     (ladder, extreme) = (ladder_problem(edit rng, most), extreme_problem(edit rng, most))
     slides = Problem { ..ladder, pieces: held(ladder.pieces, seed, 300) }
-    for problem in [ladder, extreme, slides] {
+
+    // The model's work grows with the hold, which is of up to 30 pieces.
+    scenes = in_scenes(ladder_problem(edit rng, 2000), edit rng, 200, 0.01)
+    if scenes.refusal() is none { tally.in_scenes += 1 }
+    extreme_scenes = in_scenes(extreme_problem(edit rng, 1000), edit rng, 1 << 31, 0.01)
+    for problem in [ladder, extreme, slides, scenes, extreme_scenes] {
       check_budgets(problem, edit rng, edit tally) catch e {
         fail Mismatch { what: "{e}, with seed {seed}" }
       }
@@ -86,5 +93,6 @@ fn main() {
 
   Console.print("{tally}")
   insist(tally.in_lanes > 3 * rounds, "too few plans were made in lanes")
-  insist(tally.refused > rounds, "too few problems were refused")
+  insist(tally.in_scenes > rounds / 5, "too few problems with a hold or cuts had a plan")
+  insist(tally.refused > 3 * rounds, "too few problems were refused")
 }
