@@ -167,6 +167,36 @@ proof fn too_little_starves(
   }
 }
 
+// So neither the jump limit nor the hold is blamed for a neighbor across a cut: whatever setting
+// piece i of a valid plan takes, it can't break them before itself, at a cut, or beyond one.
+pub proof fn blame_stays_in_scene(
+  pieces: [Piece],
+  limits: Limits,
+  choices: [Size],
+  i: Int,
+  other: Size,
+  cut: Int,
+  at: Int,
+) {
+  require rules.all_hold(pieces, limits, choices), 0 <= i < pieces.size, 0 <= at < pieces.size
+  require at < i or pieces[at].cut or (i < cut <= at and pieces[cut].cut)
+
+  spec changed = choices.with_item_at(i, other)
+  claim keeps_jump(pieces, limits, changed, at) and keeps_hold(pieces, limits, changed, at)
+
+  prove rules.hold_at(pieces, limits, choices, at)
+  if not pieces[at].cut { lasted_stays(pieces, choices, i, other, cut, at) }
+}
+
+proof fn lasted_stays(pieces: [Piece], choices: [Size], i: Int, other: Size, cut: Int, at: Int) {
+  require 0 <= i < choices.size, 0 <= at < pieces.size
+  require at < i or (i < cut < at and pieces[cut].cut)
+  claim rules.lasted(pieces, choices.with_item_at(i, other), at)
+    == rules.lasted(pieces, choices, at)
+
+  if continues_scene(pieces, at - 1) { lasted_stays(pieces, choices, i, other, cut, at - 1) }
+}
+
 // Checks all of a plan, on two cores. It passes none that blames the hold, as lanes/ never does.
 pub fn is_sound(pieces: [Piece], limits: Limits, plan: Plan) -> Bool {
   claim if result {

@@ -300,3 +300,50 @@ proof fn level_is_bounded(pieces: [Piece], buffer: Buffer, choices: [Size], firs
 
   if first < last { level_is_bounded(pieces, buffer, choices, first, last - 1) }
 }
+
+// What the hold is for, said without counting from each change: in a valid plan, a stretch of one
+// quality lasts the hold, unless it's a whole scene.
+pub proof fn stretches_last(
+  pieces: [Piece],
+  limits: Limits,
+  choices: [Size],
+  first: Int,
+  end: Int,
+) {
+  require all_hold(pieces, limits, choices), is_level(pieces, choices, first, end)
+  require every edge in [first, end] {
+    edge == 0
+      or edge == pieces.size
+      or pieces[edge].cut
+      or quality(pieces, choices, edge) != quality(pieces, choices, edge - 1)
+  }
+
+  claim start_time(pieces, end) - start_time(pieces, first) >= (limits.min_hold else 0)
+    or ((first == 0 or pieces[first].cut) and (end == pieces.size or pieces[end].cut))
+
+  prove not continues_scene(pieces, first) or is_change(pieces, choices, first)
+  prove not continues_scene(pieces, end) or is_change(pieces, choices, end)
+
+  level_is_timed(pieces, choices, first, end)
+  prove hold_at(pieces, limits, choices, first)
+  if end < pieces.size { prove hold_at(pieces, limits, choices, end) }
+}
+
+// The pieces from `first` up to `end` have one quality, and no cut between them.
+pub spec fn is_level(pieces: [Piece], choices: [Size], first: Int, end: Int) -> Bool {
+  0 <= first < end <= pieces.size and every i in first + 1..end {
+    not pieces[i].cut and quality(pieces, choices, i) == quality(pieces, choices, first)
+  }
+}
+
+proof fn level_is_timed(pieces: [Piece], choices: [Size], first: Int, end: Int) {
+  require is_level(pieces, choices, first, end)
+  require not continues_scene(pieces, first) or is_change(pieces, choices, first)
+
+  spec ticks = start_time(pieces, end) - start_time(pieces, first)
+  claim lasted(pieces, choices, end) == ticks
+  claim remaining(pieces, first)
+    == ticks + if continues_scene(pieces, end) { remaining(pieces, end) } else { 0 }
+
+  if first < end - 1 { level_is_timed(pieces, choices, first, end - 1) }
+}

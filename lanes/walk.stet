@@ -88,6 +88,7 @@ fn walk_start(
   edit picks: [List<Ints>],
 ) {
   menu = Menu(pieces, limits) catch _ { fail Slip { what: "a grid's pieces are malformed" } }
+  if not menu.is_plain() { fail Slip { what: "a grid has a hold or cuts" } }
   states = plain_reach.Reach(menu) catch _ {
     fail Slip { what: "the recording's start has no plan" }
   }

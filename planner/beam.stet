@@ -43,6 +43,8 @@ pub inline fn Beam.merge(edit self, others: [Node]) {
   @spare.clear()
   var i = 0, j = 0, least = F64.infinity()
   while i < @nodes.size or j < others.size {
+    decreases @nodes.size - i + others.size - j
+
     is_mine = j >= others.size or (i < @nodes.size and comes_first(@nodes[i], others[j]))
     node = if is_mine { @nodes[i] } else { others[j] }
     if is_mine { i += 1 } else { j += 1 }

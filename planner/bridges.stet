@@ -66,13 +66,22 @@ fn first_unsteady_piece(menu: Menu) -> Size? {
 
 // The longest stretch that a piece of this quality can end, after the last piece's.
 fn longest(menu: Menu, reached: [Stretch], piece: Size, quality: i32) -> Stretch? {
+  claim every last in reached {
+    if last.quality == quality {
+      result is some(found) and found.quality == quality and found.since <= last.since
+    } else if last.since <= menu.seam(piece).anchor
+        and menu.seam(piece).spans(last.quality, quality) {
+      result is some(found) and found.quality == quality and found.since <= piece
+    }
+  }
+
   seam = menu.seam(piece)
   var since: Size? = none
   for last in reached {
     if last.quality == quality {
       since = min(last.since, since else last.since)
-    } else if since is none and last.since <= seam.anchor and seam.spans(last.quality, quality) {
-      since = piece
+    } else if last.since <= seam.anchor and seam.spans(last.quality, quality) {
+      since = min(piece, since else piece)
     }
   }
 

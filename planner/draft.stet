@@ -114,6 +114,10 @@ fn Draft.sweep(edit self, menu: Menu, rungs: [Int], share: F64?) -> Bool {
     levels_are_right(self, menu, i)
   }
 
+  prove every i in 0..@picks.size { model.keeps_hold(menu, @picks, i) } by {
+    sinces_are_right(self, menu, i)
+  }
+
   has_changed
 }
 
@@ -128,6 +132,9 @@ fn Draft.mend_reserves(edit self, menu: Menu) {
     invariant are_reserves(menu, @picks, @reserves, piece - 1)
     invariant level_at(menu, @picks, piece - 1)
       >= size_at(menu, @picks, piece - 1) + @reserves[piece - 1]
+    invariant @anchors.size == @picks.size and @anchors[@picks.size - 1] == @picks.size
+    invariant are_anchors(menu, @picks, @anchors, piece - 1)
+    invariant steady_since(menu, @picks, min(piece + 1, @picks.size)) <= @anchors[piece - 1]
 
     @mend_reserve_before(menu, piece)
   }

@@ -5,7 +5,7 @@ import ../refusal { allowed }
 import ../report
 import ../rules
 import ./bargains
-import ./draft { Draft, starving_is_real }
+import ./draft { Draft, flickering_is_real, starving_is_real }
 import ./menu { Menu }
 import ./picks as model { agree, agree_at, is_picked }
 
@@ -123,6 +123,11 @@ pub proof fn explanation_is_true(
       starving_is_real(draft, menu, pieces, limits, choices, i, menu.starts[i] + at)
     }
 
-    report.blame_is_fair(pieces, limits, choices, i, other, constraint)
+    if constraint is :hold | :raised_by_hold {
+      flickering_is_real(draft, menu, pieces, limits, choices, i, menu.starts[i] + at, other)
+      prove report.rules_out(pieces, limits, choices, i, other, constraint)
+    } else {
+      report.blame_is_fair(pieces, limits, choices, i, other, constraint)
+    }
   }
 }

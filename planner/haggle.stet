@@ -29,6 +29,11 @@ pub data Deal { picks: List<Size>, error: F64, rung: Int }
 
 // Takes picks that are valid, and have less error.
 fn Deal.consider(edit self, menu: Menu, take found: List<Size>?) {
+  proved require if found is some(offered) { model.are_picks(menu, offered) }
+  claim if model.is_valid(menu, old @picks) { model.is_valid(menu, @picks) }
+  claim @rung == old @rung
+  claim never panics
+
   picks = found else return
   error = menu.error_of(picks)
   if error < @error and menu.allows(picks) { (@picks, @error) = (picks, error) }

@@ -1,10 +1,9 @@
 import random
 import ../tests/ladders { ladder_problem }
 import ../tests/model { in_scenes, small_problem }
-import ./front { State }
 
 // Plays pieces one at a time, each at its smallest setting of a quality.
-fn played(menu: Menu, quality: i32, first: Size, end: Size, take state: State) -> State? {
+fn one_at_a_time(menu: Menu, quality: i32, first: Size, end: Size, take state: State) -> State? {
   for piece in first..end {
     size = try menu.offers(piece).filter(offer => offer.quality == quality).map(o => o.size).min()
     if size > state.level { return none }
@@ -34,7 +33,7 @@ test "a leg does to any state what its pieces do one at a time" {
       for offer in menu.offers(anchor) {
         state = State { level: rng.below(menu.capacity + 1), spent: 7 }
         leg = legs.first_where(found => found.quality == offer.quality)
-        expected = played(menu, offer.quality, anchor, piece, state)
+        expected = one_at_a_time(menu, offer.quality, anchor, piece, state)
         expect leg?.span.after(state) == expected
         if expected is not none { survived += 1 }
       }

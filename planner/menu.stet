@@ -202,6 +202,10 @@ pub fn Menu.offers(self, piece: Size) -> [Setting] { @settings[@starts[piece]..@
 
 // The qualities that a piece offers, each once, lowest first.
 pub fn Menu.qualities(self, piece: Size) -> List<i32> {
+  require piece < @piece_count()
+  claim every pick in @starts[piece]..@starts[piece + 1] { result.has(@settings[pick].quality) }
+  claim never panics
+
   var qualities = @offers(piece).map(offer => offer.quality)
   qualities.dedup()
   qualities

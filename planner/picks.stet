@@ -4,6 +4,7 @@ import ../rate_allocator { Limits, Piece, PlanError }
 import ../refusal { allowed }
 import ../rules
 import ./menu { Menu, buffer_of, is_laid_out }
+import ./seams { is_seam, scene_start, ticks_between, time_passes }
 
 pub spec fn is_offer(menu: Menu, piece: Int, pick: Int) -> Bool {
   0 <= piece < menu.piece_count() and menu.starts[piece] <= pick < menu.starts[piece + 1]
@@ -158,6 +159,52 @@ pub proof fn rules_agree(
     rules_agree(menu, picks, pieces, limits, choices, last)
     no_total_overflows(menu, picks, count)
     prove agree_at(menu, picks, pieces, choices, last)
+    if last > 0 { seam_agrees(menu, picks, pieces, limits, choices, last) }
+  }
+}
+
+// Keeping to a piece's seam is keeping the jump limit and the hold there.
+pub proof fn seam_agrees(
+  menu: Menu,
+  picks: [Size],
+  pieces: [Piece],
+  limits: Limits,
+  choices: [Size],
+  i: Int,
+) {
+  require menu.stands_for(pieces, limits), 0 < i < pieces.size
+  require agree(menu, picks, pieces, choices, i + 1)
+  claim keeps_hold(menu, picks, i) == rules.keeps_hold(pieces, limits, choices, i)
+  claim ((quality_at(menu, picks, i) - quality_at(menu, picks, i - 1)).abs()
+      <= max_jump_at(menu, i))
+    == rules.keeps_jump(pieces, limits, choices, i)
+
+  prove agree_at(menu, picks, pieces, choices, i) and agree_at(menu, picks, pieces, choices, i - 1)
+  prove is_seam(pieces, limits, i, menu.seam(i))
+
+  lasted_agrees(menu, picks, pieces, choices, i)
+  (first, anchor) = (scene_start(pieces, i - 1), menu.seam(i).anchor)
+  since = max(steady_since(menu, picks, i), first)
+  time_passes(pieces, first, since)
+  if since <= anchor {
+    time_passes(pieces, since, anchor)
+  } else {
+    time_passes(pieces, anchor + 1, since)
+  }
+}
+
+proof fn lasted_agrees(menu: Menu, picks: [Size], pieces: [Piece], choices: [Size], count: Int) {
+  require 0 < count <= pieces.size, agree(menu, picks, pieces, choices, count)
+  claim rules.lasted(pieces, choices, count) == ticks_between(
+    pieces,
+    max(steady_since(menu, picks, count), scene_start(pieces, count - 1)),
+    count,
+  )
+
+  if count > 1 {
+    prove agree_at(menu, picks, pieces, choices, count - 1)
+      and agree_at(menu, picks, pieces, choices, count - 2)
+    lasted_agrees(menu, picks, pieces, choices, count - 1)
   }
 }
 

@@ -25,8 +25,9 @@ pub type Reach { states: List<State>, starts: List<Size> }
 // It has states for each of the menu's picks.
 pub fn Reach.fits(self, menu: Menu) -> Bool { @starts.size == menu.settings.size + 1 }
 
-// Fails if the menu has no valid plan.
+// Fails if the menu has no valid plan. smallest.stet takes the menus that aren't plain.
 pub fn Reach.new(menu: Menu) -> Reach fails PlanError {
+  proved require menu.is_plain()
   claim if succeeds { result.has_plan(menu) }
   claim if fails reason { is_deserved(menu, reason) }
   claim never panics
@@ -48,7 +49,9 @@ pub fn Reach.new(menu: Menu) -> Reach fails PlanError {
 
 fn Reach.least_size(self, menu: Menu) -> Size {
   spec count = menu.piece_count()
-  proved require @fits(menu) and (count == 0 or @starts[menu.starts[count - 1]] < @states.size)
+  proved require menu.is_plain()
+    and @fits(menu)
+    and (count == 0 or @starts[menu.starts[count - 1]] < @states.size)
   claim if result <= menu.budget and @is_right(menu, false) {
     @leads_to(menu, count, Ending.of(menu))
   }
@@ -85,6 +88,7 @@ fn Reach.least_size(self, menu: Menu) -> Size {
 // fullest buffer is always kept, so a failure here doesn't depend on the width.
 fn explore(menu: Menu, width: Size) -> (Reach, Bool) fails PlanError {
   require width > 0
+  proved require menu.is_plain()
   spec count = menu.piece_count()
   claim if succeeds {
     result.0.fits(menu)
@@ -266,7 +270,7 @@ fn Ending.with_pick(self, menu: Menu, piece: Size, pick: Size) -> Ending {
 pub fn Reach.walk_to(self, menu: Menu, costs: [F64], ending: Ending) -> List<Size>? {
   require @fits(menu), costs.size == menu.settings.size
   spec count = menu.piece_count()
-  spec is_possible = @is_right(menu, false) and @leads_to(menu, count, ending)
+  spec is_possible = menu.is_plain() and @is_right(menu, false) and @leads_to(menu, count, ending)
   claim if is_possible {
     result is some(picks)
       and picks.size == count

@@ -52,6 +52,13 @@ pub spec fn ticks_between(pieces: [Piece], first: Int, end: Int) -> Int {
   start_time(pieces, end) - start_time(pieces, first)
 }
 
+pub proof fn time_passes(pieces: [Piece], first: Int, end: Int) {
+  require 0 <= first <= end <= pieces.size
+  claim ticks_between(pieces, first, end) >= 0
+
+  if first < end { time_passes(pieces, first, end - 1) }
+}
+
 pub fn seams_of(pieces: [Piece], limits: Limits) -> List<Seam> {
   claim result.size == pieces.size
   claim every i in 0..pieces.size { is_seam(pieces, limits, i, result[i]) }
@@ -63,14 +70,28 @@ pub fn seams_of(pieces: [Piece], limits: Limits) -> List<Seam> {
   // `recent` is the first piece that's too recent to be an anchor, and it started `ticks` ago.
   var seams = List<Seam>(), first = 0, recent = 0, ticks = 0
   for i, piece in pieces {
+    invariant seams.size == i and every j in 0..i { is_seam(pieces, limits, j, seams[j]) }
+    invariant if i > 0 {
+      first == scene_start(pieces, i - 1)
+        and first <= recent < i
+        and ticks == ticks_between(pieces, recent, i - 1)
+        and ticks <= min_hold
+        and (recent == first or ticks_between(pieces, recent - 1, i - 1) >= min_hold)
+    }
+
     if i == 0 or piece.cut {
       (first, recent, ticks) = (i, i, 0)
       seams.push(Seam { max_jump: any_jump, anchor: i - 1 })
       continue
     }
 
+    proof time_passes(pieces, recent, i - 1)
     ticks += pieces[i - 1].duration
     while recent < i and ticks >= min_hold {
+      invariant first <= recent <= i and ticks == ticks_between(pieces, recent, i)
+      invariant recent == first or ticks_between(pieces, recent - 1, i) >= min_hold
+
+      proof time_passes(pieces, recent + 1, i)
       ticks -= pieces[recent].duration
       recent += 1
     }
@@ -89,6 +110,11 @@ fn room_after(pieces: [Piece], min_hold: Size) -> List<Bool> {
 
   var has_room = List.filled(pieces.size, false), ticks: Size = 0
   for i, piece in reverse pieces {
+    invariant has_room.size == pieces.size
+    invariant every j in i..pieces.size { has_room[j] == (remaining(pieces, j) >= min_hold) }
+    invariant i == 0
+      or ticks == if continues_scene(pieces, i) { min(remaining(pieces, i), min_hold) } else { 0 }
+
     ticks = min(ticks + piece.duration, min_hold)
     has_room[i] = ticks == min_hold
     if piece.cut { ticks = 0 }

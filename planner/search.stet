@@ -20,15 +20,24 @@ pub type Focus =
   | near(Size)  // Only those near this course's quality are wide, and they favor its level.
   | between(Size, Size)  // It only tries the qualities from one of these to the other.
 
+pub spec fn Focus.fits(self, course_count: Int) -> Bool {
+  match self {
+    :nowhere => true
+    :near(guide) => guide < course_count
+    :between(one, other) => one < course_count and other < course_count
+  }
+}
+
 // The cheapest plan, whatever its size, and the plan of least error that fits the budget. That may
 // be a start that goes on as one of the courses does, which is how a budget gets used up.
 pub data Found { cheapest: List<Size>, fitting: List<Size>? }
 
 // Where the beam for one quality is, in a list of nodes.
-data Run { quality: i32, start: Size, end: Size }
+data Run { quality: i32, start: Size, end: Size } where start <= end
 
 // The beams from which one piece can start.
-data Column { nodes: List<Node> = [], runs: List<Run> = [] }
+type Column { nodes: List<Node> = [], runs: List<Run> = [] }
+  claim every run in @runs { run.end <= @nodes.size }
 
 inline fn Column.beam(self, quality: i32) -> [Node] {
   run = @runs.first_where(run => run.quality == quality) else return @nodes[..0]
@@ -59,6 +68,7 @@ pub type Search {
   moved: List<Node> = [],
   beam: Beam = Beam(),
 }
+  claim every move in @moves { move.run.end <= @moved.size }
 
 pub fn Search.new(menu: Menu, width: Width) -> Search {
   Search { width, has_twins: has_twins(menu) }
@@ -85,7 +95,7 @@ pub fn Search.run(
   courses: [Course],
   focus: Focus,
 ) -> Found? {
-  proved require legs.size == menu.piece_count() > 0 and courses.size > 0
+  proved require legs.size == menu.piece_count() > 0 and focus.fits(courses.size)
   proved require every course in courses { model.are_picks(menu, course.picks) }
   claim if result is some(found) {
     model.are_picks(menu, found.cheapest)
@@ -101,6 +111,8 @@ pub fn Search.run(
   @begin(menu, price)
   var fitting: Join? = none
   for piece in 1..menu.piece_count() {
+    invariant @columns.size == piece
+
     @step(menu, piece - 1)
     if Size.of(menu.seam(piece).anchor) is some(anchor) {
       @cross(anchor, legs[piece], true)
@@ -144,11 +156,18 @@ inline fn keep_least(edit best: Join?, join: Join) {
 fn Search.error_of(self, node: Node) -> F64 { node.cost - @price * F64(node.state.spent) }
 
 fn Search.picks_of(self, menu: Menu, courses: [Course], found: Join?) -> List<Size>? {
+  proved require every course in courses { model.are_picks(menu, course.picks) }
+  claim if result is some(picks) { model.are_picks(menu, picks) }
+
   join = try found
   @trail.retrace(menu, @price, join.start, (try courses.get(join.course)).picks)
 }
 
 fn Search.begin(edit self, menu: Menu, price: F64) {
+  proved require menu.piece_count() > 0
+  claim @columns.size == 1
+  claim never panics
+
   (@price, @emptied) = (price, 0)
   @trail.clear()
   @columns.clear()
@@ -160,6 +179,10 @@ fn Search.begin(edit self, menu: Menu, price: F64) {
 
 // Starts the list of moves with a step through each of a piece's picks.
 fn Search.step(edit self, menu: Menu, piece: Size) {
+  proved require piece < menu.piece_count() and piece < @columns.size
+  claim @columns.size == old @columns.size
+  claim never panics
+
   @moves.clear()
   @moved.clear()
   for pick in menu.starts[piece]..menu.starts[piece + 1] {
@@ -169,6 +192,10 @@ fn Search.step(edit self, menu: Menu, piece: Size) {
 }
 
 fn Search.cross(edit self, anchor: Size, legs: [Leg], is_usual: Bool) {
+  proved require anchor < @columns.size
+  claim @columns.size == old @columns.size
+  claim never panics
+
   for leg in legs { @add_move(anchor, leg, true, is_usual) }
 }
 
@@ -181,6 +208,10 @@ inline fn Search.add_move(edit self, from: Size, leg: Leg, is_leg: Bool, is_usua
 }
 
 fn Search.forget_before(edit self, anchor: Size) {
+  proved require anchor < @columns.size
+  claim @columns.size == old @columns.size
+  claim never panics
+
   while @emptied < anchor {
     @spares.push(replace(edit @columns[@emptied], Column {}))
     @emptied += 1
@@ -189,10 +220,15 @@ fn Search.forget_before(edit self, anchor: Size) {
 
 // Adds a piece's column, from the best of the moves to it. Returns false after a slip.
 fn Search.settle(edit self, menu: Menu, piece: Size, courses: [Course], focus: Focus) -> Bool {
+  proved require piece < menu.piece_count() and focus.fits(courses.size)
+  proved require every course in courses { course.picks.size == menu.piece_count() }
+  claim if result { @columns.size == old @columns.size + 1 }
+  claim never panics
+
   seam = menu.seam(piece)
   var column = @spares.pop() else Column {}
-  column.nodes.clear()
   column.runs.clear()
+  column.nodes.clear()
   for pick in menu.starts[piece]..menu.starts[piece + 1] {
     quality = menu.settings[pick].quality
     if pick > menu.starts[piece] and menu.settings[pick - 1].quality == quality { continue }

@@ -8,10 +8,13 @@ pub spec fn Draft.is_whole(self, menu: Menu) -> Bool {
   @picks.size == count
     and @levels.size == count
     and @reserves.size == count
+    and @sinces.size == count
+    and @anchors.size == count
     and is_smooth(menu, @picks, count)
     and 0 <= @bytes_left
     and @bytes_left == menu.budget - spent_on(menu, @picks, count)
     and (count == 0 or (@levels[0] == menu.initial and @reserves[count - 1] == 0))
+    and (count == 0 or (@sinces[0] == 0 and @anchors[count - 1] == count))
 }
 
 // The first `count` pieces play, and the levels that they lead to are right.
@@ -31,13 +34,37 @@ spec fn are_reserves(menu: Menu, picks: [Size], reserves: [Size], first: Int) ->
   }
 }
 
+// The first `count` pieces keep the hold, and what they lead to is right.
+spec fn are_sinces(menu: Menu, picks: [Size], sinces: [Size], count: Int) -> Bool {
+  every i in 0..min(count, sinces.size) {
+    (if differs(menu, picks, i) { sinces[i] <= anchor_at(menu, i) })
+      and (i + 1 == sinces.size
+        or sinces[i + 1] == if differs(menu, picks, i) { i } else { sinces[i] })
+  }
+}
+
+// The anchors from piece `first` on are right, and no change among them comes too late for the
+// next.
+spec fn are_anchors(menu: Menu, picks: [Size], anchors: [Int], first: Int) -> Bool {
+  every i in max(first, 0) + 1..anchors.size {
+    if i + 1 < anchors.size and differs(menu, picks, i + 1) {
+      anchors[i - 1] == anchor_at(menu, i + 1) and i + 1 <= anchors[i]
+    } else {
+      anchors[i - 1] == anchors[i]
+    }
+  }
+}
+
 // The plan is valid, and nothing that a sweep reads at this piece is stale.
 spec fn Draft.is_ready_at(self, menu: Menu, piece: Int) -> Bool {
   @is_whole(menu)
     and are_levels(menu, @picks, @levels, piece)
     and are_reserves(menu, @picks, @reserves, piece)
-    and if 0 <= piece < @picks.size {
+    and are_sinces(menu, @picks, @sinces, piece)
+    and are_anchors(menu, @picks, @anchors, piece)
+    and if is_picked(menu, @picks, piece) {
       @levels[piece] >= size_at(menu, @picks, piece) + @reserves[piece]
+        and not @flickers(menu, piece, menu.settings[@picks[piece]])
     }
 }
 
@@ -55,6 +82,8 @@ pub spec fn Draft.is_topped_up(self, menu: Menu) -> Bool {
     and is_valid(menu, @picks)
     and are_levels(menu, @picks, @levels, @picks.size)
     and are_reserves(menu, @picks, @reserves, 0)
+    and are_sinces(menu, @picks, @sinces, @picks.size)
+    and are_anchors(menu, @picks, @anchors, 0)
     and every piece in 0..@picks.size { @is_stuck_at(menu, piece) }
 }
 
@@ -134,6 +163,76 @@ proof fn levels_are_right(draft: Draft, menu: Menu, piece: Int) {
   claim draft.levels[piece] == level_at(menu, draft.picks, piece)
 
   if piece > 0 { levels_are_right(draft, menu, piece - 1) }
+}
+
+proof fn sinces_are_right(draft: Draft, menu: Menu, piece: Int) {
+  require draft.is_whole(menu), 0 <= piece < draft.picks.size
+  require are_sinces(menu, draft.picks, draft.sinces, draft.picks.size)
+  claim draft.sinces[piece] == steady_since(menu, draft.picks, piece)
+
+  if piece > 0 { sinces_are_right(draft, menu, piece - 1) }
+}
+
+// If the draft says that a pick would break the hold, it would.
+pub proof fn flickering_is_real(
+  draft: Draft,
+  menu: Menu,
+  pieces: [Piece],
+  limits: Limits,
+  choices: [Size],
+  i: Int,
+  pick: Size,
+  other: Size,
+) {
+  require menu.stands_for(pieces, limits), draft.is_topped_up(menu)
+  require agree(menu, draft.picks, pieces, choices, pieces.size)
+  require is_offer(menu, i, pick), draft.flickers(menu, i, menu.settings[pick])
+  require pieces[i].pin is none, other < pieces[i].settings.size
+  require pieces[i].settings[other] == menu.settings[pick]
+  claim report.flickers(pieces, limits, choices.with_item_at(i, other))
+
+  (picks, changed) = (draft.picks.with_item_at(i, pick), choices.with_item_at(i, other))
+  sinces_are_right(draft, menu, i)
+  earlier_since_stays(menu, draft.picks, i, pick, i)
+  if model.keeps_hold(menu, picks, i)
+      and (i + 1 == picks.size or model.keeps_hold(menu, picks, i + 1)) {
+    late_change_flickers(draft, menu, picks, i)
+  }
+
+  prove any j in 1..picks.size { not model.keeps_hold(menu, picks, j) }
+  prove every j in 0..pieces.size { agree_at(menu, picks, pieces, changed, j) } by {
+    prove agree_at(menu, draft.picks, pieces, choices, j)
+  }
+
+  prove every j in 1..picks.size {
+    model.keeps_hold(menu, picks, j) == rules.keeps_hold(pieces, limits, changed, j)
+  } by {
+    model.seam_agrees(menu, picks, pieces, limits, changed, j)
+  }
+}
+
+proof fn earlier_since_stays(menu: Menu, picks: [Size], i: Int, pick: Size, count: Int) {
+  require 0 <= count <= i < picks.size
+  claim steady_since(menu, picks.with_item_at(i, pick), count) == steady_since(menu, picks, count)
+
+  if count > 0 { earlier_since_stays(menu, picks, i, pick, count - 1) }
+}
+
+// Picks that are the draft's after some piece break the hold, if their quality goes back less far
+// than that piece's anchor.
+proof fn late_change_flickers(draft: Draft, menu: Menu, picks: [Size], piece: Int) {
+  require draft.is_whole(menu), are_anchors(menu, draft.picks, draft.anchors, 0)
+  require picks.size == draft.picks.size, 0 <= piece < picks.size
+  require every j in piece + 1..picks.size { picks[j] == draft.picks[j] }
+  require steady_since(menu, picks, min(piece + 2, picks.size)) > draft.anchors[piece]
+  claim any j in 1..picks.size { not model.keeps_hold(menu, picks, j) }
+  decreases picks.size - piece
+
+  if piece + 2 < picks.size and differs(menu, draft.picks, piece + 2) {
+    prove not model.keeps_hold(menu, picks, piece + 2)
+  } else if piece + 1 < picks.size {
+    late_change_flickers(draft, menu, picks, piece + 1)
+  }
 }
 
 // If the draft says that a pick would starve, there's a buffer, and it would have too little.

@@ -43,7 +43,10 @@ spec fn Reach.is_right(self, menu: Menu, is_complete: Bool) -> Bool {
 
 // A walk back from the last piece will find a valid plan.
 pub spec fn Reach.has_plan(self, menu: Menu) -> Bool {
-  @fits(menu) and @is_right(menu, false) and @leads_to(menu, menu.piece_count(), Ending.of(menu))
+  menu.is_plain()
+    and @fits(menu)
+    and @is_right(menu, false)
+    and @leads_to(menu, menu.piece_count(), Ending.of(menu))
 }
 
 // The pick that a state belongs to, which is no earlier than `pick`.
@@ -64,7 +67,7 @@ proof fn no_start_is_missed(
   is_complete: Bool,
 ) {
   require 0 <= piece < menu.piece_count(), menu.starts[piece + 1] < reach.starts.size
-  require reach.is_right(menu, is_complete), plays(menu, picks, piece + 1)
+  require menu.is_plain(), reach.is_right(menu, is_complete), plays(menu, picks, piece + 1)
   claim is_picked(menu, picks, piece)
     and covers(
       reach.states_of(picks[piece], picks[piece] + 1),
@@ -197,7 +200,7 @@ proof fn walk_goes_on(reach: Reach, menu: Menu, piece: Int, pick: Int, own: Endi
 
 // Picks that link the start of the recording to an ending keep to the limits.
 proof fn links_play(menu: Menu, picks: [Size], endings: [Ending], count: Int) {
-  require 0 <= count <= picks.size, picks.size < endings.size
+  require menu.is_plain(), 0 <= count <= picks.size, picks.size < endings.size
   require every i in 0..picks.size { is_link(menu, i, picks[i], endings[i], endings[i + 1]) }
   require endings[0].needed <= menu.initial, endings[0].bytes_left >= 0
   claim plays(menu, picks, count)
