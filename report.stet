@@ -184,7 +184,6 @@ pub proof fn blame_stays_in_scene(
   spec changed = choices.with_item_at(i, other)
   claim keeps_jump(pieces, limits, changed, at) and keeps_hold(pieces, limits, changed, at)
 
-  prove rules.hold_at(pieces, limits, choices, at)
   if not pieces[at].cut { lasted_stays(pieces, choices, i, other, cut, at) }
 }
 

@@ -258,7 +258,6 @@ fn scene_lasts(pieces: [Piece], first: Size, ticks: Size) -> Bool {
 
   var left = ticks, i = first
   while pieces[i].duration < left {
-    invariant first <= i < pieces.size
     invariant remaining(pieces, i) - left == remaining(pieces, first) - ticks
 
     left -= pieces[i].duration
@@ -321,12 +320,7 @@ pub proof fn stretches_last(
   claim start_time(pieces, end) - start_time(pieces, first) >= (limits.min_hold else 0)
     or ((first == 0 or pieces[first].cut) and (end == pieces.size or pieces[end].cut))
 
-  prove not continues_scene(pieces, first) or is_change(pieces, choices, first)
-  prove not continues_scene(pieces, end) or is_change(pieces, choices, end)
-
   level_is_timed(pieces, choices, first, end)
-  prove hold_at(pieces, limits, choices, first)
-  if end < pieces.size { prove hold_at(pieces, limits, choices, end) }
 }
 
 // The pieces from `first` up to `end` have one quality, and no cut between them.

@@ -125,7 +125,6 @@ pub proof fn explanation_is_true(
 
     if constraint is :hold | :raised_by_hold {
       flickering_is_real(draft, menu, pieces, limits, choices, i, menu.starts[i] + at, other)
-      prove report.rules_out(pieces, limits, choices, i, other, constraint)
     } else {
       report.blame_is_fair(pieces, limits, choices, i, other, constraint)
     }

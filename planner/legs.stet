@@ -96,7 +96,6 @@ pub fn crossed(menu: Menu, table: [List<Leg>], piece: Size, quality: i32, state:
 
   if menu.seam(piece).anchor < 0 { return none }
   proof span_plays(menu, quality, state, anchor_at(menu, piece), piece)
-  prove has_leg(menu, piece, table[piece], quality)
   (try table[piece].first_where(leg => leg.quality == quality)).span.after(state)
 }
 
@@ -125,14 +124,12 @@ pub fn legs_of(menu: Menu, price: F64? = none) -> List<List<Leg>> {
     var end = pivot + 2
     while end < table.size and menu.seam(end).anchor <= pivot {
       invariant pivot + 2 <= end <= table.size
-      invariant every piece in pivot + 1..end { anchor_at(menu, piece) <= pivot }
 
       end += 1
     }
 
     qualities = menu.qualities(pivot)
     for i, quality in qualities {
-      invariant table.size == menu.piece_count()
       invariant if price is none {
         are_right_up_to(menu, table, pivot + 1) and every piece in pivot + 1..end {
           every j in 0..i { has_leg(menu, piece, table[piece], qualities[j]) }

@@ -179,13 +179,13 @@ pub proof fn seam_agrees(
       <= max_jump_at(menu, i))
     == rules.keeps_jump(pieces, limits, choices, i)
 
-  prove agree_at(menu, picks, pieces, choices, i) and agree_at(menu, picks, pieces, choices, i - 1)
   prove is_seam(pieces, limits, i, menu.seam(i))
 
   lasted_agrees(menu, picks, pieces, choices, i)
-  (first, anchor) = (scene_start(pieces, i - 1), menu.seam(i).anchor)
-  since = max(steady_since(menu, picks, i), first)
-  time_passes(pieces, first, since)
+
+  // The further back a quality goes, the longer it has lasted, so the anchor is the dividing line.
+  anchor = menu.seam(i).anchor
+  since = max(steady_since(menu, picks, i), scene_start(pieces, i - 1))
   if since <= anchor {
     time_passes(pieces, since, anchor)
   } else {
@@ -201,11 +201,7 @@ proof fn lasted_agrees(menu: Menu, picks: [Size], pieces: [Piece], choices: [Siz
     count,
   )
 
-  if count > 1 {
-    prove agree_at(menu, picks, pieces, choices, count - 1)
-      and agree_at(menu, picks, pieces, choices, count - 2)
-    lasted_agrees(menu, picks, pieces, choices, count - 1)
-  }
+  if count > 1 { lasted_agrees(menu, picks, pieces, choices, count - 1) }
 }
 
 // The pick that stands for piece i's choice.

@@ -85,13 +85,11 @@ pub fn seams_of(pieces: [Piece], limits: Limits) -> List<Seam> {
       continue
     }
 
-    proof time_passes(pieces, recent, i - 1)
     ticks += pieces[i - 1].duration
     while recent < i and ticks >= min_hold {
       invariant first <= recent <= i and ticks == ticks_between(pieces, recent, i)
       invariant recent == first or ticks_between(pieces, recent - 1, i) >= min_hold
 
-      proof time_passes(pieces, recent + 1, i)
       ticks -= pieces[recent].duration
       recent += 1
     }
@@ -110,8 +108,6 @@ fn room_after(pieces: [Piece], min_hold: Size) -> List<Bool> {
 
   var has_room = List.filled(pieces.size, false), ticks: Size = 0
   for i, piece in reverse pieces {
-    invariant has_room.size == pieces.size
-    invariant every j in i..pieces.size { has_room[j] == (remaining(pieces, j) >= min_hold) }
     invariant i == 0
       or ticks == if continues_scene(pieces, i) { min(remaining(pieces, i), min_hold) } else { 0 }
 

@@ -111,8 +111,6 @@ pub fn Search.run(
   @begin(menu, price)
   var fitting: Join? = none
   for piece in 1..menu.piece_count() {
-    invariant @columns.size == piece
-
     @step(menu, piece - 1)
     if Size.of(menu.seam(piece).anchor) is some(anchor) {
       @cross(anchor, legs[piece], true)

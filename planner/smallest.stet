@@ -74,6 +74,7 @@ fn explore(menu: Menu, legs: [List<Leg>], width: Size) -> (List<List<Entry>>, Bo
   first = menu.qualities(0).map(quality => Entry { quality, state: start })
   var columns: List<List<Entry>> = [first], is_complete = true
   loop {
+    // The columns so far are right, and complete unless some entry has been dropped.
     invariant 0 < columns.size <= count and are_columns(menu, columns, false)
     invariant if is_complete { are_columns(menu, columns, true) } else { width < 1 << 48 }
     decreases count - columns.size
@@ -144,9 +145,7 @@ fn column_of(
 
   var column = List<Entry>(), sources = List<State>(), best = List<State>(), kept_all = true
   for i, quality in qualities {
-    invariant every entry in column { is_fed(seam, stayed, held, entry) }
     invariant every j in 0..i { takes_in(seam, stayed, held, qualities[j], column, kept_all) }
-    invariant kept_all or width < 1 << 48
 
     find_sources(seam, stayed, held, quality, edit sources)
     if not front.gather(sources, 0, any_level, width, edit best) { kept_all = false }
@@ -207,10 +206,6 @@ fn cheapest_end(menu: Menu, column: [Entry]) -> (Entry, Size) {
 
   var best: (Entry, Size)? = none
   for i, entry in column {
-    invariant if best is some((found, total)) {
-      column.has(found) and found.after(menu, count - 1, count)?.spent == total
-    }
-
     invariant every j in 0..i {
       if column[j].after(menu, count - 1, count) is some(other) {
         best is some((_, total)) and total <= other.spent
@@ -243,7 +238,6 @@ fn walk(menu: Menu, legs: [List<Leg>], columns: [List<Entry>], last: Entry) -> L
   var origin = Origin { piece: columns.size - 1, entry: last }
   spec var origins = range_list(0, count + 1).map(_ => origin)
   for piece in reverse 0..picks.size {
-    invariant picks.size == count and origins.size == count + 1
     invariant origins[piece] == origin
       and origins[count] == Origin { piece: count - 1, entry: last }
     invariant if piece > 0 {

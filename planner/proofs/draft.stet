@@ -199,11 +199,6 @@ pub proof fn flickering_is_real(
     late_change_flickers(draft, menu, picks, i)
   }
 
-  prove any j in 1..picks.size { not model.keeps_hold(menu, picks, j) }
-  prove every j in 0..pieces.size { agree_at(menu, picks, pieces, changed, j) } by {
-    prove agree_at(menu, draft.picks, pieces, choices, j)
-  }
-
   prove every j in 1..picks.size {
     model.keeps_hold(menu, picks, j) == rules.keeps_hold(pieces, limits, changed, j)
   } by {
@@ -229,6 +224,7 @@ proof fn late_change_flickers(draft: Draft, menu: Menu, picks: [Size], piece: In
   decreases picks.size - piece
 
   if piece + 2 < picks.size and differs(menu, draft.picks, piece + 2) {
+    // This is the change whose anchor it is.
     prove not model.keeps_hold(menu, picks, piece + 2)
   } else if piece + 1 < picks.size {
     late_change_flickers(draft, menu, picks, piece + 1)

@@ -50,10 +50,6 @@ spec fn only_gains(menu: Menu, earlier: [List<Leg>], table: [List<Leg>]) -> Bool
 
 spec fn joined(first: Span?, second: Span?) -> Span? { (try first).then(try second) }
 
-proof fn grouping_is_free(a: Span?, b: Span?, c: Span?) {
-  claim joined(joined(a, b), c) == joined(a, joined(b, c))
-}
-
 proof fn spans_join(menu: Menu, quality: i32, first: Int, middle: Int, end: Int) {
   require end <= menu.piece_count()
   claim if 0 <= first < middle < end {
@@ -61,14 +57,7 @@ proof fn spans_join(menu: Menu, quality: i32, first: Int, middle: Int, end: Int)
       == joined(span_of(menu, quality, first, middle), span_of(menu, quality, middle, end))
   }
 
-  if 0 <= first < middle < end - 1 {
-    spans_join(menu, quality, first, middle, end - 1)
-    grouping_is_free(
-      span_of(menu, quality, first, middle),
-      span_of(menu, quality, middle, end - 1),
-      span_of(menu, quality, end - 1, end),
-    )
-  }
+  if 0 <= first < middle < end - 1 { spans_join(menu, quality, first, middle, end - 1) }
 }
 
 proof fn span_plays(menu: Menu, quality: i32, state: State, first: Int, end: Int) {
@@ -99,7 +88,6 @@ proof fn no_leg_is_missed(menu: Menu, piece: Int, legs: [Leg], pivot: Int, quali
   prove every quality: i32 { has_leg(menu, piece, legs, quality) } by {
     if span_of(menu, quality, anchor_at(menu, piece), piece) is not none {
       every_piece_offers(menu, quality, anchor_at(menu, piece), piece, pivot)
-      prove qualities.has(quality)
     }
   }
 }

@@ -140,10 +140,7 @@ proof fn playing_is_bounded(menu: Menu, entry: Entry, first: Int, end: Int) {
     state.spent - entry.state.spent <= menu.ceilings[end] - menu.ceilings[first]
   }
 
-  if first < end {
-    prove is_laid_out(menu.settings, menu.starts, menu.ceilings, end - 1)
-    playing_is_bounded(menu, entry, first, end - 1)
-  }
+  if first < end { playing_is_bounded(menu, entry, first, end - 1) }
 }
 
 // So no total is too large to keep.
@@ -162,12 +159,6 @@ proof fn entries_are_bounded(menu: Menu, columns: [List<Entry>], piece: Int, is_
     } by {
       playing_is_bounded(menu, source, piece - 1, piece)
     }
-
-    prove every source in columns[anchor] {
-      if source.after(menu, anchor, piece) is some(state) { state.spent <= menu.ceilings[piece] }
-    } by {
-      playing_is_bounded(menu, source, anchor, piece)
-    }
   }
 }
 
@@ -182,9 +173,6 @@ proof fn entry_keeps_up(menu: Menu, picks: [Size], entry: Entry, first: Int, end
   claim entry.after(menu, first, end) is some(state)
     and state.level >= level_at(menu, picks, end)
     and state.spent - entry.state.spent <= spent_on(menu, picks, end) - spent_on(menu, picks, first)
-
-  prove is_picked(menu, picks, end - 1)
-    and is_laid_out(menu.settings, menu.starts, menu.ceilings, end - 1)
 
   playing_is_bounded(menu, entry, first, end - 1)
   if first < end - 1 { entry_keeps_up(menu, picks, entry, first, end - 1) }
