@@ -13,9 +13,10 @@ fn main() {
   for hold in [0, 3, 30, 300] {
     // These hold 5, 12 and 60 seconds of what the link delivers.
     for capacity in [0, 125, 300, 1500] {
-      count = if hold == 300 and capacity < 1500 { 6000 } else { 3000 }
+      count = if capacity == 0 { 30_000 } else { 3000 }
+      seeds = if hold * capacity > 100_000 { 4 } else { 12 }
       found = parallel
-        .filled_by(12, seed => gaps(footage_problem(seed, count, hold, capacity)))
+        .filled_by(seeds, seed => gaps(footage_problem(seed, count, hold, capacity)))
         .filter_map(pair => pair)
       Console.print(
         "hold {hold}, buffer {capacity}: mean and worst of {found.size} are "

@@ -1,6 +1,6 @@
 import random
 import rate_allocator { Buffer, Limits, plan }
-import ./model { Problem, piece, small_problem }
+import ./model { Problem, in_scenes, piece, small_problem }
 
 test "bytes go where they save the most error" {
   pieces = [
@@ -40,6 +40,16 @@ test "with bytes to spare and no buffer, no plan within the jump limit has less 
   for _ in 0..1000 {
     drawn = small_problem(edit rng)
     problem = Problem { ..drawn, limits: Limits { budget: 999, max_jump: drawn.limits.max_jump } }
+    least = problem.least_error() else continue
+    expect plan(problem.pieces, problem.limits).total_error == least
+  }
+}
+
+test "nor has any within the hold" {
+  var rng = random.new(29)
+  for _ in 0..1500 {
+    var problem = in_scenes(small_problem(edit rng), edit rng, 4, 0.2)
+    (problem.limits.budget, problem.limits.buffer) = (999, none)
     least = problem.least_error() else continue
     expect plan(problem.pieces, problem.limits).total_error == least
   }
