@@ -1,6 +1,6 @@
 # rate_allocator
 
-Picks one quality level for each piece of a recording, so that the whole fits a budget, playback never starves and quality doesn't lurch. You measure each piece's size and error at several settings. It returns a setting for each piece, and says what decided it.
+Picks one quality level for each piece of a recording, so that the whole fits a budget, playback never starves and quality doesn't lurch or flicker. You measure each piece's size and error at several settings. It returns a setting for each piece, and says what decided it.
 
 Add it to your project with `stet add PATH/TO/rate_allocator media/rate_allocator`, and then:
 
@@ -40,11 +40,15 @@ piece 2 gets setting 1: a better setting would go over the budget
 demo/main.stet is a longer example. To try it, run `stet build demo/main.stet -o tmp/demo && tmp/demo`.
 
 ## What you give it
-- **Settings** may be in any order, and needn't grow with quality. Sizes are in bytes. Error can be in any unit that adds up, such as summed squared error, and the planner makes the total small. `quality` is only used to measure jumps.
+- **Settings** may be in any order, and needn't grow with quality. Sizes are in bytes. Error can be in any unit that adds up, such as summed squared error, and the planner makes the total small. `quality` only matters to the jump limit and the hold.
 - **A pin** is the index of the setting that a piece must keep.
 - **Durations** are in ticks, which are milliseconds unless you set the buffer's `ticks_per_second`, say to 48,000 for audio.
 - **The buffer** holds `initial` bytes when playback starts. Each piece is taken out whole as it starts to play, and has to leave at least one byte. The link refills it at a steady rate, and pauses while it's full.
-- **`max_jump`** is the most that two neighbors' qualities may differ by. It and the buffer can be left out.
+- **`max_jump`** is the most that two neighbors' qualities may differ by.
+- **`min_hold`** is the fewest ticks that a quality has to last, pinned or not. Quality may only change once the old one has lasted that long, and while that much of the scene remains. So a scene shorter than twice the hold has one quality throughout. Moving between two settings of the same quality isn't a change.
+- **A `cut`** on a piece starts a new scene, as the first piece always does. Neither the jump limit nor the hold applies between a cut and the piece before it. The buffer and the budget carry on.
+
+Only the budget is required. A hold of 0 is the same as none.
 
 ## What you get back
 A `Plan` has `choices`, which are indexes into each piece's settings, `total_size`, `total_error`, and `price`, which is about how much error one more byte of budget would save. It also has one of these `constraints` for each piece:
@@ -53,10 +57,11 @@ A `Plan` has `choices`, which are indexes into each piece's settings, `total_siz
 |-|-|
 | `pinned` | You pinned it. |
 | `nothing_better` | None of its settings has less error. |
-| `budget`, `buffer`, `jump` | Its best buy among the settings with less error would break this limit, if the other pieces stayed as they are. Other limits may be in the way too. |
+| `budget`, `buffer`, `jump`, `hold` | Its best buy among the settings with less error would break this limit, if the other pieces stayed as they are. Other limits may be in the way too. |
 | `raised_by_jump` | A smaller setting is the better buy, but it's too far from a neighbor. |
+| `raised_by_hold` | A smaller setting is the better buy, but it would break the hold. |
 
-If the input is well formed, `plan` only fails when no plan exists. It fails with `jump_unavoidable(piece)`, `starvation_unavoidable(piece)` or `budget_too_small(needed)`, where `needed` is the least budget that would do.
+If the input is well formed, `plan` only fails when no plan exists. It fails with `jump_unavoidable(piece)`, `hold_unavoidable(piece)`, `starvation_unavoidable(piece)` or `budget_too_small(needed)`, where `needed` is the least budget that would do.
 
 `replay(pieces, limits, choices)` checks choices that you've edited or made yourself, and returns the first rule that they break, or none.
 
@@ -71,6 +76,7 @@ The stages are in planner/, and planner.stet runs them.
 lanes/ makes the very same plan faster, by working on 16 parts of the recording at once, on all cores. `plan` uses it for 600 pieces or more, if:
 - the first 256 pieces offer at most 16 qualities between them, and no later piece offers another. A piece may leave some out, or list them in any order, but not repeat one.
 - sizes and durations are under 2^30, and the buffer holds at most 2^30 bytes.
+- there's no hold, and no cut that lifts a jump limit.
 
 Any other recording goes through planner/, as does one that has no plan, or barely enough budget for one.
 
@@ -84,19 +90,47 @@ bench/load.stet measures that, and bench/main.stet some unusual recordings. Very
 
 One case is slow. Sizes can be contrived to fall and rise with quality so that there are as many ways to trade bytes for buffer as there are pieces (`forks` in bench/shapes.stet). If such a recording's budget is also too small, or barely enough, memory can grow with the square of its length, and time faster still: 24,000 pieces take over a minute.
 
+### With a hold or cuts
+A hold, or a cut that lifts a jump limit, takes other stages in place of 1, 3 and 4. They run on one core.
+- **seams** works out how far back a quality has to go before each piece may change it, and **legs** sums up those pieces, so a long hold costs no more than a short one.
+- **smallest** finds the valid plan of fewest bytes, or that there's none. **bridges** says whether the jump limit or the hold is the reason.
+- **search** looks for the cheapest plan at one price, and keeps a few buffer levels for each piece and quality. **haggle** runs it at several prices, and joins the start of one plan to the rest of another to use up the budget. It tries less hard if the pieces have over a million settings in all.
+
+| A million pieces of eight settings, with a jump limit of 1 | Hold of 3 pieces | Hold of 300 |
+|-|-|-|
+| With pins and a 5-second buffer, with or without cuts | 4 to 6 s | 2 to 3 s |
+| With no buffer | 4 s | 4 s |
+| With a 100-second buffer | 8 s | 5 s |
+| The same, with no jump limit | 14 s | 7 s |
+| Very noisy, on a link that barely keeps up | 13 s | 4 s |
+| Refused | 1 to 2 s | 1 s |
+
+bench/holds.stet measures that, and its process peaks at 1.6 GB. Cuts with no hold take 5 s. The slowest refusal seen took 12 s, to find the least budget when pins under a hold of 300 kept draining a 25-minute buffer.
+
+bench/error.stet compares the error with a bound that no plan can beat, so the true gaps are no larger than these. Each cell has the mean and the worst gap, first for the usual effort and then for the one that the longest recordings get. The footage has 3,000 pieces, or 30,000 with no buffer, and varies in noise, budget, jump limit and cuts.
+
+| Hold, in pieces | No buffer | 5-second buffer | 12-second buffer | 60-second buffer |
+|-|-|-|-|-|
+| None, with cuts | 0.0% and 0.0%; the same | 0.1% and 0.4%; 0.5% and 0.9% | 0.2% and 0.3%; 0.6% and 1.5% | 0.1% and 0.4%; 0.8% and 4.6% |
+| 3 | 0.0% and 0.1%; the same | 0.1% and 0.2%; 0.3% and 0.9% | 0.1% and 0.3%; 0.4% and 0.7% | 0.1% and 0.2%; 0.3% and 1.3% |
+| 30 | 0.1% and 0.2%; the same | 0.0% and 0.2%; 0.1% and 0.2% | 0.1% and 0.2%; 0.2% and 0.8% | 0.2% and 0.4%; 0.4% and 1.2% |
+| 300 | 0.1% and 0.3%; 0.3% and 0.9% | 0.0% and 0.4%; the same | 0.3% and 1.5%; 0.4% and 1.5% | 0.8% and 2.6%; 1.1% and 2.8% |
+
+Two kinds of recording did worse. One has settings of the same quality that differ widely in size, under a long hold and a 5-second buffer: up to 6% with a hold of 30 pieces, and 11% with 300. The other is a show of only a few slides: up to 10% with a 5-minute buffer, and 26% when the slides were about as long as the hold, though the bound may be loose there.
+
 ## What's proved, checked and tested
 rules.stet defines a valid plan, report.stet its true totals and constraints, and refusal.stet a deserved refusal. The proofs take Stet's own libraries on trust.
 
 **Proved, for every input.**
 - `plan` never refuses well-formed input that has a valid plan.
 - A reason that it gives is true. The input has that fault, or no choices get through that piece, or no plan takes fewer than `needed` bytes.
-- A plan that it returns gives each piece one offered setting, keeps the pins, fits the budget, never empties the buffer and stays within the jump limit. Such a plan never plays more bytes in any stretch than the buffer could have held and the link delivered.
-- Its totals are the sums for its settings, and it has one constraint for each piece. `pinned` and `nothing_better` are true. If a limit is blamed, the piece has a setting with less error (or for `raised_by_jump`, a smaller one) that would break that limit.
+- A plan that it returns gives each piece one offered setting, keeps the pins, fits the budget, never empties the buffer, and keeps the jump limit and the hold within each scene. Such a plan never plays more bytes in any stretch than the buffer could have held and the link delivered, and each stretch of one quality lasts the hold or fills its scene.
+- Its totals are the sums for its settings, and it has one constraint for each piece. `pinned` and `nothing_better` are true. If a limit is blamed, the piece has a setting with less error (or for `raised_by_jump` and `raised_by_hold`, a smaller one) that would break that limit. For the jump limit and the hold, the break is within the piece's own scene.
 - `replay` accepts exactly the valid choices. Otherwise it names the first piece that breaks a rule, and a rule that it breaks.
 
 The two planners meet the claims about a returned plan in different ways.
 
-**planner/ is proved** to make such plans, and always to finish. It's proved not to panic too, apart from one check that two different errors don't round to a saving of nothing. Running out of memory isn't covered. The blend's changes aren't proved to keep a plan valid, so they're checked on every call, and dropped if they don't.
+**planner/ is proved** to make such plans, and always to finish. It's proved not to panic too, apart from one check that two different errors don't round to a saving of nothing. Running out of memory isn't covered. The blend's changes aren't proved to keep a plan valid, and nor are the plans that **search** finds, so they're checked on every call, and dropped if they aren't valid.
 
 **lanes/ is checked on every call,** by code that's proved to pass no other plans. If its plan fails, or one of its stages finds a slip in another, `plan` starts again with planner/, which only costs time. Its vector arithmetic is proved not to wrap (lanes/exact.stet), given one check at run time on the range of the prices.
 
@@ -106,6 +140,7 @@ The two planners meet the claims about a returned plan in different ways.
 - That lanes/ only skips the greedy plan when that would lose. The bound on what a plan's bytes are worth is proved in exact numbers. The rest of the argument, and the code's floats, are tested against real plans' errors.
 - That the plan is the same on one core and on several, up to as many as the testing machine has.
 - That malformed input is always refused, that a refusal gives the first reason and the earliest piece, and that a budget of `needed` is enough. The last two are compared with trying every choice on small problems, and with a model on long ones.
+- That a hold of 0, or a cut that lifts no limit, leaves the plan as it was.
 - Which limit is blamed when several are in the way, and that no one piece could have had less error.
 - That `price` is about what a byte is worth. It's compared with the best bound that any price gives, on footage and on slide shows. It's a rate over many bytes, and can be above 0 when the budget is nearly but not quite used up.
-- That the total error is low. It isn't always the least possible. On the tests' footage and slide shows it's within 1.5% of the least on average, and 5% at worst. Where the jump limit makes long runs of pieces cross a poor bargain, that's 2.5% and 6%. Those aren't limits: outside the tests, the worst gaps seen were 8% with a buffer that holds two pieces, 12% on a noisy slide show, and 50% for a handful of pieces.
+- That the total error is low. It isn't always the least possible. The figures for a hold or cuts are above. Without them, on the tests' footage and slide shows it's within 1.5% of the least on average, and 5% at worst. Where the jump limit makes long runs of pieces cross a poor bargain, that's 2.5% and 6%. Those aren't limits: outside the tests, the worst gaps seen were 8% with a buffer that holds two pieces, 12% on a noisy slide show, and 50% for a handful of pieces.
