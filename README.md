@@ -98,10 +98,10 @@ A hold, or a cut that lifts a jump limit, takes other stages in place of 1, 3 an
 
 | A million pieces of eight settings, with a jump limit of 1 | Hold of 3 pieces | Hold of 300 |
 |-|-|-|
-| With pins and a 5-second buffer, with or without cuts | 4 to 6 s | 2 to 3 s |
+| With pins and a 5-second buffer, with or without cuts | 4 to 6 s | 2 to 4 s |
 | With no buffer | 4 s | 4 s |
 | With a 100-second buffer | 8 s | 5 s |
-| The same, with no jump limit | 14 s | 7 s |
+| The same, with no jump limit | 14 s | 8 s |
 | Very noisy, on a link that barely keeps up | 13 s | 4 s |
 | Refused | 1 to 2 s | 1 s |
 
@@ -116,7 +116,7 @@ bench/error.stet compares the error with a bound that no plan can beat, so the t
 | 30 | 0.1% and 0.2%; the same | 0.0% and 0.2%; 0.1% and 0.2% | 0.1% and 0.2%; 0.2% and 0.8% | 0.2% and 0.4%; 0.4% and 1.2% |
 | 300 | 0.1% and 0.3%; 0.3% and 0.9% | 0.0% and 0.4%; the same | 0.3% and 1.5%; 0.4% and 1.5% | 0.8% and 2.6%; 1.1% and 2.8% |
 
-Two kinds of recording did worse. One has settings of the same quality that differ widely in size, under a long hold and a 5-second buffer: up to 6% with a hold of 30 pieces, and 11% with 300. The other is a show of only a few slides: up to 10% with a 5-minute buffer, and 26% when the slides were about as long as the hold, though the bound may be loose there.
+With the usual effort, two other kinds of recording did worse. One has settings of the same quality that differ widely in size, under a 5-second buffer: up to 2.5% with a hold of 30 pieces, and 4.4% with 300. The other is a show of only a few slides: up to 10% with a 5-minute buffer, and 26% when the slides were about as long as the hold, though the bound may be loose there.
 
 ## What's proved, checked and tested
 rules.stet defines a valid plan, report.stet its true totals and constraints, and refusal.stet a deserved refusal. The proofs take Stet's own libraries on trust.

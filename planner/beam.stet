@@ -5,9 +5,9 @@ import ./front { State }
 import ./legs { Leg }
 import ./menu { Level }
 
-// A start of a plan. Its cost is its error plus the price of its bytes. search.stet says what its
-// `hop` and `move` stand for.
-pub data Node { state: State, cost: F64, hop: Size, move: Size }
+// A start of a plan, whose last quality goes back to piece `since`. Its cost is its error plus the
+// price of its bytes. search.stet says what its `hop` and `move` stand for.
+pub data Node { state: State, cost: F64, since: Size, hop: Size, move: Size }
 
 // Adds what a beam comes to after a leg, which is another beam.
 pub inline fn advance(beam: [Node], leg: Leg, price: F64, move: Size, edit nodes: List<Node>) {
@@ -19,7 +19,7 @@ pub inline fn advance(beam: [Node], leg: Leg, price: F64, move: Size, edit nodes
 
     // Several may fill the buffer, and the last of those is the cheapest.
     if nodes.size > first and nodes[nodes.size - 1].state.level == state.level { nodes.pop() }
-    nodes.push(Node { state, cost: node.cost + cost, hop: node.hop, move })
+    nodes.push(Node { ..node, state, cost: node.cost + cost, move })
   }
 }
 

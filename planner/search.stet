@@ -44,9 +44,19 @@ inline fn Column.beam(self, quality: i32) -> [Node] {
   @nodes[run.start..run.end]
 }
 
-// One way for a beam to get to the next piece, and the nodes that it comes to. It's a single step,
-// or a whole leg. It ends with `pick`, and is usual if it only takes the smallest settings.
-data Move { run: Run, pick: Size, is_leg: Bool, is_usual: Bool }
+// A way to get to the next piece, and whether that may then have the same quality, or another. A
+// lean way takes the smallest settings, so its leg would only repeat its steps at the same quality.
+// The other three are for pieces that have twins.
+table Way    | may_stay: Bool | may_change: Bool {
+  lean_step  | true           | false
+  lean_leg   | false          | true
+  other_step | true           | false
+  lavish_leg | true           | true
+  release    | false          | true
+}
+
+// The nodes that a beam comes to in one way, which ends with `pick`.
+data Move { run: Run, pick: Size, way: Way }
 
 // A start, the course that it goes on to, and what the two come to.
 data Join { start: Start, course: Size, total: F64 }
@@ -74,7 +84,7 @@ pub fn Search.new(menu: Menu, width: Width) -> Search {
   Search { width, has_twins: has_twins(menu) }
 }
 
-// Whether any piece has two settings of one quality.
+// Whether any piece has twins, which are settings of the same quality.
 fn has_twins(menu: Menu) -> Bool {
   for piece in 0..menu.piece_count() {
     offers = menu.offers(piece)
@@ -113,8 +123,9 @@ pub fn Search.run(
   for piece in 1..menu.piece_count() {
     @step(menu, piece - 1)
     if Size.of(menu.seam(piece).anchor) is some(anchor) {
-      @cross(anchor, legs[piece], true)
-      if lavish_legs.get(piece) is some(lavish) { @cross(anchor, lavish, false) }
+      if @has_twins { @release(anchor) }
+      @cross(anchor, legs[piece], :lean_leg)
+      if lavish_legs.get(piece) is some(lavish) { @cross(anchor, lavish, :lavish_leg) }
       @forget_before(anchor)
     }
 
@@ -170,7 +181,9 @@ fn Search.begin(edit self, menu: Menu, price: F64) {
   @trail.clear()
   @columns.clear()
   @columns.push(Column {
-    nodes: [Node { state: State { level: menu.initial, spent: 0 }, cost: 0.0, hop: 0, move: 0 }],
+    nodes: [
+      Node { state: State { level: menu.initial, spent: 0 }, cost: 0.0, since: 0, hop: 0, move: 0 },
+    ],
     runs: menu.qualities(0).map(quality => Run { quality, start: 0, end: 1 }),
   })
 }
@@ -185,24 +198,43 @@ fn Search.step(edit self, menu: Menu, piece: Size) {
   @moved.clear()
   for pick in menu.starts[piece]..menu.starts[piece + 1] {
     step = Leg.of(menu, piece, pick)
-    @add_move(piece, step, false, not @has_twins or pick_of(menu, piece, step.quality) == pick)
+    is_lean = not @has_twins or pick_of(menu, piece, step.quality) == pick
+    @add_move(piece, step, if is_lean { :lean_step } else { :other_step })
   }
 }
 
-fn Search.cross(edit self, anchor: Size, legs: [Leg], is_usual: Bool) {
+// Lets each step's nodes change quality if they've held it long enough. A leg misses those that
+// chose among twins as the buffer allowed.
+fn Search.release(edit self, anchor: Size) {
+  claim @columns.size == old @columns.size
+  claim never panics
+  claim terminates
+
+  for step in copy @moves {
+    start = @moved.size
+    for i in step.run.start..step.run.end {
+      if @moved[i].since <= anchor { @moved.push(Node { ..@moved[i], move: @moves.size }) }
+    }
+
+    if @moved.size == start { continue }
+    @moves.push(Move { ..step, run: Run { ..step.run, start, end: @moved.size }, way: :release })
+  }
+}
+
+fn Search.cross(edit self, anchor: Size, legs: [Leg], way: Way) {
   proved require anchor < @columns.size
   claim @columns.size == old @columns.size
   claim never panics
 
-  for leg in legs { @add_move(anchor, leg, true, is_usual) }
+  for leg in legs { @add_move(anchor, leg, way) }
 }
 
-inline fn Search.add_move(edit self, from: Size, leg: Leg, is_leg: Bool, is_usual: Bool) {
+inline fn Search.add_move(edit self, from: Size, leg: Leg, way: Way) {
   start = @moved.size
   beam.advance(@columns[from].beam(leg.quality), leg, @price, @moves.size, edit @moved)
   if @moved.size == start { return }
   run = Run { quality: leg.quality, start, end: @moved.size }
-  @moves.push(Move { run, pick: leg.last, is_leg, is_usual })
+  @moves.push(Move { run, pick: leg.last, way })
 }
 
 fn Search.forget_before(edit self, anchor: Size) {
@@ -233,14 +265,12 @@ fn Search.settle(edit self, menu: Menu, piece: Size, courses: [Course], focus: F
     (share, expected) = focus.look_at(courses, piece, pick, quality) else continue
     width = max(@width / share, 2)
 
-    // A usual leg at the same quality would only repeat what its steps have found.
     @beam.clear()
     for move in @moves {
-      is_own = move.run.quality == quality
-      leads_here = if move.is_leg {
-        seam.spans(move.run.quality, quality) and not (is_own and move.is_usual)
+      leads_here = if move.run.quality == quality {
+        move.way.may_stay
       } else {
-        is_own
+        move.way.may_change and seam.spans(move.run.quality, quality)
       }
 
       if not leads_here { continue }
@@ -252,14 +282,14 @@ fn Search.settle(edit self, menu: Menu, piece: Size, courses: [Course], focus: F
     start = column.nodes.size
     for node in @beam.nodes {
       move = @moves.get(node.move) else return false
-      hop = if move.is_usual and not move.is_leg {
+      hop = if move.way is :lean_step {
         node.hop
       } else {
-        is_lavish = move.is_leg and not move.is_usual
-        @trail.add(Hop { previous: node.hop, pick: move.pick, is_lavish })
+        @trail.add(Hop { previous: node.hop, pick: move.pick, is_lavish: move.way is :lavish_leg })
       }
 
-      column.nodes.push(Node { ..node, hop })
+      since = if move.run.quality == quality { node.since } else { piece }
+      column.nodes.push(Node { ..node, hop, since })
     }
 
     column.runs.push(Run { quality, start, end: column.nodes.size })

@@ -57,8 +57,8 @@ test "and slide shows" {
 
 test "and pieces that have two settings of each quality" {
   set_time_limit(120s)
-  capacity = each(0, 125)
-  var problems = List.filled_by(12, seed => footage_problem(seed, 400, 3, capacity))
+  (hold, capacity) = (each(3, 20), each(0, 125))
+  var problems = List.filled_by(12, seed => footage_problem(seed, 600, hold, capacity))
   for edit problem in problems {
     for edit piece in problem.pieces {
       for edit setting in piece.settings { setting.quality /= 2 }
