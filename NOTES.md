@@ -1,7 +1,7 @@
 # Notes
 
 ## Open questions about the spec
-None.
+- A setting under the floor can have less error than any other, without being smaller than the one chosen. `raised_by_floor` doesn't fit, since it's about a smaller setting. For now that setting is passed over, so the piece can be `nothing_better`, whose description still reads "no setting has less error". Should it get a constraint of its own, as `jump` goes with `raised_by_jump`?
 
 ## Rules that must always hold
 1. Every piece gets exactly one setting, and it's one that I offered for that piece.
@@ -9,9 +9,10 @@ None.
 3. Playback never empties the buffer.
 4. Within a scene, quality never changes between neighbors by more than my limit.
 5. A piece that I pinned keeps its setting.
-6. I'm only told that there's no plan when there really is none, with a hold or cuts too.
+6. I'm only told that there's no plan when there really is none, with a hold, cuts or a floor too.
 7. A limit that's blamed for a piece's setting really does stand in its way, and the jump limit and the hold are never blamed for a neighbor across a cut.
 8. Within a scene, every stretch of one quality lasts at least my hold, unless it fills the whole scene.
+9. No piece in a plan has a quality under my floor.
 
 ## Other rules
 - A buffer that holds exactly 0 bytes is empty, so at least one byte has to be left after each piece is taken out.
@@ -22,14 +23,17 @@ None.
 - Within a scene, a piece may differ in quality from the one before only if the old quality has lasted at least `min_hold` ticks, since the last change or the start of the scene, and at least `min_hold` ticks of the scene remain, counting this piece.
 - The hold needs no buffer, and 0 is the same as none. Pinned pieces obey it. Moving between two settings of the same quality isn't a change.
 - `hold` and `raised_by_hold` mean for the hold what `jump` and `raised_by_jump` mean for the jump limit. Where several limits are in the way, any of them may be named.
+- The floor, `min_quality`, applies in every scene and to pinned pieces. A setting exactly at the floor is allowed. A pin under it is refused as `floor_unavoidable`, since neither may give way.
+- Settings under the floor are passed over. The price is what a byte is worth without them, and no other limit is blamed for keeping a piece from one.
+- `raised_by_floor` means that a smaller setting under the floor is a better buy than any that the floor allows. It also replaces `nothing_better` where such a setting has no more error than the chosen one.
 - On long footage, total error is within a few percent of the least that the rules allow, with or without a buffer. That's enough, and short recordings get no exact search.
-- A million pieces of eight settings under every limit, with or without cuts, are planned or refused in 20 seconds at most, whether the hold spans 3 pieces or 300. More settings may take longer, as 25 s for 52 does.
+- A million pieces of eight settings under every limit, with or without cuts or a floor, are planned or refused in 20 seconds at most, whether the hold spans 3 pieces or 300. More settings may take longer, as 25 s for 52 does.
 - A refusal gives the exact least budget, with no limit on the work that takes.
-- If a piece breaks several rules, `replay` names the first of these: not offered, pin, budget, jump, hold, buffer.
-- A malformed piece is refused even if its pin would avoid the fault, as with a NaN error on another of its settings.
-- If there's no plan for several reasons, the jump limit is reported first, then the hold, then the buffer, then the budget. Each takes the pins, the cuts and the limits before it into account, and the first three name the earliest piece that no choices get through.
+- If a piece breaks several rules, `replay` names the first of these: not offered, pin, budget, floor, jump, hold, buffer.
+- A malformed piece is refused even if its pin or the floor would avoid the fault, as with a NaN error on another of its settings.
+- If there's no plan for several reasons, malformed input is reported first, then the floor, then the jump limit, then the hold, then the buffer, then the budget. Each limit takes the pins, the cuts and the limits before it into account, and all but the budget name the earliest piece that no choices get through.
 - Of two settings with the same error, a piece gets the smaller if the limits allow it.
 - The link delivers whole bytes, and carries any part of one over to the next piece.
 - `plan` refuses a buffer that starts with more than its capacity. `replay` treats it as full.
-- A recording whose largest settings add up to 2^56 bytes or more is refused, since its total wouldn't fit in a Size. A pinned piece counts only its pinned setting.
+- A recording whose largest settings add up to 2^56 bytes or more is refused, since its total wouldn't fit in a Size. A pinned piece counts only its pinned setting. Settings under the floor still count.
 - The same input always gives the same plan, on any number of cores.
