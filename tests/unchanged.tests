@@ -1,0 +1,41 @@
+// Callers who set no floor have to get the answers that they got before there was one. These
+// fingerprints were taken then, so only change one if a plan is meant to change.
+
+import random { Rng }
+import rate_allocator { plan }
+import ./ladders { ladder_problem }
+import ./model { Problem, in_scenes, small_problem }
+
+// Stands for all of each problem's plan, or its refusal.
+fn fingerprint(count: Size, draw: fn(edit Rng) -> Problem) -> u64 {
+  var rng = random.new(30), hash = u64(0)
+  for _ in 0..count {
+    problem = draw(edit rng)
+    for byte in answer(problem).bytes { hash = (hash ^ byte) *% 0x100_0000_01b3 }
+  }
+
+  hash
+}
+
+fn answer(problem: Problem) -> Text {
+  found = plan(problem.pieces, problem.limits) catch refusal { return "{refusal}" }
+  "{found.choices} {found.constraints.map(constraint => Int(constraint))} "
+    + "{found.total_size} {found.total_error.bits()} {found.price.bits()}"
+}
+
+test "with no floor, small problems get the answers that they always did" {
+  expect fingerprint(2000, (edit rng) => small_problem(edit rng)) == 15724049904998812492
+}
+
+test "so do those that are long enough for lanes" {
+  set_time_limit(120s)
+  expect fingerprint(40, (edit rng) => ladder_problem(edit rng, 1500)) == 2466902510980353190
+}
+
+test "and those with a hold or cuts" {
+  set_time_limit(120s)
+  found =
+    fingerprint(100, (edit rng) => { in_scenes(ladder_problem(edit rng, 100), edit rng, 40, 0.05) })
+
+  expect found == 9720834411762244535
+}
