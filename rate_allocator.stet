@@ -10,8 +10,8 @@ import ./report
 import ./rules
 
 // One way to encode a piece, as you measured it. Its size is in bytes. Its error may be in any unit
-// that can be added up over the pieces. Its quality level only matters to the jump limit and the
-// hold.
+// that can be added up over the pieces. Its quality level only matters to the jump limit, the hold
+// and the floor.
 pub data Setting { quality: i32, size: Size, error: F32 }
 
 // A piece plays for `duration` ticks. Its settings may be in any order. To force one of them on it,
@@ -31,12 +31,14 @@ pub data Buffer {
 }
 
 // The budget is in bytes. Within a scene, `max_jump` is the most that two neighbors' quality levels
-// may differ by, and each stretch of one quality lasts `min_hold` ticks or fills the scene.
+// may differ by, and each stretch of one quality lasts `min_hold` ticks or fills the scene. No
+// piece gets a quality under `min_quality`, which is the floor.
 pub data Limits {
   budget: Size,
   buffer: Buffer? = none,
   max_jump: Size? = none,
   min_hold: Size? = none,
+  min_quality: i32? = none,
 }
 
 // What decided a piece's setting. Where a limit is named, changing just this piece to a setting
@@ -133,6 +135,7 @@ pub type Violation =
   | not_offered(Size)
   | pin_ignored(Size)
   | over_budget(Size)
+  | under_floor(Size)
   | jump_too_large(Size)
   | hold_too_short(Size)
   | buffer_empty(Size)

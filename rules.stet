@@ -1,7 +1,7 @@
 // What makes a plan valid, first as definitions and then as code that's proved to agree with them.
 // The planner shares no code with this module, so a slip in the planner can't hide from it.
 
-import ./rate_allocator { Buffer, Limits, Piece, Violation }
+import ./rate_allocator { Buffer, Limits, Piece, Setting, Violation }
 
 pub spec fn all_hold(pieces: [Piece], limits: Limits, choices: [Size]) -> Bool {
   choices.size == pieces.size
@@ -12,6 +12,7 @@ pub spec fn all_hold(pieces: [Piece], limits: Limits, choices: [Size]) -> Bool {
 pub spec fn hold_at(pieces: [Piece], limits: Limits, choices: [Size], i: Int) -> Bool {
   is_offered(pieces, choices, i)
     and keeps_pin(pieces, choices, i)
+    and keeps_floor(pieces, limits, choices, i)
     and keeps_jump(pieces, limits, choices, i)
     and keeps_hold(pieces, limits, choices, i)
     and keeps_buffer(pieces, limits, choices, i)
@@ -19,6 +20,14 @@ pub spec fn hold_at(pieces: [Piece], limits: Limits, choices: [Size], i: Int) ->
 
 pub spec fn keeps_pin(pieces: [Piece], choices: [Size], i: Int) -> Bool {
   if is_offered(pieces, choices, i) and pieces[i].pin is some(pin) { choices[i] == pin }
+}
+
+pub spec fn keeps_floor(pieces: [Piece], limits: Limits, choices: [Size], i: Int) -> Bool {
+  if is_offered(pieces, choices, i) { meets_floor(limits, pieces[i].settings[choices[i]]) }
+}
+
+pub spec fn meets_floor(limits: Limits, setting: Setting) -> Bool {
+  if limits.min_quality is some(floor) { setting.quality >= floor }
 }
 
 pub spec fn keeps_jump(pieces: [Piece], limits: Limits, choices: [Size], i: Int) -> Bool {
@@ -78,6 +87,7 @@ pub spec fn is_first_broken(
     :not_offered(i) => (i, not is_offered(pieces, choices, i))
     :pin_ignored(i) => (i, not keeps_pin(pieces, choices, i))
     :over_budget(i) => (i, total_size(pieces, choices, i + 1) > limits.budget)
+    :under_floor(i) => (i, not keeps_floor(pieces, limits, choices, i))
     :jump_too_large(i) => (i, not keeps_jump(pieces, limits, choices, i))
     :hold_too_short(i) => (i, not keeps_hold(pieces, limits, choices, i))
     :buffer_empty(i) => (i, not keeps_buffer(pieces, limits, choices, i))
@@ -227,6 +237,7 @@ pub fn first_violation(pieces: [Piece], limits: Limits, choices: [Size]) -> Viol
 
     spent += setting.size
     if spent > limits.budget { return :over_budget(i) }
+    if limits.min_quality is some(floor) and setting.quality < floor { return :under_floor(i) }
 
     if i == 0 or piece.cut {
       held = 0

@@ -18,6 +18,14 @@ pub fn Problem.error(self, choices: [Size]) -> F64 {
   total
 }
 
+pub fn Problem.is_under_floor(self, setting: Setting) -> Bool {
+  setting.quality < (@limits.min_quality else setting.quality)
+}
+
+pub fn Problem.sinks(self, choices: [Size]) -> Bool {
+  @chosen(choices).any(setting => @is_under_floor(setting))
+}
+
 pub fn Problem.lurches(self, choices: [Size]) -> Bool {
   max_jump = @limits.max_jump else return false
   chosen = @chosen(choices)
@@ -85,6 +93,7 @@ pub fn Problem.is_valid(self, choices: [Size]) -> Bool {
   }
 
   @size(choices) <= @limits.budget
+    and not @sinks(choices)
     and not @lurches(choices)
     and not @flickers(choices)
     and not @starves(choices)
@@ -263,6 +272,16 @@ pub fn in_scenes(take problem: Problem, edit rng: Rng, longest: Size, cut_chance
     for edit piece in problem.pieces { piece.cut = rng.chance(cut_chance) }
   }
 
+  problem
+}
+
+// The problem with a floor, which is at one of its qualities or just beside it. Low ones are
+// likelier, or there would seldom be a plan.
+pub fn with_floor(take problem: Problem, edit rng: Rng) -> Problem {
+  offered = problem.pieces.flat_map(piece => piece.settings.map(setting => setting.quality))
+  qualities = Set.of(offered).keys().sorted()
+  near = qualities.get(rng.below(1 + rng.below(qualities.size + 1))) else 0
+  problem.limits.min_quality = i32.of(Int(near) + [-1, 0, 0, 1, 1][rng.below(5)]) else near
   problem
 }
 

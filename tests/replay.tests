@@ -1,6 +1,6 @@
 import random
 import rate_allocator { Buffer, Limits, Piece, Setting, Violation, replay }
-import ./model { in_scenes, small_problem }
+import ./model { in_scenes, small_problem, with_floor }
 
 // A piece of one second, whose settings have qualities 0, 1 and 2, and sizes 10, 20 and 30.
 fn piece(pin: Size? = none) -> Piece {
@@ -66,6 +66,29 @@ test "replaying agrees with the model on the hold and cuts" {
       expect (replay(problem.pieces, problem.limits, choices) is none) == problem.is_valid(choices)
       expect replay(problem.pieces, hold_alone, choices)
         == problem.first_flicker(choices).map(i => Violation.hold_too_short(i))
+    }
+  }
+}
+
+test "no piece may be under the floor, and one may be right at it" {
+  pieces = List.filled(3, Piece { ..piece(), cut: each(false, true) })
+  limits = Limits { budget: 100, max_jump: 1, min_quality: 1 }
+  expect replay(pieces, limits, [2, 1, 1]) is none
+  expect replay(pieces, limits, [0, 1, 1]) == :under_floor(0)
+  expect replay(pieces, limits, [1, 1, 0]) == :under_floor(2)
+  expect replay([piece(pin: 0)], limits, [0]) == :under_floor(0)
+}
+
+test "replaying agrees with the model on the floor" {
+  var rng = random.new(31)
+  for _ in 0..500 {
+    problem = with_floor(in_scenes(small_problem(edit rng), edit rng, 5, 0.25), edit rng)
+    floor_alone = Limits { budget: 999, min_quality: problem.limits.min_quality }
+    for choices in problem.all_choices(problem.pieces.size) {
+      expect (replay(problem.pieces, problem.limits, choices) is none) == problem.is_valid(choices)
+      lowest = problem.chosen(choices).find_where(setting => problem.is_under_floor(setting))
+      expect replay(problem.pieces, floor_alone, choices)
+        == lowest.map(i => Violation.under_floor(i))
     }
   }
 }
