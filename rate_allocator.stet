@@ -73,6 +73,7 @@ pub type PlanError =
   | pin_not_offered(Size)
   | buffer_overfilled
   | too_large
+  | floor_unavoidable(Size)
   | jump_unavoidable(Size)
   | hold_unavoidable(Size)
   | starvation_unavoidable(Size)
@@ -86,6 +87,7 @@ PlanError is Shown {
       :pin_not_offered(i) => "piece {i} is pinned to a setting that it doesn't have"
       :buffer_overfilled => "the buffer starts with more than its capacity"
       :too_large => "the pieces' largest settings add up to 2^56 bytes or more"
+      :floor_unavoidable(i) => "piece {i} can't be given a quality at the floor or above"
       :jump_unavoidable(i) => "no choice of settings gets to piece {i} within the jump limit"
       :hold_unavoidable(i) => "no choice of settings gets to piece {i} and keeps the hold"
       :starvation_unavoidable(i) => "every choice of settings empties the buffer by piece {i}"

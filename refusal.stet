@@ -1,7 +1,9 @@
 // What it means for each of `plan`'s refusals to be deserved. These are only definitions.
 
 import ./rate_allocator { Limits, Piece, PlanError, Setting }
-import ./rules { hold_at, is_offered, keeps_hold, keeps_jump, keeps_pin, total_size }
+import ./rules {
+  hold_at, is_offered, keeps_floor, keeps_hold, keeps_jump, keeps_pin, meets_floor, total_size,
+}
 
 pub spec fn is_deserved(pieces: [Piece], limits: Limits, reason: PlanError) -> Bool {
   match reason {
@@ -12,6 +14,9 @@ pub spec fn is_deserved(pieces: [Piece], limits: Limits, reason: PlanError) -> B
       i < pieces.size and pieces[i].pin is some(pin) and pin >= pieces[i].settings.size
     :buffer_overfilled => limits.buffer is some(buffer) and buffer.initial > buffer.capacity
     :too_large => largest_total(pieces, pieces.size) >= 1 << 56
+    :floor_unavoidable(i) => i < pieces.size
+      and not can_meet_floor(limits, pieces[i])
+      and every j in 0..i { can_meet_floor(limits, pieces[j]) }
     :jump_unavoidable(i) => i < pieces.size
       and every choices: List<Size> { not is_smooth(pieces, limits, choices, i + 1) }
     :hold_unavoidable(i) => i < pieces.size
@@ -35,11 +40,16 @@ pub spec fn is_well_formed(pieces: [Piece], limits: Limits) -> Bool {
     }
 }
 
-// The first `count` choices are offered, and keep the pins and the jump limit.
+pub spec fn can_meet_floor(limits: Limits, piece: Piece) -> Bool {
+  any setting in allowed(piece) { meets_floor(limits, setting) }
+}
+
+// The first `count` choices are offered, and keep the pins, the floor and the jump limit.
 pub spec fn is_smooth(pieces: [Piece], limits: Limits, choices: [Size], count: Int) -> Bool {
   every i in 0..count {
     is_offered(pieces, choices, i)
       and keeps_pin(pieces, choices, i)
+      and keeps_floor(pieces, limits, choices, i)
       and keeps_jump(pieces, limits, choices, i)
   }
 }

@@ -2,6 +2,7 @@
 
 import parallel
 import ../planner/blend as plain { Route, Stop }
+import ../planner/menu { floor_of }
 import ../planner/seams { any_jump }
 import ../planner/price
 import ../rate_allocator { Limits, Piece, Setting }
@@ -46,6 +47,7 @@ pub fn blend(
     capacity: grid.capacity,
     initial: grid.initial,
     max_jump: limits.max_jump else any_jump,
+    min_quality: floor_of(limits),
   }
 
   for change in plain.changes_to(route, pieces, prices.reported()) {

@@ -88,11 +88,11 @@ data Reading { tile: Tile, ticks: [Size; lanes], is_in_order: Bool }
 data DoesNotFit {}
 
 // Returns none if the pieces don't share a short ladder, a number is too large for a lane, there's
-// a hold or a cut that lifts a limit, or the input is malformed.
+// a floor, a hold or a cut that lifts a limit, or the input is malformed.
 pub fn Grid.of(pieces: [Piece], limits: Limits, height: Size) -> Grid? {
   require height.is_power_of_two(), 0 < height <= largest
 
-  if (limits.min_hold else 0) > 0 { return none }
+  if (limits.min_hold else 0) > 0 or limits.min_quality is not none { return none }
 
   // Having no buffer is like having one that holds any piece, and refills at once.
   buffer = limits.buffer else Buffer { capacity: largest, initial: largest, bytes_per_second: 0 }

@@ -21,6 +21,7 @@ pub data Route {
   capacity: Level,
   initial: Level,
   max_jump: Size,
+  min_quality: i32,
 }
 
 pub data Change { piece: Size, setting: Setting }
@@ -131,7 +132,7 @@ fn Route.detour(
   var settings = List<Setting>(), best = Ramp { settings: [], trip }, length = 0
   for i in start..@stops.size {
     if not @stops[i].is_open(floor) { break }
-    goal = best_of_size(pieces[i], @stops[i].wanted) else break
+    goal = @best_of_size(pieces[i], @stops[i].wanted) else break
     setting = @toward(goal, pieces[i], trip) else break
     trip = @step(trip, @stops[i], setting) else break
     settings.push(setting)
@@ -195,20 +196,21 @@ fn Route.can_follow(self, trip: Trip, setting: Setting) -> Bool {
 // The goal if it's within the jump limit, and otherwise the setting that's nearest to it and is.
 fn Route.toward(self, goal: Setting, piece: Piece, trip: Trip) -> Setting? {
   if @can_follow(trip, goal) { return goal }
-  best_by(piece, setting => {
+  @best_by(piece, setting => {
     if @can_follow(trip, setting) { (Int(setting.quality) - goal.quality).abs() } else { none }
   })
 }
 
-fn best_of_size(piece: Piece, size: Size) -> Setting? {
-  best_by(piece, setting => if setting.size == size { 0 } else { none })
+fn Route.best_of_size(self, piece: Piece, size: Size) -> Setting? {
+  @best_by(piece, setting => if setting.size == size { 0 } else { none })
 }
 
-// Of the settings that have a rank and keep the pin, the one with the lowest, and then least error.
-inline fn best_by(piece: Piece, rank_of: fn(Setting) -> Int?) -> Setting? {
+// Of the settings that have a rank and keep the pin and the floor, the one with the lowest, and
+// then least error.
+inline fn Route.best_by(self, piece: Piece, rank_of: fn(Setting) -> Int?) -> Setting? {
   var best: Setting? = none, least = (Int.max_value(), F32(0))
   for choice, setting in piece.settings {
-    if (piece.pin else choice) != choice { continue }
+    if (piece.pin else choice) != choice or setting.quality < @min_quality { continue }
     rank = rank_of(setting) else continue
     if (rank, setting.error) < least { (best, least) = (setting, (rank, setting.error)) }
   }

@@ -1,8 +1,8 @@
 // The caller's problem, checked and laid out flat for the planner's passes.
 
 import ../rate_allocator { Buffer, Limits, Piece, PlanError, Setting }
-import ../refusal { allowed, largest_size, largest_total }
-import ../rules
+import ../refusal { allowed, can_meet_floor, largest_size, largest_total }
+import ../rules { meets_floor }
 import ./picks as model
 import ./seams { Seam, any_jump, is_plain, is_seam, seams_of }
 
@@ -13,7 +13,8 @@ pub type Level = Int where -1 <= it < most_bytes
 
 // The planner names a setting by its index in `settings`, which it calls a pick.
 pub type Menu {
-  // Each piece's settings, in order of quality. A pinned piece has only the pinned one.
+  // Each piece's settings from the floor up, in order of quality. A pinned piece has only the
+  // pinned one.
   pub readonly settings: List<Setting>,
 
   // Piece i has the picks from starts[i] up to starts[i + 1].
@@ -27,6 +28,7 @@ pub type Menu {
 
   pub readonly budget: Size,
   pub readonly max_jump: Size,
+  pub readonly min_quality: i32,
 
   // There's a seam for each piece, unless the menu is plain, which means that they're all alike.
   seams: List<Seam>,
@@ -70,16 +72,22 @@ pub spec fn Menu.stands_for(self, pieces: [Piece], limits: Limits) -> Bool {
       @refills[i] == min(rules.arrived(pieces, buffer, i), buffer.capacity)
     })
     and every i in 0..pieces.size {
-      are_the_same(@settings[@starts[i]..@starts[i + 1]], allowed(pieces[i]))
+      are_offers_of(@settings[@starts[i]..@starts[i + 1]], pieces[i], limits)
     }
 }
 
-// The two lists have the same settings, in some order.
-spec fn are_the_same(these: [Setting], those: [Setting]) -> Bool {
+// They're the settings that the piece's pin and the floor leave it, in some order.
+spec fn are_offers_of(offers: [Setting], piece: Piece, limits: Limits) -> Bool {
   opaque
 
-  (every setting in these { those.has(setting) }) and every setting in those { these.has(setting) }
+  (every offer in offers { allowed(piece).has(offer) and meets_floor(limits, offer) })
+    and every setting in allowed(piece) {
+      if meets_floor(limits, setting) { offers.has(setting) }
+    }
 }
+
+// Having no floor is like having one that no quality is under.
+pub fn floor_of(limits: Limits) -> i32 { limits.min_quality else i32.min_value() }
 
 // Having no buffer is like having one that starts with more than any plan can use.
 pub fn buffer_of(limits: Limits) -> Buffer {
@@ -93,25 +101,35 @@ pub fn Menu.new(pieces: [Piece], limits: Limits) -> Menu fails PlanError {
 
   var settings = List<Setting>(), starts: List<Size> = [0], ceiling = 0
   var ceilings: ProofOnly<List<Size>> = proof_only([0])
+
+  // The first piece that has no offers. It's refused last, since malformed input outranks it.
+  var stranded: Size? = none
   settings.reserve(room_for(pieces))
   for i, piece in pieces {
     invariant starts.size == i + 1 and starts[0] == 0 and starts[i] == settings.size
-    invariant every b in 0..starts.size {
-      every a in 0..b { starts[a] < starts[b] }
+    invariant if stranded is some(first) {
+      refusal.is_deserved(pieces, limits, :floor_unavoidable(first))
+    } else {
+      (every b in 0..starts.size {
+        every a in 0..b { starts[a] < starts[b] }
+      })
+        and every j in 0..i {
+          is_laid_out(settings, starts, ceilings, j)
+            and can_meet_floor(limits, pieces[j])
+            and are_offers_of(settings[starts[j]..starts[j + 1]], pieces[j], limits)
+        }
     }
 
     invariant ceilings.size == i + 1 and ceilings[i] == ceiling
     invariant ceiling == largest_total(pieces, i) and ceiling < most_bytes
-    invariant every j in 0..i {
-      are_the_same(settings[starts[j]..starts[j + 1]], allowed(pieces[j]))
-    }
 
     if piece.settings.is_empty() { fail :no_settings(i) }
     if not piece.settings.all(setting => setting.error.is_finite()) { fail :error_not_finite(i) }
     if piece.pin is some(pin) and pin >= piece.settings.size { fail :pin_not_offered(i) }
 
-    ceiling += add_offers(edit settings, piece)
+    ceiling += add_offers(edit settings, piece, limits)
     if ceiling >= most_bytes { fail :too_large }
+    if settings.size == starts[i] and stranded is none { stranded = i }
 
     starts.push(settings.size)
     ceilings = proof_only(ceilings + [ceiling])
@@ -119,6 +137,7 @@ pub fn Menu.new(pieces: [Piece], limits: Limits) -> Menu fails PlanError {
 
   buffer = buffer_of(limits)
   if buffer.initial > buffer.capacity { fail :buffer_overfilled }
+  if stranded is some(i) { fail :floor_unavoidable(i) }
 
   Menu {
     settings,
@@ -128,6 +147,7 @@ pub fn Menu.new(pieces: [Piece], limits: Limits) -> Menu fails PlanError {
     initial: buffer.initial - 1,
     budget: limits.budget,
     max_jump: limits.max_jump else any_jump,
+    min_quality: floor_of(limits),
     seams: if is_plain(pieces, limits) { [] } else { seams_of(pieces, limits) },
     ceilings,
   }
@@ -140,14 +160,16 @@ fn room_for(pieces: [Piece]) -> Size {
   count
 }
 
-// Adds the settings that a piece's pin leaves it, in order of quality. Returns the largest size.
-fn add_offers(edit settings: List<Setting>, piece: Piece) -> Size {
+// Adds the settings that a piece's pin and the floor leave it, in order of quality. Returns the
+// largest size that the pin alone leaves.
+fn add_offers(edit settings: List<Setting>, piece: Piece, limits: Limits) -> Size {
   proved require (piece.pin else 0) < piece.settings.size
   proved require every setting in piece.settings { setting.error.is_finite() }
   spec first = old settings.size
-  claim first < settings.size
+  claim first <= settings.size
     and every pick in 0..first { identical(settings[pick], (old settings)[pick]) }
-  claim are_the_same(settings[first..], allowed(piece)) and result == largest_size(allowed(piece))
+  claim (first < settings.size) == can_meet_floor(limits, piece)
+  claim are_offers_of(settings[first..], piece, limits) and result == largest_size(allowed(piece))
   claim every pick in first..settings.size {
     settings[pick].error.is_finite()
       and settings[pick].size <= result
@@ -156,12 +178,13 @@ fn add_offers(edit settings: List<Setting>, piece: Piece) -> Size {
 
   start = settings.size
   offers = if piece.pin is some(pin) { piece.settings[pin..pin + 1] } else { piece.settings[..] }
-  settings.extend(offers)
-  sort_by_quality(edit settings[start..])
-
   var largest: Size = 0
-  for setting in offers { largest = max(largest, setting.size) }
+  for setting in offers {
+    largest = max(largest, setting.size)
+    if setting.quality >= floor_of(limits) { settings.push(setting) }
+  }
 
+  sort_by_quality(edit settings[start..])
   largest
 }
 

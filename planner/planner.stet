@@ -191,6 +191,7 @@ fn blended(
     capacity: menu.capacity,
     initial: menu.initial,
     max_jump: menu.max_jump,
+    min_quality: menu.min_quality,
   }
 
   // Only a slip in the blend could lead back to the old picks, and then lanes/ would differ.

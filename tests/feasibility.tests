@@ -1,24 +1,32 @@
 import random
 import rate_allocator { Buffer, Limits, Piece, PlanError, Setting, plan }
 import ../bench/shapes { forks }
-import ./model { Problem, in_scenes, piece, small_problem }
+import ./model { Problem, in_scenes, piece, small_problem, with_floor }
+
+fn above_floor(problem: Problem, count: Size) -> List<List<Size>> {
+  problem.all_choices(count).filter(c => not problem.sinks(c))
+}
 
 // The refusal that a problem deserves, found by trying every choice.
 fn expected_refusal(problem: Problem) -> PlanError? {
   count = problem.pieces.size
   for i in 0..count {
-    if problem.all_choices(i + 1).all(c => problem.lurches(c)) { return :jump_unavoidable(i) }
+    if above_floor(problem, i + 1).is_empty() { return :floor_unavoidable(i) }
   }
 
   for i in 0..count {
-    if problem.all_choices(i + 1).all(c => problem.lurches(c) or problem.flickers(c)) {
+    if above_floor(problem, i + 1).all(c => problem.lurches(c)) { return :jump_unavoidable(i) }
+  }
+
+  for i in 0..count {
+    if above_floor(problem, i + 1).all(c => problem.lurches(c) or problem.flickers(c)) {
       return :hold_unavoidable(i)
     }
   }
 
   var sizes: List<Int> = [0]
   for i in 0..count {
-    playable = problem.all_choices(i + 1)
+    playable = above_floor(problem, i + 1)
       .filter(c => not (problem.lurches(c) or problem.flickers(c) or problem.starves(c)))
     if playable.is_empty() { return :starvation_unavoidable(i) }
     sizes = playable.map(c => problem.size(c))
@@ -63,6 +71,26 @@ test "so there is with a hold and cuts" {
   }
 
   expect 1000 < planned < 3000
+}
+
+test "and with a floor" {
+  var rng = random.new(32), planned = 0
+  for round in 0..6000 {
+    var problem = with_floor(small_problem(edit rng), edit rng)
+    if round % 2 == 1 { problem = in_scenes(problem, edit rng, 4, 0.25) }
+    expect problem.refusal() == expected_refusal(problem)
+    found = plan(problem.pieces, problem.limits) catch refusal {
+      expect problem.refusal() == refusal
+      continue
+    }
+
+    expect problem.is_valid(found.choices)
+    expect found.total_size == problem.size(found.choices)
+    expect found.total_error == problem.error(found.choices)
+    planned += 1
+  }
+
+  expect 1500 < planned < 4500
 }
 
 test "the model for long problems refuses just as trying every choice does" {
@@ -148,6 +176,19 @@ test "malformed input is refused" {
 
   buffer = Buffer { capacity: 5, initial: 6, bytes_per_second: 1 }
   expect plan([good], Limits { budget: 9, buffer }) fails :buffer_overfilled
+}
+
+test "malformed input outranks the floor, even in a later piece or under the floor" {
+  low = List.filled(each(1, 700), piece([(1, 1)]))
+  limits = Limits { budget: 9999, min_quality: 1 }
+  expect plan(low, limits) fails :floor_unavoidable(0)
+  expect plan(low + [piece([])], limits) fails :no_settings(low.size)
+  expect plan(low + [piece([(1, 1)], pin: 1)], limits) fails :pin_not_offered(low.size)
+  expect plan(low + [piece([(1, F32.nan()), (1, 1)])], limits) fails :error_not_finite(low.size)
+  expect plan(low + [piece([(1 << 56, 1), (1, 1)])], limits) fails :too_large
+
+  buffer = Buffer { capacity: 5, initial: 6, bytes_per_second: 1 }
+  expect plan(low, Limits { ..limits, buffer }) fails :buffer_overfilled
 }
 
 test "malformed input is refused in a recording that's long enough for lanes" {

@@ -1,9 +1,13 @@
 // The floor on quality, mostly on calm and busy pieces of three settings.
 
-import rate_allocator { Limits, replay }
-import ./model { piece }
+import random
+import rate_allocator { Buffer, Limits, Piece, Setting, plan, replay }
+import ../demo/footage { held }
+import ./ladders { extreme_problem, ladder_problem }
+import ./model { in_scenes, piece, small_problem, with_floor }
 
 const calm = piece([(100, 30), (300, 28), (900, 27)])
+const busy = piece([(300, 900), (600, 400), (1200, 100)])
 
 const floored = Limits { budget: 10_000, min_quality: 1 }
 
@@ -13,4 +17,97 @@ test "a replay names the floor after the budget, and before the jump limit" {
   expect replay(pieces, limits, [2, 1, 1]) is none
   expect replay(pieces, limits, [2, 0, 1]) == :under_floor(1)
   expect replay(pieces, Limits { ..limits, budget: 999 }, [2, 0, 1]) == :over_budget(1)
+}
+
+test "the floor keeps one piece from being given up for another" {
+  found = plan([calm, busy], Limits { ..floored, budget: 1300 })
+  expect found.choices == [1, 1] and found.total_size == 900 and found.total_error == 428.0
+
+  free = plan([calm, busy], Limits { budget: 1300 })
+  expect free.choices == [0, 2] and free.total_size == 1300 and free.total_error == 130.0
+}
+
+test "the least budget pays for the floor" {
+  expect plan([calm, busy], Limits { ..floored, budget: 899 }) fails :budget_too_small(900)
+  expect plan([calm, busy], Limits { ..floored, budget: 900 }).choices == [1, 1]
+}
+
+test "the earliest piece that can't meet the floor is named, in any scene" {
+  low = piece([(100, 30)])
+  pieces = [calm, Piece { ..low, cut: each(false, true) }, low]
+  expect plan(pieces, Limits { ..floored, budget: 0 }) fails :floor_unavoidable(1)
+}
+
+test "a pin under the floor is refused, ahead of an earlier jump" {
+  pieces = [Piece { ..calm, pin: 2 }, Piece { ..calm, pin: 1 }, Piece { ..calm, pin: 0 }]
+  expect plan(pieces, Limits { ..floored, max_jump: 0 }) fails :floor_unavoidable(2)
+  expect plan(pieces[..2], floored).choices == [2, 1]
+}
+
+test "the floor can starve the buffer" {
+  buffer = Buffer { capacity: 700, initial: 700, bytes_per_second: 400 }
+  expect plan([busy, busy], Limits { ..floored, buffer }) fails :starvation_unavoidable(1)
+  expect plan([busy, busy], Limits { budget: 10_000, buffer }).choices.size == 2
+}
+
+test "the floor can leave no quality to hold" {
+  var pieces: List<Piece> = [calm, busy]
+  _ = pieces[0].settings.remove(2)
+  _ = pieces[1].settings.remove(1)
+  limits = Limits { ..floored, min_hold: 2000 }
+  expect plan(pieces, limits) fails :hold_unavoidable(1)
+
+  pieces[1].cut = true
+  found = plan(pieces, limits)
+  expect found.choices == [1, 1] and found.total_size == 1500 and found.total_error == 128.0
+}
+
+test "a floor may be 0 or negative, and choices keep the caller's numbering" {
+  settings: List<Setting> = [
+    Setting { quality: 1, size: 900, error: 27 },
+    Setting { quality: -1, size: 100, error: 30 },
+    Setting { quality: 0, size: 300, error: 28 },
+  ]
+
+  pieces = [Piece { duration: 1000, settings }]
+  expect plan(pieces, Limits { budget: 299, min_quality: 0 }) fails :budget_too_small(300)
+  expect plan(pieces, Limits { budget: 300, min_quality: 0 }).choices == [2]
+  expect plan(pieces, Limits { budget: 299, min_quality: -1 }).choices == [1]
+}
+
+// So what the other tests show about the error and the price holds with a floor too.
+test "the plan and its price are those that stripping out the low settings would give" {
+  set_time_limit(120s)
+  var rng = random.new(33), compared = 0
+  for round in 0..1200 {
+    var problem = match round % 6 {
+      0 => ladder_problem(edit rng, 100)
+      1 => extreme_problem(edit rng, 30)
+      else => small_problem(edit rng)
+    }
+
+    if rng.chance(0.5) { problem.pieces = held(problem.pieces, round, 20) }
+    if rng.chance(0.3) { problem = in_scenes(problem, edit rng, 20, 0.1) }
+    problem = with_floor(problem, edit rng)
+    found = plan(problem.pieces, problem.limits) catch refusal {
+      expect problem.refusal() == refusal
+      continue
+    }
+
+    stripped = problem.stripped()
+    by_hand = plan(stripped.pieces, stripped.limits)
+    expect problem.chosen(found.choices) == stripped.chosen(by_hand.choices)
+    expect found.price == by_hand.price
+    if stripped.pieces != problem.pieces { compared += 1 }
+  }
+
+  expect compared > 100
+}
+
+test "a detour doesn't take a setting under the floor that's the same size as its goal" {
+  still = piece([(29, 0), (10, 100), (20, 101), (29, 20), (40, 21), (100, 19)])
+  count = each(100, 1000)
+  limits = Limits { budget: 28 * count, max_jump: 1, min_quality: 1 }
+  found = plan(List.filled(count, still), limits)
+  expect found.choices.count(choice => choice == 3) >= 9 * count / 10
 }

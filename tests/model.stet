@@ -166,6 +166,11 @@ data Start { quality: Int?, lasted: Int, level: i128, spent: Int }
 
 // The refusal that a well-formed problem deserves. It suits one that's too long for `all_choices`.
 pub fn Problem.refusal(self) -> PlanError? {
+  for i, piece in @pieces {
+    left = if piece.pin is some(pin) { piece.settings[pin..pin + 1] } else { piece.settings[..] }
+    if left.all(setting => @is_under_floor(setting)) { return :floor_unavoidable(i) }
+  }
+
   min_hold = @limits.min_hold else 0
   if @least_size(0, none) is :stuck_at(i) { return :jump_unavoidable(i) }
   if min_hold > 0 and @least_size(min_hold, none) is :stuck_at(i) { return :hold_unavoidable(i) }
@@ -190,7 +195,7 @@ fn Problem.least_size(self, min_hold: Size, buffer: Buffer?) -> Outcome {
     may_change = @remains(i, min_hold)
     var longer = List<Start>()
     for choice, setting in piece.settings {
-      if (piece.pin else choice) != choice { continue }
+      if (piece.pin else choice) != choice or @is_under_floor(setting) { continue }
       for start in starts {
         jump = if piece.cut {
           0
@@ -283,6 +288,17 @@ pub fn with_floor(take problem: Problem, edit rng: Rng) -> Problem {
   near = qualities.get(rng.below(1 + rng.below(qualities.size + 1))) else 0
   problem.limits.min_quality = i32.of(Int(near) + [-1, 0, 0, 1, 1][rng.below(5)]) else near
   problem
+}
+
+// What a caller had to do before there was a floor. Each piece has to have a setting left.
+pub fn Problem.stripped(self) -> Problem {
+  pieces = @pieces.map(piece => Piece {
+    ..piece,
+    settings: piece.settings.filter(setting => not @is_under_floor(setting)),
+    pin: piece.pin.map(pin => piece.settings[..pin].count(setting => not @is_under_floor(setting))),
+  })
+
+  Problem { pieces, limits: Limits { ..@limits, min_quality: none } }
 }
 
 // A piece of one second. Each pair is a size and an error, and their qualities count up from 0.
