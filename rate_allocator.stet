@@ -42,7 +42,8 @@ pub data Limits {
 }
 
 // What decided a piece's setting. Where a limit is named, changing just this piece to a setting
-// that it would prefer breaks that limit. Others may be in the way too.
+// that it would prefer breaks that limit. Others may be in the way too. Only `raised_by_floor` is
+// about a setting that's under the floor, and the rest pass those over.
 pub table Constraint | description: Str {
   pinned             | "it's pinned"
   nothing_better     | "no setting has less error"
@@ -52,6 +53,7 @@ pub table Constraint | description: Str {
   raised_by_jump     | "a cheaper setting would be too far from a neighbor"
   hold               | "a better setting would break the hold"
   raised_by_hold     | "a cheaper setting would break the hold"
+  raised_by_floor    | "a cheaper setting would be under the floor"
 }
 
 pub data Plan {

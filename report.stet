@@ -5,7 +5,7 @@ import parallel
 import ./rate_allocator { Buffer, Constraint, Limits, Piece, Plan, Setting }
 import ./rules {
   Player, arrived, continues_scene, is_offered, keeps_buffer, keeps_hold, keeps_jump, level_before,
-  quality, size, total_size,
+  meets_floor, quality, size, total_size,
 }
 
 pub spec fn is_true(pieces: [Piece], limits: Limits, plan: Plan) -> Bool {
@@ -35,13 +35,23 @@ pub spec fn is_true_of(
   if pieces[i].pin is not none { return constraint == :pinned }
   settings = pieces[i].settings
   if constraint == :nothing_better {
-    every other in settings { not (other.error < settings[choices[i]].error) }
+    is_best(limits, settings, settings[choices[i]])
   } else {
     any other in 0..settings.size { rules_out(pieces, limits, choices, i, other, constraint) }
   }
 }
 
+// No setting has less error, other than one under the floor that `raised_by_floor` doesn't cover.
+pub spec fn is_best(limits: Limits, settings: [Setting], current: Setting) -> Bool {
+  every other in settings {
+    if other.error < current.error {
+      not meets_floor(limits, other) and other.size >= current.size
+    }
+  }
+}
+
 // Piece i would prefer its setting `other`, but changing just that piece breaks the named limit.
+// Only the floor is blamed for a setting that's under it.
 pub spec fn rules_out(
   pieces: [Piece],
   limits: Limits,
@@ -59,8 +69,12 @@ pub spec fn rules_out(
   (current, wanted) = (pieces[i].settings[choices[i]], pieces[i].settings[other])
   changed = choices.with_item_at(i, other)
   is_better = wanted.error < current.error
+  if not meets_floor(limits, wanted) {
+    return constraint == :raised_by_floor and wanted.size < current.size
+  }
+
   match constraint {
-    :pinned | :nothing_better => false
+    :pinned | :nothing_better | :raised_by_floor => false
     :budget => is_better and total_size(pieces, changed, pieces.size) > limits.budget
     :buffer => is_better and starves(pieces, limits, changed)
     :jump => is_better and lurches(pieces, limits, changed)
@@ -119,8 +133,9 @@ pub spec fn is_in_the_way(
   if not is_offered(pieces, choices, i) { return false }
   current = pieces[i].settings[choices[i]]
   (is_better, extra) = (wanted.error < current.error, wanted.size - current.size)
+  if not meets_floor(limits, wanted) { return constraint == :raised_by_floor and extra < 0 }
   match constraint {
-    :pinned | :nothing_better | :hold | :raised_by_hold => false
+    :pinned | :nothing_better | :hold | :raised_by_hold | :raised_by_floor => false
     :budget => is_better and total_size(pieces, choices, pieces.size) + extra > limits.budget
     :buffer => is_better
       and limits.buffer is some(buffer)
@@ -291,22 +306,36 @@ inline fn check_piece(pieces: [Piece], limits: Limits, plan: Plan, i: Size) -> S
     return if constraint == :pinned { 0 } else { none }
   }
 
+  floor = limits.min_quality else i32.min_value()
   if constraint == :nothing_better {
-    return if settings.any(other => other.error < current.error) { none } else { 0 }
+    is_beaten = settings.any(other => {
+      other.error < current.error and (other.quality >= floor or other.size < current.size)
+    })
+
+    return if is_beaten { none } else { 0 }
   }
 
   blocked = try match constraint {
     :pinned | :nothing_better | :hold | :raised_by_hold => none
     :budget => settings.find_last_where(other => {
-      other.error < current.error and other.size - current.size > limits.budget - plan.total_size
+      improves(other, current, floor)
+        and other.size - current.size > limits.budget - plan.total_size
     })
-    :buffer => if limits.buffer is none { none } else { largest_improvement(settings, current) }
+    :buffer => if limits.buffer is none {
+      none
+    } else {
+      largest_improvement(settings, current, floor)
+    }
     :jump => settings.find_last_where(other => {
-      other.error < current.error and would_lurch(pieces, limits, plan.choices, i, other)
+      improves(other, current, floor) and would_lurch(pieces, limits, plan.choices, i, other)
     })
     :raised_by_jump => settings.find_where(other => {
-      other.size < current.size and would_lurch(pieces, limits, plan.choices, i, other)
+      other.size < current.size
+        and other.quality >= floor
+        and would_lurch(pieces, limits, plan.choices, i, other)
     })
+    :raised_by_floor =>
+      settings.find_where(other => other.size < current.size and other.quality < floor)
   }
 
   prove if is_in_the_way(pieces, limits, plan.choices, i, settings[blocked], constraint) {
@@ -318,16 +347,20 @@ inline fn check_piece(pieces: [Piece], limits: Limits, plan: Plan, i: Size) -> S
   if constraint == :buffer { settings[blocked].size - current.size } else { 0 }
 }
 
-fn largest_improvement(settings: [Setting], current: Setting) -> Size? {
+fn improves(other: Setting, current: Setting, floor: i32) -> Bool {
+  other.error < current.error and other.quality >= floor
+}
+
+fn largest_improvement(settings: [Setting], current: Setting, floor: i32) -> Size? {
   claim if result is some(other) {
     other < settings.size
-      and settings[other].error < current.error
+      and improves(settings[other], current, floor)
       and settings[other].size > current.size
   }
 
   var largest: Size? = none, most = current.size
   for other, setting in settings {
-    if setting.error < current.error and setting.size > most {
+    if improves(setting, current, floor) and setting.size > most {
       (largest, most) = (other, setting.size)
     }
   }

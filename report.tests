@@ -1,20 +1,21 @@
 import random
 import ./planner/planner
 import ./tests/ladders { ladder_problem }
-import ./tests/model { in_scenes, piece, small_problem }
+import ./tests/model { in_scenes, piece, small_problem, with_floor }
 
 // That it passes no false constraint is proved. If it refused a true one, lanes/ would go to waste.
 test "the check passes just the constraints that the model bears out" {
   set_time_limit(120s)
   var rng = random.new(14), passed = Set<Constraint>()
-  for round in 0..1500 {
+  for round in 0..3000 {
     var problem = if round % 10 == 0 {
       ladder_problem(edit rng, 40)
     } else {
       small_problem(edit rng)
     }
 
-    if round >= 1000 { problem = in_scenes(problem, edit rng, 0, 0.3) }
+    if 1000 <= round < 2000 { problem = in_scenes(problem, edit rng, 0, 0.3) }
+    if round >= 1500 { problem = with_floor(problem, edit rng) }
     var found = planner.plan(problem.pieces, problem.limits) catch _ { continue }
     expect is_sound(problem.pieces, problem.limits, found)
     if problem.pieces.is_empty() { continue }

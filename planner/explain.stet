@@ -29,7 +29,7 @@ spec fn rules_out(
   constraint: Constraint,
 ) -> Bool {
   match constraint {
-    :pinned | :nothing_better => false
+    :pinned | :nothing_better | :raised_by_floor => false
     :budget => other.error < current.error and draft.overspends(menu, piece, other)
     :buffer => other.error < current.error and draft.starves(piece, other)
     :jump => other.error < current.error and draft.lurches(menu, piece, other)
@@ -40,7 +40,8 @@ spec fn rules_out(
 }
 
 // The draft has to be topped up, so that something blocks every setting with less error. The piece
-// mustn't be pinned, and `price` is the one that it was planned at.
+// mustn't be pinned, and `price` is the one that it was planned at. A menu has no settings under
+// the floor, so `with_floor` has the last word.
 pub fn constraint_on(menu: Menu, draft: Draft, piece: Size, price: F64) -> Constraint {
   proved require draft.is_topped_up(menu) and piece < menu.piece_count()
   claim explains(menu, draft, piece, result)
@@ -48,8 +49,7 @@ pub fn constraint_on(menu: Menu, draft: Draft, piece: Size, price: F64) -> Const
   current = menu.settings[draft.picks[piece]]
   offers = menu.offers(piece)
 
-  favorite = offers.min_by(offer => F64(offer.error) + price * F64(offer.size))
-    else panic("every piece has a setting")
+  favorite = offers.min_by(offer => cost_of(offer, price)) else panic("every piece has a setting")
   if favorite.size < current.size {
     in_the_way = draft.obstacles(menu, piece, favorite)
     if in_the_way.jump { return :raised_by_jump }
@@ -70,6 +70,36 @@ pub fn constraint_on(menu: Menu, draft: Draft, piece: Size, price: F64) -> Const
   if blocked.jump { return :jump }
   if blocked.hold { return :hold }
   panic("the top-up missed a change")
+}
+
+fn cost_of(setting: Setting, price: F64) -> F64 { F64(setting.error) + price * F64(setting.size) }
+
+// Blames the floor in place of a piece's `constraint`, if a smaller setting under it is the best
+// buy. Both planners use this code.
+pub fn with_floor(
+  constraint: Constraint,
+  settings: [Setting],
+  current: Setting,
+  floor: i32,
+  price: F64,
+) -> Constraint {
+  // The jump limit or the hold would keep such a piece up even without the floor.
+  if constraint is :raised_by_jump | :raised_by_hold { return constraint }
+
+  var least = F64.infinity()
+  for other in settings {
+    if other.quality >= floor { least = min(least, cost_of(other, price)) }
+  }
+
+  // Whatever the best buy is, a smaller setting with no more error is better than the chosen one.
+  is_raised = settings.any(other => {
+    other.quality < floor
+      and other.size < current.size
+      and (cost_of(other, price) < least
+        or (constraint == :nothing_better and other.error <= current.error))
+  })
+
+  if is_raised { :raised_by_floor } else { constraint }
 }
 
 // Of the settings with less error than this one, the one that saves the most for each extra byte.

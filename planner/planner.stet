@@ -33,17 +33,11 @@ pub fn plan(pieces: [Piece], limits: Limits) -> Plan fails PlanError {
   }
 
   (draft, prices) = solve(pieces, limits, menu)
-  plan_of(pieces, proof_only(limits), menu, draft, prices)
+  plan_of(pieces, limits, menu, draft, prices)
 }
 
 // Puts a draft that's topped up in the caller's terms.
-fn plan_of(
-  pieces: [Piece],
-  limits: ProofOnly<Limits>,
-  menu: Menu,
-  draft: Draft,
-  prices: Prices,
-) -> Plan {
+fn plan_of(pieces: [Piece], limits: Limits, menu: Menu, draft: Draft, prices: Prices) -> Plan {
   proved require menu.stands_for(pieces, limits)
     and draft.is_topped_up(menu)
     and prices.fit(menu, price.top_rung)
@@ -64,13 +58,18 @@ fn plan_of(
 
     prove identical(menu.offers(i)[draft.picks[i] - menu.starts[i]], menu.settings[draft.picks[i]])
     choices.push(index_of(piece, menu.settings[draft.picks[i]]))
-    constraints.push(
-      if piece.pin is not none {
-        :pinned
-      } else {
-        explain.constraint_on(menu, draft, i, price.at(prices.rungs[i]))
-      }
-    )
+    if piece.pin is not none {
+      constraints.push(:pinned)
+      continue
+    }
+
+    (current, per_byte) = (menu.settings[draft.picks[i]], price.at(prices.rungs[i]))
+    var constraint = explain.constraint_on(menu, draft, i, per_byte)
+    if limits.min_quality is some(floor) {
+      constraint = explain.with_floor(constraint, piece.settings, current, floor, per_byte)
+    }
+
+    constraints.push(constraint)
   }
 
   proof model.rules_agree(menu, draft.picks, pieces, limits, choices, pieces.size)

@@ -1,14 +1,15 @@
 import random
 import rate_allocator { Buffer, Constraint, Limits, plan }
-import ./model { in_scenes, piece, small_problem }
+import ./model { in_scenes, piece, small_problem, with_floor }
 
 const halving: List<(Size, F32)> = [(10, 160), (20, 80), (30, 40), (40, 20), (50, 10)]
 
 test "a limit that's blamed is really in the way" {
   var rng = random.new(4), seen = Set<Constraint>()
-  for round in 0..6000 {
+  for round in 0..9000 {
     var problem = small_problem(edit rng)
-    if round >= 3000 { problem = in_scenes(problem, edit rng, 4, 0.25) }
+    if 3000 <= round < 7500 { problem = in_scenes(problem, edit rng, 4, 0.25) }
+    if round >= 6000 { problem = with_floor(problem, edit rng) }
     found = plan(problem.pieces, problem.limits) catch _ { continue }
     expect found.constraints.size == problem.pieces.size
     for i, constraint in found.constraints {

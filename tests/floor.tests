@@ -1,8 +1,8 @@
 // The floor on quality, mostly on calm and busy pieces of three settings.
 
 import random
-import rate_allocator { Buffer, Limits, Piece, Setting, plan, replay }
-import ../demo/footage { held }
+import rate_allocator { Buffer, Constraint, Limits, Piece, Setting, plan, replay }
+import ../demo/footage { footage, held }
 import ./ladders { extreme_problem, ladder_problem }
 import ./model { in_scenes, piece, small_problem, with_floor }
 
@@ -22,6 +22,7 @@ test "a replay names the floor after the budget, and before the jump limit" {
 test "the floor keeps one piece from being given up for another" {
   found = plan([calm, busy], Limits { ..floored, budget: 1300 })
   expect found.choices == [1, 1] and found.total_size == 900 and found.total_error == 428.0
+  expect found.constraints == [:raised_by_floor, :budget]
 
   free = plan([calm, busy], Limits { budget: 1300 })
   expect free.choices == [0, 2] and free.total_size == 1300 and free.total_error == 130.0
@@ -98,6 +99,10 @@ test "the plan and its price are those that stripping out the low settings would
     by_hand = plan(stripped.pieces, stripped.limits)
     expect problem.chosen(found.choices) == stripped.chosen(by_hand.choices)
     expect found.price == by_hand.price
+    for i, constraint in found.constraints {
+      expect constraint == by_hand.constraints[i] or constraint == :raised_by_floor
+    }
+
     if stripped.pieces != problem.pieces { compared += 1 }
   }
 
@@ -110,4 +115,61 @@ test "a detour doesn't take a setting under the floor that's the same size as it
   limits = Limits { budget: 28 * count, max_jump: 1, min_quality: 1 }
   found = plan(List.filled(count, still), limits)
   expect found.choices.count(choice => choice == 3) >= 9 * count / 10
+}
+
+test "the floor isn't blamed for a piece that would be above it anyway" {
+  expect plan([calm, busy], floored).constraints == [:nothing_better, :nothing_better]
+  expect plan([busy, busy], Limits { ..floored, budget: 1799 }).constraints == [:budget, :budget]
+}
+
+test "nor for one that a neighbor holds higher still" {
+  steps = piece([(100, 30), (200, 29), (300, 28), (400, 27)])
+  pieces = [steps, steps, Piece { ..steps, pin: 3 }, Piece { ..busy, cut: true }]
+  found = plan(pieces, Limits { ..floored, budget: 1500, max_jump: 1 })
+  expect found.choices == [1, 2, 3, 1]
+  expect found.constraints == [:raised_by_floor, :raised_by_jump, :pinned, :budget]
+}
+
+test "a setting under the floor that has less error is passed over, unless it's smaller" {
+  (size, constraint) = each(
+    (299, Constraint.raised_by_floor),
+    (300, Constraint.nothing_better),
+    (20_000, Constraint.nothing_better),
+  )
+
+  found = plan([piece([(size, 1), (300, 28)])], floored)
+  expect found.choices == [1] and found.constraints == [constraint]
+}
+
+// With no buffer, every piece is planned at the plan's own price.
+test "the floor is blamed just where a smaller setting under it is the best buy" {
+  var rng = random.new(34), raised = 0
+  for round in 0..1000 {
+    var problem = small_problem(edit rng)
+    if round % 5 == 0 { problem.pieces = footage(round, 40, 6, 6.0, rng.float()) }
+    problem = with_floor(problem, edit rng)
+    problem.limits = Limits { budget: 0, min_quality: problem.limits.min_quality }
+    some(:budget_too_small(needed)) = problem.refusal() else continue
+
+    // A low floor is only in the way if the budget is tight.
+    problem.limits.budget = needed + rng.below(needed)
+    found = plan(problem.pieces, problem.limits)
+    for i, chosen in problem.chosen(found.choices) {
+      if problem.pieces[i].pin is not none { continue }
+      settings = problem.pieces[i].settings
+      rivals =
+        settings.filter(other => other.size < chosen.size or not problem.is_under_floor(other))
+      best = rivals.min_by(
+        other => (F64(other.error) + found.price * F64(other.size), -other.quality)
+      ) else panic("the chosen setting is one")
+
+      is_beaten = settings.any(other => other.size < chosen.size and other.error <= chosen.error)
+      has_better = rivals.any(other => other.error < chosen.error and other.size >= chosen.size)
+      is_raised = problem.is_under_floor(best) or (is_beaten and not has_better)
+      expect (found.constraints[i] == :raised_by_floor) == is_raised
+      raised += Int(is_raised)
+    }
+  }
+
+  expect raised > 200
 }

@@ -145,18 +145,19 @@ pub fn Problem.picks(self, menu: Menu, choices: [Size]) -> List<Size> {
 // Whether a constraint is true of piece i.
 pub fn Problem.bears_out(self, choices: [Size], i: Size, constraint: Constraint) -> Bool {
   if @pieces[i].pin is not none { return constraint == :pinned }
-  better = @improvements(choices, i)
+  better = @improvements(choices, i).filter(other => not @sinks(other))
+  smaller = @alternatives(choices, i).filter(other => @size(other) < @size(choices))
   match constraint {
     :pinned => false
-    :nothing_better => better.is_empty()
+    :nothing_better =>
+      better.is_empty() and not @improvements(choices, i).any(other => smaller.has(other))
     :budget => better.any(other => @size(other) > @limits.budget)
     :buffer => better.any(other => @starves(other))
     :jump => better.any(other => @lurches(other))
-    :raised_by_jump =>
-      @alternatives(choices, i).any(other => @size(other) < @size(choices) and @lurches(other))
+    :raised_by_jump => smaller.any(other => @lurches(other) and not @sinks(other))
     :hold => better.any(other => @flickers(other))
-    :raised_by_hold =>
-      @alternatives(choices, i).any(other => @size(other) < @size(choices) and @flickers(other))
+    :raised_by_hold => smaller.any(other => @flickers(other) and not @sinks(other))
+    :raised_by_floor => smaller.any(other => @sinks(other))
   }
 }
 
