@@ -1,6 +1,7 @@
 // Turns a draft that's topped up into a plan, with the constraints of planner/explain.stet.
 
 import parallel
+import ../planner/explain { with_floor }
 import ../planner/price
 import ../rate_allocator { Constraint, Piece, Plan }
 import ./draft { Draft }
@@ -44,6 +45,16 @@ pub fn plan_of(pieces: [Piece], grid: Grid, take draft: Draft, rungs: [Ints], co
     parallel.map(levels, level => Size(level))
   } else {
     parallel.filled_by(pieces.size, i => choice_of(grid, pieces, i, levels[i]))
+  }
+
+  // A grid has no settings under the floor, so they're read from the pieces.
+  if grid.min_quality is some(floor) {
+    constraints.parallel_each((i, edit constraint) => {
+      if constraint == :pinned { return }
+      (settings, (tile, row, lane)) = (pieces[i].settings[..], grid.place_of(i))
+      per_byte = price.at(rungs[tile * grid.height + row][lane])
+      constraint = with_floor(constraint, settings, settings[choices[i]], floor, per_byte)
+    })
   }
 
   Plan { choices, constraints, total_size, total_error, price: price.at(common) }

@@ -38,7 +38,8 @@ pub type Offers { pub readonly sizes: Ints, pub readonly errors: [F32; lanes] }
   claim is_between(@sizes, 0, largest - 1)
 
 pub type Tile {
-  // Each row's levels, in order. A pinned piece offers only the pinned one.
+  // Each row's levels, in order. A pinned piece offers only the pinned one, and no piece offers one
+  // that's under the floor.
   pub readonly offers: List<Offers>,
 
   // The bytes that arrive while each piece plays.
@@ -77,6 +78,7 @@ pub type Grid {
   pub readonly initial: i32,
 
   pub readonly budget: Size,
+  pub readonly min_quality: i32?,
 }
   claim 0 <= @initial <= @capacity < largest
   claim 0 < @height <= largest
@@ -88,11 +90,11 @@ data Reading { tile: Tile, ticks: [Size; lanes], is_in_order: Bool }
 data DoesNotFit {}
 
 // Returns none if the pieces don't share a short ladder, a number is too large for a lane, there's
-// a floor, a hold or a cut that lifts a limit, or the input is malformed.
+// a hold or a cut that lifts a limit, a piece can't meet the floor, or the input is malformed.
 pub fn Grid.of(pieces: [Piece], limits: Limits, height: Size) -> Grid? {
   require height.is_power_of_two(), 0 < height <= largest
 
-  if (limits.min_hold else 0) > 0 or limits.min_quality is not none { return none }
+  if (limits.min_hold else 0) > 0 { return none }
 
   // Having no buffer is like having one that holds any piece, and refills at once.
   buffer = limits.buffer else Buffer { capacity: largest, initial: largest, bytes_per_second: 0 }
@@ -106,15 +108,7 @@ pub fn Grid.of(pieces: [Piece], limits: Limits, height: Size) -> Grid? {
   count = pieces.size.ceil_div(lanes * height)
   blanks = count * lanes * height - pieces.size
   var readings = parallel.filled_by(count, tile => {
-    read_tile(
-      pieces,
-      qualities,
-      tile * height - blanks,
-      count * height,
-      height,
-      size_limit,
-      limits.max_jump is not none,
-    )
+    read_tile(pieces, qualities, tile * height - blanks, count * height, height, size_limit, limits)
   }) catch _ {
     return none
   }
@@ -142,6 +136,7 @@ pub fn Grid.of(pieces: [Piece], limits: Limits, height: Size) -> Grid? {
     capacity: i32(buffer.capacity - 1),
     initial: i32(buffer.initial - 1),
     budget: limits.budget,
+    min_quality: limits.min_quality,
   }
 }
 
@@ -172,7 +167,7 @@ fn read_tile(
   lane_length: Size,
   height: Size,
   size_limit: Int,
-  has_jump_limit: Bool,
+  limits: Limits,
 ) -> Reading fails DoesNotFit {
   proved require size_limit <= largest
 
@@ -194,7 +189,7 @@ fn read_tile(
 
       piece = pieces[index]
       if piece.duration >= largest { fail DoesNotFit {} }
-      if piece.cut and has_jump_limit and index > 0 { fail DoesNotFit {} }
+      if piece.cut and limits.max_jump is not none and index > 0 { fail DoesNotFit {} }
       durations[row][lane] = i32(piece.duration)
       ticks[lane] += piece.duration
 
@@ -210,6 +205,14 @@ fn read_tile(
         }
 
         pins.push(index)
+      }
+
+      if limits.min_quality is some(floor) {
+        for level, quality in qualities {
+          if quality < floor { slots[level].errors[lane] = F32.infinity() }
+        }
+
+        if not slots.any(slot => slot.errors[lane].is_finite()) { fail DoesNotFit {} }
       }
     }
   }

@@ -1,12 +1,18 @@
 import random
 import ../planner/menu { Menu }
 import ../tests/ladders { ladder_problem }
-import ../tests/model { piece }
+import ../tests/model { piece, with_floor }
 
 test "a grid has the same settings and refills as a menu" {
   var rng = random.new(6)
-  for _ in 0..100 {
-    problem = ladder_problem(edit rng, 100)
+  for round in 0..200 {
+    var problem = ladder_problem(edit rng, 100)
+    if round >= 100 { problem = with_floor(problem, edit rng) }
+    if problem.refusal() is some(:floor_unavoidable(_)) {
+      expect Grid.of(problem.pieces, problem.limits, 2) is none
+      continue
+    }
+
     grid = Grid.of(problem.pieces, problem.limits, 2) else panic("a ladder fits")
     menu = Menu(problem.pieces, problem.limits)
     for i in 0..problem.pieces.size {

@@ -2,7 +2,7 @@ import random
 import ../demo/footage { held, video }
 import ../planner/planner
 import ../rate_allocator { Buffer }
-import ../tests/model { small_problem }
+import ../tests/model { small_problem, with_floor }
 import ../tests/ladders { ladder_problem }
 
 test "a plan made in lanes is the plain planner's, down to the last bit" {
@@ -52,6 +52,37 @@ test "and for a slide show" {
   }
 
   expect compared > 200
+}
+
+test "and for a ladder with a floor" {
+  set_time_limit(120s)
+  var rng = random.new(35), compared = 0
+  for seed in 0..600 {
+    problem = with_floor(ladder_problem(edit rng, 200), edit rng)
+    pieces = held(problem.pieces, seed, [1, 30][seed % 2])
+    found = plan(pieces, problem.limits, 1 << rng.below(4)) else continue
+    expect found == planner.plan(pieces, problem.limits)
+    compared += 1
+  }
+
+  expect compared > 200
+}
+
+test "and for a video with a floor that raises many pieces" {
+  set_time_limit(120s)
+  var pieces = video(3, 1500, each(0.1, 0.5))
+  for edit piece in pieces { piece.pin = piece.pin.map(pin => max(pin, 2)) }
+  buffer = Buffer { capacity: 600_000, initial: 600_000, bytes_per_second: 60_000 }
+  limits = Limits {
+    budget: 32_000 * pieces.size,
+    buffer: each(none, some(buffer)),
+    max_jump: each(none, some(1)),
+    min_quality: 2,
+  }
+
+  found = planner.plan(pieces, limits)
+  expect found.constraints.count(constraint => constraint == :raised_by_floor) > 100
+  expect plan(pieces, limits, 8) == found
 }
 
 test "a small problem gets the plain planner's plan, or is left to it" {

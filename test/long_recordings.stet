@@ -8,7 +8,7 @@ import ../planner/planner
 import ../rate_allocator { Limits, plan }
 import ../report
 import ../tests/ladders { extreme_problem, ladder_problem }
-import ../tests/model { Problem, in_scenes }
+import ../tests/model { Problem, in_scenes, with_floor }
 
 data Mismatch { what: Text }
 
@@ -84,7 +84,9 @@ fn main() {
     scenes = in_scenes(ladder_problem(edit rng, 2000), edit rng, 200, 0.01)
     if scenes.refusal() is none { tally.in_scenes += 1 }
     extreme_scenes = in_scenes(extreme_problem(edit rng, 1000), edit rng, 1 << 31, 0.01)
-    for problem in [ladder, extreme, slides, scenes, extreme_scenes] {
+    problems: List<Problem> = [ladder, extreme, slides, scenes, extreme_scenes]
+    floored = with_floor(problems[rng.below(problems.size)], edit rng)
+    for problem in problems + [floored] {
       check_budgets(problem, edit rng, edit tally) catch e {
         fail Mismatch { what: "{e}, with seed {seed}" }
       }
