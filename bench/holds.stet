@@ -4,7 +4,7 @@
 import rate_allocator { Buffer, Limits, Piece, plan }
 import ../demo/footage { footage, held, video, with_cuts }
 
-fn time(name: Str, pieces: [Piece], limits: Limits) {
+pub fn time(name: Str, pieces: [Piece], limits: Limits) {
   start = Clock.monotonic()
   outcome = "error {plan(pieces, limits).total_error.to_fixed(0)}" catch refusal { "{refusal}" }
   elapsed = Clock.monotonic() - start
@@ -12,7 +12,7 @@ fn time(name: Str, pieces: [Piece], limits: Limits) {
   _ = Stdout.flush()
 }
 
-fn time_holds(name: Str, pieces: [Piece], limits: Limits) {
+pub fn time_holds(name: Str, pieces: [Piece], limits: Limits) {
   for hold in [3, 300] {
     time("{name}, hold {hold}", pieces, Limits { ..limits, min_hold: 1000 * hold })
   }

@@ -1,4 +1,4 @@
-// Plans a million pieces under every limit at once.
+// Plans a million pieces under every limit but the hold, without a floor and then with one.
 
 import rate_allocator { Buffer, Limits, plan }
 import ../demo/footage { footage }
@@ -25,4 +25,16 @@ fn main() {
       fail Shortfall { what: "one end of the recording was starved" }
     }
   }
+
+  tight = Limits { ..limits, budget: 30_000 * count, min_quality: 2 }
+  again = Clock.monotonic()
+  floored = plan(pieces, tight)
+  Console.print("and with a floor in {Clock.monotonic() - again}")
+
+  if floored.choices.min() != 2 {
+    fail Shortfall { what: "the lowest quality isn't the floor" }
+  }
+
+  if not floored.constraints.has(:raised_by_floor) { fail Shortfall { what: "nothing was raised" } }
+  if tight.budget - floored.total_size > 100_000 { fail Shortfall { what: "the floor left bytes" } }
 }

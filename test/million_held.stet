@@ -41,6 +41,7 @@ fn main() {
   limits = Limits { budget: 35_000 * count, buffer, max_jump: 1 }
 
   check(pieces, Limits { ..limits, min_hold: 3000 })
+  check(pieces, Limits { ..limits, min_hold: 3000, min_quality: 2 })
 
   // Under the long hold, the buffer leaves a little of the first budget unspent.
   pieces = with_cuts(pieces, 3, 2000)
