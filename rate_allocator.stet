@@ -111,6 +111,11 @@ pub fn plan(pieces: [Piece], limits: Limits) -> Plan fails PlanError {
   claim if succeeds { report.is_true(pieces, limits, result) }
   claim if fails reason { refusal.is_deserved(pieces, limits, reason) }
 
+  // Whatever the rules mean, no piece is given up to pay for others beyond the floor.
+  claim if succeeds and limits.min_quality is some(floor) {
+    every i in 0..pieces.size { pieces[i].settings[result.choices[i]].quality >= floor }
+  }
+
   // Whatever the reasons mean, a recording that has a valid plan is never turned away.
   claim every choices: List<Size> {
     if refusal.is_well_formed(pieces, limits) and rules.all_hold(pieces, limits, choices) {

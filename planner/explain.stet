@@ -6,7 +6,7 @@ import ../report
 import ../rules
 import ./bargains
 import ./draft { Draft, flickering_is_real, starving_is_real }
-import ./menu { Menu }
+import ./menu { Menu, floor_of }
 import ./picks as model { agree, agree_at, is_picked }
 
 // The constraint is true of the piece, in the planner's terms.
@@ -17,6 +17,37 @@ pub spec fn explains(menu: Menu, draft: Draft, piece: Int, constraint: Constrain
     every other in menu.offers(piece) { not (other.error < current.error) }
   } else {
     any other in menu.offers(piece) { rules_out(menu, draft, piece, current, other, constraint) }
+  }
+}
+
+// The same, counting the `given` piece's settings that the menu lacks for being under the floor.
+pub spec fn explains_with_floor(
+  menu: Menu,
+  draft: Draft,
+  given: Piece,
+  limits: Limits,
+  piece: Int,
+  constraint: Constraint,
+) -> Bool {
+  if not is_picked(menu, draft.picks, piece) { return false }
+  (constraint == :raised_by_floor or explains(menu, draft, piece, constraint))
+    and suits_floor(constraint, given.settings, menu.settings[draft.picks[piece]], floor_of(limits))
+}
+
+spec fn suits_floor(
+  constraint: Constraint,
+  settings: [Setting],
+  current: Setting,
+  floor: i32,
+) -> Bool {
+  match constraint {
+    :raised_by_floor => any other in settings {
+      other.quality < floor and other.size < current.size
+    }
+    :nothing_better => every other in settings {
+      if other.quality < floor and other.size < current.size { not (other.error < current.error) }
+    }
+    else => true
   }
 }
 
@@ -83,6 +114,9 @@ pub fn with_floor(
   floor: i32,
   price: F64,
 ) -> Constraint {
+  claim result == constraint or result == :raised_by_floor
+  claim if constraint != :raised_by_floor { suits_floor(result, settings, current, floor) }
+
   // The jump limit or the hold would keep such a piece up even without the floor.
   if constraint is :raised_by_jump | :raised_by_hold { return constraint }
 
@@ -138,15 +172,19 @@ pub proof fn explanation_is_true(
 ) {
   require menu.stands_for(pieces, limits), draft.is_topped_up(menu)
   require agree(menu, draft.picks, pieces, choices, pieces.size)
-  require 0 <= i < pieces.size, pieces[i].pin is none, explains(menu, draft, i, constraint)
+  require 0 <= i < pieces.size, pieces[i].pin is none
+  require explains_with_floor(menu, draft, pieces[i], limits, i, constraint)
   claim report.is_true_of(pieces, limits, choices, i, constraint)
 
   prove agree_at(menu, draft.picks, pieces, choices, i)
 
   (offers, settings) = (menu.offers(i), pieces[i].settings)
   current = menu.settings[draft.picks[i]]
-  prove every setting in settings { offers.has(setting) }
-  prove every offer in offers { settings.has(offer) }
+  prove every setting in settings {
+    if rules.meets_floor(limits, setting) { offers.has(setting) }
+  }
+
+  prove every offer in offers { settings.has(offer) and rules.meets_floor(limits, offer) }
   if offers.find_where(offer => rules_out(menu, draft, i, current, offer, constraint)) is some(at)
       and settings.find_where(setting => setting == offers[at]) is some(other) {
     if constraint == :buffer {

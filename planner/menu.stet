@@ -178,13 +178,15 @@ fn add_offers(edit settings: List<Setting>, piece: Piece, limits: Limits) -> Siz
 
   start = settings.size
   offers = if piece.pin is some(pin) { piece.settings[pin..pin + 1] } else { piece.settings[..] }
-  var largest: Size = 0
   for setting in offers {
-    largest = max(largest, setting.size)
     if setting.quality >= floor_of(limits) { settings.push(setting) }
   }
 
   sort_by_quality(edit settings[start..])
+
+  var largest: Size = 0
+  for setting in offers { largest = max(largest, setting.size) }
+
   largest
 }
 

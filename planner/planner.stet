@@ -50,7 +50,7 @@ fn plan_of(pieces: [Piece], limits: Limits, menu: Menu, draft: Draft, prices: Pr
   for i, piece in pieces {
     invariant every j in 0..i {
       if pieces[j].pin is none {
-        explain.explains(menu, draft, j, constraints[j])
+        explain.explains_with_floor(menu, draft, pieces[j], limits, j, constraints[j])
       } else {
         constraints[j] == :pinned
       }
