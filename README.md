@@ -40,33 +40,35 @@ piece 2 gets setting 1: a better setting would go over the budget
 demo/main.stet is a longer example. To try it, run `stet build demo/main.stet -o tmp/demo && tmp/demo`.
 
 ## What you give it
-- **Settings** may be in any order, and needn't grow with quality. Sizes are in bytes. Error can be in any unit that adds up, such as summed squared error, and the planner makes the total small. `quality` only matters to the jump limit and the hold.
+- **Settings** may be in any order, and needn't grow with quality. Sizes are in bytes. Error can be in any unit that adds up, such as summed squared error, and the planner makes the total small. `quality` only matters to the jump limit, the hold and the floor.
 - **A pin** is the index of the setting that a piece must keep.
 - **Durations** are in ticks, which are milliseconds unless you set the buffer's `ticks_per_second`, say to 48,000 for audio.
 - **The buffer** holds `initial` bytes when playback starts. Each piece is taken out whole as it starts to play, and has to leave at least one byte. The link refills it at a steady rate, and pauses while it's full.
 - **`max_jump`** is the most that two neighbors' qualities may differ by.
 - **`min_hold`** is the fewest ticks that a quality has to last, pinned or not. Quality may only change once the old one has lasted that long, and while that much of the scene remains. So a scene shorter than twice the hold has one quality throughout. Moving between two settings of the same quality isn't a change.
+- **`min_quality`** is a floor, which keeps some stretches from being given up to pay for others. It's a quality level like any other, so it may be 0 or negative. Settings under it are passed over in every scene, and one exactly at it is allowed. Choices are still indexes into all the settings that you gave. A pin under the floor is refused.
 - **A `cut`** on a piece starts a new scene, as the first piece always does. Neither the jump limit nor the hold applies between a cut and the piece before it. The buffer and the budget carry on.
 
 Only the budget is required. A hold of 0 is the same as none.
 
 ## What you get back
-A `Plan` has `choices`, which are indexes into each piece's settings, `total_size`, `total_error`, and `price`, which is about how much error one more byte of budget would save. It also has one of these `constraints` for each piece:
+A `Plan` has `choices`, which are indexes into each piece's settings, `total_size`, `total_error`, and `price`, which is about how much error one more byte of budget would save, with any floor in place. It also has one of these `constraints` for each piece:
 
 | Constraint | Meaning |
 |-|-|
 | `pinned` | You pinned it. |
-| `nothing_better` | None of its settings has less error. |
+| `nothing_better` | None of its settings has less error, leaving aside any under the floor. |
 | `budget`, `buffer`, `jump`, `hold` | Its best buy among the settings with less error would break this limit, if the other pieces stayed as they are. Other limits may be in the way too. |
 | `raised_by_jump` | A smaller setting is the better buy, but it's too far from a neighbor. |
 | `raised_by_hold` | A smaller setting is the better buy, but it would break the hold. |
+| `raised_by_floor` | A smaller setting is the better buy, but it's under the floor. No other limit is blamed for a setting under the floor. |
 
-If the input is well formed, `plan` only fails when no plan exists. It fails with `jump_unavoidable(piece)`, `hold_unavoidable(piece)`, `starvation_unavoidable(piece)` or `budget_too_small(needed)`, where `needed` is the least budget that would do.
+If the input is well formed, `plan` only fails when no plan exists. It fails with the first that applies of `floor_unavoidable(piece)`, `jump_unavoidable(piece)`, `hold_unavoidable(piece)`, `starvation_unavoidable(piece)` or `budget_too_small(needed)`, where `needed` is the least budget that would do.
 
-`replay(pieces, limits, choices)` checks choices that you've edited or made yourself, and returns the first rule that they break, or none.
+`replay(pieces, limits, choices)` checks choices that you've edited or made yourself, and returns the first rule that they break, such as `under_floor(piece)`, or none.
 
 ## How it works
-The stages are in planner/, and planner.stet runs them.
+The stages are in planner/, and planner.stet runs them. Settings under the floor are dropped first, and only come back to explain the plan.
 1. **reach** finds the buffer levels and totals that a valid plan can pass through, and so whether there is one.
 2. **bargains** drops the settings that are off each piece's convex hull, and finds the common price at which the rest use up the budget.
 3. If a buffer or a jump limit could be in the way, **repair** raises the price in the stretches that would starve, and lowers it elsewhere to use what they give up. At each set of prices, **trellis** finds the cheapest settings within the jump limit. A last walk through the states of stage 1 settles on a valid plan.
@@ -87,6 +89,8 @@ Any other recording goes through planner/, as does one that has no plan, or bare
 | The process's peak, of which the input is over 200 MB | 350 MB | 640 MB |
 
 bench/load.stet measures that, and bench/main.stet some unusual recordings. Very noisy measurements or long still pictures can take over a second, and a jump limit of 0 gains little from lanes/, since each piece then depends on all the others. Time and memory also grow with the settings: a million pieces of 52 take 25 s and 3.4 GB.
+
+A floor keeps a recording in lanes/, and adds little to these times or to those below. In bench/floors.stet, a million pieces with one take 0.1 s with no other limit, 0.5 s with a buffer and a jump limit, and 3 to 6 s with a hold or cuts too.
 
 One case is slow. Sizes can be contrived to fall and rise with quality so that there are as many ways to trade bytes for buffer as there are pieces (`forks` in bench/shapes.stet). If such a recording's budget is also too small, or barely enough, memory can grow with the square of its length, and time faster still: 24,000 pieces take over a minute.
 
@@ -123,9 +127,9 @@ rules.stet defines a valid plan, report.stet its true totals and constraints, an
 
 **Proved, for every input.**
 - `plan` never refuses well-formed input that has a valid plan.
-- A reason that it gives is true. The input has that fault, or no choices get through that piece, or no plan takes fewer than `needed` bytes.
-- A plan that it returns gives each piece one offered setting, keeps the pins, fits the budget, never empties the buffer, and keeps the jump limit and the hold within each scene. Such a plan never plays more bytes in any stretch than the buffer could have held and the link delivered, and each stretch of one quality lasts the hold or fills its scene.
-- Its totals are the sums for its settings, and it has one constraint for each piece. `pinned` and `nothing_better` are true. If a limit is blamed, the piece has a setting with less error (or for `raised_by_jump` and `raised_by_hold`, a smaller one) that would break that limit. For the jump limit and the hold, the break is within the piece's own scene.
+- A reason that it gives is true. The input has that fault, or no choices get through that piece, or no plan takes fewer than `needed` bytes. `floor_unavoidable` names the earliest piece whose settings and pin leave it nothing at the floor or above.
+- A plan that it returns gives each piece one offered setting, keeps the pins, has no quality under the floor, fits the budget, never empties the buffer, and keeps the jump limit and the hold within each scene. Such a plan never plays more bytes in any stretch than the buffer could have held and the link delivered, and each stretch of one quality lasts the hold or fills its scene.
+- Its totals are the sums for its settings, and it has one constraint for each piece. `pinned` and `nothing_better` are true. If a limit is blamed, the piece has a setting with less error (or for the three `raised_by` constraints, a smaller one) that would break that limit. Only the floor is blamed for a setting that's under it. For the jump limit and the hold, the break is within the piece's own scene.
 - `replay` accepts exactly the valid choices. Otherwise it names the first piece that breaks a rule, and a rule that it breaks.
 
 The two planners meet the claims about a returned plan in different ways.
@@ -139,8 +143,10 @@ The two planners meet the claims about a returned plan in different ways.
 - That lanes/ and planner/ give the same plan, down to the last bit. They're compared on hundreds of generated problems of up to 40,000 pieces, with numbers up to the limits of a lane, and on videos of 60,000 pieces.
 - That lanes/ only skips the greedy plan when that would lose. The bound on what a plan's bytes are worth is proved in exact numbers. The rest of the argument, and the code's floats, are tested against real plans' errors.
 - That the plan is the same on one core and on several, up to as many as the testing machine has.
-- That malformed input is always refused, that a refusal gives the first reason and the earliest piece, and that a budget of `needed` is enough. The last two are compared with trying every choice on small problems, and with a model on long ones.
+- That malformed input is always refused, that a refusal gives the first reason, that the jump limit's, the hold's and the buffer's name the earliest piece, and that a budget of `needed` is enough. The last three are compared with trying every choice on small problems, and with a model on long ones.
 - That a hold of 0, or a cut that lifts no limit, leaves the plan as it was.
-- Which limit is blamed when several are in the way, and that no one piece could have had less error.
+- That with no floor, the answers are those from before there was one. They're compared with fingerprints taken then, on about 2,000 generated problems.
+- That a floor gives the same settings and price as stripping out the settings under it would, so that what's said below of the error and the price holds with a floor too.
+- That a `raised_by` constraint's smaller setting is the better buy, which limit is blamed when several are in the way, and that no one piece could have had less error.
 - That `price` is about what a byte is worth. It's compared with the best bound that any price gives, on footage and on slide shows. It's a rate over many bytes, and can be above 0 when the budget is nearly but not quite used up.
 - That the total error is low. It isn't always the least possible. The figures for a hold or cuts are above. Without them, on the tests' footage and slide shows it's within 1.5% of the least on average, and 5% at worst. Where the jump limit makes long runs of pieces cross a poor bargain, that's 2.5% and 6%. Those aren't limits: outside the tests, the worst gaps seen were 8% with a buffer that holds two pieces, 12% on a noisy slide show, and 50% for a handful of pieces.
