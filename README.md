@@ -125,16 +125,24 @@ With the usual effort, two other kinds of recording did worse. One has settings 
 ## What's proved, checked and tested
 rules.stet defines a valid plan, report.stet its true totals and constraints, and refusal.stet a deserved refusal. The proofs take Stet's own libraries on trust.
 
-**Proved, for every input.**
-- `plan` never refuses well-formed input that has a valid plan.
-- A reason that it gives is true. The input has that fault, or no choices get through that piece, or no plan takes fewer than `needed` bytes. `floor_unavoidable` names the earliest piece whose settings and pin leave it nothing at the floor or above.
-- A plan that it returns gives each piece one offered setting, keeps the pins, has no quality under the floor, fits the budget, never empties the buffer, and keeps the jump limit and the hold within each scene. Such a plan never plays more bytes in any stretch than the buffer could have held and the link delivered, and each stretch of one quality lasts the hold or fills its scene.
-- Its totals are the sums for its settings, and it has one constraint for each piece. `pinned` and `nothing_better` are true. If a limit is blamed, the piece has a setting with less error (or for the three `raised_by` constraints, a smaller one) that would break that limit. Only the floor is blamed for a setting that's under it. For the jump limit and the hold, the break is within the piece's own scene.
-- `replay` accepts exactly the valid choices. Otherwise it names the first piece that breaks a rule, and a rule that it breaks.
+**Proved.** These hold for any answer that you get. That you get one, and not a panic, is proved for planner/ but only tested for lanes/.
+- A plan gives each piece one of its offered settings, keeps the pins, and has no quality under the floor.
+- It fits the budget, and never empties the buffer. So no stretch plays more bytes than the buffer could have held and the link delivered.
+- Within a scene, it keeps the jump limit, and each stretch of one quality lasts the hold or fills the scene.
+- Its totals are the sums for its settings.
+- `plan` never refuses well-formed input that has a valid plan. Input is well formed if every piece has a setting, every error is finite, every pin is offered, the buffer starts within its capacity, and the largest settings add up to under 2^56 bytes.
+- A refusal of malformed input names a fault that it has, and `floor_unavoidable` names the earliest piece that can't meet the floor.
+- If another refusal names a piece, no choices get through that piece. If it gives `needed`, no plan takes fewer bytes.
+- Each piece has one constraint. It's `pinned` for the pieces that you pinned, and no others. With `nothing_better`, no setting at the floor or above has less error.
+- With `budget`, `buffer`, `jump` or `hold`, the piece has a setting with less error that would break that limit. With a `raised_by` constraint, it has a smaller one that would. That doesn't show that lifting the limit would change the piece's setting.
+- No limit but the floor is blamed for a setting under the floor. Neither the jump limit nor the hold is blamed for a neighbor across a cut.
+- `replay` accepts exactly the valid choices. Unless their number is wrong, it names the first piece that breaks a rule, and a rule that it breaks.
 
-The two planners meet the claims about a returned plan in different ways.
+Nothing is proved about how low the error is, the price or the speed.
 
-**planner/ is proved** to make such plans, and always to finish. It's proved not to panic too, apart from one check that two different errors don't round to a saving of nothing. Running out of memory isn't covered. The blend's changes aren't proved to keep a plan valid, and nor are the plans that **search** finds, so they're checked on every call, and dropped if they aren't valid.
+The two planners keep these promises in different ways.
+
+**planner/ is proved** to give such answers, and always to finish. It's proved not to panic too, apart from one check that two different errors don't round to a saving of nothing. Running out of memory isn't covered. The blend's changes aren't proved to keep a plan valid, and nor are the plans that **search** finds, so they're checked on every call, and dropped if they aren't valid.
 
 **lanes/ is checked on every call,** by code that's proved to pass no other plans. If its plan fails, or one of its stages finds a slip in another, `plan` starts again with planner/, which only costs time. Its vector arithmetic is proved not to wrap (lanes/exact.stet), given one check at run time on the range of the prices.
 
@@ -143,10 +151,12 @@ The two planners meet the claims about a returned plan in different ways.
 - That lanes/ and planner/ give the same plan, down to the last bit. They're compared on hundreds of generated problems of up to 40,000 pieces, with numbers up to the limits of a lane, and on videos of 60,000 pieces.
 - That lanes/ only skips the greedy plan when that would lose. The bound on what a plan's bytes are worth is proved in exact numbers. The rest of the argument, and the code's floats, are tested against real plans' errors.
 - That the plan is the same on one core and on several, up to as many as the testing machine has.
-- That malformed input is always refused, that a refusal gives the first reason, that the jump limit's, the hold's and the buffer's name the earliest piece, and that a budget of `needed` is enough. The last three are compared with trying every choice on small problems, and with a model on long ones.
+- That malformed input is always refused.
+- That a refusal names the first limit that leaves no plan, that the piece is the earliest for the jump limit, the hold and the buffer, and that a budget of `needed` is enough. These are compared with trying every choice on small problems, and with a model on long ones.
+- Which rule `replay` names, when a piece breaks several.
 - That a hold of 0, or a cut that lifts no limit, leaves the plan as it was.
 - That with no floor, the answers are those from before there was one. They're compared with fingerprints taken then, on about 2,000 generated problems.
 - That a floor gives the same settings and price as stripping out the settings under it would, so that what's said below of the error and the price holds with a floor too.
 - That a `raised_by` constraint's smaller setting is the better buy, which limit is blamed when several are in the way, and that no one piece could have had less error.
 - That `price` is about what a byte is worth. It's compared with the best bound that any price gives, on footage and on slide shows. It's a rate over many bytes, and can be above 0 when the budget is nearly but not quite used up.
-- That the total error is low. It isn't always the least possible. The figures for a hold or cuts are above. Without them, on the tests' footage and slide shows it's within 1.5% of the least on average, and 5% at worst. Where the jump limit makes long runs of pieces cross a poor bargain, that's 2.5% and 6%. Those aren't limits: outside the tests, the worst gaps seen were 8% with a buffer that holds two pieces, 12% on a noisy slide show, and 50% for a handful of pieces.
+- That the total error is low. It isn't always the least possible. The figures for a hold or cuts are above. Without them, on the tests' footage and slide shows it's within 1.5% of the least on average, and 5% at worst. Where the jump limit makes long runs of pieces cross a poor bargain, that's 2.5% and 6%. Those aren't limits: outside the tests, the worst gaps seen were 8% with a buffer that holds two pieces, 12% on a noisy slide show, and 50% for a handful of pieces. With a hold or cuts and over a million settings in all, one plan had 2.7 times the error of another valid one (REVIEWS.md).
