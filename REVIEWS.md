@@ -69,3 +69,88 @@ All of it went through `plan` and `replay`, from a caller that isn't committed.
 - A million pieces of eight kinds, with a budget of 0, of exactly `needed` and of plenty, and shallow and deep buffers. Each `needed` was enough, and none took over 21 s with four running at once. A sweep of pins, holds and buffers then found bug 2.
 
 Nothing panicked, and no plan broke a limit, a pin or the floor.
+
+## 2027-01-07, second review, of commit 3beae73
+The code is the same as in the review above, so its bugs still stand. These are new.
+
+### Bugs, worst first
+
+**1. With a buffer and a jump limit, a plan can take a last-resort setting that it doesn't need, and have any multiple of the least error.** It needs no hold, no cut and no great length.
+
+```stet
+// Quality 0 skips the piece, which is free but looks terrible.
+fn piece(size: Size, weight: Int) -> Piece {
+  settings: List<Setting> = [
+    Setting { quality: 0, size: 0, error: 10_000 },
+    Setting { quality: 1, size, error: F32(40 * weight) },
+    Setting { quality: 2, size: 2 * size, error: F32(20 * weight) },
+    Setting { quality: 3, size: 3 * size, error: F32(10 * weight) },
+  ]
+
+  Piece { duration: 1000, settings }
+}
+
+sizes: List<Size> = [300, 300, 600, 600, 400, 100, 300]
+pieces = List.filled_by(7000, i => piece(sizes[i % 7], if i % 7 == 5 { 10 } else { 1 }))
+buffer = Buffer { capacity: 1000, initial: 1000, bytes_per_second: 500 }
+found = plan(pieces, Limits { budget: 7_000_000, buffer, max_jump: 1 })
+```
+
+*The right answer* skips nothing, and has an error of about 399,970 at most, since NOTES.md promises a few percent above the least, "with or without a buffer". `plan` itself finds 399,970 if it's also given `min_quality: 1` or `min_hold: 1`, and neither adds a choice. Even quality 1 throughout is valid, and has 640,000.
+
+*What it did.* The plan is valid, but it **skips 999 pieces, and its error is 10,230,150**, or 26 times as much. It repeats the choices 2, 1, 0, 1, 2, 3, 2, and blames the skip on `buffer`. A worse penalty doesn't put it off:
+
+| Pieces | A skip's error | Skips | Total error | With `min_quality: 1` |
+|-|-|-|-|-|
+| 7,000 | 1,000 | 999 | 1,239,150 | 399,970 |
+| 7,000 | 1,000,000 | 999 | 999,240,150 | 399,970 |
+| 70 | 10,000 | 9 | 92,550 | 3,970 |
+| 700,000 | 10,000 | 99,999 | 1,023,990,150 | 39,999,970 |
+
+It happens on irregular footage too, though seldom. Give each piece of `footage(1270, 3600, 8, 8000.0, 0.3)` a ninth setting, of quality -1, size 0 and error 1e9. Plan it with a budget of 720,000,000, a jump limit of 1, and a full buffer of 200,000 that gets 20,000 bytes a second. One piece is skipped, and the error is 1,001,905,554, against 1,908,502 with `min_quality: 0`. Of 3,060 such recordings that needed no skip, 7 got one.
+
+**2. Planning a million ordinary pieces takes 26 to 33 s if the budget is more than the link can deliver.**
+
+```stet
+pieces = footage(1, 1_000_000, 8, 8000.0, 0.1)  // From demo/footage.stet.
+buffer = Buffer { capacity: 6_000_000, initial: 6_000_000, bytes_per_second: 60_000 }
+plan(pieces, Limits { budget: 1 << 50, buffer, min_hold: 3000 })
+```
+
+*The right answer* is a plan within NOTES.md's 20 s. This isn't a refusal, so the rule about finding the least budget doesn't excuse it. The buffer is README.md's 100-second one, for which it gives 14 s. A huge budget is the natural way to ask for the best that the link allows.
+
+*What it did.* It gave a valid plan after **33 s**, and after 30 s on a second run.
+
+| Budget for each piece | Other changes | Time |
+|-|-|-|
+| 59,000, as in bench/holds.stet | | 17 s |
+| 62,000 | | 25 s |
+| 66,000 | | 28 s |
+| 66,000 | `max_jump: 4` | 27 s |
+| 66,000 | `max_jump: 4`, no hold, and `with_cuts(pieces, 1, 100)` | 26 s |
+| 66,000 | `max_jump: 1` | 15 s |
+
+The machine was otherwise idle. It ran bench/holds.stet up to 30% slower than README.md says, with 18 s for the 14 s case. Allowing for that, the 30 s would still be 23.
+
+**3. A long recording with a few scenes, each of one quality, can have 15 to 26% more error than the least.**
+
+```stet
+var pieces = footage(2, 7200, 8, 8000.0, 0.05)
+(pieces[2400].cut, pieces[4800].cut) = (true, true)
+plan(pieces, Limits { budget: 36_000 * 7200, max_jump: 0 })
+```
+
+*The right answer* gives the scenes qualities 4, 3 and 3, for an error of 1,740,074. That's the best of the 512 choices, and `replay` accepts it. It's two hours long, so NOTES.md's "few percent" applies.
+
+*What it did.* It gave 3, 3 and 3, for **1,996,234**, and left 13% of the budget unspent. Over 2,000 such recordings, the worst gap was 26% for 3 scenes, 12% for 12, 6% for 20 and 3% for 40. If the owner would count three scenes as a short recording, it's the rule that has to say so.
+
+### What was tried, and held
+The last review compared plans with a separate search. This one mostly changed one argument: it tightened a limit, and replayed the new plan under the old limits. None of the callers is committed.
+- About 3,500 recordings of 5,000 pieces, with failed encodes marked by a huge error, black frames, fixed sizes, a lossless level, uneven durations, errors that were squared, rounded or in decibels, and a sharp change of difficulty. Apart from those with a setting that skips the piece, which led to bug 1, no tighter limit saved more than 3%.
+- About 4,400 recordings that loop a short pattern, many with poor bargains. The worst two were 7% and 6% above another valid plan, and the rest were within 4%.
+- lanes/ against planner/, on 16,600 plans of up to 20,000 pieces. They had lengths at the edges of a tile, pieces of no duration, missing settings, nearly every piece pinned, and budgets at or just above `needed`. The plans were all the same, and lanes/ never slipped.
+- `price` against moving the budget by 2%, on 3,700 plans with no hold or cuts. All but 5 were within a factor of 2, leaving aside a jump limit of 0, where the error moves in large steps.
+- The time to plan and to refuse about 1,000 recordings of 130,000 pieces, some with repeated qualities or with measured scores as qualities. These led to bug 2. No refusal took a second.
+- README.md's example, in a new project after `stet add`. It prints what README.md shows.
+
+Nothing panicked or hung.
