@@ -130,15 +130,27 @@ test "nor for one that a neighbor holds higher still" {
   expect found.constraints == [:raised_by_floor, :raised_by_jump, :pinned, :budget]
 }
 
-test "a setting under the floor that has less error is passed over, unless it's smaller" {
-  (size, constraint) = each(
-    (299, Constraint.raised_by_floor),
-    (300, Constraint.nothing_better),
-    (20_000, Constraint.nothing_better),
+test "nor for one that has passed a better buy that the floor allows" {
+  pieces = [calm, piece([(300, 900), (600, 400), (2200, 100)])]
+  found = plan(pieces, Limits { ..floored, budget: 1500 })
+  expect found.choices == [2, 1] and found.constraints == [:nothing_better, :budget]
+
+  tight = plan(pieces, Limits { ..floored, budget: 1300 })
+  expect tight.choices == [1, 1] and tight.constraints == [:raised_by_floor, :budget]
+}
+
+test "the floor is named where a setting under it has less error" {
+  (size, error, name) = each(
+    (300, 10.0, "floor"),
+    (200, 10.0, "floor"),
+    (20_000, 10.0, "floor"),
+    (199, 10.0, "raised_by_floor"),
+    (100, 10.0, "raised_by_floor"),
+    (300, 20.0, "nothing_better"),
   )
 
-  found = plan([piece([(size, 1), (300, 28)])], floored)
-  expect found.choices == [1] and found.constraints == [constraint]
+  found = plan([piece([(size, F32(error)), (200, 20)])], Limits { ..floored, budget: 1000 })
+  expect found.choices == [1] and found.constraints[0].name == name
 }
 
 // With no buffer, every piece is planned at the plan's own price.
