@@ -116,6 +116,16 @@ pub fn plan(pieces: [Piece], limits: Limits) -> Plan fails PlanError {
     every i in 0..pieces.size { pieces[i].settings[result.choices[i]].quality >= floor }
   }
 
+  // Whatever the constraints mean, nobody is told that a setting is the best when it isn't.
+  claim if succeeds {
+    every i in 0..pieces.size {
+      if result.constraints[i] == :nothing_better {
+        settings = pieces[i].settings
+        every other in settings { not (other.error < settings[result.choices[i]].error) }
+      }
+    }
+  }
+
   // Whatever the reasons mean, a recording that has a valid plan is never turned away.
   claim every choices: List<Size> {
     if refusal.is_well_formed(pieces, limits) and rules.all_hold(pieces, limits, choices) {

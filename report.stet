@@ -35,19 +35,15 @@ pub spec fn is_true_of(
   if pieces[i].pin is not none { return constraint == :pinned }
   settings = pieces[i].settings
   if constraint == :nothing_better {
-    is_best(limits, settings, settings[choices[i]])
+    is_best(settings, settings[choices[i]])
   } else {
     any other in 0..settings.size { rules_out(pieces, limits, choices, i, other, constraint) }
   }
 }
 
-// No setting has less error, other than one under the floor that `raised_by_floor` doesn't cover.
-pub spec fn is_best(limits: Limits, settings: [Setting], current: Setting) -> Bool {
-  every other in settings {
-    if other.error < current.error {
-      not meets_floor(limits, other) and other.size >= current.size
-    }
-  }
+// No setting has less error, whatever the limits are.
+pub spec fn is_best(settings: [Setting], current: Setting) -> Bool {
+  every other in settings { not (other.error < current.error) }
 }
 
 // Piece i would prefer its setting `other`, but changing just that piece breaks the named limit.

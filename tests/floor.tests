@@ -153,8 +153,10 @@ test "the floor is named where a setting under it has less error" {
   expect found.choices == [1] and found.constraints[0].name == name
 }
 
+fn cost_of(setting: Setting, price: F64) -> F64 { F64(setting.error) + price * F64(setting.size) }
+
 // With no buffer, every piece is planned at the plan's own price.
-test "the floor is blamed just where a smaller setting under it is the best buy" {
+test "the floor is blamed just where it keeps a piece from going down to the best buy" {
   var rng = random.new(34), raised = 0
   for round in 0..1000 {
     var problem = small_problem(edit rng)
@@ -171,13 +173,20 @@ test "the floor is blamed just where a smaller setting under it is the best buy"
       settings = problem.pieces[i].settings
       rivals =
         settings.filter(other => other.size < chosen.size or not problem.is_under_floor(other))
-      best = rivals.min_by(
-        other => (F64(other.error) + found.price * F64(other.size), -other.quality)
-      ) else panic("the chosen setting is one")
+      best = rivals.min_by(other => (cost_of(other, found.price), -other.quality))
+        else panic("the chosen setting is one")
+
+      // A piece that has passed up a better buy on its way up isn't resting on the floor.
+      could_drop = settings.any(other => {
+        not problem.is_under_floor(other)
+          and other.size < chosen.size
+          and cost_of(other, found.price) < cost_of(chosen, found.price)
+      })
 
       is_beaten = settings.any(other => other.size < chosen.size and other.error <= chosen.error)
       has_better = rivals.any(other => other.error < chosen.error and other.size >= chosen.size)
-      is_raised = problem.is_under_floor(best) or (is_beaten and not has_better)
+      is_raised =
+        (problem.is_under_floor(best) and not could_drop) or (is_beaten and not has_better)
       expect (found.constraints[i] == :raised_by_floor) == is_raised
       raised += Int(is_raised)
     }

@@ -149,8 +149,7 @@ pub fn Problem.bears_out(self, choices: [Size], i: Size, constraint: Constraint)
   smaller = @alternatives(choices, i).filter(other => @size(other) < @size(choices))
   match constraint {
     :pinned => false
-    :nothing_better =>
-      better.is_empty() and not @improvements(choices, i).any(other => smaller.has(other))
+    :nothing_better => @improvements(choices, i).is_empty()
     :budget => better.any(other => @size(other) > @limits.budget)
     :buffer => better.any(other => @starves(other))
     :jump => better.any(other => @lurches(other))
