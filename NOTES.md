@@ -1,7 +1,7 @@
 # Notes
 
 ## Open questions about the spec
-- A setting under the floor can have less error than any other, without being smaller than the one chosen. `raised_by_floor` doesn't fit, since it's about a smaller setting. For now that setting is passed over, so the piece can be `nothing_better`, whose description still reads "no setting has less error". Should it get a constraint of its own, as `jump` goes with `raised_by_jump`?
+None.
 
 ## Rules that must always hold
 1. Every piece gets exactly one setting, and it's one that I offered for that piece.
@@ -13,6 +13,7 @@
 7. A limit that's blamed for a piece's setting really does stand in its way, and the jump limit and the hold are never blamed for a neighbor across a cut.
 8. Within a scene, every stretch of one quality lasts at least my hold, unless it fills the whole scene.
 9. No piece in a plan has a quality under my floor.
+10. With `nothing_better`, none of the settings that I offered has less error.
 
 ## Other rules
 - A buffer that holds exactly 0 bytes is empty, so at least one byte has to be left after each piece is taken out.
@@ -25,7 +26,8 @@
 - `hold` and `raised_by_hold` mean for the hold what `jump` and `raised_by_jump` mean for the jump limit. Where several limits are in the way, any of them may be named.
 - The floor, `min_quality`, applies in every scene and to pinned pieces. A setting exactly at the floor is allowed. A pin under it is refused as `floor_unavoidable`, since neither may give way.
 - Settings under the floor are passed over. The price is what a byte is worth without them, and no other limit is blamed for keeping a piece from one.
-- `raised_by_floor` means that a smaller setting under the floor is a better buy than any that the floor allows. It also replaces `nothing_better` where such a setting has no more error than the chosen one.
+- `raised_by_floor` means that a smaller setting under the floor is a better buy than any that the floor allows, and that no smaller one that it allows is a better buy than the chosen one. It also replaces `nothing_better` where a smaller setting under the floor has no more error than the chosen one.
+- `floor` replaces `nothing_better` where a setting under the floor has less error, and `raised_by_floor` doesn't apply.
 - On long footage, total error is within a few percent of the least that the rules allow, with or without a buffer. That's enough, and short recordings get no exact search.
 - A million pieces of eight settings under every limit, with or without cuts or a floor, are planned or refused in 20 seconds at most, whether the hold spans 3 pieces or 300. More settings may take longer, as 25 s for 52 does.
 - A refusal gives the exact least budget, with no limit on the work that takes.

@@ -57,11 +57,12 @@ A `Plan` has `choices`, which are indexes into each piece's settings, `total_siz
 | Constraint | Meaning |
 |-|-|
 | `pinned` | You pinned it. |
-| `nothing_better` | None of its settings has less error, leaving aside any under the floor. |
+| `nothing_better` | None of its settings has less error. |
+| `floor` | The only settings with less error are under the floor. |
 | `budget`, `buffer`, `jump`, `hold` | Its best buy among the settings with less error would break this limit, if the other pieces stayed as they are. Other limits may be in the way too. |
 | `raised_by_jump` | A smaller setting is the better buy, but it's too far from a neighbor. |
 | `raised_by_hold` | A smaller setting is the better buy, but it would break the hold. |
-| `raised_by_floor` | A smaller setting is the better buy, but it's under the floor. No other limit is blamed for a setting under the floor. |
+| `raised_by_floor` | A smaller setting is the better buy, but it's under the floor. It isn't given if a smaller one that the floor allows is a better buy too, unless the one under the floor has no more error than the chosen one. No other limit is blamed for a setting under the floor. |
 
 If the input is well formed, `plan` only fails when no plan exists. It fails with the first that applies of `floor_unavoidable(piece)`, `jump_unavoidable(piece)`, `hold_unavoidable(piece)`, `starvation_unavoidable(piece)` or `budget_too_small(needed)`, where `needed` is the least budget that would do.
 
@@ -133,8 +134,8 @@ rules.stet defines a valid plan, report.stet its true totals and constraints, an
 - `plan` never refuses well-formed input that has a valid plan. Input is well formed if every piece has a setting, every error is finite, every pin is offered, the buffer starts within its capacity, and the largest settings add up to under 2^56 bytes.
 - A refusal of malformed input names a fault that it has, and `floor_unavoidable` names the earliest piece that can't meet the floor.
 - If another refusal names a piece, no choices get through that piece. If it gives `needed`, no plan takes fewer bytes.
-- Each piece has one constraint. It's `pinned` for the pieces that you pinned, and no others. With `nothing_better`, no setting at the floor or above has less error.
-- With `budget`, `buffer`, `jump` or `hold`, the piece has a setting with less error that would break that limit. With a `raised_by` constraint, it has a smaller one that would. That doesn't show that lifting the limit would change the piece's setting.
+- Each piece has one constraint. It's `pinned` for the pieces that you pinned, and no others. With `nothing_better`, none of the settings that you offered has less error.
+- With `budget`, `buffer`, `jump`, `hold` or `floor`, the piece has a setting with less error that would break that limit. With a `raised_by` constraint, it has a smaller one that would. That doesn't show that lifting the limit would change the piece's setting.
 - No limit but the floor is blamed for a setting under the floor. Neither the jump limit nor the hold is blamed for a neighbor across a cut.
 - `replay` accepts exactly the valid choices. Unless their number is wrong, it names the first piece that breaks a rule, and a rule that it breaks.
 
@@ -157,6 +158,6 @@ The two planners keep these promises in different ways.
 - That a hold of 0, or a cut that lifts no limit, leaves the plan as it was.
 - That with no floor, the answers are those from before there was one. They're compared with fingerprints taken then, on about 2,000 generated problems.
 - That a floor gives the same settings and price as stripping out the settings under it would, so that what's said below of the error and the price holds with a floor too.
-- That a `raised_by` constraint's smaller setting is the better buy, which limit is blamed when several are in the way, and that no one piece could have had less error.
+- That a `raised_by` constraint's smaller setting is the better buy, that `floor` is only given if no allowed setting has less error, which limit is blamed when several are in the way, and that no one piece could have had less error.
 - That `price` is about what a byte is worth. It's compared with the best bound that any price gives, on footage and on slide shows. It's a rate over many bytes, and can be above 0 when the budget is nearly but not quite used up.
 - That the total error is low. It isn't always the least possible. The figures for a hold or cuts are above. Without them, on the tests' footage and slide shows it's within 1.5% of the least on average, and 5% at worst. Where the jump limit makes long runs of pieces cross a poor bargain, that's 2.5% and 6%. Those aren't limits: outside the tests, the worst gaps seen were 8% with a buffer that holds two pieces, 12% on a noisy slide show, and 50% for a handful of pieces. With a hold or cuts and over a million settings in all, one plan had 2.7 times the error of another valid one (REVIEWS.md).

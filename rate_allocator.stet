@@ -42,8 +42,8 @@ pub data Limits {
 }
 
 // What decided a piece's setting. Where a limit is named, changing just this piece to a setting
-// that it would prefer breaks that limit. Others may be in the way too. Only `raised_by_floor` is
-// about a setting that's under the floor, and the rest pass those over.
+// that it would prefer breaks that limit. Others may be in the way too. Only `floor` and
+// `raised_by_floor` blame a limit for a setting that's under the floor.
 pub table Constraint | description: Str {
   pinned             | "it's pinned"
   nothing_better     | "no setting has less error"
@@ -54,6 +54,7 @@ pub table Constraint | description: Str {
   hold               | "a better setting would break the hold"
   raised_by_hold     | "a cheaper setting would break the hold"
   raised_by_floor    | "a cheaper setting would be under the floor"
+  floor              | "a better setting would be under the floor"
 }
 
 pub data Plan {

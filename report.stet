@@ -66,11 +66,12 @@ pub spec fn rules_out(
   changed = choices.with_item_at(i, other)
   is_better = wanted.error < current.error
   if not meets_floor(limits, wanted) {
-    return constraint == :raised_by_floor and wanted.size < current.size
+    return (constraint == :floor and is_better)
+      or (constraint == :raised_by_floor and wanted.size < current.size)
   }
 
   match constraint {
-    :pinned | :nothing_better | :raised_by_floor => false
+    :pinned | :nothing_better | :floor | :raised_by_floor => false
     :budget => is_better and total_size(pieces, changed, pieces.size) > limits.budget
     :buffer => is_better and starves(pieces, limits, changed)
     :jump => is_better and lurches(pieces, limits, changed)
@@ -129,9 +130,12 @@ pub spec fn is_in_the_way(
   if not is_offered(pieces, choices, i) { return false }
   current = pieces[i].settings[choices[i]]
   (is_better, extra) = (wanted.error < current.error, wanted.size - current.size)
-  if not meets_floor(limits, wanted) { return constraint == :raised_by_floor and extra < 0 }
+  if not meets_floor(limits, wanted) {
+    return (constraint == :floor and is_better) or (constraint == :raised_by_floor and extra < 0)
+  }
+
   match constraint {
-    :pinned | :nothing_better | :hold | :raised_by_hold | :raised_by_floor => false
+    :pinned | :nothing_better | :hold | :raised_by_hold | :floor | :raised_by_floor => false
     :budget => is_better and total_size(pieces, choices, pieces.size) + extra > limits.budget
     :buffer => is_better
       and limits.buffer is some(buffer)
@@ -302,15 +306,11 @@ inline fn check_piece(pieces: [Piece], limits: Limits, plan: Plan, i: Size) -> S
     return if constraint == :pinned { 0 } else { none }
   }
 
-  floor = limits.min_quality else i32.min_value()
   if constraint == :nothing_better {
-    is_beaten = settings.any(other => {
-      other.error < current.error and (other.quality >= floor or other.size < current.size)
-    })
-
-    return if is_beaten { none } else { 0 }
+    return if settings.any(other => other.error < current.error) { none } else { 0 }
   }
 
+  floor = limits.min_quality else i32.min_value()
   blocked = try match constraint {
     :pinned | :nothing_better | :hold | :raised_by_hold => none
     :budget => settings.find_last_where(other => {
@@ -330,6 +330,7 @@ inline fn check_piece(pieces: [Piece], limits: Limits, plan: Plan, i: Size) -> S
         and other.quality >= floor
         and would_lurch(pieces, limits, plan.choices, i, other)
     })
+    :floor => settings.find_where(other => other.error < current.error and other.quality < floor)
     :raised_by_floor =>
       settings.find_where(other => other.size < current.size and other.quality < floor)
   }

@@ -30,7 +30,7 @@ pub spec fn explains_with_floor(
   constraint: Constraint,
 ) -> Bool {
   if not is_picked(menu, draft.picks, piece) { return false }
-  (constraint == :raised_by_floor or explains(menu, draft, piece, constraint))
+  (constraint is :floor | :raised_by_floor or explains(menu, draft, piece, constraint))
     and suits_floor(constraint, given.settings, menu.settings[draft.picks[piece]], floor_of(limits))
 }
 
@@ -44,8 +44,9 @@ spec fn suits_floor(
     :raised_by_floor => any other in settings {
       other.quality < floor and other.size < current.size
     }
+    :floor => any other in settings { other.quality < floor and other.error < current.error }
     :nothing_better => every other in settings {
-      if other.quality < floor and other.size < current.size { not (other.error < current.error) }
+      if other.quality < floor { not (other.error < current.error) }
     }
     else => true
   }
@@ -60,7 +61,7 @@ spec fn rules_out(
   constraint: Constraint,
 ) -> Bool {
   match constraint {
-    :pinned | :nothing_better | :raised_by_floor => false
+    :pinned | :nothing_better | :floor | :raised_by_floor => false
     :budget => other.error < current.error and draft.overspends(menu, piece, other)
     :buffer => other.error < current.error and draft.starves(piece, other)
     :jump => other.error < current.error and draft.lurches(menu, piece, other)
@@ -105,8 +106,8 @@ pub fn constraint_on(menu: Menu, draft: Draft, piece: Size, price: F64) -> Const
 
 fn cost_of(setting: Setting, price: F64) -> F64 { F64(setting.error) + price * F64(setting.size) }
 
-// Blames the floor in place of a piece's `constraint`, if a smaller setting under it is the best
-// buy. Both planners use this code.
+// Blames the floor in place of a piece's `constraint`, if the piece would prefer a setting under
+// it. Both planners use this code.
 pub fn with_floor(
   constraint: Constraint,
   settings: [Setting],
@@ -114,26 +115,36 @@ pub fn with_floor(
   floor: i32,
   price: F64,
 ) -> Constraint {
-  claim result == constraint or result == :raised_by_floor
-  claim if constraint != :raised_by_floor { suits_floor(result, settings, current, floor) }
+  claim result == constraint or result is :floor | :raised_by_floor
+  claim if constraint is not :floor | :raised_by_floor {
+    suits_floor(result, settings, current, floor)
+  }
 
   // The jump limit or the hold would keep such a piece up even without the floor.
   if constraint is :raised_by_jump | :raised_by_hold { return constraint }
 
-  var least = F64.infinity()
+  // A piece that has passed a better buy on its way up isn't resting on the floor.
+  var least = F64.infinity(), could_drop = false
   for other in settings {
-    if other.quality >= floor { least = min(least, cost_of(other, price)) }
+    if other.quality < floor { continue }
+    least = min(least, cost_of(other, price))
+    if other.size < current.size and cost_of(other, price) < cost_of(current, price) {
+      could_drop = true
+    }
   }
 
   // Whatever the best buy is, a smaller setting with no more error is better than the chosen one.
   is_raised = settings.any(other => {
     other.quality < floor
       and other.size < current.size
-      and (cost_of(other, price) < least
+      and ((cost_of(other, price) < least and not could_drop)
         or (constraint == :nothing_better and other.error <= current.error))
   })
 
-  if is_raised { :raised_by_floor } else { constraint }
+  if is_raised { return :raised_by_floor }
+  if constraint != :nothing_better { return constraint }
+  is_beaten = settings.any(other => other.quality < floor and other.error < current.error)
+  if is_beaten { :floor } else { :nothing_better }
 }
 
 // Of the settings with less error than this one, the one that saves the most for each extra byte.

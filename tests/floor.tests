@@ -100,7 +100,9 @@ test "the plan and its price are those that stripping out the low settings would
     expect problem.chosen(found.choices) == stripped.chosen(by_hand.choices)
     expect found.price == by_hand.price
     for i, constraint in found.constraints {
-      expect constraint == by_hand.constraints[i] or constraint == :raised_by_floor
+      expect constraint == by_hand.constraints[i]
+        or constraint == :raised_by_floor
+        or (constraint == :floor and by_hand.constraints[i] == :nothing_better)
     }
 
     if stripped.pieces != problem.pieces { compared += 1 }
@@ -140,17 +142,17 @@ test "nor for one that has passed a better buy that the floor allows" {
 }
 
 test "the floor is named where a setting under it has less error" {
-  (size, error, name) = each(
-    (300, 10.0, "floor"),
-    (200, 10.0, "floor"),
-    (20_000, 10.0, "floor"),
-    (199, 10.0, "raised_by_floor"),
-    (100, 10.0, "raised_by_floor"),
-    (300, 20.0, "nothing_better"),
+  (size, error, constraint) = each(
+    (300, 10.0, Constraint.floor),
+    (200, 10.0, Constraint.floor),
+    (20_000, 10.0, Constraint.floor),
+    (199, 10.0, Constraint.raised_by_floor),
+    (100, 10.0, Constraint.raised_by_floor),
+    (300, 20.0, Constraint.nothing_better),
   )
 
   found = plan([piece([(size, F32(error)), (200, 20)])], Limits { ..floored, budget: 1000 })
-  expect found.choices == [1] and found.constraints[0].name == name
+  expect found.choices == [1] and found.constraints == [constraint]
 }
 
 fn cost_of(setting: Setting, price: F64) -> F64 { F64(setting.error) + price * F64(setting.size) }

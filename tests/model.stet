@@ -156,6 +156,7 @@ pub fn Problem.bears_out(self, choices: [Size], i: Size, constraint: Constraint)
     :raised_by_jump => smaller.any(other => @lurches(other) and not @sinks(other))
     :hold => better.any(other => @flickers(other))
     :raised_by_hold => smaller.any(other => @flickers(other) and not @sinks(other))
+    :floor => @improvements(choices, i).any(other => @sinks(other))
     :raised_by_floor => smaller.any(other => @sinks(other))
   }
 }

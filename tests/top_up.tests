@@ -27,5 +27,5 @@ test "any valid plan is topped up within the hold, and then explained truly" {
     }
   }
 
-  expect seen == Set.of(Constraint.all.filter(c => c is not :pinned | :raised_by_floor))
+  expect seen == Set.of(Constraint.all.filter(c => c is not :pinned | :floor | :raised_by_floor))
 }
