@@ -2,7 +2,7 @@
 
 import random
 import rate_allocator { Buffer, Limits, plan }
-import ../demo/footage { footage, held, with_cuts }
+import ../demo/footage { footage, held, in_runs, with_cuts }
 import ./bound { error_bound, footage_problem, gaps, tightest_bound }
 import ./model { Problem, piece }
 
@@ -50,6 +50,21 @@ test "and slide shows" {
   problems = List.filled_by(12, seed => {
     problem = footage_problem(seed, 600, 3, capacity)
     Problem { ..problem, pieces: held(problem.pieces, seed, 100) }
+  })
+
+  expect_close(problems, 0.01, 0.025)
+}
+
+// The jump limit and the hold tie such runs together, so a byte is worth nothing like what it would
+// be to pieces that were free.
+test "and recordings in which calm and busy runs take turns" {
+  set_time_limit(120s)
+  (hold, capacity) = (each(0, 2, 10), each(0, 300))
+  problems = List.filled_by(12, seed => {
+    var problem = footage_problem(seed, 600, hold, capacity)
+    problem.pieces = in_runs(problem.pieces, seed, 2 + seed % 5)
+    if capacity == 0 { problem.limits.budget = (20 + 3 * seed) * 600 }
+    problem
   })
 
   expect_close(problems, 0.01, 0.025)
