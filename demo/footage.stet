@@ -65,13 +65,15 @@ pub fn held(take pieces: List<Piece>, seed: Int, length: Size) -> List<Piece> {
   pieces
 }
 
-// Has calm and busy runs of about `length` pieces take turns. Errors show a hundred times as much in
-// the busy ones.
+// Has calm and busy runs of about `length` pieces take turns. Errors show a hundred times as much
+// in the busy ones.
 pub fn in_runs(take pieces: List<Piece>, seed: Int, length: Size) -> List<Piece> {
   var rng = random.new(seed + 2), is_busy = false
   for edit piece in pieces {
     if rng.below(length) == 0 { is_busy = not is_busy }
-    for edit setting in piece.settings { setting.error *= if is_busy { 10 } else { 0.1 } }
+    for edit setting in piece.settings {
+      setting.error *= if is_busy { 10 } else { 0.1 }
+    }
   }
 
   pieces

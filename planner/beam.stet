@@ -4,6 +4,7 @@
 import ./front { State }
 import ./legs { Leg }
 import ./menu { Level }
+import ./outlook { Outlook }
 
 // A start of a plan, whose last quality goes back to piece `since`. Its cost is its error plus the
 // price of its bytes. search.stet says what its `hop` and `move` stand for.
@@ -23,102 +24,93 @@ pub inline fn advance(beam: [Node], leg: Leg, price: F64, move: Size, edit nodes
   }
 }
 
-pub type Beam {
-  pub readonly nodes: List<Node> = [],
+pub const most_bands = 64
 
-  // These are only kept for their memory.
-  spare: List<Node> = [],
-  worths: List<F64> = [],
-}
+// Splits the buffer's levels from `top` down into bands, of which there are `density` to a byte.
+pub data Bands { top: Level = 0, density: F64 = 0.0 }
 
-pub fn Beam.new() -> Beam { Beam {} }
+// A node's index in a list, the band that it's in, and its score, which is its cost and its
+// outlook.
+pub data Mark { score: F64, index: Size, band: u8 } where band < most_bands
 
-pub fn Beam.clear(edit self) { @nodes.clear() }
+// Marks a beam whose nodes are in a list from `start` on, and returns the mark of the best.
+pub inline fn mark(
+  beam: [Node],
+  start: Size,
+  bands: Bands,
+  outlook: Outlook,
+  edit marks: [Mark],
+) -> Mark {
+  require marks.size == beam.size, start + beam.size <= 1 << 56
 
-// Takes in another beam, and drops each node that some other beats on both counts.
-pub inline fn Beam.merge(edit self, others: [Node]) {
-  claim never panics
-  claim terminates
-
-  @spare.clear()
-  var i = 0, j = 0, least = F64.infinity()
-  while i < @nodes.size or j < others.size {
-    decreases @nodes.size - i + others.size - j
-
-    is_mine = j >= others.size or (i < @nodes.size and comes_first(@nodes[i], others[j]))
-    node = if is_mine { @nodes[i] } else { others[j] }
-    if is_mine { i += 1 } else { j += 1 }
-    if node.cost < least {
-      @spare.push(node)
-      least = node.cost
-    }
+  var passed: Size = 0, best = unmarked
+  for i, node in beam {
+    band = (F64(bands.top - node.state.level) * bands.density).to_int_clamped(0, most_bands - 1)
+    score = node.cost + outlook.cost_at(F64(node.state.level), edit passed)
+    marks[i] = Mark { score, index: start + i, band: u8(band) }
+    if score < best.score { best = Mark { score, index: start + i, band: 0 } }
   }
 
-  swap(edit @nodes, edit @spare)
+  best
 }
 
-// The same as merging and then thinning to two nodes, for a beam that has no more than that.
-pub inline fn Beam.merge_ends(edit self, others: [Node]) {
-  var fullest = others.first() else return
-  var cheapest = others[others.size - 1]
-  if @nodes.size > 0 {
-    if comes_first(@nodes[0], fullest) { fullest = @nodes[0] }
-    last = @nodes[@nodes.size - 1]
-    if last.cost < cheapest.cost or (last.cost == cheapest.cost and comes_first(last, cheapest)) {
-      cheapest = last
-    }
+pub const unmarked = Mark { score: F64.infinity(), index: 0, band: 0 }
+
+// Makes one beam out of many nodes. Each band keeps the one with the least score.
+pub type Sieve {
+  // The bands that have a node, as bits, and each one's index and score.
+  taken: u64 = 0,
+  indexes: [Int; most_bands] = [0; most_bands],
+  scores: [F64; most_bands] = [F64.infinity(); most_bands],
+
+  // The fullest node is kept too, so that a search can't run out of ways on.
+  fullest: Node? = none,
+}
+
+pub fn Sieve.new() -> Sieve { Sieve {} }
+
+// Takes in some marked nodes, and the fullest of them.
+pub inline fn Sieve.take_in(edit self, marks: [Mark], fullest: Node) {
+  if not (@fullest is some(other) and comes_first(other, fullest)) { @fullest = fullest }
+
+  var taken = @taken
+  for mark in marks {
+    // Nothing could predict a branch here.
+    (kept, least) = (@indexes[mark.band], @scores[mark.band])
+    wins = Int(mark.score < least)
+    @indexes[mark.band] = (kept & (wins - 1)) | (mark.index & -wins)
+    @scores[mark.band] = if mark.score < least { mark.score } else { least }
+    taken |= u64(1) << mark.band
   }
 
-  @nodes.clear()
-  @nodes.push(fullest)
-  if cheapest.cost < fullest.cost { @nodes.push(cheapest) }
+  @taken = taken
 }
 
 inline fn comes_first(a: Node, b: Node) -> Bool {
   a.state.level > b.state.level or (a.state.level == b.state.level and a.cost <= b.cost)
 }
 
-// Drops the nodes that would be missed least, but never the fullest or the cheapest. A few nodes
-// can't cover a deep buffer finely, so it favors those near any level that's `expected`.
-pub fn Beam.thin(edit self, width: Size, expected: Level?) {
-  require width >= 2
+// Adds the beam that it has made of a list's nodes, and is then ready for another. Returns false
+// after a slip.
+pub inline fn Sieve.pour(edit self, nodes: [Node], edit beams: List<Node>) -> Bool {
+  claim beams.size >= old beams.size
   claim never panics
   claim terminates
 
-  if @nodes.size <= width { return }
-  margin = 0.03 * F64(@nodes[0].state.level - @nodes[@nodes.size - 1].state.level)
+  fullest = @fullest.take() else return true
+  var least = fullest.cost
+  beams.push(fullest)
+  while @taken != 0 {
+    decreases @taken
 
-  // worths[i] is that of node i + 1.
-  @worths.clear()
-  for i in 0..@nodes.size - 2 { @worths.push(worth(@nodes[i..i + 3], expected, margin)) }
-
-  var count = @nodes.size
-  while count > width {
-    var worst = 0, least = @worths[0]
-    for i in 1..count - 2 {
-      if @worths[i] < least { (worst, least) = (i, @worths[i]) }
-    }
-
-    count -= 1
-    for i in worst + 1..count { @nodes[i] = @nodes[i + 1] }
-    for i in worst..count - 2 { @worths[i] = @worths[i + 1] }
-    for i in max(worst - 1, 0)..min(worst + 1, count - 2) {
-      @worths[i] = worth(@nodes[i..i + 3], expected, margin)
+    band = @taken.trailing_zeros()
+    node = nodes.get(@indexes[band]) else return false
+    (@scores[band], @taken) = (F64.infinity(), @taken & (@taken - 1))
+    if node.cost < least {
+      beams.push(node)
+      least = node.cost
     }
   }
 
-  @nodes.truncate(count)
-}
-
-// The middle node's lead is how much fuller it is than a mix of the other two that costs the same.
-inline fn worth(three: [Node], expected: Level?, margin: F64) -> F64 {
-  require three.size == 3
-
-  (fuller, node, cheaper) = (three[0], three[1], three[2])
-  share = (node.cost - cheaper.cost) / (fuller.cost - cheaper.cost)
-  lead = F64(node.state.level - cheaper.state.level)
-    - share * F64(fuller.state.level - cheaper.state.level)
-  level = expected else return lead
-  distance = F64((node.state.level - level).abs()) + margin
-  if lead > 0.0 { lead / (distance * distance) } else { lead * distance * distance }
+  true
 }

@@ -67,3 +67,21 @@ pub fn Course.of(menu: Menu, take picks: List<Size>) -> Course? {
 pub fn Rest.can_follow(self, state: State, budget: Size) -> Bool {
   @is_open and state.level >= @needed and state.spent + @size <= budget
 }
+
+// The plan of least error that starts as this course, goes on as the other, and fits the budget.
+pub fn Course.spliced(self, other: Course, budget: Size) -> List<Size>? {
+  require @picks.size == other.picks.size
+
+  var best: Size? = none, least = F64.infinity()
+  for piece, own in @rests {
+    rest = other.rests[piece]
+    state = State { level: own.level, spent: try Size.of(@size - own.size) }
+    error = @error - own.error + rest.error
+    if error < least and own.quality == rest.quality and rest.can_follow(state, budget) {
+      (best, least) = (piece, error)
+    }
+  }
+
+  at = try best
+  @picks[..at] + other.picks[at..]
+}

@@ -1,37 +1,41 @@
-// Improves a valid plan for a menu with a hold or cuts, by searching at one price after another
+// Improves a valid plan for a menu with a hold or cuts, by searching at a few prices at a time
 // until it has courses on both sides of the budget. The best plan is then a mix of the two.
 
+import parallel
+import ./bargains
+import ./bids { Bid, Bids }
 import ./course { Course }
 import ./legs { Leg }
 import ./menu { Menu }
 import ./picks as model
-import ./price
-import ./search { Focus, Search, Width }
+import ./price { Rung }
+import ./search { Search, Width }
+import ./survey { Survey }
 
-pub data Effort { width: Width, most_rounds: Size }
+// Rough rounds settle the price, and then close ones make the most of the buffer.
+pub data Effort { width: Width, rough_rounds: Size, close_rounds: Size }
 
 // The first keeps a million pieces of eight settings to several seconds. On a shorter recording
 // there's time for more, and fewer stretches to average out a poor one.
-const brisk = Effort { width: 8, most_rounds: 4 }
-const thorough = Effort { width: 16, most_rounds: 12 }
+const brisk = Effort { width: 14, rough_rounds: 3, close_rounds: 1 }
+const thorough = Effort { width: 40, rough_rounds: 6, close_rounds: 3 }
 
-// Without a buffer, a beam's other nodes only help to use up the last of the budget.
+// Without a buffer, a rough search is already exact.
 pub fn effort_for(setting_count: Size, has_buffer: Bool) -> Effort {
   if setting_count <= 1_000_000 { return thorough }
-  if has_buffer { brisk } else { Effort { ..brisk, width: 2 } }
+  if has_buffer { brisk } else { Effort { ..brisk, rough_rounds: 6, close_rounds: 0 } }
 }
 
 // The share of a plan's error that isn't worth another round.
-const tolerance = 0.004
+const tolerance = 0.001
 
 // The best valid plan so far, and the rung of the price that came nearest to the budget's worth.
-pub data Deal { picks: List<Size>, error: F64, rung: Int }
+pub data Deal { picks: List<Size>, error: F64, rung: Rung }
 
 // Takes picks that are valid, and have less error.
 fn Deal.consider(edit self, menu: Menu, take found: List<Size>?) {
   proved require if found is some(offered) { model.are_picks(menu, offered) }
   claim if model.is_valid(menu, old @picks) { model.is_valid(menu, @picks) }
-  claim @rung == old @rung
   claim never panics
 
   picks = found else return
@@ -39,114 +43,134 @@ fn Deal.consider(edit self, menu: Menu, take found: List<Size>?) {
   if error < @error and menu.allows(picks) { (@picks, @error) = (picks, error) }
 }
 
-// Where the latest course that fits the budget is kept, and the latest that doesn't.
+// Where the nearest course that fits the budget is kept, and the nearest that doesn't.
 const under = 0
 const over = 1
 
-// `guess` is the first rung to try, and `legs` are those of the smallest settings.
-pub fn improve(
-  menu: Menu,
-  legs: [List<Leg>],
-  take picks: List<Size>,
-  guess: Int,
+data Haggle {
+  deal: Deal,
+  courses: List<Course>,
   effort: Effort,
-) -> Deal {
-  proved require model.is_valid(menu, picks)
-    and legs.size == picks.size
-    and 0 <= guess <= price.top_rung
-  claim model.is_valid(menu, result.picks) and 0 <= result.rung <= price.top_rung
+
+  // If the searches were exact, no plan could have less error than this.
+  bound: F64 = -F64.infinity(),
+}
+
+// `legs` are those of the smallest settings.
+pub fn improve(menu: Menu, legs: [List<Leg>], take picks: List<Size>, effort: Effort) -> Deal {
+  proved require model.is_valid(menu, picks) and legs.size == picks.size
+  claim model.is_valid(menu, result.picks)
   claim never panics
   claim terminates
 
-  var deal = Deal { picks: copy picks, error: menu.error_of(picks), rung: guess }
+  survey = Survey(menu, legs, bargains.allocate(menu).span)
+  guess = survey.rung_for(F64(menu.budget))
+  deal = Deal { picks: copy picks, error: menu.error_of(picks), rung: guess }
   if picks.is_empty() { return deal }
-  var courses: List<Course> = [Course.of(menu, picks) else return deal]
-  var search = Search(menu, effort.width), focus = Focus.nowhere, bids = Bids { rung: guess }
+  first = Course.of(menu, picks) else return deal
 
-  // If the searches were exact, no plan could have less error than this.
-  var floor = -F64.infinity()
-  for round in 0..effort.most_rounds {
-    per_byte = price.at(bids.rung)
-    found = search.run(menu, legs, per_byte, courses, focus) else break
-    before = deal.error
-    deal.consider(menu, found.fitting)
-    course = Course.of(menu, found.cheapest) else break
-
-    // The first search is too rough to go by.
-    bound = course.error + per_byte * F64(course.size - menu.budget)
-    if round > 0 and bound > floor { (floor, deal.rung) = (bound, bids.rung) }
-
-    bids.note(course.size, menu.budget)
-    side = if course.size <= menu.budget { under } else { over }
-    if side < courses.size { courses[side] = course } else { courses.push(course) }
-    focus = :near(side)
-
-    // Each search also refines the last, so they go on while that pays.
-    slack = tolerance * deal.error.abs()
-    is_refined = round > 0 and before - deal.error <= 2.0 * slack
-    if courses.size == 1 {
-      if bids.rung == 0 { deal.rung = 0 }
-      if bids.rung == 0 and is_refined { break }
-      bids.lower(round + 2 >= effort.most_rounds)
-    } else {
-      (rate, mixed) = mix(courses[under], courses[over], menu.budget)
-      if is_refined and (deal.error - floor <= slack or mixed - floor <= slack / 4.0) { break }
-      if not bids.head_for(price.rung_of(rate)) and is_refined { break }
-    }
-  }
+  var haggle = Haggle { deal, courses: [first], effort }
+  haggle.bargain(menu, legs, survey, effort.rough_rounds, is_close: false)
 
   // Where the two courses differ throughout, as on a still picture, a ramp has to lead from one to
   // the other. At a price that's well off, a search follows one until it's time for that.
-  if courses.size > over
-      and deal.error - mix(courses[under], courses[over], menu.budget).1
-        > tolerance * deal.error.abs() {
-    for factor in [0.5, 2.0] {
-      found = search.run(menu, legs, factor * price.at(deal.rung), courses, :between(under, over))
-        else break
-      deal.consider(menu, found.fitting)
+  if haggle.courses.size > over and haggle.deal.error - haggle.bound > 5.0 * haggle.slack() {
+    rungs = bids.around(haggle.deal.rung, [-80, 80])
+    for trip in take haggle.search(menu, legs, survey, rungs, none) {
+      haggle.deal.consider(menu, take trip.fitting)
     }
   }
 
-  deal
+  haggle.bargain(menu, legs, survey, effort.close_rounds, is_close: true)
+  take haggle.deal
 }
 
-// The error that each of the larger course's extra bytes saves, and the error that a mix of the two
-// would have if it could use just the budget.
-fn mix(smaller: Course, larger: Course, budget: Size) -> (F64, F64) {
-  rate = (smaller.error - larger.error) / F64(larger.size - smaller.size)
-  (if rate > 0.0 { rate } else { 0.0 }, larger.error + rate * F64(larger.size - budget))
+fn Haggle.slack(self) -> F64 { tolerance * @deal.error.abs() }
+
+fn Haggle.nearest(self, budget: Size) -> Size {
+  @courses.find_min_by(course => (course.size - budget).abs()) else under
 }
 
-// The rung to try, and the latest that turned out to be too low and too high.
-data Bids {
-  rung: Int,
-  too_low: Int? = none,
-  too_high: Int? = none,
-  stride: Int = 0,
-  boost: Int = 1,
+// What a search at one rung found.
+data Trip { rung: Rung, course: Course, fitting: List<Size>? }
+
+// Each search gets a core of its own.
+fn Haggle.search(
+  self,
+  menu: Menu,
+  legs: [List<Leg>],
+  survey: Survey,
+  rungs: [Rung],
+  guide: Size?,
+) -> List<Trip> {
+  trips: List<Trip?> = parallel.map(rungs, rung => {
+    var search = Search(menu, @effort.width)
+    found = try search.run(menu, legs, survey, price.at(rung), @courses, guide)
+    Trip { rung, course: try Course.of(menu, take found.cheapest), fitting: take found.fitting }
+  })
+
+  var kept = List<Trip>()
+  for trip in take trips { kept.push(trip else continue) }
+  kept
 }
 
-// A stride that's this long is as good as having no price at all.
-const longest_stride = 4 * price.rungs_per_doubling
+// Searches at prices from the deal's on, until another round couldn't save much.
+fn Haggle.bargain(
+  edit self,
+  menu: Menu,
+  legs: [List<Leg>],
+  survey: Survey,
+  rounds: Size,
+  is_close: Bool,
+) {
+  var bidding = Bids {}, rungs = bids.around(@deal.rung, [-12, 12])
 
-// Sizes seldom change by less than the fourth root of the price, so a stride should cross the
-// budget. In case it doesn't, each is bolder than the last.
-fn Bids.note(edit self, size: Size, budget: Size) {
-  if size <= budget { @too_high = @rung } else { @too_low = @rung }
-  miss = (price.rung_of(F64(size + 1)) - price.rung_of(F64(budget + 1))).abs()
-  @stride = (4 * miss + 16) * @boost
-  @boost = min(4 * @boost, longest_stride)
+  // A close search can find a use for a few percent more bytes than a rough one.
+  if is_close {
+    size = F64(@courses[@nearest(menu.budget)].size)
+    dearer = survey.rung_for(survey.size_at(@deal.rung) - size + 0.96 * F64(menu.budget))
+    if rungs.all(rung => rung < dearer) { rungs.push(dearer) }
+  }
+
+  for round in 0..rounds {
+    // A rougher search's bound is too high.
+    if round == 0 { @bound = -F64.infinity() }
+
+    before = @deal.error
+    guide: Size? = if is_close { @nearest(menu.budget) } else { none }
+    for trip in take @search(menu, legs, survey, rungs, guide) {
+      @take_in(menu, trip, edit bidding)
+    }
+
+    if @courses.size > over {
+      @deal.consider(menu, @courses[under].spliced(@courses[over], menu.budget))
+      @deal.consider(menu, @courses[over].spliced(@courses[under], menu.budget))
+    }
+
+    // Only a search at no price can show that the budget is ample. A close one also refines the
+    // last, so they go on while that pays.
+    if bidding.too_high?.rung == 0 {
+      (@deal.rung, rungs) = (0, [0])
+      if is_close and before - @deal.error > 2.0 * @slack() { continue }
+      return
+    }
+
+    // Close rounds will make up for a price that's a little off.
+    miss = (@courses[@nearest(menu.budget)].size - menu.budget).abs()
+    if not is_close and @effort.close_rounds > 0 and miss <= menu.budget / 200 { return }
+    if bidding.mixed_error(menu.budget) - @bound <= @slack() { return }
+    rungs = bidding.next_rungs(survey, menu.budget)
+    if rungs.is_empty() { return }
+  }
 }
 
-// Only a search at no price can show that the budget is ample, so the last one has none.
-fn Bids.lower(edit self, is_last: Bool) {
-  @rung = if is_last or @stride >= longest_stride { 0 } else { max(@rung - @stride, 0) }
-}
+fn Haggle.take_in(edit self, menu: Menu, take trip: Trip, edit bidding: Bids) {
+  Trip { rung, course, fitting } = take trip
+  @deal.consider(menu, fitting)
+  bound = course.error + price.at(rung) * F64(course.size - menu.budget)
+  if bound > @bound { (@bound, @deal.rung) = (bound, rung) }
 
-// Moves to the rung at which the two courses cost the same, and returns whether that's a new one.
-// Until a search has fitted the budget, the smaller is the smallest plan, and that rung is too
-// high.
-fn Bids.head_for(edit self, even: Int) -> Bool {
-  @rung = if @too_high is none and @rung > 0 { min(@rung + @stride, even) } else { even }
-  @rung != @too_low and @rung != @too_high
+  side = if course.size <= menu.budget { under } else { over }
+  if not bidding.note(Bid { rung, size: course.size, error: course.error }, menu.budget) { return }
+  if side < @courses.size { @courses[side] = course } else { @courses.push(course) }
 }

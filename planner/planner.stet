@@ -155,7 +155,7 @@ fn solve_in_scenes(menu: Menu, effort: Effort) -> (Draft, Prices) fails PlanErro
 
   legs = legs_of(menu)
   smallest = smallest_plan(menu, legs)
-  deal = haggle.improve(menu, legs, smallest, bargains.allocate(menu).rung, effort)
+  deal = haggle.improve(menu, legs, smallest, effort)
   prices = Prices.uniform(deal.rung, menu.piece_count())
   (topped_up(menu, deal.picks, prices), prices)
 }

@@ -7,6 +7,8 @@ pub const rungs_per_doubling = 256
 pub const dropped_bits = 44
 pub const top_rung = (1 << (64 - dropped_bits)) - 1
 
+pub type Rung = Int where 0 <= it <= top_rung
+
 // There's a rung for each of `count` pieces, and none is above `top`.
 pub spec fn are_rungs(rungs: [Int], count: Int, top: Int) -> Bool {
   rungs.size == count and every rung in rungs { 0 <= rung <= top }
@@ -17,6 +19,11 @@ pub fn rung_of(price: F64) -> Int { Int(price.bits() >> dropped_bits) }
 
 // Rung 0 is a price of 0.
 pub fn at(rung: Int) -> F64 { F64.from_bits(u64(rung) << dropped_bits) }
+
+// The rung that's this share of the way from one to another.
+pub fn between(from: Rung, to: Rung, share: F64) -> Rung {
+  (F64(from) + share * F64(to - from)).round().to_int_clamped(0, top_rung)
+}
 
 expect at(0) == 0.0 and at(rung_of(3.0)) == 3.0
 expect at(rung_of(3.0) + rungs_per_doubling) == 6.0

@@ -3,7 +3,6 @@
 
 import rate_allocator { Buffer, Limits, Piece, plan }
 import ../demo/footage { footage, with_cuts }
-import ../planner/bargains { allocate }
 import ../planner/haggle
 import ../planner/legs { legs_of }
 import ../planner/menu { Menu }
@@ -117,7 +116,7 @@ pub fn gaps(problem: Problem) -> (F64, F64)? {
   menu = Menu(problem.pieces, problem.limits)
   legs = legs_of(menu)
   effort = haggle.effort_for(1 << 56, problem.limits.buffer is not none)
-  deal = haggle.improve(menu, legs, smallest_plan(menu, legs), allocate(menu).rung, effort)
+  deal = haggle.improve(menu, legs, smallest_plan(menu, legs), effort)
   bound = tightest_bound(problem)
   (found.total_error / bound - 1.0, deal.error / bound - 1.0)
 }

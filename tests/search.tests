@@ -3,11 +3,13 @@
 
 import random
 import rate_allocator { Limits }
+import ../planner/bargains { allocate }
 import ../planner/course { Course }
 import ../planner/legs { legs_of }
 import ../planner/menu { Menu }
-import ../planner/search { Focus, Search }
+import ../planner/search { Search }
 import ../planner/smallest { smallest_plan }
+import ../planner/survey { Survey }
 import ./ladders { ladder_problem }
 import ./model { Problem, in_scenes, small_problem }
 
@@ -31,10 +33,11 @@ test "what a search finds keeps the limits, wherever it looks" {
     if smallest.is_empty() { continue }
 
     var courses: List<Course> = [Course.of(menu, smallest) else panic("it's valid")]
-    var search = Search(menu, 2 + rng.below(8))
-    for focus in [Focus.nowhere, Focus.near(1), Focus.between(0, 2)] {
+    var search = Search(menu, u16(1 + rng.below(64)))
+    survey = Survey(menu, legs, allocate(menu).span)
+    for guide in [none, some(1), some(0)] {
       price = rng.float() * menu.error_of(smallest).abs() / F64(menu.budget + 1)
-      found = search.run(menu, legs, price, courses, focus) else panic("there's a plan")
+      found = search.run(menu, legs, survey, price, courses, guide) else panic("there's a plan")
       expect unlimited.allows(found.cheapest)
       if found.fitting is some(picks) {
         expect menu.allows(picks)
@@ -63,7 +66,8 @@ test "a wide search finds the cheapest plan of all, if no piece repeats a qualit
 
     var search = Search(menu, 1000)
     courses = [Course.of(menu, smallest) else panic("it's valid")]
-    found = search.run(menu, legs, 0.5, courses, :nowhere) else panic("there's a plan")
+    survey = Survey(menu, legs, allocate(menu).span)
+    found = search.run(menu, legs, survey, 0.5, courses, 0) else panic("there's a plan")
     costs = problem.all_choices(smallest.size)
       .filter(c => problem.is_valid(c))
       .map(c => problem.error(c) + 0.5 * F64(problem.size(c)))
