@@ -5,6 +5,7 @@ import parallel
 import ./bargains
 import ./bids { Bid, Bids }
 import ./course { Course }
+import ./knapsack
 import ./legs { Leg }
 import ./menu { Menu }
 import ./picks as model
@@ -12,13 +13,25 @@ import ./price { Rung }
 import ./search { Search, Width }
 import ./survey { Survey }
 
-// Rough rounds settle the price, and then close ones make the most of the buffer.
-pub data Effort { width: Width, rough_rounds: Size, close_rounds: Size }
+// Rough rounds settle the price, and then close ones make the most of the buffer. If the price
+// alone doesn't give a good plan, there's a search at each of these distances from it too.
+pub data Effort { width: Width, rough_rounds: Size, close_rounds: Size, side_rungs: List<Int> }
 
 // The first keeps a million pieces of eight settings to several seconds. On a shorter recording
 // there's time for more, and fewer stretches to average out a poor one.
-const brisk = Effort { width: 14, rough_rounds: 3, close_rounds: 1 }
-const thorough = Effort { width: 40, rough_rounds: 6, close_rounds: 3 }
+const brisk = Effort {
+  width: 14,
+  rough_rounds: 3,
+  close_rounds: 1,
+  side_rungs: [-512, -96, 96, 512],
+}
+
+const thorough = Effort {
+  width: 40,
+  rough_rounds: 6,
+  close_rounds: 3,
+  side_rungs: [-900, -600, -350, -96, 96, 350, 600, 900],
+}
 
 // Without a buffer, a rough search is already exact.
 pub fn effort_for(setting_count: Size, has_buffer: Bool) -> Effort {
@@ -52,6 +65,9 @@ data Haggle {
   courses: List<Course>,
   effort: Effort,
 
+  // The picks of every course so far.
+  plans: List<List<Size>> = [],
+
   // If the searches were exact, no plan could have less error than this.
   bound: F64 = -F64.infinity(),
 }
@@ -73,15 +89,24 @@ pub fn improve(menu: Menu, legs: [List<Leg>], take picks: List<Size>, effort: Ef
   haggle.bargain(menu, legs, survey, effort.rough_rounds, is_close: false)
 
   // Where the two courses differ throughout, as on a still picture, a ramp has to lead from one to
-  // the other. At a price that's well off, a search follows one until it's time for that.
+  // the other. At a price that's well off, a search follows one until it's time for that. Such
+  // courses also let short scenes take up the bytes that a long one leaves, or give them up to it.
   if haggle.courses.size > over and haggle.deal.error - haggle.bound > 5.0 * haggle.slack() {
-    rungs = bids.around(haggle.deal.rung, [-80, 80])
+    rungs = bids.around(haggle.deal.rung, effort.side_rungs)
     for trip in take haggle.search(menu, legs, survey, rungs, none) {
       haggle.deal.consider(menu, take trip.fitting)
+      haggle.plans.push(trip.course.picks)
     }
   }
 
   haggle.bargain(menu, legs, survey, effort.close_rounds, is_close: true)
+
+  // If the plan is still well above the bound, some choices are too coarse for a price to make.
+  if haggle.deal.error - haggle.bound > 2.0 * haggle.slack() {
+    haggle.plans.insert(0, haggle.deal.picks)
+    haggle.deal.consider(menu, knapsack.pack(menu, haggle.plans, price.at(haggle.deal.rung)))
+  }
+
   take haggle.deal
 }
 
@@ -167,6 +192,7 @@ fn Haggle.bargain(
 fn Haggle.take_in(edit self, menu: Menu, take trip: Trip, edit bidding: Bids) {
   Trip { rung, course, fitting } = take trip
   @deal.consider(menu, fitting)
+  @plans.push(course.picks)
   bound = course.error + price.at(rung) * F64(course.size - menu.budget)
   if bound > @bound { (@bound, @deal.rung) = (bound, rung) }
 

@@ -236,6 +236,18 @@ pub fn Menu.qualities(self, piece: Size) -> List<i32> {
   qualities
 }
 
+// Whether any piece has twins, which are settings of the same quality.
+pub fn Menu.has_twins(self) -> Bool {
+  for piece in 0..@piece_count() {
+    offers = @offers(piece)
+    for i in 1..offers.size {
+      if offers[i].quality == offers[i - 1].quality { return true }
+    }
+  }
+
+  false
+}
+
 pub fn Menu.is_plain(self) -> Bool { @seams.is_empty() }
 
 // Where a piece meets the one before it.

@@ -119,7 +119,8 @@ fn solve(pieces: [Piece], limits: Limits, menu: Menu) -> (Draft, Prices) fails P
 
   claim never panics except [bargains.saving_was_rounded_away]
 
-  if not menu.is_plain() {
+  // With no jumps and a choice among twins, the whole recording is one long scene.
+  if not menu.is_plain() or (menu.max_jump == 0 and menu.has_twins()) {
     return solve_in_scenes(menu, haggle.effort_for(menu.settings.size, limits.buffer is not none))
   }
 

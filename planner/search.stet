@@ -82,19 +82,7 @@ pub type Search {
   claim every move in @moves { move.run.start < move.run.end <= @moved.size }
 
 pub fn Search.new(menu: Menu, width: Width) -> Search {
-  Search { width, has_twins: has_twins(menu) }
-}
-
-// Whether any piece has twins, which are settings of the same quality.
-fn has_twins(menu: Menu) -> Bool {
-  for piece in 0..menu.piece_count() {
-    offers = menu.offers(piece)
-    for i in 1..offers.size {
-      if offers[i].quality == offers[i - 1].quality { return true }
-    }
-  }
-
-  false
+  Search { width, has_twins: menu.has_twins() }
 }
 
 // `legs` are those of the smallest settings. Each beam only has its fullest node and its best,

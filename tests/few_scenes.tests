@@ -71,3 +71,29 @@ test "a recording of a few scenes gets close to the least error" {
 
   expect compared > 20
 }
+
+test "so does one in which short scenes have to make up for a long one" {
+  set_time_limit(120s)
+  var rng = random.new(41)
+  for _ in 0..12 {
+    var scenes = List.filled_by(10, _ => footage(rng.below(1000), 8, levels, 800.0, 0.05))
+    scenes.insert(rng.below(10), footage(rng.below(1000), 300, levels, 800.0, 0.05))
+    for edit scene in scenes { scene[0].cut = true }
+    limits = Limits { budget: 380 * (1300 + rng.below(3000)), max_jump: 0 }
+    least = least_error(scenes, limits) else panic("the smallest settings fit")
+    expect plan(scenes.flat_map(scene => scene), limits).total_error <= 1.01 * least
+  }
+}
+
+// A hold of one tick rules nothing out, but takes the recording to the stages for scenes.
+test "and one that's a single scene, with two settings of each quality" {
+  set_time_limit(120s)
+  var pieces = footage(each(0..3), 700, 8, 8000.0, 0.05)
+  for edit piece in pieces {
+    for edit setting in piece.settings { setting.quality /= 2 }
+  }
+
+  limits = Limits { budget: 700 * each(15_000, 21_000, 48_000), max_jump: 0 }
+  held = plan(pieces, Limits { ..limits, min_hold: 1 })
+  expect plan(pieces, limits).total_error <= 1.01 * held.total_error
+}
