@@ -1,0 +1,49 @@
+// Recordings that offer a last resort, which is to skip a piece. That's free, but looks terrible.
+
+import rate_allocator { Buffer, Limits, Piece, Plan, Setting, plan }
+import ../demo/footage { footage, looped }
+import ./model { piece }
+
+fn skippable(size: Size, weight: F32, skip_error: F32) -> Piece {
+  piece([(0, skip_error), (size, 40 * weight), (2 * size, 20 * weight), (3 * size, 10 * weight)])
+}
+
+fn loop_of_seven(count: Size, skip_error: F32) -> List<Piece> {
+  sizes: List<Size> = [300, 300, 600, 600, 400, 100, 300]
+  looped(sizes.map(size => skippable(size, if size == 100 { 10 } else { 1 }, skip_error)), count)
+}
+
+const link = Buffer { capacity: 1000, initial: 1000, bytes_per_second: 500 }
+const limits = Limits { budget: 7_000_000, buffer: link, max_jump: 1 }
+
+fn skips(pieces: [Piece], found: Plan) -> List<Int> {
+  List.filled_by(pieces.size, i => i).filter(i => pieces[i].settings[found.choices[i]].size == 0)
+}
+
+test "a loop that can play without skips has none, however bad they are" {
+  set_time_limit(120s)
+  pieces = loop_of_seven(7000, F32(each(1000, 10_000, 1_000_000)))
+  found = plan(pieces, limits)
+  expect skips(pieces, found).size == 0 and found.total_error <= 1.03 * 399_970.0
+}
+
+test "only a piece that can't play is skipped" {
+  set_time_limit(120s)
+  var pieces = loop_of_seven(7000, 10_000)
+  pieces[3500] = skippable(1000, 1, 10_000)
+  found = plan(pieces, limits)
+  expect skips(pieces, found).size == 1 and found.choices[3500] == 0
+  expect found.total_error <= 1.03 * 409_970.0
+}
+
+test "irregular footage has no needless skip either" {
+  set_time_limit(120s)
+  var pieces = footage(1270, 3600, 8, 8000.0, 0.3)
+  for edit piece in pieces {
+    piece.settings.push(Setting { quality: -1, size: 0, error: 1e9 })
+  }
+
+  buffer = Buffer { capacity: 200_000, initial: 200_000, bytes_per_second: 20_000 }
+  found = plan(pieces, Limits { budget: 720_000_000, buffer, max_jump: 1 })
+  expect found.total_error <= 1.03 * 1_908_502.0
+}
