@@ -1,8 +1,10 @@
 // Recordings that offer a last resort, which is to skip a piece. That's free, but looks terrible.
 
+import random { Rng }
 import rate_allocator { Buffer, Limits, Piece, Plan, Setting, plan }
 import ../demo/footage { footage, looped }
-import ./model { piece }
+import ./bound { tightest_bound }
+import ./model { Problem, piece }
 
 fn skippable(size: Size, weight: F32, skip_error: F32) -> Piece {
   piece([(0, skip_error), (size, 40 * weight), (2 * size, 20 * weight), (3 * size, 10 * weight)])
@@ -46,4 +48,39 @@ test "irregular footage has no needless skip either" {
   buffer = Buffer { capacity: 200_000, initial: 200_000, bytes_per_second: 20_000 }
   found = plan(pieces, Limits { budget: 720_000_000, buffer, max_jump: 1 })
   expect found.total_error <= 1.03 * 1_908_502.0
+}
+
+// Each loop has up to 14 pieces, whose sizes are a few bytes so that the bound can track every
+// level.
+fn drawn_loop(edit rng: Rng) -> Problem {
+  skip_error = F32([100, 1000, 1_000_000][rng.below(3)])
+  once = List.filled_by(3 + rng.below(12), _ => {
+    skippable(1 + rng.below(6), F32([1, 1, 1, 3, 10][rng.below(5)]), skip_error)
+  })
+
+  count = [70, 700][rng.below(2)]
+  capacity = [7, 10, 10, 15][rng.below(4)]
+  Problem {
+    pieces: looped(once, count),
+    limits: Limits {
+      budget: count * [43, 47, 100][rng.below(3)] / 10,
+      buffer: Buffer { capacity, initial: capacity, bytes_per_second: 5 },
+      max_jump: [1, 1, 2, 3][rng.below(4)],
+      min_hold: [0, 0, 0, 1][rng.below(4)],
+    },
+  }
+}
+
+// A skip may be the best buy in these, or the only way on.
+test "any loop gets close to a bound that no plan can beat" {
+  set_time_limit(120s)
+  var rng = random.new(43 + each(0..4))
+  for _ in 0..30 {
+    problem = drawn_loop(edit rng)
+    found = plan(problem.pieces, problem.limits)
+
+    // A budget that binds can leave the bound short by part of a skip.
+    spare = if found.price > 0.0 { F64(problem.pieces[0].settings[0].error) } else { 0.0 }
+    expect found.total_error <= 1.03 * tightest_bound(problem) + min(spare, 1000.0)
+  }
 }
