@@ -1,14 +1,16 @@
 // A faster way to the very plan that planner/ makes, for a recording whose pieces share a ladder of
 // qualities. Each stage here gives the answers of the one that it names there.
 
+import parallel
 import ../planner/bargains
+import ../planner/mend
 import ../planner/price
-import ../rate_allocator { Limits, Piece, Plan }
+import ../rate_allocator { Limits, Piece, Plan, Setting }
 import ./blend { blend }
 import ./draft { Draft }
 import ./explain
 import ./greedy
-import ./grid { Grid, Ints }
+import ./grid { Grid, Ints, lanes }
 import ./market
 import ./reach
 import ./repair { Prices }
@@ -31,16 +33,35 @@ pub fn plan(pieces: [Piece], limits: Limits, height: Size) -> Plan? fails Slip {
   (prices, filled) = repair.find_prices(grid, stretches, span)
   var picks = walk(pieces, limits, grid, stretches, prices.rungs, filled)
   blend(pieces, limits, grid, stretches, prices, edit picks)
-  priced = finish(pieces, grid, picks, prices)
+  var best = finish(pieces, grid, picks, prices)
 
   zeros = Prices.uniform(grid, 0).rungs
   free = trellis.fill(grid, stretches, zeros, 0)
-  if greedy.is_worse_than(priced.total_error, grid, stretches, prices, zeros, free) {
-    return priced
+  if not greedy.is_worse_than(best.total_error, grid, stretches, prices, zeros, free) {
+    other = finish(pieces, grid, walk(pieces, limits, grid, stretches, zeros, free), prices)
+    if other.total_error < best.total_error { best = other }
   }
 
-  other = finish(pieces, grid, walk(pieces, limits, grid, stretches, zeros, free), prices)
-  if other.total_error < priced.total_error { other } else { priced }
+  chosen = parallel.filled_by(pieces.size, i => pieces[i].settings[best.choices[i]])
+  better = mend.mended(pieces, limits, chosen, best.price) else return best
+  finish(pieces, grid, picks_of(grid, better), prices)
+}
+
+// The levels of the pieces' settings, by tile and row.
+fn picks_of(grid: Grid, settings: [Setting]) -> List<List<Ints>> {
+  parallel.filled_by(grid.tiles.size, tile => {
+    var rows = List<Ints>.filled(grid.height, [0; lanes])
+    for lane in 0..lanes {
+      for row in 0..grid.height {
+        setting = settings.get(grid.start_of(tile, lane) + row) else continue
+        level = grid.qualities.find(setting.quality)
+          else fail Slip { what: "a quality is off the ladder" }
+        rows[row][lane] = i32(level)
+      }
+    }
+
+    rows
+  })
 }
 
 fn finish(pieces: [Piece], grid: Grid, take picks: List<List<Ints>>, prices: Prices) -> Plan {

@@ -19,7 +19,7 @@ pub data Effort { width: Width, rough_rounds: Size, close_rounds: Size, side_run
 
 // The first keeps a million pieces of eight settings to several seconds. On a shorter recording
 // there's time for more, and fewer stretches to average out a poor one.
-const brisk = Effort {
+pub const brisk = Effort {
   width: 14,
   rough_rounds: 3,
   close_rounds: 1,
@@ -76,10 +76,10 @@ data Haggle {
 pub fn improve(menu: Menu, legs: [List<Leg>], take picks: List<Size>, effort: Effort) -> Deal {
   proved require model.is_valid(menu, picks) and legs.size == picks.size
   claim model.is_valid(menu, result.picks)
-  claim never panics
+  claim never panics except [bargains.saving_was_rounded_away]
   claim terminates
 
-  survey = Survey(menu, legs, bargains.allocate(menu).span)
+  survey = Survey(menu, legs)
   guess = survey.rung_for(F64(menu.budget))
   deal = Deal { picks: copy picks, error: menu.error_of(picks), rung: guess }
   if picks.is_empty() { return deal }
@@ -108,6 +108,20 @@ pub fn improve(menu: Menu, legs: [List<Leg>], take picks: List<Size>, effort: Ef
   }
 
   take haggle.deal
+}
+
+// About the least error that a valid plan could have, by one search near these picks at their
+// price.
+pub fn estimate(menu: Menu, legs: [List<Leg>], picks: [Size], per_byte: F64) -> F64? {
+  proved require model.are_picks(menu, picks) and legs.size == picks.size
+  claim never panics except [bargains.saving_was_rounded_away]
+  claim terminates
+
+  if picks.is_empty() { return none }
+  survey = Survey(menu, legs)
+  var search = Search(menu, brisk.width)
+  found = try search.run(menu, legs, survey, per_byte, [try Course.of(menu, picks)], 0)
+  menu.error_of(found.cheapest) + per_byte * F64(menu.size_of(found.cheapest) - menu.budget)
 }
 
 fn Haggle.slack(self) -> F64 { tolerance * @deal.error.abs() }

@@ -201,7 +201,8 @@ fn sort_by_quality(edit offers: [Setting]) {
   offers.sort_with((a, b) => a.quality < b.quality)
 }
 
-fn refills_of(pieces: [Piece], buffer: Buffer) -> List<Size> {
+// The bytes that arrive while each piece plays, up to a bufferful.
+pub fn refills_of(pieces: [Piece], buffer: Buffer) -> List<Size> {
   claim result.size == pieces.size
   claim every i in 0..pieces.size {
     result[i] == min(rules.arrived(pieces, buffer, i), buffer.capacity)
@@ -267,6 +268,22 @@ pub fn Menu.refilled(self, piece: Size, left: Int) -> Int { min(left + @refills[
 
 // What has to be left when this piece is taken out, for the next one to find `level` bytes.
 pub fn Menu.reserve_for(self, piece: Size, level: Int) -> Int { max(level - @refills[piece], 0) }
+
+// The picks that give each piece its setting, if they're all offered.
+pub fn Menu.picks_of(self, settings: [Setting]) -> List<Size>? {
+  claim if result is some(picks) { model.are_picks(self, picks) }
+  claim never panics
+
+  if settings.size != @piece_count() { return none }
+  var picks = List<Size>()
+  for piece, setting in settings {
+    invariant picks.size == piece and every i in 0..piece { model.is_picked(self, picks, i) }
+
+    picks.push(@starts[piece] + (try @offers(piece).find(setting)))
+  }
+
+  picks
+}
 
 pub fn Menu.size_of(self, picks: [Size]) -> Size {
   proved require model.are_picks(self, picks)

@@ -10,6 +10,7 @@ import ./draft { Draft }
 import ./explain
 import ./haggle { Effort }
 import ./legs { legs_of }
+import ./mend
 import ./menu { Menu }
 import ./picks as model
 import ./price
@@ -142,7 +143,28 @@ fn solve(pieces: [Piece], limits: Limits, menu: Menu) -> (Draft, Prices) fails P
   // does. Taking the least error that fits is then better, as it is if there are bytes to spare.
   trellis.fill(menu, reach, List.filled(menu.piece_count(), 0))
   greedy = topped_up(menu, reach.walk(menu, trellis.costs), prices)
-  (if menu.error_of(greedy.picks) < menu.error_of(priced.picks) { greedy } else { priced }, prices)
+  best = if menu.error_of(greedy.picks) < menu.error_of(priced.picks) { greedy } else { priced }
+  better = mended(pieces, limits, menu, best.picks, prices) else return (best, prices)
+  (topped_up(menu, better, prices), prices)
+}
+
+// Returns none if there's little to gain, or after a slip.
+fn mended(
+  pieces: [Piece],
+  limits: Limits,
+  menu: Menu,
+  picks: [Size],
+  prices: Prices,
+) -> List<Size>? {
+  proved require model.are_picks(menu, picks) and pieces.size == picks.size
+  proved require prices.fit(menu, price.top_rung)
+  claim if result is some(better) { model.is_valid(menu, better) }
+  claim never panics except [bargains.saving_was_rounded_away]
+
+  chosen = picks.map(pick => menu.settings[pick])
+  settings = try mend.mended(pieces, limits, chosen, price.at(prices.common))
+  better = try menu.picks_of(settings)
+  if menu.allows(better) { better } else { none }
 }
 
 // The stages for a menu with a hold or cuts.

@@ -3,6 +3,7 @@
 // lets the buffer cut a piece short.
 
 import parallel
+import ./bargains
 import ./demand { Demands, Prices, demands_of, lanes }
 import ./legs { Leg }
 import ./menu { Menu }
@@ -25,14 +26,14 @@ pub spec fn Survey.fits(self, menu: Menu) -> Bool {
 const most_passes = 3
 const close_enough = 128.0
 
-// `legs` are those of the smallest settings, and `span` is an allocation's.
-pub fn Survey.new(menu: Menu, legs: [List<Leg>], span: (Int, Int)?) -> Survey {
+// `legs` are those of the smallest settings.
+pub fn Survey.new(menu: Menu, legs: [List<Leg>]) -> Survey {
   proved require legs.size == menu.piece_count()
   claim result.fits(menu)
-  claim never panics
+  claim never panics except [bargains.saving_was_rounded_away]
   claim terminates
 
-  (lowest, highest) = search_range(span)
+  (lowest, highest) = search_range(bargains.allocate(menu).span)
   var rungs = List.filled_by(lanes, lane => Rung(lowest + (highest - lowest) * lane / (lanes - 1)))
   var survey = Survey { trials: [] }
   for _ in 0..most_passes {

@@ -3,7 +3,6 @@
 
 import random
 import rate_allocator { Limits }
-import ../planner/bargains { allocate }
 import ../planner/course { Course }
 import ../planner/legs { legs_of }
 import ../planner/menu { Menu }
@@ -34,7 +33,7 @@ test "what a search finds keeps the limits, wherever it looks" {
 
     var courses: List<Course> = [Course.of(menu, smallest) else panic("it's valid")]
     var search = Search(menu, u16(1 + rng.below(64)))
-    survey = Survey(menu, legs, allocate(menu).span)
+    survey = Survey(menu, legs)
     for guide in [none, some(1), some(0)] {
       price = rng.float() * menu.error_of(smallest).abs() / F64(menu.budget + 1)
       found = search.run(menu, legs, survey, price, courses, guide) else panic("there's a plan")
@@ -66,7 +65,7 @@ test "a wide search finds the cheapest plan of all, if no piece repeats a qualit
 
     var search = Search(menu, 1000)
     courses = [Course.of(menu, smallest) else panic("it's valid")]
-    survey = Survey(menu, legs, allocate(menu).span)
+    survey = Survey(menu, legs)
     found = search.run(menu, legs, survey, 0.5, courses, 0) else panic("there's a plan")
     costs = problem.all_choices(smallest.size)
       .filter(c => problem.is_valid(c))

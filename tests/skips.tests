@@ -3,7 +3,7 @@
 import random { Rng }
 import rate_allocator { Buffer, Limits, Piece, Plan, Setting, plan }
 import ../demo/footage { footage, looped }
-import ./bound { tightest_bound }
+import ./bound { error_bound, tightest_bound }
 import ./model { Problem, piece }
 
 fn skippable(size: Size, weight: F32, skip_error: F32) -> Piece {
@@ -79,8 +79,9 @@ test "any loop gets close to a bound that no plan can beat" {
     problem = drawn_loop(edit rng)
     found = plan(problem.pieces, problem.limits)
 
-    // A budget that binds can leave the bound short by part of a skip.
-    spare = if found.price > 0.0 { F64(problem.pieces[0].settings[0].error) } else { 0.0 }
-    expect found.total_error <= 1.03 * tightest_bound(problem) + min(spare, 1000.0)
+    // Where skips are for sale, the price can be beyond those that `tightest_bound` tries. And the
+    // bound can buy part of a piece, whose size is up to 6.
+    bound = max(tightest_bound(problem), error_bound(problem, found.price))
+    expect found.total_error <= 1.03 * bound + 6.0 * found.price
   }
 }

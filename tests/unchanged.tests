@@ -24,7 +24,7 @@ fn answer(problem: Problem) -> Text {
 }
 
 test "small problems get the answers that they did before" {
-  expect fingerprint(2000, (edit rng) => small_problem(edit rng)) == 7843836568205636252
+  expect fingerprint(2000, (edit rng) => small_problem(edit rng)) == 6172102993515555279
 }
 
 test "so do those that are long enough for lanes" {
@@ -37,5 +37,5 @@ test "and those with a hold or cuts" {
   found =
     fingerprint(100, (edit rng) => { in_scenes(ladder_problem(edit rng, 100), edit rng, 40, 0.05) })
 
-  expect found == 1303977860953429180
+  expect found == 16642575804803327100
 }
