@@ -69,15 +69,17 @@ pub fn Rest.can_follow(self, state: State, budget: Size) -> Bool {
 }
 
 // The plan of least error that starts as this course, goes on as the other, and fits the budget.
-pub fn Course.spliced(self, other: Course, budget: Size) -> List<Size>? {
-  require @picks.size == other.picks.size
+pub fn Course.spliced(self, menu: Menu, other: Course) -> List<Size>? {
+  proved require model.are_picks(menu, @picks) and model.are_picks(menu, other.picks)
+  claim if result is some(picks) { model.are_picks(menu, picks) }
+  claim never panics
 
   var best: Size? = none, least = F64.infinity()
   for piece, own in @rests {
     rest = other.rests[piece]
     state = State { level: own.level, spent: try Size.of(@size - own.size) }
     error = @error - own.error + rest.error
-    if error < least and own.quality == rest.quality and rest.can_follow(state, budget) {
+    if error < least and own.quality == rest.quality and rest.can_follow(state, menu.budget) {
       (best, least) = (piece, error)
     }
   }

@@ -72,6 +72,14 @@ data Haggle {
   bound: F64 = -F64.infinity(),
 }
 
+spec fn Haggle.fits(self, menu: Menu) -> Bool {
+  menu.piece_count() > 0
+    and model.is_valid(menu, @deal.picks)
+    and @courses.size > 0
+    and (every course in @courses { model.are_picks(menu, course.picks) })
+    and every plan in @plans { model.are_picks(menu, plan) }
+}
+
 // `legs` are those of the smallest settings.
 pub fn improve(menu: Menu, legs: [List<Leg>], take picks: List<Size>, effort: Effort) -> Deal {
   proved require model.is_valid(menu, picks) and legs.size == picks.size
@@ -94,6 +102,8 @@ pub fn improve(menu: Menu, legs: [List<Leg>], take picks: List<Size>, effort: Ef
   if haggle.courses.size > over and haggle.deal.error - haggle.bound > 5.0 * haggle.slack() {
     rungs = bids.around(haggle.deal.rung, effort.side_rungs)
     for trip in take haggle.search(menu, legs, survey, rungs, none) {
+      invariant haggle.fits(menu)
+
       haggle.deal.consider(menu, take trip.fitting)
       haggle.plans.push(trip.course.picks)
     }
@@ -127,11 +137,18 @@ pub fn estimate(menu: Menu, legs: [List<Leg>], picks: [Size], per_byte: F64) -> 
 fn Haggle.slack(self) -> F64 { tolerance * @deal.error.abs() }
 
 fn Haggle.nearest(self, budget: Size) -> Size {
+  claim if @courses.size > 0 { result < @courses.size }
+
   @courses.find_min_by(course => (course.size - budget).abs()) else under
 }
 
 // What a search at one rung found.
 data Trip { rung: Rung, course: Course, fitting: List<Size>? }
+
+spec fn Trip.fits(self, menu: Menu) -> Bool {
+  model.are_picks(menu, @course.picks)
+    and if @fitting is some(picks) { model.are_picks(menu, picks) }
+}
 
 // Each search gets a core of its own.
 fn Haggle.search(
@@ -142,6 +159,11 @@ fn Haggle.search(
   rungs: [Rung],
   guide: Size?,
 ) -> List<Trip> {
+  proved require @fits(menu) and survey.fits(menu) and legs.size == menu.piece_count()
+  proved require (guide else -1) < @courses.size
+  claim every trip in result { trip.fits(menu) }
+  claim never panics
+
   trips: List<Trip?> = parallel.map(rungs, rung => {
     var search = Search(menu, @effort.width)
     found = try search.run(menu, legs, survey, price.at(rung), @courses, guide)
@@ -162,6 +184,10 @@ fn Haggle.bargain(
   rounds: Size,
   is_close: Bool,
 ) {
+  proved require @fits(menu) and survey.fits(menu) and legs.size == menu.piece_count()
+  claim @fits(menu)
+  claim never panics
+
   var bidding = Bids {}, rungs = bids.around(@deal.rung, [-12, 12])
 
   // A close search can find a use for a few percent more bytes than a rough one.
@@ -182,8 +208,8 @@ fn Haggle.bargain(
     }
 
     if @courses.size > over {
-      @deal.consider(menu, @courses[under].spliced(@courses[over], menu.budget))
-      @deal.consider(menu, @courses[over].spliced(@courses[under], menu.budget))
+      @deal.consider(menu, @courses[under].spliced(menu, @courses[over]))
+      @deal.consider(menu, @courses[over].spliced(menu, @courses[under]))
     }
 
     // Only a search at no price can show that the budget is ample. A close one also refines the
@@ -204,6 +230,10 @@ fn Haggle.bargain(
 }
 
 fn Haggle.take_in(edit self, menu: Menu, take trip: Trip, edit bidding: Bids) {
+  proved require @fits(menu) and trip.fits(menu)
+  claim @fits(menu)
+  claim never panics
+
   Trip { rung, course, fitting } = take trip
   @deal.consider(menu, fitting)
   @plans.push(course.picks)

@@ -51,18 +51,20 @@ pub fn mended(
   // A window has to keep its ends, so those of a second pass are between the first's.
   for first_end in [length, length / 2] {
     (windows, bytes_left) = try windows_of(limits, chosen, refills, first_end)
-    job = Job { pieces, limits, refills, price, allowance: bytes_left / max(windows.size, 1) }
+    allowance = bytes_left / max(windows.size, 1)
+    job = Job { pieces, limits, refills, chosen, price, allowance }
     limit = outlying * error_of(windows) / F64(chosen.size)
-    var patches = job.patches_for(windows.filter(window => F64(window.worst) > limit), chosen)
+    var patches = job.patches_for(windows.filter(window => F64(window.worst) > limit))
     patches.retain(patch => patch.saved > limit)
 
     // The first pass has already shown whether the rest have much to gain.
     if first_end == length or has_changed {
       rest = windows.filter(window => not (F64(window.worst) > limit))
-      patches.append(job.patches_by_group(rest, chosen))
+      patches.append(job.patches_by_group(rest))
     }
 
     for patch in patches {
+      if patch.start + patch.settings.size > chosen.size { return none }
       for i, setting in patch.settings { chosen[patch.start + i] = setting }
       has_changed = true
     }
@@ -76,6 +78,7 @@ pub fn mended(
 // The pieces from `start` up to `end`, the buffer's level at each of those, their error in the
 // plan, and that of the worst one.
 data Window { start: Size, end: Size, entry: Level, exit: Level, error: F64, worst: F32 }
+  where start < end
 
 // Also returns the bytes that the plan leaves of the budget. Only a slip could make it return none.
 fn windows_of(
@@ -84,6 +87,9 @@ fn windows_of(
   refills: [Size],
   first_end: Size,
 ) -> (List<Window>, Size)? {
+  proved require refills.size == chosen.size
+  claim never panics
+
   buffer = buffer_of(limits)
   var windows = List<Window>(), bytes_left = limits.budget, level: Level = buffer.initial - 1
   var start: Size = 0, entry = level, error = 0.0, worst = F32.min_value()
@@ -103,7 +109,14 @@ fn windows_of(
 }
 
 // Each window may take `allowance` more bytes than it does.
-data Job { pieces: [Piece], limits: Limits, refills: [Size], price: F64, allowance: Size }
+data Job {
+  pieces: [Piece],
+  limits: Limits,
+  refills: [Size],
+  chosen: [Setting],
+  price: F64,
+  allowance: Size,
+} where refills.size == pieces.size and chosen.size == pieces.size
 
 // New settings for the pieces from `start` on, and the error that they save.
 data Patch { start: Size, settings: List<Setting>, saved: F64 }
@@ -111,8 +124,8 @@ data Patch { start: Size, settings: List<Setting>, saved: F64 }
 // Some windows, a few that stand for them all, and the share of their error that those could save.
 data Group { sample: List<Window>, others: List<Window>, error: F64, promise: F64 }
 
-fn Job.patches_by_group(self, windows: [Window], chosen: [Setting]) -> List<Patch> {
-  groups = @groups_of(windows, chosen)
+fn Job.patches_by_group(self, windows: [Window]) -> List<Patch> {
+  groups = @groups_of(windows)
   is_poor = groups.sum(group => group.promise * group.error) > tolerable * error_of(windows)
 
   var patches = List<Patch>()
@@ -121,9 +134,9 @@ fn Job.patches_by_group(self, windows: [Window], chosen: [Setting]) -> List<Patc
     if not (group.promise > wanted) { continue }
 
     // A promise can be empty, where a window's share of the budget is too coarse to use up.
-    found = @patches_for(group.sample, chosen)
+    found = @patches_for(group.sample)
     if found.sum(patch => patch.saved) > wanted * error_of(group.sample) {
-      patches.append(@patches_for(group.others, chosen))
+      patches.append(@patches_for(group.others))
     }
 
     patches.append(found)
@@ -134,7 +147,7 @@ fn Job.patches_by_group(self, windows: [Window], chosen: [Setting]) -> List<Patc
 
 // The windows are grouped by their worst piece. Each group is four times the size of the last, so
 // a few that are worse than the rest can't go unnoticed.
-fn Job.groups_of(self, windows: [Window], chosen: [Setting]) -> List<Group> {
+fn Job.groups_of(self, windows: [Window]) -> List<Group> {
   ranked = windows.sorted_by(window => -window.worst)
   var groups = List<Group>(), rest = ranked[..]
   while not rest.is_empty() {
@@ -152,7 +165,7 @@ fn Job.groups_of(self, windows: [Window], chosen: [Setting]) -> List<Group> {
       }
     }
 
-    saved = parallel.map(sample, window => @promise_of(window, chosen) else 0.0).sum()
+    saved = parallel.map(sample, window => @promise_of(window) else 0.0).sum()
     promise = if saved > 0.0 { saved / max(error_of(sample), saved) } else { 0.0 }
     groups.push(Group { sample, others, error: error_of(members), promise })
   }
@@ -162,19 +175,19 @@ fn Job.groups_of(self, windows: [Window], chosen: [Setting]) -> List<Group> {
 
 fn error_of(windows: [Window]) -> F64 { windows.sum(window => window.error.abs()) }
 
-fn Job.patches_for(self, windows: [Window], chosen: [Setting]) -> List<Patch> {
-  parallel.map(windows, window => @patch_for(window, chosen)).filter_map(patch => patch)
+fn Job.patches_for(self, windows: [Window]) -> List<Patch> {
+  parallel.map(windows, window => @patch_for(window)).filter_map(patch => patch)
 }
 
 // About the error that planning a window again would save.
-fn Job.promise_of(self, window: Window, chosen: [Setting]) -> F64? {
-  (menu, picks) = try @problem_of(window, chosen)
+fn Job.promise_of(self, window: Window) -> F64? {
+  (menu, picks) = try @problem_of(window)
   window.error - (try haggle.estimate(menu, legs_of(menu), picks, @price))
 }
 
 // Returns none unless it saves some error.
-fn Job.patch_for(self, window: Window, chosen: [Setting]) -> Patch? {
-  (menu, picks) = try @problem_of(window, chosen)
+fn Job.patch_for(self, window: Window) -> Patch? {
+  (menu, picks) = try @problem_of(window)
   deal = haggle.improve(menu, legs_of(menu), picks, haggle.brisk)
   if not (deal.error < window.error) { return none }
   Patch {
@@ -187,18 +200,21 @@ fn Job.patch_for(self, window: Window, chosen: [Setting]) -> Patch? {
 // A window as a menu of its own, and the plan's picks from that. Its first piece keeps its setting,
 // so that its neighbor can rely on that, and a piece that's added at the end takes out what the
 // next window starts with.
-fn Job.problem_of(self, window: Window, chosen: [Setting]) -> (Menu, List<Size>)? {
+fn Job.problem_of(self, window: Window) -> (Menu, List<Size>)? {
   claim if result is some((menu, picks)) { model.is_valid(menu, picks) }
+  claim never panics
+
+  if window.end > @pieces.size { return none }
 
   // The link delivers a byte each tick.
-  var pieces = List<Piece>(), settings = copy chosen[window.start..window.end]
+  var pieces = List<Piece>(), settings = copy @chosen[window.start..window.end]
   for i in window.start..window.end {
     var piece = Piece { ..@pieces[i], duration: @refills[i], cut: false }
-    if i == window.start and i > 0 { piece.pin = try piece.settings.find(chosen[i]) }
+    if i == window.start and i > 0 { piece.pin = try piece.settings.find(@chosen[i]) }
     pieces.push(piece)
   }
 
-  if chosen.get(window.end) is some(next) {
+  if @chosen.get(window.end) is some(next) {
     size = if @limits.buffer is none { 0 } else { try Size.of(window.exit) }
     last = Setting { quality: next.quality, size, error: 0 }
     pieces.push(Piece { duration: 0, settings: [last] })

@@ -109,7 +109,7 @@ pub fn Search.run(
 
   @begin(menu, price, max(price, survey.playable_price()))
   lavish_legs = if @has_twins { legs_of(menu, @lavish_price) } else { [] }
-  premiums = survey.premiums_over(price)
+  premiums = survey.premiums_over(menu, price)
   var fitting: Join? = none
   for piece in 1..menu.piece_count() {
     @step(menu, piece - 1)

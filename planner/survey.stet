@@ -149,7 +149,11 @@ pub data Premium { needs: [F32], per_byte: F64 }
 const premium_spacing = 48
 
 // The trials that tell a search at this price what a fuller buffer is worth, cheapest first.
-pub fn Survey.premiums_over(self, common: F64) -> List<Premium> {
+pub fn Survey.premiums_over(self, menu: Menu, common: F64) -> List<Premium> {
+  proved require @fits(menu)
+  claim every premium in result { premium.needs.size == menu.piece_count() }
+  claim never panics
+
   var premiums = List<Premium>(), next = 0
   first = @trials.find_last_where(trial => price.at(trial.rung) <= common) else 0
   for trial in @trials[first..] {
