@@ -143,7 +143,7 @@ Nothing is proved about how low the error is, the price or the speed.
 
 The two planners keep these promises in different ways.
 
-**planner/ is proved** to give such answers, and always to finish. It's proved not to panic too, apart from one check that two different errors don't round to a saving of nothing. Running out of memory isn't covered. The blend's changes aren't proved to keep a plan valid, and nor are the plans that **search** finds, so they're checked on every call, and dropped if they aren't valid.
+**planner/ is proved** to give such answers, and always to finish. It's proved not to panic too, though running out of memory isn't covered. The blend's changes aren't proved to keep a plan valid, and nor are the plans that **search** finds, so they're checked on every call, and dropped if they aren't valid.
 
 **lanes/ is checked on every call,** by code that's proved to pass no other plans. If its plan fails, or one of its stages finds a slip in another, `plan` starts again with planner/, which only costs time. Its vector arithmetic is proved not to wrap (lanes/exact.stet), given one check at run time on the range of the prices.
 

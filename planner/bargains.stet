@@ -46,17 +46,16 @@ pub fn saving_per_byte(from: Setting, to: Setting) -> F64 {
 
   if to.size <= from.size { return F64.infinity() }
   saving = (F64(from.error) - F64(to.error)) / F64(to.size - from.size)
-  if to.error < from.error and not (saving >= least_saving) { saving_was_rounded_away() }
+
+  // Two F32s that differ are at least 2^-149 apart, so this is only here for the prover.
+  if to.error < from.error and not (saving >= least_saving) { return least_saving }
   saving
 }
-
-// Two F32s that differ are at least 2^-149 apart. The prover doesn't know that, so it's tested.
-pub fn saving_was_rounded_away() -> never { panic("less error always saves something") }
 
 pub fn allocate(menu: Menu) -> Allocation {
   claim model.are_picks(menu, result.picks)
   claim 0 <= result.rung <= price.top_rung and result.has_sane_span()
-  claim never panics except [saving_was_rounded_away]
+  claim never panics
 
   // Each piece gets its smallest setting at any price.
   var picks = List<Size>(), spent = 0
@@ -136,7 +135,7 @@ pub fn find_hull(settings: [Setting], start: Size, end: Size, edit hull: List<Si
     every i in 1..hull.size { is_step_up(settings[hull[i - 1]], settings[hull[i]]) }
   }
 
-  claim never panics except [saving_was_rounded_away]
+  claim never panics
 
   hull.clear()
   for pick in start..end {

@@ -22,5 +22,5 @@ test "the least gain over the most bytes isn't rounded away" {
   expect saving_per_byte(
     Setting { quality: 0, size: 0, error: from },
     Setting { quality: 1, size: 1 << 56, error: to },
-  ) >= least_saving
+  ) > least_saving
 }

@@ -57,7 +57,7 @@ pub fn Draft.top_up(edit self, menu: Menu, rungs: [Int]) {
   proved require @is_whole(menu) and is_valid(menu, @picks)
   proved require price.are_rungs(rungs, @picks.size, price.top_rung)
   claim @is_topped_up(menu)
-  claim never panics except [bargains.saving_was_rounded_away]
+  claim never panics
   claim terminates
 
   for share in sweep_shares { _ = @sweep(menu, rungs, share) }
@@ -80,7 +80,7 @@ fn Draft.sweep(edit self, menu: Menu, rungs: [Int], share: F64?) -> Bool {
   }
 
   claim if not result and share is none { @is_topped_up(menu) }
-  claim never panics except [bargains.saving_was_rounded_away]
+  claim never panics
 
   @mend_reserves(menu)
   var has_changed = false, piece = 0

@@ -2,7 +2,6 @@
 // until it has courses on both sides of the budget. The best plan is then a mix of the two.
 
 import parallel
-import ./bargains
 import ./bids { Bid, Bids }
 import ./course { Course }
 import ./knapsack
@@ -84,7 +83,7 @@ spec fn Haggle.fits(self, menu: Menu) -> Bool {
 pub fn improve(menu: Menu, legs: [List<Leg>], take picks: List<Size>, effort: Effort) -> Deal {
   proved require model.is_valid(menu, picks) and legs.size == picks.size
   claim model.is_valid(menu, result.picks)
-  claim never panics except [bargains.saving_was_rounded_away]
+  claim never panics
   claim terminates
 
   survey = Survey(menu, legs)
@@ -124,7 +123,7 @@ pub fn improve(menu: Menu, legs: [List<Leg>], take picks: List<Size>, effort: Ef
 // price.
 pub fn estimate(menu: Menu, legs: [List<Leg>], picks: [Size], per_byte: F64) -> F64? {
   proved require model.are_picks(menu, picks) and legs.size == picks.size
-  claim never panics except [bargains.saving_was_rounded_away]
+  claim never panics
   claim terminates
 
   if picks.is_empty() { return none }

@@ -9,7 +9,6 @@
 
 import parallel
 import ../rate_allocator { Buffer, Limits, Piece, Setting }
-import ./bargains
 import ./haggle
 import ./legs { legs_of }
 import ./menu { Level, Menu, buffer_of, refills_of }
@@ -42,7 +41,7 @@ pub fn mended(
 ) -> List<Setting>? {
   require chosen.size == pieces.size
   claim if result is some(settings) { settings.size == pieces.size }
-  claim never panics except [bargains.saving_was_rounded_away]
+  claim never panics
   claim terminates
 
   refills = refills_of(pieces, buffer_of(limits))

@@ -23,7 +23,7 @@ pub fn plan(pieces: [Piece], limits: Limits) -> Plan fails PlanError {
   claim if succeeds { rules.all_hold(pieces, limits, result.choices) }
   claim if succeeds { report.is_true(pieces, limits, result) }
   claim if fails reason { refusal.is_deserved(pieces, limits, reason) }
-  claim never panics except [bargains.saving_was_rounded_away]
+  claim never panics
   claim terminates
 
   menu = Menu(pieces, limits)
@@ -42,7 +42,7 @@ fn plan_of(pieces: [Piece], limits: Limits, menu: Menu, draft: Draft, prices: Pr
   proved require menu.stands_for(pieces, limits)
     and draft.is_topped_up(menu)
     and prices.fit(menu, price.top_rung)
-  claim never panics except [bargains.saving_was_rounded_away]
+  claim never panics
   claim rules.all_hold(pieces, limits, result.choices) and report.is_true(pieces, limits, result)
 
   var choices = List<Size>(), constraints = List<Constraint>()
@@ -118,7 +118,7 @@ fn solve(pieces: [Piece], limits: Limits, menu: Menu) -> (Draft, Prices) fails P
     result.0.is_topped_up(menu) and result.1.fit(menu, price.top_rung)
   }
 
-  claim never panics except [bargains.saving_was_rounded_away]
+  claim never panics
 
   // With no jumps and a choice among twins, the whole recording is one long scene.
   if not menu.is_plain() or (menu.max_jump == 0 and menu.has_twins()) {
@@ -159,7 +159,7 @@ fn mended(
   proved require model.are_picks(menu, picks) and pieces.size == picks.size
   proved require prices.fit(menu, price.top_rung)
   claim if result is some(better) { model.is_valid(menu, better) }
-  claim never panics except [bargains.saving_was_rounded_away]
+  claim never panics
 
   chosen = picks.map(pick => menu.settings[pick])
   settings = try mend.mended(pieces, limits, chosen, price.at(prices.common))
@@ -174,7 +174,7 @@ fn solve_in_scenes(menu: Menu, effort: Effort) -> (Draft, Prices) fails PlanErro
     result.0.is_topped_up(menu) and result.1.fit(menu, price.top_rung)
   }
 
-  claim never panics except [bargains.saving_was_rounded_away]
+  claim never panics
 
   legs = legs_of(menu)
   smallest = smallest_plan(menu, legs)
@@ -229,7 +229,7 @@ fn blended(
 fn topped_up(menu: Menu, take picks: List<Size>, prices: Prices) -> Draft {
   proved require model.is_valid(menu, picks) and prices.fit(menu, price.top_rung)
   claim result.is_topped_up(menu)
-  claim never panics except [bargains.saving_was_rounded_away]
+  claim never panics
 
   var draft = Draft(menu, picks)
   draft.top_up(menu, prices.rungs)

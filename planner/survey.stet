@@ -30,7 +30,7 @@ const close_enough = 128.0
 pub fn Survey.new(menu: Menu, legs: [List<Leg>]) -> Survey {
   proved require legs.size == menu.piece_count()
   claim result.fits(menu)
-  claim never panics except [bargains.saving_was_rounded_away]
+  claim never panics
   claim terminates
 
   (lowest, highest) = search_range(bargains.allocate(menu).span)
