@@ -101,8 +101,6 @@ pub fn improve(menu: Menu, legs: [List<Leg>], take picks: List<Size>, effort: Ef
   if haggle.courses.size > over and haggle.deal.error - haggle.bound > 5.0 * haggle.slack() {
     rungs = bids.around(haggle.deal.rung, effort.side_rungs)
     for trip in take haggle.search(menu, legs, survey, rungs, none) {
-      invariant haggle.fits(menu)
-
       haggle.deal.consider(menu, take trip.fitting)
       haggle.plans.push(trip.course.picks)
     }

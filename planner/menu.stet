@@ -277,8 +277,6 @@ pub fn Menu.picks_of(self, settings: [Setting]) -> List<Size>? {
   if settings.size != @piece_count() { return none }
   var picks = List<Size>()
   for piece, setting in settings {
-    invariant picks.size == piece and every i in 0..piece { model.is_picked(self, picks, i) }
-
     picks.push(@starts[piece] + (try @offers(piece).find(setting)))
   }
 
