@@ -1,7 +1,7 @@
 # Notes
 
 ## Open questions about the spec
-None.
+- May a plan for a budget that's barely enough take over 20 seconds? Finding the least budget for a refusal is excused. But a budget at or just over that least one can need the same exact search to find any plan. For now it's excused too, since giving up would break rule 6.
 
 ## Rules that must always hold
 1. Every piece gets exactly one setting, and it's one that I offered for that piece.
@@ -14,6 +14,7 @@ None.
 8. Within a scene, every stretch of one quality lasts at least my hold, unless it fills the whole scene.
 9. No piece in a plan has a quality under my floor.
 10. With `nothing_better`, none of the settings that I offered has less error.
+11. On a long recording, the error is within a few percent of the least, so a tighter limit never gets me a much better plan.
 
 ## Other rules
 - A buffer that holds exactly 0 bytes is empty, so at least one byte has to be left after each piece is taken out.
@@ -28,9 +29,11 @@ None.
 - Settings under the floor are passed over. The price is what a byte is worth without them, and no other limit is blamed for keeping a piece from one.
 - `raised_by_floor` means that a smaller setting under the floor is a better buy than any that the floor allows, and that no smaller one that it allows is a better buy than the chosen one. It also replaces `nothing_better` where a smaller setting under the floor has no more error than the chosen one.
 - `floor` replaces `nothing_better` where a setting under the floor has less error, and `raised_by_floor` doesn't apply.
-- On long footage, total error is within a few percent of the least that the rules allow, with or without a buffer. That's enough, and short recordings get no exact search.
-- A million pieces of eight settings under every limit, with or without cuts or a floor, are planned or refused in 20 seconds at most, whether the hold spans 3 pieces or 300. More settings may take longer, as 25 s for 52 does.
-- A refusal gives the exact least budget, with no limit on the work that takes.
+- Two hours is a long recording, however few its scenes. A few percent is close enough, and short recordings get no exact search.
+- A last resort, such as a free but terrible skip, is an ordinary setting. It's taken where there's no other way on, or where it's the better buy.
+- A million pieces of eight settings under every limit, with or without cuts or a floor, are planned or refused in 20 seconds at most, whatever the budget, the jump limit and the hold. More settings may take longer, as 25 s for 52 with no hold does.
+- A refusal gives the exact least budget. Finding it is excused from the 20 seconds.
+- With no hold or cuts, a million pieces of ordinary footage take under a second. README.md names the unusual recordings that take longer.
 - If a piece breaks several rules, `replay` names the first of these: not offered, pin, budget, floor, jump, hold, buffer.
 - A malformed piece is refused even if its pin or the floor would avoid the fault, as with a NaN error on another of its settings.
 - If there's no plan for several reasons, malformed input is reported first, then the floor, then the jump limit, then the hold, then the buffer, then the budget. Each limit takes the pins, the cuts and the limits before it into account, and all but the budget name the earliest piece that no choices get through.

@@ -74,7 +74,9 @@ The stages are in planner/, and planner.stet runs them. Settings under the floor
 2. **bargains** drops the settings that are off each piece's convex hull, and finds the common price at which the rest use up the budget.
 3. If a buffer or a jump limit could be in the way, **repair** raises the price in the stretches that would starve, and lowers it elsewhere to use what they give up. At each set of prices, **trellis** finds the cheapest settings within the jump limit. A last walk through the states of stage 1 settles on a valid plan.
 4. **blend** moves runs of pieces to the settings of the next lower price, where they fit. Equal pieces, as in a still picture, would otherwise all have to get the same, and a poor bargain could keep a whole run from the good one beyond it.
-5. **draft** spends the bytes that are left, and **explain** names each piece's constraint.
+5. **draft** spends the bytes that are left.
+6. **mend** plans short windows again with the search that's described below, where a sample of them shows that it pays. The walk can't see that a pick will force a terrible setting, such as a skip, on a piece before it.
+7. **explain** names each piece's constraint.
 
 lanes/ makes the very same plan faster, by working on 16 parts of the recording at once, on all cores. `plan` uses it for 600 pieces or more, if:
 - the first 256 pieces offer at most 16 qualities between them, and no later piece offers another. A piece may leave some out, or list them in any order, but not repeat one.
@@ -86,42 +88,63 @@ Any other recording goes through planner/, as does one that has no plan, or bare
 | A million pieces of eight settings, on four cores with AVX-512 | lanes/ | planner/ |
 |-|-|-|
 | With only a budget | 0.1 s | 1.4 s |
-| With a buffer, a jump limit or both | 0.2 to 0.5 s | 5 s |
-| The process's peak, of which the input is over 200 MB | 350 MB | 640 MB |
+| With a buffer, a jump limit or both | 0.3 to 0.5 s | 5 s |
+| The process's peak, of which the input is over 200 MB | 370 MB | 640 MB |
 
-bench/load.stet measures that, and bench/main.stet some unusual recordings. Very noisy measurements or long still pictures can take over a second, and a jump limit of 0 gains little from lanes/, since each piece then depends on all the others. Time and memory also grow with the settings: a million pieces of 52 take 25 s and 3.4 GB.
+bench/load.stet measures that, and bench/main.stet some unusual recordings. Very noisy measurements, long still pictures or hundreds of skips can take over a second, as does a recording that needs mending throughout, and a jump limit of 0 gains little from lanes/, since each piece then depends on all the others. Time and memory also grow with the settings: a million pieces of 52 take 25 s and 3.4 GB.
 
-A floor keeps a recording in lanes/, and adds little to these times or to those below. In bench/floors.stet, a million pieces with one take 0.1 s with no other limit, 0.5 s with a buffer and a jump limit, and 3 to 6 s with a hold or cuts too.
+A floor keeps a recording in lanes/, and adds little to these times or to those below. In bench/floors.stet, a million pieces with one take 0.1 s with no other limit, 0.3 s with a buffer and a jump limit, and 3 to 6 s with a hold or cuts too.
 
 One case is slow. Sizes can be contrived to fall and rise with quality so that there are as many ways to trade bytes for buffer as there are pieces (`forks` in bench/shapes.stet). If such a recording's budget is also too small, or barely enough, memory can grow with the square of its length, and time faster still: 24,000 pieces take over a minute.
 
 ### With a hold or cuts
-A hold, or a cut that lifts a jump limit, takes other stages in place of 1, 3 and 4. They run on one core.
+A hold, or a cut that lifts a jump limit, takes other stages in place of 1 to 4 and 6. So does a jump limit of 0, if a piece has two settings of one quality.
 - **seams** works out how far back a quality has to go before each piece may change it, and **legs** sums up those pieces, so a long hold costs no more than a short one.
 - **smallest** finds the valid plan of fewest bytes, or that there's none. **bridges** says whether the jump limit or the hold is the reason.
-- **search** looks for the cheapest plan at one price, and keeps a few buffer levels for each piece and quality. **haggle** runs it at several prices, and joins the start of one plan to the rest of another to use up the budget. It tries less hard if the pieces have over a million settings in all.
+- **survey** finds roughly what the recording takes at many prices at once. That gives a first price, and an **outlook** of what a fuller buffer is worth at each piece.
+- **search** looks for the cheapest plan at one price, and keeps a few buffer levels for each piece and quality. **haggle** runs it at several prices, each on a core of its own, and joins the start of one plan to the rest of another to use up the budget. It tries less hard if the pieces have over a million settings in all.
+- Where choices are too coarse for a price to make, as with a few long scenes, **knapsack** packs a few dozen **blocks** of the recording into the budget.
 
-| A million pieces of eight settings, with a jump limit of 1 | Hold of 3 pieces | Hold of 300 |
+| A million pieces of eight settings, on four cores, with a jump limit of 1 | Hold of 3 pieces | Hold of 300 |
 |-|-|-|
-| With pins and a 5-second buffer, with or without cuts | 4 to 6 s | 2 to 4 s |
+| With pins and a 5-second buffer, with or without cuts | 7 s | 3 s |
 | With no buffer | 4 s | 4 s |
 | With a 100-second buffer | 8 s | 5 s |
-| The same, with no jump limit | 14 s | 8 s |
-| Very noisy, on a link that barely keeps up | 13 s | 4 s |
-| Refused | 1 to 2 s | 1 s |
+| The same, with no jump limit | 10 s | 8 s |
+| Very noisy, on a link that barely keeps up | 10 s | 6 s |
+| With two settings of each quality | 16 s | 10 s |
+| Refused | 1 to 3 s | 1 s |
 
-bench/holds.stet measures that, and its process peaks at 1.6 GB. Cuts with no hold take 5 s. The slowest refusal seen took 12 s, to find the least budget when pins under a hold of 300 kept draining a 25-minute buffer.
+bench/holds.stet measures that. Its process peaks at 3.3 GB, and most cases need under 2 GB. Cuts with no hold take 6 s. slow/twenty_seconds.stet draws short holds, wide jumps and budgets near or over what the link delivers, and its slowest takes 14 s. Fewer cores take longer.
 
-bench/error.stet compares the error with a bound that no plan can beat, so the true gaps are no larger than these. Each cell has the mean and the worst gap, first for the usual effort and then for the one that the longest recordings get. The footage has 3,000 pieces, or 30,000 with no buffer, and varies in noise, budget, jump limit and cuts.
+A refusal's least budget is exact, so finding it has no time limit, and nor has finding a plan for a budget that's barely enough. The slowest refusal seen takes 41 s and over 4 GB, when pins under a hold of 300 keep draining a 50-minute buffer.
+
+## How low the error is
+It isn't always the least possible, and these figures are measurements, not limits. Most compare the error with a bound that no plan can beat, so the true gaps are no larger.
+
+With no hold or cuts, on the tests' footage and slide shows it's within 1.5% of the least on average, and 5% at worst. Where the jump limit makes long runs of pieces cross a poor bargain, that's 2.5% and 6%. Those recordings have a few hundred pieces.
+
+With a hold or cuts, bench/error.stet gives the mean and the worst gap, first for the usual effort and then for the one that the longest recordings get. The footage has 3,000 pieces, or 30,000 with no buffer, and varies in noise, budget, jump limit and cuts.
 
 | Hold, in pieces | No buffer | 5-second buffer | 12-second buffer | 60-second buffer |
 |-|-|-|-|-|
-| None, with cuts | 0.0% and 0.0%; the same | 0.1% and 0.4%; 0.5% and 0.9% | 0.2% and 0.3%; 0.6% and 1.5% | 0.1% and 0.4%; 0.8% and 4.6% |
-| 3 | 0.0% and 0.1%; the same | 0.1% and 0.2%; 0.3% and 0.9% | 0.1% and 0.3%; 0.4% and 0.7% | 0.1% and 0.2%; 0.3% and 1.3% |
-| 30 | 0.1% and 0.2%; the same | 0.0% and 0.2%; 0.1% and 0.2% | 0.1% and 0.2%; 0.2% and 0.8% | 0.2% and 0.4%; 0.4% and 1.2% |
-| 300 | 0.1% and 0.3%; 0.3% and 0.9% | 0.0% and 0.4%; the same | 0.3% and 1.5%; 0.4% and 1.5% | 0.8% and 2.6%; 1.1% and 2.8% |
+| None, with cuts | 0.0% and 0.0%; 0.0% and 0.1% | 0.1% and 0.3%; 0.2% and 0.5% | 0.1% and 0.2%; 0.1% and 0.4% | 0.1% and 0.2%; 0.1% and 0.3% |
+| 3 | 0.0% and 0.0%; 0.0% and 0.1% | 0.0% and 0.2%; 0.1% and 0.3% | 0.1% and 0.1%; 0.2% and 0.5% | 0.1% and 0.3%; 0.1% and 0.5% |
+| 30 | 0.0% and 0.0%; 0.1% and 0.1% | 0.0% and 0.1%; 0.1% and 0.5% | 0.0% and 0.1%; 0.1% and 0.2% | 0.1% and 0.2%; 0.2% and 0.8% |
+| 300 | 0.0% and 0.1%; the same | 0.0% and 0.3%; the same | 0.2% and 1.3%; the same | 0.4% and 1.4%; 0.5% and 1.4% |
 
-With the usual effort, two other kinds of recording did worse. One has settings of the same quality that differ widely in size, under a 5-second buffer: up to 2.5% with a hold of 30 pieces, and 4.4% with 300. The other is a show of only a few slides: up to 10% with a 5-minute buffer, and 26% when the slides were about as long as the hold, though the bound may be loose there.
+These are the worst gaps seen on other kinds of recording.
+
+| Recording | Gap | Compared with |
+|-|-|-|
+| A few long scenes, or a hold of a third of the recording | 1.7% | The best plan |
+| Two settings of each quality, under a long hold | 2% | The best plan found |
+| 3,000 pieces, with a buffer that holds two | 2.1% | The bound |
+| Footage or a short loop, with no hold or cuts | 2.7% | The best plan found |
+| Footage that needs many skips, with a 100-second buffer | 3.3% | The best plan found |
+| A noisy slide show of 3,000 pieces, or of 400 | 2.5%, or 4.1% | The bound |
+| Five slides, each about as long as the hold | 6.5% | The bound, which may be loose there |
+| Five pieces | 21% | The best plan |
 
 ## What's proved, checked and tested
 rules.stet defines a valid plan, report.stet its true totals and constraints, and refusal.stet a deserved refusal. The proofs take Stet's own libraries on trust.
@@ -143,7 +166,7 @@ Nothing is proved about how low the error is, the price or the speed.
 
 The two planners keep these promises in different ways.
 
-**planner/ is proved** to give such answers, and always to finish. It's proved not to panic too, though running out of memory isn't covered. The blend's changes aren't proved to keep a plan valid, and nor are the plans that **search** finds, so they're checked on every call, and dropped if they aren't valid.
+**planner/ is proved** to give such answers, and always to finish. It's proved not to panic too, though running out of memory isn't covered. The blend's changes aren't proved to keep a plan valid, and nor are the plans that **search**, **knapsack** and **mend** find, so they're checked on every call, and dropped if they aren't valid.
 
 **lanes/ is checked on every call,** by code that's proved to pass no other plans. If its plan fails, or one of its stages finds a slip in another, `plan` starts again with planner/, which only costs time. Its vector arithmetic is proved not to wrap (lanes/exact.stet), given one check at run time on the range of the prices.
 
@@ -156,8 +179,8 @@ The two planners keep these promises in different ways.
 - That a refusal names the first limit that leaves no plan, that the piece is the earliest for the jump limit, the hold and the buffer, and that a budget of `needed` is enough. These are compared with trying every choice on small problems, and with a model on long ones.
 - Which rule `replay` names, when a piece breaks several.
 - That a hold of 0, or a cut that lifts no limit, leaves the plan as it was.
-- That with no floor, the answers are those from before there was one. They're compared with fingerprints taken then, on about 2,000 generated problems.
-- That a floor gives the same settings and price as stripping out the settings under it would, so that what's said below of the error and the price holds with a floor too.
+- That plans don't change by accident. They're compared with fingerprints, on about 2,000 generated problems.
+- That a floor gives the same settings and price as stripping out the settings under it would, so that what's said here of the error and the price holds with a floor too.
 - That a `raised_by` constraint's smaller setting is the better buy, that `floor` is only given if no allowed setting has less error, which limit is blamed when several are in the way, and that no one piece could have had less error.
 - That `price` is about what a byte is worth. It's compared with the best bound that any price gives, on footage and on slide shows. It's a rate over many bytes, and can be above 0 when the budget is nearly but not quite used up.
-- That the total error is low. It isn't always the least possible. The figures for a hold or cuts are above. Without them, on the tests' footage and slide shows it's within 1.5% of the least on average, and 5% at worst. Where the jump limit makes long runs of pieces cross a poor bargain, that's 2.5% and 6%. Those aren't limits: outside the tests, the worst gaps seen were 8% with a buffer that holds two pieces, 12% on a noisy slide show, and 50% for a handful of pieces. With a hold or cuts and over a million settings in all, one plan had 2.7 times the error of another valid one (REVIEWS.md).
+- That the total error is low, as the figures above show. The tests also check that no last resort is taken for no need, and test/tighter_limits.stet that a tighter limit never gets a long recording a much better plan.
