@@ -1,5 +1,5 @@
 import random
-import rate_allocator { Buffer, Constraint, Limits, plan }
+import rate_allocator { Buffer, Constraint, Limits, Piece, plan }
 import ./model { in_scenes, piece, small_problem, with_floor }
 
 const halving: List<(Size, F32)> = [(10, 160), (20, 80), (30, 40), (40, 20), (50, 10)]
@@ -32,6 +32,22 @@ test "the buffer is blamed only in the stretch that drains it" {
   buffer = Buffer { capacity: 41, initial: 41, bytes_per_second: 20 }
   found = plan([calm, piece(halving), piece(halving), calm], Limits { budget: 62, buffer })
   expect found.constraints == [:budget, :buffer, :buffer, :budget]
+}
+
+// The link delivers 341 and a third bytes during each piece.
+test "the parts of a byte that the link carries over buy every third piece a better setting" {
+  audio = Piece { ..piece([(341, 2), (342, 1)]), duration: 1024 }
+  buffer = Buffer {
+    capacity: 343,
+    initial: 343,
+    bytes_per_second: 16_000,
+    ticks_per_second: 48_000,
+  }
+
+  found = plan(List.filled(6, audio), Limits { budget: 10_000, buffer })
+  expect found.choices == [1, 0, 0, 1, 0, 0]
+  expect found.total_size == 2048 and found.total_error == 10.0
+  expect found.constraints == [:nothing_better, :buffer, :buffer, :nothing_better, :buffer, :buffer]
 }
 
 test "a low pin holds its neighbors down" {

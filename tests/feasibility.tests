@@ -1,5 +1,5 @@
 import random
-import rate_allocator { Buffer, Limits, Piece, PlanError, Setting, plan }
+import rate_allocator { Buffer, Limits, Piece, PlanError, Setting, Violation, plan, replay }
 import ../bench/shapes { forks }
 import ./model { Problem, in_scenes, piece, small_problem, with_floor }
 
@@ -161,6 +161,32 @@ test "any input gets a valid plan or a refusal" (pieces: List<Piece>, limits: Li
 
 test "an empty recording has an empty plan" {
   expect plan([], Limits { budget: 0 }).choices.is_empty()
+}
+
+test "an empty recording has an empty plan under limits that no piece could meet" {
+  buffer = Buffer { capacity: 0, initial: 0, bytes_per_second: 0 }
+  found = plan([], Limits { budget: 0, buffer, max_jump: 0, min_hold: 5000, min_quality: 3 })
+  expect found.choices.is_empty() and found.constraints.is_empty()
+  expect found.total_size == 0 and found.total_error == 0.0 and found.price == 0.0
+}
+
+test "an overfilled buffer is replayed as a full one, but refused by the planner" {
+  pieces = List.filled(2, piece([(10, 1)]))
+  (capacity, violation) = each((20, some(Violation.buffer_empty(1))), (21, none))
+  limits = Limits { budget: 100, buffer: Buffer { capacity, initial: 100, bytes_per_second: 0 } }
+  expect replay(pieces, limits, [0, 0]) == violation
+  expect plan(pieces, limits) fails :buffer_overfilled
+}
+
+test "only its pinned setting counts toward a recording being too large" {
+  var pieces = List.filled(2, piece([(1, 5), (1 << 55, 0)]))
+  limits = Limits { budget: 1 << 41 }
+  expect plan(pieces, limits) fails :too_large
+
+  pieces[0].pin = 0
+  found = plan(pieces, limits)
+  expect found.choices == [0, 0] and found.total_size == 2 and found.total_error == 10.0
+  expect found.constraints == [:pinned, :budget]
 }
 
 test "malformed input is refused" {

@@ -155,6 +155,15 @@ test "the floor is named where a setting under it has less error" {
   expect found.choices == [1] and found.constraints == [constraint]
 }
 
+test "the floor is named on both sides of the length at which lanes take over" {
+  count = each(599, 600)
+  pieces = List.filled(count, piece([(300, 10), (200, 20)]))
+  found = plan(pieces, Limits { ..floored, budget: 1_000_000 })
+  expect found.choices == List.filled(count, 1) and found.price == 0.0
+  expect found.constraints == List.filled(count, Constraint.floor)
+  expect found.constraints[0].description == "a better setting would be under the floor"
+}
+
 fn cost_of(setting: Setting, price: F64) -> F64 { F64(setting.error) + price * F64(setting.size) }
 
 // With no buffer, every piece is planned at the plan's own price.

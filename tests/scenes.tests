@@ -30,6 +30,17 @@ test "the hold is in ticks, however long the pieces are" {
   expect found.choices == [0, 1, 1, 1]
 }
 
+test "a quality that only a piece of no duration has doesn't last the hold" {
+  var pieces = recording(3, [(0, 0), (1, 1), (2, 2)])
+  for i, duration in [2000, 0, 2000] { pieces[i].duration = duration }
+  limits = Limits { budget: 10_000, min_hold: 2000 }
+  expect plan(pieces, limits) fails :hold_unavoidable(2)
+
+  pieces[2].pin = 1
+  found = plan(pieces, limits)
+  expect found.choices == [0, 1, 1] and found.total_size == 500 and found.total_error == 170.0
+}
+
 test "quality is free to change at a cut" {
   var pieces = recording(4, [(0, 0)])
   pieces[2].cut = true
@@ -49,6 +60,19 @@ test "moving between two settings of one quality isn't a change" {
   var pieces = recording(3, [(0, 0), (2, 0)])
   pieces[1].settings[2].quality = 0
   expect plan(pieces, Limits { budget: 10_000, min_hold: 5000 }).choices == [0, 2, 0]
+}
+
+test "a jump limit of 0 leaves a choice between two settings of one quality" {
+  var pieces = recording(3, [])
+  for edit piece in pieces {
+    for edit setting in piece.settings { setting.quality /= 2 }
+  }
+
+  short = plan(pieces, Limits { budget: 1199, max_jump: 0 })
+  expect short.choices == [1, 1, 1] and short.total_size == 600 and short.total_error == 120.0
+
+  enough = plan(pieces, Limits { budget: 1200, max_jump: 0 })
+  expect enough.choices == [2, 2, 2] and enough.total_error == 30.0
 }
 
 test "a hold of 0, or a cut that lifts no limit, changes nothing" {

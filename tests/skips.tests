@@ -1,7 +1,7 @@
 // Recordings that offer a last resort, which is to skip a piece. That's free, but looks terrible.
 
 import random { Rng }
-import rate_allocator { Buffer, Limits, Piece, Plan, Setting, plan }
+import rate_allocator { Buffer, Limits, Piece, Plan, PlanError, Setting, plan }
 import ../demo/footage { footage, looped }
 import ./bound { error_bound, tightest_bound }
 import ./model { Problem, piece }
@@ -36,6 +36,14 @@ test "only a piece that can't play is skipped" {
   found = plan(pieces, limits)
   expect skips(pieces, found).size == 1 and found.choices[3500] == 0
   expect found.total_error <= 1.03 * 409_970.0
+}
+
+test "a floor that rules out a needed skip leaves the buffer to starve" {
+  var pieces = loop_of_seven(7000, 10_000)
+  pieces[3500] = skippable(1000, 1, 10_000)
+  expect plan(pieces, Limits { ..limits, min_quality: 1 }) fails :starvation_unavoidable(3500)
+  expect "{PlanError.starvation_unavoidable(3500)}"
+    == "every choice of settings empties the buffer by piece 3500"
 }
 
 test "irregular footage has no needless skip either" {
