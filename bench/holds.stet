@@ -2,7 +2,7 @@
 // number of pieces, pass it as an argument.
 
 import rate_allocator { Buffer, Limits, Piece, plan }
-import ../demo/footage { footage, held, video, with_cuts }
+import ../demo/footage { footage, held, video, with_cuts, with_twins }
 
 pub fn time(name: Str, pieces: [Piece], limits: Limits) {
   start = Clock.monotonic()
@@ -55,10 +55,7 @@ fn main() {
   time_holds("noisy, slow link", pieces, Limits { ..limits, buffer: slow })
   time_holds("noisy, too few bytes", pieces, Limits { ..limits, budget: 0, buffer: slow })
 
-  for edit piece in pieces {
-    for edit setting in piece.settings { setting.quality /= 2 }
-  }
-
+  pieces = with_twins(pieces)
   time_holds("two of each quality", pieces, limits)
 
   (pieces[count - 2].pin, pieces[count - 1].pin) = (0, 2)

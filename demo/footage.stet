@@ -90,3 +90,12 @@ pub fn with_cuts(take pieces: List<Piece>, seed: Int, length: Size) -> List<Piec
   for edit piece in pieces { piece.cut = rng.below(length) == 0 }
   pieces
 }
+
+// Halves the qualities, so that a piece has two settings of each.
+pub fn with_twins(take pieces: List<Piece>) -> List<Piece> {
+  for edit piece in pieces {
+    for edit setting in piece.settings { setting.quality /= 2 }
+  }
+
+  pieces
+}

@@ -1,9 +1,10 @@
 import random
-import ../demo/footage { held, looped, video }
+import ../demo/footage { held, video }
 import ../planner/planner
 import ../rate_allocator { Buffer }
-import ../tests/model { piece, small_problem, with_floor }
+import ../tests/model { small_problem, with_floor }
 import ../tests/ladders { ladder_problem }
+import ../tests/samples { loop_limits, loop_of_seven }
 
 test "a plan made in lanes is the plain planner's, down to the last bit" {
   set_time_limit(120s)
@@ -87,19 +88,8 @@ test "and for a video with a floor that raises many pieces" {
 
 test "and for a loop whose plan has to be mended" {
   set_time_limit(120s)
-  once = [3, 3, 6, 6, 4, 1, 3].map(size => {
-    weight = F32(if size == 1 { 10 } else { 1 })
-    piece([
-      (0, 1000),
-      (Size(size), 4 * weight),
-      (Size(2 * size), 2 * weight),
-      (Size(3 * size), weight),
-    ])
-  })
-
-  pieces = looped(once, each(70, 1000))
-  buffer = Buffer { capacity: 10, initial: 10, bytes_per_second: 5 }
-  limits = Limits { budget: 10 * pieces.size, buffer, max_jump: 1 }
+  count = each(70, 1000)
+  (pieces, limits) = (loop_of_seven(count, 10_000), loop_limits(count))
   found = planner.plan(pieces, limits)
   expect not found.choices.has(0)
   expect plan(pieces, limits, 8) == found

@@ -2,9 +2,10 @@
 // machine, so the gate doesn't run it. Use `stet build`, since `stet run` doesn't optimize. To
 // search further, pass a seed and a number of rounds.
 
-import random { Rng }
+import random
 import rate_allocator { Buffer, Limits, Piece, plan }
-import ../demo/footage { footage, held, in_runs, with_cuts }
+import ../demo/footage { footage, held, in_runs, with_cuts, with_twins }
+import ../tests/helpers { one_of }
 import ../tests/model { Problem }
 
 const count = 1_000_000
@@ -20,8 +21,6 @@ fn is_in_time(name: Str, pieces: [Piece], limits: Limits) -> Bool {
   elapsed <= 20s
 }
 
-fn one_of<T: Copy>(edit rng: Rng, items: [T]) -> T { items[rng.below(items.size)] }
-
 // Short holds, wide jumps and budgets near what the link delivers leave the most to choose from.
 fn drawn(seed: Int) -> Problem {
   var rng = random.new(seed), pieces = footage(seed, count, 8, 8000.0, 0.6 * rng.float())
@@ -31,11 +30,7 @@ fn drawn(seed: Int) -> Problem {
     pieces = with_cuts(pieces, seed, one_of(edit rng, [100, 100_000]))
   }
 
-  if rng.chance(0.2) {
-    for edit piece in pieces {
-      for edit setting in piece.settings { setting.quality /= 2 }
-    }
-  }
+  if rng.chance(0.2) { pieces = with_twins(pieces) }
 
   capacity = 60_000 * one_of(edit rng, [2, 5, 30, 100, 10_000])
   limits = Limits {

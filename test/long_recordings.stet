@@ -7,17 +7,12 @@ import ../lanes/lanes
 import ../planner/planner
 import ../rate_allocator { Limits, plan }
 import ../report
+import ../tests/helpers { Fault, insist }
 import ../tests/ladders { extreme_problem, ladder_problem }
 import ../tests/model { Problem, in_scenes, with_floor }
 
-data Mismatch { what: Text }
-
 // How the problems turned out, to show that each way was tried.
 data Tally { refused: Int = 0, in_lanes: Int = 0, left_to_planner: Int = 0, in_scenes: Int = 0 }
-
-fn insist(holds: Bool, otherwise: Str) {
-  if not holds { fail Mismatch { what: otherwise } }
-}
 
 fn check(problem: Problem, edit rng: Rng, edit tally: Tally) {
   found = planner.plan(problem.pieces, problem.limits) catch refusal {
@@ -29,7 +24,7 @@ fn check(problem: Problem, edit rng: Rng, edit tally: Tally) {
       return
     }
 
-    fail Mismatch { what: "the caller is given a plan" }
+    fail Fault { what: "the caller is given a plan" }
   }
 
   insist(problem.is_valid(found.choices), "the plan breaks a rule")
@@ -88,7 +83,7 @@ fn main() {
     floored = with_floor(problems[rng.below(problems.size)], edit rng)
     for problem in problems + [floored] {
       check_budgets(problem, edit rng, edit tally) catch e {
-        fail Mismatch { what: "{e}, with seed {seed}" }
+        fail Fault { what: "{e}, with seed {seed}" }
       }
     }
   }

@@ -2,10 +2,9 @@
 
 import rate_allocator { Buffer, Limits, plan }
 import ../demo/footage { footage }
+import ../tests/helpers { insist }
 
 const count = 1_000_000
-
-data Shortfall { what: Text }
 
 fn main() {
   var pieces = footage(2, count, 8, 8000.0, 0.3)
@@ -17,13 +16,11 @@ fn main() {
   found = plan(pieces, limits)
   Console.print("planned {count} pieces in {Clock.monotonic() - start}")
 
-  if limits.budget - found.total_size > 100_000 { fail Shortfall { what: "bytes were left over" } }
+  insist(limits.budget - found.total_size <= 100_000, "bytes were left over")
 
   // The footage is alike throughout, so neither end should have paid for a slip in the prices.
   for part in [found.choices[..1000], found.choices[count - 1000..]] {
-    if part.sum() < 3000 {
-      fail Shortfall { what: "one end of the recording was starved" }
-    }
+    insist(part.sum() >= 3000, "one end of the recording was starved")
   }
 
   tight = Limits { ..limits, budget: 30_000 * count, min_quality: 2 }
@@ -31,10 +28,7 @@ fn main() {
   floored = plan(pieces, tight)
   Console.print("and with a floor in {Clock.monotonic() - again}")
 
-  if floored.choices.min() != 2 {
-    fail Shortfall { what: "the lowest quality isn't the floor" }
-  }
-
-  if not floored.constraints.has(:raised_by_floor) { fail Shortfall { what: "nothing was raised" } }
-  if tight.budget - floored.total_size > 100_000 { fail Shortfall { what: "the floor left bytes" } }
+  insist(floored.choices.min() == 2, "the lowest quality isn't the floor")
+  insist(floored.constraints.has(:raised_by_floor), "nothing was raised")
+  insist(tight.budget - floored.total_size <= 100_000, "the floor left bytes")
 }

@@ -2,14 +2,9 @@
 
 import rate_allocator { Buffer, Limits, Piece, PlanError, plan, replay }
 import ../demo/footage { footage, with_cuts }
+import ../tests/helpers { Fault, insist }
 
 const count = 1_000_000
-
-data Shortfall { what: Text }
-
-fn insist(holds: Bool, otherwise: Str) {
-  if not holds { fail Shortfall { what: otherwise } }
-}
 
 fn check(pieces: [Piece], limits: Limits) {
   start = Clock.monotonic()
@@ -24,7 +19,7 @@ fn check(pieces: [Piece], limits: Limits) {
   insist((head - tail).abs() < head / 5, "one end of the recording was starved")
 
   some(:budget_too_small(needed)) = refusal(pieces, Limits { ..limits, budget: 0 })
-    else fail Shortfall { what: "a budget of 0 wasn't refused" }
+    else fail Fault { what: "a budget of 0 wasn't refused" }
   short = Limits { ..limits, budget: needed - 1 }
   insist(refusal(pieces, short) == :budget_too_small(needed), "the least budget isn't the least")
 }

@@ -2,14 +2,13 @@
 // search further, pass a seed and a number of rounds.
 
 import parallel
-import random { Rng }
+import random
 import rate_allocator { Buffer, Limits, Piece, plan }
 import ../demo/footage { footage, held, in_runs, looped }
+import ../tests/helpers { one_of }
 import ../tests/model { Problem }
 
 data Shortfall { seed: Int, limit: Text, ratio: F64 }
-
-fn one_of<T: Copy>(edit rng: Rng, items: [T]) -> T { items[rng.below(items.size)] }
 
 // The link delivers 60,000 bytes a second, and the buffer holds from 5 seconds to 3 hours of that.
 fn drawn(seed: Int, count: Size) -> Problem {

@@ -1,8 +1,7 @@
 import random
 import rate_allocator { Buffer, Constraint, Limits, Piece, plan }
 import ./model { in_scenes, piece, small_problem, with_floor }
-
-const halving: List<(Size, F32)> = [(10, 160), (20, 80), (30, 40), (40, 20), (50, 10)]
+import ./samples { halving }
 
 test "a limit that's blamed is really in the way" {
   var rng = random.new(4), seen = Set<Constraint>()

@@ -1,6 +1,7 @@
 import random
 import rate_allocator { Buffer, Limits, Piece, PlanError, Setting, Violation, plan, replay }
 import ../bench/shapes { forks }
+import ./helpers { one_of }
 import ./model { Problem, in_scenes, piece, small_problem, with_floor }
 
 fn above_floor(problem: Problem, count: Size) -> List<List<Size>> {
@@ -105,8 +106,6 @@ const extreme_sizes: List<Size> = [0, 1, 2, 1 << 32, (1 << 53) + 1]
 const extreme_counts: List<Size> = [0, 1, 3, 1 << 32, 1 << 54, 1 << 56]
 const extreme_errors: List<F32> = [F32.min_value(), -1, 0, 1e-45, 1, 1e30, F32.max_value()]
 const extreme_qualities: List<i32> = [i32.min_value(), 0, 1, i32.max_value()]
-
-fn one_of<T: Copy>(edit rng: random.Rng, items: [T]) -> T { items[rng.below(items.size)] }
 
 test "numbers at the ends of their ranges are planned or refused like any others" {
   has_scenes = each(false, true)

@@ -3,7 +3,7 @@
 
 import random { Rng }
 import rate_allocator { Buffer, Limits, Piece, plan }
-import ../demo/footage { footage }
+import ../demo/footage { footage, with_twins }
 
 // All that matters about the scenes so far.
 data Start { size: Int, error: F64, level: Int }
@@ -88,11 +88,7 @@ test "so does one in which short scenes have to make up for a long one" {
 // A hold of one tick rules nothing out, but takes the recording to the stages for scenes.
 test "and one that's a single scene, with two settings of each quality" {
   set_time_limit(120s)
-  var pieces = footage(each(0..3), 700, 8, 8000.0, 0.05)
-  for edit piece in pieces {
-    for edit setting in piece.settings { setting.quality /= 2 }
-  }
-
+  pieces = with_twins(footage(each(0..3), 700, 8, 8000.0, 0.05))
   limits = Limits { budget: 700 * each(15_000, 21_000, 48_000), max_jump: 0 }
   held = plan(pieces, Limits { ..limits, min_hold: 1 })
   expect plan(pieces, limits).total_error <= 1.01 * held.total_error

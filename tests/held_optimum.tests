@@ -2,7 +2,7 @@
 
 import random
 import rate_allocator { Buffer, Limits, plan }
-import ../demo/footage { footage, held, in_runs, with_cuts }
+import ../demo/footage { footage, held, in_runs, with_cuts, with_twins }
 import ./bound { error_bound, footage_problem, gaps, tightest_bound }
 import ./model { Problem, piece }
 
@@ -74,12 +74,7 @@ test "and pieces that have two settings of each quality" {
   set_time_limit(120s)
   (hold, capacity) = (each(3, 20), each(0, 125))
   var problems = List.filled_by(12, seed => footage_problem(seed, 600, hold, capacity))
-  for edit problem in problems {
-    for edit piece in problem.pieces {
-      for edit setting in piece.settings { setting.quality /= 2 }
-    }
-  }
-
+  for edit problem in problems { problem.pieces = with_twins(problem.pieces) }
   expect_close(problems, 0.015, 0.03)
 }
 

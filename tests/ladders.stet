@@ -2,9 +2,8 @@
 
 import random { Rng }
 import rate_allocator { Buffer, Limits, Piece, Setting }
+import ./helpers { one_of }
 import ./model { Problem }
-
-fn one_of<T: Copy>(edit rng: Rng, items: [T]) -> T { items[rng.below(items.size)] }
 
 // Up to `most` pieces. Some problems are smooth, and others have noise that swamps the ladder, many
 // ties, negative errors, levels that are missing or shuffled, or sizes that barely fit a lane.

@@ -1,6 +1,7 @@
 import random
 import rate_allocator { Buffer, Limits, plan }
 import ./model { Problem, in_scenes, piece, small_problem }
+import ./samples { halving }
 
 test "bytes go where they save the most error" {
   pieces = [
@@ -54,8 +55,6 @@ test "nor has any within the hold" {
     expect plan(problem.pieces, problem.limits).total_error == least
   }
 }
-
-const halving: List<(Size, F32)> = [(10, 160), (20, 80), (30, 40), (40, 20), (50, 10)]
 
 test "a stretch that would drain the buffer shares the loss, and the rest is left alone" {
   quiet = piece([(1, 9), (2, 0)])

@@ -1,7 +1,7 @@
 // The hold and cuts, on pieces that all offer the same three settings.
 
 import rate_allocator { Buffer, Limits, Piece, plan }
-import ../demo/footage { footage }
+import ../demo/footage { footage, with_twins }
 import ./model { piece }
 
 const offers: List<(Size, F32)> = [(100, 90), (200, 40), (400, 10)]
@@ -63,11 +63,7 @@ test "moving between two settings of one quality isn't a change" {
 }
 
 test "a jump limit of 0 leaves a choice between two settings of one quality" {
-  var pieces = recording(3, [])
-  for edit piece in pieces {
-    for edit setting in piece.settings { setting.quality /= 2 }
-  }
-
+  pieces = with_twins(recording(3, []))
   short = plan(pieces, Limits { budget: 1199, max_jump: 0 })
   expect short.choices == [1, 1, 1] and short.total_size == 600 and short.total_error == 120.0
 

@@ -4,19 +4,10 @@ import random { Rng }
 import rate_allocator { Buffer, Limits, Piece, Plan, PlanError, Setting, plan }
 import ../demo/footage { footage, looped }
 import ./bound { error_bound, tightest_bound }
-import ./model { Problem, piece }
+import ./model { Problem }
+import ./samples { loop_limits, loop_of_seven, skippable }
 
-fn skippable(size: Size, weight: F32, skip_error: F32) -> Piece {
-  piece([(0, skip_error), (size, 40 * weight), (2 * size, 20 * weight), (3 * size, 10 * weight)])
-}
-
-fn loop_of_seven(count: Size, skip_error: F32) -> List<Piece> {
-  sizes: List<Size> = [300, 300, 600, 600, 400, 100, 300]
-  looped(sizes.map(size => skippable(size, if size == 100 { 10 } else { 1 }, skip_error)), count)
-}
-
-const link = Buffer { capacity: 1000, initial: 1000, bytes_per_second: 500 }
-const limits = Limits { budget: 7_000_000, buffer: link, max_jump: 1 }
+const limits = loop_limits(7000)
 
 fn skips(pieces: [Piece], found: Plan) -> List<Int> {
   List.filled_by(pieces.size, i => i).filter(i => pieces[i].settings[found.choices[i]].size == 0)
