@@ -3,7 +3,7 @@
 
 import rate_allocator { Buffer, Limits }
 import ../demo/footage { video, with_cuts }
-import ./holds { time, time_holds }
+import ./timing { time, time_holds }
 
 fn main() {
   count = Size(Env.args().get(0)?.to_int() else 1_000_000)

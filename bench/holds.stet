@@ -1,22 +1,9 @@
 // Times the planner on a million pieces of eight settings, under a hold and cuts. To change the
 // number of pieces, pass it as an argument.
 
-import rate_allocator { Buffer, Limits, Piece, plan }
+import rate_allocator { Buffer, Limits }
 import ../demo/footage { footage, held, video, with_cuts, with_twins }
-
-pub fn time(name: Str, pieces: [Piece], limits: Limits) {
-  start = Clock.monotonic()
-  outcome = "error {plan(pieces, limits).total_error.to_fixed(0)}" catch refusal { "{refusal}" }
-  elapsed = Clock.monotonic() - start
-  Console.print("{name.pad_end(32)} {elapsed.float_seconds().to_fixed(1)} s, {outcome}")
-  _ = Stdout.flush()
-}
-
-pub fn time_holds(name: Str, pieces: [Piece], limits: Limits) {
-  for hold in [3, 300] {
-    time("{name}, hold {hold}", pieces, Limits { ..limits, min_hold: 1000 * hold })
-  }
-}
+import ./timing { time, time_holds }
 
 fn main() {
   count = Size(Env.args().get(0)?.to_int() else 1_000_000)

@@ -1,21 +1,11 @@
 // Times the planner on a million pieces of several kinds. The footage has eight settings a piece.
 
-import rate_allocator { Buffer, Limits, Piece, plan }
+import rate_allocator { Buffer, Limits }
 import ../demo/footage { footage }
 import ./shapes
+import ./timing { time }
 
 const count = 1_000_000
-
-fn time(name: Str, pieces: [Piece], limits: Limits) {
-  start = Clock.monotonic()
-  found = plan(pieces, limits)
-  elapsed = Clock.monotonic() - start
-  spent = 100.0 * F64(found.total_size) / F64(limits.budget)
-  Console.print(
-    "{name.pad_end(24)} {elapsed.float_seconds().to_fixed(2)} s, spent {spent.to_fixed(3)}%, "
-      + "mean error {(found.total_error / F64(count)).to_fixed(3)}"
-  )
-}
 
 fn main() {
   buffer = Buffer { capacity: 600_000, initial: 400_000, bytes_per_second: 60_000 }

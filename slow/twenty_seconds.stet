@@ -3,23 +3,16 @@
 // search further, pass a seed and a number of rounds.
 
 import random
-import rate_allocator { Buffer, Limits, Piece, plan }
+import rate_allocator { Buffer, Limits }
+import ../bench/timing { timed }
 import ../demo/footage { footage, held, in_runs, with_cuts, with_twins }
 import ../tests/helpers { one_of }
 import ../tests/model { Problem }
 
 const count = 1_000_000
+const time_limit = 20s
 
 data TooSlow { names: List<Text> }
-
-fn is_in_time(name: Str, pieces: [Piece], limits: Limits) -> Bool {
-  start = Clock.monotonic()
-  outcome = "error {plan(pieces, limits).total_error.to_fixed(0)}" catch refusal { "{refusal}" }
-  elapsed = Clock.monotonic() - start
-  Console.print("{name}: {elapsed.float_seconds().to_fixed(1)} s, {outcome}")
-  _ = Stdout.flush()
-  elapsed <= 20s
-}
 
 // Short holds, wide jumps and budgets near what the link delivers leave the most to choose from.
 fn drawn(seed: Int) -> Problem {
@@ -47,7 +40,7 @@ fn main() {
   var late = List<Text>()
   buffer = Buffer { capacity: 6_000_000, initial: 6_000_000, bytes_per_second: 60_000 }
   limits = Limits { budget: 1 << 50, buffer, min_hold: 3000 }
-  if not is_in_time("a full link", footage(1, count, 8, 8000.0, 0.1), limits) {
+  if timed("a full link", footage(1, count, 8, 8000.0, 0.1), limits) > time_limit {
     late.push("a full link")
   }
 
@@ -55,7 +48,9 @@ fn main() {
   (first, rounds) = (args.get(0)?.to_int() else 0, args.get(1)?.to_int() else 20)
   for seed in first..first + rounds {
     problem = drawn(seed)
-    if not is_in_time("seed {seed}", problem.pieces, problem.limits) { late.push("seed {seed}") }
+    if timed("seed {seed}", problem.pieces, problem.limits) > time_limit {
+      late.push("seed {seed}")
+    }
   }
 
   if not late.is_empty() { fail TooSlow { names: late } }
