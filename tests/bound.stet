@@ -1,5 +1,5 @@
-// A bound that no plan with a hold or cuts can beat, for recordings that are too long to search. It
-// takes the pieces to last a second, with qualities that count up from 0.
+// A bound that no plan can beat, for recordings that are too long to search. It takes the pieces to
+// last a second, with qualities that count up from 0.
 
 import rate_allocator { Buffer, Limits, Piece, plan }
 import ../demo/footage { footage, with_cuts }
@@ -93,10 +93,10 @@ pub fn error_bound(problem: Problem, price: F64) -> F64 {
 
 // The bound is concave in the price, so a golden-section search finds the tightest. It goes by the
 // price's logarithm, from about 0.1 to 1,000.
-pub fn tightest_bound(problem: Problem) -> F64 {
+pub fn tightest_bound(problem: Problem, steps: Size = 10) -> F64 {
   var far = -2.0, near = 7.0
   var middle = far + 0.618 * (near - far), best = error_bound(problem, middle.exp())
-  for _ in 0..10 {
+  for _ in 0..steps {
     trial = middle + 0.382 * (far - middle)
     bound = error_bound(problem, trial.exp())
     if bound > best {

@@ -2,55 +2,8 @@
 
 import rate_allocator { Buffer, Limits, Piece, plan }
 import ../demo/footage { footage, held }
+import ./bound { error_bound, tightest_bound }
 import ./model { Problem }
-
-// The least that error + price * size can add up to within the buffer and the jump limit, less the
-// price of the budget. No valid plan has less error than that, whatever the price. It tracks every
-// level of the buffer, and takes the pieces to last a second, with qualities that count up from 0.
-fn error_bound(problem: Problem, price: F64) -> F64 {
-  buffer = problem.limits.buffer else panic("the problem needs a buffer")
-  max_jump = problem.limits.max_jump else panic("the problem needs a jump limit")
-  levels = problem.pieces[0].settings.size
-  unreached = List.filled(levels, List.filled(buffer.capacity + 1, F64.infinity()))
-
-  var costs = copy unreached
-  for edit by_level in costs { by_level[buffer.initial] = 0.0 }
-  for piece in problem.pieces {
-    var next = copy unreached
-    for quality, setting in piece.settings {
-      cost = F64(setting.error) + price * F64(setting.size)
-      for last in max(quality - max_jump, 0)..min(quality + max_jump + 1, levels) {
-        for level in setting.size + 1..=buffer.capacity {
-          after = min(level - setting.size + buffer.bytes_per_second, buffer.capacity)
-          next[quality][after] = min(next[quality][after], costs[last][level] + cost)
-        }
-      }
-    }
-
-    costs = next
-  }
-
-  var least = F64.infinity()
-  for by_level in costs {
-    for cost in by_level { least = min(least, cost) }
-  }
-
-  least - price * F64(problem.limits.budget)
-}
-
-// The bound is concave in the price, so a ternary search finds the tightest. It goes by the price's
-// logarithm, from about 0.1 to 1,000.
-fn tightest_bound(problem: Problem) -> F64 {
-  var low = -2.0, high = 7.0, best = error_bound(problem, 0.0)
-  for _ in 0..8 {
-    (a, b) = (0.55 * low + 0.45 * high, 0.45 * low + 0.55 * high)
-    (at_a, at_b) = (error_bound(problem, a.exp()), error_bound(problem, b.exp()))
-    best = max(best, max(at_a, at_b))
-    if at_a < at_b { low = a } else { high = b }
-  }
-
-  best
-}
 
 // How much more error the plan has than the bound, as a fraction.
 fn gap(pieces: [Piece], capacity: Size, max_jump: Size, budget: Size) -> F64 {
@@ -126,7 +79,8 @@ test "with no jumps allowed, the plan is the best level that fits" {
   expect plan(problem.pieces, limits).choices == fitting.min_by(c => problem.error(c))
 }
 
-// The bound is tightest at the price that a byte is really worth, and falls away on both sides.
+// The bound is tightest at the price that a byte is really worth, and falls away on both sides. A
+// slide show's has a sharp peak, which takes more steps to find.
 test "the price is about what a byte is worth, in a slide show too" {
   set_time_limit(120s)
   (seed, length, rate) = (each(0..6), each(1, 60, 1000), each(14, 22, 28, 33))
@@ -134,5 +88,5 @@ test "the price is about what a byte is worth, in a slide show too" {
   pieces = held(footage(seed, 200, 6, 6.0, 0.05), seed, length)
   problem = Problem { pieces, limits: Limits { budget: rate * 200, buffer, max_jump: 2 } }
   found = plan(pieces, problem.limits)
-  expect error_bound(problem, found.price) >= 0.99 * tightest_bound(problem)
+  expect error_bound(problem, found.price) >= 0.99 * tightest_bound(problem, steps: 18)
 }
