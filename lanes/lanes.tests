@@ -2,18 +2,23 @@ import random
 import ../demo/footage { held, video }
 import ../planner/planner
 import ../rate_allocator { Buffer }
-import ../tests/model { small_problem, with_floor }
+import ../tests/model { Problem, small_problem, with_floor }
 import ../tests/ladders { ladder_problem }
 import ../tests/samples { loop_limits, loop_of_seven }
+
+// Expects any plan that's made in lanes to be the plain planner's. Returns whether there's one.
+fn check_plan(problem: Problem, height: Size) -> Bool {
+  found = plan(problem.pieces, problem.limits, height) else return false
+  expect found == planner.plan(problem.pieces, problem.limits)
+  true
+}
 
 test "a plan made in lanes is the plain planner's, down to the last bit" {
   set_time_limit(120s)
   var rng = random.new(8), compared = 0
   for _ in 0..600 {
     problem = ladder_problem(edit rng, 200)
-    found = plan(problem.pieces, problem.limits, 1 << rng.below(4)) else continue
-    expect found == planner.plan(problem.pieces, problem.limits)
-    compared += 1
+    if check_plan(problem, 1 << rng.below(4)) { compared += 1 }
   }
 
   expect compared > 300
@@ -47,9 +52,7 @@ test "and for a slide show" {
   for seed in 0..400 {
     problem = ladder_problem(edit rng, 200)
     pieces = held(problem.pieces, seed, 2 + rng.below(60))
-    found = plan(pieces, problem.limits, 1 << rng.below(4)) else continue
-    expect found == planner.plan(pieces, problem.limits)
-    compared += 1
+    if check_plan(Problem { ..problem, pieces }, 1 << rng.below(4)) { compared += 1 }
   }
 
   expect compared > 200
@@ -61,9 +64,7 @@ test "and for a ladder with a floor" {
   for seed in 0..600 {
     problem = with_floor(ladder_problem(edit rng, 200), edit rng)
     pieces = held(problem.pieces, seed, [1, 30][seed % 2])
-    found = plan(pieces, problem.limits, 1 << rng.below(4)) else continue
-    expect found == planner.plan(pieces, problem.limits)
-    compared += 1
+    if check_plan(Problem { ..problem, pieces }, 1 << rng.below(4)) { compared += 1 }
   }
 
   expect compared > 200
@@ -97,13 +98,7 @@ test "and for a loop whose plan has to be mended" {
 
 test "a small problem gets the plain planner's plan, or is left to it" {
   set_time_limit(120s)
-  var rng = random.new(10), compared = 0
-  for _ in 0..3000 {
-    problem = small_problem(edit rng)
-    found = plan(problem.pieces, problem.limits, 1) else continue
-    expect found == planner.plan(problem.pieces, problem.limits)
-    compared += 1
-  }
-
-  expect compared > 50
+  var rng = random.new(10)
+  problems = List.filled_by(3000, _ => small_problem(edit rng))
+  expect problems.count(problem => check_plan(problem, 1)) > 50
 }

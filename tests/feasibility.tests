@@ -37,61 +37,41 @@ fn expected_refusal(problem: Problem) -> PlanError? {
   if needed > problem.limits.budget { :budget_too_small(needed) } else { none }
 }
 
+// Expects a valid plan if one exists, and otherwise the exact reason. Returns whether there's one.
+fn check_answer(problem: Problem) -> Bool {
+  deserved = expected_refusal(problem)
+  expect problem.refusal() == deserved
+  found = plan(problem.pieces, problem.limits) catch refusal {
+    expect deserved == refusal
+    return false
+  }
+
+  expect problem.is_valid(found.choices)
+  expect found.total_size == problem.size(found.choices)
+  expect found.total_error == problem.error(found.choices)
+  true
+}
+
 test "there's a valid plan whenever one exists, and otherwise the exact reason" {
-  var rng = random.new(1), planned = 0
-  for _ in 0..3000 {
-    problem = small_problem(edit rng)
-    found = plan(problem.pieces, problem.limits) catch refusal {
-      expect expected_refusal(problem) == refusal
-      continue
-    }
-
-    expect problem.is_valid(found.choices)
-    expect found.total_size == problem.size(found.choices)
-    expect found.total_error == problem.error(found.choices)
-    planned += 1
-  }
-
-  expect 1000 < planned < 2500
+  var rng = random.new(1)
+  problems = List.filled_by(3000, _ => small_problem(edit rng))
+  expect 1000 < problems.count(check_answer) < 2500
 }
 
-test "so there is with a hold and cuts" {
-  var rng = random.new(25), planned = 0
-  for _ in 0..4000 {
-    problem = in_scenes(small_problem(edit rng), edit rng, 4, 0.25)
-    expect problem.refusal() == expected_refusal(problem)
-    found = plan(problem.pieces, problem.limits) catch refusal {
-      expect problem.refusal() == refusal
-      continue
-    }
-
-    expect problem.is_valid(found.choices)
-    expect found.total_size == problem.size(found.choices)
-    expect found.total_error == problem.error(found.choices)
-    planned += 1
-  }
-
-  expect 1000 < planned < 3000
+test "with a hold and cuts, there's a valid plan or the exact reason for none" {
+  var rng = random.new(25)
+  problems = List.filled_by(4000, _ => in_scenes(small_problem(edit rng), edit rng, 4, 0.25))
+  expect 1000 < problems.count(check_answer) < 3000
 }
 
-test "and with a floor" {
-  var rng = random.new(32), planned = 0
-  for round in 0..6000 {
-    var problem = with_floor(small_problem(edit rng), edit rng)
-    if round % 2 == 1 { problem = in_scenes(problem, edit rng, 4, 0.25) }
-    expect problem.refusal() == expected_refusal(problem)
-    found = plan(problem.pieces, problem.limits) catch refusal {
-      expect problem.refusal() == refusal
-      continue
-    }
+test "with a floor, there's a valid plan or the exact reason for none" {
+  var rng = random.new(32)
+  problems = List.filled_by(6000, round => {
+    problem = with_floor(small_problem(edit rng), edit rng)
+    if round % 2 == 1 { in_scenes(problem, edit rng, 4, 0.25) } else { problem }
+  })
 
-    expect problem.is_valid(found.choices)
-    expect found.total_size == problem.size(found.choices)
-    expect found.total_error == problem.error(found.choices)
-    planned += 1
-  }
-
-  expect 1500 < planned < 4500
+  expect 1500 < problems.count(check_answer) < 4500
 }
 
 test "the model for long problems refuses just as trying every choice does" {
