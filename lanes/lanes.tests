@@ -24,7 +24,7 @@ test "a plan made in lanes is the plain planner's, down to the last bit" {
   expect compared > 300
 }
 
-test "so is the plan for a video, under each mix of limits" {
+test "lanes give a video the plain planner's plan, under each mix of limits" {
   set_time_limit(120s)
   pieces = video(3, 1500, each(0.1, 0.5))
   buffer = Buffer { capacity: 400_000, initial: 300_000, bytes_per_second: 60_000 }
@@ -46,7 +46,7 @@ test "so is the plan for a video, under each mix of limits" {
   expect plan(pieces, limits, 8) == planner.plan(pieces, limits)
 }
 
-test "and for a slide show" {
+test "lanes give a slide show the plain planner's plan" {
   set_time_limit(120s)
   var rng = random.new(14), compared = 0
   for seed in 0..400 {
@@ -58,7 +58,7 @@ test "and for a slide show" {
   expect compared > 200
 }
 
-test "and for a ladder with a floor" {
+test "lanes give a ladder with a floor the plain planner's plan" {
   set_time_limit(120s)
   var rng = random.new(35), compared = 0
   for seed in 0..600 {
@@ -70,7 +70,7 @@ test "and for a ladder with a floor" {
   expect compared > 200
 }
 
-test "and for a video with a floor that raises many pieces" {
+test "lanes give a video the plain planner's plan, under a floor that raises many pieces" {
   set_time_limit(120s)
   var pieces = video(3, 1500, each(0.1, 0.5))
   for edit piece in pieces { piece.pin = piece.pin.map(pin => max(pin, 2)) }
@@ -87,7 +87,7 @@ test "and for a video with a floor that raises many pieces" {
   expect plan(pieces, limits, 8) == found
 }
 
-test "and for a loop whose plan has to be mended" {
+test "lanes mend a loop's plan just as the plain planner does" {
   set_time_limit(120s)
   count = each(70, 1000)
   (pieces, limits) = (loop_of_seven(count, 10_000), loop_limits(count))

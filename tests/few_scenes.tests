@@ -72,7 +72,7 @@ test "a recording of a few scenes gets close to the least error" {
   expect compared > 20
 }
 
-test "so does one in which short scenes have to make up for a long one" {
+test "short scenes make up for a long one, to get close to the least error" {
   set_time_limit(120s)
   var rng = random.new(41)
   for _ in 0..12 {
@@ -86,7 +86,7 @@ test "so does one in which short scenes have to make up for a long one" {
 }
 
 // A hold of one tick rules nothing out, but takes the recording to the stages for scenes.
-test "and one that's a single scene, with two settings of each quality" {
+test "a single scene with two settings of each quality is planned as well as under a hold" {
   set_time_limit(120s)
   pieces = with_twins(footage(each(0..3), 700, 8, 8000.0, 0.05))
   limits = Limits { budget: 700 * each(15_000, 21_000, 48_000), max_jump: 0 }

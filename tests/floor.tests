@@ -124,7 +124,7 @@ test "the floor isn't blamed for a piece that would be above it anyway" {
   expect plan([busy, busy], Limits { ..floored, budget: 1799 }).constraints == [:budget, :budget]
 }
 
-test "nor for one that a neighbor holds higher still" {
+test "the floor isn't blamed for a piece that a neighbor holds higher still" {
   steps = piece([(100, 30), (200, 29), (300, 28), (400, 27)])
   pieces = [steps, steps, Piece { ..steps, pin: 3 }, Piece { ..busy, cut: true }]
   found = plan(pieces, Limits { ..floored, budget: 1500, max_jump: 1 })
@@ -132,7 +132,7 @@ test "nor for one that a neighbor holds higher still" {
   expect found.constraints == [:raised_by_floor, :raised_by_jump, :pinned, :budget]
 }
 
-test "nor for one that has passed a better buy that the floor allows" {
+test "the floor isn't blamed for a piece that has passed a better buy that the floor allows" {
   pieces = [calm, piece([(300, 900), (600, 400), (2200, 100)])]
   found = plan(pieces, Limits { ..floored, budget: 1500 })
   expect found.choices == [2, 1] and found.constraints == [:nothing_better, :budget]

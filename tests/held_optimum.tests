@@ -39,12 +39,12 @@ test "plans with a hold or cuts have close to the least possible error" {
   expect_close(List.filled_by(12, seed => footage_problem(seed, 400, hold, capacity)), 0.01, 0.025)
 }
 
-test "so do those with a long hold and no buffer" {
+test "plans with a long hold and no buffer have close to the least error" {
   set_time_limit(120s)
   expect_close(List.filled_by(12, seed => footage_problem(seed, 4000, 100, 0)), 0.01, 0.025)
 }
 
-test "and slide shows" {
+test "slide shows with a hold get close to the least error" {
   set_time_limit(120s)
   capacity = each(0, 125)
   problems = List.filled_by(12, seed => {
@@ -57,7 +57,7 @@ test "and slide shows" {
 
 // The jump limit and the hold tie such runs together, so a byte is worth nothing like what it would
 // be to pieces that were free.
-test "and recordings in which calm and busy runs take turns" {
+test "calm and busy runs that take turns get close to the least error, with a hold or cuts" {
   set_time_limit(120s)
   (hold, capacity) = (each(0, 2, 10), each(0, 300))
   problems = List.filled_by(12, seed => {
@@ -70,7 +70,7 @@ test "and recordings in which calm and busy runs take turns" {
   expect_close(problems, 0.01, 0.025)
 }
 
-test "and pieces that have two settings of each quality" {
+test "pieces with a hold and two settings of each quality get close to the least error" {
   set_time_limit(120s)
   (hold, capacity) = (each(3, 20), each(0, 125))
   var problems = List.filled_by(12, seed => footage_problem(seed, 600, hold, capacity))
@@ -78,7 +78,7 @@ test "and pieces that have two settings of each quality" {
   expect_close(problems, 0.015, 0.03)
 }
 
-test "and plans that only change at cuts" {
+test "plans that only change at cuts have close to the least error" {
   set_time_limit(120s)
   capacity = each(0, 300)
   var problems = List.filled_by(6, seed => footage_problem(seed, 1500, 0, capacity))
@@ -86,7 +86,7 @@ test "and plans that only change at cuts" {
   expect_close(problems, 0.015, 0.03)
 }
 
-test "and plans whose budget is little more than the least" {
+test "plans with a hold and little more than the least budget have close to the least error" {
   set_time_limit(120s)
   var problems = List.filled_by(12, seed => footage_problem(seed, 600, 5, 125))
   for edit problem in problems {
@@ -106,7 +106,7 @@ test "a still picture ramps across a poor bargain, and uses up the budget" {
   expect found.choices.count(choice => choice == 2) == (10_000 - 10 * 10) / 19
 }
 
-test "the price is about what a byte is worth, or 0 if the budget has some to spare" {
+test "with a hold, the price is about what a byte is worth, or 0 if the budget has some to spare" {
   problem = footage_problem(each(0..12), 300, 3, 125)
   found = plan(problem.pieces, problem.limits) catch _ { return }
   expect error_bound(problem, found.price) >= 0.99 * tightest_bound(problem)

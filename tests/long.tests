@@ -19,7 +19,7 @@ test "a hold doesn't ruin a very long recording, or its price" {
   expect 0.04 <= found.price <= 0.06
 }
 
-test "nor does a cut" {
+test "a cut doesn't ruin a very long recording" {
   set_time_limit(120s)
   var pieces = calm_and_busy()
   pieces[62_504].cut = true

@@ -32,7 +32,7 @@ test "plans have close to the least possible error" {
 }
 
 // At any one price, equal pieces all make the same choice, but the best plan mixes two.
-test "so do slide shows" {
+test "slide shows get close to the least error" {
   set_time_limit(120s)
   (length, max_jump) = (each(30, 100), each(1, 5))
   var gaps = List<F64>()
@@ -47,7 +47,7 @@ test "so do slide shows" {
 
 // The noise makes some of a slide's levels worse than the one below, and the flaw does that to one
 // level throughout. Either way, the jump limit leaves no way around it.
-test "and recordings in which a level is a poor bargain for many pieces in a row" {
+test "a level that's a poor bargain for many pieces in a row adds little to the least error" {
   set_time_limit(120s)
   flawed_level: Size? = each(none, some(1), some(3))
   var gaps = List<F64>()

@@ -46,7 +46,7 @@ test "with bytes to spare and no buffer, no plan within the jump limit has less 
   }
 }
 
-test "nor has any within the hold" {
+test "with bytes to spare and no buffer, no plan within the hold has less error" {
   var rng = random.new(29)
   for _ in 0..1500 {
     var problem = in_scenes(small_problem(edit rng), edit rng, 4, 0.2)

@@ -37,7 +37,7 @@ test "a floor that rules out a needed skip leaves the buffer to starve" {
     == "every choice of settings empties the buffer by piece 3500"
 }
 
-test "irregular footage has no needless skip either" {
+test "irregular footage has no needless skip" {
   set_time_limit(120s)
   var pieces = footage(1270, 3600, 8, 8000.0, 0.3)
   for edit piece in pieces {
@@ -71,7 +71,7 @@ fn drawn_loop(edit rng: Rng) -> Problem {
 }
 
 // A skip may be the best buy in these, or the only way on.
-test "any loop gets close to a bound that no plan can beat" {
+test "any loop that offers a skip gets close to a bound that no plan can beat" {
   set_time_limit(120s)
   var rng = random.new(43 + each(0..4))
   for _ in 0..30 {

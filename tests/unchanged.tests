@@ -27,12 +27,12 @@ test "small problems get the answers that they did before" {
   expect fingerprint(2000, (edit rng) => small_problem(edit rng)) == 6172102993515555279
 }
 
-test "so do those that are long enough for lanes" {
+test "problems that are long enough for lanes get the answers that they did before" {
   set_time_limit(120s)
   expect fingerprint(40, (edit rng) => ladder_problem(edit rng, 1500)) == 2466902510980353190
 }
 
-test "and those with a hold or cuts" {
+test "problems with a hold or cuts get the answers that they did before" {
   set_time_limit(120s)
   found =
     fingerprint(100, (edit rng) => { in_scenes(ladder_problem(edit rng, 100), edit rng, 40, 0.05) })
