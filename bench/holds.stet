@@ -2,7 +2,7 @@
 // number of pieces, pass it as an argument.
 
 import rate_allocator { Buffer, Limits }
-import ../demo/footage { footage, held, video, with_cuts, with_twins }
+import ../demo/footage { footage, slide_show, video, with_cuts, with_twins }
 import ./timing { time, time_holds }
 
 fn main() {
@@ -33,7 +33,7 @@ fn main() {
   time_holds("cuts", pieces, limits)
   time_holds("cuts, no jumps", pieces, Limits { ..limits, max_jump: 0 })
 
-  time_holds("slides", held(footage(3, count, 8, 8000.0, 0.3), 1, 1000), deep)
+  time_holds("slides", slide_show(footage(3, count, 8, 8000.0, 0.3), 1, 1000), deep)
 
   // Sizes often fall as quality rises, and the link barely keeps up.
   pieces = footage(2, count, 8, 8000.0, 0.6)

@@ -54,7 +54,7 @@ pub fn video(seed: Int, count: Size, noise: F64) -> List<Piece> {
 
 // Makes a slide show of some pieces, by holding each picture for about `length` of them. The pins
 // stay where they were.
-pub fn held(take pieces: List<Piece>, seed: Int, length: Size) -> List<Piece> {
+pub fn slide_show(take pieces: List<Piece>, seed: Int, length: Size) -> List<Piece> {
   var rng = random.new(seed)
   for i in 1..pieces.size {
     if rng.below(length) > 0 and pieces[i].pin is none {

@@ -87,7 +87,7 @@ test "the greedy plan is never said to have more error than it does" {
     grid = Grid.of(problem.pieces, problem.limits, 1 << rng.below(3)) else continue
     allocation = market.allocate(grid) else continue
     stretches = reach.explore(grid) else continue
-    (prices, _) = repair.find_prices(grid, stretches, allocation.span)
+    (prices, _) = repair.find_prices(grid, stretches, allocation.range)
 
     zeros = Prices.uniform(grid, 0).rungs
     free = trellis.fill(grid, stretches, zeros, 0)

@@ -27,10 +27,10 @@ pub fn plan(pieces: [Piece], limits: Limits, height: Size) -> Plan? fails Slip {
     return finish(pieces, grid, take allocation.picks, Prices.uniform(grid, allocation.rung))
   }
 
-  span = allocation.span
+  range = allocation.range
   _ = take allocation.picks
   stretches = try reach.explore(grid)
-  (prices, filled) = repair.find_prices(grid, stretches, span)
+  (prices, filled) = repair.find_prices(grid, stretches, range)
   var picks = walk(pieces, limits, grid, stretches, prices.rungs, filled)
   blend(pieces, limits, grid, stretches, prices, edit picks)
   var best = finish(pieces, grid, picks, prices)

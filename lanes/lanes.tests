@@ -1,5 +1,5 @@
 import random
-import ../demo/footage { held, video }
+import ../demo/footage { slide_show, video }
 import ../planner/planner
 import ../rate_allocator { Buffer }
 import ../tests/model { Problem, small_problem, with_floor }
@@ -51,7 +51,7 @@ test "lanes give a slide show the plain planner's plan" {
   var rng = random.new(14), compared = 0
   for seed in 0..400 {
     problem = ladder_problem(edit rng, 200)
-    pieces = held(problem.pieces, seed, 2 + rng.below(60))
+    pieces = slide_show(problem.pieces, seed, 2 + rng.below(60))
     if check_plan(Problem { ..problem, pieces }, 1 << rng.below(4)) { compared += 1 }
   }
 
@@ -63,7 +63,7 @@ test "lanes give a ladder with a floor the plain planner's plan" {
   var rng = random.new(35), compared = 0
   for seed in 0..600 {
     problem = with_floor(ladder_problem(edit rng, 200), edit rng)
-    pieces = held(problem.pieces, seed, [1, 30][seed % 2])
+    pieces = slide_show(problem.pieces, seed, [1, 30][seed % 2])
     if check_plan(Problem { ..problem, pieces }, 1 << rng.below(4)) { compared += 1 }
   }
 

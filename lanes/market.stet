@@ -17,11 +17,11 @@ pub data Allocation {
   // The level of each piece, by tile and row.
   picks: List<List<Ints>>,
   rung: Int,
-  span: Span,
+  range: RungRange,
 }
 
 // The rungs of the worst and the best bargain.
-pub data Span { worst: Int, best: Int }
+pub data RungRange { worst: Int, best: Int }
 
 // Every bargain saves more than the first of these for each byte, and less than the second.
 const no_price = 1e-100
@@ -34,19 +34,19 @@ const margin = 1.0 / 4096.0
 pub fn allocate(grid: Grid) -> Allocation? {
   sample = sample_of(grid)
   first_guess = rung_for(sample, grid.levels(), F64(grid.budget) / F64(grid.height))
-  (total, span) = survey(grid, price.at(first_guess))
-  if span.worst > span.best { return none }
+  (total, range) = survey(grid, price.at(first_guess))
+  if range.worst > range.best { return none }
 
   // The survey shows by how much the sample was off.
   sampled = F64(size_at(sample, grid.levels(), price.at(first_guess)))
   guess = rung_for(sample, grid.levels(), F64(grid.budget) * sampled / F64(max(total, 1)))
-    .clamp(span.worst, span.best)
+    .clamp(range.worst, range.best)
 
   var width = 4
   loop {
-    (low, high) = (max(guess - width, span.worst), min(guess + width, span.best + 1))
+    (low, high) = (max(guess - width, range.worst), min(guess + width, range.best + 1))
     var parts = parallel.filled_by(grid.tiles.size, tile => buy_between(grid, tile, low, high))
-    if common_rung(parts, low, high, grid.budget, span) is some(rung) {
+    if common_rung(parts, low, high, grid.budget, range) is some(rung) {
       var picks = List<List<Ints>>()
       for edit part in parts {
         for step in part.steps {
@@ -56,10 +56,10 @@ pub fn allocate(grid: Grid) -> Allocation? {
         picks.push(part.picks.take())
       }
 
-      return Allocation { picks, rung, span }
+      return Allocation { picks, rung, range }
     }
 
-    if low == span.worst and high > span.best { return none }
+    if low == range.worst and high > range.best { return none }
     width *= 4
   }
 }
@@ -135,12 +135,12 @@ inline fn differences(a: Ints, b: Ints) -> u32 {
   found
 }
 
-// Returns about how many bytes the recording takes at a price, and the exact span.
-fn survey(grid: Grid, per_byte: F64) -> (Int, Span) {
+// Returns about how many bytes the recording takes at a price, and the exact range.
+fn survey(grid: Grid, per_byte: F64) -> (Int, RungRange) {
   parallel.fold(
     grid.tiles.size,
     8,
-    (0, Span { worst: price.rung_of(any_price), best: price.rung_of(no_price) }),
+    (0, RungRange { worst: price.rung_of(any_price), best: price.rung_of(no_price) }),
     (edit found, tile) => { found.0 += survey_tile(grid, tile, per_byte, edit found.1) },
     (edit found, take part) => {
       found.0 += part.0
@@ -150,19 +150,22 @@ fn survey(grid: Grid, per_byte: F64) -> (Int, Span) {
   )
 }
 
-simd fn survey_tile(grid: Grid, tile: Size, per_byte: F64, edit span: Span) -> Int {
+simd fn survey_tile(grid: Grid, tile: Size, per_byte: F64, edit range: RungRange) -> Int {
   var total = 0, hull = Hull {}
   for row in grid.tiles[tile].offers.chunks(grid.levels()) {
     total += sum_of(best_buys(row, per_byte).sizes)
-    cheap = best_buys(row, price.at(span.worst) * (1.0 + margin))
-    dear = best_buys(row, price.at(span.best + 1) * (1.0 - margin))
+    cheap = best_buys(row, price.at(range.worst) * (1.0 + margin))
+    dear = best_buys(row, price.at(range.best + 1) * (1.0 - margin))
     var outside = differences(cheap.levels, best_buys(row, no_price).levels)
       | differences(dear.levels, best_buys(row, any_price).levels)
     while outside != 0 {
       hull.find(row, outside.trailing_zeros())
       outside &= outside - 1
       for i in 1..hull.picks.size {
-        span = Span { worst: min(span.worst, hull.rung(i)), best: max(span.best, hull.rung(i)) }
+        range = RungRange {
+          worst: min(range.worst, hull.rung(i)),
+          best: max(range.best, hull.rung(i)),
+        }
       }
     }
   }
@@ -227,7 +230,7 @@ simd fn buy_between(grid: Grid, tile: Size, low: Int, high: Int) -> Part {
 }
 
 // Returns none if the common price isn't between the two rungs.
-fn common_rung(parts: [Part], low: Int, high: Int, budget: Size, span: Span) -> Int? {
+fn common_rung(parts: [Part], low: Int, high: Int, budget: Size, range: RungRange) -> Int? {
   var spent = parts.sum(part => part.size), bytes_by_rung = List.filled(high - low, 0)
   if spent > budget { return none }
   for part in parts {
@@ -239,7 +242,7 @@ fn common_rung(parts: [Part], low: Int, high: Int, budget: Size, span: Span) -> 
     if spent > budget { return rung + 1 }
   }
 
-  if low == span.worst { 0 } else { none }
+  if low == range.worst { 0 } else { none }
 }
 
 // Whether the picks keep to the buffer and the jump limit.

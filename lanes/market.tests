@@ -10,7 +10,7 @@ test "the allocation is the one that every piece's hull gives" {
     menu = Menu(problem.pieces, problem.limits)
     plain = bargains.allocate(menu)
     found = allocate(grid) else {
-      expect plain.span is none or menu.size_of(plain.picks) > menu.budget
+      expect plain.range is none or menu.size_of(plain.picks) > menu.budget
       continue
     }
 
@@ -20,7 +20,7 @@ test "the allocation is the one that every piece's hull gives" {
     }
 
     expect qualities[grid.blanks..] == plain.picks.map(pick => menu.settings[pick].quality)
-    expect found.rung == plain.rung and (found.span.worst, found.span.best) == plain.span
+    expect found.rung == plain.rung and (found.range.worst, found.range.best) == plain.range
     expect found.is_allowed(grid) == menu.allows(plain.picks)
     compared += 1
   }

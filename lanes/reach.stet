@@ -42,7 +42,7 @@ pub fn explore(grid: Grid) -> List<Stretch>? {
     spent: List.filled(grid.levels(), [0.0; lanes]),
   }
 
-  var legs = relay(
+  var laps = relay(
     grid.tiles.size,
     guess,
     exit => Front {
@@ -53,21 +53,21 @@ pub fn explore(grid: Grid) -> List<Stretch>? {
   )
 
   // A lane that dies stays dead, and so do those after it.
-  if legs[legs.size - 1].exit.levels.all(row => row[lanes - 1] < 0) { return none }
+  if laps[laps.size - 1].exit.levels.all(row => row[lanes - 1] < 0) { return none }
 
   var stretches = List<Stretch>(), spent = 0
-  for edit leg in legs {
+  for edit lap in laps {
     stretches.push(Stretch {
-      entry: leg.entry.levels.take(),
-      reached: leg.output.reached.take(),
+      entry: lap.entry.levels.take(),
+      reached: lap.output.reached.take(),
       most_spent: [0; lanes],
     })
   }
 
   for lane in 0..lanes {
-    for tile, leg in legs {
-      stretches[tile].most_spent[lane] = spent + whole(leg.output.peak[lane])
-      spent += whole(leg.output.growth[lane])
+    for tile, lap in laps {
+      stretches[tile].most_spent[lane] = spent + whole(lap.output.peak[lane])
+      spent += whole(lap.output.growth[lane])
     }
   }
 

@@ -8,7 +8,7 @@ import parallel
 import ./grid { Ints, lanes }
 
 // A tile's run.
-pub data Leg<S, T> { entry: S, exit: S, output: T }
+pub data Lap<S, T> { entry: S, exit: S, output: T }
 
 const bands = 8
 
@@ -19,35 +19,35 @@ pub fn relay<S: Owned + Copy + Equal, T: Owned>(
   guess: S,
   turn: pure fn(S) -> S,
   run: pure fn(Size, S) -> (S, T),
-) -> List<Leg<S, T>> {
+) -> List<Lap<S, T>> {
   length = count.ceil_div(bands)
   var parts = parallel.filled_by(count.ceil_div(length), band => {
-    var part = List<Leg<S, T>>(), entry = copy guess
+    var part = List<Lap<S, T>>(), entry = copy guess
     for tile in band * length..min((band + 1) * length, count) {
       (exit, output) = run(tile, entry)
-      part.push(Leg { entry: replace(edit entry, copy exit), exit, output })
+      part.push(Lap { entry: replace(edit entry, copy exit), exit, output })
     }
 
     part
   })
 
-  var legs = List<Leg<S, T>>()
-  for part in take parts { legs.append(part) }
+  var laps = List<Lap<S, T>>()
+  for part in take parts { laps.append(part) }
 
   // At worst, each time around settles one more lane.
   loop {
     var has_changed = false
     for tile in 0..count {
       if tile % length != 0 and not has_changed { continue }
-      entry = if tile == 0 { turn(legs[count - 1].exit) } else { copy legs[tile - 1].exit }
-      has_changed = entry != legs[tile].entry
+      entry = if tile == 0 { turn(laps[count - 1].exit) } else { copy laps[tile - 1].exit }
+      has_changed = entry != laps[tile].entry
       if has_changed {
         (exit, output) = run(tile, entry)
-        legs[tile] = Leg { entry, exit, output }
+        laps[tile] = Lap { entry, exit, output }
       }
     }
 
-    if turn(legs[count - 1].exit) == legs[0].entry { return legs }
+    if turn(laps[count - 1].exit) == laps[0].entry { return laps }
   }
 }
 

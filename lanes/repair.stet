@@ -6,9 +6,9 @@ import ../planner/price
 import ../planner/repair as plain
 import ./exact { byte_of, minus, narrow, plus }
 import ./grid { Grid, Ints, add_row, are_between, are_totals, is_between, lanes, largest }
-import ./market { Span }
+import ./market { RungRange }
 import ./reach { Stretch }
-import ./relay { Leg, from_earlier, from_later, relay }
+import ./relay { Lap, from_earlier, from_later, relay }
 import ./trellis { Trellis }
 
 // The rungs are by row. `is_slack` says that the budget never pushed the common price up.
@@ -38,11 +38,11 @@ pub inline fn Prices.after(self, row: Size) -> Ints {
 }
 
 // Also returns the trellis at those prices.
-pub fn find_prices(grid: Grid, reach: [Stretch], span: Span) -> (Prices, Trellis) {
-  require is_sane(span.worst), is_sane(span.best), span.worst <= span.best
+pub fn find_prices(grid: Grid, reach: [Stretch], range: RungRange) -> (Prices, Trellis) {
+  require is_sane(range.worst), is_sane(range.best), range.worst <= range.best
   claim result.0.fit(price.top_rung)
 
-  (lowest, highest) = plain.search_range((span.worst, span.best))
+  (lowest, highest) = plain.search_range((range.worst, range.best))
   var prices = Prices.uniform(grid, lowest), step = i32(plain.stride(lowest, highest))
   prove 0 < step <= 8192
   for rung in lowest..highest by Int(step) {
@@ -77,7 +77,7 @@ pub fn find_prices(grid: Grid, reach: [Stretch], span: Span) -> (Prices, Trellis
   }
 }
 
-fn total_of(filled: Trellis) -> Int { filled.sum(leg => leg.output.total) }
+fn total_of(filled: Trellis) -> Int { filled.sum(lap => lap.output.total) }
 
 // Whether a piece's price was too low. It's `like_next` if nothing in its strip decides that.
 const enough: u8 = 0
@@ -122,7 +122,7 @@ fn Prices.raise_if_too_low(edit self, grid: Grid, reach: [Stretch], step: i32) -
     }
   }
 
-  is_over_budget = played.sum(leg => leg.output.total) > grid.budget
+  is_over_budget = played.sum(lap => lap.output.total) > grid.budget
   dragged: i32 = if is_over_budget { @common } else { -1 }
   has_raised = raise_all(edit @rungs, grid.height, played, after, dragged, step)
   if is_over_budget { @common += step }
@@ -133,7 +133,7 @@ fn Prices.raise_if_too_low(edit self, grid: Grid, reach: [Stretch], step: i32) -
 fn raise_all(
   edit rungs: [Ints],
   height: Size,
-  played: [Leg<Buffers, Playback>],
+  played: [Lap<Buffers, Playback>],
   after: [Verdicts],
   dragged: i32,
   step: i32,

@@ -15,7 +15,7 @@ test "the search ends at the plain planner's prices" {
     grid = Grid.of(problem.pieces, problem.limits, 1 << rng.below(4)) else panic("a ladder fits")
     allocation = market.allocate(grid) else continue
     stretches = reach.explore(grid) else continue
-    (prices, _) = find_prices(grid, stretches, allocation.span)
+    (prices, _) = find_prices(grid, stretches, allocation.range)
     var rungs = List<Int>()
     for lane in 0..lanes { rungs.extend(prices.rungs.map(row => Int(row[lane]))) }
 

@@ -7,7 +7,7 @@ import ./grid {
   is_between, lanes, largest, most_levels, prices_at, widened,
 }
 import ./reach { Stretch }
-import ./relay { Leg, from_earlier, from_later, relay }
+import ./relay { Lap, from_earlier, from_later, relay }
 
 // A row's costs, by level.
 pub type Costs = List<Floats>
@@ -19,7 +19,7 @@ type Links = [u64; lanes]
 pub type Path { pub readonly sizes: List<Ints>, pub readonly total: Int, first: Ints, next: Ints }
   claim are_between(@sizes, 0, largest - 1)
 
-pub type Trellis = List<Leg<Costs, Path>>
+pub type Trellis = List<Lap<Costs, Path>>
 
 // Stands for the pick after the last piece.
 pub const no_pick: i32 = -1
@@ -32,7 +32,7 @@ pub fn fill(grid: Grid, reach: [Stretch], rungs: [Ints], raised_by: i32) -> Trel
   proved require raised_by >= 0 and are_between(rungs, 0, price.top_rung - raised_by)
 
   count = grid.tiles.size
-  var legs = relay(
+  var laps = relay(
     count,
     List.filled(grid.levels(), [0.0; lanes]),
     exit => exit.map(row => from_earlier(row, 0.0)),
@@ -42,18 +42,18 @@ pub fn fill(grid: Grid, reach: [Stretch], rungs: [Ints], raised_by: i32) -> Trel
   // Now mend the paths whose guess was wrong.
   loop {
     for tile in reverse 0..count {
-      next = next_picks(legs, tile)
-      if next != legs[tile].output.next {
-        legs[tile].output = fill_tile(grid, reach, rungs, raised_by, tile, legs[tile].entry, next).1
+      next = next_picks(laps, tile)
+      if next != laps[tile].output.next {
+        laps[tile].output = fill_tile(grid, reach, rungs, raised_by, tile, laps[tile].entry, next).1
       }
     }
 
-    if next_picks(legs, count - 1) == legs[count - 1].output.next { return legs }
+    if next_picks(laps, count - 1) == laps[count - 1].output.next { return laps }
   }
 }
 
-fn next_picks(legs: Trellis, tile: Size) -> Ints {
-  legs.get(tile + 1)?.output.first else from_later(legs[0].output.first, no_pick)
+fn next_picks(laps: Trellis, tile: Size) -> Ints {
+  laps.get(tile + 1)?.output.first else from_later(laps[0].output.first, no_pick)
 }
 
 simd fn fill_tile(

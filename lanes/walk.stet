@@ -38,7 +38,7 @@ pub fn walk(
   proved require are_between(rungs, 0, price.top_rung)
 
   last = grid.tiles.size - 1
-  var legs = relay(
+  var laps = relay(
     last + 1,
     no_sequel,
     exit => exit.turned(),
@@ -47,27 +47,27 @@ pub fn walk(
     },
   )
 
-  legs.reverse()
+  laps.reverse()
   var picks = List<List<Ints>>()
-  for edit leg in legs { picks.push(leg.output.picks.take()) }
+  for edit lap in laps { picks.push(lap.output.picks.take()) }
 
   // That walk ignored the budget, which is right until the bytes that are left get close to what
   // the pieces before could have spent. From there, the plain planner walks the rest.
   var bytes_left: Int = grid.budget
   for lane in reverse 0..lanes {
     for tile in reverse 0..=last {
-      leg = legs[tile]
+      lap = laps[tile]
       count = grid.start_of(tile, lane) + grid.height
       if count <= 0 { return picks }
-      if bytes_left - leg.output.sizes[lane] >= reach[tile].most_spent[lane] {
-        bytes_left -= leg.output.sizes[lane]
+      if bytes_left - lap.output.sizes[lane] >= reach[tile].most_spent[lane] {
+        bytes_left -= lap.output.sizes[lane]
         continue
       }
 
-      next = leg.entry.picks[lane]
+      next = lap.entry.picks[lane]
       ending = plain_reach.Ending {
         bytes_left,
-        needed: leg.entry.needed[lane],
+        needed: lap.entry.needed[lane],
         quality: if next == no_pick { none } else { grid.qualities[next] },
       }
 

@@ -13,12 +13,12 @@ pub data Allocation {
   rung: Int,
 
   // The rungs of the worst and the best bargain. There are none if no piece has a choice to make.
-  span: (Int, Int)?,
+  range: (Int, Int)?,
 }
 
 // Any saving's rung is well inside the ladder, which leaves a search room on both sides.
-pub spec fn Allocation.has_sane_span(self) -> Bool {
-  if @span is some((worst, best)) { is_sane(worst) and is_sane(best) and worst <= best }
+pub spec fn Allocation.has_sane_range(self) -> Bool {
+  if @range is some((worst, best)) { is_sane(worst) and is_sane(best) and worst <= best }
 }
 
 // Whether an allocation's price is the right one, given that its picks break no limit. A price
@@ -54,7 +54,7 @@ pub fn saving_per_byte(from: Setting, to: Setting) -> F64 {
 
 pub fn allocate(menu: Menu) -> Allocation {
   claim model.are_picks(menu, result.picks)
-  claim 0 <= result.rung <= price.top_rung and result.has_sane_span()
+  claim 0 <= result.rung <= price.top_rung and result.has_sane_range()
   claim never panics
 
   // Each piece gets its smallest setting at any price.
@@ -94,8 +94,8 @@ pub fn allocate(menu: Menu) -> Allocation {
   }
 
   buy(menu, bargains, common, edit picks)
-  span: (Int, Int)? = if rungs.is_empty() { none } else { (rungs[0], rungs[rungs.size - 1]) }
-  Allocation { picks, rung: common, span }
+  range: (Int, Int)? = if rungs.is_empty() { none } else { (rungs[0], rungs[rungs.size - 1]) }
+  Allocation { picks, rung: common, range }
 }
 
 fn rung_of_step(from: Setting, to: Setting) -> Int {

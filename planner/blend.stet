@@ -41,10 +41,10 @@ pub fn changes_to(take route: Route, pieces: [Piece], common: Int) -> List<Chang
   changes
 }
 
-// Whether a pass over the pieces whose rungs are above `floor` would like to change this one.
-fn Stop.is_open(self, floor: Int) -> Bool { @rung > floor and @wanted != @setting.size }
+// Whether a pass over the pieces whose rungs are over `base_rung` would like to change this one.
+fn Stop.is_open(self, base_rung: Int) -> Bool { @rung > base_rung and @wanted != @setting.size }
 
-fn Route.take_detours(edit self, pieces: [Piece], floor: Int, edit changes: List<Change>) {
+fn Route.take_detours(edit self, pieces: [Piece], base_rung: Int, edit changes: List<Change>) {
   proved require pieces.size == @stops.size
   claim @stops.size == old @stops.size
   claim if (old changes).all(change => change.piece < pieces.size) {
@@ -53,11 +53,11 @@ fn Route.take_detours(edit self, pieces: [Piece], floor: Int, edit changes: List
 
   claim never panics
 
-  marks = @marks(floor)
+  margins = @margins(base_rung)
   var level = @initial, resume = 0
   for i in 0..@stops.size {
-    if i >= resume and @stops[i].is_open(floor) and level >= marks[i].ample {
-      found = @detour(pieces, marks, floor, i, level)
+    if i >= resume and @stops[i].is_open(base_rung) and level >= margins[i].ample {
+      found = @detour(pieces, margins, base_rung, i, level)
       for k, setting in found.settings {
         @stops[i + k].setting = setting
         changes.push(Change { piece: i + k, setting })
@@ -79,15 +79,15 @@ fn Route.level_after(self, stop: Stop, size: Size, level: Level) -> Level? {
 // Two levels of the buffer as a piece starts. The plan needs the first to go on from there. A
 // detour waits for the second, at which it could last as long as it would like, or the buffer is
 // full.
-data Mark { needed: Int, ample: Int }
+data Margins { needed: Int, ample: Int }
 
-// There's a mark for each piece, and one for the end.
-fn Route.marks(self, floor: Int) -> List<Mark> {
+// Each piece has its margins, and so does the end.
+fn Route.margins(self, base_rung: Int) -> List<Margins> {
   claim result.size == @stops.size + 1
 
-  var marks = List.filled(@stops.size + 1, Mark { needed: 0, ample: 0 })
+  var margins = List.filled(@stops.size + 1, Margins { needed: 0, ample: 0 })
   for i, stop in reverse @stops {
-    next = marks[i + 1]
+    next = margins[i + 1]
     needed = @level_for(stop, stop.setting.size, next.needed)
 
     // Bytes aren't worth saving up for cheaper pieces.
@@ -95,14 +95,14 @@ fn Route.marks(self, floor: Int) -> List<Mark> {
     ample = @level_for(stop, stop.wanted, if is_last { next.needed } else { next.ample })
 
     // And dearer pieces get a full buffer.
-    marks[i] = if i > 0 and @stops[i - 1].rung < stop.rung {
-      Mark { needed: @capacity, ample: @capacity }
+    margins[i] = if i > 0 and @stops[i - 1].rung < stop.rung {
+      Margins { needed: @capacity, ample: @capacity }
     } else {
-      Mark { needed, ample: if stop.is_open(floor) { ample } else { needed } }
+      Margins { needed, ample: if stop.is_open(base_rung) { ample } else { needed } }
     }
   }
 
-  marks
+  margins
 }
 
 // The level from which a piece can take `size` bytes and leave the next `level`, up to a full one.
@@ -118,12 +118,12 @@ data Detour { settings: List<Setting>, bytes_left: Size, horizon: Size }
 fn Route.detour(
   self,
   pieces: [Piece],
-  marks: [Mark],
-  floor: Int,
+  margins: [Margins],
+  base_rung: Int,
   start: Size,
   level: Level,
 ) -> Detour {
-  proved require start < @stops.size and pieces.size == @stops.size and marks.size > @stops.size
+  proved require start < @stops.size and pieces.size == @stops.size and margins.size > @stops.size
   claim start + result.settings.size <= @stops.size
   claim never panics
 
@@ -131,14 +131,14 @@ fn Route.detour(
   var trip = Trip { level, bytes_left: @bytes_left, quality: last, saved: 0.0 }
   var settings = List<Setting>(), best = Ramp { settings: [], trip }, length = 0
   for i in start..@stops.size {
-    if not @stops[i].is_open(floor) { break }
+    if not @stops[i].is_open(base_rung) { break }
     goal = @best_of_size(pieces[i], @stops[i].wanted) else break
     setting = @toward(goal, pieces[i], trip) else break
     trip = @step(trip, @stops[i], setting) else break
     settings.push(setting)
-    if trip.level < marks[i + 1].needed { break }
+    if trip.level < margins[i + 1].needed { break }
 
-    if @way_back(pieces, marks, i + 1, trip) is some(ramp) and ramp.trip.saved > best.trip.saved {
+    if @way_back(pieces, margins, i + 1, trip) is some(ramp) and ramp.trip.saved > best.trip.saved {
       (best, length) = (ramp, settings.size)
     }
   }
@@ -156,15 +156,15 @@ data Ramp { settings: List<Setting>, trip: Trip }
 const longest_ramp = 64
 
 // Returns none if heading straight for the plan from piece `start` on would break a limit.
-fn Route.way_back(self, pieces: [Piece], marks: [Mark], start: Size, trip: Trip) -> Ramp? {
-  proved require start <= @stops.size and pieces.size == @stops.size and marks.size > @stops.size
+fn Route.way_back(self, pieces: [Piece], margins: [Margins], start: Size, trip: Trip) -> Ramp? {
+  proved require start <= @stops.size and pieces.size == @stops.size and margins.size > @stops.size
   claim if result is some(ramp) { start + ramp.settings.size <= @stops.size }
   claim never panics
 
   var ramp = Ramp { settings: [], trip }
   for i in start..=start + longest_ramp {
     if i == @stops.size or @can_follow(ramp.trip, @stops[i].setting) {
-      return if ramp.trip.level >= marks[i].needed { ramp } else { none }
+      return if ramp.trip.level >= margins[i].needed { ramp } else { none }
     }
 
     setting = try @toward(@stops[i].setting, pieces[i], ramp.trip)

@@ -9,7 +9,7 @@ import ./span { Span }
 
 // Where a block's picks come from: one of some plans, or one quality. The price chooses among
 // twins.
-pub type Source = plan(Size) | level(i32, F64?)
+pub type Source = plan(Size) | quality(i32, F64?)
 
 pub fn Source.pick(self, menu: Menu, plans: [List<Size>], piece: Size) -> Size? {
   proved require piece < menu.piece_count() and every plan in plans { model.are_picks(menu, plan) }
@@ -18,7 +18,7 @@ pub fn Source.pick(self, menu: Menu, plans: [List<Size>], piece: Size) -> Size? 
 
   match self {
     :plan(index) => (try plans.get(index))[piece]
-    :level(quality, price) => pick_of(menu, piece, quality, price)
+    :quality(quality, price) => pick_of(menu, piece, quality, price)
   }
 }
 
@@ -59,7 +59,7 @@ pub fn blocks_of(menu: Menu, plans: [List<Size>], price: F64) -> List<Block> {
 
     var sources = List.filled_by(plans.size, index => Source.plan(index))
     for quality in menu.qualities(start) {
-      for twin_price in twin_prices { sources.push(:level(quality, twin_price)) }
+      for twin_price in twin_prices { sources.push(:quality(quality, twin_price)) }
     }
 
     var passages = List<Passage>()

@@ -6,7 +6,7 @@ import ./legs { Leg }
 import ./menu { Menu }
 
 pub const lanes = 16
-pub type Prices = [F64; lanes]
+pub type TrialPrices = [F64; lanes]
 
 // For each piece and price, how much larger the cheapest start is with that piece than without it.
 // These add up to the size of the cheapest plan, and don't stray far from its running total.
@@ -17,7 +17,7 @@ const shortest_part = 20_000
 const most_parts = 8
 
 // `legs` are those of the smallest settings.
-pub fn demands_of(menu: Menu, legs: [List<Leg>], prices: Prices) -> Demands {
+pub fn demands_of(menu: Menu, legs: [List<Leg>], prices: TrialPrices) -> Demands {
   proved require legs.size == menu.piece_count()
   claim result.size == menu.piece_count()
   claim never panics
@@ -34,13 +34,13 @@ pub fn demands_of(menu: Menu, legs: [List<Leg>], prices: Prices) -> Demands {
 }
 
 // At each price, the cheapest start that has this quality.
-data Start { quality: i32, costs: [F64; lanes], sizes: [F64; lanes] }
+data Cheapest { quality: i32, costs: [F64; lanes], sizes: [F64; lanes] }
 
-fn Start.new(quality: i32, cost: F64) -> Start {
-  Start { quality, costs: [cost; lanes], sizes: [0.0; lanes] }
+fn Cheapest.new(quality: i32, cost: F64) -> Cheapest {
+  Cheapest { quality, costs: [cost; lanes], sizes: [0.0; lanes] }
 }
 
-inline fn Start.after(self, size: Size, error: F64, prices: Prices) -> Start {
+inline fn Cheapest.after(self, size: Size, error: F64, prices: TrialPrices) -> Cheapest {
   var next = self
   for lane in 0..lanes {
     next.costs[lane] += error + prices[lane] * F64(size)
@@ -50,7 +50,7 @@ inline fn Start.after(self, size: Size, error: F64, prices: Prices) -> Start {
   next
 }
 
-inline fn Start.take_in(edit self, other: Start) {
+inline fn Cheapest.take_in(edit self, other: Cheapest) {
   var costs = @costs, sizes = @sizes
   for lane in 0..lanes {
     sizes[lane] = if other.costs[lane] < costs[lane] { other.sizes[lane] } else { sizes[lane] }
@@ -64,7 +64,7 @@ inline fn Start.take_in(edit self, other: Start) {
 simd fn fill(
   menu: Menu,
   legs: [List<Leg>],
-  prices: Prices,
+  prices: TrialPrices,
   first: Size,
   edit demands: [[F32; lanes]],
 ) {
@@ -72,13 +72,14 @@ simd fn fill(
   claim never panics
 
   // A column has a start for each of a piece's offers, and is only kept until its last use.
-  var columns = List.filled(demands.size, List<Start>()), last_uses = List.filled(demands.size, 0)
+  var columns = List.filled(demands.size, List<Cheapest>())
+  var last_uses = List.filled(demands.size, 0)
   for i in 0..demands.size {
     anchor = menu.seam(first + i).anchor - first
     if 0 <= anchor < i - 1 { last_uses[anchor] = i }
   }
 
-  var stayed = List<Start>(), held = List<Start>(), column = List<Start>()
+  var stayed = List<Cheapest>(), held = List<Cheapest>(), column = List<Cheapest>()
   var sizes = [0.0; lanes], is_fresh = true
   for i in 0..demands.size {
     (seam, offers) = (menu.seam(first + i), menu.offers(first + i))
@@ -95,7 +96,7 @@ simd fn fill(
 
     column.clear()
     for offer in offers {
-      var best = Start(offer.quality, if is_fresh { 0.0 } else { F64.infinity() })
+      var best = Cheapest(offer.quality, if is_fresh { 0.0 } else { F64.infinity() })
       for start in stayed {
         is_free = anchor == i - 1 and seam.spans(start.quality, offer.quality)
         if is_free or start.quality == offer.quality { best.take_in(start) }
@@ -108,7 +109,7 @@ simd fn fill(
       column.push(best)
     }
 
-    var cheapest = Start(0, F64.infinity())
+    var cheapest = Cheapest(0, F64.infinity())
     stayed.clear()
     for k, offer in offers {
       if offer.size > menu.capacity { continue }

@@ -100,9 +100,9 @@ pub fn improve(menu: Menu, legs: [List<Leg>], take picks: List<Size>, effort: Ef
   // courses also let short scenes take up the bytes that a long one leaves, or give them up to it.
   if haggle.courses.size > over and haggle.deal.error - haggle.bound > 5.0 * haggle.slack() {
     rungs = bids.around(haggle.deal.rung, effort.side_rungs)
-    for trip in take haggle.search(menu, legs, survey, rungs, none) {
-      haggle.deal.consider(menu, take trip.fitting)
-      haggle.plans.push(trip.course.picks)
+    for finding in take haggle.search(menu, legs, survey, rungs, none) {
+      haggle.deal.consider(menu, take finding.fitting)
+      haggle.plans.push(finding.course.picks)
     }
   }
 
@@ -140,9 +140,9 @@ fn Haggle.nearest(self, budget: Size) -> Size {
 }
 
 // What a search at one rung found.
-data Trip { rung: Rung, course: Course, fitting: List<Size>? }
+data Finding { rung: Rung, course: Course, fitting: List<Size>? }
 
-spec fn Trip.fits(self, menu: Menu) -> Bool {
+spec fn Finding.fits(self, menu: Menu) -> Bool {
   model.are_picks(menu, @course.picks)
     and if @fitting is some(picks) { model.are_picks(menu, picks) }
 }
@@ -155,20 +155,20 @@ fn Haggle.search(
   survey: Survey,
   rungs: [Rung],
   guide: Size?,
-) -> List<Trip> {
+) -> List<Finding> {
   proved require @fits(menu) and survey.fits(menu) and legs.size == menu.piece_count()
   proved require (guide else -1) < @courses.size
-  claim every trip in result { trip.fits(menu) }
+  claim every finding in result { finding.fits(menu) }
   claim never panics
 
-  trips: List<Trip?> = parallel.map(rungs, rung => {
+  findings: List<Finding?> = parallel.map(rungs, rung => {
     var search = Search(menu, @effort.width)
     found = try search.run(menu, legs, survey, price.at(rung), @courses, guide)
-    Trip { rung, course: try Course.of(menu, take found.cheapest), fitting: take found.fitting }
+    Finding { rung, course: try Course.of(menu, take found.cheapest), fitting: take found.fitting }
   })
 
-  var kept = List<Trip>()
-  for trip in take trips { kept.push(trip else continue) }
+  var kept = List<Finding>()
+  for finding in take findings { kept.push(finding else continue) }
   kept
 }
 
@@ -200,8 +200,8 @@ fn Haggle.bargain(
 
     before = @deal.error
     guide: Size? = if is_close { @nearest(menu.budget) } else { none }
-    for trip in take @search(menu, legs, survey, rungs, guide) {
-      @take_in(menu, trip, edit bidding)
+    for finding in take @search(menu, legs, survey, rungs, guide) {
+      @take_in(menu, finding, edit bidding)
     }
 
     if @courses.size > over {
@@ -226,12 +226,12 @@ fn Haggle.bargain(
   }
 }
 
-fn Haggle.take_in(edit self, menu: Menu, take trip: Trip, edit bidding: Bids) {
-  proved require @fits(menu) and trip.fits(menu)
+fn Haggle.take_in(edit self, menu: Menu, take finding: Finding, edit bidding: Bids) {
+  proved require @fits(menu) and finding.fits(menu)
   claim @fits(menu)
   claim never panics
 
-  Trip { rung, course, fitting } = take trip
+  Finding { rung, course, fitting } = take finding
   @deal.consider(menu, fitting)
   @plans.push(course.picks)
   bound = course.error + price.at(rung) * F64(course.size - menu.budget)

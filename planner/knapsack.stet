@@ -3,16 +3,16 @@
 //
 // A price only leads to that plan if each choice is a small part of the budget. In a recording of a
 // few long scenes, the best may have a poor buy in one, to use bytes that are too few for another.
-// So this keeps starts of many sizes. What it finds isn't proved to be valid, so check it.
+// So this keeps packings of many sizes. What it finds isn't proved to be valid, so check it.
 
 import ./blocks { Block, Passage, blocks_of }
 import ./front { State }
 import ./menu { Menu }
 import ./picks as model
 
-// A start that ends with some block. It has the indexes of its passage through that block, and of
-// the start that it had before.
-data Start { quality: i32, since: Size, state: State, error: F64, passage: Size, previous: Size }
+// A start of a plan that ends with some block. It has the indexes of its passage through that
+// block, and of the packing that it had before.
+data Packing { quality: i32, since: Size, state: State, error: F64, passage: Size, previous: Size }
 
 // Returns none unless it finds a plan that's as good as the first of `plans`. Those have to keep
 // every limit but the budget, and `price` is about what a byte is worth.
@@ -28,17 +28,17 @@ pub fn pack(menu: Menu, plans: [List<Size>], price: F64) -> List<Size>? {
   // The work goes by the recording's length, and the fewer the blocks, the more exact it is.
   most = (32 * menu.piece_count()).clamp(20_000, 200_000) / (blocks.size + 1)
   state = State { level: menu.initial, spent: 0 }
-  var starts: List<Start> = [
-    Start { quality: 0, since: 0, state, error: 0.0, passage: 0, previous: 0 },
+  var packings: List<Packing> = [
+    Packing { quality: 0, since: 0, state, error: 0.0, passage: 0, previous: 0 },
   ]
-  var history = List<List<Start>>(), grain = F64(menu.budget) / F64(16 * most) + 1.0
+  var history = List<List<Packing>>(), grain = F64(menu.budget) / F64(16 * most) + 1.0
   for index, block in blocks {
-    var longer = List<Start>()
-    for previous, start in starts {
+    var longer = List<Packing>()
+    for previous, packing in packings {
       for passage, way in block.passages {
-        next = start.after(menu, block, way) else continue
+        next = packing.after(menu, block, way) else continue
         if allowances[index].all(allowance => allowance.covers(next)) {
-          longer.push(Start { ..next, passage, previous })
+          longer.push(Packing { ..next, passage, previous })
         }
       }
     }
@@ -51,22 +51,22 @@ pub fn pack(menu: Menu, plans: [List<Size>], price: F64) -> List<Size>? {
     }
 
     history.push(copy longer)
-    starts = longer
+    packings = longer
   }
 
-  var picks = copy plans[0], at = try starts.find_min_by(start => start.error)
+  var picks = copy plans[0], at = try packings.find_min_by(packing => packing.error)
   for index, block in reverse blocks {
-    start = try (try history.get(index)).get(at)
-    source = (try block.passages.get(start.passage)).source
+    packing = try (try history.get(index)).get(at)
+    source = (try block.passages.get(packing.passage)).source
     for piece in block.start..block.end { picks[piece] = try source.pick(menu, plans, piece) }
-    at = start.previous
+    at = packing.previous
   }
 
   picks
 }
 
 // Returns none if the passage would break the jump limit or the hold, or empty the buffer.
-inline fn Start.after(self, menu: Menu, block: Block, passage: Passage) -> Start? {
+inline fn Packing.after(self, menu: Menu, block: Block, passage: Passage) -> Packing? {
   var since = @since
   if block.start > 0 and passage.first != @quality {
     seam = menu.seam(block.start)
@@ -75,7 +75,7 @@ inline fn Start.after(self, menu: Menu, block: Block, passage: Passage) -> Start
   }
 
   if since > passage.anchor { return none }
-  Start {
+  Packing {
     ..self,
     quality: passage.last,
     since: passage.since else since,
@@ -84,19 +84,19 @@ inline fn Start.after(self, menu: Menu, block: Block, passage: Passage) -> Start
   }
 }
 
-// The most that a start's error and bytes may come to at these weights, for it to have a chance.
+// The most that a packing's error and bytes may come to at these weights, for it to have a chance.
 data Allowance { per_error: F64, per_byte: F64, most: F64 }
 
 fn Allowance.weigh(self, error: F64, size: Size) -> F64 {
   @per_error * error + @per_byte * F64(size)
 }
 
-inline fn Allowance.covers(self, start: Start) -> Bool {
-  @weigh(start.error, start.state.spent) <= @most
+inline fn Allowance.covers(self, packing: Packing) -> Bool {
+  @weigh(packing.error, packing.state.spent) <= @most
 }
 
-// For each block, those of a start that ends with it, and has to fit the budget with less `error`.
-// They leave each later block its cheapest passage.
+// For each block, those of a packing that ends with it, and has to fit the budget with less
+// `error`. They leave each later block its cheapest passage.
 fn allowances_of(blocks: [Block], price: F64, budget: Size, error: F64) -> List<List<Allowance>> {
   claim result.size == blocks.size
 
@@ -121,17 +121,17 @@ fn allowances_of(blocks: [Block], price: F64, budget: Size, error: F64) -> List<
   all
 }
 
-// Of the starts that are alike, and within `grain` bytes of each other, keeps the cheapest.
-fn thinned(starts: [Start], menu: Menu, block: Block, grain: F64, price: F64) -> List<Start> {
+// Of the packings that are alike, and within `grain` bytes of each other, keeps the cheapest.
+fn thinned(packings: [Packing], menu: Menu, block: Block, grain: F64, price: F64) -> List<Packing> {
   anchor = menu.seam(block.end).anchor
-  var kept = Map<(i32, Size, Int, Int), Start>()
-  for start in starts {
-    since: Size = if start.since <= anchor { 0 } else { start.since }
-    size = (F64(start.state.spent) / grain).to_int_clamped(0, 1 << 56)
-    level = (4.0 * F64(start.state.level) / F64(menu.capacity + 1)).to_int_clamped(0, 3)
-    edit best = kept.get_or_insert((start.quality, since, size, level), start)
-    extra = F64(start.state.spent - best.state.spent)
-    if start.error + price * extra < best.error { best = start }
+  var kept = Map<(i32, Size, Int, Int), Packing>()
+  for packing in packings {
+    since: Size = if packing.since <= anchor { 0 } else { packing.since }
+    size = (F64(packing.state.spent) / grain).to_int_clamped(0, 1 << 56)
+    level = (4.0 * F64(packing.state.level) / F64(menu.capacity + 1)).to_int_clamped(0, 3)
+    edit best = kept.get_or_insert((packing.quality, since, size, level), packing)
+    extra = F64(packing.state.spent - best.state.spent)
+    if packing.error + price * extra < best.error { best = packing }
   }
 
   kept.values()

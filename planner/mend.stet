@@ -3,7 +3,7 @@
 // Those stages go by prices, and leave it to the walk to keep the buffer from running out. That's
 // nearly always cheap. But the walk can't see what a pick will force on the pieces before it, which
 // may be a setting that's terrible. A search does see that, and is far slower. So it tries a sample
-// of short windows, and only goes on to those that are like one where it paid.
+// of short excerpts, and only goes on to those that are like one where it paid.
 //
 // Both planners use this code.
 
@@ -14,20 +14,20 @@ import ./legs { legs_of }
 import ./menu { Level, Menu, buffer_of, refills_of }
 import ./picks as model
 
-// The pieces in a window.
+// The pieces in an excerpt.
 const length = 256
 
-// Shares of the error that a search could save. A group of windows is planned again if it has the
+// Shares of the error that a search could save. A group of excerpts is planned again if it has the
 // first to gain, or the second in a recording that has the third.
 const glaring = 0.08
 const slight = 0.01
 const tolerable = 0.025
 
-// A window is always tried if one of its pieces has this many times the recording's mean error.
+// An excerpt is always tried if one of its pieces has this many times the recording's mean error.
 // Its new plan is kept if that saves as much.
 const outlying = 128.0
 
-// How many of a group's windows stand for it.
+// How many of a group's excerpts stand for it.
 const sample_size = 8
 
 // Returns a setting for each piece in place of those `chosen`, or none if there's little to gain.
@@ -47,18 +47,18 @@ pub fn mended(
   refills = refills_of(pieces, buffer_of(limits))
   var has_changed = false
 
-  // A window has to keep its ends, so those of a second pass are between the first's.
+  // An excerpt has to keep its ends, so those of a second pass are between the first's.
   for first_end in [length, length / 2] {
-    (windows, bytes_left) = try windows_of(limits, chosen, refills, first_end)
-    allowance = bytes_left / max(windows.size, 1)
+    (excerpts, bytes_left) = try excerpts_of(limits, chosen, refills, first_end)
+    allowance = bytes_left / max(excerpts.size, 1)
     job = Job { pieces, limits, refills, chosen, price, allowance }
-    limit = outlying * error_of(windows) / F64(chosen.size)
-    var patches = job.patches_for(windows.filter(window => F64(window.worst) > limit))
+    limit = outlying * error_of(excerpts) / F64(chosen.size)
+    var patches = job.patches_for(excerpts.filter(excerpt => F64(excerpt.worst) > limit))
     patches.retain(patch => patch.saved > limit)
 
     // The first pass has already shown whether the rest have much to gain.
     if first_end == length or has_changed {
-      rest = windows.filter(window => not (F64(window.worst) > limit))
+      rest = excerpts.filter(excerpt => not (F64(excerpt.worst) > limit))
       patches.append(job.patches_by_group(rest))
     }
 
@@ -68,7 +68,7 @@ pub fn mended(
       has_changed = true
     }
 
-    if windows.size <= 1 { break }
+    if excerpts.size <= 1 { break }
   }
 
   if has_changed { chosen } else { none }
@@ -76,21 +76,21 @@ pub fn mended(
 
 // The pieces from `start` up to `end`, the buffer's level at each of those, their error in the
 // plan, and that of the worst one.
-data Window { start: Size, end: Size, entry: Level, exit: Level, error: F64, worst: F32 }
+data Excerpt { start: Size, end: Size, entry: Level, exit: Level, error: F64, worst: F32 }
   where start < end
 
 // Also returns the bytes that the plan leaves of the budget. Only a slip could make it return none.
-fn windows_of(
+fn excerpts_of(
   limits: Limits,
   chosen: [Setting],
   refills: [Size],
   first_end: Size,
-) -> (List<Window>, Size)? {
+) -> (List<Excerpt>, Size)? {
   proved require refills.size == chosen.size
   claim never panics
 
   buffer = buffer_of(limits)
-  var windows = List<Window>(), bytes_left = limits.budget, level: Level = buffer.initial - 1
+  var excerpts = List<Excerpt>(), bytes_left = limits.budget, level: Level = buffer.initial - 1
   var start: Size = 0, entry = level, error = 0.0, worst = F32.min_value()
   for i, setting in chosen {
     if setting.size > min(level, bytes_left) { return none }
@@ -99,15 +99,15 @@ fn windows_of(
     error += F64(setting.error)
     if setting.error > worst { worst = setting.error }
     if (i + 1) % length == first_end % length or i + 1 == chosen.size {
-      windows.push(Window { start, end: i + 1, entry, exit: level, error, worst })
+      excerpts.push(Excerpt { start, end: i + 1, entry, exit: level, error, worst })
       (start, entry, error, worst) = (i + 1, level, 0.0, F32.min_value())
     }
   }
 
-  (windows, bytes_left)
+  (excerpts, bytes_left)
 }
 
-// Each window may take `allowance` more bytes than it does.
+// Each excerpt may take `allowance` more bytes than it does.
 data Job {
   pieces: [Piece],
   limits: Limits,
@@ -120,19 +120,19 @@ data Job {
 // New settings for the pieces from `start` on, and the error that they save.
 data Patch { start: Size, settings: List<Setting>, saved: F64 }
 
-// Some windows, a few that stand for them all, and the share of their error that those could save.
-data Group { sample: List<Window>, others: List<Window>, error: F64, promise: F64 }
+// Some excerpts, a few that stand for them all, and the share of their error that those could save.
+data Group { sample: List<Excerpt>, others: List<Excerpt>, error: F64, promise: F64 }
 
-fn Job.patches_by_group(self, windows: [Window]) -> List<Patch> {
-  groups = @groups_of(windows)
-  is_poor = groups.sum(group => group.promise * group.error) > tolerable * error_of(windows)
+fn Job.patches_by_group(self, excerpts: [Excerpt]) -> List<Patch> {
+  groups = @groups_of(excerpts)
+  is_poor = groups.sum(group => group.promise * group.error) > tolerable * error_of(excerpts)
 
   var patches = List<Patch>()
   for group in groups {
     wanted = if is_poor { slight } else { glaring }
     if not (group.promise > wanted) { continue }
 
-    // A promise can be empty, where a window's share of the budget is too coarse to use up.
+    // A promise can be empty, where an excerpt's share of the budget is too coarse to use up.
     found = @patches_for(group.sample)
     if found.sum(patch => patch.saved) > wanted * error_of(group.sample) {
       patches.append(@patches_for(group.others))
@@ -144,10 +144,10 @@ fn Job.patches_by_group(self, windows: [Window]) -> List<Patch> {
   patches
 }
 
-// The windows are grouped by their worst piece. Each group is four times the size of the last, so
+// The excerpts are grouped by their worst piece. Each group is four times the size of the last, so
 // a few that are worse than the rest can't go unnoticed.
-fn Job.groups_of(self, windows: [Window]) -> List<Group> {
-  ranked = windows.sorted_by(window => -window.worst)
+fn Job.groups_of(self, excerpts: [Excerpt]) -> List<Group> {
+  ranked = excerpts.sorted_by(excerpt => -excerpt.worst)
   var groups = List<Group>(), rest = ranked[..]
   while not rest.is_empty() {
     decreases rest.size
@@ -155,16 +155,16 @@ fn Job.groups_of(self, windows: [Window]) -> List<Group> {
     members = rest.first_items(max(3 * (ranked.size - rest.size), 0) + sample_size)
     rest = rest[members.size..]
 
-    var sample = List<Window>(), others = List<Window>()
-    for i, window in members {
+    var sample = List<Excerpt>(), others = List<Excerpt>()
+    for i, excerpt in members {
       if i % members.size.ceil_div(sample_size) == 0 {
-        sample.push(window)
+        sample.push(excerpt)
       } else {
-        others.push(window)
+        others.push(excerpt)
       }
     }
 
-    saved = parallel.map(sample, window => @promise_of(window) else 0.0).sum()
+    saved = parallel.map(sample, excerpt => @promise_of(excerpt) else 0.0).sum()
     promise = if saved > 0.0 { saved / max(error_of(sample), saved) } else { 0.0 }
     groups.push(Group { sample, others, error: error_of(members), promise })
   }
@@ -172,49 +172,49 @@ fn Job.groups_of(self, windows: [Window]) -> List<Group> {
   groups
 }
 
-fn error_of(windows: [Window]) -> F64 { windows.sum(window => window.error.abs()) }
+fn error_of(excerpts: [Excerpt]) -> F64 { excerpts.sum(excerpt => excerpt.error.abs()) }
 
-fn Job.patches_for(self, windows: [Window]) -> List<Patch> {
-  parallel.map(windows, window => @patch_for(window)).filter_map(patch => patch)
+fn Job.patches_for(self, excerpts: [Excerpt]) -> List<Patch> {
+  parallel.map(excerpts, excerpt => @patch_for(excerpt)).filter_map(patch => patch)
 }
 
-// About the error that planning a window again would save.
-fn Job.promise_of(self, window: Window) -> F64? {
-  (menu, picks) = try @problem_of(window)
-  window.error - (try haggle.estimate(menu, legs_of(menu), picks, @price))
+// About the error that planning an excerpt again would save.
+fn Job.promise_of(self, excerpt: Excerpt) -> F64? {
+  (menu, picks) = try @problem_of(excerpt)
+  excerpt.error - (try haggle.estimate(menu, legs_of(menu), picks, @price))
 }
 
 // Returns none unless it saves some error.
-fn Job.patch_for(self, window: Window) -> Patch? {
-  (menu, picks) = try @problem_of(window)
+fn Job.patch_for(self, excerpt: Excerpt) -> Patch? {
+  (menu, picks) = try @problem_of(excerpt)
   deal = haggle.improve(menu, legs_of(menu), picks, haggle.brisk)
-  if not (deal.error < window.error) { return none }
+  if not (deal.error < excerpt.error) { return none }
   Patch {
-    start: window.start,
-    settings: deal.picks.first_items(window.end - window.start).map(pick => menu.settings[pick]),
-    saved: window.error - deal.error,
+    start: excerpt.start,
+    settings: deal.picks.first_items(excerpt.end - excerpt.start).map(pick => menu.settings[pick]),
+    saved: excerpt.error - deal.error,
   }
 }
 
-// A window as a menu of its own, and the plan's picks from that. Its first piece keeps its setting,
-// so that its neighbor can rely on that, and a piece that's added at the end takes out what the
-// next window starts with.
-fn Job.problem_of(self, window: Window) -> (Menu, List<Size>)? {
+// An excerpt as a menu of its own, and the plan's picks from that. Its first piece keeps its
+// setting, so that its neighbor can rely on that, and a piece that's added at the end takes out
+// what the next excerpt starts with.
+fn Job.problem_of(self, excerpt: Excerpt) -> (Menu, List<Size>)? {
   claim if result is some((menu, picks)) { model.is_valid(menu, picks) }
   claim never panics
 
-  if window.end > @pieces.size { return none }
+  if excerpt.end > @pieces.size { return none }
 
   // The link delivers a byte each tick.
-  var pieces = List<Piece>(), settings = copy @chosen[window.start..window.end]
-  for i in window.start..window.end {
+  var pieces = List<Piece>(), settings = copy @chosen[excerpt.start..excerpt.end]
+  for i in excerpt.start..excerpt.end {
     var piece = Piece { ..@pieces[i], duration: @refills[i], cut: false }
-    if i == window.start and i > 0 { piece.pin = try piece.settings.find(@chosen[i]) }
+    if i == excerpt.start and i > 0 { piece.pin = try piece.settings.find(@chosen[i]) }
     pieces.push(piece)
   }
 
-  if @chosen.get(window.end) is some(next) {
-    size = if @limits.buffer is none { 0 } else { try Size.of(window.exit) }
+  if @chosen.get(excerpt.end) is some(next) {
+    size = if @limits.buffer is none { 0 } else { try Size.of(excerpt.exit) }
     last = Setting { quality: next.quality, size, error: 0 }
     pieces.push(Piece { duration: 0, settings: [last] })
     settings.push(last)
@@ -223,7 +223,7 @@ fn Job.problem_of(self, window: Window) -> (Menu, List<Size>)? {
   var budget = @allowance
   for setting in settings { budget = try Size.of(budget + setting.size) }
   buffer = @limits.buffer.map(whole => {
-    Buffer { ..whole, initial: window.entry + 1, bytes_per_second: 1, ticks_per_second: 1 }
+    Buffer { ..whole, initial: excerpt.entry + 1, bytes_per_second: 1, ticks_per_second: 1 }
   })
 
   menu = Menu(pieces, Limits { ..@limits, budget, buffer }) catch _ { return none }

@@ -6,7 +6,7 @@ import ../tests/ladders { ladder_problem }
 import ../tests/model as problems { with_floor }
 import ./smallest { smallest_plan }
 
-// The smallest plan is poor throughout, so every window changes, and they all have to fit together.
+// The smallest plan is poor throughout, so every excerpt changes, and they have to fit together.
 test "a mended plan keeps the limits, the pins and the floor, and has less error" {
   set_time_limit(120s)
   var rng = random.new(44), improved = 0

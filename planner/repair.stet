@@ -38,12 +38,12 @@ pub fn find_prices(
 ) -> Prices {
   proved require trellis.costs.size == menu.settings.size
     and reach.fits(menu)
-    and allocation.has_sane_span()
+    and allocation.has_sane_range()
   claim trellis.costs.size == old trellis.costs.size and result.fit(menu, price.top_rung)
   claim never panics
   claim terminates
 
-  (lowest, highest) = search_range(allocation.span)
+  (lowest, highest) = search_range(allocation.range)
   var prices = Prices.uniform(lowest, menu.piece_count())
 
   // The prices climb in strides before they're bisected. Bisecting from the start would give
@@ -102,9 +102,9 @@ pub fn stride(lowest: Int, highest: Int) -> Int {
 
 // The jump limit makes pieces move together, and such a move can be a better or worse buy than any
 // one bargain, so the range has a margin.
-pub fn search_range(span: (Int, Int)?) -> (Int, Int) {
+pub fn search_range(range: (Int, Int)?) -> (Int, Int) {
   // With no bargains to go by, cover all that an F32 of error can come to for each byte.
-  (worst, best) = span else (price.rung_of(least_saving), price.rung_of(most_saving))
+  (worst, best) = range else (price.rung_of(least_saving), price.rung_of(most_saving))
   (worst - shortest_stride, best + 4 * shortest_stride)
 }
 

@@ -11,7 +11,7 @@ import ./menu { Level, Menu }
 import ./outlook { Outlook }
 import ./picks as model
 import ./survey { Premium, Survey }
-import ./trail { Hop, Start, Trail }
+import ./trail { Hop, Trace, Trail }
 
 // About the most nodes that a search may weigh up for each of a piece's settings.
 pub type Width = u16
@@ -50,7 +50,7 @@ table Way    | may_stay: Bool {
 data Move { run: Run, pick: Size, way: Way, best: Mark = unmarked }
 
 // A start, the course that it goes on to, and what the two come to.
-data Join { start: Start, course: Size, total: F64 }
+data Join { trace: Trace, course: Size, total: F64 }
 
 // Most of this is only kept from piece to piece for its memory.
 pub type Search {
@@ -130,8 +130,8 @@ pub fn Search.run(
       rest = course.rests[piece]
       for node in @columns[piece].beam(rest.quality) {
         if not rest.can_follow(node.state, menu.budget) { continue }
-        start = Start { count: piece, hop: node.hop, quality: rest.quality }
-        keep_least(edit fitting, Join { start, course: index, total: @error_of(node) + rest.error })
+        trace = Trace { count: piece, hop: node.hop, quality: rest.quality }
+        keep_least(edit fitting, Join { trace, course: index, total: @error_of(node) + rest.error })
       }
     }
   }
@@ -141,10 +141,10 @@ pub fn Search.run(
   for node in @moved {
     move = try @moves.get(node.move)
     hop = @trail.add(Hop { previous: node.hop, pick: move.pick, is_lavish: false })
-    start = Start { count: menu.piece_count(), hop, quality: move.run.quality }
-    keep_least(edit cheapest, Join { start, course: 0, total: node.cost })
+    trace = Trace { count: menu.piece_count(), hop, quality: move.run.quality }
+    keep_least(edit cheapest, Join { trace, course: 0, total: node.cost })
     if node.state.spent <= menu.budget {
-      keep_least(edit fitting, Join { start, course: 0, total: @error_of(node) })
+      keep_least(edit fitting, Join { trace, course: 0, total: @error_of(node) })
     }
   }
 
@@ -165,7 +165,7 @@ fn Search.picks_of(self, menu: Menu, courses: [Course], found: Join?) -> List<Si
   claim if result is some(picks) { model.are_picks(menu, picks) }
 
   join = try found
-  @trail.retrace(menu, @lavish_price, join.start, (try courses.get(join.course)).picks)
+  @trail.retrace(menu, @lavish_price, join.trace, (try courses.get(join.course)).picks)
 }
 
 fn Search.begin(edit self, menu: Menu, price: F64, lavish_price: F64) {

@@ -4,7 +4,7 @@
 
 import parallel
 import ./bargains
-import ./demand { Demands, Prices, demands_of, lanes }
+import ./demand { Demands, TrialPrices, demands_of, lanes }
 import ./legs { Leg }
 import ./menu { Menu }
 import ./price { Rung }
@@ -33,11 +33,11 @@ pub fn Survey.new(menu: Menu, legs: [List<Leg>]) -> Survey {
   claim never panics
   claim terminates
 
-  (lowest, highest) = search_range(bargains.allocate(menu).span)
+  (lowest, highest) = search_range(bargains.allocate(menu).range)
   var rungs = List.filled_by(lanes, lane => Rung(lowest + (highest - lowest) * lane / (lanes - 1)))
   var survey = Survey { trials: [] }
   for _ in 0..most_passes {
-    var prices: Prices = [0.0; lanes]
+    var prices: TrialPrices = [0.0; lanes]
     for lane, rung in rungs { prices[lane] = price.at(rung) }
     survey.trials.append(trials_of(menu, rungs, demands_of(menu, legs, prices)))
     survey.trials.sort_by(trial => trial.rung)

@@ -21,24 +21,24 @@ pub inline fn Trail.add(edit self, hop: Hop) -> Size {
   @hops.size
 }
 
-// A start of `count` pieces, its last hop, and the quality that it has had since.
-pub data Start { count: Size, hop: Size, quality: i32 }
+// What it takes to retrace a start of `count` pieces: its last hop, and its quality since then.
+pub data Trace { count: Size, hop: Size, quality: i32 }
 
 // Puts a start in place of a plan's own. Only a slip could make it return none.
 pub fn Trail.retrace(
   self,
   menu: Menu,
   price: F64,
-  start: Start,
+  trace: Trace,
   take picks: List<Size>,
 ) -> List<Size>? {
   proved require model.are_picks(menu, picks)
   claim if result is some(found) { model.are_picks(menu, found) }
   claim never panics
 
-  if start.count > picks.size { return none }
-  var next = @hops.get(start.hop - 1), quality = start.quality, lavish_from: Int = picks.size
-  for piece in reverse 0..start.count {
+  if trace.count > picks.size { return none }
+  var next = @hops.get(trace.hop - 1), quality = trace.quality, lavish_from: Int = picks.size
+  for piece in reverse 0..trace.count {
     if next is some(hop) and menu.starts[piece] <= hop.pick < menu.starts[piece + 1] {
       picks[piece] = hop.pick
       quality = menu.settings[hop.pick].quality

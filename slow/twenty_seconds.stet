@@ -5,7 +5,7 @@
 import random
 import rate_allocator { Buffer, Limits }
 import ../bench/timing { timed }
-import ../demo/footage { footage, held, in_runs, with_cuts, with_twins }
+import ../demo/footage { footage, slide_show, in_runs, with_cuts, with_twins }
 import ../tests/helpers { one_of }
 import ../tests/model { Problem }
 
@@ -17,7 +17,7 @@ data TooSlow { names: List<Text> }
 // Short holds, wide jumps and budgets near what the link delivers leave the most to choose from.
 fn drawn(seed: Int) -> Problem {
   var rng = random.new(seed), pieces = footage(seed, count, 8, 8000.0, 0.6 * rng.float())
-  if rng.chance(0.2) { pieces = held(pieces, seed, 100) }
+  if rng.chance(0.2) { pieces = slide_show(pieces, seed, 100) }
   if rng.chance(0.3) { pieces = in_runs(pieces, seed, one_of(edit rng, [4, 1000])) }
   if rng.chance(0.7) {
     pieces = with_cuts(pieces, seed, one_of(edit rng, [100, 100_000]))

@@ -2,7 +2,7 @@
 // real height. To search further, pass a seed and a number of rounds.
 
 import random { Rng }
-import ../demo/footage { held }
+import ../demo/footage { slide_show }
 import ../lanes/lanes
 import ../planner/planner
 import ../rate_allocator { Limits, plan }
@@ -73,7 +73,7 @@ fn main() {
     most = if seed % 10 == 0 { 40_000 } else { 6000 }
     var rng = random.new(seed)
     (ladder, extreme) = (ladder_problem(edit rng, most), extreme_problem(edit rng, most))
-    slides = Problem { ..ladder, pieces: held(ladder.pieces, seed, 300) }
+    slides = Problem { ..ladder, pieces: slide_show(ladder.pieces, seed, 300) }
 
     // The model's work grows with the hold, which is of up to 30 pieces.
     scenes = in_scenes(ladder_problem(edit rng, 2000), edit rng, 200, 0.01)

@@ -4,7 +4,7 @@
 import parallel
 import random
 import rate_allocator { Buffer, Limits, Piece, plan }
-import ../demo/footage { footage, held, in_runs, looped }
+import ../demo/footage { footage, slide_show, in_runs, looped }
 import ../tests/helpers { one_of }
 import ../tests/model { Problem }
 
@@ -13,7 +13,7 @@ data Shortfall { seed: Int, limit: Text, ratio: F64 }
 // The link delivers 60,000 bytes a second, and the buffer holds from 5 seconds to 3 hours of that.
 fn drawn(seed: Int, count: Size) -> Problem {
   var rng = random.new(seed), pieces = footage(seed, count, 8, 8000.0, 0.3 * rng.float())
-  if rng.chance(0.2) { pieces = held(pieces, seed, 300) }
+  if rng.chance(0.2) { pieces = slide_show(pieces, seed, 300) }
   if rng.chance(0.8) {
     pieces = in_runs(pieces, seed, one_of(edit rng, [3, 6, 3000, 20_000]))
   }

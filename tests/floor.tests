@@ -2,7 +2,7 @@
 
 import random
 import rate_allocator { Buffer, Constraint, Limits, Piece, Setting, plan, replay }
-import ../demo/footage { footage, held }
+import ../demo/footage { footage, slide_show }
 import ./ladders { extreme_problem, ladder_problem }
 import ./model { in_scenes, piece, small_problem, with_floor }
 
@@ -87,7 +87,7 @@ test "the plan and its price are those that stripping out the low settings would
       else => small_problem(edit rng)
     }
 
-    if rng.chance(0.5) { problem.pieces = held(problem.pieces, round, 20) }
+    if rng.chance(0.5) { problem.pieces = slide_show(problem.pieces, round, 20) }
     if rng.chance(0.3) { problem = in_scenes(problem, edit rng, 20, 0.1) }
     problem = with_floor(problem, edit rng)
     found = plan(problem.pieces, problem.limits) catch refusal {

@@ -2,7 +2,7 @@
 
 import random
 import rate_allocator { Buffer, Limits, plan }
-import ../demo/footage { footage, held, in_runs, with_cuts, with_twins }
+import ../demo/footage { footage, slide_show, in_runs, with_cuts, with_twins }
 import ./bound { error_bound, footage_problem, gaps, tightest_bound }
 import ./model { Problem, piece }
 
@@ -49,7 +49,7 @@ test "slide shows with a hold get close to the least error" {
   capacity = each(0, 125)
   problems = List.filled_by(12, seed => {
     problem = footage_problem(seed, 600, 3, capacity)
-    Problem { ..problem, pieces: held(problem.pieces, seed, 100) }
+    Problem { ..problem, pieces: slide_show(problem.pieces, seed, 100) }
   })
 
   expect_close(problems, 0.01, 0.025)

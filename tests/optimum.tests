@@ -1,7 +1,7 @@
 // Compares plans for recordings that are too long to search with a bound that no plan can beat.
 
 import rate_allocator { Buffer, Limits, Piece, plan }
-import ../demo/footage { footage, held }
+import ../demo/footage { footage, slide_show }
 import ./bound { error_bound, tightest_bound }
 import ./model { Problem }
 
@@ -37,7 +37,7 @@ test "slide shows get close to the least error" {
   (length, max_jump) = (each(30, 100), each(1, 5))
   var gaps = List<F64>()
   for seed in 0..8 {
-    pieces = held(footage(seed, 400, 6, 6.0, 0.05), seed, length)
+    pieces = slide_show(footage(seed, 400, 6, 6.0, 0.05), seed, length)
     for budget in [7200, 9200, 18_000] { gaps.push(gap(pieces, 240, max_jump, budget)) }
   }
 
@@ -58,7 +58,7 @@ test "a level that's a poor bargain for many pieces in a row adds little to the 
         piece.settings[level].error = piece.settings[level - 1].error
       }
     } else {
-      pieces = held(pieces, seed, 100)
+      pieces = slide_show(pieces, seed, 100)
     }
 
     for budget in [7200, 9200, 18_000] { gaps.push(gap(pieces, 240, 1, budget)) }
@@ -85,7 +85,7 @@ test "the price is about what a byte is worth, in a slide show too" {
   set_time_limit(120s)
   (seed, length, rate) = (each(0..6), each(1, 60, 1000), each(14, 22, 28, 33))
   buffer = Buffer { capacity: 150, initial: 150, bytes_per_second: 25 }
-  pieces = held(footage(seed, 200, 6, 6.0, 0.05), seed, length)
+  pieces = slide_show(footage(seed, 200, 6, 6.0, 0.05), seed, length)
   problem = Problem { pieces, limits: Limits { budget: rate * 200, buffer, max_jump: 2 } }
   found = plan(pieces, problem.limits)
   expect error_bound(problem, found.price) >= 0.99 * tightest_bound(problem, steps: 18)
