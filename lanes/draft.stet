@@ -20,8 +20,8 @@ pub data Slot {
   size: i32,
   refill: i32,
 
-  // The buffer's level before the piece, and what has to be left after it for the rest to play.
-  level: i32,
+  // The buffer's bytes before the piece, and what has to be left after it for the rest to play.
+  buffered: i32,
   reserve: i32,
 
   // The better levels, as bits. The fewest extra bytes that one takes, and the first sweep whose
@@ -36,12 +36,12 @@ pub data Slot {
 pub data Strip {
   slots: List<Slot>,
 
-  // The level before the first slot, and the reserve after the last, when they were worked out.
-  level: i32 = -1,
+  // The buffer before the first slot, and the reserve after the last, when they were worked out.
+  buffered: i32 = -1,
   reserve: i32 = 0,
 
-  // The level after the last slot, and the reserve before the first.
-  next_level: i32 = 0,
+  // The buffer after the last slot, and the reserve before the first.
+  next_buffered: i32 = 0,
   needed: i32 = 0,
 
   has_changed: Bool = false,
@@ -120,7 +120,7 @@ simd fn strips_of(grid: Grid, tile: Size, picks: [Ints], rungs: [Ints]) -> (List
       slots: List.filled_by(rows.size, row => Slot {
         size: rows[row].sizes[lane],
         refill: refills[row][lane],
-        level: 0,
+        buffered: 0,
         reserve: 0,
         better: u16(rows[row].better[lane]),
         need: rows[row].needs[lane],
@@ -137,19 +137,19 @@ simd fn strips_of(grid: Grid, tile: Size, picks: [Ints], rungs: [Ints]) -> (List
   (strips, total)
 }
 
-// `needed` is the level that the next strip has to start with.
+// `needed` is the bytes that the next strip has to start with in the buffer.
 fn Strip.mend_reserves(edit self, needed: i32, is_stale: Bool) {
-  var level = needed
+  var bytes = needed
   @reserve = needed
   for row in reverse 0..@slots.size {
     edit slot = @slots[row]
-    reserve = max(level - slot.refill, 0)
+    reserve = max(bytes - slot.refill, 0)
     if not is_stale and reserve == slot.reserve { return }
     slot.reserve = reserve
-    level = reserve + slot.size
+    bytes = reserve + slot.size
   }
 
-  @needed = level
+  @needed = bytes
 }
 
 // Spends what's left, until no one piece can change for the better.
@@ -158,7 +158,7 @@ pub fn Draft.top_up(edit self, grid: Grid, rungs: [Ints]) {
   while @sweep(grid, rungs, last_sweep) {}
 }
 
-// Returns whether it changed anything. If it didn't, it leaves all the levels and reserves right.
+// Returns whether it changed anything. If not, it leaves each slot's buffer and reserve right.
 fn Draft.sweep(edit self, grid: Grid, rungs: [Ints], sweep: Size) -> Bool {
   var needed: i32 = 0
   for index in reverse 0..@strips.size {
@@ -173,28 +173,28 @@ fn Draft.sweep(edit self, grid: Grid, rungs: [Ints], sweep: Size) -> Bool {
     needed = strip.needed
   }
 
-  var level = grid.initial, has_changed = false
+  var buffered = grid.initial, has_changed = false
   for index in 0..@strips.size {
-    if @strips[index].level != level or @strips[index].needs[sweep] <= @bytes_left {
+    if @strips[index].buffered != buffered or @strips[index].needs[sweep] <= @bytes_left {
       if @strips.get(index + 1) is some(next) { next.fetch() }
-      @strips[index].level = level
+      @strips[index].buffered = buffered
       @strips[index].needs = [i32.max_value(); last_sweep + 1]
       var row = 0
       loop {
-        row = @strips[index].skip(row, edit level, sweep, @bytes_left, grid.capacity)
+        row = @strips[index].skip(row, edit buffered, sweep, @bytes_left, grid.capacity)
         if row == grid.height { break }
         position = index * grid.height + row
         if @improve_around(grid, rungs, sweep, position) { has_changed = true }
         slot = @strips[index].slots[row]
         @strips[index].note(slot)
-        level = min(slot.level - slot.size + slot.refill, grid.capacity)
+        buffered = min(slot.buffered - slot.size + slot.refill, grid.capacity)
         row += 1
       }
 
-      @strips[index].next_level = level
+      @strips[index].next_buffered = buffered
     }
 
-    level = @strips[index].next_level
+    buffered = @strips[index].next_buffered
   }
 
   has_changed
@@ -204,7 +204,7 @@ pub inline fn Strip.fetch(self) {
   for row in 0..@slots.size by 2 { @slots.prefetch(row) }
 }
 
-inline fn Slot.has_room(self) -> Bool { @need <= @level - @size - @reserve }
+inline fn Slot.has_room(self) -> Bool { @need <= @buffered - @size - @reserve }
 
 inline fn Strip.note(edit self, slot: Slot) {
   if slot.has_room() {
@@ -216,19 +216,19 @@ inline fn Strip.note(edit self, slot: Slot) {
 fn Strip.skip(
   edit self,
   start: Size,
-  edit next_level: i32,
+  edit next_buffered: i32,
   sweep: Size,
   bytes_left: Int,
   capacity: i32,
 ) -> Size {
-  var level = next_level, row = start, needs = [i32.max_value(); last_sweep + 1]
+  var buffered = next_buffered, row = start, needs = [i32.max_value(); last_sweep + 1]
   while row < @slots.size {
     edit slot = @slots[row]
-    slot.level = level
+    slot.buffered = buffered
     need = max(slot.need, if slot.has_room() { i32.min_value() } else { i32.max_value() })
     if (slot.due <= sweep) & (need <= min(bytes_left, i32.max_value() - 1)) { break }
     needs[slot.due] = min(needs[slot.due], need)
-    level = min(level - slot.size + slot.refill, capacity)
+    buffered = min(buffered - slot.size + slot.refill, capacity)
     row += 1
   }
 
@@ -238,7 +238,7 @@ fn Strip.skip(
     @needs[later] = min(@needs[later], least)
   }
 
-  next_level = level
+  next_buffered = buffered
   row
 }
 
@@ -261,15 +261,15 @@ fn Draft.improve_around(edit self, grid: Grid, rungs: [Ints], sweep: Size, last:
         edit before = @slot(grid, position)
         before.reserve = max(needed - before.refill, 0)
 
-        // A strip that the sweep passed over has the right levels, but its notes are now stale.
+        // A strip that the sweep passed over has the right buffers, but its notes are now stale.
         @strips[position >> grid.shift].has_changed = true
       }
     } else {
       if position == last { return has_changed }
       slot = @slot(grid, position)
-      level = min(slot.level - slot.size + slot.refill, grid.capacity)
+      buffered = min(slot.buffered - slot.size + slot.refill, grid.capacity)
       position += 1
-      @slot(grid, position).level = level
+      @slot(grid, position).buffered = buffered
     }
   }
 }
@@ -288,7 +288,7 @@ pub inline fn Draft.within_jump(self, grid: Grid, position: Size) -> i32 {
 // Makes one piece's best change, if it has one that fits and passes the sweep's threshold.
 fn Draft.improve(edit self, grid: Grid, rungs: [Ints], sweep: Size, position: Size) -> Bool {
   slot = @slot(grid, position)
-  room = min(slot.level - slot.size - slot.reserve, @bytes_left)
+  room = min(slot.buffered - slot.size - slot.reserve, @bytes_left)
   if slot.due > sweep or slot.need > room { return false }
   allowed = @within_jump(grid, position) & slot.better
   if allowed == 0 { return false }

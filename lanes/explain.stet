@@ -77,7 +77,7 @@ fn standings_of(grid: Grid, draft: Draft, tile: Size) -> List<Standing> {
     if draft.strips.get(index + grid.tiles.size) is some(next) { next.fetch() }
     for row, slot in slots {
       rows[row].picks[lane] = slot.pick
-      rows[row].rooms[lane] = slot.level - slot.size - slot.reserve
+      rows[row].rooms[lane] = slot.buffered - slot.size - slot.reserve
       rows[row].allowed[lane] = if 0 < row < slots.size - 1 and index * grid.height > grid.blanks {
         grid.window_bits[slots[row - 1].pick] & grid.window_bits[slots[row + 1].pick]
       } else {

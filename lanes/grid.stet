@@ -61,7 +61,7 @@ pub type Grid {
   pub readonly shift: Int where 0 <= it < 32,
   pub readonly blanks: Size,
 
-  // The ladder of qualities that the pieces share. A level is an index into it.
+  // The ladder of qualities that the pieces share. In lanes/, a level is always an index into it.
   pub readonly qualities: List<i32>,
 
   // For each level, those that are within the jump limit of it.
@@ -73,7 +73,7 @@ pub type Grid {
 
   pub readonly has_buffer: Bool,
 
-  // These two leave out the byte that has to stay in the buffer, so a level of 0 is still safe.
+  // These two leave out the byte that has to stay in the buffer, so 0 is still safe.
   pub readonly capacity: i32,
   pub readonly initial: i32,
 

@@ -249,14 +249,14 @@ fn common_rung(parts: [Part], low: Int, high: Int, budget: Size, range: RungRang
 pub fn Allocation.is_allowed(self, grid: Grid) -> Bool {
   if not grid.has_buffer and not grid.has_jumps() { return true }
 
-  var level = grid.initial, window = grid.all_levels()
+  var buffered = grid.initial, window = grid.all_levels()
   for lane in 0..lanes {
     for tile, picks in @picks {
       for row in max(-grid.start_of(tile, lane), 0)..grid.height {
         pick = picks[row][lane]
         size = grid.row(tile, row)[pick].sizes[lane]
-        if size > level or not (window.start <= pick < window.end) { return false }
-        level = min(level - size + grid.tiles[tile].refills[row][lane], grid.capacity)
+        if size > buffered or not (window.start <= pick < window.end) { return false }
+        buffered = min(buffered - size + grid.tiles[tile].refills[row][lane], grid.capacity)
         window = grid.windows[pick]
       }
     }

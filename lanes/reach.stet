@@ -10,15 +10,15 @@ import ./grid {
 import ./relay { from_earlier, relay }
 import ./slip { Slip }
 
-// Each lane has a buffer's level, or -1.
-pub spec fn is_level(row: Ints) -> Bool { is_between(row, -1, largest - 1) }
+// Each lane has the bytes in its buffer, or -1.
+pub spec fn is_buffered(row: Ints) -> Bool { is_between(row, -1, largest - 1) }
 
-pub spec fn are_levels(rows: [Ints]) -> Bool { are_between(rows, -1, largest - 1) }
+pub spec fn are_buffered(rows: [Ints]) -> Bool { are_between(rows, -1, largest - 1) }
 
 // For each level, the buffer as the next piece starts, or -1 if the level can't be reached, and the
 // bytes spent beyond those of the lane's cheapest level.
-type Front { levels: List<Ints>, spent: List<Floats> }
-  claim are_levels(@levels)
+type Front { buffered: List<Ints>, spent: List<Floats> }
+  claim are_buffered(@buffered)
 
 // The bytes by which a strip raises the cheapest level, and the most that any level spends in it.
 data Run { reached: List<Ints>, growth: Floats, peak: Floats }
@@ -33,12 +33,12 @@ pub type Stretch {
   // No state in a strip has spent more than this since the recording began.
   pub readonly most_spent: [Int; lanes],
 }
-  claim are_levels(@entry)
+  claim are_buffered(@entry)
 
 // Returns a Stretch for each tile, or none unless there's sure to be a valid plan.
 pub fn explore(grid: Grid) -> List<Stretch>? {
   guess = Front {
-    levels: List.filled(grid.levels(), [grid.capacity; lanes]),
+    buffered: List.filled(grid.levels(), [grid.capacity; lanes]),
     spent: List.filled(grid.levels(), [0.0; lanes]),
   }
 
@@ -46,19 +46,19 @@ pub fn explore(grid: Grid) -> List<Stretch>? {
     grid.tiles.size,
     guess,
     exit => Front {
-      levels: exit.levels.map(row => from_earlier(row, grid.initial)),
+      buffered: exit.buffered.map(row => from_earlier(row, grid.initial)),
       spent: exit.spent.map(row => from_earlier(row, 0.0)),
     },
     (tile, entry) => explore_tile(grid, tile, entry),
   )
 
   // A lane that dies stays dead, and so do those after it.
-  if laps[laps.size - 1].exit.levels.all(row => row[lanes - 1] < 0) { return none }
+  if laps[laps.size - 1].exit.buffered.all(row => row[lanes - 1] < 0) { return none }
 
   var stretches = List<Stretch>(), spent = 0
   for edit lap in laps {
     stretches.push(Stretch {
-      entry: lap.entry.levels.take(),
+      entry: lap.entry.buffered.take(),
       reached: lap.output.reached.take(),
       most_spent: [0; lanes],
     })
@@ -88,12 +88,12 @@ simd fn explore_tile(grid: Grid, tile: Size, entry: Front) -> (Front, Run) {
     var bits: Ints = [0; lanes], least = [F64.infinity(); lanes], most = [0.0; lanes]
     var best: Ints = [0; lanes], spent = [0.0; lanes]
     for level, window in grid.windows {
-      invariant is_level(best) and are_levels(next.levels)
+      invariant is_buffered(best) and are_buffered(next.buffered)
 
       if level == 0 or window != grid.windows[level - 1] {
-        (best, spent) = (copy front.levels[window.start], copy front.spent[window.start])
+        (best, spent) = (copy front.buffered[window.start], copy front.spent[window.start])
         for from in window.start + 1..window.end {
-          (other, bytes) = (front.levels[from], front.spent[from])
+          (other, bytes) = (front.buffered[from], front.spent[from])
           for lane in 0..lanes {
             wins = (other[lane] > best[lane])
               | ((other[lane] == best[lane]) & (bytes[lane] < spent[lane]))
@@ -117,7 +117,7 @@ simd fn explore_tile(grid: Grid, tile: Size, entry: Front) -> (Front, Run) {
         most[lane] = if is_reached & (bytes > most[lane]) { bytes } else { most[lane] }
       }
 
-      next.levels[level] = refilled(left, refills, capacity)
+      next.buffered[level] = refilled(left, refills, capacity)
       next.spent[level] = total
     }
 
@@ -140,14 +140,14 @@ simd fn explore_tile(grid: Grid, tile: Size, entry: Front) -> (Front, Run) {
 }
 
 // It's negative where the level isn't offered, or doesn't fit.
-pub inline fn left_after(levels: Ints, offer: Offers) -> Ints {
-  proved require is_level(levels)
+pub inline fn left_after(buffered: Ints, offer: Offers) -> Ints {
+  proved require is_buffered(buffered)
   claim is_between(result, -largest, largest - 1)
 
   var left: Ints = [0; lanes]
   for lane in 0..lanes {
     left[lane] = if offer.errors[lane] < F32.infinity() {
-      minus(levels[lane], offer.sizes[lane])
+      minus(buffered[lane], offer.sizes[lane])
     } else {
       -1
     }
@@ -159,12 +159,16 @@ pub inline fn left_after(levels: Ints, offer: Offers) -> Ints {
 pub inline fn refilled(left: Ints, refills: Ints, capacity: i32) -> Ints {
   proved require is_between(left, -largest, largest - 1) and is_between(refills, 0, largest)
   proved require 0 <= capacity < largest
-  claim is_level(result)
+  claim is_buffered(result)
 
-  var levels: Ints = [0; lanes]
+  var buffered: Ints = [0; lanes]
   for lane in 0..lanes {
-    levels[lane] = if left[lane] < 0 { -1 } else { min(plus(left[lane], refills[lane]), capacity) }
+    buffered[lane] = if left[lane] < 0 {
+      -1
+    } else {
+      min(plus(left[lane], refills[lane]), capacity)
+    }
   }
 
-  levels
+  buffered
 }

@@ -85,9 +85,9 @@ const too_low: u8 = 1
 const like_next: u8 = 2
 type Verdicts = [u8; lanes]
 
-// The level of each lane's buffer.
-type Buffers { levels: Ints }
-  claim is_between(@levels, 0, largest - 1)
+// The bytes in each lane's buffer.
+type Buffers { buffered: Ints }
+  claim is_between(@buffered, 0, largest - 1)
 
 data Playback { verdicts: List<Verdicts>, first: Verdicts, total: Int }
 
@@ -107,9 +107,9 @@ fn Prices.raise_if_too_low(edit self, grid: Grid, reach: [Stretch], step: i32) -
 
   played = relay(
     filled.size,
-    Buffers { levels: [grid.capacity; lanes] },
-    exit => Buffers { levels: from_earlier(exit.levels, grid.initial) },
-    (tile, levels) => @play(grid, tile, filled[tile].output.sizes, levels),
+    Buffers { buffered: [grid.capacity; lanes] },
+    exit => Buffers { buffered: from_earlier(exit.buffered, grid.initial) },
+    (tile, buffered) => @play(grid, tile, filled[tile].output.sizes, buffered),
   )
 
   // For each strip, the verdict on the piece after it.
@@ -182,7 +182,7 @@ simd fn raise(
   raised.any(rise => rise != 0)
 }
 
-// Plays a tile's sizes from the buffer levels `entry`, and returns the levels after it.
+// Plays a tile's sizes from the buffers `entry`, and returns the buffers after it.
 simd fn Prices.play(
   self,
   grid: Grid,
@@ -193,7 +193,7 @@ simd fn Prices.play(
   require sizes.size == grid.height
   proved require are_between(sizes, 0, largest - 1)
 
-  var levels = entry.levels
+  var buffered = entry.buffered
   var totals = [0; lanes]
   var verdicts = List<Verdicts>()
   var blanks: Ints = [0; lanes]
@@ -204,22 +204,22 @@ simd fn Prices.play(
 
   (capacity, common) = (grid.capacity, @common)
   for row, size in sizes {
-    invariant is_between(levels, 0, largest - 1) and are_totals(totals, row)
+    invariant is_between(buffered, 0, largest - 1) and are_totals(totals, row)
 
     (rungs, next) = (@rungs[tile * grid.height + row], @after(tile * grid.height + row))
     refills = grid.tiles[tile].refills[row]
     var found: Ints = [0; lanes], bytes: Ints = [0; lanes]
     for lane in 0..lanes {
-      invariant is_between(levels, 0, largest - 1) and is_between(found, enough, like_next)
+      invariant is_between(buffered, 0, largest - 1) and is_between(found, enough, like_next)
 
       (rises, falls) = (next[lane] > rungs[lane], next[lane] < rungs[lane])
-      starves = size[lane] > levels[lane]
-      taken = if starves | falls { levels[lane] } else { size[lane] }
-      level = plus(minus(levels[lane], taken), refills[lane])
-      fills = level >= capacity
+      starves = size[lane] > buffered[lane]
+      taken = if starves | falls { buffered[lane] } else { size[lane] }
+      refilled = plus(minus(buffered[lane], taken), refills[lane])
+      fills = refilled >= capacity
       spills = (fills | rises) & (rungs[lane] > common) & (not falls)
-      bytes[lane] = plus(taken, if spills { minus(level, capacity) } else { 0 })
-      levels[lane] = if fills | rises { capacity } else { level }
+      bytes[lane] = plus(taken, if spills { minus(refilled, capacity) } else { 0 })
+      buffered[lane] = if fills | rises { capacity } else { refilled }
 
       // Blanks keep the price of the first piece.
       var verdict = i32(like_next)
@@ -245,5 +245,5 @@ simd fn Prices.play(
     verdicts[row] = later
   }
 
-  (Buffers { levels }, Playback { verdicts, first: later, total: totals.sum() })
+  (Buffers { buffered }, Playback { verdicts, first: later, total: totals.sum() })
 }

@@ -9,12 +9,12 @@ import ./exact { minus, narrow, plus }
 import ./grid {
   Floats, Grid, Ints, add_row, are_between, are_totals, is_between, lanes, largest, picked,
 }
-import ./reach { Stretch, are_levels, is_level, left_after, refilled }
+import ./reach { Stretch, are_buffered, is_buffered, left_after, refilled }
 import ./relay { from_later, relay }
 import ./slip { Slip }
 import ./trellis { Costs, Trellis, can_precede, no_pick, step }
 
-// The pieces that follow a row: their picks, and the buffer level that they need.
+// The pieces that follow a row: their picks, and the bytes that they need in the buffer.
 pub type Sequel { picks: Ints, needed: Ints }
   claim is_between(@needed, 0, largest)
 
@@ -129,7 +129,7 @@ pub simd fn Chart.new(
   lefts.reserve_exact(height * levels)
   var before = copy entry, own = copy entry, fullest = copy reach[tile].entry
   for row in 0..height {
-    invariant are_levels(fullest) and are_between(lefts, -largest, largest - 1)
+    invariant are_buffered(fullest) and are_between(lefts, -largest, largest - 1)
 
     offers = grid.row(tile, row)
     reached = reach[tile].reached[row]
