@@ -9,7 +9,6 @@ import ../rate_allocator { Limits, Piece, Setting }
 import ./grid { Grid, Ints, lanes }
 import ./reach { Stretch }
 import ./repair { Prices }
-import ./slip { Slip }
 import ./trellis
 
 // The picks are by tile and row.
@@ -52,9 +51,7 @@ pub fn blend(
 
   for change in plain.changes_to(route, pieces, prices.reported()) {
     (tile, row, lane) = grid.place_of(change.piece)
-    level = grid.qualities.find(change.setting.quality)
-      else fail Slip { what: "a quality is off the ladder" }
-    picks[tile][row][lane] = i32(level)
+    picks[tile][row][lane] = grid.level_of(change.setting.quality)
   }
 }
 

@@ -14,7 +14,7 @@ import ./grid {
 }
 
 // The sweeps with a threshold are numbered from 0, and all the later ones have this number.
-const last_sweep = 5
+const last_sweep = sweep_shares.size
 
 pub data Slot {
   size: i32,
@@ -243,8 +243,12 @@ fn Strip.skip(
 }
 
 // A position counts the pieces from the first blank.
+inline fn Draft.strip(self, grid: Grid, position: Size) -> edit Strip {
+  @strips[position >> grid.shift]
+}
+
 pub inline fn Draft.slot(self, grid: Grid, position: Size) -> edit Slot {
-  @strips[position >> grid.shift].slots[position & (grid.height - 1)]
+  @strip(grid, position).slots[position & (grid.height - 1)]
 }
 
 // Goes on as a sweep would from this position, until it's about to move beyond it.
@@ -262,7 +266,7 @@ fn Draft.improve_around(edit self, grid: Grid, rungs: [Ints], sweep: Size, last:
         before.reserve = max(needed - before.refill, 0)
 
         // A strip that the sweep passed over has the right buffers, but its notes are now stale.
-        @strips[position >> grid.shift].has_changed = true
+        @strip(grid, position).has_changed = true
       }
     } else {
       if position == last { return has_changed }
@@ -293,9 +297,7 @@ fn Draft.improve(edit self, grid: Grid, rungs: [Ints], sweep: Size, position: Si
   allowed = @within_jump(grid, position) & slot.better
   if allowed == 0 { return false }
 
-  index = position >> grid.shift
-  (lane, tile) = (index / grid.tiles.size, index % grid.tiles.size)
-  row = position & (grid.height - 1)
+  (tile, row, lane) = grid.place_at(position)
   offers = grid.row(tile, row)
   per_byte = price.at(rungs[tile * grid.height + row][lane])
   var best: Size? = none
@@ -334,6 +336,6 @@ fn Draft.improve(edit self, grid: Grid, rungs: [Ints], sweep: Size, position: Si
   changed.due = u8(sweep_shares.count(share => best_saving <= share * per_byte))
   @slot(grid, position) = changed
   @bytes_left -= chosen.size - current.size
-  @strips[index].has_changed = true
+  @strip(grid, position).has_changed = true
   true
 }

@@ -11,6 +11,7 @@ import parallel
 import ../planner/price
 import ../rate_allocator { Buffer, Limits, Piece, Setting }
 import ./exact { narrow, plus_wide, shifted, unsigned }
+import ./slip { Slip }
 
 pub const lanes = 16
 pub type Ints = [i32; lanes]
@@ -309,6 +310,11 @@ fn delivery(buffer: Buffer, ticks: Size) -> (Size, Size) {
 
 pub fn Grid.levels(self) -> Size { @qualities.size }
 
+// The level of a quality that one of the pieces offers.
+pub inline fn Grid.level_of(self, quality: i32) -> i32 {
+  i32(@qualities.find(quality) else fail Slip { what: "a quality is off the ladder" })
+}
+
 pub fn Grid.all_levels(self) -> Window { Window { start: 0, end: @levels() } }
 
 // Whether the jump limit rules anything out.
@@ -320,8 +326,10 @@ pub fn Grid.start_of(self, tile: Size, lane: Size) -> Int {
 }
 
 // The tile, row and lane of one of the recording's pieces.
-pub inline fn Grid.place_of(self, piece: Size) -> (Size, Size, Size) {
-  position = piece + @blanks
+pub inline fn Grid.place_of(self, piece: Size) -> (Size, Size, Size) { @place_at(piece + @blanks) }
+
+// The same for a position, which counts the pieces from the first blank.
+pub inline fn Grid.place_at(self, position: Size) -> (Size, Size, Size) {
   strip = position >> @shift
   (strip % @tiles.size, position & (@height - 1), strip / @tiles.size)
 }

@@ -54,9 +54,7 @@ fn picks_of(grid: Grid, settings: [Setting]) -> List<List<Ints>> {
     for lane in 0..lanes {
       for row in 0..grid.height {
         setting = settings.get(grid.start_of(tile, lane) + row) else continue
-        level = grid.qualities.find(setting.quality)
-          else fail Slip { what: "a quality is off the ladder" }
-        rows[row][lane] = i32(level)
+        rows[row][lane] = grid.level_of(setting.quality)
       }
     }
 

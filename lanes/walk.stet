@@ -94,7 +94,8 @@ fn walk_start(
   }
 
   own_rungs = List.filled_by(pieces.size, i => {
-    Int(rungs[(i + grid.blanks) % rungs.size][(i + grid.blanks) / rungs.size])
+    (tile, row, lane) = grid.place_of(i)
+    Int(rungs[tile * grid.height + row][lane])
   })
 
   var costs = plain_trellis.Trellis(menu)
@@ -102,10 +103,8 @@ fn walk_start(
   walked = states.walk_to(menu, costs.costs, ending)
     else fail Slip { what: "no start leads to the ending" }
   for i, pick in walked {
-    (lane, row) = ((i + grid.blanks) / rungs.size, (i + grid.blanks) % rungs.size)
-    level = grid.qualities.find(menu.settings[pick].quality)
-      else fail Slip { what: "a quality is off the ladder" }
-    picks[row / grid.height][row % grid.height][lane] = i32(level)
+    (tile, row, lane) = grid.place_of(i)
+    picks[tile][row][lane] = grid.level_of(menu.settings[pick].quality)
   }
 }
 
