@@ -3,7 +3,7 @@
 
 import ../rate_allocator { Limits, Setting }
 import ./menu { Menu, is_laid_out }
-import ./picks as model
+import ./pick_rules
 import ./price
 
 pub data Allocation {
@@ -53,7 +53,7 @@ pub fn saving_per_byte(from: Setting, to: Setting) -> F64 {
 }
 
 pub fn allocate(menu: Menu) -> Allocation {
-  claim model.are_picks(menu, result.picks)
+  claim pick_rules.are_picks(menu, result.picks)
   claim 0 <= result.rung <= price.top_rung and result.has_sane_range()
   claim never panics
 
@@ -62,7 +62,7 @@ pub fn allocate(menu: Menu) -> Allocation {
   var bargains = List<Bargain>(), hull = List<Size>(), bytes_by_rung = Map<Int, Int>()
   bargains.reserve(menu.settings.size)
   for piece in 0..menu.piece_count() {
-    invariant picks.size == piece and every i in 0..piece { model.is_picked(menu, picks, i) }
+    invariant picks.size == piece and every i in 0..piece { pick_rules.is_picked(menu, picks, i) }
     invariant 0 <= spent and spent + bytes_by_rung.values().sum() <= menu.ceilings[piece]
     invariant every rung, bytes in bytes_by_rung { is_sane(rung) and bytes >= 0 }
 
@@ -112,8 +112,8 @@ spec fn is_step_up(from: Setting, to: Setting) -> Bool {
 
 // Takes the bargains that are worth it at a rung. They're in the order of their pieces.
 fn buy(menu: Menu, bargains: [Bargain], rung: Int, edit picks: [Size]) {
-  proved require model.are_picks(menu, picks)
-  claim model.are_picks(menu, picks)
+  proved require pick_rules.are_picks(menu, picks)
+  claim pick_rules.are_picks(menu, picks)
 
   var next = 0
   for piece in 0..picks.size {

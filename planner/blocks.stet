@@ -4,7 +4,7 @@
 import parallel
 import ./legs { Leg, pick_of }
 import ./menu { Menu }
-import ./picks as model
+import ./pick_rules
 import ./span { Span }
 
 // Where a block's picks come from: one of some plans, or one quality. The price chooses among
@@ -12,8 +12,9 @@ import ./span { Span }
 pub type Source = plan(Size) | quality(i32, F64?)
 
 pub fn Source.pick(self, menu: Menu, plans: [List<Size>], piece: Size) -> Size? {
-  proved require piece < menu.piece_count() and every plan in plans { model.are_picks(menu, plan) }
-  claim if result is some(pick) { model.is_offer(menu, piece, pick) }
+  proved require piece < menu.piece_count()
+    and every plan in plans { pick_rules.are_picks(menu, plan) }
+  claim if result is some(pick) { pick_rules.is_offer(menu, piece, pick) }
   claim never panics
 
   match self {
@@ -40,7 +41,7 @@ pub data Block { start: Size, end: Size, passages: List<Passage> }
 // The plans have to keep every limit but the budget. The blocks take about equal parts of the first
 // one's bytes, and `price` is about what a byte is worth.
 pub fn blocks_of(menu: Menu, plans: [List<Size>], price: F64) -> List<Block> {
-  proved require plans.size > 0 and every plan in plans { model.are_picks(menu, plan) }
+  proved require plans.size > 0 and every plan in plans { pick_rules.are_picks(menu, plan) }
   claim every block in result { block.start < block.end <= menu.piece_count() }
   claim never panics
   claim terminates
@@ -81,7 +82,7 @@ const usual_count = 48.0
 // The pieces at which blocks start. That's where the quality may change, and on both sides of a
 // long stretch in which it can't. Twins leave a choice within such a stretch too.
 fn edges_of(menu: Menu, picks: [Size], has_twins: Bool) -> List<Size> {
-  proved require model.are_picks(menu, picks)
+  proved require pick_rules.are_picks(menu, picks)
   claim never panics
 
   share = (F64(menu.size_of(picks)) + F64(picks.size)) / usual_count
@@ -111,7 +112,7 @@ fn edges_of(menu: Menu, picks: [Size], has_twins: Bool) -> List<Size> {
 // Returns none if a piece has no such pick, or they couldn't play however the buffer starts.
 fn passage_of(menu: Menu, plans: [List<Size>], source: Source, start: Size, end: Size) -> Passage? {
   proved require start < end <= menu.piece_count()
-  proved require every plan in plans { model.are_picks(menu, plan) }
+  proved require every plan in plans { pick_rules.are_picks(menu, plan) }
   claim never panics
 
   first = Leg.of(menu, start, try source.pick(menu, plans, start))

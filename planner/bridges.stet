@@ -2,7 +2,7 @@
 
 import ../rate_allocator { PlanError }
 import ./menu { Menu }
-import ./picks { is_deserved, is_smooth, is_steady, quality_at, steady_since }
+import ./pick_rules { is_deserved, is_smooth, is_steady, quality_at, steady_since }
 
 // The refusal that those two limits deserve, if they leave no plan.
 pub fn refusal_of(menu: Menu) -> PlanError? {

@@ -3,7 +3,7 @@
 
 import ./front { State }
 import ./menu { Level, Menu }
-import ./picks as model
+import ./pick_rules
 
 pub type Course {
   pub readonly picks: List<Size>,
@@ -29,8 +29,8 @@ pub data Rest {
 
 // Returns none if the picks can't play.
 pub fn Course.of(menu: Menu, take picks: List<Size>) -> Course? {
-  proved require model.are_picks(menu, picks)
-  claim if result is some(course) { model.are_picks(menu, course.picks) }
+  proved require pick_rules.are_picks(menu, picks)
+  claim if result is some(course) { pick_rules.are_picks(menu, course.picks) }
   claim never panics
 
   var rest = Rest { quality: 0, is_open: true, level: 0, needed: 0, size: 0, error: 0.0 }
@@ -70,8 +70,8 @@ pub fn Rest.can_follow(self, state: State, budget: Size) -> Bool {
 
 // The plan of least error that starts as this course, goes on as the other, and fits the budget.
 pub fn Course.spliced(self, menu: Menu, other: Course) -> List<Size>? {
-  proved require model.are_picks(menu, @picks) and model.are_picks(menu, other.picks)
-  claim if result is some(picks) { model.are_picks(menu, picks) }
+  proved require pick_rules.are_picks(menu, @picks) and pick_rules.are_picks(menu, other.picks)
+  claim if result is some(picks) { pick_rules.are_picks(menu, picks) }
   claim never panics
 
   var best: Size? = none, least = F64.infinity()

@@ -8,7 +8,7 @@ import ../report
 import ../rules
 import ./bargains
 import ./menu { Level, Menu, is_laid_out }
-import ./picks as model {
+import ./pick_rules {
   agree, agree_at, anchor_at, differs, is_offer, is_picked, is_smooth, is_valid, level_at,
   max_jump_at, quality_at, size_at, spent_on, steady_since,
 }
@@ -114,7 +114,7 @@ fn Draft.sweep(edit self, menu: Menu, rungs: [Int], share: F64?) -> Bool {
     levels_are_right(self, menu, i)
   }
 
-  prove every i in 0..@picks.size { model.keeps_hold(menu, @picks, i) } by {
+  prove every i in 0..@picks.size { pick_rules.keeps_hold(menu, @picks, i) } by {
     sinces_are_right(self, menu, i)
   }
 

@@ -7,7 +7,7 @@ import ../rules
 import ./bargains
 import ./draft { Draft, flickering_is_real, starving_is_real }
 import ./menu { Menu, floor_of }
-import ./picks as model { agree, agree_at, is_picked }
+import ./pick_rules { agree, agree_at, is_picked }
 
 // The constraint is true of the piece, in the planner's terms.
 pub spec fn explains(menu: Menu, draft: Draft, piece: Int, constraint: Constraint) -> Bool {

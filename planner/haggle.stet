@@ -7,7 +7,7 @@ import ./course { Course }
 import ./knapsack
 import ./legs { Leg }
 import ./menu { Menu }
-import ./picks as model
+import ./pick_rules
 import ./price { Rung }
 import ./search { Search, Width }
 import ./survey { Survey }
@@ -46,8 +46,8 @@ pub data Deal { picks: List<Size>, error: F64, rung: Rung }
 
 // Takes picks that are valid, and have less error.
 fn Deal.consider(edit self, menu: Menu, take found: List<Size>?) {
-  proved require if found is some(offered) { model.are_picks(menu, offered) }
-  claim if model.is_valid(menu, old @picks) { model.is_valid(menu, @picks) }
+  proved require if found is some(offered) { pick_rules.are_picks(menu, offered) }
+  claim if pick_rules.is_valid(menu, old @picks) { pick_rules.is_valid(menu, @picks) }
   claim never panics
 
   picks = found else return
@@ -73,16 +73,16 @@ data Haggle {
 
 spec fn Haggle.fits(self, menu: Menu) -> Bool {
   menu.piece_count() > 0
-    and model.is_valid(menu, @deal.picks)
+    and pick_rules.is_valid(menu, @deal.picks)
     and @courses.size > 0
-    and (every course in @courses { model.are_picks(menu, course.picks) })
-    and every plan in @plans { model.are_picks(menu, plan) }
+    and (every course in @courses { pick_rules.are_picks(menu, course.picks) })
+    and every plan in @plans { pick_rules.are_picks(menu, plan) }
 }
 
 // `legs` are those of the smallest settings.
 pub fn improve(menu: Menu, legs: [List<Leg>], take picks: List<Size>, effort: Effort) -> Deal {
-  proved require model.is_valid(menu, picks) and legs.size == picks.size
-  claim model.is_valid(menu, result.picks)
+  proved require pick_rules.is_valid(menu, picks) and legs.size == picks.size
+  claim pick_rules.is_valid(menu, result.picks)
   claim never panics
   claim terminates
 
@@ -120,7 +120,7 @@ pub fn improve(menu: Menu, legs: [List<Leg>], take picks: List<Size>, effort: Ef
 // About the least error that a valid plan could have, by one search near these picks at their
 // price.
 pub fn estimate(menu: Menu, legs: [List<Leg>], picks: [Size], per_byte: F64) -> F64? {
-  proved require model.are_picks(menu, picks) and legs.size == picks.size
+  proved require pick_rules.are_picks(menu, picks) and legs.size == picks.size
   claim never panics
   claim terminates
 
@@ -143,8 +143,8 @@ fn Haggle.nearest(self, budget: Size) -> Size {
 data Finding { rung: Rung, course: Course, fitting: List<Size>? }
 
 spec fn Finding.fits(self, menu: Menu) -> Bool {
-  model.are_picks(menu, @course.picks)
-    and if @fitting is some(picks) { model.are_picks(menu, picks) }
+  pick_rules.are_picks(menu, @course.picks)
+    and if @fitting is some(picks) { pick_rules.are_picks(menu, picks) }
 }
 
 // Each search gets a core of its own.

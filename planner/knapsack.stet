@@ -8,7 +8,7 @@
 import ./blocks { Block, Passage, blocks_of }
 import ./front { State }
 import ./menu { Menu }
-import ./picks as model
+import ./pick_rules
 
 // A start of a plan that ends with some block. It has the indexes of its passage through that
 // block, and of the packing that it had before.
@@ -17,8 +17,8 @@ data Packing { quality: i32, since: Size, state: State, error: F64, passage: Siz
 // Returns none unless it finds a plan that's as good as the first of `plans`. Those have to keep
 // every limit but the budget, and `price` is about what a byte is worth.
 pub fn pack(menu: Menu, plans: [List<Size>], price: F64) -> List<Size>? {
-  proved require plans.size > 0 and every plan in plans { model.are_picks(menu, plan) }
-  claim if result is some(picks) { model.are_picks(menu, picks) }
+  proved require plans.size > 0 and every plan in plans { pick_rules.are_picks(menu, plan) }
+  claim if result is some(picks) { pick_rules.are_picks(menu, picks) }
   claim never panics
   claim terminates
 

@@ -3,7 +3,7 @@
 
 import random
 import ../tests/ladders { ladder_problem }
-import ../tests/model as problems { in_scenes, small_problem }
+import ../tests/model { in_scenes, small_problem }
 import ./legs { legs_of }
 import ./smallest { smallest_plan }
 

@@ -7,7 +7,7 @@ part proofs/legs
 import ../rate_allocator { Setting }
 import ./front { State }
 import ./menu { Menu, is_laid_out }
-import ./picks { anchor_at, is_offer }
+import ./pick_rules { anchor_at, is_offer }
 import ./span { Span }
 
 // `last` is the pick of its last piece.

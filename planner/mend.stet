@@ -12,7 +12,7 @@ import ../rate_allocator { Buffer, Limits, Piece, Setting }
 import ./haggle
 import ./legs { legs_of }
 import ./menu { Level, Menu, buffer_of, refills_of }
-import ./picks as model
+import ./pick_rules
 
 // The pieces in an excerpt.
 const length = 256
@@ -200,7 +200,7 @@ fn Job.patch_for(self, excerpt: Excerpt) -> Patch? {
 // setting, so that its neighbor can rely on that, and a piece that's added at the end takes out
 // what the next excerpt starts with.
 fn Job.problem_of(self, excerpt: Excerpt) -> (Menu, List<Size>)? {
-  claim if result is some((menu, picks)) { model.is_valid(menu, picks) }
+  claim if result is some((menu, picks)) { pick_rules.is_valid(menu, picks) }
   claim never panics
 
   if excerpt.end > @pieces.size { return none }

@@ -3,7 +3,7 @@
 
 import random
 import ../tests/ladders { ladder_problem }
-import ../tests/model as problems { with_floor }
+import ../tests/model { with_floor }
 import ./smallest { smallest_plan }
 
 // The smallest plan is poor throughout, so every excerpt changes, and they have to fit together.

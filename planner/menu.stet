@@ -3,7 +3,7 @@
 import ../rate_allocator { Buffer, Limits, Piece, PlanError, Setting }
 import ../refusal { allowed, can_meet_floor, largest_size, largest_total }
 import ../rules { meets_floor }
-import ./picks as model
+import ./pick_rules
 import ./seams { Seam, any_jump, is_plain, is_seam, seams_of }
 
 const most_bytes = 1 << 56
@@ -271,7 +271,7 @@ pub fn Menu.reserve_for(self, piece: Size, level: Int) -> Int { max(level - @ref
 
 // The picks that give each piece its setting, if they're all offered.
 pub fn Menu.picks_of(self, settings: [Setting]) -> List<Size>? {
-  claim if result is some(picks) { model.are_picks(self, picks) }
+  claim if result is some(picks) { pick_rules.are_picks(self, picks) }
   claim never panics
 
   if settings.size != @piece_count() { return none }
@@ -284,13 +284,13 @@ pub fn Menu.picks_of(self, settings: [Setting]) -> List<Size>? {
 }
 
 pub fn Menu.size_of(self, picks: [Size]) -> Size {
-  proved require model.are_picks(self, picks)
-  claim result == model.spent_on(self, picks, picks.size)
+  proved require pick_rules.are_picks(self, picks)
+  claim result == pick_rules.spent_on(self, picks, picks.size)
   claim never panics
 
   var total: Size = 0
   for piece, pick in picks {
-    proof model.no_total_overflows(self, picks, piece + 1)
+    proof pick_rules.no_total_overflows(self, picks, piece + 1)
     total += @settings[pick].size
   }
 
@@ -298,7 +298,7 @@ pub fn Menu.size_of(self, picks: [Size]) -> Size {
 }
 
 pub fn Menu.error_of(self, picks: [Size]) -> F64 {
-  proved require model.are_picks(self, picks)
+  proved require pick_rules.are_picks(self, picks)
   claim never panics
 
   var total = 0.0
@@ -307,13 +307,14 @@ pub fn Menu.error_of(self, picks: [Size]) -> F64 {
 }
 
 pub fn Menu.allows(self, picks: [Size]) -> Bool {
-  proved require model.are_picks(self, picks)
-  claim result == model.is_valid(self, picks)
+  proved require pick_rules.are_picks(self, picks)
+  claim result == pick_rules.is_valid(self, picks)
 
   var level = @initial, since = 0
   for piece, pick in picks {
-    invariant model.plays(self, picks, piece) and level == model.level_at(self, picks, piece)
-    invariant since == model.steady_since(self, picks, piece)
+    invariant pick_rules.plays(self, picks, piece)
+      and level == pick_rules.level_at(self, picks, piece)
+    invariant since == pick_rules.steady_since(self, picks, piece)
 
     setting = @settings[pick]
     if setting.size > level { return false }

@@ -12,7 +12,7 @@ import ./haggle { Effort }
 import ./legs { legs_of }
 import ./mend
 import ./menu { Menu }
-import ./picks as model
+import ./pick_rules
 import ./price
 import ./reach { Reach }
 import ./repair { Prices }
@@ -28,9 +28,9 @@ pub fn plan(pieces: [Piece], limits: Limits) -> Plan fails PlanError {
 
   menu = Menu(pieces, limits)
   prove every reason: PlanError {
-    if model.is_deserved(menu, reason) { refusal.is_deserved(pieces, limits, reason) }
+    if pick_rules.is_deserved(menu, reason) { refusal.is_deserved(pieces, limits, reason) }
   } by {
-    model.refusals_agree(menu, pieces, limits, reason)
+    pick_rules.refusals_agree(menu, pieces, limits, reason)
   }
 
   (draft, prices) = solve(pieces, limits, menu)
@@ -73,7 +73,7 @@ fn plan_of(pieces: [Piece], limits: Limits, menu: Menu, draft: Draft, prices: Pr
     constraints.push(constraint)
   }
 
-  proof model.rules_agree(menu, draft.picks, pieces, limits, choices, pieces.size)
+  proof pick_rules.rules_agree(menu, draft.picks, pieces, limits, choices, pieces.size)
   prove every i in 0..pieces.size {
     if pieces[i].pin is none {
       report.is_true_of(pieces, limits, choices, i, constraints[i])
@@ -113,7 +113,7 @@ fn error_of(pieces: [Piece], choices: [Size]) -> F64 {
 
 fn solve(pieces: [Piece], limits: Limits, menu: Menu) -> (Draft, Prices) fails PlanError {
   proved require pieces.size == menu.piece_count()
-  claim if fails reason { model.is_deserved(menu, reason) }
+  claim if fails reason { pick_rules.is_deserved(menu, reason) }
   claim if succeeds {
     result.0.is_topped_up(menu) and result.1.fit(menu, price.top_rung)
   }
@@ -156,9 +156,9 @@ fn mended(
   picks: [Size],
   prices: Prices,
 ) -> List<Size>? {
-  proved require model.are_picks(menu, picks) and pieces.size == picks.size
+  proved require pick_rules.are_picks(menu, picks) and pieces.size == picks.size
   proved require prices.fit(menu, price.top_rung)
-  claim if result is some(better) { model.is_valid(menu, better) }
+  claim if result is some(better) { pick_rules.is_valid(menu, better) }
   claim never panics
 
   chosen = picks.map(pick => menu.settings[pick])
@@ -169,7 +169,7 @@ fn mended(
 
 // The stages for a menu with a hold or cuts.
 fn solve_in_scenes(menu: Menu, effort: Effort) -> (Draft, Prices) fails PlanError {
-  claim if fails reason { model.is_deserved(menu, reason) }
+  claim if fails reason { pick_rules.is_deserved(menu, reason) }
   claim if succeeds {
     result.0.is_topped_up(menu) and result.1.fit(menu, price.top_rung)
   }
@@ -191,9 +191,9 @@ fn blended(
   prices: Prices,
   wanted: [Size],
 ) -> List<Size> {
-  proved require model.is_valid(menu, picks) and prices.fit(menu, price.top_rung)
+  proved require pick_rules.is_valid(menu, picks) and prices.fit(menu, price.top_rung)
   proved require pieces.size == picks.size and wanted.size == picks.size
-  claim model.is_valid(menu, result)
+  claim pick_rules.is_valid(menu, result)
   claim never panics
 
   var stops = List<Stop>()
@@ -227,7 +227,7 @@ fn blended(
 }
 
 fn topped_up(menu: Menu, take picks: List<Size>, prices: Prices) -> Draft {
-  proved require model.is_valid(menu, picks) and prices.fit(menu, price.top_rung)
+  proved require pick_rules.is_valid(menu, picks) and prices.fit(menu, price.top_rung)
   claim result.is_topped_up(menu)
   claim never panics
 

@@ -10,7 +10,7 @@ import ../rate_allocator { PlanError }
 import ./bridges
 import ./front { State, covers, is_step, keeps_the_best }
 import ./menu { Menu, Window, is_laid_out }
-import ./picks as model {
+import ./pick_rules {
   is_deserved, is_offer, is_picked, is_smooth, is_valid, level_at, plays, quality_at, spent_on,
 }
 

@@ -9,7 +9,7 @@ import ./front { State }
 import ./legs { Leg, legs_of, pick_of }
 import ./menu { Level, Menu }
 import ./outlook { Outlook }
-import ./picks as model
+import ./pick_rules
 import ./survey { Premium, Survey }
 import ./trail { Hop, Trace, Trail }
 
@@ -97,11 +97,11 @@ pub fn Search.run(
   guide: Size?,
 ) -> Found? {
   proved require legs.size == menu.piece_count() > 0
-  proved require every course in courses { model.are_picks(menu, course.picks) }
+  proved require every course in courses { pick_rules.are_picks(menu, course.picks) }
   proved require survey.fits(menu) and (guide else -1) < courses.size
   claim if result is some(found) {
-    model.are_picks(menu, found.cheapest)
-      and if found.fitting is some(picks) { model.are_picks(menu, picks) }
+    pick_rules.are_picks(menu, found.cheapest)
+      and if found.fitting is some(picks) { pick_rules.are_picks(menu, picks) }
   }
 
   claim never panics
@@ -161,8 +161,8 @@ inline fn keep_least(edit best: Join?, join: Join) {
 fn Search.error_of(self, node: Node) -> F64 { node.cost - @price * F64(node.state.spent) }
 
 fn Search.picks_of(self, menu: Menu, courses: [Course], found: Join?) -> List<Size>? {
-  proved require every course in courses { model.are_picks(menu, course.picks) }
-  claim if result is some(picks) { model.are_picks(menu, picks) }
+  proved require every course in courses { pick_rules.are_picks(menu, course.picks) }
+  claim if result is some(picks) { pick_rules.are_picks(menu, picks) }
 
   join = try found
   @trail.retrace(menu, @lavish_price, join.trace, (try courses.get(join.course)).picks)

@@ -11,7 +11,7 @@ import ./bridges
 import ./front { State }
 import ./legs { Leg, are_legs, crossed, pick_of, played, stepped }
 import ./menu { Menu, is_laid_out }
-import ./picks as model {
+import ./pick_rules {
   anchor_at, is_deserved, is_picked, is_steady, is_valid, level_at, max_jump_at, plays, quality_at,
   spent_on, steady_since,
 }

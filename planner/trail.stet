@@ -3,7 +3,7 @@
 
 import ./legs { pick_of }
 import ./menu { Menu }
-import ./picks as model
+import ./pick_rules
 
 // A start took this pick, after the hop numbered `previous`. If it's lavish, the pick ends a leg of
 // the settings that are best at the search's price.
@@ -32,8 +32,8 @@ pub fn Trail.retrace(
   trace: Trace,
   take picks: List<Size>,
 ) -> List<Size>? {
-  proved require model.are_picks(menu, picks)
-  claim if result is some(found) { model.are_picks(menu, found) }
+  proved require pick_rules.are_picks(menu, picks)
+  claim if result is some(found) { pick_rules.are_picks(menu, found) }
   claim never panics
 
   if trace.count > picks.size { return none }

@@ -194,15 +194,15 @@ pub proof fn flickering_is_real(
   (picks, changed) = (draft.picks.with_item_at(i, pick), choices.with_item_at(i, other))
   sinces_are_right(draft, menu, i)
   earlier_since_stays(menu, draft.picks, i, pick, i)
-  if model.keeps_hold(menu, picks, i)
-      and (i + 1 == picks.size or model.keeps_hold(menu, picks, i + 1)) {
+  if pick_rules.keeps_hold(menu, picks, i)
+      and (i + 1 == picks.size or pick_rules.keeps_hold(menu, picks, i + 1)) {
     late_change_flickers(draft, menu, picks, i)
   }
 
   prove every j in 1..picks.size {
-    model.keeps_hold(menu, picks, j) == rules.keeps_hold(pieces, limits, changed, j)
+    pick_rules.keeps_hold(menu, picks, j) == rules.keeps_hold(pieces, limits, changed, j)
   } by {
-    model.seam_agrees(menu, picks, pieces, limits, changed, j)
+    pick_rules.seam_agrees(menu, picks, pieces, limits, changed, j)
   }
 }
 
@@ -220,12 +220,12 @@ proof fn late_change_flickers(draft: Draft, menu: Menu, picks: [Size], piece: In
   require picks.size == draft.picks.size, 0 <= piece < picks.size
   require every j in piece + 1..picks.size { picks[j] == draft.picks[j] }
   require steady_since(menu, picks, min(piece + 2, picks.size)) > draft.anchors[piece]
-  claim any j in 1..picks.size { not model.keeps_hold(menu, picks, j) }
+  claim any j in 1..picks.size { not pick_rules.keeps_hold(menu, picks, j) }
   decreases picks.size - piece
 
   if piece + 2 < picks.size and differs(menu, draft.picks, piece + 2) {
     // This is the change whose anchor it is.
-    prove not model.keeps_hold(menu, picks, piece + 2)
+    prove not pick_rules.keeps_hold(menu, picks, piece + 2)
   } else if piece + 1 < picks.size {
     late_change_flickers(draft, menu, picks, piece + 1)
   }
@@ -251,11 +251,11 @@ pub proof fn starving_is_real(
       <= report.needed(pieces, buffer, choices, i)
 
   levels_are_right(draft, menu, i)
-  model.rules_agree(menu, draft.picks, pieces, limits, choices, i)
+  pick_rules.rules_agree(menu, draft.picks, pieces, limits, choices, i)
   if limits.buffer is some(buffer) {
     reserves_are_right(draft, menu, pieces, limits, buffer, choices, i)
   } else {
-    model.no_total_overflows(menu, draft.picks, i)
+    pick_rules.no_total_overflows(menu, draft.picks, i)
     reserves_are_bounded(draft, menu, i)
   }
 }

@@ -242,11 +242,11 @@ proof fn no_start_is_missed(
     is_complete,
   )
 
-  prove is_picked(menu, picks, piece) and model.keeps_hold(menu, picks, piece)
+  prove is_picked(menu, picks, piece) and pick_rules.keeps_hold(menu, picks, piece)
 
   if piece > 0 {
     anchor = anchor_at(menu, piece)
-    first = if model.differs(menu, picks, piece) { anchor } else { piece - 1 }
+    first = if pick_rules.differs(menu, picks, piece) { anchor } else { piece - 1 }
     no_start_is_missed(menu, columns, picks, first, is_complete)
     column_keeps_up(menu, columns, picks, first, piece, is_complete)
     prove is_column(
