@@ -137,8 +137,8 @@ pub fn plan(pieces: [Piece], limits: Limits) -> Plan fails PlanError {
   plan_in_lanes(pieces, limits) else planner.plan(pieces, limits)
 }
 
-// lanes/ isn't proved, so its plan is checked. The plain planner is proved, and makes the same
-// plan, so a slip in lanes/ only has to cost time.
+// lanes/ isn't proved, so its plan is checked. planner/ is proved, and makes the same plan, so a
+// slip in lanes/ only has to cost time.
 fn plan_in_lanes(pieces: [Piece], limits: Limits) -> Plan? {
   claim if result is some(found) {
     rules.all_hold(pieces, limits, found.choices) and report.is_true(pieces, limits, found)

@@ -42,7 +42,7 @@ pub fn find_prices(grid: Grid, reach: [Stretch], range: RungRange) -> (Prices, T
   require is_sane(range.worst), is_sane(range.best), range.worst <= range.best
   claim result.0.fit(price.top_rung)
 
-  (lowest, highest) = plain.search_range((range.worst, range.best))
+  (lowest, highest) = bargains.search_range((range.worst, range.best))
   var prices = Prices.uniform(grid, lowest), step = i32(plain.stride(lowest, highest))
   prove 0 < step <= 8192
   for rung in lowest..highest by Int(step) {

@@ -37,6 +37,15 @@ data Bargain { pick: Size, rung: Int }
 pub const least_saving = 1e-62
 pub const most_saving = 1e39
 
+// The rungs between which to look for a price, given those of the worst and the best bargain.
+// The jump limit makes pieces move together, and such a move can be a better or worse buy than any
+// one bargain, so the range has a margin.
+pub fn search_range(range: (Int, Int)?) -> (Int, Int) {
+  // With no bargains to go by, cover all that an F32 of error can come to for each byte.
+  (worst, best) = range else (price.rung_of(least_saving), price.rung_of(most_saving))
+  (worst - 2 * price.rungs_per_doubling, best + 8 * price.rungs_per_doubling)
+}
+
 // The error that each extra byte saves. It's infinite if `to` takes no extra bytes.
 pub fn saving_per_byte(from: Setting, to: Setting) -> F64 {
   claim if to.size <= from.size or to.error < from.error { result >= least_saving }

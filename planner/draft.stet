@@ -12,7 +12,7 @@ import ./pick_rules {
   agree, agree_at, anchor_at, differs, is_offer, is_picked, is_smooth, is_valid, level_at,
   max_jump_at, quality_at, size_at, spent_on, steady_since,
 }
-import ./price
+import ./price { Prices }
 
 // Each sweep takes the changes that save this share of their piece's price, so that the bytes that
 // are left go to the best ones first.
@@ -49,6 +49,16 @@ pub fn Draft.new(menu: Menu, take picks: List<Size>) -> Draft {
     anchors: List.filled(picks.size, picks.size),
     picks,
   }
+}
+
+pub fn Draft.topped_up(menu: Menu, take picks: List<Size>, prices: Prices) -> Draft {
+  proved require is_valid(menu, picks) and prices.fit(menu, price.top_rung)
+  claim result.is_topped_up(menu)
+  claim never panics
+
+  var draft = Draft(menu, picks)
+  draft.top_up(menu, prices.rungs)
+  draft
 }
 
 // Spends what's left, until no one piece can change to a setting with less error, or to a smaller

@@ -5,26 +5,14 @@
 // all the prices: each round plans the recording at a trial price for every piece, plays it, and
 // raises the prices that turn out to be too low.
 
-import ./bargains { Allocation, least_saving, most_saving }
+import ./bargains { Allocation, search_range }
 import ./menu { Menu }
-import ./price
+import ./price { Prices }
 import ./reach { Reach }
 import ./trellis { Trellis }
 
 const shortest_stride = 2 * price.rungs_per_doubling
 const most_strides = 32
-
-// Rungs of the price ladder. No piece's is below the common one.
-pub data Prices { common: Int, rungs: List<Int> }
-
-// There's a price for each piece, and none is above the rung `top`.
-pub spec fn Prices.fit(self, menu: Menu, top: Int) -> Bool {
-  0 <= @common <= top and price.are_rungs(@rungs, menu.piece_count(), top)
-}
-
-pub fn Prices.uniform(rung: Int, piece_count: Size) -> Prices {
-  Prices { common: rung, rungs: List.filled(piece_count, rung) }
-}
 
 // What the buffer did while a piece played. If it ran out and then filled up, it `starved`.
 type Event = steady | starved | filled
@@ -54,7 +42,7 @@ pub fn find_prices(
     invariant prices.fit(menu, min(rung, highest + step))
       and trellis.costs.size == menu.settings.size
 
-    if not prices.raise_if_too_low(menu, reach, edit trellis, step) { break }
+    if not raise_if_too_low(edit prices, menu, reach, edit trellis, step) { break }
   }
 
   while step > 1 {
@@ -63,7 +51,7 @@ pub fn find_prices(
       and trellis.costs.size == menu.settings.size
 
     step /= 2
-    _ = prices.raise_if_too_low(menu, reach, edit trellis, step)
+    _ = raise_if_too_low(edit prices, menu, reach, edit trellis, step)
   }
 
   // The jump limit lets one stretch's price pull on the next, so the total may still be a little
@@ -100,45 +88,39 @@ pub fn stride(lowest: Int, highest: Int) -> Int {
   max(1 << ((highest - lowest) / most_strides).bit_width(), shortest_stride)
 }
 
-// The jump limit makes pieces move together, and such a move can be a better or worse buy than any
-// one bargain, so the range has a margin.
-pub fn search_range(range: (Int, Int)?) -> (Int, Int) {
-  // With no bargains to go by, cover all that an F32 of error can come to for each byte.
-  (worst, best) = range else (price.rung_of(least_saving), price.rung_of(most_saving))
-  (worst - shortest_stride, best + 4 * shortest_stride)
-}
-
 // Tries each piece at `step - 1` rungs above its price, and raises by `step` those for which even
 // that is too low. Returns whether there were any.
-fn Prices.raise_if_too_low(
-  edit self,
+fn raise_if_too_low(
+  edit prices: Prices,
   menu: Menu,
   reach: Reach,
   edit trellis: Trellis,
   step: Int,
 ) -> Bool {
   proved require trellis.costs.size == menu.settings.size and reach.fits(menu)
-  proved require step > 0 and @fit(menu, price.top_rung - step)
+  proved require step > 0 and prices.fit(menu, price.top_rung - step)
   claim every top: Int {
-    if (old self).fit(menu, top) { @fit(menu, top + step) }
+    if (old prices).fit(menu, top) { prices.fit(menu, top + step) }
   }
 
   claim trellis.costs.size == menu.settings.size
   claim never panics
 
-  trellis.fill(menu, reach, @rungs, raised_by: step - 1)
+  trellis.fill(menu, reach, prices.rungs, raised_by: step - 1)
   sizes = trellis.cheapest_sizes(menu)
-  (events, total) = @play(menu, sizes)
+  (events, total) = play(prices, menu, sizes)
   is_over_budget = total > menu.budget
 
   // A price was too low if the buffer starves before it next fills.
-  var is_too_low = false, next_rung = @common, has_raised = false
+  var is_too_low = false, next_rung = prices.common, has_raised = false
   for piece in reverse 0..sizes.size {
     invariant every i in 0..sizes.size {
-      (old @rungs)[i] <= @rungs[i] <= (old @rungs)[i] + if i < piece { 0 } else { step }
+      (old prices.rungs)[i]
+        <= prices.rungs[i]
+        <= (old prices.rungs)[i] + if i < piece { 0 } else { step }
     }
 
-    rung = @rungs[piece]
+    rung = prices.rungs[piece]
     if next_rung != rung { is_too_low = next_rung > rung }
     match events[piece] {
       :steady => {}
@@ -146,29 +128,29 @@ fn Prices.raise_if_too_low(
       :filled => is_too_low = false
     }
 
-    if is_too_low or (is_over_budget and rung == @common) {
-      @rungs[piece] += step
+    if is_too_low or (is_over_budget and rung == prices.common) {
+      prices.rungs[piece] += step
       has_raised = true
     }
 
     next_rung = rung
   }
 
-  if is_over_budget { @common += step }
+  if is_over_budget { prices.common += step }
   has_raised
 }
 
 // Plays the sizes through the buffer. It also returns the bytes that the plan would take if the
 // common price stayed as it was tried, and every dearer stretch came to use just what it's sent.
-fn Prices.play(self, menu: Menu, sizes: [Size]) -> (List<Event>, i128) {
-  require sizes.size == menu.piece_count(), @rungs.size == sizes.size
+fn play(prices: Prices, menu: Menu, sizes: [Size]) -> (List<Event>, i128) {
+  require sizes.size == menu.piece_count(), prices.rungs.size == sizes.size
   claim result.0.size == sizes.size
   claim never panics
 
   var events = List<Event>.filled(sizes.size, :steady), level = menu.initial, total = i128(0)
   for piece, size in sizes {
-    rung = @rungs[piece]
-    next_rung = @rungs.get(piece + 1) else @common
+    rung = prices.rungs[piece]
+    next_rung = prices.rungs.get(piece + 1) else prices.common
 
     // The price only falls where the buffer ends up empty, so that's where the next stretch starts.
     if size > level { events[piece] = :starved }
@@ -179,7 +161,7 @@ fn Prices.play(self, menu: Menu, sizes: [Size]) -> (List<Event>, i128) {
     // And it only rises where the buffer ends up full.
     if level >= menu.capacity and events[piece] is :steady { events[piece] = :filled }
     if level >= menu.capacity or next_rung > rung {
-      if rung > @common and next_rung >= rung { total += level - menu.capacity }
+      if rung > prices.common and next_rung >= rung { total += level - menu.capacity }
       level = menu.capacity
     }
   }

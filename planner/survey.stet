@@ -8,7 +8,6 @@ import ./demand { Demands, TrialPrices, demands_of, lanes }
 import ./legs { Leg }
 import ./menu { Menu }
 import ./price { Rung }
-import ./repair { search_range }
 
 // What the recording comes to at one price, and how many pieces the buffer cuts short. For each
 // piece, it has the level that the buffer needs for that price to last until it's next full.
@@ -33,7 +32,7 @@ pub fn Survey.new(menu: Menu, legs: [List<Leg>]) -> Survey {
   claim never panics
   claim terminates
 
-  (lowest, highest) = search_range(bargains.allocate(menu).range)
+  (lowest, highest) = bargains.search_range(bargains.allocate(menu).range)
   var rungs = List.filled_by(lanes, lane => Rung(lowest + (highest - lowest) * lane / (lanes - 1)))
   var survey = Survey { trials: [] }
   for _ in 0..most_passes {
