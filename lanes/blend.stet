@@ -1,10 +1,10 @@
-// Hands a walk's picks to planner/blend.stet, in the recording's order, and makes its changes.
+// Hands a walk's picks to planner/plain/blend.stet in the recording's order, and makes its changes.
 
 import parallel
-import ../planner/blend as plain { Route, Stop }
-import ../planner/menu { floor_of }
-import ../planner/seams { any_jump }
-import ../planner/price
+import ../planner/common/menu { floor_of }
+import ../planner/common/price
+import ../planner/common/seams { any_jump }
+import ../planner/plain/blend as plain { Route, Stop }
 import ../rate_allocator { Limits, Piece, Setting }
 import ./grid { Grid, Ints, lanes }
 import ./reach { Stretch }

@@ -1,12 +1,12 @@
-// Makes the same changes as planner/draft.stet, in the same order.
+// Makes the same changes as planner/common/draft.stet, in the same order.
 //
 // Each change affects the next, so this can't be done in lanes. But few pieces change. So vector
 // code notes what each piece could gain, and a sweep only looks closely where a change may fit.
 
 import parallel
-import ../planner/bargains
-import ../planner/draft { sweep_shares }
-import ../planner/price
+import ../planner/common/bargains
+import ../planner/common/draft { sweep_shares }
+import ../planner/common/price
 import ./exact { bit_of, minus, plus }
 import ./grid {
   Grid, Ints, Offers, are_between, floats_of, is_between, lanes, most_levels, picked, prices_at,

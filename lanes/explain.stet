@@ -1,8 +1,8 @@
-// Turns a draft that's topped up into a plan, with the constraints of planner/explain.stet.
+// Turns a draft that's topped up into a plan, with the constraints of planner/common/explain.stet.
 
 import parallel
-import ../planner/explain { with_floor }
-import ../planner/price
+import ../planner/common/explain { with_floor }
+import ../planner/common/price
 import ../rate_allocator { Constraint, Piece, Plan }
 import ./draft { Draft }
 import ./exact { bit_of, minus }

@@ -12,7 +12,7 @@
 // tested.
 
 import parallel
-import ../planner/price
+import ../planner/common/price
 import ../rate_allocator { Buffer, Limits, Piece }
 import ../rules
 import ./exact { bit_of }

@@ -8,7 +8,7 @@
 // size or error, and no bytes arrive while they play.
 
 import parallel
-import ../planner/price
+import ../planner/common/price
 import ../rate_allocator { Buffer, Limits, Piece, Setting }
 import ./exact { narrow, plus_wide, shifted, unsigned }
 import ./slip { Slip }

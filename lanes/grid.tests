@@ -1,5 +1,5 @@
 import random
-import ../planner/menu { Menu }
+import ../planner/common/menu { Menu }
 import ../tests/ladders { ladder_problem }
 import ../tests/model { piece, with_floor }
 

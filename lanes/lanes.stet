@@ -2,9 +2,9 @@
 // qualities. Each stage here gives the answers of the one that it names there.
 
 import parallel
-import ../planner/bargains
-import ../planner/mend
-import ../planner/price
+import ../planner/common/bargains
+import ../planner/common/price
+import ../planner/plain/mend
 import ../rate_allocator { Limits, Piece, Plan, Setting }
 import ./blend { blend }
 import ./draft { Draft }

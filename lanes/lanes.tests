@@ -2,8 +2,8 @@ import random
 import ../demo/footage { slide_show, video }
 import ../planner/planner
 import ../rate_allocator { Buffer }
-import ../tests/model { Problem, small_problem, with_floor }
 import ../tests/ladders { ladder_problem }
+import ../tests/model { Problem, small_problem, with_floor }
 import ../tests/samples { loop_limits, loop_of_seven }
 
 // Expects any plan that's made in lanes to be the plain planner's. Returns whether there's one.

@@ -1,12 +1,12 @@
-// Gives the allocation of planner/bargains.stet, while finding the hulls of only a few pieces.
+// Gives the allocation of planner/common/bargains.stet, but only finds a few pieces' hulls.
 //
 // A piece's best buy at one price takes no hull to find. If it's the same at two prices, the piece
 // has no bargain between them. So a sample narrows the common price to a few rungs, and only the
 // pieces with a bargain near those rungs need a closer look.
 
 import parallel
-import ../planner/bargains
-import ../planner/price
+import ../planner/common/bargains
+import ../planner/common/price
 import ../rate_allocator { Setting }
 import ./exact { narrow }
 import ./grid {

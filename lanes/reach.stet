@@ -1,4 +1,4 @@
-// Of the states that planner/reach.stet keeps for a pick, this follows just the one with the
+// Of the states that planner/plain/reach.stet keeps for a pick, this follows just the one with the
 // fullest buffer. That says exactly which picks can be reached, and with how many bytes in the
 // buffer. No state that's left out has spent more, so it also says where the budget can't be in a
 // walk's way.

@@ -1,9 +1,9 @@
-// The search for prices of planner/repair.stet, round for round.
+// The search for prices of planner/plain/repair.stet, round for round.
 
 import parallel
-import ../planner/bargains { is_sane }
-import ../planner/price
-import ../planner/repair as plain
+import ../planner/common/bargains { is_sane }
+import ../planner/common/price
+import ../planner/plain/repair as plain
 import ./exact { byte_of, minus, narrow, plus }
 import ./grid { Grid, Ints, add_row, are_between, are_totals, is_between, lanes, largest }
 import ./market { RungRange }

@@ -1,8 +1,8 @@
 import random
-import ../planner/bargains
-import ../planner/menu { Menu }
-import ../planner/reach as plain_reach
-import ../planner/trellis as plain_trellis
+import ../planner/common/bargains
+import ../planner/common/menu { Menu }
+import ../planner/plain/reach as plain_reach
+import ../planner/plain/trellis as plain_trellis
 import ../tests/ladders { ladder_problem }
 import ./market
 import ./reach

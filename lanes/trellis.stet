@@ -1,6 +1,6 @@
-// The costs of planner/trellis.stet, bit for bit. They're only kept where each tile starts.
+// The costs of planner/plain/trellis.stet, bit for bit. They're only kept where each tile starts.
 
-import ../planner/price
+import ../planner/common/price
 import ./exact { bit_of, narrow, plus, shifted }
 import ./grid {
   Floats, Grid, Ints, Offers, Window, add_row, are_between, are_totals, fetch_ahead, floats_of,

@@ -1,9 +1,9 @@
-// The walk of planner/reach.stet, which settles on a valid plan from the last piece back.
+// The walk of planner/plain/reach.stet, which settles on a valid plan from the last piece back.
 
-import ../planner/menu { Menu }
-import ../planner/price
-import ../planner/reach as plain_reach
-import ../planner/trellis as plain_trellis
+import ../planner/common/menu { Menu }
+import ../planner/common/price
+import ../planner/plain/reach as plain_reach
+import ../planner/plain/trellis as plain_trellis
 import ../rate_allocator { Limits, Piece }
 import ./exact { minus, narrow, plus }
 import ./grid {

@@ -1,17 +1,20 @@
-// Plans any recording, by the stages for a plain one or those for scenes. lanes/ is tested against
-// it.
+// Plans any recording. lanes/ is tested against it.
+//
+// plain/ has the stages for a plain recording, and scenes/ those for one with a hold or cuts, or
+// that's all one scene. Both use search/, which improves a valid plan, and common/, which has the
+// menu, the rules and the last stages.
 
 import ../rate_allocator { Constraint, Limits, Piece, Plan, PlanError, Setting }
 import ../refusal
 import ../report
 import ../rules
-import ./draft { Draft }
-import ./explain
-import ./menu { Menu }
-import ./pick_rules
-import ./plain
-import ./price { Prices }
-import ./scenes
+import ./common/draft { Draft }
+import ./common/explain
+import ./common/menu { Menu }
+import ./common/pick_rules
+import ./common/price { Prices }
+import ./plain/plain
+import ./scenes/scenes
 
 pub fn plan(pieces: [Piece], limits: Limits) -> Plan fails PlanError {
   claim if succeeds { rules.all_hold(pieces, limits, result.choices) }

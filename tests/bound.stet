@@ -3,10 +3,10 @@
 
 import rate_allocator { Buffer, Limits, Piece, plan }
 import ../demo/footage { footage, with_cuts }
-import ../planner/haggle
-import ../planner/legs { legs_of }
-import ../planner/menu { Menu }
-import ../planner/smallest { smallest_plan }
+import ../planner/common/menu { Menu }
+import ../planner/scenes/smallest { smallest_plan }
+import ../planner/search/haggle
+import ../planner/search/legs { legs_of }
 import ./model { Problem }
 
 // For each level of the buffer, the least that error + price * size has added up to. With no buffer

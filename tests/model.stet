@@ -2,7 +2,7 @@
 
 import random { Rng }
 import rate_allocator { Buffer, Constraint, Limits, Piece, PlanError, Setting }
-import ../planner/menu { Menu }
+import ../planner/common/menu { Menu }
 
 pub data Problem { pieces: List<Piece>, limits: Limits }
 

@@ -3,12 +3,12 @@
 
 import random
 import rate_allocator { Limits }
-import ../planner/course { Course }
-import ../planner/legs { legs_of }
-import ../planner/menu { Menu }
-import ../planner/search { Search }
-import ../planner/smallest { smallest_plan }
-import ../planner/survey { Survey }
+import ../planner/common/menu { Menu }
+import ../planner/scenes/smallest { smallest_plan }
+import ../planner/search/course { Course }
+import ../planner/search/legs { legs_of }
+import ../planner/search/search { Search }
+import ../planner/search/survey { Survey }
 import ./ladders { ladder_problem }
 import ./model { Problem, in_scenes, small_problem }
 

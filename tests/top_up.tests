@@ -1,8 +1,8 @@
 import random
 import rate_allocator { Constraint }
-import ../planner/draft { Draft }
-import ../planner/explain { constraint_on }
-import ../planner/menu { Menu }
+import ../planner/common/draft { Draft }
+import ../planner/common/explain { constraint_on }
+import ../planner/common/menu { Menu }
 import ./model { in_scenes, small_problem }
 
 test "any valid plan is topped up within the hold, and then explained truly" {
