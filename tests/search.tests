@@ -36,7 +36,10 @@ test "what a search finds keeps the limits, wherever it looks" {
     survey = Survey(menu, legs)
     for guide in [none, some(1), some(0)] {
       price = rng.float() * menu.error_of(smallest).abs() / F64(menu.budget + 1)
-      found = search.run(menu, legs, survey, price, courses, guide) else panic("there's a plan")
+      var joinable = List<read Course>()
+      for course in courses { joinable.push(course) }
+      near = guide.map(i => courses[i].picks[..])
+      found = search.run(menu, legs, survey, price, joinable, near) else panic("there's a plan")
       expect unlimited.allows(found.cheapest)
       if found.fitting is some(picks) {
         expect menu.allows(picks)
@@ -64,9 +67,9 @@ test "a wide search finds the cheapest plan of all, if no piece repeats a qualit
     if smallest.is_empty() { continue }
 
     var search = Search(menu, 1000)
-    courses = [Course.of(menu, smallest) else panic("it's valid")]
+    course = Course.of(menu, smallest) else panic("it's valid")
     survey = Survey(menu, legs)
-    found = search.run(menu, legs, survey, 0.5, courses, 0) else panic("there's a plan")
+    found = search.run(menu, legs, survey, 0.5, [course], smallest) else panic("there's a plan")
     costs = problem.all_choices(smallest.size)
       .filter(c => problem.is_valid(c))
       .map(c => problem.error(c) + 0.5 * F64(problem.size(c)))

@@ -7,7 +7,7 @@ import parallel
 import ../common/menu { Menu }
 import ../common/pick_rules
 import ../common/price { Rung }
-import ./bids { Bid, Bids }
+import ./bids { Bid, Bids, margin }
 import ./course { Course }
 import ./knapsack
 import ./legs { Leg }
@@ -43,6 +43,20 @@ pub fn effort_for(setting_count: Size, has_buffer: Bool) -> Effort {
 // The share of a plan's error that isn't worth another round.
 const tolerance = 0.001
 
+// The extra stages cost more than a round, so they wait for this many times that to be at stake:
+// the searches at the side rungs, the knapsack, and another close round on an ample budget.
+const worth_side_searches = 5.0
+const worth_packing = 2.0
+const worth_repeating = 2.0
+
+// Close rounds will make up for a price that's a little off, so rough ones stop once a course is
+// within one part in this many of the budget.
+const rough_precision = 200
+
+// A close search can find a use for a few percent more bytes than a rough one. So it's also tried
+// at the price at which a rough one would take this share of the budget.
+const rough_share = 0.96
+
 // The best valid plan so far, and the rung of the price that came nearest to the budget's worth.
 pub data Deal { picks: List<Size>, error: F64, rung: Rung }
 
@@ -57,13 +71,9 @@ fn Deal.consider(edit self, menu: Menu, take found: List<Size>?) {
   if error < @error and menu.allows(picks) { (@picks, @error) = (picks, error) }
 }
 
-// Where the nearest course that fits the budget is kept, and the nearest that doesn't.
-const under = 0
-const over = 1
-
 data Haggle {
   deal: Deal,
-  courses: List<Course>,
+  bids: Bids,
   effort: Effort,
 
   // The picks of every course so far.
@@ -76,8 +86,7 @@ data Haggle {
 spec fn Haggle.fits(self, menu: Menu) -> Bool {
   menu.piece_count() > 0
     and pick_rules.is_valid(menu, @deal.picks)
-    and @courses.size > 0
-    and (every course in @courses { pick_rules.are_picks(menu, course.picks) })
+    and @bids.fit(menu)
     and every plan in @plans { pick_rules.are_picks(menu, plan) }
 }
 
@@ -94,24 +103,24 @@ pub fn improve(menu: Menu, legs: [List<Leg>], take picks: List<Size>, effort: Ef
   if picks.is_empty() { return deal }
   first = Course.of(menu, picks) else return deal
 
-  var haggle = Haggle { deal, courses: [first], effort }
-  haggle.bargain(menu, legs, survey, effort.rough_rounds, is_close: false)
+  var haggle = Haggle { deal, bids: Bids(first), effort }
+  haggle.settle_price(menu, legs, survey)
 
   // Where the two courses differ throughout, as on a still picture, a ramp has to lead from one to
   // the other. At a price that's well off, a search follows one until it's time for that. Such
   // courses also let short scenes take up the bytes that a long one leaves, or give them up to it.
-  if haggle.courses.size > over and haggle.deal.error - haggle.bound > 5.0 * haggle.slack() {
+  if haggle.bids.over is not none and haggle.gap() > worth_side_searches * haggle.slack() {
     rungs = bids.around(haggle.deal.rung, effort.side_rungs)
     for finding in take haggle.search(menu, legs, survey, rungs, none) {
       haggle.deal.consider(menu, take finding.fitting)
-      haggle.plans.push(finding.course.picks)
+      haggle.plans.push(finding.bid.course.picks)
     }
   }
 
-  haggle.bargain(menu, legs, survey, effort.close_rounds, is_close: true)
+  if effort.close_rounds > 0 { haggle.refine(menu, legs, survey) }
 
   // If the plan is still well above the bound, some choices are too coarse for a price to make.
-  if haggle.deal.error - haggle.bound > 2.0 * haggle.slack() {
+  if haggle.gap() > worth_packing * haggle.slack() {
     haggle.plans.insert(0, haggle.deal.picks)
     haggle.deal.consider(menu, knapsack.pack(menu, haggle.plans, price.at(haggle.deal.rung)))
   }
@@ -129,23 +138,20 @@ pub fn estimate(menu: Menu, legs: [List<Leg>], picks: [Size], per_byte: F64) -> 
   if picks.is_empty() { return none }
   survey = Survey(menu, legs)
   var search = Search(menu, brisk.width)
-  found = try search.run(menu, legs, survey, per_byte, [try Course.of(menu, picks)], 0)
+  course = try Course.of(menu, picks)
+  found = try search.run(menu, legs, survey, per_byte, [course], picks)
   menu.error_of(found.cheapest) + per_byte * F64(menu.size_of(found.cheapest) - menu.budget)
 }
 
 fn Haggle.slack(self) -> F64 { tolerance * @deal.error.abs() }
 
-fn Haggle.nearest(self, budget: Size) -> Size {
-  claim if @courses.size > 0 { result < @courses.size }
-
-  @courses.find_min_by(course => (course.size - budget).abs()) else under
-}
+fn Haggle.gap(self) -> F64 { @deal.error - @bound }
 
 // What a search at one rung found.
-data Finding { rung: Rung, course: Course, fitting: List<Size>? }
+data Finding { bid: Bid, fitting: List<Size>? }
 
 spec fn Finding.fits(self, menu: Menu) -> Bool {
-  pick_rules.are_picks(menu, @course.picks)
+  pick_rules.are_picks(menu, @bid.course.picks)
     and if @fitting is some(picks) { pick_rules.are_picks(menu, picks) }
 }
 
@@ -156,17 +162,19 @@ fn Haggle.search(
   legs: [List<Leg>],
   survey: Survey,
   rungs: [Rung],
-  guide: Size?,
+  guide: [Size]?,
 ) -> List<Finding> {
   proved require @fits(menu) and survey.fits(menu) and legs.size == menu.piece_count()
-  proved require (guide else -1) < @courses.size
+  proved require if guide is some(picks) { pick_rules.are_picks(menu, picks) }
   claim every finding in result { finding.fits(menu) }
   claim never panics
 
+  courses = @bids.courses()
   findings: List<Finding?> = parallel.map(rungs, rung => {
     var search = Search(menu, @effort.width)
-    found = try search.run(menu, legs, survey, price.at(rung), @courses, guide)
-    Finding { rung, course: try Course.of(menu, take found.cheapest), fitting: take found.fitting }
+    found = try search.run(menu, legs, survey, price.at(rung), courses, guide)
+    course = try Course.of(menu, take found.cheapest)
+    Finding { bid: Bid { rung, course }, fitting: take found.fitting }
   })
 
   var kept = List<Finding>()
@@ -174,72 +182,78 @@ fn Haggle.search(
   kept
 }
 
-// Searches at prices from the deal's on, until another round couldn't save much.
-fn Haggle.bargain(
-  edit self,
-  menu: Menu,
-  legs: [List<Leg>],
-  survey: Survey,
-  rounds: Size,
-  is_close: Bool,
-) {
+// The rough rounds, which search from the survey's guess on until the price is about right.
+fn Haggle.settle_price(edit self, menu: Menu, legs: [List<Leg>], survey: Survey) {
   proved require @fits(menu) and survey.fits(menu) and legs.size == menu.piece_count()
   claim @fits(menu)
   claim never panics
 
-  var bidding = Bids {}, rungs = bids.around(@deal.rung, [-12, 12])
+  var rungs = bids.around(@deal.rung, [-margin, margin])
+  for round in 0..@effort.rough_rounds {
+    @take_in(menu, @search(menu, legs, survey, rungs, none))
+    if @bids.show_ample_budget() { return }
 
-  // A close search can find a use for a few percent more bytes than a rough one.
-  if is_close {
-    size = F64(@courses[@nearest(menu.budget)].size)
-    dearer = survey.rung_for(survey.size_at(@deal.rung) - size + 0.96 * F64(menu.budget))
-    if rungs.all(rung => rung < dearer) { rungs.push(dearer) }
-  }
-
-  for round in 0..rounds {
-    // A rougher search's bound is too high.
-    if round == 0 { @bound = -F64.infinity() }
-
-    before = @deal.error
-    guide: Size? = if is_close { @nearest(menu.budget) } else { none }
-    for finding in take @search(menu, legs, survey, rungs, guide) {
-      @take_in(menu, finding, edit bidding)
-    }
-
-    if @courses.size > over {
-      @deal.consider(menu, @courses[under].spliced(menu, @courses[over]))
-      @deal.consider(menu, @courses[over].spliced(menu, @courses[under]))
-    }
-
-    // Only a search at no price can show that the budget is ample. A close one also refines the
-    // last, so they go on while that pays.
-    if bidding.too_high?.rung == 0 {
-      (@deal.rung, rungs) = (0, [0])
-      if is_close and before - @deal.error > 2.0 * @slack() { continue }
-      return
-    }
-
-    // Close rounds will make up for a price that's a little off.
-    miss = (@courses[@nearest(menu.budget)].size - menu.budget).abs()
-    if not is_close and @effort.close_rounds > 0 and miss <= menu.budget / 200 { return }
-    if bidding.mixed_error(menu.budget) - @bound <= @slack() { return }
-    rungs = bidding.next_rungs(survey, menu.budget)
+    miss = (@bids.nearest(menu.budget).size - menu.budget).abs()
+    if @effort.close_rounds > 0 and miss <= menu.budget / rough_precision { return }
+    rungs = @next_rungs(survey, menu.budget, round)
     if rungs.is_empty() { return }
   }
 }
 
-fn Haggle.take_in(edit self, menu: Menu, take finding: Finding, edit bidding: Bids) {
-  proved require @fits(menu) and finding.fits(menu)
+// The close rounds, which search near the nearest course until another couldn't save much.
+fn Haggle.refine(edit self, menu: Menu, legs: [List<Leg>], survey: Survey) {
+  proved require @fits(menu) and survey.fits(menu) and legs.size == menu.piece_count()
   claim @fits(menu)
   claim never panics
 
-  Finding { rung, course, fitting } = take finding
-  @deal.consider(menu, fitting)
-  @plans.push(course.picks)
-  bound = course.error + price.at(rung) * F64(course.size - menu.budget)
-  if bound > @bound { (@bound, @deal.rung) = (bound, rung) }
+  var rungs = bids.around(@deal.rung, [-margin, margin])
+  size = F64(@bids.nearest(menu.budget).size)
+  dearer = survey.rung_for(survey.size_at(@deal.rung) - size + rough_share * F64(menu.budget))
+  if rungs.all(rung => rung < dearer) { rungs.push(dearer) }
 
-  side = if course.size <= menu.budget { under } else { over }
-  if not bidding.note(Bid { rung, size: course.size, error: course.error }, menu.budget) { return }
-  if side < @courses.size { @courses[side] = course } else { @courses.push(course) }
+  // A rough search's bound is too high, and its sizes are too low.
+  @bound = -F64.infinity()
+  @bids.go_stale()
+  for round in 0..@effort.close_rounds {
+    before = @deal.error
+    @take_in(menu, @search(menu, legs, survey, rungs, @bids.nearest(menu.budget).picks))
+
+    // With no price left to find, a search still refines the last one, for as long as that pays.
+    rungs = if @bids.show_ample_budget() {
+      if before - @deal.error > worth_repeating * @slack() { [0] } else { [] }
+    } else {
+      @next_rungs(survey, menu.budget, round)
+    }
+
+    if rungs.is_empty() { return }
+  }
+}
+
+// There are none once a mix of the two courses is as good as the bound.
+fn Haggle.next_rungs(self, survey: Survey, budget: Size, round: Size) -> List<Rung> {
+  if @bids.mixed_error(budget) - @bound <= @slack() { return [] }
+  @bids.next_rungs(survey, budget, round)
+}
+
+// Takes in a round's findings, and then tries splicing the two courses, each way round.
+fn Haggle.take_in(edit self, menu: Menu, take findings: List<Finding>) {
+  proved require @fits(menu) and every finding in findings { finding.fits(menu) }
+  claim @fits(menu)
+  claim never panics
+
+  for finding in take findings {
+    Finding { bid, fitting } = take finding
+    @deal.consider(menu, fitting)
+    @plans.push(bid.course.picks)
+    bound = bid.course.error + price.at(bid.rung) * F64(bid.course.size - menu.budget)
+    if bound > @bound { (@bound, @deal.rung) = (bound, bid.rung) }
+    @bids.note(menu, bid)
+  }
+
+  if @bids.over is some(over) {
+    @deal.consider(menu, @bids.under.course.spliced(menu, over.course))
+    @deal.consider(menu, over.course.spliced(menu, @bids.under.course))
+  }
+
+  if @bids.show_ample_budget() { @deal.rung = 0 }
 }

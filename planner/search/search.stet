@@ -86,19 +86,19 @@ pub fn Search.new(menu: Menu, width: Width) -> Search {
 }
 
 // `legs` are those of the smallest settings. Each beam only has its fullest node and its best,
-// unless it's near the course that's the `guide`.
+// unless it's near the `guide`'s picks.
 pub fn Search.run(
   edit self,
   menu: Menu,
   legs: [List<Leg>],
   survey: Survey,
   price: F64,
-  courses: [Course],
-  guide: Size?,
+  courses: [read Course],
+  guide: [Size]?,
 ) -> Found? {
   proved require legs.size == menu.piece_count() > 0
   proved require every course in courses { pick_rules.are_picks(menu, course.picks) }
-  proved require survey.fits(menu) and (guide else -1) < courses.size
+  proved require survey.fits(menu) and if guide is some(picks) { pick_rules.are_picks(menu, picks) }
   claim if result is some(found) {
     pick_rules.are_picks(menu, found.cheapest)
       and if found.fitting is some(picks) { pick_rules.are_picks(menu, picks) }
@@ -124,7 +124,7 @@ pub fn Search.run(
 
     if anchor >= 0 { @forget_before(anchor) }
     @mark(menu, premiums, piece)
-    near = guide.map(index => courses[index].picks[piece])
+    near = guide.map(picks => picks[piece])
     if not @settle(menu, piece, first_leg, near) { return none }
     for index, course in courses {
       rest = course.rests[piece]
@@ -160,7 +160,7 @@ inline fn keep_least(edit best: Join?, join: Join) {
 
 fn Search.error_of(self, node: Node) -> F64 { node.cost - @price * F64(node.state.spent) }
 
-fn Search.picks_of(self, menu: Menu, courses: [Course], found: Join?) -> List<Size>? {
+fn Search.picks_of(self, menu: Menu, courses: [read Course], found: Join?) -> List<Size>? {
   proved require every course in courses { pick_rules.are_picks(menu, course.picks) }
   claim if result is some(picks) { pick_rules.are_picks(menu, picks) }
 
