@@ -14,6 +14,20 @@ import ./blocks { Block, Passage, blocks_of }
 // block, and of the packing that it had before.
 data Packing { quality: i32, since: Size, state: State, error: F64, passage: Size, previous: Size }
 
+// How many packings are kept over all the blocks. It goes by the recording's length, so that the
+// knapsack takes a small part of the time, but even a short one gets a few hundred for each block.
+const packings_per_piece = 32
+const fewest_packings = 20_000
+const most_packings = 200_000
+
+// Only a narrow range of sizes has a chance, so at first the budget is split into this many grains
+// for each packing that may be kept.
+const grains_per_packing = 16
+
+// Each thinning that isn't enough doubles the grain. After this many it's the whole budget, since
+// 2^24 is more than the grains that there can be at first.
+const most_thinnings = 24
+
 // Returns none unless it finds a plan that's as good as the first of `plans`. Those have to keep
 // every limit but the budget, and `price` is about what a byte is worth.
 pub fn pack(menu: Menu, plans: [List<Size>], price: F64) -> List<Size>? {
@@ -25,13 +39,15 @@ pub fn pack(menu: Menu, plans: [List<Size>], price: F64) -> List<Size>? {
   blocks = blocks_of(menu, plans, price)
   allowances = allowances_of(blocks, price, menu.budget, menu.error_of(plans[0]))
 
-  // The work goes by the recording's length, and the fewer the blocks, the more exact it is.
-  most = (32 * menu.piece_count()).clamp(20_000, 200_000) / (blocks.size + 1)
+  // The fewer the blocks, the more exact it is.
+  work = (packings_per_piece * menu.piece_count()).clamp(fewest_packings, most_packings)
+  most = work / (blocks.size + 1)
   state = State { level: menu.initial, spent: 0 }
   var packings: List<Packing> = [
     Packing { quality: 0, since: 0, state, error: 0.0, passage: 0, previous: 0 },
   ]
-  var history = List<List<Packing>>(), grain = F64(menu.budget) / F64(16 * most) + 1.0
+  var history = List<List<Packing>>()
+  var grain = F64(menu.budget) / F64(grains_per_packing * most) + 1.0
   for index, block in blocks {
     var longer = List<Packing>()
     for previous, packing in packings {
@@ -43,8 +59,7 @@ pub fn pack(menu: Menu, plans: [List<Size>], price: F64) -> List<Size>? {
       }
     }
 
-    // Each try halves the number of sizes, so one is left by the last.
-    for _ in 0..24 {
+    for _ in 0..most_thinnings {
       if longer.size <= most { break }
       longer = thinned(longer, menu, block, grain, price)
       if longer.size > most { grain *= 2.0 }

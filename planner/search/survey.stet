@@ -136,9 +136,13 @@ pub fn Survey.size_at(self, rung: Rung) -> F64 {
   lower.size + share * (higher.size - lower.size)
 }
 
+// The buffer seldom runs out if it cuts short no more than one piece in this many. Asking for none
+// would let a few bursts set the price for the whole recording.
+const seldom = 12
+
 // The lowest price at which the buffer seldom runs out.
 pub fn Survey.playable_price(self) -> F64 {
-  price.at(@trials.first_where(trial => trial.starved <= trial.needs.size / 12)?.rung else 0)
+  price.at(@trials.first_where(trial => trial.starved <= trial.needs.size / seldom)?.rung else 0)
 }
 
 // A trial's needs, and how far its price is above the common one.
