@@ -7,7 +7,7 @@ import ../planner/common/menu { Menu }
 import ../planner/scenes/smallest { smallest_plan }
 import ../planner/search/course { Course }
 import ../planner/search/legs { legs_of }
-import ../planner/search/search { Search }
+import ../planner/search/search { Request }
 import ../planner/search/survey { Survey }
 import ./ladders { ladder_problem }
 import ./model { Problem, in_scenes, small_problem }
@@ -32,14 +32,15 @@ test "what a search finds keeps the limits, wherever it looks" {
     if smallest.is_empty() { continue }
 
     var courses: List<Course> = [Course.of(menu, smallest) else panic("it's valid")]
-    var search = Search(menu, u16(1 + rng.below(64)))
+    width = u16(1 + rng.below(64))
     survey = Survey(menu, legs)
     for guide in [none, some(1), some(0)] {
       price = rng.float() * menu.error_of(smallest).abs() / F64(menu.budget + 1)
       var joinable = List<read Course>()
       for course in courses { joinable.push(course) }
       near = guide.map(i => courses[i].picks[..])
-      found = search.run(menu, legs, survey, price, joinable, near) else panic("there's a plan")
+      request = Request { menu, legs, survey, price, width, courses: joinable, guide: near }
+      found = search.run(request) else panic("there's a plan")
       expect unlimited.allows(found.cheapest)
       if found.fitting is some(picks) {
         expect menu.allows(picks)
@@ -66,10 +67,11 @@ test "a wide search finds the cheapest plan of all, if no piece repeats a qualit
     smallest = smallest_plan(menu, legs) catch _ { continue }
     if smallest.is_empty() { continue }
 
-    var search = Search(menu, 1000)
     course = Course.of(menu, smallest) else panic("it's valid")
     survey = Survey(menu, legs)
-    found = search.run(menu, legs, survey, 0.5, [course], smallest) else panic("there's a plan")
+    courses: List<read Course> = [course]
+    request = Request { menu, legs, survey, price: 0.5, width: 1000, courses, guide: smallest }
+    found = search.run(request) else panic("there's a plan")
     costs = problem.all_choices(smallest.size)
       .filter(c => problem.is_valid(c))
       .map(c => problem.error(c) + 0.5 * F64(problem.size(c)))

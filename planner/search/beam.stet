@@ -7,8 +7,11 @@ import ./legs { Leg }
 import ./outlook { Outlook }
 
 // A start of a plan, whose last quality goes back to piece `since`. Its cost is its error plus the
-// price of its bytes. search.stet says what its `hop` and `move` stand for.
+// price of its bytes. Its `hop` is its last in the trail, and its `move` the one that it came by.
 pub data Node { state: State, cost: F64, since: Size, hop: Size, move: Size }
+
+// Where the beam for one quality is, in a list of nodes.
+pub data Run { quality: i32, start: Size, end: Size } where start <= end
 
 // Adds what a beam comes to after a leg, which is another beam.
 pub inline fn advance(beam: [Node], leg: Leg, price: F64, move: Size, edit nodes: List<Node>) {

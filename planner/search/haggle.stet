@@ -11,7 +11,8 @@ import ./bids { Bid, Bids, margin }
 import ./course { Course }
 import ./knapsack
 import ./legs { Leg }
-import ./search { Search, Width }
+import ./moves { Width }
+import ./search { Request }
 import ./survey { Survey }
 
 // Rough rounds settle the price, and then close ones make the most of the buffer. If the price
@@ -137,9 +138,11 @@ pub fn estimate(menu: Menu, legs: [List<Leg>], picks: [Size], per_byte: F64) -> 
 
   if picks.is_empty() { return none }
   survey = Survey(menu, legs)
-  var search = Search(menu, brisk.width)
   course = try Course.of(menu, picks)
-  found = try search.run(menu, legs, survey, per_byte, [course], picks)
+  courses: List<read Course> = [course]
+  width = brisk.width
+  found =
+    try search.run(Request { menu, legs, survey, price: per_byte, width, courses, guide: picks })
   menu.error_of(found.cheapest) + per_byte * F64(menu.size_of(found.cheapest) - menu.budget)
 }
 
@@ -171,8 +174,17 @@ fn Haggle.search(
 
   courses = @bids.courses()
   findings: List<Finding?> = parallel.map(rungs, rung => {
-    var search = Search(menu, @effort.width)
-    found = try search.run(menu, legs, survey, price.at(rung), courses, guide)
+    request = Request {
+      menu,
+      legs,
+      survey,
+      price: price.at(rung),
+      width: @effort.width,
+      courses,
+      guide,
+    }
+
+    found = try search.run(request)
     course = try Course.of(menu, take found.cheapest)
     Finding { bid: Bid { rung, course }, fitting: take found.fitting }
   })

@@ -6,15 +6,13 @@ import ../common/pick_rules
 import ./legs { pick_of }
 
 // A start took this pick, after the hop numbered `previous`. If it's lavish, the pick ends a leg of
-// the settings that are best at the search's price.
+// the settings that are best at the trail's `lavish_price`.
 pub data Hop { previous: Size, pick: Size, is_lavish: Bool }
 
 // Hops are numbered from 1, which leaves 0 for a start that has made none.
-pub type Trail { hops: List<Hop> }
+pub type Trail { hops: List<Hop>, pub lavish_price: F64? = none }
 
 pub fn Trail.new() -> Trail { Trail { hops: [] } }
-
-pub fn Trail.clear(edit self) { @hops.clear() }
 
 pub inline fn Trail.add(edit self, hop: Hop) -> Size {
   @hops.push(hop)
@@ -25,13 +23,7 @@ pub inline fn Trail.add(edit self, hop: Hop) -> Size {
 pub data Trace { count: Size, hop: Size, quality: i32 }
 
 // Puts a start in place of a plan's own. Only a slip could make it return none.
-pub fn Trail.retrace(
-  self,
-  menu: Menu,
-  price: F64,
-  trace: Trace,
-  take picks: List<Size>,
-) -> List<Size>? {
+pub fn Trail.retrace(self, menu: Menu, trace: Trace, take picks: List<Size>) -> List<Size>? {
   proved require pick_rules.are_picks(menu, picks)
   claim if result is some(found) { pick_rules.are_picks(menu, found) }
   claim never panics
@@ -46,7 +38,7 @@ pub fn Trail.retrace(
       next = @hops.get(hop.previous - 1)
     } else {
       picks[piece] =
-        try pick_of(menu, piece, quality, if piece >= lavish_from { price } else { none })
+        try pick_of(menu, piece, quality, if piece >= lavish_from { @lavish_price } else { none })
     }
   }
 
