@@ -90,7 +90,7 @@ pub fn Moves.mark(edit self, menu: Menu, premiums: [Premium], piece: Size) {
 
 // A beam keeps a node for each band, so there are as many bands as the width allows, on average.
 // Their number changes by half a percent for each piece, so that it follows the footage and not one
-// crowded piece. It starts midway, and one band alone couldn't tell a full buffer from a low one.
+// crowded piece, and the first count is soon forgotten. It takes two to tell any levels apart.
 const first_bands = 16.0
 const fewest_bands = 2.0
 const fewer_bands = 0.995

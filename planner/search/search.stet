@@ -155,6 +155,7 @@ inline fn Search.settle(
   edit column: Column,
 ) -> Bool {
   proved require @moves.are_marked()
+  claim never panics
 
   for i, move in @moves.list {
     leads_here = if move.run.quality == quality {
